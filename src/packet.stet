@@ -1,0 +1,76 @@
+// What the clerk hands over: a meeting's minutes, and the attachments for each agenda item.
+import json { Json }
+import web
+
+// The file in the packet's folder that describes the packet.
+pub const index_name = "packet.json"
+
+// An id goes into addresses and comma-separated lists, so it has only these characters.
+pub type Id = Text
+  where is_id(it), "must be letters, digits, dots and hyphens, and begin with a letter or a digit"
+
+fn is_id(text: Str) -> Bool {
+  first = text.get(0) else return false
+  (first.is_letter() or first.is_digit())
+    and text.bytes.all(byte => byte.is_letter() or byte.is_digit() or byte is '.' | '-')
+}
+
+pub data Packet is Json { meeting: Id, title: Text, opening: Text = "", items: List<Item> }
+
+// Each attachment is a path inside the packet's folder.
+pub data Item is Json { id: Id, title: Text, minutes: Text, attachments: List<Text> = [] }
+
+pub data Attachment { item: Id, path: Text }
+
+pub data InvalidPacket { reason: Text }
+
+pub fn Attachment.file_name(self) -> Str {
+  (whole, after_slash) = @path.cut_last('/')
+  after_slash else whole
+}
+
+// An id has no underscore, so two items' files never share a name on the host.
+pub fn Attachment.hosted_name(self) -> Text { "{@item}_{@file_name()}" }
+
+pub fn Item.files(self) -> List<Attachment> {
+  @attachments.map(path => Attachment { item: @id, path })
+}
+
+pub fn Packet.files(self) -> List<Attachment> { @items.flat_map(item => item.files()) }
+
+pub fn parse(source: [u8]) -> Packet {
+  packet = json.decode_strict<Packet>(source) catch e { fail InvalidPacket { reason: "{e}" } }
+
+  var ids = Set<Text>()
+  for item in packet.items {
+    if not ids.add(item.id) {
+      fail InvalidPacket { reason: "item {item.id} is listed twice" }
+    }
+  }
+
+  check_attachments(packet.files())
+  packet
+}
+
+fn check_attachments(files: [Attachment]) {
+  var paths = Set<Text>(), names = Set<Text>()
+  for file in files {
+    name = file.hosted_name()
+    problem = if not is_plain_path(file.path) or web.path_safe(name) != name {
+      "isn't a plain path inside the packet's folder"
+    } else if file.path == index_name {
+      "holds every item's minutes, so it can't be attached"
+    } else if not paths.add(file.path) {
+      // Otherwise it could be withdrawn for one item, and stay public under the other.
+      "is attached twice"
+    } else if not names.add(name) {
+      "has the same name as another of the item's files"
+    } else {
+      continue
+    }
+
+    fail InvalidPacket { reason: "item {file.item}: {json.quote(file.path)} {problem}" }
+  }
+}
+
+fn is_plain_path(path: Str) -> Bool { path.split('/').all(part => part is not "" | "." | "..") }
