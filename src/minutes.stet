@@ -1,0 +1,92 @@
+// The minutes as the public may see them.
+import markup
+import ./packet { Attachment, Id, Item, Packet }
+
+// A withheld item keeps only its id, so nothing else of it can reach the page.
+pub type Section = shown(Item) | withheld(Id)
+
+// One version of the minutes.
+pub data Edition { title: Text, opening: Text, sections: List<Section> }
+
+pub fn edition(meeting: Packet, confidential: Set<Text>) -> Edition {
+  // Every item keeps its place, and is withheld exactly when it's confidential.
+  claim result.sections.size == meeting.items.size
+  claim every at, item in meeting.items {
+    match result.sections[at] {
+      :shown(shown) => shown == item and not confidential.has(item.id)
+      :withheld(id) => id == item.id and confidential.has(item.id)
+    }
+  }
+
+  Edition {
+    title: meeting.title,
+    opening: meeting.opening,
+    sections: meeting.items.map(item => section_for(item, confidential)),
+  }
+}
+
+fn section_for(item: Item, confidential: Set<Text>) -> Section {
+  if confidential.has(item.id) { :withheld(item.id) } else { :shown(item) }
+}
+
+// The ids of the items whose minutes it shows.
+pub fn Edition.items(self) -> List<Text> {
+  claim every section in @sections {
+    if section is :shown(item) { result.has(item.id) }
+  }
+
+  var ids = List<Text>()
+  for section in @sections {
+    if section is :shown(item) { ids.push(item.id) }
+  }
+
+  ids
+}
+
+// The attachments that it links to.
+pub fn Edition.links(self) -> List<Attachment> {
+  var files = List<Attachment>()
+  for section in @sections {
+    if section is :shown(item) { files.append(item.files()) }
+  }
+
+  files
+}
+
+// The clerk's text is escaped, so the page has no links but those to attachments.
+pub fn Edition.html(self, address_of: fn(Attachment) -> Text) -> Html {
+  sections = @sections.map(section => section_html(section, address_of))
+
+  """
+    <!doctype html>
+    <meta charset="utf-8">
+    <meta name="viewport" content="width=device-width">
+    <title>{@title}</title>
+    <h1>{@title}</h1>
+    {paragraphs(@opening)}{sections}
+    """
+}
+
+fn section_html(section: Section, address_of: fn(Attachment) -> Text) -> Html {
+  match section {
+    :withheld(id) => "<h2>Item {id}</h2>\n<p>Withheld as confidential.</p>\n"
+    :shown(item) => {
+      var links = List<Html>()
+      for file in item.files() {
+        links.push("<li><a href=\"{address_of(file)}\">{file.file_name()}</a></li>\n")
+      }
+
+      list: Html = if links.is_empty() { "" } else { "<ul>\n{links}</ul>\n" }
+      "<h2>Item {item.id}: {item.title}</h2>\n{paragraphs(item.minutes)}{list}"
+    }
+  }
+}
+
+fn paragraphs(text: Str) -> List<Html> {
+  var parts = List<Html>()
+  for line in text.lines() {
+    if not line.is_blank() { parts.push("<p>{line}</p>\n") }
+  }
+
+  parts
+}
