@@ -1,0 +1,117 @@
+// The public document host. Each call here is one attempt, because the caller has to look at the
+// agenda again before it repeats a write.
+import codec
+import io
+import sha256 { Sha256 }
+import web
+import ./packet { Id }
+
+// `visitor` has no token, so it sees what the public sees.
+pub type DocumentHost { api: web.Client, visitor: web.Client, meeting: Id }
+
+// A SHA-256 hash in hex, which the host sends as a file's ETag.
+pub type Digest = distinct Text
+
+// A call that went wrong.
+pub data Trouble {
+  reason: Text,
+  may_take_effect: Bool = false,  // it may have been carried out, or may be later
+  is_lasting: Bool = false,       // another attempt wouldn't help
+  retry_after: Duration = 0s,
+}
+
+pub const minutes_name = "minutes.html"
+
+const call_timeout = 10s
+const longest_retry_after = 1m
+
+pub fn from_env(meeting: Id) -> DocumentHost {
+  at(web.from_env(url: "DOCUMENTS_URL", bearer: "DOCUMENTS_TOKEN"), meeting)
+}
+
+fn at(client: web.Client, meeting: Id) -> DocumentHost {
+  visitor = web.Client {
+    site: client.site,
+    timeout: call_timeout,
+    headers: [("cache-control", "no-cache")],
+  }
+
+  api = web.Client { site: client.site, timeout: call_timeout, auth: client.auth }
+  DocumentHost { api, visitor, meeting }
+}
+
+fn DocumentHost.path(self, name: Str) -> Url { "/meetings/{@meeting}/{name}" }
+
+pub fn DocumentHost.link(self, name: Str) -> Text {
+  @visitor.site.address_of(@path(name)) else panic("a packet's names are valid in a path")
+}
+
+// Sends the file in pieces, so that it can be of any size.
+pub fn DocumentHost.store_attachment(self, name: Str, item: Str, file: io.File) -> Digest {
+  call = web.Request {
+    method: "PUT",
+    headers: [("x-items", item), ("content-type", content_type(name))],
+    effect: :once,
+  }
+
+  var hash = Sha256.new()
+  sent = @api.upload(@path(name), call, file.size(), (edit at) => {
+    chunk = try file.next_at(edit at)
+    hash.add(chunk)
+    chunk
+  }) catch io.Error(e) {
+    fail Trouble { reason: "{e}", may_take_effect: true, is_lasting: true }
+  }
+
+  require_stored(sent)
+  Digest(codec.hex(hash.digest()))
+}
+
+// `items` are the ones whose minutes the page shows.
+pub fn DocumentHost.store_minutes(self, items: [Text], page: Str) -> Digest {
+  listed = items.join(",")
+  call = web.Request {
+    method: "PUT",
+    headers: [("x-items", listed)],
+    body: :bytes("text/html; charset=utf-8", page.bytes),
+    effect: :once,
+  }
+
+  require_stored(@api.send(@path(minutes_name), call))
+  Digest(codec.hex(sha256.sha256(page)))
+}
+
+// Not every 2xx will do, since a 202 says that the file will be stored later.
+fn require_stored(sent: web.SendResult) {
+  if sent.status() is not some(200 | 201 | 204) { fail trouble(sent) }
+}
+
+// Fails unless the public gets exactly this content at the file's link.
+pub fn DocumentHost.check_link(self, name: Str, digest: Digest) {
+  sent = @visitor.send(@path(name), web.Request { method: "HEAD" })
+  :response(response) = sent else fail trouble(sent)
+  if response.status != 200 { fail Trouble { ..trouble(sent), is_lasting: false } }
+  if response.header("etag") != "\"{Text(digest)}\"" {
+    fail Trouble { reason: "the host serves something other than what was sent" }
+  }
+}
+
+fn trouble(sent: web.SendResult) -> Trouble {
+  Trouble {
+    reason: sent.describe(),
+    may_take_effect: not sent.shows_not_done(),
+    is_lasting: sent.status() is some(status) and 300 <= status <= 499 and status is not 408 | 429,
+    retry_after: min(web.retry_wait(sent), longest_retry_after),
+  }
+}
+
+fn content_type(name: Str) -> Str {
+  (_, extension) = name.cut_last('.')
+  match (extension else "").lower_ascii() {
+    "pdf" => "application/pdf"
+    "txt" => "text/plain; charset=utf-8"
+    "png" => "image/png"
+    "jpg" | "jpeg" => "image/jpeg"
+    else => "application/octet-stream"
+  }
+}
