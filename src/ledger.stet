@@ -1,0 +1,116 @@
+// What the run knows: which items are confidential, and which files may be on the host.
+import tasks
+
+// Whoever changes the ledger wakes this.
+pub const changed = tasks.Notify.new()
+
+pub shared port Ledger = Records {
+  withhold,
+  confidential,
+  is_confidential,
+  record_file,
+  confirm_removal,
+  files,
+  exposed,
+  is_exposed,
+}
+
+// A file that may be on the host, or on its way there.
+pub data HostedFile {
+  items: List<Text>,          // every item that a version of it discloses
+  settles_at: MonotonicTime,  // no upload of it can land after this
+}
+
+pub type Records { withheld: Set<Text> = Set(), hosted: Map<Text, HostedFile> = Map() }
+
+pub fn Records.new() -> Records { Records {} }
+
+// Returns true if that's news. There's no way back, so an old answer from the agenda that arrives
+// late can't make an item public again.
+pub fn Records.withhold(edit self, item: Str) -> Bool {
+  claim every id: Text { @withheld.has(id) == (id == item or (old @withheld).has(id)) }
+  claim identical(@hosted, old @hosted)
+
+  @withheld.add(item)
+}
+
+pub fn Records.confidential(self) -> Set<Text> { @withheld }
+
+pub fn Records.is_confidential(self, item: Str) -> Bool { @withheld.has(item) }
+
+// An upload may fail to replace what was there, so this adds to what's known of the name.
+pub fn Records.record_file(edit self, name: Str, items: [Text], settles_at: MonotonicTime) {
+  claim @hosted.get(name) is some(file)
+    and file.settles_at >= settles_at
+    and every item in items { file.items.has(item) }
+  claim every known, before in old @hosted {
+    @hosted.get(known) is some(file)
+      and file.settles_at >= before.settles_at
+      and every item in before.items { file.items.has(item) }
+  }
+
+  claim identical(@withheld, old @withheld)
+
+  edit entry = @hosted.get_or_insert(name, HostedFile { items: [], settles_at })
+  for item in items { _ = entry.items.push_unique(item) }
+  entry.settles_at = max(entry.settles_at, settles_at)
+}
+
+// Takes note of a removal that began at `began_at` and succeeded. Returns true if the file is now
+// gone for good, and false if an upload could have landed behind the removal.
+pub fn Records.confirm_removal(edit self, name: Str, began_at: MonotonicTime) -> Bool {
+  claim result == ((old @hosted).get(name) is some(file) and file.settles_at < began_at)
+  claim if result { not @hosted.has(name) }
+  claim every known, file in old @hosted {
+    (result and known == name) or @hosted.get(known) == file
+  }
+
+  claim identical(@withheld, old @withheld)
+
+  file = @hosted.get(name) else return false
+  if began_at <= file.settles_at { return false }
+  _ = @hosted.swap_remove(name)
+  true
+}
+
+pub fn Records.files(self) -> Map<Text, HostedFile> { @hosted }
+
+pub fn Records.is_exposed(self, name: Str) -> Bool {
+  @hosted.get(name) is some(file) and file.items.any(item => @withheld.has(item))
+}
+
+// The names of the files that disclose a confidential item, and aren't known to be gone.
+pub fn Records.exposed(self) -> List<Text> {
+  claim every name: Text {
+    result.has(name)
+      == (@hosted.get(name) is some(file) and any item in file.items { @withheld.has(item) })
+  }
+
+  @hosted.keys().filter(name => @is_exposed(name))
+}
+
+// The harm to rule out: a file drops off the list of exposed ones while its upload could still
+// land.
+pub proof fn a_straggler_stays_exposed(
+  records: Records,
+  name: Text,
+  item: Text,
+  lands_at: MonotonicTime,
+  removed_at: MonotonicTime,
+) {
+  require removed_at <= lands_at
+  claim after_early_removal(records, name, item, lands_at, removed_at).is_exposed(name)
+}
+
+fn after_early_removal(
+  take records: Records,
+  name: Text,
+  item: Text,
+  lands_at: MonotonicTime,
+  removed_at: MonotonicTime,
+) -> Records {
+  _ = records.withhold(item)
+  records.record_file(name, [item], lands_at)
+  _ = records.confirm_removal(name, removed_at)
+  records
+}
