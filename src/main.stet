@@ -1,31 +1,59 @@
 // publish-packet FOLDER
+//
+// AGENDA_URL and DOCUMENTS_URL say where the two services are, and AGENDA_TOKEN and DOCUMENTS_TOKEN
+// are their tokens.
 import cli
+import client
 import io
 import system
-import ./packet { Packet }
+import ./agenda
+import ./host
+import ./job { Job }
+import ./ledger { Ledger }
+import ./packet
+import ./uploads
 
 // Publishes a meeting's minutes and attachments, and withdraws whatever becomes confidential.
 data Options {
-  folder: cli.File,  // holds packet.json and the attachments
+  folder: cli.File,          // holds packet.json and the attachments
+  uploads: UploadCount = 4,  // how many files to upload at once
+  settle: Period = 30s,      // how long the host may take to act on a call that it didn't answer
 }
+
+type UploadCount = Int where it >= 1, "must be at least 1"
+type Period = Duration where it > 0s, "must be more than 0s"
 
 Options is cli.Cli { folder as "FOLDER" }
 
-fn read_packet(folder: Path) -> Packet { packet.parse(io.read("{folder}/{packet.index_name}")) }
+fn prepare(options: Options) -> Job {
+  folder = io.Folder.open_to_read(options.folder.path())
+  contents = packet.parse(folder.read(packet.index_name))
 
-fn refuse(reason: Str) -> u8 {
-  io.report(2, "publish-packet: {system.unquoted_line(reason)}")
+  Job {
+    agenda: agenda.from_env(contents.meeting),
+    host: host.from_env(contents.meeting),
+    packet: contents,
+    folder,
+    max_uploads: options.uploads,
+    settle: options.settle,
+  }
+}
+
+fn run(job: Job) -> u8 {
+  _ = uploads.upload_all(job) catch trouble {
+    Console.print(trouble.reason)
+    return 1
+  }
+
+  0
 }
 
 fn main() -> u8 {
   options = cli.read<Options>("publish-packet") catch e { return cli.report(e) }
-  meeting = read_packet(options.folder.path()) catch e {
-    return match e {
-      io.Error(problem) => refuse("{problem}")
-      packet.InvalidPacket(problem) => refuse("{packet.index_name}: {problem.reason}")
-    }
+  prepared = prepare(options) catch e {
+    return io.report(2, "publish-packet: {system.unquoted_line("{e}")}")
   }
 
-  for file in meeting.files() { Console.print(file.hosted_name()) }
-  0
+  // The pool is quiet because each failure is reported in the clerk's terms.
+  with Ledger = ledger.Records.new(), Http = client.new_pool(quiet: true) { run(prepared) }
 }

@@ -1,11 +1,71 @@
-// These tests run the real main on a simulated machine.
-import server/scenarios { CommandResult, run_command }
+// These tests run the real main against the fakes in services.tests.
+import server/scenarios { Peers, remove_file, run_command, write_file }
+import ./services { Services }
 
 with scenarios
+with Peers = Services.new()
 
-test "a packet that can't be read is refused" {
-  scenarios.run(main, autostart: false, files: [("bad/packet.json", "[]")], () => {
-    expect run_command("absent").exit_code == 2
+fn scene(story: fn()) { services.with_packet(main, story) }
+
+// ## Starting
+
+test "a bad packet, option or setting is refused before anything is sent" {
+  scene(() => {
+    write_file("bad/packet.json", "[]")
     expect run_command("bad").stderr.starts_with("publish-packet: packet.json: ")
+    for command in [
+      "bad", "absent", "packet --uploads 0", "packet --settle 0s", "AGENDA_URL= packet",
+    ] {
+      expect run_command(command).exit_code == 2
+    }
+
+    expect Peers.calls.is_empty()
+  })
+}
+
+// ## Uploading
+
+test "each attachment is stored under its item" {
+  scene(() => {
+    expect run_command("packet").exit_code == 0
+    expect Peers.hosted["1_map.pdf"] == services.Stored { items: ["1"], body: "a map" }
+    expect Peers.hosted["2_advice.pdf"] == services.Stored { items: ["2"], body: "some advice" }
+  })
+}
+
+test "an item that's already confidential is never sent, and needs no files" {
+  scene(() => {
+    Peers.classify("2", "confidential")
+    if each(true, false) { remove_file("packet/legal/advice.pdf") }
+    expect run_command("packet").exit_code == 0
+    expect Peers.count("PUT 2_advice.pdf") == 0
+  })
+}
+
+test "nothing is uploaded if the agenda doesn't know an item" {
+  scene(() => {
+    write_file("packet/packet.json", services.packet_json.replace(`"id": "2"`, `"id": "22"`))
+    run = run_command("packet")
+    expect run.exit_code == 1 and run.stdout.contains("item 22 isn't on the agenda")
+    expect Peers.hosted.is_empty()
+  })
+}
+
+test "an upload is tried three times, unless it's refused" {
+  (status, attempts) = each((500, 3), (429, 3), (403, 1))
+  scene(() => {
+    Peers.inject("PUT 1_map.pdf", :status(status), times: 99)
+    run = run_command("packet")
+    expect run.exit_code == 1 and run.stdout.contains("can't upload map.pdf")
+    expect Peers.count("PUT 1_map.pdf") == attempts
+  })
+}
+
+test "an upload isn't repeated once its item is confidential" {
+  scene(() => {
+    Peers.inject("PUT 2_advice.pdf", :status(429))
+    Peers.reclassify_at("PUT 2_advice.pdf", "2")
+    expect run_command("packet").exit_code == 0
+    expect Peers.count("PUT 2_advice.pdf") == 1
   })
 }

@@ -24,6 +24,10 @@ pub data Attachment { item: Id, path: Text }
 
 pub data InvalidPacket { reason: Text }
 
+pub InvalidPacket is Shown {
+  fn text(self) -> Text { "{index_name}: {@reason}" }
+}
+
 pub fn Attachment.file_name(self) -> Str {
   (whole, after_slash) = @path.cut_last('/')
   after_slash else whole

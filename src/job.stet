@@ -1,0 +1,83 @@
+// One run's inputs, and the steps that its tasks have in common.
+import backoff
+import io
+import system
+import ./agenda { Agenda, Answer }
+import ./host { DocumentHost, Trouble }
+import ./ledger { Ledger }
+import ./packet { Packet }
+
+const max_attempts = 3
+
+pub data Job {
+  packet: Packet,
+  folder: io.Folder,
+  agenda: Agenda,
+  host: DocumentHost,
+  max_uploads: Int,
+  settle: Duration,  // how long the host may take to act on a call that it didn't answer
+}
+
+// Every answer goes through here, so that no task sees a reclassification and drops it.
+pub fn Job.check_agenda(self) -> Answer {
+  answer = @agenda.ask() catch e {
+    fail Trouble { reason: "the agenda can't be checked: {e.operator_message()}" }
+  }
+
+  for item in answer.confidential() {
+    if Ledger.withhold(item) {
+      ledger.changed.wake_all()
+      say("Item {item} is confidential.")
+    }
+  }
+
+  answer
+}
+
+// Fails unless a fresh check shows that all of these items are public.
+pub fn Job.require_public(self, items: [Text]) {
+  claim if succeeds {
+    last Job.check_agenda returned answer and every item in items { answer.is_public(item) }
+  }
+
+  answer = @check_agenda()
+  for item in items {
+    if Ledger.is_confidential(item) {
+      fail Trouble { reason: "item {item} is confidential", is_lasting: true }
+    }
+
+    if not answer.is_public(item) {
+      fail Trouble { reason: "item {item} isn't on the agenda", is_lasting: true }
+    }
+  }
+}
+
+// Makes one attempt to store a file, and records it in the ledger unless it certainly had no
+// effect.
+pub fn Job.recording<T>(self, name: Str, items: [Text], store: fn() -> T fails Trouble) -> T {
+  stored = store() catch trouble {
+    if trouble.may_take_effect { record(name, items, Clock.monotonic() + @settle) }
+    fail trouble
+  }
+
+  record(name, items, Clock.monotonic())
+  stored
+}
+
+fn record(name: Str, items: [Text], settles_at: MonotonicTime) {
+  Ledger.record_file(name, items, settles_at)
+  ledger.changed.wake_all()
+}
+
+pub fn retrying<T>(attempt: fn() -> T fails Trouble) -> T {
+  var retries = backoff.Backoff.new(max_attempts, first_delay: 1s)
+  loop {
+    return attempt() catch trouble {
+      if not trouble.is_lasting and retries.wait(trouble.retry_after) { continue }
+      fail trouble
+    }
+  }
+}
+
+// Progress goes to standard error, so that standard output is just the report.
+pub fn say(message: Str) { Log.line(system.unquoted_line(message)) }

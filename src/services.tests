@@ -1,0 +1,130 @@
+// Fakes of the agenda service and the document host, and a machine that has a packet to publish.
+import codec
+import json { Json }
+import sha256
+import server/scenarios { FakeResponse, PeerRequest, Peers, peer_address }
+import ./agenda
+
+pub data Stored { items: List<Text>, body: Text }
+
+// What the host does in place of handling a call normally.
+pub type Fault =
+  | status(Int)           // does nothing, and responds with this
+  | lose_reply            // does the work, and hangs up
+  | slow_reply(Duration)  // does the work, and responds after this long
+  | land_after(Duration)  // never responds, and does the work after this long
+
+// A call is named by its method and the last part of its path, as in "PUT 1_map.pdf".
+pub shared type Services {
+  pub classifications: Map<Text, Text> = Map.of_pairs([("1", "public"), ("2", "public")]),
+  pub hosted: Map<Text, Stored> = Map(),
+  pub calls: List<Text> = [],
+  faults: Map<Text, (Fault, Int)> = Map(),
+  triggers: Map<Text, Text> = Map(),
+  in_transit: List<(Moment, PeerRequest)> = [],
+}
+
+pub fn Services.new() -> Services { Services {} }
+
+pub fn Services.classify(edit self, item: Str, classification: Str) {
+  @classifications[item] = classification
+}
+
+// The item becomes confidential just as this call arrives.
+pub fn Services.reclassify_at(edit self, call: Str, item: Str) { @triggers[call] = item }
+
+pub fn Services.inject(edit self, call: Str, fault: Fault, times: Int = 1) {
+  @faults[call] = (fault, times)
+}
+
+pub fn Services.count(self, call: Str) -> Int { @calls.count(each => each == call) }
+
+// The names on the host once everything that's in transit has landed.
+pub fn Services.names_in_the_end(edit self) -> List<Text> {
+  for (_, request) in replace(edit @in_transit, []) { _ = @handle_document(request) }
+  @hosted.keys().sorted()
+}
+
+pub Services is Peers {
+  fn respond(edit self, request: PeerRequest) -> FakeResponse {
+    @land_due(request.at)
+    call = "{request.route[0]} {request.route[request.route.size - 1]}"
+    @calls.push(call)
+    if @triggers.swap_remove(call) is some(item) { @classify(item, "confidential") }
+
+    // A link has to be checked as the public would follow it.
+    token = if request.route[0] == "HEAD" { none } else { some("Bearer {request.peer}-token") }
+    expect request.header("authorization") == token
+
+    match @next_fault(call) {
+      none => @handle(request)
+      some(:status(status)) => FakeResponse { status }
+      some(:lose_reply) => FakeResponse { ..@handle(request), status: 0 }
+      some(:slow_reply(delay)) => FakeResponse { ..@handle(request), delay_ms: delay.ms() }
+      some(:land_after(delay)) => {
+        @in_transit.push((request.at + delay, request))
+        FakeResponse { status: 0, delay_ms: 60_000 }
+      }
+    }
+  }
+}
+
+fn Services.next_fault(edit self, call: Str) -> Fault? {
+  (fault, times) = try @faults.get(call)
+  if times == 0 { return none }
+  @faults[call] = (fault, times - 1)
+  fault
+}
+
+fn Services.land_due(edit self, now: Moment) {
+  due = @in_transit.filter(((lands_at, _)) => lands_at <= now)
+  @in_transit.retain(((lands_at, _)) => lands_at > now)
+  for (_, request) in due { _ = @handle_document(request) }
+}
+
+fn Services.handle(edit self, request: PeerRequest) -> FakeResponse {
+  if request.peer == "documents" { return @handle_document(request) }
+
+  expect request.route == ["GET", "meetings", "m1", "items"]
+  items = @classifications.map((id, classification) => agenda.Entry { id, classification })
+  FakeResponse { body: json.encode(agenda.Answer { items }) }
+}
+
+fn Services.handle_document(edit self, request: PeerRequest) -> FakeResponse {
+  match request.route {
+    ["PUT", "meetings", "m1", name] => {
+      listed = request.header("x-items") else ""
+      items = listed.split(',').filter(item => item != "").map(item => copy item)
+      @hosted[name] = Stored { items, body: request.body }
+      FakeResponse { status: 201 }
+    }
+    ["HEAD", "meetings", "m1", name] => {
+      file = @hosted.get(name) else return FakeResponse { status: 404 }
+      FakeResponse { headers: [("etag", "\"{codec.hex(sha256.sha256(file.body))}\"")] }
+    }
+    else => FakeResponse { status: 400 }
+  }
+}
+
+pub const packet_json = """
+  \{"meeting": "m1", "title": "Council", "items": [
+    \{"id": "1", "title": "Roads", "minutes": "Passed.", "attachments": ["map.pdf"]},
+    \{"id": "2", "title": "Lawsuit", "minutes": "Settled.", "attachments": ["legal/advice.pdf"]}
+  ]}
+  """
+
+// Runs the story on a machine whose folder "packet" is ready to publish.
+pub fn with_packet(main: concurrent fn() -> u8, story: fn()) {
+  settings: [Str] = [
+    "AGENDA_URL={peer_address("agenda")}",
+    "AGENDA_TOKEN=agenda-token",
+    "DOCUMENTS_URL={peer_address("documents")}",
+    "DOCUMENTS_TOKEN=documents-token",
+  ]
+  files: [(Str, [u8])] = [
+    ("packet/packet.json", packet_json),
+    ("packet/map.pdf", "a map"),
+    ("packet/legal/advice.pdf", "some advice"),
+  ]
+  scenarios.run(main, autostart: false, settings: settings, files: files, story)
+}
