@@ -7,6 +7,7 @@ pub const changed = tasks.Notify.new()
 pub shared port Ledger = Records {
   withhold,
   confidential,
+  confidential_count,
   is_confidential,
   record_file,
   confirm_removal,
@@ -35,6 +36,8 @@ pub fn Records.withhold(edit self, item: Str) -> Bool {
 }
 
 pub fn Records.confidential(self) -> Set<Text> { @withheld }
+
+pub fn Records.confidential_count(self) -> Int { @withheld.size }
 
 pub fn Records.is_confidential(self, item: Str) -> Bool { @withheld.has(item) }
 

@@ -11,6 +11,7 @@ import ./host
 import ./job { Job }
 import ./ledger { Ledger }
 import ./packet
+import ./publishing
 import ./uploads
 
 // Publishes a meeting's minutes and attachments, and withdraws whatever becomes confidential.
@@ -40,7 +41,7 @@ fn prepare(options: Options) -> Job {
 }
 
 fn run(job: Job) -> u8 {
-  _ = uploads.upload_all(job) catch trouble {
+  publishing.publish(job, uploads.upload_all(job)) catch trouble {
     Console.print(trouble.reason)
     return 1
   }

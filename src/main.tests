@@ -1,5 +1,5 @@
 // These tests run the real main against the fakes in services.tests.
-import server/scenarios { Peers, remove_file, run_command, write_file }
+import server/scenarios { Peers, peer_address, remove_file, run_command, write_file }
 import ./services { Services }
 
 with scenarios
@@ -67,5 +67,73 @@ test "an upload isn't repeated once its item is confidential" {
     Peers.reclassify_at("PUT 2_advice.pdf", "2")
     expect run_command("packet").exit_code == 0
     expect Peers.count("PUT 2_advice.pdf") == 1
+  })
+}
+
+// ## Publishing
+
+fn published_page() -> Text { Peers.hosted["minutes.html"].body }
+
+fn expect_item_2_is_withheld() {
+  page = published_page()
+  expect page.contains("1_map.pdf") and page.contains("Withheld as confidential")
+  expect not ["Lawsuit", "Settled", "advice"].any(word => page.contains(word))
+  expect Peers.hosted["minutes.html"].items == ["1"]
+}
+
+test "the minutes link to every attachment" {
+  scene(() => {
+    expect run_command("packet").exit_code == 0
+    for name in ["1_map.pdf", "2_advice.pdf"] {
+      expect published_page().contains("href=\"{peer_address("documents")}/meetings/m1/{name}\"")
+    }
+  })
+}
+
+test "the minutes don't go out with a broken link" {
+  scene(() => {
+    match each(1, 2, 3) {
+      1 => remove_file("packet/map.pdf")
+      2 => Peers.inject("PUT 1_map.pdf", :status(201))  // The host says yes, and loses the file.
+      else => Peers.inject("HEAD 1_map.pdf", :status(500), times: 99)
+    }
+
+    run = run_command("packet")
+    expect run.exit_code == 1 and run.stdout.contains("map.pdf")
+    expect Peers.count("PUT minutes.html") == 0 and Peers.count("HEAD 1_map.pdf") <= 3
+  })
+}
+
+test "a link that's slow to appear is tried again" {
+  scene(() => {
+    Peers.inject("HEAD 1_map.pdf", :status(404), times: 2)
+    expect run_command("packet").exit_code == 0
+  })
+}
+
+test "an item that's reclassified while the links are checked never gets into the minutes" {
+  scene(() => {
+    Peers.reclassify_at("HEAD 2_advice.pdf", "2")
+    expect run_command("packet").exit_code == 0
+    expect Peers.count("PUT minutes.html") == 1
+    expect_item_2_is_withheld()
+  })
+}
+
+test "each attempt to publish checks the agenda again" {
+  scene(() => {
+    Peers.inject("PUT minutes.html", :status(429))
+    Peers.reclassify_at("PUT minutes.html", "2")
+    expect run_command("packet").exit_code == 0
+    expect Peers.count("PUT minutes.html") == 2
+    expect_item_2_is_withheld()
+  })
+}
+
+test "minutes that the public can't reach aren't reported as published" {
+  scene(() => {
+    Peers.inject("HEAD minutes.html", :status(403), times: 99)
+    run = run_command("packet")
+    expect run.exit_code == 1 and run.stdout.contains("the link to the minutes doesn't work")
   })
 }

@@ -1,0 +1,84 @@
+// Publishes the minutes.
+import tasks
+import ./host { Digest, DocumentHost, Trouble }
+import ./job { Job, retrying, say }
+import ./ledger { Ledger }
+import ./minutes { Edition }
+import ./packet { Attachment }
+
+// `stored` has what was uploaded for every item that isn't confidential.
+pub fn publish(job: Job, stored: Map<Text, Digest>) {
+  loop {
+    confidential = Ledger.confidential()
+    edition = minutes.edition(job.packet, confidential)
+
+    // A reclassification cancels the work on this edition, and isn't counted as a failure.
+    tasks.cancel_when(
+      () => publish_edition(job, edition, stored),
+      () => { _ = wait_for_reclassification(confidential.size, forever) },
+    ) catch trouble {
+      if Ledger.confidential_count() > confidential.size { continue }
+      fail trouble
+    }
+
+    say("Published the minutes.")
+    return
+  }
+}
+
+fn publish_edition(job: Job, edition: Edition, stored: Map<Text, Digest>) {
+  claim if succeeds { DocumentHost.store_minutes returned _ }
+
+  digest = retrying(() => try_publish(job, edition, stored))
+  retrying(() => job.host.check_link(host.minutes_name, digest)) catch trouble {
+    fail Trouble { ..trouble, reason: "the link to the minutes doesn't work: {trouble.reason}" }
+  }
+}
+
+// Each attempt makes both checks again. The agenda comes last, so that its answer is the fresher.
+fn try_publish(job: Job, edition: Edition, stored: Map<Text, Digest>) -> Digest {
+  claim before DocumentHost.store_minutes(_, _, _) {
+    every file in edition.links() { check_attachment(file: file) returned _ }
+  }
+
+  claim before DocumentHost.store_minutes(_, _, _) {
+    check_links returned _ and after check_links(_, _, _) returned _ {
+      last Job.check_agenda returned answer
+        and every item in edition.items() { answer.is_public(item) }
+    }
+  }
+
+  items = edition.items()
+  page = edition.html(file => job.host.link(file.hosted_name())).text()
+  check_links(job, edition.links(), stored)
+  job.require_public(items)
+  job.recording(host.minutes_name, items, () => job.host.store_minutes(items, page)) catch trouble {
+    fail Trouble { ..trouble, reason: "can't store the minutes: {trouble.reason}" }
+  }
+}
+
+fn check_links(job: Job, files: [Attachment], stored: Map<Text, Digest>) {
+  claim if succeeds {
+    every file in files { check_attachment(file: file) returned _ }
+  }
+
+  _ = tasks.map(files, max_tasks: job.max_uploads, file => check_attachment(job, file, stored))
+}
+
+fn check_attachment(job: Job, file: Attachment, stored: Map<Text, Digest>) {
+  claim if succeeds { DocumentHost.check_link(name: file.hosted_name()) returned _ }
+
+  name = file.hosted_name()
+  digest = stored.get(name) else panic("an item that was skipped stays confidential")
+  retrying(() => job.host.check_link(name, digest)) catch trouble {
+    fail Trouble {
+      reason: "the link to {file.path} doesn't work: {trouble.reason}",
+      is_lasting: true,
+    }
+  }
+}
+
+// Returns true as soon as more than `known` items are confidential.
+fn wait_for_reclassification(known: Int, timeout: Duration) -> Bool {
+  ledger.changed.wait_until(timeout, () => Ledger.confidential_count() > known)
+}
