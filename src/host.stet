@@ -96,6 +96,21 @@ pub fn DocumentHost.check_link(self, name: Str, digest: Digest) {
   }
 }
 
+pub fn DocumentHost.remove(self, name: Str) {
+  sent = @api.send(@path(name), web.Request { method: "DELETE", effect: :once })
+  if sent.status() is not some(200 | 204 | 404) { fail trouble(sent) }
+}
+
+// Fails unless the public is told that there's no such file.
+pub fn DocumentHost.check_gone(self, name: Str) {
+  sent = @visitor.send(@path(name), web.Request { method: "HEAD" })
+  match sent.status() {
+    some(404 | 410) => {}
+    some(200) => fail Trouble { reason: "its link still works" }
+    else => fail trouble(sent)
+  }
+}
+
 fn trouble(sent: web.SendResult) -> Trouble {
   Trouble {
     reason: sent.describe(),

@@ -15,6 +15,7 @@ pub data Job {
   agenda: Agenda,
   host: DocumentHost,
   max_uploads: Int,
+  poll: Duration,    // the time between two looks at the agenda, or two rounds of removals
   settle: Duration,  // how long the host may take to act on a call that it didn't answer
 }
 
@@ -66,7 +67,7 @@ pub fn Job.recording<T>(self, name: Str, items: [Text], store: fn() -> T fails T
 
 fn record(name: Str, items: [Text], settles_at: MonotonicTime) {
   Ledger.record_file(name, items, settles_at)
-  ledger.changed.wake_all()
+  if Ledger.is_exposed(name) { ledger.changed.wake_all() }
 }
 
 pub fn retrying<T>(attempt: fn() -> T fails Trouble) -> T {

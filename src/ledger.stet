@@ -1,7 +1,7 @@
 // What the run knows: which items are confidential, and which files may be on the host.
 import tasks
 
-// Whoever changes the ledger wakes this.
+// Woken when an item becomes confidential, and when the exposed files have changed.
 pub const changed = tasks.Notify.new()
 
 pub shared port Ledger = Records {
@@ -11,6 +11,7 @@ pub shared port Ledger = Records {
   is_confidential,
   record_file,
   confirm_removal,
+  note_problem,
   files,
   exposed,
   is_exposed,
@@ -20,6 +21,7 @@ pub shared port Ledger = Records {
 pub data HostedFile {
   items: List<Text>,          // every item that a version of it discloses
   settles_at: MonotonicTime,  // no upload of it can land after this
+  problem: Text? = none,      // why a removal last failed
 }
 
 pub type Records { withheld: Set<Text> = Set(), hosted: Map<Text, HostedFile> = Map() }
@@ -74,6 +76,12 @@ pub fn Records.confirm_removal(edit self, name: Str, began_at: MonotonicTime) ->
   if began_at <= file.settles_at { return false }
   _ = @hosted.swap_remove(name)
   true
+}
+
+// Returns true if that's news.
+pub fn Records.note_problem(edit self, name: Str, problem: Str) -> Bool {
+  edit file = @hosted.get(name) else return false
+  replace(edit file.problem, problem) != problem
 }
 
 pub fn Records.files(self) -> Map<Text, HostedFile> { @hosted }

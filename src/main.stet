@@ -11,13 +11,13 @@ import ./host
 import ./job { Job }
 import ./ledger { Ledger }
 import ./packet
-import ./publishing
-import ./uploads
+import ./worker
 
 // Publishes a meeting's minutes and attachments, and withdraws whatever becomes confidential.
 data Options {
   folder: cli.File,          // holds packet.json and the attachments
   uploads: UploadCount = 4,  // how many files to upload at once
+  poll: Period = 2s,         // how often to look at the agenda
   settle: Period = 30s,      // how long the host may take to act on a call that it didn't answer
 }
 
@@ -36,17 +36,18 @@ fn prepare(options: Options) -> Job {
     packet: contents,
     folder,
     max_uploads: options.uploads,
+    poll: options.poll,
     settle: options.settle,
   }
 }
 
 fn run(job: Job) -> u8 {
-  publishing.publish(job, uploads.upload_all(job)) catch trouble {
-    Console.print(trouble.reason)
-    return 1
-  }
+  outcome = worker.run(job)
 
-  0
+  // The report may be the only list of exposed files, so it mustn't be lost with the output.
+  text = outcome.text()
+  io.write_stdout(text) catch _ { io.print_error(text) }
+  outcome.exit_code()
 }
 
 fn main() -> u8 {

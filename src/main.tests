@@ -1,5 +1,7 @@
 // These tests run the real main against the fakes in services.tests.
-import server/scenarios { Peers, peer_address, remove_file, run_command, write_file }
+import server/scenarios {
+  Peers, peer_address, remove_file, run_command, start_command, wait, write_file,
+}
 import ./services { Services }
 
 with scenarios
@@ -135,5 +137,91 @@ test "minutes that the public can't reach aren't reported as published" {
     Peers.inject("HEAD minutes.html", :status(403), times: 99)
     run = run_command("packet")
     expect run.exit_code == 1 and run.stdout.contains("the link to the minutes doesn't work")
+  })
+}
+
+// ## Withdrawing
+
+fn link(name: Str) -> Text { "{peer_address("documents")}/meetings/m1/{name}" }
+
+// The names of the files that a report lists.
+fn listed_in(output: Str) -> List<Text> {
+  output.lines().filter_map(line => {
+    rest = try line.strip_prefix("  {link("")}")
+    copy rest.cut(' ').0
+  })
+}
+
+test "an item's files are removed, however their upload ends" {
+  fault = each(
+    services.Fault.slow_reply(0s),
+    :slow_reply(9s),
+    :lose_reply,
+    :land_after(5s),
+    :land_after(30s),
+  )
+  scene(() => {
+    Peers.inject("PUT 2_advice.pdf", fault)
+    Peers.reclassify_at("PUT 2_advice.pdf", "2")
+    run = run_command("packet")
+    expect run.exit_code == 0
+    expect run.stdout
+      == "The minutes are published at {link("minutes.html")}\nWithheld as confidential: item 2\n"
+    expect Peers.names_in_the_end() == ["1_map.pdf", "minutes.html"]
+    expect_item_2_is_withheld()
+  })
+}
+
+test "an upload is canceled without waiting for its timeout, and the others go on" {
+  scene(() => {
+    Peers.inject("PUT 1_map.pdf", :slow_reply(9s))
+    Peers.reclassify_at("PUT 1_map.pdf", "1")
+    _ = start_command("packet --uploads 1")
+    wait(1s)
+    expect Peers.hosted.keys() == ["1_map.pdf"]
+    wait(2s)
+    expect not Peers.hosted.has("1_map.pdf") and Peers.hosted.has("2_advice.pdf")
+  })
+}
+
+test "a straggler is removed soon after it lands" {
+  scene(() => {
+    Peers.inject("PUT 2_advice.pdf", :land_after(15s))
+    Peers.reclassify_at("PUT 2_advice.pdf", "2")
+    process = start_command("packet")
+    wait(18s)
+    expect not Peers.names_in_the_end().has("2_advice.pdf") and process.exit_code() is none
+  })
+}
+
+test "a removal that fails is tried again" {
+  scene(() => {
+    Peers.inject("DELETE 2_advice.pdf", each(services.Fault.status(500), :lose_reply), times: 3)
+    Peers.reclassify_at("HEAD 2_advice.pdf", "2")
+    expect run_command("packet").exit_code == 0
+    expect not Peers.hosted.has("2_advice.pdf")
+  })
+}
+
+test "the clerk is told of just the file whose removal isn't confirmed" {
+  // With a 204, the host says that the file is removed, and goes on serving it.
+  status = each(500, 403, 204)
+  scene(() => {
+    Peers.inject("DELETE 2_advice.pdf", :status(status), times: 999)
+    Peers.reclassify_at("HEAD 1_map.pdf", "1")
+    Peers.reclassify_at("HEAD 2_advice.pdf", "2")
+    run = run_command("packet")
+    expect run.exit_code == 3 and run.stdout.contains("MAY STILL BE EXPOSED")
+    expect listed_in(run.stdout) == ["2_advice.pdf"]
+    expect run.stderr.count("can't confirm the removal of 2_advice.pdf") == 1
+  })
+}
+
+test "a file that the host refused isn't reported as exposed" {
+  scene(() => {
+    Peers.inject("PUT 2_advice.pdf", :status(429))
+    Peers.inject("DELETE 2_advice.pdf", :status(500), times: 999)
+    Peers.reclassify_at("PUT 2_advice.pdf", "2")
+    expect run_command("packet").exit_code == 0
   })
 }

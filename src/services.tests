@@ -98,6 +98,9 @@ fn Services.handle_document(edit self, request: PeerRequest) -> FakeResponse {
       @hosted[name] = Stored { items, body: request.body }
       FakeResponse { status: 201 }
     }
+    ["DELETE", "meetings", "m1", name] => {
+      FakeResponse { status: if @hosted.swap_remove(name) is none { 404 } else { 204 } }
+    }
     ["HEAD", "meetings", "m1", name] => {
       file = @hosted.get(name) else return FakeResponse { status: 404 }
       FakeResponse { headers: [("etag", "\"{codec.hex(sha256.sha256(file.body))}\"")] }
