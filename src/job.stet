@@ -15,6 +15,7 @@ pub data Job {
   agenda: Agenda,
   host: DocumentHost,
   max_uploads: Int,
+  watch: Duration,   // how long to go on watching once the minutes are out
   poll: Duration,    // the time between two looks at the agenda, or two rounds of removals
   settle: Duration,  // how long the host may take to act on a call that it didn't answer
 }

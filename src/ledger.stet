@@ -12,6 +12,9 @@ pub shared port Ledger = Records {
   record_file,
   confirm_removal,
   note_problem,
+  expect_late_removal,
+  removals_settle_at,
+  may_be_hosted,
   files,
   exposed,
   is_exposed,
@@ -24,7 +27,11 @@ pub data HostedFile {
   problem: Text? = none,      // why a removal last failed
 }
 
-pub type Records { withheld: Set<Text> = Set(), hosted: Map<Text, HostedFile> = Map() }
+pub type Records {
+  withheld: Set<Text> = Set(),
+  hosted: Map<Text, HostedFile> = Map(),
+  late_removals: Map<Text, MonotonicTime> = Map(),
+}
 
 pub fn Records.new() -> Records { Records {} }
 
@@ -83,6 +90,17 @@ pub fn Records.note_problem(edit self, name: Str, problem: Str) -> Bool {
   edit file = @hosted.get(name) else return false
   replace(edit file.problem, problem) != problem
 }
+
+// A removal that got no answer could take down a newer file of the same name, until `settles_at`.
+pub fn Records.expect_late_removal(edit self, name: Str, settles_at: MonotonicTime) {
+  @late_removals[name] = max(@removals_settle_at(name), settles_at)
+}
+
+pub fn Records.removals_settle_at(self, name: Str) -> MonotonicTime {
+  @late_removals.get(name) else MonotonicTime.distant_past()
+}
+
+pub fn Records.may_be_hosted(self, name: Str) -> Bool { @hosted.has(name) }
 
 pub fn Records.files(self) -> Map<Text, HostedFile> { @hosted }
 

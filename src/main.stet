@@ -17,11 +17,13 @@ import ./worker
 data Options {
   folder: cli.File,          // holds packet.json and the attachments
   uploads: UploadCount = 4,  // how many files to upload at once
+  watch: Wait = 1m,          // how long to go on watching the agenda once the minutes are out
   poll: Period = 2s,         // how often to look at the agenda
   settle: Period = 30s,      // how long the host may take to act on a call that it didn't answer
 }
 
 type UploadCount = Int where it >= 1, "must be at least 1"
+type Wait = Duration where it >= 0s, "can't be negative"
 type Period = Duration where it > 0s, "must be more than 0s"
 
 Options is cli.Cli { folder as "FOLDER" }
@@ -36,6 +38,7 @@ fn prepare(options: Options) -> Job {
     packet: contents,
     folder,
     max_uploads: options.uploads,
+    watch: options.watch,
     poll: options.poll,
     settle: options.settle,
   }

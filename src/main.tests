@@ -1,6 +1,6 @@
 // These tests run the real main against the fakes in services.tests.
 import server/scenarios {
-  Peers, peer_address, remove_file, run_command, start_command, wait, write_file,
+  Peers, becomes_true, peer_address, remove_file, run_command, start_command, wait, write_file,
 }
 import ./services { Services }
 
@@ -223,5 +223,72 @@ test "a file that the host refused isn't reported as exposed" {
     Peers.inject("DELETE 2_advice.pdf", :status(500), times: 999)
     Peers.reclassify_at("PUT 2_advice.pdf", "2")
     expect run_command("packet").exit_code == 0
+  })
+}
+
+// ## Replacing the minutes
+
+test "minutes that are out are replaced when an item in them is reclassified" {
+  scene(() => {
+    process = start_command("packet --watch 5m")
+    wait(4m)
+    expect published_page().contains("Lawsuit")
+
+    Peers.classify("2", "confidential")
+    wait(3s)
+    expect Peers.names_in_the_end() == ["1_map.pdf", "minutes.html"]
+    expect_item_2_is_withheld()
+    expect process.wait_for_exit(1m) == 0
+  })
+}
+
+test "minutes that are on their way can't land on top of their replacement" {
+  fault = each(services.Fault.slow_reply(0s), :lose_reply, :land_after(25s))
+  scene(() => {
+    Peers.inject("PUT minutes.html", fault)
+    Peers.reclassify_at("PUT minutes.html", "2")
+    expect run_command("packet --watch 0s").exit_code == 0
+    expect Peers.names_in_the_end() == ["1_map.pdf", "minutes.html"]
+    expect_item_2_is_withheld()
+  })
+}
+
+test "a removal that lands late can't take down the new minutes" {
+  scene(() => {
+    Peers.reclassify_at("HEAD minutes.html", "2")
+    Peers.inject("DELETE minutes.html", :land_after(25s))
+    expect run_command("packet").exit_code == 0
+    expect Peers.names_in_the_end() == ["1_map.pdf", "minutes.html"]
+  })
+}
+
+test "minutes that can't be withdrawn are reported as exposed" {
+  scene(() => {
+    Peers.reclassify_at("HEAD minutes.html", "2")
+    Peers.inject("DELETE minutes.html", :status(500), times: 999)
+    run = run_command("packet")
+    expect run.exit_code == 3 and listed_in(run.stdout) == ["minutes.html"]
+  })
+}
+
+test "the clerk is told that minutes whose replies were lost may be out" {
+  scene(() => {
+    Peers.inject("PUT minutes.html", :lose_reply, times: 3)
+    run = run_command("packet")
+    expect run.exit_code == 1 and run.stdout.contains("Minutes may be at {link("minutes.html")}")
+  })
+}
+
+test "minutes that are withdrawn as the run ends aren't reported as published" {
+  scene(() => {
+    // The run goes on past its watch, because it's waiting to confirm this removal.
+    Peers.inject("DELETE 2_advice.pdf", :status(500), times: 20)
+    Peers.reclassify_at("HEAD 2_advice.pdf", "2")
+    process = start_command("packet --watch 0s")
+    expect becomes_true(1m, () => process.stderr().contains("Published"))
+    wait(1s)
+    Peers.classify("1", "confidential")
+    expect process.wait_for_exit(2m) == 1 and process.stdout().contains("as the run was ending")
+    expect Peers.names_in_the_end().is_empty()
   })
 }

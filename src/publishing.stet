@@ -1,13 +1,31 @@
-// Publishes the minutes.
+// Publishes the minutes, and replaces them when an item in them becomes confidential.
 import tasks
 import ./host { Digest, DocumentHost, Trouble }
 import ./job { Job, retrying, say }
 import ./ledger { Ledger }
 import ./minutes { Edition }
 import ./packet { Attachment }
+import ./withdrawing
 
-// `stored` has what was uploaded for every item that isn't confidential.
-pub fn publish(job: Job, stored: Map<Text, Digest>) {
+// Publishes the minutes, and then publishes them again after each reclassification, until the time
+// to watch is over. `stored` has what was uploaded for every item that isn't confidential.
+pub fn publish_and_watch(job: Job, stored: Map<Text, Digest>) {
+  var known = publish(job, stored)
+  deadline = Clock.monotonic() + job.watch
+  loop {
+    if not wait_for_reclassification(known, deadline - Clock.monotonic()) {
+      // A last look, while there's still time to replace the minutes. If the agenda is down, the
+      // minutes stay as they are.
+      _ = job.check_agenda() catch _ { return }
+      if Ledger.confidential_count() == known { return }
+    }
+
+    known = publish(job, stored)
+  }
+}
+
+// Returns how many items were confidential for the edition that went out.
+fn publish(job: Job, stored: Map<Text, Digest>) -> Int {
   loop {
     confidential = Ledger.confidential()
     edition = minutes.edition(job.packet, confidential)
@@ -22,16 +40,31 @@ pub fn publish(job: Job, stored: Map<Text, Digest>) {
     }
 
     say("Published the minutes.")
-    return
+    return confidential.size
   }
 }
 
 fn publish_edition(job: Job, edition: Edition, stored: Map<Text, Digest>) {
   claim if succeeds { DocumentHost.store_minutes returned _ }
 
+  wait_for_older_minutes(job)
   digest = retrying(() => try_publish(job, edition, stored))
   retrying(() => job.host.check_link(host.minutes_name, digest)) catch trouble {
     fail Trouble { ..trouble, reason: "the link to the minutes doesn't work: {trouble.reason}" }
+  }
+}
+
+// Every edition has the same address. So a new one waits until those that have to be withdrawn are
+// gone for good, and no removal of theirs is still on its way.
+fn wait_for_older_minutes(job: Job) {
+  if not withdrawing.wait_until(job, () => not Ledger.is_exposed(host.minutes_name)) {
+    fail Trouble { reason: "the earlier minutes aren't confirmed to be withdrawn" }
+  }
+
+  quiet_at = Ledger.removals_settle_at(host.minutes_name)
+  now = Clock.monotonic()
+  if now < quiet_at and tasks.sleep(quiet_at - now) is not :woke {
+    fail Trouble { reason: "it was interrupted" }
   }
 }
 

@@ -1,6 +1,9 @@
 // What the clerk is told when the run ends.
 
-pub type Minutes = published(link: Text) | unfinished(reason: Text)
+pub type Minutes =
+  | published(link: Text)
+  | uncertain(link: Text, reason: Text)  // publishing failed, but some edition may be on the host
+  | unpublished(reason: Text)
 
 // A file that's confidential, and whose removal wasn't confirmed.
 pub data Exposure { link: Text, items: List<Text>, reason: Text }
@@ -18,7 +21,8 @@ pub fn Report.exit_code(self) -> u8 {
 pub fn Report.text(self) -> Text {
   var out = match @minutes {
     :published(link) => "The minutes are published at {link}\n"
-    :unfinished(reason) => "Publishing didn't finish: {reason}\n"
+    :uncertain(link, reason) => "Publishing didn't finish: {reason}\nMinutes may be at {link}\n"
+    :unpublished(reason) => "Publishing didn't finish: {reason}\n"
   }
 
   if not @withheld.is_empty() {

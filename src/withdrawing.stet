@@ -61,7 +61,14 @@ fn try_remove(job: Job, name: Str) {
   }
 
   began_at = Clock.monotonic()
-  job.host.remove(name)
+  job.host.remove(name) catch trouble {
+    if trouble.may_take_effect {
+      Ledger.expect_late_removal(name, Clock.monotonic() + job.settle)
+    }
+
+    fail trouble
+  }
+
   job.host.check_gone(name)
   if Ledger.confirm_removal(name, began_at) { say("Withdrew {name}.") }
 }

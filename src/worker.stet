@@ -9,7 +9,7 @@ import ./uploads
 import ./withdrawing
 
 pub fn run(job: Job) -> Report {
-  minutes = tasks.cancel_when(
+  problem = tasks.cancel_when(
     () => {
       outcome = publish(job)
       wind_down(job)
@@ -24,20 +24,29 @@ pub fn run(job: Job) -> Report {
   )
 
   withheld = job.packet.items.map(item => Text(item.id)).filter(id => Ledger.is_confidential(id))
-  Report { minutes, withheld, exposed: exposures(job) }
+  Report { minutes: state_of_minutes(job, problem), withheld, exposed: exposures(job) }
 }
 
-fn publish(job: Job) -> report.Minutes {
-  publishing.publish(job, uploads.upload_all(job)) catch trouble {
-    return :unfinished(trouble.reason)
-  }
+// Returns what kept the minutes from being published, if anything did.
+fn publish(job: Job) -> Text? {
+  publishing.publish_and_watch(job, uploads.upload_all(job)) catch trouble { return trouble.reason }
 
-  :published(job.host.link(host.minutes_name))
+  none
 }
 
 // Every upload has ended by now, so the ledger has all the files that this run may have stored.
 fn wind_down(job: Job) {
   _ = withdrawing.wait_until(job, () => Ledger.exposed().is_empty())
+}
+
+// The minutes may have been withdrawn while the run was winding down.
+fn state_of_minutes(job: Job, problem: Text?) -> report.Minutes {
+  link = job.host.link(host.minutes_name)
+  may_be_up = Ledger.may_be_hosted(host.minutes_name) and not Ledger.is_exposed(host.minutes_name)
+  if may_be_up and problem is none { return :published(link) }
+
+  reason = problem else "an item in the minutes became confidential as the run was ending"
+  if may_be_up { :uncertain(link, reason) } else { :unpublished(reason) }
 }
 
 fn exposures(job: Job) -> List<Exposure> {
