@@ -2,6 +2,7 @@
 // agenda again before it repeats a write.
 import codec
 import io
+import json { Json }
 import sha256 { Sha256 }
 import web
 import ./packet { Id }
@@ -43,7 +44,26 @@ fn at(client: web.Client, meeting: Id) -> DocumentHost {
 fn DocumentHost.path(self, name: Str) -> Url { "/meetings/{@meeting}/{name}" }
 
 pub fn DocumentHost.link(self, name: Str) -> Text {
-  @visitor.site.address_of(@path(name)) else panic("a packet's names are valid in a path")
+  @visitor.site.address_of(@path(name))
+    else panic("names are checked as a packet or a listing is read")
+}
+
+// `items` is what was sent with the file, as its x-items header.
+pub data ListedFile is Json { name: Text, items: List<Text> }
+pub data Listing is Json { files: List<ListedFile> }
+
+pub fn DocumentHost.list(self) -> List<ListedFile> {
+  call = web.Request { headers: [("cache-control", "no-cache")] }
+  sent = @api.send("/meetings/{@meeting}", call)
+  :response(response) = sent else fail trouble(sent)
+  if response.status != 200 { fail trouble(sent) }
+
+  listing = response.parse_json<Listing>() catch e { fail Trouble { reason: e.operator_message() } }
+  if listing.files.any(file => @visitor.site.address_of(@path(file.name)) is none) {
+    fail Trouble { reason: "it lists a name that can't be in an address" }
+  }
+
+  listing.files
 }
 
 // Sends the file in pieces, so that it can be of any size.

@@ -1,7 +1,7 @@
 // What the run knows: which items are confidential, and which files may be on the host.
 import tasks
 
-// Woken when an item becomes confidential, and when the exposed files have changed.
+// Woken when an item becomes confidential, and when the exposed files or the survey change.
 pub const changed = tasks.Notify.new()
 
 pub shared port Ledger = Records {
@@ -15,6 +15,8 @@ pub shared port Ledger = Records {
   expect_late_removal,
   removals_settle_at,
   may_be_hosted,
+  survey,
+  set_survey,
   files,
   exposed,
   is_exposed,
@@ -27,10 +29,16 @@ pub data HostedFile {
   problem: Text? = none,      // why a removal last failed
 }
 
+// Whether the ledger has everything that earlier runs left on the host.
+pub type Survey = complete | incomplete(reason: Text)
+
+pub const survey_under_way: Survey = :incomplete("an earlier run's uploads could still land")
+
 pub type Records {
   withheld: Set<Text> = Set(),
   hosted: Map<Text, HostedFile> = Map(),
   late_removals: Map<Text, MonotonicTime> = Map(),
+  surveyed: Survey = survey_under_way,
 }
 
 pub fn Records.new() -> Records { Records {} }
@@ -101,6 +109,10 @@ pub fn Records.removals_settle_at(self, name: Str) -> MonotonicTime {
 }
 
 pub fn Records.may_be_hosted(self, name: Str) -> Bool { @hosted.has(name) }
+
+pub fn Records.survey(self) -> Survey { @surveyed }
+
+pub fn Records.set_survey(edit self, take survey: Survey) { @surveyed = survey }
 
 pub fn Records.files(self) -> Map<Text, HostedFile> { @hosted }
 

@@ -1,6 +1,7 @@
 // These tests run the real main against the fakes in services.tests.
 import server/scenarios {
-  Peers, becomes_true, peer_address, remove_file, run_command, start_command, wait, write_file,
+  Peers, becomes_true, peer_address, remove_file, run_command, set_peer, start_command, wait,
+  write_file,
 }
 import ./services { Services }
 
@@ -231,7 +232,7 @@ test "a file that the host refused isn't reported as exposed" {
 test "minutes that are out are replaced when an item in them is reclassified" {
   scene(() => {
     process = start_command("packet --watch 5m")
-    wait(4m)
+    wait(5m)
     expect published_page().contains("Lawsuit")
 
     Peers.classify("2", "confidential")
@@ -290,5 +291,102 @@ test "minutes that are withdrawn as the run ends aren't reported as published" {
     Peers.classify("1", "confidential")
     expect process.wait_for_exit(2m) == 1 and process.stdout().contains("as the run was ending")
     expect Peers.names_in_the_end().is_empty()
+  })
+}
+
+// ## Earlier runs, and services that are down
+
+test "running again withdraws what an earlier run published" {
+  scene(() => {
+    expect run_command("packet").exit_code == 0
+    Peers.classify("2", "confidential")
+
+    // It's found on the host, even if the packet no longer mentions it.
+    if each(false, true) {
+      write_file("packet/packet.json", services.packet_json.replace(`"legal/advice.pdf"`, ""))
+    }
+
+    process = start_command("packet")
+    wait(1s)
+    expect Peers.names_in_the_end() == ["1_map.pdf"]
+    expect process.wait_for_exit(2m) == 0
+    expect_item_2_is_withheld()
+  })
+}
+
+test "the straggler of a run that was killed is withdrawn by the next" {
+  scene(() => {
+    Peers.inject("PUT 2_advice.pdf", :land_after(30s))
+    process = start_command("packet")
+    wait(1s)
+    process.signal(:kill)
+    Peers.classify("2", "confidential")
+    expect run_command("packet --watch 0s").exit_code == 0
+    expect Peers.names_in_the_end() == ["1_map.pdf", "minutes.html"]
+  })
+}
+
+test "if the host is down, the clerk is told what an earlier run may have left" {
+  scene(() => {
+    expect run_command("packet").exit_code == 0
+    Peers.classify("2", "confidential")
+    set_peer("documents", :down)
+    run = run_command("packet")
+    expect run.exit_code == 3 and listed_in(run.stdout) == ["2_advice.pdf"]
+    expect run.stdout.contains("An earlier run may have left confidential minutes")
+  })
+}
+
+test "with no listing, attachments are still withdrawn, and no minutes go out" {
+  scene(() => {
+    expect run_command("packet").exit_code == 0
+    Peers.classify("2", "confidential")
+    Peers.inject("GET m1", :status(500), times: 999)
+    run = run_command("packet")
+    expect run.exit_code == 4 and run.stdout.contains("the host's files can't be listed")
+    expect not Peers.hosted.has("2_advice.pdf") and Peers.count("PUT minutes.html") == 1
+  })
+}
+
+test "nothing is uploaded while the agenda is down" {
+  scene(() => {
+    set_peer("agenda", each(scenarios.PeerResponse.down, :stall, :status(401), :status(503)))
+    run = run_command("packet")
+    expect run.exit_code == 1 and run.stdout.contains("the agenda can't be checked")
+    expect Peers.hosted.is_empty()
+  })
+}
+
+test "if the agenda goes down, the minutes stay in, and the clerk is told what's out" {
+  scene(() => {
+    process = start_command("packet")
+    wait(5s)
+    set_peer("agenda", :down)
+    expect process.wait_for_exit(5m) == 4
+    expect listed_in(process.stdout()) == ["1_map.pdf", "2_advice.pdf"]
+    expect Peers.count("PUT minutes.html") == 0
+  })
+}
+
+test "an item that drops off the agenda holds the minutes back" {
+  scene(() => {
+    process = start_command("packet")
+    wait(5s)
+    Peers.unlist("2")
+    expect process.wait_for_exit(5m) == 4 and listed_in(process.stdout()) == ["2_advice.pdf"]
+    expect Peers.count("PUT minutes.html") == 0
+  })
+}
+
+test "an item that's public again stays withheld until the next run" {
+  scene(() => {
+    Peers.classify("2", "confidential")
+    process = start_command("packet")
+    wait(5s)
+    Peers.classify("2", "public")
+    expect process.wait_for_exit(5m) == 0
+    expect_item_2_is_withheld()
+
+    expect run_command("packet").exit_code == 0 and published_page().contains("2_advice.pdf")
   })
 }

@@ -47,11 +47,21 @@ fn publish(job: Job, stored: Map<Text, Digest>) -> Int {
 fn publish_edition(job: Job, edition: Edition, stored: Map<Text, Digest>) {
   claim if succeeds { DocumentHost.store_minutes returned _ }
 
+  wait_for_survey(job)
   wait_for_older_minutes(job)
   digest = retrying(() => try_publish(job, edition, stored))
   retrying(() => job.host.check_link(host.minutes_name, digest)) catch trouble {
     fail Trouble { ..trouble, reason: "the link to the minutes doesn't work: {trouble.reason}" }
   }
+}
+
+// Until then, a call from an earlier run could overwrite the minutes, or break one of their links.
+fn wait_for_survey(job: Job) {
+  if Ledger.survey() is :complete { return }
+
+  say("Waiting for the host to settle before publishing the minutes.")
+  _ = withdrawing.wait_until(job, () => Ledger.survey() is :complete)
+  if Ledger.survey() is :incomplete(reason) { fail Trouble { reason } }
 }
 
 // Every edition has the same address. So a new one waits until those that have to be withdrawn are

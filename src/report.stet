@@ -5,16 +5,27 @@ pub type Minutes =
   | uncertain(link: Text, reason: Text)  // publishing failed, but some edition may be on the host
   | unpublished(reason: Text)
 
-// A file that's confidential, and whose removal wasn't confirmed.
-pub data Exposure { link: Text, items: List<Text>, reason: Text }
+// A file that may be on the host, and the items that make that a concern.
+pub data Concern { link: Text, items: List<Text>, reason: Text }
 
-pub data Report { minutes: Minutes, withheld: List<Text>, exposed: List<Exposure> }
+pub data Report {
+  minutes: Minutes,
+  withheld: List<Text>,
+  exposed: List<Concern>,     // confidential, and not confirmed to be removed
+  unverified: List<Concern>,  // not confirmed to be public
+  survey_problem: Text?,      // why an earlier run's confidential files may have been missed
+}
 
 pub fn Report.exit_code(self) -> u8 {
   claim (result == 3) == (@exposed.size > 0)
-  claim if result == 0 { @minutes is :published(_) }
+  claim (result == 0)
+    == (@minutes is :published(_)
+      and @exposed.size == 0
+      and @unverified.size == 0
+      and @survey_problem is none)
 
   if not @exposed.is_empty() { return 3 }
+  if not @unverified.is_empty() or @survey_problem is not none { return 4 }
   if @minutes is :published(_) { 0 } else { 1 }
 }
 
@@ -29,13 +40,24 @@ pub fn Report.text(self) -> Text {
     out.add("Withheld as confidential: {item_list(@withheld)}\n")
   }
 
-  if not @exposed.is_empty() {
-    out.add(
-      "These confidential files MAY STILL BE EXPOSED. Run this again, or remove them by hand:\n"
-    )
+  out.add(section("These confidential files MAY STILL BE EXPOSED:", @exposed))
+  out.add(
+    section("These files may be on the host, and aren't confirmed to be public:", @unverified)
+  )
+  if @survey_problem is some(reason) {
+    out.add("An earlier run may have left confidential minutes or files on the host: {reason}\n")
   }
 
-  for file in @exposed {
+  if @exit_code() >= 3 { out.add("Run this again, or check the host by hand.\n") }
+
+  out
+}
+
+fn section(heading: Str, files: [Concern]) -> Text {
+  if files.is_empty() { return "" }
+
+  var out = "{heading}\n"
+  for file in files {
     out.add("  {file.link} ({item_list(file.items)}): {file.reason}\n")
   }
 

@@ -4,6 +4,7 @@ import json { Json }
 import sha256
 import server/scenarios { FakeResponse, PeerRequest, Peers, peer_address }
 import ./agenda
+import ./host
 
 pub data Stored { items: List<Text>, body: Text }
 
@@ -29,6 +30,8 @@ pub fn Services.new() -> Services { Services {} }
 pub fn Services.classify(edit self, item: Str, classification: Str) {
   @classifications[item] = classification
 }
+
+pub fn Services.unlist(edit self, item: Str) { _ = @classifications.swap_remove(item) }
 
 // The item becomes confidential just as this call arrives.
 pub fn Services.reclassify_at(edit self, call: Str, item: Str) { @triggers[call] = item }
@@ -97,6 +100,10 @@ fn Services.handle_document(edit self, request: PeerRequest) -> FakeResponse {
       items = listed.split(',').filter(item => item != "").map(item => copy item)
       @hosted[name] = Stored { items, body: request.body }
       FakeResponse { status: 201 }
+    }
+    ["GET", "meetings", "m1"] => {
+      files = @hosted.map((name, file) => host.ListedFile { name, items: file.items })
+      FakeResponse { body: json.encode(host.Listing { files }) }
     }
     ["DELETE", "meetings", "m1", name] => {
       FakeResponse { status: if @hosted.swap_remove(name) is none { 404 } else { 204 } }

@@ -1,30 +1,34 @@
 // One run from start to finish. Publishing is in the foreground, and withdrawing goes on beside it.
 import tasks
+import ./agenda { Answer }
 import ./host
 import ./job { Job }
 import ./ledger { Ledger }
 import ./publishing
-import ./report { Exposure, Report }
+import ./report { Concern, Report }
+import ./survey
 import ./uploads
 import ./withdrawing
 
 pub fn run(job: Job) -> Report {
-  problem = tasks.cancel_when(
-    () => {
-      outcome = publish(job)
-      wind_down(job)
-      outcome
-    },
-    () => {
-      _ = tasks.all(
-        () => withdrawing.watch_agenda(job),
-        () => withdrawing.remove_exposed_files(job),
-      )
-    },
-  )
+  (problem, answer) = tasks.cancel_when(() => (publish(job), wind_down(job)), () => guard(job))
 
-  withheld = job.packet.items.map(item => Text(item.id)).filter(id => Ledger.is_confidential(id))
-  Report { minutes: state_of_minutes(job, problem), withheld, exposed: exposures(job) }
+  Report {
+    minutes: state_of_minutes(job, problem),
+    withheld: job.packet.items.map(item => Text(item.id)).filter(id => Ledger.is_confidential(id)),
+    exposed: exposures(job),
+    unverified: unverified_files(job, answer),
+    survey_problem: survey_problem(),
+  }
+}
+
+// Runs until it's canceled.
+fn guard(job: Job) {
+  _ = tasks.all(
+    () => withdrawing.watch_agenda(job),
+    () => withdrawing.remove_exposed_files(job),
+    () => survey.find_earlier_files(job),
+  )
 }
 
 // Returns what kept the minutes from being published, if anything did.
@@ -34,9 +38,18 @@ fn publish(job: Job) -> Text? {
   none
 }
 
-// Every upload has ended by now, so the ledger has all the files that this run may have stored.
-fn wind_down(job: Job) {
-  _ = withdrawing.wait_until(job, () => Ledger.exposed().is_empty())
+// Every upload has ended by now. Takes a last look at the agenda, and lets the withdrawals finish.
+// Returns the agenda's answer, or none if it couldn't be had.
+fn wind_down(job: Job) -> Answer? {
+  answer = some(job.check_agenda()) catch _ { none }
+  _ = withdrawing.wait_until(job, () => Ledger.exposed().is_empty() and survey_problem() is none)
+  answer
+}
+
+// What earlier runs left only matters if something is confidential.
+fn survey_problem() -> Text? {
+  :incomplete(reason) = Ledger.survey() else return none
+  if Ledger.confidential_count() > 0 { reason } else { none }
 }
 
 // The minutes may have been withdrawn while the run was winding down.
@@ -49,11 +62,25 @@ fn state_of_minutes(job: Job, problem: Text?) -> report.Minutes {
   if may_be_up { :uncertain(link, reason) } else { :unpublished(reason) }
 }
 
-fn exposures(job: Job) -> List<Exposure> {
+fn exposures(job: Job) -> List<Concern> {
   files = Ledger.files()
-  Ledger.exposed().sorted().map(name => Exposure {
+  Ledger.exposed().sorted().map(name => Concern {
     link: job.host.link(name),
     items: files[name].items.filter(item => Ledger.is_confidential(item)),
     reason: files[name].problem else "there wasn't time to confirm that it's gone for good",
   })
+}
+
+// The files that aren't known to be confidential, but that the last look didn't show to be public.
+fn unverified_files(job: Job, answer: Answer?) -> List<Concern> {
+  reason = if answer is none { "the agenda can't be checked" } else { "not on the agenda" }
+  var concerns = List<Concern>()
+  for name, file in Ledger.files() {
+    items = file.items.filter(item => answer?.is_public(item) != true)
+    if not items.is_empty() and not Ledger.is_exposed(name) {
+      concerns.push(Concern { link: job.host.link(name), items, reason })
+    }
+  }
+
+  concerns.sorted_by(concern => concern.link[..])
 }
