@@ -5,6 +5,7 @@
 import cli
 import client
 import io
+import sockets
 import system
 import ./agenda
 import ./host
@@ -45,7 +46,7 @@ fn prepare(options: Options) -> Job {
 }
 
 fn run(job: Job) -> u8 {
-  outcome = worker.run(job)
+  outcome = sockets.receive_signals([:int, :term, :hup], signals => worker.run(job, signals))
 
   // The report may be the only list of exposed files, so it mustn't be lost with the output.
   text = outcome.text()

@@ -1,7 +1,8 @@
 // These tests run the real main against the fakes in services.tests.
+import unix
 import server/scenarios {
-  Peers, becomes_true, peer_address, remove_file, run_command, set_peer, start_command, wait,
-  write_file,
+  HostProcess, Peers, becomes_true, peer_address, remove_file, run_command, set_peer, start_command,
+  wait, write_file,
 }
 import ./services { Services }
 
@@ -388,5 +389,80 @@ test "an item that's public again stays withheld until the next run" {
     expect_item_2_is_withheld()
 
     expect run_command("packet").exit_code == 0 and published_page().contains("2_advice.pdf")
+  })
+}
+
+// ## Shutting down
+
+// Returns one second into a run, with an upload on its way whose item has just been reclassified.
+// The worker hasn't seen that yet.
+fn start_with_straggler() -> HostProcess {
+  Peers.inject("PUT 2_advice.pdf", :land_after(20s))
+  Peers.reclassify_at("PUT 2_advice.pdf", "2")
+  process = start_command("packet")
+  wait(1s)
+  process
+}
+
+test "a shutdown stops the publishing, and still withdraws a straggler" {
+  signal = each(unix.SignalKind.int, :term, :hup)
+  scene(() => {
+    process = start_with_straggler()
+    process.signal(signal)
+    wait(1s)
+    process.signal(:term)
+    expect process.wait_for_exit(40s) == 1
+    expect process.stdout().starts_with("Publishing didn't finish: it was told to stop\n")
+    expect Peers.names_in_the_end() == ["1_map.pdf"]
+  })
+}
+
+test "a shutdown reports a removal that it can't confirm" {
+  scene(() => {
+    process = start_with_straggler()
+    Peers.inject("DELETE 2_advice.pdf", :land_after(1h), times: 999)
+    process.signal(:term)
+    expect process.wait_for_exit(70s) == 3 and listed_in(process.stdout()) == ["2_advice.pdf"]
+  })
+}
+
+test "a second Ctrl-C ends the wait, and the straggler is reported" {
+  scene(() => {
+    process = start_with_straggler()
+    process.signal(:int)
+    wait(1s)
+    process.signal(:int)
+    expect process.wait_for_exit(1s) == 3 and listed_in(process.stdout()) == ["2_advice.pdf"]
+  })
+}
+
+test "the exposed files are named before a supervisor can kill the process" {
+  scene(() => {
+    process = start_with_straggler()
+    wait(2s)
+    process.signal(:term)
+    wait(100ms)
+    process.signal(:kill)
+    expect process.stderr().contains("Withdrawing 2_advice.pdf.")
+    expect process.stderr().contains("May still be exposed: {link("2_advice.pdf")}\n")
+  })
+}
+
+test "a shutdown with nothing to withdraw is prompt" {
+  (after, exit_code) = each((5s, 1), (45s, 0))
+  scene(() => {
+    process = start_command("packet")
+    wait(after)
+    process.signal(:term)
+    expect process.wait_for_exit(1s) == exit_code
+  })
+}
+
+test "the report goes to standard error if the output is closed" {
+  scene(() => {
+    process = start_with_straggler()
+    Peers.inject("DELETE 2_advice.pdf", :status(500), times: 999)
+    process.close_output()
+    expect process.wait_for_exit(5m) == 3 and listed_in(process.stderr()) == ["2_advice.pdf"]
   })
 }

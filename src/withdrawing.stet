@@ -27,9 +27,16 @@ pub fn watch_agenda(job: Job) {
 // Runs until it's canceled. Each round removes every exposed file again, which both retries the
 // removals that failed and catches the uploads that have landed since.
 pub fn remove_exposed_files(job: Job) {
+  var tried = Set<Text>()
   while not tasks.is_canceled() {
     // The minutes go first, since they lead readers to the rest.
     names = Ledger.exposed().sorted_by(name => name != host.minutes_name)
+    for name in names {
+      if not tried.has(name) {
+        say("Withdrawing {name}. It may be exposed until that's confirmed.")
+      }
+    }
+
     pauses = tasks.map(names, max_tasks: max_removals, name => remove_file(job, name))
     ledger.changed.wake_all()
 

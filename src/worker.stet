@@ -1,8 +1,9 @@
 // One run from start to finish. Publishing is in the foreground, and withdrawing goes on beside it.
+import sockets { SignalQueue }
 import tasks
 import ./agenda { Answer }
 import ./host
-import ./job { Job }
+import ./job { Job, say }
 import ./ledger { Ledger }
 import ./publishing
 import ./report { Concern, Report }
@@ -10,8 +11,8 @@ import ./survey
 import ./uploads
 import ./withdrawing
 
-pub fn run(job: Job) -> Report {
-  (problem, answer) = tasks.cancel_when(() => (publish(job), wind_down(job)), () => guard(job))
+pub fn run(job: Job, signals: SignalQueue) -> Report {
+  (problem, answer) = tasks.cancel_when(() => publish_and_wind_down(job, signals), () => guard(job))
 
   Report {
     minutes: state_of_minutes(job, problem),
@@ -19,6 +20,33 @@ pub fn run(job: Job) -> Report {
     exposed: exposures(job),
     unverified: unverified_files(job, answer),
     survey_problem: survey_problem(),
+  }
+}
+
+// A signal stops the publishing, but not the withdrawals. Returns what kept the minutes from being
+// published, and the agenda's last answer.
+fn publish_and_wind_down(job: Job, signals: SignalQueue) -> (Text?, Answer?) {
+  (problem, signal) = tasks.race(() => publish(job), () => signals.next())
+  was_stopped = signal is not none
+  answer = tasks.cancel_when(() => wind_down(job), () => wait_for_abort(job, signals, was_stopped))
+  if was_stopped and problem is not none {
+    ("it was told to stop", answer)
+  } else {
+    (problem, answer)
+  }
+}
+
+// Returns at a Ctrl-C that follows another signal. A repeated SIGTERM or SIGHUP needn't come from a
+// person, so it doesn't count.
+fn wait_for_abort(job: Job, signals: SignalQueue, was_stopped: Bool) {
+  if not was_stopped and signals.next() is none { return }
+
+  // Whoever sent the signal may kill the process before the report, so the list comes now too.
+  say("Stopping once the withdrawals are confirmed. Press Ctrl-C to stop without waiting.")
+  for file in exposures(job) { say("May still be exposed: {file.link}") }
+
+  while signals.next() is some(signal) {
+    if signal is :int { return }
   }
 }
 
