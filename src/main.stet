@@ -45,13 +45,15 @@ fn prepare(options: Options) -> Job {
   }
 }
 
+// The report may be the only list of exposed files, so neither a signal nor a closed output may
+// lose it.
 fn run(job: Job) -> u8 {
-  outcome = sockets.receive_signals([:int, :term, :hup], signals => worker.run(job, signals))
-
-  // The report may be the only list of exposed files, so it mustn't be lost with the output.
-  text = outcome.text()
-  io.write_stdout(text) catch _ { io.print_error(text) }
-  outcome.exit_code()
+  sockets.receive_signals([:int, :term, :hup], signals => {
+    outcome = worker.run(job, signals)
+    text = outcome.text()
+    io.write_stdout(text) catch _ { io.print_error(text) }
+    outcome.exit_code()
+  })
 }
 
 fn main() -> u8 {

@@ -1,8 +1,9 @@
 // These tests run the real main against the fakes in services.tests.
+import tasks
 import unix
 import server/scenarios {
-  HostProcess, Peers, becomes_true, peer_address, remove_file, run_command, set_peer, start_command,
-  wait, write_file,
+  CommandResult, HostProcess, Peers, becomes_true, checkpoint, peer_address, remove_file,
+  run_command, set_peer, start_command, wait, write_file,
 }
 import ./services { Services }
 
@@ -464,5 +465,155 @@ test "the report goes to standard error if the output is closed" {
     Peers.inject("DELETE 2_advice.pdf", :status(500), times: 999)
     process.close_output()
     expect process.wait_for_exit(5m) == 3 and listed_in(process.stderr()) == ["2_advice.pdf"]
+  })
+}
+
+// ## Several things at once
+
+test "files are uploaded several at a time, up to the limit" {
+  scene(() => {
+    names: List<Text> = ["a", "b", "c", "d", "e"]
+    listed = names.map(name => "\"{name}\"").join(", ")
+    write_file("packet/packet.json", services.packet_json.replace(`"map.pdf"`, listed))
+    for name in names {
+      write_file("packet/{name}", name)
+      Peers.inject("PUT 1_{name}", :slow_reply(4s))
+    }
+
+    process = start_command("packet --uploads 3")
+    wait(3s)
+    expect Peers.hosted.size == 3
+    expect process.wait_for_exit(2m) == 0 and services.links_in(published_page()).size == 6
+  })
+}
+
+test "two workers on one meeting leave nothing confidential" {
+  scene(() => {
+    Peers.inject("PUT 2_advice.pdf", :land_after(20s))
+    Peers.reclassify_at(each("PUT 2_advice.pdf", "PUT minutes.html"), "2")
+    runs = tasks.map_index(2, _ => run_command("packet"))
+    expect runs.map(run => run.exit_code) == [0, 0]
+    expect Peers.names_in_the_end() == ["1_map.pdf", "minutes.html"]
+    expect_item_2_is_withheld()
+  })
+}
+
+// ## Whatever fails
+
+fn now() -> Moment { Moment.from_ms(checkpoint().at) }
+
+// Compares the report of a run that has just ended with what's on the host once all has landed. It
+// goes by the files' contents, and not by the items that the worker labeled them with.
+fn expect_truthful(run: CommandResult, ended_at: Moment) {
+  expect run.exit_code is 0 | 1 | 3 | 4
+  names = Peers.names_in_the_end()
+
+  for (item, words) in [("1", ["a map", "Passed."]), ("2", ["some advice", "Settled."])] {
+    // The last look at the agenda can take up to 5 s to arrive.
+    should_know = Peers.was_reclassified_before(item, ended_at - 5s)
+      or run.stderr.contains("Item {item} is confidential")
+    for name in names {
+      if should_know and words.any(word => Peers.hosted[name].body.contains(word)) {
+        expect run.exit_code >= 3 and listed_in(run.stdout).has(name)
+      }
+    }
+  }
+
+  if run.stdout.starts_with("The minutes are published") {
+    expect services.links_in(published_page()).all(name => names.has(name))
+  }
+}
+
+// The calls that a test can upset, or have an item reclassified at.
+table Call       | text: Str {
+  put_map        | "PUT 1_map.pdf"
+  put_advice     | "PUT 2_advice.pdf"
+  put_minutes    | "PUT minutes.html"
+  head_advice    | "HEAD 2_advice.pdf"
+  head_minutes   | "HEAD minutes.html"
+  delete_advice  | "DELETE 2_advice.pdf"
+  delete_minutes | "DELETE minutes.html"
+  ask_agenda     | "GET items"
+}
+
+type Mishap = error | busy | lost_reply | slow_reply | lands_soon | lands_late
+
+table fault_for(mishap: Mishap) -> services.Fault {
+  :error      => :status(500)
+  :busy       => :status(429)
+  :lost_reply => :lose_reply
+  :slow_reply => :slow_reply(20s)
+  :lands_soon => :land_after(3s)
+  :lands_late => :land_after(30s)
+}
+
+type Repeats = Int where 1 <= it <= 50
+type Seconds = Int where 1 <= it <= 90
+
+test "the report is true for any mix of faults, reclassifications and shutdown" (
+  mishaps: List<(Call, Mishap, Repeats)>,
+  first_at: Call?,
+  second_at: Call,
+  stop_after: Seconds?,
+) {
+  set_time_limit(120s)
+  scene(() => {
+    for (call, mishap, times) in mishaps {
+      // Only a write can land late.
+      is_write = call.text.starts_with("PUT") or call.text.starts_with("DELETE")
+      is_late = mishap is :lands_soon | :lands_late
+      Peers.inject(
+        call.text,
+        if is_late and not is_write { :lose_reply } else { fault_for(mishap) },
+        times,
+      )
+    }
+
+    if first_at is some(call) { Peers.reclassify_at(call.text, "1") }
+    Peers.reclassify_at(second_at.text, "2")
+
+    process = start_command("packet --watch 0s --poll 5s")
+    if stop_after is some(seconds) and process.wait_for_exit(1s * seconds) is none {
+      process.signal(:term)
+    }
+
+    exit_code = process.wait_for_exit(15m) else panic("the run never ended")
+    expect_truthful(
+      CommandResult { exit_code, stdout: process.stdout(), stderr: process.stderr() },
+      now(),
+    )
+    expect Peers.stale_writes.is_empty()
+  })
+}
+
+test "whatever fails, the report is true, and running again finishes the job" {
+  set_time_limit(120s)
+  call = each("PUT 2_advice.pdf", "PUT minutes.html")
+  scene(() => {
+    Peers.reclassify_at(call, "2")
+    (run, ended_at) = simulate(() => (run_command("packet --watch 0s --poll 16s"), now()))
+    match run.exit_code {
+      137 => {}  // It was killed, so there's no report.
+      2 => expect run.stderr.contains("\"packet") and Peers.calls.is_empty()  // The disk failed.
+      143 => expect Peers.calls.is_empty()  // SIGTERM came before it had started.
+      else => expect_truthful(run, ended_at)
+    }
+
+    expect run_command("packet --watch 0s --poll 16s").exit_code == 0
+    expect Peers.names_in_the_end() == ["1_map.pdf", "minutes.html"]
+    expect_item_2_is_withheld()
+  })
+}
+
+test "the report is true when both services are flaky" (call: Call) {
+  set_time_limit(120s)
+  scene(() => {
+    set_peer("agenda", :flaky(15))
+    set_peer("documents", :flaky(25))
+    Peers.reclassify_at(call.text, "2")
+    run = run_command("packet --watch 0s --poll 5s")
+    ended_at = now()
+    wait(31s)
+    expect_truthful(run, ended_at)
   })
 }

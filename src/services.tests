@@ -20,6 +20,8 @@ pub shared type Services {
   pub classifications: Map<Text, Text> = Map.of_pairs([("1", "public"), ("2", "public")]),
   pub hosted: Map<Text, Stored> = Map(),
   pub calls: List<Text> = [],
+  pub reclassified_at: Map<Text, Moment> = Map(),  // by `reclassify_at`
+  pub stale_writes: List<Text> = [],  // those that came over a second after a reclassification
   faults: Map<Text, (Fault, Int)> = Map(),
   triggers: Map<Text, Text> = Map(),
   in_transit: List<(Moment, PeerRequest)> = [],
@@ -53,7 +55,14 @@ pub Services is Peers {
     @land_due(request.at)
     call = "{request.route[0]} {request.route[request.route.size - 1]}"
     @calls.push(call)
-    if @triggers.swap_remove(call) is some(item) { @classify(item, "confidential") }
+    if @triggers.swap_remove(call) is some(item) {
+      @classify(item, "confidential")
+      _ = @reclassified_at.get_or_insert(item, request.at)
+    }
+
+    if items_in(request).any(item => @was_reclassified_before(item, request.at - 1s)) {
+      @stale_writes.push(call)
+    }
 
     // A link has to be checked as the public would follow it.
     token = if request.route[0] == "HEAD" { none } else { some("Bearer {request.peer}-token") }
@@ -70,6 +79,19 @@ pub Services is Peers {
       }
     }
   }
+}
+
+pub fn Services.was_reclassified_before(self, item: Str, time: Moment) -> Bool {
+  @reclassified_at.get(item) is some(at) and at < time
+}
+
+fn items_in(request: PeerRequest) -> List<Text> {
+  (request.header("x-items") else "").split(',').filter(item => item != "").map(item => copy item)
+}
+
+// The names that a page links to.
+pub fn links_in(page: Str) -> List<Text> {
+  page.lines().filter_map(line => copy (try line.cut_text("/meetings/m1/").1).cut('"').0)
 }
 
 fn Services.next_fault(edit self, call: Str) -> Fault? {
@@ -96,9 +118,12 @@ fn Services.handle(edit self, request: PeerRequest) -> FakeResponse {
 fn Services.handle_document(edit self, request: PeerRequest) -> FakeResponse {
   match request.route {
     ["PUT", "meetings", "m1", name] => {
-      listed = request.header("x-items") else ""
-      items = listed.split(',').filter(item => item != "").map(item => copy item)
-      @hosted[name] = Stored { items, body: request.body }
+      // Minutes never arrive with a broken link, unless its item was withdrawn while they traveled.
+      for linked in links_in(request.body) {
+        expect @hosted.has(linked) or @classifications.get(linked.cut('_').0) == "confidential"
+      }
+
+      @hosted[name] = Stored { items: items_in(request), body: request.body }
       FakeResponse { status: 201 }
     }
     ["GET", "meetings", "m1"] => {
