@@ -132,6 +132,9 @@ pub fn DocumentHost.check_gone(self, name: Str) {
 }
 
 fn trouble(sent: web.SendResult) -> Trouble {
+  // Silence is never taken for a refusal.
+  claim if sent is :lost(_) | :timed_out | :canceled(_) { result.may_take_effect }
+
   Trouble {
     reason: sent.describe(),
     may_take_effect: not sent.shows_not_done(),

@@ -2,6 +2,8 @@
 //
 // AGENDA_URL and DOCUMENTS_URL say where the two services are, and AGENDA_TOKEN and DOCUMENTS_TOKEN
 // are their tokens.
+must only panic explicitly
+
 import cli
 import client
 import io
@@ -12,7 +14,17 @@ import ./host
 import ./job { Job }
 import ./ledger { Ledger }
 import ./packet
+import ./publishing
+import ./uploads
+import ./withdrawing
 import ./worker
+
+// The only ways to put something on the host are the two that check the agenda first.
+claim never uses host.DocumentHost.store_attachment except [uploads.try_upload]
+claim never uses host.DocumentHost.store_minutes except [publishing.try_publish]
+
+// A file leaves the ledger only by way of a removal that's checked.
+claim never uses Ledger.confirm_removal except [withdrawing.try_remove]
 
 // Publishes a meeting's minutes and attachments, and withdraws whatever becomes confidential.
 data Options {

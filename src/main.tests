@@ -164,9 +164,11 @@ test "an item's files are removed, however their upload ends" {
     :land_after(30s),
   )
   scene(() => {
+    // The upload starts late, so that a straggler lands after the last listing of the host.
+    Peers.inject("PUT 1_map.pdf", :slow_reply(9s))
     Peers.inject("PUT 2_advice.pdf", fault)
     Peers.reclassify_at("PUT 2_advice.pdf", "2")
-    run = run_command("packet")
+    run = run_command("packet --uploads 1 --watch 0s")
     expect run.exit_code == 0
     expect run.stdout
       == "The minutes are published at {link("minutes.html")}\nWithheld as confidential: item 2\n"

@@ -45,6 +45,12 @@ pub fn Edition.items(self) -> List<Text> {
 
 // The attachments that it links to.
 pub fn Edition.links(self) -> List<Attachment> {
+  claim every section in @sections {
+    if section is :shown(item) {
+      every file in item.files() { result.has(file) }
+    }
+  }
+
   var files = List<Attachment>()
   for section in @sections {
     if section is :shown(item) { files.append(item.files()) }

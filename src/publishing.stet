@@ -91,6 +91,14 @@ fn try_publish(job: Job, edition: Edition, stored: Map<Text, Digest>) -> Digest 
     }
   }
 
+  claim after DocumentHost.store_minutes(_, _, _) returned _ {
+    Ledger.record_file(name: host.minutes_name) called
+  }
+
+  claim after DocumentHost.store_minutes(_, _, _) failed trouble {
+    not trouble.may_take_effect or Ledger.record_file(name: host.minutes_name) called
+  }
+
   items = edition.items()
   page = edition.html(file => job.host.link(file.hosted_name())).text()
   check_links(job, edition.links(), stored)

@@ -53,6 +53,14 @@ fn try_upload(job: Job, file: Attachment) -> Digest {
     item == file.item and last Job.check_agenda returned answer and answer.is_public(item)
   }
 
+  claim after DocumentHost.store_attachment(_, name, _, _) returned _ {
+    Ledger.record_file(name: name) called
+  }
+
+  claim after DocumentHost.store_attachment(_, name, _, _) failed trouble {
+    not trouble.may_take_effect or Ledger.record_file(name: name) called
+  }
+
   name = file.hosted_name()
   items: List<Text> = [file.item]
   content = job.folder.open(file.path) catch e { fail Trouble { reason: "{e}", is_lasting: true } }
