@@ -1,0 +1,1 @@
+Counsel advises settling before the hearing in March.

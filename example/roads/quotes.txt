@@ -1,0 +1,2 @@
+Hill & Sons: 48,200
+Valley Paving: 51,900

@@ -1,0 +1,127 @@
+#!/usr/bin/env python3
+# Tests the built tool, $PROGRAM, over real sockets and with real signals. It runs in an empty folder.
+import html
+import json
+import os
+import pathlib
+import re
+import signal
+import subprocess
+import threading
+import time
+import urllib.request
+
+from services import Services
+
+port = int(os.environ["PORT"])
+url = f"http://127.0.0.1:{port}"
+services = Services(port, [])
+settings = {
+    "AGENDA_URL": f"{url}/agenda",
+    "AGENDA_TOKEN": "agenda-token",
+    "DOCUMENTS_URL": f"{url}/documents",
+    "DOCUMENTS_TOKEN": "documents-token",
+}
+
+
+def new_packet(attachments):
+    """Takes each item's file names, writes the packet, and resets the services."""
+    items = []
+    for item, names in attachments.items():
+        folder = pathlib.Path("packet", item)
+        folder.mkdir(parents=True, exist_ok=True)
+        for name in names:
+            (folder / name).write_text(name)
+        paths = [f"{item}/{name}" for name in names]
+        items.append({"id": item, "title": "Title", "minutes": "Noted.", "attachments": paths})
+
+    packet = {"meeting": "m1", "title": "Council", "items": items}
+    pathlib.Path("packet/packet.json").write_text(json.dumps(packet))
+    services.classifications = {item: "public" for item in attachments}
+    services.files.clear()
+    services.before_store = lambda name: None
+    services.refuses_removals = False
+
+
+def start(settle="1s", stderr=subprocess.PIPE):
+    command = [os.environ["PROGRAM"], "packet", "--settle", settle, "--poll", "200ms", "--watch", "0s"]
+    return subprocess.Popen(command, env=os.environ | settings, stdout=subprocess.PIPE, stderr=stderr, text=True)
+
+
+def finish(process, exit_code):
+    try:
+        output, log = process.communicate(timeout=120)
+    finally:
+        process.kill()
+    assert process.returncode == exit_code, (process.returncode, output, log)
+    return output
+
+
+def hold_and_reclassify(name, item, seconds):
+    """Returns an event that's set when the file arrives, and one that's set when it lands."""
+    arrived, landed = threading.Event(), threading.Event()
+
+    def before_store(stored):
+        if stored == name:
+            services.classifications[item] = "confidential"
+            arrived.set()
+            time.sleep(seconds)
+            landed.set()
+
+    services.before_store = before_store
+    return arrived, landed
+
+
+def test_links_work_whatever_the_names():
+    names = ["a b.pdf", "100% & more?.txt", "résumé #2.png", "\"quoted\" <it's>+", "empty"]
+    new_packet({"1": names})
+    pathlib.Path("packet/1/empty").write_text("")
+    finish(start(), 0)
+
+    page = services.files["minutes.html"]["body"].decode()
+    links = [html.unescape(link) for link in re.findall('href="([^"]*)"', page)]
+    assert [urllib.request.urlopen(link).read().decode() for link in links] == names[:-1] + [""], page
+
+
+def test_straggler_is_withdrawn_at_sigterm_with_nobody_reading_the_log():
+    new_packet({"1": ["map"], "2": ["advice"]})
+    arrived, landed = hold_and_reclassify("2_advice", "2", seconds=1)
+    reader, writer = os.pipe()
+    os.close(reader)
+    process = start(settle="5s", stderr=writer)
+    os.close(writer)
+    assert arrived.wait(30)
+    process.send_signal(signal.SIGTERM)
+    finish(process, 1)
+    assert landed.is_set() and "2_advice" not in services.files
+
+
+def test_second_ctrl_c_reports_what_is_exposed():
+    new_packet({"1": ["map"], "2": ["advice"]})
+    services.refuses_removals = True
+    hold_and_reclassify("2_advice", "2", seconds=0)
+    process = start(settle="30s")
+    for awaited in ["can't confirm the removal", "Stopping"]:
+        assert any(awaited in line for line in process.stderr)
+        process.send_signal(signal.SIGINT)
+
+    exposed = finish(process, 3).split("MAY STILL BE EXPOSED:\n")[1].split("These files")[0]
+    assert re.findall(r"m1/(\S+)", exposed) == ["2_advice"], exposed
+
+
+def test_large_packet_is_published_and_withdrawn():
+    new_packet({str(item): [f"{n}.pdf" for n in range(10)] for item in range(200)})
+    os.truncate("packet/0/0.pdf", 500 << 20)
+    finish(start(), 0)
+    assert len(services.files) == 2001
+
+    services.classifications = {item: "confidential" for item in services.classifications}
+    finish(start(), 0)
+    assert list(services.files) == ["minutes.html"] and services.files["minutes.html"]["items"] == []
+
+
+for name, test in list(globals().items()):
+    if name.startswith("test_"):
+        began = time.monotonic()
+        test()
+        print(f"{name}: {time.monotonic() - began:.1f} s")
