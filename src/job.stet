@@ -22,6 +22,9 @@ pub data Job {
 
 // Every answer goes through here, so that no task sees a reclassification and drops it.
 pub fn Job.check_agenda(self) -> Answer {
+  // The answer is the service's own, and never a remembered one.
+  claim if succeeds { last Agenda.ask returned fresh and fresh == result }
+
   answer = @agenda.ask() catch e {
     fail Trouble { reason: "the agenda can't be checked: {e.operator_message()}" }
   }
