@@ -1,3 +1,76 @@
 # Meeting Packet Publisher
-`publish-packet` uploads a meeting's attachments, publishes its minutes, and withdraws whatever is
-reclassified as confidential along the way. SPEC.md has the brief.
+This command uploads a meeting's attachments to a public document host, several at a time, checks
+their links, and publishes the minutes there. All the while it watches the agenda service. When an
+item becomes confidential, it cancels that item's uploads, removes its files, and replaces any minutes
+that show it. If it can't confirm a removal, it says which files may still be exposed.
+
+## Try it
+`stet build` writes tmp/main. This runs it on example/, against stand-ins for both services, and
+reclassifies item 2 after the minutes are out:
+
+    python3 test/services.py 8700 &
+    sleep 1
+    export AGENDA_URL=http://127.0.0.1:8700/agenda AGENDA_TOKEN=demo
+    export DOCUMENTS_URL=http://127.0.0.1:8700/documents DOCUMENTS_TOKEN=demo
+    (sleep 6; curl -X POST $AGENDA_URL/reclassify/2) &
+    tmp/main example --settle 2s --watch 10s
+
+A packet is a folder with a packet.json, like [the example's](example/packet.json), and the files that
+it names. Progress goes to standard error, and the report to standard output.
+
+| Option | Default | Meaning |
+|-|-|-|
+| `--uploads N` | 4 | How many files to upload at once |
+| `--watch TIME` | 1m | How long to go on watching the agenda once the minutes are out |
+| `--poll TIME` | 2s | How often to look at the agenda, and to repeat unconfirmed removals |
+| `--settle TIME` | 30s | How long the host may take to act on a call that it didn't answer |
+
+A canceled upload may still land, so its file is removed at every poll until the settling time has
+passed, and only then counts as gone. The minutes also wait that long from the start of a run, in case
+an earlier run was killed with calls on their way.
+
+Ctrl-C, SIGTERM and SIGHUP stop the publishing, and let the withdrawals finish. A second Ctrl-C reports
+at once. It's always safe to run the command again, which also withdraws what earlier runs left.
+
+| Exit code | Meaning |
+|-|-|
+| 0 | The minutes are published, and nothing confidential is left on the host |
+| 1 | Publishing didn't finish, and nothing known to be confidential is left |
+| 2 | The packet, an option or a setting is wrong, and nothing was sent |
+| 3 | **The confidential files in the report may still be exposed** |
+| 4 | The agenda or the host couldn't be checked, and the report says what's in doubt |
+
+Where several apply, 3 comes first, and then 4.
+
+## The services
+Each call has its service's bearer token, except a HEAD, which follows a link as the public would.
+
+| Service | Call | Reply |
+|-|-|-|
+| Agenda | `GET /meetings/M/items` | `{"items": [{"id": "1", "classification": "public"}]}` |
+| Host | `GET /meetings/M` | `{"files": [{"name": "1_map.pdf", "items": ["1"]}]}`, with an empty list for a new meeting |
+| Host | `PUT /meetings/M/NAME`, with the items that it discloses as `X-Items: 1,2` | 200, 201 or 204 once it's stored. An incomplete body is dropped |
+| Host | `HEAD /meetings/M/NAME` | 200, with the file's SHA-256 in hex as its quoted `ETag`, or else 404 or 410 |
+| Host | `DELETE /meetings/M/NAME` | 200, 204 or 404 |
+
+The minutes are named minutes.html, and an attachment `ITEM_FILENAME`.
+
+## How sure it is
+**Proved:**
+- Each attempt to send the minutes comes after every attachment of the items in them has passed a link
+  check, and after a later answer from the agenda has listed all of those items as public.
+- Each attempt to upload an attachment comes after a new answer that lists its item as public.
+- An edition of the minutes keeps only the id of an item that's known to be confidential.
+- An upload is recorded if it succeeded or may take effect, which a lost, late or canceled one always may.
+- A recorded file with a confidential item counts as exposed until it has been deleted and has passed a
+  check that its link is gone, in a removal that began after its recorded settling time.
+- The exit code is 3 exactly when the report has an exposed file.
+
+**Only tested:** what the calls send and how their replies are read, the HTML and the links in it, the
+times and items that are recorded, canceling uploads, replacing minutes, finding earlier runs' files,
+shutdown, and the making of the report. The tests run the whole command against fake services, with lost
+replies, late writes, outages, signals and kills, and compare its report with what's left on the host.
+test/run.py runs the built command over real sockets, with 2,000 files and one of 500 MB.
+
+**Taken on trust:** that the host acts within the settling time, and keeps no copies of what it removes.
+An item can be reclassified just after a check, and is then public until the next poll withdraws it.
