@@ -61,15 +61,17 @@ The minutes are named minutes.html, and an attachment `ITEM_FILENAME`.
   check, and after a later answer from the agenda has listed all of those items as public.
 - Each attempt to upload an attachment comes after a new answer that lists its item as public.
 - An edition of the minutes keeps only the id of an item that's known to be confidential.
-- An upload is recorded if it succeeded or may take effect, which a lost, late or canceled one always may.
+- An upload is recorded if it succeeded, or failed in a way that's marked as perhaps taking effect.
 - A recorded file with a confidential item counts as exposed until it has been deleted and has passed a
-  check that its link is gone, in a removal that began after its recorded settling time.
+  check that its link is gone, in a removal that's dated after the file's recorded settling time.
 - The exit code is 3 exactly when the report has an exposed file.
 
-**Only tested:** what the calls send and how their replies are read, the HTML and the links in it, the
-times and items that are recorded, canceling uploads, replacing minutes, finding earlier runs' files,
-shutdown, and the making of the report. The tests run the whole command against fake services, with lost
-replies, late writes, outages, signals and kills, and compare its report with what's left on the host.
+**Only tested:** what the calls send and how their replies are read, including which failures may take
+effect; the HTML and the links in it; the times and items that are recorded; canceling uploads; replacing
+minutes; finding earlier runs' files; shutdown; and the making of the report.
+
+The tests run the whole command against fake services, with lost replies, late writes, outages, signals
+and kills, and compare its report with what's left on the host.
 test/run.py runs the built command over real sockets, with 2,000 files and one of 500 MB.
 
 **Taken on trust:** that the host acts within the settling time, and keeps no copies of what it removes.
