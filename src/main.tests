@@ -330,28 +330,6 @@ test "the straggler of a run that was killed is withdrawn by the next" {
   })
 }
 
-test "if the host is down, the clerk is told what an earlier run may have left" {
-  scene(() => {
-    expect run_command("packet").exit_code == 0
-    Peers.classify("2", "confidential")
-    set_peer("documents", :down)
-    run = run_command("packet")
-    expect run.exit_code == 3 and listed_in(run.stdout) == ["2_advice.pdf"]
-    expect run.stdout.contains("An earlier run may have left confidential minutes")
-  })
-}
-
-test "with no listing, attachments are still withdrawn, and no minutes go out" {
-  scene(() => {
-    expect run_command("packet").exit_code == 0
-    Peers.classify("2", "confidential")
-    Peers.inject("GET m1", :status(500), times: 999)
-    run = run_command("packet")
-    expect run.exit_code == 4 and run.stdout.contains("the host's files can't be listed")
-    expect not Peers.hosted.has("2_advice.pdf") and Peers.count("PUT minutes.html") == 1
-  })
-}
-
 test "nothing is uploaded while the agenda is down" {
   scene(() => {
     set_peer("agenda", each(scenarios.PeerResponse.down, :stall, :status(401), :status(503)))
@@ -392,6 +370,115 @@ test "an item that's public again stays withheld until the next run" {
     expect_item_2_is_withheld()
 
     expect run_command("packet").exit_code == 0 and published_page().contains("2_advice.pdf")
+  })
+}
+
+// ## With no listing of the host
+
+const general_warning = "An earlier run may have left confidential minutes or files on the host"
+
+// What the clerk has done to item 2 since the earlier run.
+type Revision = unchanged | attachment_dropped | item_deleted
+
+fn publish_and_revise(revision: Revision = :unchanged) {
+  expect run_command("packet --watch 0s").exit_code == 0
+
+  whole = services.packet_json
+  write_file("packet/packet.json", match revision {
+    :unchanged => whole
+    :attachment_dropped => whole.replace(`"legal/advice.pdf"`, "")
+    :item_deleted => whole.cut_text(",\n  \{\"id\": \"2\"").0 + "]}"
+  })
+}
+
+// The list of exposed files in a report, each as in "minutes.html (items 1, 2)".
+fn exposed_in(output: Str) -> List<Text> {
+  (_, some(list)) = output.cut_text("MAY STILL BE EXPOSED:\n") else return []
+  list.cut_text("These files may be").0.lines().filter_map(line => {
+    rest = try line.strip_prefix("  {link("")}")
+    copy rest.cut(':').0
+  })
+}
+
+fn removals_sent() -> Int { Peers.calls.count(call => call.starts_with("DELETE")) }
+
+test "if the host is down, the clerk is told what an earlier run may have left" {
+  state = each(scenarios.PeerResponse.status(500), :down)
+  scene(() => {
+    publish_and_revise()
+    Peers.classify("2", "confidential")
+    set_peer("documents", state)
+    run = run_command("packet")
+    expect run.exit_code == 3 and listed_in(run.stdout) == ["2_advice.pdf", "minutes.html"]
+    expect exposed_in(run.stdout) == ["2_advice.pdf (item 2)", "minutes.html (item 2)"]
+    expect run.stdout.cut_text(general_warning).1 is some(rest) and listed_in(rest).is_empty()
+  })
+}
+
+test "the minutes are named even if the packet has nothing left of the item" {
+  revision = each(Revision.attachment_dropped, :item_deleted)
+  scene(() => {
+    publish_and_revise(revision)
+    Peers.classify("2", "confidential")
+    set_peer("documents", :status(500))
+    run = run_command("packet")
+    expect run.exit_code == 3 and exposed_in(run.stdout) == ["minutes.html (item 2)"]
+  })
+}
+
+test "with no listing, attachments and minutes are still withdrawn, and no minutes go out" {
+  scene(() => {
+    publish_and_revise()
+    Peers.classify("2", "confidential")
+    Peers.inject("GET m1", :status(500), times: 999)
+    run = run_command("packet")
+    expect run.exit_code == 4 and listed_in(run.stdout).is_empty()
+    expect run.stdout.contains("{general_warning}: the host's files can't be listed")
+    expect Peers.names_in_the_end() == ["1_map.pdf"] and Peers.count("PUT minutes.html") == 1
+  })
+}
+
+test "an item that's reclassified after a listing has failed doesn't wait for the next to fail" {
+  scene(() => {
+    publish_and_revise()
+    Peers.inject("GET m1", :slow_reply(1h), times: 999)
+    _ = start_command("packet")
+    wait(13s)  // The first listing has timed out, and the second will at 22 s.
+    Peers.classify("2", "confidential")
+    wait(2s)
+    expect Peers.names_in_the_end() == ["1_map.pdf"]
+  })
+}
+
+test "the job is finished if only the first listing fails" {
+  scene(() => {
+    publish_and_revise()
+    Peers.classify("2", "confidential")
+    Peers.inject("GET m1", :status(500))
+    expect run_command("packet").exit_code == 0
+    expect Peers.names_in_the_end() == ["1_map.pdf", "minutes.html"]
+    expect_item_2_is_withheld()
+  })
+}
+
+test "with no listing and nothing confidential, the earlier minutes stay" {
+  scene(() => {
+    publish_and_revise()
+    Peers.inject("GET m1", :status(500), times: 999)
+    expect run_command("packet").exit_code == 1
+    expect removals_sent() == 0 and published_page().contains("Lawsuit")
+  })
+}
+
+test "nothing is guessed once there has been a listing, even if the later ones fail" {
+  scene(() => {
+    Peers.classify("2", "confidential")
+    publish_and_revise()
+    process = start_command("packet")
+    wait(1s)
+    Peers.inject("GET m1", :status(500), times: 999)
+    expect process.wait_for_exit(5m) == 4 and process.stdout().contains(general_warning)
+    expect removals_sent() == 0 and listed_in(process.stdout()).is_empty()
   })
 }
 
