@@ -591,18 +591,24 @@ test "two workers on one meeting leave nothing confidential" {
 
 fn now() -> Moment { Moment.from_ms(checkpoint().at) }
 
+// Whether a file on the host gives away an item, going by its contents.
+fn shows(name: Str, item: Str) -> Bool {
+  words = if item == "1" { ["a map", "Passed."] } else { ["some advice", "Settled."] }
+  words.any(word => Peers.hosted[name].body.contains(word))
+}
+
 // Compares the report of a run that has just ended with what's on the host once all has landed. It
 // goes by the files' contents, and not by the items that the worker labeled them with.
 fn expect_truthful(run: CommandResult, ended_at: Moment) {
   expect run.exit_code is 0 | 1 | 3 | 4
   names = Peers.names_in_the_end()
 
-  for (item, words) in [("1", ["a map", "Passed."]), ("2", ["some advice", "Settled."])] {
+  for item in ["1", "2"] {
     // The last look at the agenda can take up to 5 s to arrive.
     should_know = Peers.was_reclassified_before(item, ended_at - 5s)
       or run.stderr.contains("Item {item} is confidential")
     for name in names {
-      if should_know and words.any(word => Peers.hosted[name].body.contains(word)) {
+      if should_know and shows(name, item) {
         expect run.exit_code >= 3 and listed_in(run.stdout).has(name)
       }
     }
@@ -623,6 +629,7 @@ table Call       | text: Str {
   delete_advice  | "DELETE 2_advice.pdf"
   delete_minutes | "DELETE minutes.html"
   ask_agenda     | "GET items"
+  list_files     | "GET m1"
 }
 
 type Mishap = error | busy | lost_reply | slow_reply | lands_soon | lands_late
@@ -704,5 +711,72 @@ test "the report is true when both services are flaky" (call: Call) {
     ended_at = now()
     wait(31s)
     expect_truthful(run, ended_at)
+  })
+}
+
+// How the host takes a kind of call.
+type Health = well | fails_once | fails | slow | hangs
+
+fn set_health(call: Str, health: Health) {
+  match health {
+    :well => {}
+    :fails_once => Peers.inject(call, :status(500))
+    :fails => Peers.inject(call, :status(500), times: 999)
+    :slow => Peers.inject(call, :slow_reply(8s), times: 999)
+    :hangs => Peers.inject(call, :slow_reply(1h), times: 999)
+  }
+}
+
+// What happens while the command runs, after a pause.
+type Event = reclassify_1 | reclassify_2 | sigterm
+type Pause = Int where 1 <= it <= 40
+type Events = List<(Pause, Event)> where it.size <= 4
+
+test "whatever the listing does, an earlier run's confidential files are removed or named" (
+  listing: Health,
+  revision: Revision,
+  starts_confidential: Bool,
+  refuses_removals: Bool,
+  events: Events,
+) {
+  set_time_limit(120s)
+  scene(() => {
+    publish_and_revise(revision)
+    set_health("GET m1", listing)
+    if starts_confidential { Peers.classify("2", "confidential") }
+    if refuses_removals {
+      for name in Peers.names_in_the_end() { set_health("DELETE {name}", :fails) }
+    }
+
+    process = start_command("packet --watch 0s --poll 5s")
+    for (pause, event) in events {
+      if process.wait_for_exit(1s * pause) is not none { break }
+      match event {
+        :reclassify_1 => Peers.classify("1", "confidential")
+        :reclassify_2 => Peers.classify("2", "confidential")
+        :sigterm => process.signal(:term)
+      }
+    }
+
+    exit_code = process.wait_for_exit(15m) else panic("the run never ended")
+    report = process.stdout()
+    known = ["1", "2"].filter(item => process.stderr().contains("Item {item} is confidential"))
+    exposed = exposed_in(report)
+    expect (exit_code == 3) == not exposed.is_empty()
+    if known.is_empty() { expect removals_sent() == 0 and exposed.is_empty() }
+
+    for name in Peers.names_in_the_end() {
+      disclosed = known.filter(item => shows(name, item))
+      if disclosed.is_empty() { continue }
+
+      if name == "2_advice.pdf" and revision is not :unchanged and listing is :fails | :hangs {
+        // Only a listing could find a file that the packet no longer names.
+        expect exit_code >= 3 and report.contains(general_warning)
+      } else {
+        entries = exposed.filter_map(line => copy (try line.strip_prefix("{name} ")))
+        expect entries.size == 1 and disclosed.all(item => entries[0].contains(item))
+        expect refuses_removals
+      }
+    }
   })
 }
