@@ -18,6 +18,7 @@
 5. If a removal can't be confirmed, even during shutdown, I'm told exactly which files may still be
    exposed.
 6. The minutes give away nothing about a withheld item but its number.
+7. A listing that fails never keeps confidential minutes on the host.
 
 ## Other rules
 - Any classification but `public` counts as confidential.
@@ -44,4 +45,7 @@
   calls. Removals and listings are repeated at each poll.
 - At the end of a run, the worker gives up on removals once none has been confirmed for the settling
   time, plus one poll, plus 30 s.
-- If the host can't be listed at all, the attachments of confidential items are supposed to be there.
+- A file that's being withdrawn because a listing failed has to be confirmed gone, even if a later
+  listing doesn't have it.
+- With no listing, each item that becomes confidential has the minutes withdrawn again, even if they
+  were confirmed gone before.

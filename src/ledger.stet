@@ -1,5 +1,7 @@
 // What the run knows: which items are confidential, and which files may be on the host.
 import tasks
+import ./host
+import ./packet { Item }
 
 // Woken when an item becomes confidential, and when the exposed files or the survey change.
 pub const changed = tasks.Notify.new()
@@ -15,6 +17,9 @@ pub shared port Ledger = Records {
   expect_late_removal,
   removals_settle_at,
   may_be_hosted,
+  earlier_calls_settle_at,
+  note_listing,
+  note_failed_listing,
   survey,
   set_survey,
   files,
@@ -34,22 +39,41 @@ pub type Survey = complete | incomplete(reason: Text)
 
 pub const survey_under_way: Survey = :incomplete("an earlier run's uploads could still land")
 
+// Whether the run has had a listing of the host. Once it's :received, later failures don't count.
+type Listing = awaited | failed | received
+
 pub type Records {
+  packet_items: List<Item>,
+  earlier_calls_settle: MonotonicTime,  // no call from an earlier run can land after this
+  listing: Listing = :awaited,
   withheld: Set<Text> = Set(),
   hosted: Map<Text, HostedFile> = Map(),
   late_removals: Map<Text, MonotonicTime> = Map(),
   surveyed: Survey = survey_under_way,
 }
 
-pub fn Records.new() -> Records { Records {} }
+pub fn Records.new(take packet_items: List<Item>, earlier_calls_settle: MonotonicTime) -> Records {
+  Records { packet_items, earlier_calls_settle }
+}
+
+spec fn forgets_nothing(earlier: Map<Text, HostedFile>, later: Map<Text, HostedFile>) -> Bool {
+  every name, before in earlier {
+    later.get(name) is some(file)
+      and file.settles_at >= before.settles_at
+      and every item in before.items { file.items.has(item) }
+  }
+}
 
 // Returns true if that's news. There's no way back, so an old answer from the agenda that arrives
 // late can't make an item public again.
 pub fn Records.withhold(edit self, item: Str) -> Bool {
   claim every id: Text { @withheld.has(id) == (id == item or (old @withheld).has(id)) }
-  claim identical(@hosted, old @hosted)
+  claim if @listing is not :failed { identical(@hosted, old @hosted) }
+  claim forgets_nothing(old @hosted, @hosted)
 
-  @withheld.add(item)
+  is_news = @withheld.add(item)
+  if is_news and @listing is :failed { @presume_hosted(item) }
+  is_news
 }
 
 pub fn Records.confidential(self) -> Set<Text> { @withheld }
@@ -63,12 +87,7 @@ pub fn Records.record_file(edit self, name: Str, items: [Text], settles_at: Mono
   claim @hosted.get(name) is some(file)
     and file.settles_at >= settles_at
     and every item in items { file.items.has(item) }
-  claim every known, before in old @hosted {
-    @hosted.get(known) is some(file)
-      and file.settles_at >= before.settles_at
-      and every item in before.items { file.items.has(item) }
-  }
-
+  claim forgets_nothing(old @hosted, @hosted)
   claim identical(@withheld, old @withheld)
 
   edit entry = @hosted.get_or_insert(name, HostedFile { items: [], settles_at })
@@ -109,6 +128,30 @@ pub fn Records.removals_settle_at(self, name: Str) -> MonotonicTime {
 }
 
 pub fn Records.may_be_hosted(self, name: Str) -> Bool { @hosted.has(name) }
+
+pub fn Records.earlier_calls_settle_at(self) -> MonotonicTime { @earlier_calls_settle }
+
+pub fn Records.note_listing(edit self) { @listing = :received }
+
+// From now until there's a listing, whatever could show a confidential item is supposed to be on
+// the host. It's recorded once for each item, or its removal would never stay confirmed.
+pub fn Records.note_failed_listing(edit self) {
+  claim forgets_nothing(old @hosted, @hosted)
+
+  if @listing is not :awaited { return }
+
+  @listing = :failed
+  for item in @withheld.keys() { @presume_hosted(item) }
+}
+
+// Earlier minutes could show the item even if the packet no longer has it.
+fn Records.presume_hosted(edit self, id: Str) {
+  @record_file(host.minutes_name, [id], @earlier_calls_settle)
+  files = @packet_items.filter(item => item.id == id).flat_map(item => item.files())
+  for file in files {
+    @record_file(file.hosted_name(), [id], @earlier_calls_settle)
+  }
+}
 
 pub fn Records.survey(self) -> Survey { @surveyed }
 

@@ -74,6 +74,8 @@ fn main() -> u8 {
     return io.report(2, "publish-packet: {system.unquoted_line("{e}")}")
   }
 
+  records = ledger.Records.new(prepared.packet.items, Clock.monotonic() + prepared.settle)
+
   // The pool is quiet because each failure is reported in the clerk's terms.
-  with Ledger = ledger.Records.new(), Http = client.new_pool(quiet: true) { run(prepared) }
+  with Ledger = take records, Http = client.new_pool(quiet: true) { run(prepared) }
 }
