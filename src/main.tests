@@ -450,6 +450,54 @@ test "an item that's reclassified after a listing has failed doesn't wait for th
   })
 }
 
+test "while the first listing is awaited, Ctrl-C names what may be there, and removes nothing" {
+  scene(() => {
+    publish_and_revise()
+    Peers.classify("2", "confidential")
+    Peers.inject("GET m1", :slow_reply(1h), times: 999)
+    process = start_command("packet")
+    wait(2s)
+    process.signal(:int)
+    wait(1s)
+    named = process.stderr()
+      .lines()
+      .filter_map(line => { copy (try line.cut_text("May still be exposed: ").1) })
+
+    expect named == [link("2_advice.pdf"), link("minutes.html")]
+
+    process.signal(:int)
+    expect process.wait_for_exit(1s) == 3 and process.stdout().contains(general_warning)
+    expect exposed_in(process.stdout()) == ["2_advice.pdf (item 2)", "minutes.html (item 2)"]
+    expect removals_sent() == 0
+  })
+}
+
+test "a file that's both uploaded and supposed is listed once" {
+  scene(() => {
+    Peers.inject("GET m1", :slow_reply(1h), times: 999)
+    process = start_with_straggler()
+    process.signal(:int)
+    wait(1s)
+    process.signal(:int)
+    expect process.wait_for_exit(1s) == 3
+    expect exposed_in(process.stdout()) == ["2_advice.pdf (item 2)", "minutes.html (item 2)"]
+  })
+}
+
+test "nothing is removed or reported on a guess if the first listing is only slow" {
+  is_stopped = each(false, true)
+  scene(() => {
+    Peers.classify("2", "confidential")
+    publish_and_revise()
+    Peers.inject("GET m1", :slow_reply(3s))
+    process = start_command("packet")
+    wait(2s)
+    if is_stopped { process.signal(:int) }
+    expect process.wait_for_exit(5m) == if is_stopped { 1 } else { 0 }
+    expect removals_sent() == 0 and listed_in(process.stdout()).is_empty()
+  })
+}
+
 test "the job is finished if only the first listing fails" {
   scene(() => {
     publish_and_revise()
