@@ -776,7 +776,7 @@ fn set_health(call: Str, health: Health) {
 }
 
 // What happens while the command runs, after a pause.
-type Event = reclassify_1 | reclassify_2 | sigterm
+type Event = reclassify_1 | reclassify_2 | sigterm | ctrl_c_twice
 type Pause = Int where 1 <= it <= 40
 type Events = List<(Pause, Event)> where it.size <= 4
 
@@ -797,12 +797,18 @@ test "whatever the listing does, an earlier run's confidential files are removed
     }
 
     process = start_command("packet --watch 0s --poll 5s")
+    var was_aborted = false
     for (pause, event) in events {
       if process.wait_for_exit(1s * pause) is not none { break }
       match event {
         :reclassify_1 => Peers.classify("1", "confidential")
         :reclassify_2 => Peers.classify("2", "confidential")
         :sigterm => process.signal(:term)
+        :ctrl_c_twice => {
+          was_aborted = true
+          process.signal(:int)
+          if process.wait_for_exit(100ms) is none { process.signal(:int) }
+        }
       }
     }
 
@@ -813,17 +819,18 @@ test "whatever the listing does, an earlier run's confidential files are removed
     expect (exit_code == 3) == not exposed.is_empty()
     if known.is_empty() { expect removals_sent() == 0 and exposed.is_empty() }
 
+    may_lack_listing = listing is :fails | :hangs or (was_aborted and listing is not :well)
     for name in Peers.names_in_the_end() {
       disclosed = known.filter(item => shows(name, item))
       if disclosed.is_empty() { continue }
 
-      if name == "2_advice.pdf" and revision is not :unchanged and listing is :fails | :hangs {
+      if name == "2_advice.pdf" and revision is not :unchanged and may_lack_listing {
         // Only a listing could find a file that the packet no longer names.
         expect exit_code >= 3 and report.contains(general_warning)
       } else {
         entries = exposed.filter_map(line => copy (try line.strip_prefix("{name} ")))
         expect entries.size == 1 and disclosed.all(item => entries[0].contains(item))
-        expect refuses_removals
+        expect refuses_removals or was_aborted
       }
     }
   })
