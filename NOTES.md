@@ -19,6 +19,9 @@
    exposed.
 6. The minutes give away nothing about a withheld item but its number.
 7. A listing that fails never keeps confidential minutes on the host.
+8. If the minutes, or an attachment in my packet, may still show an item that's known to be
+   confidential, the report gives me that file's link, whichever run put it there and however this run
+   ends.
 
 ## Other rules
 - Any classification but `public` counts as confidential.

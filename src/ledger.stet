@@ -25,6 +25,7 @@ pub shared port Ledger = Records {
   files,
   exposed,
   is_exposed,
+  at_worst,
 }
 
 // A file that may be on the host, or on its way there.
@@ -171,6 +172,14 @@ pub fn Records.exposed(self) -> List<Text> {
   }
 
   @hosted.keys().filter(name => @is_exposed(name))
+}
+
+// What to tell the clerk from. A listing that's still awaited is no reason to remove anything, but
+// the run may end without it.
+pub fn Records.at_worst(self) -> Records {
+  var worst = copy self
+  worst.note_failed_listing()
+  worst
 }
 
 // The harm to rule out: a file drops off the list of exposed ones while its upload could still

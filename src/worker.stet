@@ -91,12 +91,13 @@ fn state_of_minutes(job: Job, problem: Text?) -> report.Minutes {
 }
 
 fn exposures(job: Job) -> List<Concern> {
-  files = Ledger.files()
-  Ledger.exposed().sorted().map(name => {
+  records = Ledger.at_worst()
+  files = records.files()
+  records.exposed().sorted().map(name => {
     file = files.get(name) else panic("an exposed file is in the ledger")
     Concern {
       link: job.host.link(name),
-      items: file.items.filter(item => Ledger.is_confidential(item)),
+      items: file.items.filter(item => records.is_confidential(item)),
       reason: file.problem else "there wasn't time to confirm that it's gone for good",
     }
   })
