@@ -65,11 +65,25 @@ spec fn forgets_nothing(earlier: Map<Text, HostedFile>, later: Map<Text, HostedF
   }
 }
 
+spec fn Records.holds(self, name: Str, id: Str) -> Bool {
+  @hosted.get(name) is some(file)
+    and file.items.has(id)
+    and file.settles_at >= @earlier_calls_settle
+}
+
+// The item's minutes and attachments are recorded, as if an earlier run had just sent them.
+spec fn Records.presumes(self, id: Str) -> Bool {
+  @holds(host.minutes_name, id) and every item in @packet_items {
+    item.id != id or every file in item.files() { @holds(file.hosted_name(), id) }
+  }
+}
+
 // Returns true if that's news. There's no way back, so an old answer from the agenda that arrives
 // late can't make an item public again.
 pub fn Records.withhold(edit self, item: Str) -> Bool {
   claim every id: Text { @withheld.has(id) == (id == item or (old @withheld).has(id)) }
   claim if @listing is not :failed { identical(@hosted, old @hosted) }
+  claim if @listing is :failed and not (old @withheld).has(item) { @presumes(item) }
   claim forgets_nothing(old @hosted, @hosted)
 
   is_news = @withheld.add(item)
@@ -137,16 +151,30 @@ pub fn Records.note_listing(edit self) { @listing = :received }
 // From now until there's a listing, whatever could show a confidential item is supposed to be on
 // the host. It's recorded once for each item, or its removal would never stay confirmed.
 pub fn Records.note_failed_listing(edit self) {
+  claim if old @listing is :awaited {
+    @listing is :failed and every id in @withheld { @presumes(id) }
+  }
+
+  claim if old @listing is not :awaited { identical(self, old self) }
   claim forgets_nothing(old @hosted, @hosted)
 
   if @listing is not :awaited { return }
 
   @listing = :failed
-  for item in @withheld.keys() { @presume_hosted(item) }
+  ids = @withheld.keys()
+  for at, id in ids {
+    invariant every done in ids[..at] { @presumes(done) }
+    invariant forgets_nothing(old @hosted, @hosted)
+
+    @presume_hosted(id)
+  }
 }
 
 // Earlier minutes could show the item even if the packet no longer has it.
 fn Records.presume_hosted(edit self, id: Str) {
+  claim @presumes(id)
+  claim forgets_nothing(old @hosted, @hosted)
+
   @record_file(host.minutes_name, [id], @earlier_calls_settle)
   files = @packet_items.filter(item => item.id == id).flat_map(item => item.files())
   for file in files {
@@ -177,6 +205,13 @@ pub fn Records.exposed(self) -> List<Text> {
 // What to tell the clerk from. A listing that's still awaited is no reason to remove anything, but
 // the run may end without it.
 pub fn Records.at_worst(self) -> Records {
+  claim every name in @exposed() { result.is_exposed(name) }
+  claim if @listing is :awaited {
+    every id in @withheld { result.is_exposed(host.minutes_name) and result.presumes(id) }
+  }
+
+  claim if @listing is :received { identical(result, self) }
+
   var worst = copy self
   worst.note_failed_listing()
   worst
@@ -206,4 +241,25 @@ fn after_early_removal(
   records.record_file(name, [item], lands_at)
   _ = records.confirm_removal(name, removed_at)
   records
+}
+
+// Another harm: an item becomes confidential in a run that has had no listing, and the run ends
+// without naming a file that could show it.
+pub proof fn an_unlisted_file_is_named(records: Records, item: Item, listing_then_fails: Bool) {
+  require records.listing is not :received
+  require records.packet_items.has(item) and not records.withheld.has(item.id)
+
+  spec reported = after_withholding(records, item.id, listing_then_fails)
+  claim reported.is_exposed(host.minutes_name)
+  claim every file in item.files() { reported.is_exposed(file.hosted_name()) }
+
+  prove reported.packet_items == records.packet_items and reported.withheld.has(item.id)
+  prove reported.presumes(item.id)
+  prove every file in item.files() { reported.holds(file.hosted_name(), item.id) }
+}
+
+fn after_withholding(take records: Records, id: Str, listing_then_fails: Bool) -> Records {
+  _ = records.withhold(id)
+  if listing_then_fails { records.note_failed_listing() }
+  records.at_worst()
 }
