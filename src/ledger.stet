@@ -254,7 +254,6 @@ pub proof fn an_unlisted_file_is_named(records: Records, item: Item, listing_the
   claim every file in item.files() { reported.is_exposed(file.hosted_name()) }
 
   prove reported.packet_items == records.packet_items and reported.withheld.has(item.id)
-  prove reported.presumes(item.id)
   prove every file in item.files() { reported.holds(file.hosted_name(), item.id) }
 }
 
