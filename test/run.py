@@ -41,6 +41,7 @@ def new_packet(attachments):
     services.files.clear()
     services.before_store = lambda name: None
     services.refuses_removals = False
+    services.refuses_listings = False
 
 
 def start(settle="1s", stderr=subprocess.PIPE):
@@ -118,6 +119,26 @@ def test_large_packet_is_published_and_withdrawn():
     services.classifications = {item: "confidential" for item in services.classifications}
     finish(start(), 0)
     assert list(services.files) == ["minutes.html"] and services.files["minutes.html"]["items"] == []
+
+
+def test_large_packet_is_withdrawn_with_no_listing():
+    new_packet({str(item): [f"{n}.pdf" for n in range(10)] for item in range(200)})
+    finish(start(), 0)
+
+    services.classifications = {item: "confidential" for item in services.classifications}
+    services.refuses_listings = True
+    with open("log", "w") as log:
+        process = start(stderr=log)
+
+    # Once the files are gone, it would go on waiting for a listing.
+    deadline = time.monotonic() + 60
+    for awaited, times in [("Withdrew", 2001), ("Stopping", 1)]:
+        while pathlib.Path("log").read_text().count(awaited) < times and time.monotonic() < deadline:
+            time.sleep(0.1)
+        process.send_signal(signal.SIGINT)
+
+    output = finish(process, 4)
+    assert not services.files and "the host's files can't be listed" in output, output
 
 
 for name, test in list(globals().items()):

@@ -23,6 +23,7 @@ class Services(http.server.ThreadingHTTPServer):
         self.files = {}
         self.before_store = lambda name: None
         self.refuses_removals = False
+        self.refuses_listings = False
         threading.Thread(target=self.serve_forever, daemon=True).start()
 
     def handle_error(self, request, address):
@@ -45,6 +46,8 @@ class Handler(http.server.BaseHTTPRequestHandler):
             case ["POST", "agenda", "reclassify", item]:
                 services.classifications[item] = "confidential"
                 self.reply(204)
+            case ["GET", "documents", "meetings", _] if services.refuses_listings:
+                self.reply(500)
             case ["GET", "documents", "meetings", _]:
                 files = services.files.copy().items()
                 self.reply_json(files=[{"name": name, "items": file["items"]} for name, file in files])
