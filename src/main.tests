@@ -797,6 +797,7 @@ test "whatever the listing does, an earlier run's confidential files are removed
     }
 
     process = start_command("packet --watch 0s --poll 5s")
+    began_at = now()
     var was_aborted = false
     for (pause, event) in events {
       if process.wait_for_exit(1s * pause) is not none { break }
@@ -819,7 +820,9 @@ test "whatever the listing does, an earlier run's confidential files are removed
     expect (exit_code == 3) == not exposed.is_empty()
     if known.is_empty() { expect removals_sent() == 0 and exposed.is_empty() }
 
-    may_lack_listing = listing is :fails | :hangs or (was_aborted and listing is not :well)
+    // A listing that's slow, or fails just once, has come within 9 s.
+    ended_early = now() - began_at < 9s
+    may_lack_listing = listing is :fails | :hangs or (ended_early and listing is not :well)
     for name in Peers.names_in_the_end() {
       disclosed = known.filter(item => shows(name, item))
       if disclosed.is_empty() { continue }
