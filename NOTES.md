@@ -1,13 +1,13 @@
 # Notes
 
 ## Open questions
-- **How long can the host take to act on a call that got no answer?** The worker supposes 30 seconds
-  (`--settle`). If the real host can take longer, a straggler could land after its removal was
-  confirmed.
-- **Who watches the agenda once the worker has ended?** Nobody. It watches for a minute after it
-  publishes (`--watch`). To act on a later reclassification, the clerk runs it again.
-- **Are a confidential item's title and minutes confidential too?** The worker supposes so, and shows
-  only its number.
+- **Should the supposing go on until there's a listing from after the settling time?** Today any
+  listing ends it, since the owner asked that nothing change when the first one succeeds. That leaves
+  one gap in rules 7 and 8. A killed run's upload can land just after that listing. If every later
+  listing fails, or a second Ctrl-C comes before the next, the file isn't removed or named, and there's
+  only the general warning, with exit code 4 (or 3, if other files are listed). Closing the gap would
+  name files on a guess whenever a run with a confidential item is cut short in its first 30 s, and take
+  down good minutes whenever a listing fails in that time.
 
 ## Rules that must always hold
 1. The minutes go out only when every link in them works.
@@ -16,7 +16,7 @@
 4. A confidential item's files are taken off the host, even one whose upload finished after it was
    canceled, or whose reply was lost.
 5. If a removal can't be confirmed, even during shutdown, I'm told exactly which files may still be
-   exposed.
+   exposed. With no listing, that includes the files that are only supposed to be there.
 6. The minutes give away nothing about a withheld item but its number.
 7. A listing that fails never keeps confidential minutes on the host.
 8. If the minutes, or an attachment in my packet, may still show an item that's known to be
@@ -27,6 +27,7 @@
 - Any classification but `public` counts as confidential.
 - An item that has been seen as confidential stays withheld for the rest of the run, even if it's made
   public again. The next run publishes it.
+- Nobody watches the agenda once the run has ended. A later reclassification needs another run.
 - A withheld item appears as its number and "Withheld as confidential." Its files needn't exist.
 - The meeting's title and `opening` belong to no item, so they're never withheld.
 - The clerk's text is plain text, with a paragraph for each line. An address in it doesn't become a

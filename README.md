@@ -42,6 +42,19 @@ at once. It's always safe to run the command again, which also withdraws what ea
 
 Where several apply, 3 comes first, and then 4.
 
+## When the host can't be listed
+Until a run has had a listing, it supposes that the host holds minutes that show every item known to be
+confidential, even one that the packet no longer has, and all of the packet's attachments for those items.
+- Once a listing has failed, those files are withdrawn like any others. That can take down minutes that
+  already withheld the item, and new minutes still wait for a listing.
+- While the first listing is only awaited, nothing is removed on a guess. But a signal, or the end of the
+  run, names those files as perhaps exposed.
+- Any whose removal isn't confirmed is in the report's list, and the exit code is 3.
+
+So without a listing, the report may name files that were never there, and can't name files that the
+packet doesn't. It has a general warning for those, and the exit code is 4 if no file is listed. That
+warning is also all there is for a killed run's upload that lands after the last listing that worked.
+
 ## The services
 Each call has its service's bearer token, except a HEAD, which follows a link as the public would.
 
@@ -64,11 +77,14 @@ The minutes are named minutes.html, and an attachment `ITEM_FILENAME`.
 - An upload is recorded if it succeeded, or failed in a way that's marked as perhaps taking effect.
 - A recorded file with a confidential item counts as exposed until it has been deleted and has passed a
   check that its link is gone, in a removal that's dated after the file's recorded settling time.
+- If an item in the packet becomes confidential before a listing has been noted, the minutes and all of
+  that item's attachments count as exposed in the records that the report is made from.
 - The exit code is 3 exactly when the report has an exposed file.
 
 **Only tested:** what the calls send and how their replies are read, including which failures may take
 effect; the HTML and the links in it; the times and items that are recorded; canceling uploads; replacing
-minutes; finding earlier runs' files; shutdown; and the making of the report.
+minutes; finding earlier runs' files; noting whether a listing worked, and removing the supposed files;
+shutdown; and the making of the report.
 
 The tests run the whole command against fake services, with lost replies, late writes, outages, signals
 and kills, and compare its report with what's left on the host.
