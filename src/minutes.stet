@@ -29,10 +29,29 @@ fn section_for(item: Item, confidential: Set<Text>) -> Section {
   if confidential.has(item.id) { :withheld(item.id) } else { :shown(item) }
 }
 
+// The harm to rule out: the minutes give away something about a withheld item besides its number.
+pub proof fn a_withheld_item_leaves_no_trace(
+  meeting: Packet,
+  other: Packet,
+  confidential: Set<Text>,
+) {
+  require other.title == meeting.title and other.opening == meeting.opening
+  require other.items.size == meeting.items.size
+  require every at, item in meeting.items {
+    other.items[at] == item or (other.items[at].id == item.id and confidential.has(item.id))
+  }
+
+  claim edition(other, confidential) == edition(meeting, confidential)
+}
+
 // The ids of the items whose minutes it shows.
 pub fn Edition.items(self) -> List<Text> {
   claim every section in @sections {
     if section is :shown(item) { result.has(item.id) }
+  }
+
+  claim every id in result {
+    any section in @sections { section is :shown(item) and item.id == id }
   }
 
   var ids = List<Text>()
@@ -49,6 +68,10 @@ pub fn Edition.links(self) -> List<Attachment> {
     if section is :shown(item) {
       every file in item.files() { result.has(file) }
     }
+  }
+
+  claim every file in result {
+    any section in @sections { section is :shown(item) and item.files().has(file) }
   }
 
   var files = List<Attachment>()

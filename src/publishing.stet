@@ -26,6 +26,11 @@ pub fn publish_and_watch(job: Job, stored: Map<Text, Digest>) {
 
 // Returns how many items were confidential for the edition that went out.
 fn publish(job: Job, stored: Map<Text, Digest>) -> Int {
+  // Each edition is made from the packet, and from what the ledger last said was confidential.
+  claim before try_publish(_, sent, _) {
+    last Ledger.confidential returned known and sent == minutes.edition(job.packet, known)
+  }
+
   loop {
     confidential = Ledger.confidential()
     edition = minutes.edition(job.packet, confidential)
@@ -91,6 +96,11 @@ fn try_publish(job: Job, edition: Edition, stored: Map<Text, Digest>) -> Digest 
     }
   }
 
+  // What's sent is the edition that was checked.
+  claim before DocumentHost.store_minutes(_, items, page) {
+    items == edition.items() and page == page_of(edition, job.host)
+  }
+
   claim after DocumentHost.store_minutes(_, _, _) returned _ {
     Ledger.record_file(name: host.minutes_name) called
   }
@@ -100,12 +110,21 @@ fn try_publish(job: Job, edition: Edition, stored: Map<Text, Digest>) -> Digest 
   }
 
   items = edition.items()
-  page = edition.html(file => job.host.link(file.hosted_name())).text()
+  page = page_of(edition, job.host)
   check_links(job, edition.links(), stored)
   job.require_public(items)
   job.recording(host.minutes_name, items, () => job.host.store_minutes(items, page)) catch trouble {
     fail Trouble { ..trouble, reason: "can't store the minutes: {trouble.reason}" }
   }
+}
+
+// It's given nothing of the packet but the edition.
+fn page_of(edition: Edition, documents: DocumentHost) -> Text {
+  claim before DocumentHost.link(_, name) {
+    any file in edition.links() { file.hosted_name() == name }
+  }
+
+  edition.html(file => documents.link(file.hosted_name())).text()
 }
 
 fn check_links(job: Job, files: [Attachment], stored: Map<Text, Digest>) {
