@@ -74,6 +74,14 @@ fn record(name: Str, items: [Text], settles_at: MonotonicTime) {
   if Ledger.is_exposed(name) { ledger.changed.wake_all() }
 }
 
+// The ledger's dates come from here, so that claims can tell them from the HTTP pool's own
+// readings.
+pub fn now() -> MonotonicTime {
+  claim Clock.monotonic returned result
+
+  Clock.monotonic()
+}
+
 pub fn retrying<T>(attempt: fn() -> T fails Trouble) -> T {
   var retries = backoff.Backoff.new(max_attempts, first_delay: 1s)
   loop {

@@ -15,6 +15,7 @@ import ./job { Job }
 import ./ledger { Ledger }
 import ./packet
 import ./publishing
+import ./survey
 import ./uploads
 import ./withdrawing
 import ./worker
@@ -25,6 +26,10 @@ claim never uses host.DocumentHost.store_minutes except [publishing.try_publish]
 
 // A file leaves the ledger only by way of a removal that's checked.
 claim never uses Ledger.confirm_removal except [withdrawing.try_remove]
+
+// Only a listing says what earlier runs left.
+claim never uses Ledger.note_listing except [survey.try_listing]
+claim never uses Ledger.set_survey except [survey.try_listing]
 
 // Publishes a meeting's minutes and attachments, and withdraws whatever becomes confidential.
 data Options {

@@ -1,31 +1,71 @@
 // Finds what earlier runs left on the host. The worker saves nothing, so it supposes that the last
 // one was killed just as this one began, with calls still on their way.
 import tasks
-import ./job { Job }
+import ./host { DocumentHost, ListedFile }
+import ./job { Job, now }
 import ./ledger { Ledger }
 
 // Lists the host's files until it has a listing from after those calls have settled.
 pub fn find_earlier_files(job: Job) {
   loop {
-    began_at = Clock.monotonic()
-    var pause = job.poll
-    {
-      record_listing(job)
-      if began_at > Ledger.earlier_calls_settle_at() { Ledger.set_survey(:complete) }
-    } catch trouble {
-      if tasks.is_canceled() { return }
-      Ledger.set_survey(:incomplete("the host's files can't be listed: {trouble.reason}"))
-      Ledger.note_failed_listing()
-      pause = max(pause, trouble.retry_after)
-    }
-
+    pause = try_listing(job) catch _ { return }
     ledger.changed.wake_all()
     if Ledger.survey() is :complete or tasks.sleep(pause) is not :woke { return }
   }
 }
 
-fn record_listing(job: Job) {
-  for file in job.host.list() { Ledger.record_file(file.name, file.items, Clock.monotonic()) }
+// Returns how long to wait before the next listing. It fails only if it was canceled.
+fn try_listing(job: Job) -> Duration {
+  // Noting a listing ends the supposing, so what it found has to be in the ledger by then.
+  claim before Ledger.note_listing() { is_listing_recorded() }
+
+  claim before Ledger.set_survey(survey) {
+    survey is not :complete
+      or (is_listing_recorded()
+        and last have_earlier_calls_settled returned true
+        and after have_earlier_calls_settled returned _ { DocumentHost.list returned _ })
+  }
+
+  // Each listing is noted as what it was.
+  claim after DocumentHost.list(_) returned _ { Ledger.note_listing called }
+  claim if succeeds {
+    Ledger.note_listing called or Ledger.note_failed_listing called
+  }
+
+  claim before Ledger.note_failed_listing() { DocumentHost.list failed _ }
+
+  has_settled = have_earlier_calls_settled()
+  files = job.host.list() catch trouble {
+    if tasks.is_canceled() { fail trouble }
+    Ledger.set_survey(:incomplete("the host's files can't be listed: {trouble.reason}"))
+    Ledger.note_failed_listing()
+    return max(job.poll, trouble.retry_after)
+  }
+
+  record_listed(files)
   Ledger.note_listing()
-  Ledger.set_survey(ledger.survey_under_way)
+  Ledger.set_survey(if has_settled { :complete } else { ledger.survey_under_way })
+  job.poll
+}
+
+fn record_listed(files: [ListedFile]) {
+  // A removal that began before the listing came could have missed the file, so it mustn't count.
+  claim before Ledger.record_file(_, _, dated) { now returned dated }
+
+  listed_at = now()
+  for file in files { Ledger.record_file(file.name, file.items, listed_at) }
+}
+
+spec fn is_listing_recorded() -> Bool {
+  last DocumentHost.list returned files and every file in files {
+    Ledger.record_file(name: file.name, items: file.items) called
+  }
+}
+
+fn have_earlier_calls_settled() -> Bool {
+  claim last now returned time
+    and last Ledger.earlier_calls_settle_at returned settles_at
+    and result == (time > settles_at)
+
+  now() > Ledger.earlier_calls_settle_at()
 }

@@ -1,7 +1,7 @@
 // Watches the agenda, and takes whatever is confidential off the host.
 import tasks
 import ./host { DocumentHost }
-import ./job { Job, say }
+import ./job { Job, now, say }
 import ./ledger { Ledger }
 
 // Removals have slots of their own, so they never wait behind uploads.
@@ -64,14 +64,21 @@ fn try_remove(job: Job, name: Str) {
   claim before Ledger.confirm_removal(confirmed, _) {
     confirmed == name
       and DocumentHost.remove(name: name) returned _
-      and DocumentHost.check_gone(name: name) returned _
+      and after DocumentHost.remove(_, _) returned _ {
+        DocumentHost.check_gone(name: name) returned _
+      }
   }
 
-  began_at = Clock.monotonic()
+  // An upload can land while the DELETE is on its way back, so the removal is dated from before it.
+  claim before Ledger.confirm_removal(_, dated) {
+    last now returned dated and after now returned _ { DocumentHost.remove(name: name) returned _ }
+  }
+
+  claim before DocumentHost.remove(_, removed) { removed == name }
+
+  began_at = now()
   job.host.remove(name) catch trouble {
-    if trouble.may_take_effect {
-      Ledger.expect_late_removal(name, Clock.monotonic() + job.settle)
-    }
+    if trouble.may_take_effect { Ledger.expect_late_removal(name, now() + job.settle) }
 
     fail trouble
   }
