@@ -65,6 +65,13 @@ fn prepare(options: Options) -> Job {
 // The report may be the only list of exposed files, so neither a signal nor a closed output may
 // lose it.
 fn run(job: Job) -> u8 {
+  claim if succeeds {
+    last worker.run returned outcome
+      and result == outcome.exit_code()
+      and (io.write_stdout(outcome.text().bytes) returned _
+        or io.print_error(outcome.text()) called)
+  }
+
   sockets.receive_signals([:int, :term, :hup], signals => {
     outcome = worker.run(job, signals)
     text = outcome.text()

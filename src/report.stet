@@ -16,6 +16,8 @@ pub data Report {
   survey_problem: Text?,      // why an earlier run's confidential files may have been missed
 }
 
+const exposed_heading = "These confidential files MAY STILL BE EXPOSED:"
+
 pub fn Report.exit_code(self) -> u8 {
   claim (result == 3) == (@exposed.size > 0)
   claim (result == 0)
@@ -30,6 +32,8 @@ pub fn Report.exit_code(self) -> u8 {
 }
 
 pub fn Report.text(self) -> Text {
+  claim result.contains(section(exposed_heading, @exposed))
+
   var out = match @minutes {
     :published(link) => "The minutes are published at {link}\n"
     :uncertain(link, reason) => "Publishing didn't finish: {reason}\nMinutes may be at {link}\n"
@@ -40,7 +44,7 @@ pub fn Report.text(self) -> Text {
     out.add("Withheld as confidential: {item_list(@withheld)}\n")
   }
 
-  out.add(section("These confidential files MAY STILL BE EXPOSED:", @exposed))
+  out.add(section(exposed_heading, @exposed))
   out.add(
     section("These files may be on the host, and aren't confirmed to be public:", @unverified)
   )
@@ -54,14 +58,24 @@ pub fn Report.text(self) -> Text {
 }
 
 fn section(heading: Str, files: [Concern]) -> Text {
+  claim if files.is_empty() {
+    result == ""
+  } else {
+    result.bytes == "{heading}\n".bytes + files.flat_map(file => file.line().bytes)
+  }
+
   if files.is_empty() { return "" }
 
   var out = "{heading}\n"
-  for file in files {
-    out.add("  {file.link} ({item_list(file.items)}): {file.reason}\n")
-  }
+  for file in files { out.add(file.line()) }
 
   out
+}
+
+fn Concern.line(self) -> Text {
+  claim result.starts_with("  {@link} ")
+
+  "  {@link} ({item_list(@items)}): {@reason}\n"
 }
 
 fn item_list(ids: [Text]) -> Text {

@@ -2,9 +2,9 @@
 import sockets { SignalQueue }
 import tasks
 import ./agenda { Answer }
-import ./host
+import ./host { DocumentHost }
 import ./job { Job, say }
-import ./ledger { Ledger }
+import ./ledger { Ledger, Records }
 import ./publishing
 import ./report { Concern, Report }
 import ./survey
@@ -12,7 +12,14 @@ import ./uploads
 import ./withdrawing
 
 pub fn run(job: Job, signals: SignalQueue) -> Report {
-  (problem, answer) = tasks.cancel_when(() => publish_and_wind_down(job, signals), () => guard(job))
+  claim last Ledger.at_worst returned records and lists_exposed(result.exposed, records, job.host)
+
+  // The ledger is read once every task has ended, so nothing is recorded behind the report.
+  claim after run_tasks(_, _) returned _ { Ledger.at_worst called }
+  claim never uses Job.check_agenda except [run_tasks]
+  claim never uses Job.recording except [run_tasks]
+
+  (problem, answer) = run_tasks(job, signals)
 
   Report {
     minutes: state_of_minutes(job, problem),
@@ -23,9 +30,15 @@ pub fn run(job: Job, signals: SignalQueue) -> Report {
   }
 }
 
+fn run_tasks(job: Job, signals: SignalQueue) -> (Text?, Answer?) {
+  tasks.cancel_when(() => publish_and_wind_down(job, signals), () => guard(job))
+}
+
 // A signal stops the publishing, but not the withdrawals. Returns what kept the minutes from being
 // published, and the agenda's last answer.
 fn publish_and_wind_down(job: Job, signals: SignalQueue) -> (Text?, Answer?) {
+  claim not SignalQueue.next returned some(_) or name_exposed_files returned _
+
   (problem, signal) = tasks.race(() => publish(job), () => signals.next())
   was_stopped = signal is not none
   answer = tasks.cancel_when(() => wind_down(job), () => wait_for_abort(job, signals, was_stopped))
@@ -39,15 +52,30 @@ fn publish_and_wind_down(job: Job, signals: SignalQueue) -> (Text?, Answer?) {
 // Returns at a Ctrl-C that follows another signal. A repeated SIGTERM or SIGHUP needn't come from a
 // person, so it doesn't count.
 fn wait_for_abort(job: Job, signals: SignalQueue, was_stopped: Bool) {
+  claim if was_stopped { name_exposed_files returned _ }
+  claim not SignalQueue.next returned some(_) or name_exposed_files returned _
+
   if not was_stopped and signals.next() is none { return }
 
   // Whoever sent the signal may kill the process before the report, so the list comes now too.
   say("Stopping once the withdrawals are confirmed. Press Ctrl-C to stop without waiting.")
-  for file in exposures(job) { say("May still be exposed: {file.link}") }
+  name_exposed_files(job)
 
   while signals.next() is some(signal) {
     if signal is :int { return }
   }
+}
+
+fn name_exposed_files(job: Job) {
+  claim last exposures returned files
+    and every file in files { say(message: "May still be exposed: {file.link}") called }
+
+  claim before say(message) {
+    last exposures returned files
+      and any file in files { message == "May still be exposed: {file.link}" }
+  }
+
+  for file in exposures(job) { say("May still be exposed: {file.link}") }
 }
 
 // Runs until it's canceled.
@@ -90,7 +118,28 @@ fn state_of_minutes(job: Job, problem: Text?) -> report.Minutes {
   if may_be_up { :uncertain(link, reason) } else { :unpublished(reason) }
 }
 
+// Each exposed file is there, with just its confidential items, and no other file is.
+spec fn lists_exposed(concerns: [Concern], records: Records, documents: DocumentHost) -> Bool {
+  misses_none = every name, file in records.files() {
+    if any item in file.items { records.is_confidential(item) } {
+      any concern in concerns { concern.link == documents.link(name) }
+    }
+  }
+
+  adds_none = every concern in concerns {
+    any name, file in records.files() {
+      concern.link == documents.link(name)
+        and not concern.items.is_empty()
+        and concern.items == file.items.filter(item => records.is_confidential(item))
+    }
+  }
+
+  misses_none and adds_none
+}
+
 fn exposures(job: Job) -> List<Concern> {
+  claim last Ledger.at_worst returned records and lists_exposed(result, records, job.host)
+
   records = Ledger.at_worst()
   files = records.files()
   records.exposed().sorted().map(name => {
