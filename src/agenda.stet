@@ -31,6 +31,9 @@ pub fn Agenda.ask(self) -> Answer {
 // Any classification but "public" counts, so that a new one can't expose anything.
 pub fn Answer.confidential(self) -> List<Text> {
   claim every entry in @items { entry.classification == "public" or result.has(entry.id) }
+  claim every id in result {
+    any entry in @items { entry.id == id and entry.classification != "public" }
+  }
 
   @items.filter(entry => entry.classification != "public").map(entry => entry.id)
 }

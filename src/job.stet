@@ -24,10 +24,19 @@ pub data Job {
 pub fn Job.check_agenda(self) -> Answer {
   // The answer is the service's own, and never a remembered one.
   claim if succeeds { last Agenda.ask returned fresh and fresh == result }
+  claim after Agenda.ask(_) returned answer { withhold_confidential(answer) returned _ }
 
   answer = @agenda.ask() catch e {
     fail Trouble { reason: "the agenda can't be checked: {e.operator_message()}" }
   }
+
+  withhold_confidential(answer)
+  answer
+}
+
+fn withhold_confidential(answer: Answer) {
+  claim every item in answer.confidential() { Ledger.withhold(item: item) called }
+  claim before Ledger.withhold(item) { answer.confidential().has(item) }
 
   for item in answer.confidential() {
     if Ledger.withhold(item) {
@@ -35,14 +44,19 @@ pub fn Job.check_agenda(self) -> Answer {
       say("Item {item} is confidential.")
     }
   }
-
-  answer
 }
 
 // Fails unless a fresh check shows that all of these items are public.
 pub fn Job.require_public(self, items: [Text]) {
   claim if succeeds {
     last Job.check_agenda returned answer and every item in items { answer.is_public(item) }
+  }
+
+  // An answer can be older than one that another task has had.
+  claim if succeeds {
+    after Job.check_agenda(_) returned _ {
+      every item in items { Ledger.is_confidential(item: item) returned false }
+    }
   }
 
   answer = @check_agenda()
@@ -61,12 +75,18 @@ pub fn Job.require_public(self, items: [Text]) {
 // effect.
 pub fn Job.recording<T>(self, name: Str, items: [Text], store: fn() -> T fails Trouble) -> T {
   stored = store() catch trouble {
-    if trouble.may_take_effect { record(name, items, Clock.monotonic() + @settle) }
+    if trouble.may_take_effect { record(name, items, now() + @settle) }
     fail trouble
   }
 
-  record(name, items, Clock.monotonic())
+  record(name, items, now())
   stored
+}
+
+// Whether the file is in the ledger, with these items, as able to land for `delay` from now.
+pub spec fn is_recorded(name: Str, items: [Text], delay: Duration) -> Bool {
+  last now returned time
+    and Ledger.record_file(name: name, items: items, settles_at: time + delay) called
 }
 
 fn record(name: Str, items: [Text], settles_at: MonotonicTime) {

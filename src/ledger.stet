@@ -52,6 +52,10 @@ pub type Records {
   late_removals: Map<Text, MonotonicTime> = Map(),
   surveyed: Survey = survey_under_way,
 }
+  // An item is never public again.
+  claim every method {
+    every id in old @withheld { @withheld.has(id) }
+  }
 
 pub fn Records.new(take packet_items: List<Item>, earlier_calls_settle: MonotonicTime) -> Records {
   Records { packet_items, earlier_calls_settle }
@@ -129,12 +133,16 @@ pub fn Records.confirm_removal(edit self, name: Str, began_at: MonotonicTime) ->
 
 // Returns true if that's news.
 pub fn Records.note_problem(edit self, name: Str, problem: Str) -> Bool {
+  claim forgets_nothing(old @hosted, @hosted)
+
   edit file = @hosted.get(name) else return false
   replace(edit file.problem, problem) != problem
 }
 
 // A removal that got no answer could take down a newer file of the same name, until `settles_at`.
 pub fn Records.expect_late_removal(edit self, name: Str, settles_at: MonotonicTime) {
+  claim identical(self, Records { ..old self, late_removals: @late_removals })
+
   @late_removals[name] = max(@removals_settle_at(name), settles_at)
 }
 
@@ -146,7 +154,11 @@ pub fn Records.may_be_hosted(self, name: Str) -> Bool { @hosted.has(name) }
 
 pub fn Records.earlier_calls_settle_at(self) -> MonotonicTime { @earlier_calls_settle }
 
-pub fn Records.note_listing(edit self) { @listing = :received }
+pub fn Records.note_listing(edit self) {
+  claim identical(self, Records { ..old self, listing: :received })
+
+  @listing = :received
+}
 
 // From now until there's a listing, whatever could show a confidential item is supposed to be on
 // the host. It's recorded once for each item, or its removal would never stay confirmed.
@@ -184,7 +196,11 @@ fn Records.presume_hosted(edit self, id: Str) {
 
 pub fn Records.survey(self) -> Survey { @surveyed }
 
-pub fn Records.set_survey(edit self, take survey: Survey) { @surveyed = survey }
+pub fn Records.set_survey(edit self, take survey: Survey) {
+  claim identical(self, Records { ..old self, surveyed: old survey })
+
+  @surveyed = survey
+}
 
 pub fn Records.files(self) -> Map<Text, HostedFile> { @hosted }
 
@@ -210,7 +226,7 @@ pub fn Records.at_worst(self) -> Records {
     every id in @withheld { result.is_exposed(host.minutes_name) and result.presumes(id) }
   }
 
-  claim if @listing is :received { identical(result, self) }
+  claim if @listing is not :awaited { identical(result, self) }
 
   var worst = copy self
   worst.note_failed_listing()

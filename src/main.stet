@@ -24,6 +24,9 @@ import ./worker
 claim never uses host.DocumentHost.store_attachment except [uploads.try_upload]
 claim never uses host.DocumentHost.store_minutes except [publishing.try_publish]
 
+// No task can see a reclassification and drop it.
+claim never uses agenda.Agenda.ask except [Job.check_agenda]
+
 // A file leaves the ledger only by way of a removal that's checked.
 claim never uses Ledger.confirm_removal except [withdrawing.try_remove]
 

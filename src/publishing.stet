@@ -1,7 +1,7 @@
 // Publishes the minutes, and replaces them when an item in them becomes confidential.
 import tasks
 import ./host { Digest, DocumentHost, Trouble }
-import ./job { Job, retrying, say }
+import ./job { Job, is_recorded, retrying, say }
 import ./ledger { Ledger }
 import ./minutes { Edition }
 import ./packet { Attachment }
@@ -96,17 +96,21 @@ fn try_publish(job: Job, edition: Edition, stored: Map<Text, Digest>) -> Digest 
     }
   }
 
+  claim before DocumentHost.store_minutes(_, items, _) {
+    every item in items { Ledger.is_confidential(item: item) returned false }
+  }
+
   // What's sent is the edition that was checked.
   claim before DocumentHost.store_minutes(_, items, page) {
     items == edition.items() and page == page_of(edition, job.host)
   }
 
-  claim after DocumentHost.store_minutes(_, _, _) returned _ {
-    Ledger.record_file(name: host.minutes_name) called
+  claim after DocumentHost.store_minutes(_, items, _) returned _ {
+    is_recorded(host.minutes_name, items, 0s)
   }
 
-  claim after DocumentHost.store_minutes(_, _, _) failed trouble {
-    not trouble.may_take_effect or Ledger.record_file(name: host.minutes_name) called
+  claim after DocumentHost.store_minutes(_, items, _) failed trouble {
+    not trouble.may_take_effect or is_recorded(host.minutes_name, items, job.settle)
   }
 
   items = edition.items()

@@ -1,7 +1,7 @@
 // Uploads the attachments, several at a time.
 import tasks
 import ./host { Digest, DocumentHost, Trouble }
-import ./job { Job, retrying, say }
+import ./job { Job, is_recorded, retrying, say }
 import ./ledger { Ledger }
 import ./packet { Attachment }
 
@@ -49,16 +49,20 @@ fn upload_unless_withheld(job: Job, file: Attachment) -> Digest? {
 }
 
 fn try_upload(job: Job, file: Attachment) -> Digest {
-  claim before DocumentHost.store_attachment(_, _, item, _) {
-    item == file.item and last Job.check_agenda returned answer and answer.is_public(item)
+  claim before DocumentHost.store_attachment(_, name, item, _) {
+    name == file.hosted_name()
+      and item == file.item
+      and last Job.check_agenda returned answer
+      and answer.is_public(item)
+      and last Ledger.is_confidential(item) returned false
   }
 
-  claim after DocumentHost.store_attachment(_, name, _, _) returned _ {
-    Ledger.record_file(name: name) called
+  claim after DocumentHost.store_attachment(_, name, item, _) returned _ {
+    is_recorded(name, [item], 0s)
   }
 
-  claim after DocumentHost.store_attachment(_, name, _, _) failed trouble {
-    not trouble.may_take_effect or Ledger.record_file(name: name) called
+  claim after DocumentHost.store_attachment(_, name, item, _) failed trouble {
+    not trouble.may_take_effect or is_recorded(name, [item], job.settle)
   }
 
   name = file.hosted_name()
