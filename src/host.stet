@@ -41,6 +41,15 @@ fn at(client: web.Client, meeting: Id) -> DocumentHost {
   DocumentHost { api, visitor, meeting }
 }
 
+// Whether the latest call was this one, and got a status that's one of these.
+spec fn DocumentHost.answered(self, method: Str, name: Str, statuses: [u16]) -> Bool {
+  last web.Client.send(_, path, call) returned sent
+    and path == @path(name)
+    and call.method == method
+    and sent.status() is some(status)
+    and statuses.has(status)
+}
+
 fn DocumentHost.path(self, name: Str) -> Url { "/meetings/{@meeting}/{name}" }
 
 pub fn DocumentHost.link(self, name: Str) -> Text {
@@ -53,6 +62,8 @@ pub data ListedFile is Json { name: Text, items: List<Text> }
 pub data Listing is Json { files: List<ListedFile> }
 
 pub fn DocumentHost.list(self) -> List<ListedFile> {
+  claim if succeeds { last web.Client.send returned sent and sent.status() == 200 }
+
   call = web.Request { headers: [("cache-control", "no-cache")] }
   sent = @api.send("/meetings/{@meeting}", call)
   :response(response) = sent else fail trouble(sent)
@@ -68,6 +79,14 @@ pub fn DocumentHost.list(self) -> List<ListedFile> {
 
 // Sends the file in pieces, so that it can be of any size.
 pub fn DocumentHost.store_attachment(self, name: Str, item: Str, file: io.File) -> Digest {
+  claim before web.Client.upload(_, path, call, _, _, _) {
+    path == @path(name) and call.headers.has(("x-items", item))
+  }
+
+  claim if fails Trouble { may_take_effect: false, .. } {
+    last web.Client.upload returned sent and sent.shows_not_done()
+  }
+
   call = web.Request {
     method: "PUT",
     headers: [("x-items", item), ("content-type", content_type(name))],
@@ -89,6 +108,15 @@ pub fn DocumentHost.store_attachment(self, name: Str, item: Str, file: io.File) 
 
 // `items` are the ones whose minutes the page shows.
 pub fn DocumentHost.store_minutes(self, items: [Text], page: Str) -> Digest {
+  claim before web.Client.send(_, _, call) {
+    call.body.data() == page.bytes and call.headers == [("x-items", items.join(","))]
+  }
+
+  claim if succeeds { @answered("PUT", minutes_name, [200, 201, 204]) }
+  claim if fails Trouble { may_take_effect: false, .. } {
+    last web.Client.send returned sent and sent.shows_not_done()
+  }
+
   listed = items.join(",")
   call = web.Request {
     method: "PUT",
@@ -108,6 +136,9 @@ fn require_stored(sent: web.SendResult) {
 
 // Fails unless the public gets exactly this content at the file's link.
 pub fn DocumentHost.check_link(self, name: Str, digest: Digest) {
+  claim last web.Client.send returned sent
+    and succeeds == (@answered("HEAD", name, [200]) and has_etag(sent, digest))
+
   sent = @visitor.send(@path(name), web.Request { method: "HEAD" })
   :response(response) = sent else fail trouble(sent)
   if response.status != 200 { fail Trouble { ..trouble(sent), is_lasting: false } }
@@ -116,13 +147,21 @@ pub fn DocumentHost.check_link(self, name: Str, digest: Digest) {
   }
 }
 
+spec fn has_etag(sent: web.SendResult, digest: Digest) -> Bool {
+  sent is :response(response) and response.header("etag") == "\"{Text(digest)}\""
+}
+
 pub fn DocumentHost.remove(self, name: Str) {
+  claim succeeds == @answered("DELETE", name, [200, 204, 404])
+
   sent = @api.send(@path(name), web.Request { method: "DELETE", effect: :once })
   if sent.status() is not some(200 | 204 | 404) { fail trouble(sent) }
 }
 
 // Fails unless the public is told that there's no such file.
 pub fn DocumentHost.check_gone(self, name: Str) {
+  claim succeeds == @answered("HEAD", name, [404, 410])
+
   sent = @visitor.send(@path(name), web.Request { method: "HEAD" })
   match sent.status() {
     some(404 | 410) => {}

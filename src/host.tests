@@ -58,3 +58,47 @@ test "a link works only if it serves what was sent" {
   expect not link_works(web.reply(200))
   expect not link_works(web.reply(each(302, 403, 404, 500), "", [("etag", etag)]))
 }
+
+fn is_gone(take reply: web.SendResult) -> Bool {
+  with Http = web.FakeHttp { replies: [reply] } {
+    example_host().check_gone("1_plan.pdf") catch Trouble(_) { return false }
+  }
+
+  true
+}
+
+test "a file is gone only if the public is told that there's no such file" {
+  expect is_gone(web.reply(each(404, 410)))
+  expect not is_gone(each(web.SendResult.timed_out, web.reply(each(200, 302, 403, 500))))
+}
+
+fn listing(take reply: web.SendResult) -> List<ListedFile> {
+  with Http = web.FakeHttp { replies: [reply] } { example_host().list() }
+}
+
+test "a reply that doesn't say what each file discloses is no listing" {
+  body = each(`{}`, `{"files": null}`, `{"files": [{"name": "1_a"}]}`, `{"files": [`, "<html>")
+  expect listing(web.reply(200, body)) fails Trouble { .. }
+  expect listing(web.reply(each(206, 404), `{"files": []}`)) fails Trouble { .. }
+}
+
+// `link` panics at a name that it can't take, which would lose the report.
+test "every name in a listing has a link of its own" (drawn: Text) {
+  name = each(drawn, "", ".", "..", "../m2", "a\nb", "a".repeat(100_000))
+  body = json.encode(Listing { files: [ListedFile { name, items: ["1"] }] })
+  files = listing(web.reply(200, body)) catch Trouble(_) { return }
+  expect_link_to(files[0].name)
+}
+
+test "every attachment of a packet that's accepted has a link of its own" (drawn: Text) {
+  path = each(drawn, "a/{drawn}", "%2e%2e", "a\\b", "é ?#;", "a".repeat(100_000))
+  item = packet.Item { id: "1", title: "T", minutes: "M", attachments: [path] }
+  source = json.encode(packet.Packet { meeting: "m1", title: "T", items: [item] })
+  accepted = packet.parse(source) catch _ { return }
+  expect_link_to(accepted.files()[0].hosted_name())
+}
+
+fn expect_link_to(name: Str) {
+  last_part = example_host().link(name).strip_prefix("https://docs.example/v1/meetings/m1/")
+  expect last_part is some(part) and not part.has('/') and part.percent_decode() == name
+}

@@ -140,7 +140,10 @@ fn check_links(job: Job, files: [Attachment], stored: Map<Text, Digest>) {
 }
 
 fn check_attachment(job: Job, file: Attachment, stored: Map<Text, Digest>) {
-  claim if succeeds { DocumentHost.check_link(name: file.hosted_name()) returned _ }
+  claim if succeeds {
+    stored.get(file.hosted_name()) is some(digest)
+      and DocumentHost.check_link(name: file.hosted_name(), digest: digest) returned _
+  }
 
   name = file.hosted_name()
   digest = stored.get(name) else panic("an item that was skipped stays confidential")
