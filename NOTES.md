@@ -28,6 +28,9 @@
 - An item that has been seen as confidential stays withheld for the rest of the run, even if it's made
   public again. The next run publishes it.
 - Nobody watches the agenda once the run has ended. A later reclassification needs another run.
+- A run that waits for withdrawals as it ends looks at the agenda again afterward. If that look fails,
+  the report lists the files that are out, and the exit code is 4 or 3. After a second Ctrl-C, the report
+  goes by the look from before the wait.
 - A withheld item appears as its number and "Withheld as confidential." Its files needn't exist.
 - The meeting's title and `opening` belong to no item, so they're never withheld.
 - The clerk's text is plain text, with a paragraph for each line. An address in it doesn't become a

@@ -2,10 +2,11 @@
 import tasks
 import unix
 import server/scenarios {
-  CommandResult, HostProcess, Peers, becomes_true, checkpoint, peer_address, remove_file,
-  run_command, set_peer, start_command, wait, write_file,
+  CommandResult, HostProcess, Peers, becomes_true, peer_address, remove_file, run_command, set_peer,
+  start_command, wait, write_file,
 }
-import ./services { Services }
+import ./drawn
+import ./services { Services, general_warning, link, now }
 
 with scenarios
 with Peers = Services.new()
@@ -144,8 +145,6 @@ test "minutes that the public can't reach aren't reported as published" {
 }
 
 // ## Withdrawing
-
-fn link(name: Str) -> Text { "{peer_address("documents")}/meetings/m1/{name}" }
 
 // The names of the files that a report lists.
 fn listed_in(output: Str) -> List<Text> {
@@ -350,6 +349,36 @@ test "if the agenda goes down, the minutes stay in, and the clerk is told what's
   })
 }
 
+test "if the agenda goes down while the run is ending, the clerk is told what's out" {
+  is_stopped = each(false, true)
+  scene(() => {
+    // The run goes on past its watch, because it's waiting to confirm this removal.
+    Peers.inject("DELETE 2_advice.pdf", :status(500), times: 25)
+    Peers.reclassify_at("PUT 2_advice.pdf", "2")
+    process = start_command("packet --watch 0s")
+    wait(35s)
+    if is_stopped { process.signal(:term) }
+    set_peer("agenda", :down)
+    Peers.classify("1", "confidential")
+    expect process.wait_for_exit(2m) == 4
+    expect listed_in(process.stdout()) == ["1_map.pdf", "minutes.html"]
+  })
+}
+
+test "an item that's first seen as confidential in the last look is still withdrawn" {
+  scene(() => {
+    Peers.inject("DELETE 2_advice.pdf", :status(500), times: 999)
+    process = start_with_straggler("packet --poll 1m")
+    process.signal(:term)
+
+    // The polls are at 60 s and 120 s, and the run gives up on the removal at 121 s.
+    wait(119500ms)
+    Peers.classify("1", "confidential")
+    expect process.wait_for_exit(5m) == 3 and listed_in(process.stdout()) == ["2_advice.pdf"]
+    expect Peers.names_in_the_end() == ["2_advice.pdf"]
+  })
+}
+
 test "an item that drops off the agenda holds the minutes back" {
   scene(() => {
     process = start_command("packet")
@@ -374,8 +403,6 @@ test "an item that's public again stays withheld until the next run" {
 }
 
 // ## With no listing of the host
-
-const general_warning = "An earlier run may have left confidential minutes or files on the host"
 
 // What the clerk has done to item 2 since the earlier run.
 type Revision = unchanged | attachment_dropped | item_deleted
@@ -534,10 +561,10 @@ test "nothing is guessed once there has been a listing, even if the later ones f
 
 // Returns one second into a run, with an upload on its way whose item has just been reclassified.
 // The worker hasn't seen that yet.
-fn start_with_straggler() -> HostProcess {
+fn start_with_straggler(command: Str = "packet") -> HostProcess {
   Peers.inject("PUT 2_advice.pdf", :land_after(20s))
   Peers.reclassify_at("PUT 2_advice.pdf", "2")
-  process = start_command("packet")
+  process = start_command(command)
   wait(1s)
   process
 }
@@ -636,8 +663,6 @@ test "two workers on one meeting leave nothing confidential" {
 }
 
 // ## Whatever fails
-
-fn now() -> Moment { Moment.from_ms(checkpoint().at) }
 
 // Whether a file on the host gives away an item, going by its contents.
 fn shows(name: Str, item: Str) -> Bool {
@@ -836,5 +861,31 @@ test "whatever the listing does, an earlier run's confidential files are removed
         expect refuses_removals or was_aborted
       }
     }
+  })
+}
+
+// ## Any packet
+
+test "any packet is published whole, but for its confidential items" (
+  shape: drawn.Shape,
+  confidential: drawn.Picks,
+) {
+  set_time_limit(120s)
+  scene(() => {
+    meeting = drawn.set_up(shape)
+    for pick in confidential { Peers.reclassify(drawn.id_of(pick), now()) }
+    drawn.expect_job_is_finished(meeting)
+    expect removals_sent() == 0 and Peers.writes.size == Peers.hosted.size
+  })
+}
+
+test "the report is true for any packet, whatever happens during the run" (
+  shape: drawn.Shape,
+  plan: drawn.Plan,
+) {
+  set_time_limit(120s)
+  scene(() => {
+    meeting = drawn.set_up(shape)
+    drawn.expect_rules_kept(meeting, drawn.run(meeting, plan))
   })
 }

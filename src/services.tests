@@ -2,11 +2,14 @@
 import codec
 import json { Json }
 import sha256
-import server/scenarios { FakeResponse, PeerRequest, Peers, peer_address }
+import server/scenarios { FakeResponse, PeerRequest, Peers, checkpoint, peer_address }
 import ./agenda
 import ./host
 
 pub data Stored { items: List<Text>, body: Text }
+
+// A file that the host was sent, whether or not it kept it.
+pub data Write { name: Text, file: Stored }
 
 // What the host does in place of handling a call normally.
 pub type Fault =
@@ -20,7 +23,8 @@ pub shared type Services {
   pub classifications: Map<Text, Text> = Map.of_pairs([("1", "public"), ("2", "public")]),
   pub hosted: Map<Text, Stored> = Map(),
   pub calls: List<Text> = [],
-  pub reclassified_at: Map<Text, Moment> = Map(),  // by `reclassify_at`
+  pub writes: List<Write> = [],
+  pub reclassified_at: Map<Text, Moment> = Map(),  // by `reclassify` and `reclassify_at`
   pub stale_writes: List<Text> = [],  // those that came over a second after a reclassification
   faults: Map<Text, (Fault, Int)> = Map(),
   triggers: Map<Text, Text> = Map(),
@@ -34,6 +38,11 @@ pub fn Services.classify(edit self, item: Str, classification: Str) {
 }
 
 pub fn Services.unlist(edit self, item: Str) { _ = @classifications.swap_remove(item) }
+
+pub fn Services.reclassify(edit self, item: Str, now: Moment) {
+  @classify(item, "confidential")
+  _ = @reclassified_at.get_or_insert(item, now)
+}
 
 // The item becomes confidential just as this call arrives.
 pub fn Services.reclassify_at(edit self, call: Str, item: Str) { @triggers[call] = item }
@@ -55,9 +64,9 @@ pub Services is Peers {
     @land_due(request.at)
     call = "{request.route[0]} {request.route[request.route.size - 1]}"
     @calls.push(call)
-    if @triggers.swap_remove(call) is some(item) {
-      @classify(item, "confidential")
-      _ = @reclassified_at.get_or_insert(item, request.at)
+    if @triggers.swap_remove(call) is some(item) { @reclassify(item, request.at) }
+    if request.route is ["PUT", _, _, name] {
+      @writes.push(Write { name, file: Stored { items: items_in(request), body: request.body } })
     }
 
     if items_in(request).any(item => @was_reclassified_before(item, request.at - 1s)) {
@@ -91,7 +100,8 @@ fn items_in(request: PeerRequest) -> List<Text> {
 
 // The names that a page links to.
 pub fn links_in(page: Str) -> List<Text> {
-  page.lines().filter_map(line => copy (try line.cut_text("/meetings/m1/").1).cut('"').0)
+  page.lines()
+    .filter_map(line => (try line.cut_text("/meetings/m1/").1).cut('"').0.percent_decode())
 }
 
 fn Services.next_fault(edit self, call: Str) -> Fault? {
@@ -147,6 +157,14 @@ pub const packet_json = """
     \{"id": "2", "title": "Lawsuit", "minutes": "Settled.", "attachments": ["legal/advice.pdf"]}
   ]}
   """
+
+pub fn link(name: Str) -> Text {
+  "{peer_address("documents")}/meetings/m1/{name.percent_encode()}"
+}
+
+pub fn now() -> Moment { Moment.from_ms(checkpoint().at) }
+
+pub const general_warning = "An earlier run may have left confidential minutes or files on the host"
 
 // Runs the story on a machine whose folder "packet" is ready to publish.
 pub fn with_packet(main: concurrent fn() -> u8, story: fn()) {

@@ -94,13 +94,30 @@ fn publish(job: Job) -> Text? {
   none
 }
 
-// Every upload has ended by now. Takes a last look at the agenda, and lets the withdrawals finish.
+// Every upload has ended by now. Lets the withdrawals finish, and takes a last look at the agenda.
 // Returns the agenda's answer, or none if it couldn't be had.
 fn wind_down(job: Job) -> Answer? {
-  answer = some(job.check_agenda()) catch _ { none }
-  _ = withdrawing.wait_until(job, () => Ledger.exposed().is_empty() and survey_problem() is none)
+  var answer = look_at_agenda(job)
+  while not is_wound_down() {
+    gave_up = not withdrawing.wait_until(job, is_wound_down)
+
+    // The agenda may have gone down during the wait, so the report can't rest on the earlier
+    // answer.
+    known = Ledger.confidential_count()
+    latest = look_at_agenda(job)
+    if tasks.is_canceled() { break }
+    answer = latest
+    if gave_up and Ledger.confidential_count() == known { break }
+  }
+
   answer
 }
+
+fn look_at_agenda(job: Job) -> Answer? {
+  some(job.check_agenda()) catch _ { none }
+}
+
+fn is_wound_down() -> Bool { Ledger.exposed().is_empty() and survey_problem() is none }
 
 // What earlier runs left only matters if something is confidential.
 fn survey_problem() -> Text? {

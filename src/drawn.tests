@@ -1,0 +1,282 @@
+// Drawn packets, drawn things that happen while the command runs, and the rules that every run has
+// to keep. The rules go by what the files say, and not by the items that they're labeled with.
+import json
+import server/scenarios { HostProcess, Peers, run_command, start_command, write_file }
+import ./packet { Item, Packet }
+import ./services { Services, link, links_in, now }
+
+with Peers = Services.new()
+
+// ## Packets
+
+// Some ids begin with others, and the items' files share their names.
+const ids: List<Text> = ["1", "10", "1.a", "2"]
+const file_names: List<Text> = ["plan.pdf", "site map.png", "minutes.html"]
+
+// One of the agenda's items, which needn't be in the packet.
+pub type Pick = Int where 0 <= it <= 3
+pub type Picks = List<Pick> where it.size <= 3
+
+// How many attachments each of the packet's items has.
+pub type Shape = List<FileCount> where it.size <= 4
+pub type FileCount = Int where 0 <= it <= 3
+
+pub fn id_of(pick: Pick) -> Text { ids[pick] }
+
+// This is in an item's title, its minutes and each of its files.
+fn mark(id: Str) -> Text { "[{id}]" }
+
+// Puts every item on the agenda as public, and writes the packet.
+pub fn set_up(shape: Shape) -> Packet {
+  for id in ids { Peers.classify(id, "public") }
+
+  var items = List<Item>()
+  for at, file_count in shape {
+    id = ids[at]
+    attachments = file_names[..file_count].map(name => "{id}/{name}")
+    for path in attachments { write_file("packet/{path}", "{mark(id)} {path}") }
+    items.push(Item { id, title: "On {mark(id)}", minutes: "Passed {mark(id)}.", attachments })
+  }
+
+  meeting = Packet { meeting: "m1", title: "Council", items }
+  write_file("packet/packet.json", json.encode(meeting))
+  meeting
+}
+
+// The names on the host of these items' attachments.
+fn names_of(items: [Item]) -> List<Text> {
+  items.flat_map(item => item.attachments.map(path => path.replace("/", "_")))
+}
+
+fn items_shown_by(body: Str) -> List<Text> {
+  ids.filter(id => body.contains(mark(id)) or body.contains("/{id}_"))
+}
+
+fn is_confidential(id: Str) -> Bool { Peers.classifications[id] != "public" }
+
+// ## What happens during a run
+
+pub type FileIndex = Int where 0 <= it <= 11
+pub type Target = minutes | attachment(FileIndex) | every_file
+pub type Call = put(Target) | head(Target) | delete(Target) | ask_agenda | list_files
+
+// The fake services' names for the calls.
+fn Call.names(self, meeting: Packet) -> List<Text> {
+  (method, target) = match self {
+    :put(target) => ("PUT", target)
+    :head(target) => ("HEAD", target)
+    :delete(target) => ("DELETE", target)
+    :ask_agenda => return ["GET items"]
+    :list_files => return ["GET m1"]
+  }
+
+  attachments = names_of(meeting.items)
+  files: List<Text> = match target {
+    :attachment(index) if not attachments.is_empty() => [attachments[index % attachments.size]]
+    :minutes | :attachment(_) => ["minutes.html"]
+    :every_file => attachments + ["minutes.html"]
+  }
+
+  files.map(name => "{method} {name}")
+}
+
+pub type Mishap =
+  | error
+  | busy
+  | refusal
+  | lost_reply
+  | slow_reply
+  | no_reply
+  | lands_soon
+  | lands_late
+
+// Only a write can land late.
+table fault_for(mishap: Mishap, is_write: Bool) -> services.Fault {
+  :error      | _    => :status(500)
+  :busy       | _    => :status(429)
+  :refusal    | _    => :status(403)
+  :slow_reply | _    => :slow_reply(8s)
+  :no_reply   | _    => :slow_reply(1h)
+  :lands_soon | true => :land_after(3s)
+  :lands_late | true => :land_after(30s)
+  _           | _    => :lose_reply
+}
+
+pub table Spell | times: Int {
+  once          | 1
+  a_few_times   | 4
+  for_good      | 9999
+}
+
+pub data Upset { call: Call, mishap: Mishap, spell: Spell }
+
+fn Upset.begin(self, meeting: Packet) {
+  fault = fault_for(@mishap, @call is :put(_) | :delete(_))
+  for name in @call.names(meeting) { Peers.inject(name, fault, @spell.times) }
+}
+
+pub type Event = reclassify(Pick) | upset(Upset) | sigterm | ctrl_c_twice
+pub type Seconds = Int where 1 <= it <= 30
+pub type UploadCount = Int where 1 <= it <= 4
+pub type Upsets = List<Upset> where it.size <= 4
+pub type Triggers = List<(Call, Pick)> where it.size <= 3
+pub type Events = List<(Seconds, Event)> where it.size <= 4
+
+pub data Plan {
+  uploads: UploadCount = 4,
+  confidential: Picks = [],  // from the start
+  upsets: Upsets = [],       // from the start
+  triggers: Triggers = [],   // an item becomes confidential just as the call arrives
+  events: Events = [],       // each after a pause
+}
+
+// A run that has ended.
+pub data Run {
+  exit_code: Int,
+  report: Text,
+  log: Text,
+  ended_at: Moment,
+  public_at_start: List<Text>,
+  upsets: List<Upset>,
+  was_aborted: Bool,
+}
+
+fn start(meeting: Packet, uploads: Int, triggers: Triggers) -> HostProcess {
+  for (call, pick) in triggers {
+    for name in call.names(meeting) { Peers.reclassify_at(name, id_of(pick)) }
+  }
+
+  start_command("packet --watch 0s --poll 5s --uploads {uploads}")
+}
+
+pub fn run(meeting: Packet, plan: Plan) -> Run {
+  var upsets: List<Upset> = plan.upsets, was_aborted = false
+  for upset in upsets { upset.begin(meeting) }
+  for pick in plan.confidential { Peers.reclassify(id_of(pick), now()) }
+
+  public_at_start = ids.filter(id => not is_confidential(id))
+  process = start(meeting, plan.uploads, plan.triggers)
+  for (pause, event) in plan.events {
+    if process.wait_for_exit(1s * pause) is not none { break }
+    match event {
+      :reclassify(pick) => Peers.reclassify(id_of(pick), now())
+      :upset(upset) => {
+        upset.begin(meeting)
+        upsets.push(upset)
+      }
+      :sigterm => process.signal(:term)
+      :ctrl_c_twice => {
+        was_aborted = true
+        process.signal(:int)
+        if process.wait_for_exit(100ms) is none { process.signal(:int) }
+      }
+    }
+  }
+
+  exit_code = process.wait_for_exit(20m) else panic("the run never ended")
+  Run {
+    exit_code,
+    report: process.stdout(),
+    log: process.stderr(),
+    ended_at: now(),
+    public_at_start,
+    upsets,
+    was_aborted,
+  }
+}
+
+fn Run.knows_of(self, id: Str) -> Bool { @log.contains("Item {id} is confidential") }
+
+fn Run.lists(self, name: Str) -> Bool { @report.contains("\n  {link(name)} (") }
+
+// The report's list of exposed files, with each one's items.
+fn Run.exposed(self) -> Map<Text, List<Text>> {
+  var files = Map<Text, List<Text>>()
+  (_, some(list)) = @report.cut_text("MAY STILL BE EXPOSED:\n") else return files
+  for line in list.lines() {
+    entry = line.strip_prefix("  {link("")}") else break
+    name = entry.cut(' ').0.percent_decode() else panic("a link is percent-encoded")
+    expect not files.has(name)
+    files[name] = entry.cut(')').0.replace(",", "").words().list()[2..].map(id => copy id)
+  }
+
+  files
+}
+
+// ## The rules
+
+pub fn expect_rules_kept(meeting: Packet, run: Run) {
+  expect run.exit_code is 0 | 1 | 3 | 4
+  expect_calls_were_proper()
+  expect_what_is_left_is_named(run)
+  expect_no_false_alarm(run)
+  if run.report.starts_with("The minutes are published") {
+    expect_minutes_show(meeting.items.filter(item => not run.knows_of(item.id)))
+  }
+}
+
+fn expect_calls_were_proper() {
+  expect Peers.stale_writes.is_empty()
+  for write in Peers.writes { expect write.file.items == items_shown_by(write.file.body) }
+
+  // Nothing is removed that has only public items.
+  for call in Peers.calls {
+    name = call.strip_prefix("DELETE ") else continue
+    expect ids.any(
+      id => is_confidential(id) and (name == "minutes.html" or name.starts_with("{id}_"))
+    )
+  }
+}
+
+fn expect_what_is_left_is_named(run: Run) {
+  exposed = run.exposed()
+  for name in Peers.names_in_the_end() {
+    for id in items_shown_by(Peers.hosted[name].body) {
+      if run.knows_of(id) {
+        expect exposed.get(name) is some(items) and items.has(id)
+      } else if not run.was_aborted and Peers.was_reclassified_before(id, run.ended_at - 5s) {
+        // The last look at the agenda, which can take 5 s to arrive, must have failed.
+        expect run.exit_code >= 3 and run.lists(name)
+      }
+    }
+  }
+}
+
+fn expect_no_false_alarm(run: Run) {
+  exposed = run.exposed()
+  expect (run.exit_code == 3) == not exposed.is_empty()
+
+  could_remove =
+    not run.was_aborted and not run.upsets.any(upset => upset.call is :delete(_) | :head(_))
+  if could_remove { expect exposed.is_empty() }
+
+  may_suppose = run.upsets.any(upset => upset.call is :list_files)
+  for name, items in exposed {
+    for id in items {
+      expect is_confidential(id) and (name == "minutes.html" or name.starts_with("{id}_"))
+
+      // An upload that's canceled may never have reached the host, and the worker can't tell.
+      was_sent = Peers.writes.any(write => write.name == name and write.file.items.has(id))
+      expect was_sent or may_suppose or run.public_at_start.has(id)
+    }
+  }
+}
+
+// The minutes on the host have these items and no others, and each link gives the right file.
+fn expect_minutes_show(items: [Item]) {
+  expect Peers.names_in_the_end().has("minutes.html")
+  page = Peers.hosted["minutes.html"].body
+  expect items_shown_by(page) == items.map(item => Text(item.id))
+  expect links_in(page) == names_of(items)
+  for name in names_of(items) {
+    expect Peers.hosted[name].body == "{mark(name.cut('_').0)} {name.replace("_", "/")}"
+  }
+}
+
+// Runs the command while both services are well.
+pub fn expect_job_is_finished(meeting: Packet) {
+  expect run_command("packet --watch 0s --poll 16s").exit_code == 0
+  expect_calls_were_proper()
+  expect_minutes_show(meeting.items.filter(item => not is_confidential(item.id)))
+  for _, file in Peers.hosted { expect not items_shown_by(file.body).any(is_confidential) }
+}
