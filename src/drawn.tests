@@ -1,9 +1,9 @@
 // Drawn packets, drawn things that happen while the command runs, and the rules that every run has
 // to keep. The rules go by what the files say, and not by the items that they're labeled with.
 import json
-import server/scenarios { HostProcess, Peers, run_command, start_command, write_file }
+import server/scenarios { HostProcess, Peers, becomes_true, run_command, start_command, write_file }
 import ./packet { Item, Packet }
-import ./services { Services, link, links_in, now }
+import ./services { Services, general_warning, link, links_in, now }
 
 with Peers = Services.new()
 
@@ -39,6 +39,22 @@ pub fn set_up(shape: Shape) -> Packet {
   }
 
   meeting = Packet { meeting: "m1", title: "Council", items }
+  write_file("packet/packet.json", json.encode(meeting))
+  meeting
+}
+
+// What the clerk does to the packet between two runs.
+pub type Revision = unchanged | drop_attachments(Pick) | delete_item(Pick)
+
+pub fn revise(take meeting: Packet, revision: Revision) -> Packet {
+  match revision {
+    :unchanged => {}
+    :drop_attachments(pick) => if edit meeting.items.get(pick) is some(item) {
+      item.attachments = []
+    }
+    :delete_item(pick) => meeting.items.retain(item => item.id != id_of(pick))
+  }
+
   write_file("packet/packet.json", json.encode(meeting))
   meeting
 }
@@ -135,6 +151,7 @@ pub data Run {
   exit_code: Int,
   report: Text,
   log: Text,
+  began_at: Moment,
   ended_at: Moment,
   public_at_start: List<Text>,
   upsets: List<Upset>,
@@ -155,6 +172,7 @@ pub fn run(meeting: Packet, plan: Plan) -> Run {
   for pick in plan.confidential { Peers.reclassify(id_of(pick), now()) }
 
   public_at_start = ids.filter(id => not is_confidential(id))
+  began_at = now()
   process = start(meeting, plan.uploads, plan.triggers)
   for (pause, event) in plan.events {
     if process.wait_for_exit(1s * pause) is not none { break }
@@ -178,6 +196,7 @@ pub fn run(meeting: Packet, plan: Plan) -> Run {
     exit_code,
     report: process.stdout(),
     log: process.stderr(),
+    began_at,
     ended_at: now(),
     public_at_start,
     upsets,
@@ -185,9 +204,39 @@ pub fn run(meeting: Packet, plan: Plan) -> Run {
   }
 }
 
+// A run that's killed as soon as it has sent a write, which takes effect later.
+pub data Crash { write: Write, lands_after: Seconds, triggers: Triggers = [] }
+pub type Write = put(Target) | delete(Target)
+
+// If the run never sends that write, it's killed after 40 s, or has ended by then.
+pub fn crash(meeting: Packet, plan: Crash) {
+  call: Call = match plan.write {
+    :put(target) => :put(target)
+    :delete(target) => :delete(target)
+  }
+
+  for name in call.names(meeting) { Peers.inject(name, :land_after(1s * plan.lands_after)) }
+  process = start(meeting, 4, plan.triggers)
+  _ = becomes_true(40s, () => Peers.has_call_in_transit())
+  if process.exit_code() is none { process.signal(:kill) }
+  Peers.recover()
+}
+
 fn Run.knows_of(self, id: Str) -> Bool { @log.contains("Item {id} is confidential") }
 
 fn Run.lists(self, name: Str) -> Bool { @report.contains("\n  {link(name)} (") }
+
+// Whether it's a file that an earlier run sent, and that was in none of this run's listings.
+fn Run.never_saw(self, name: Str) -> Bool {
+  arrival = Peers.arrivals[name]
+  arrival.sent_at < @began_at and not @had_listing_since(max(arrival.landed_at, @began_at))
+}
+
+fn Run.had_upset_listing(self) -> Bool { @upsets.any(upset => upset.call is :list_files) }
+
+fn Run.had_listing_since(self, time: Moment) -> Bool {
+  Peers.listings.any(listed => listed.made_at >= time and listed.delivered_at < @ended_at)
+}
 
 // The report's list of exposed files, with each one's items.
 fn Run.exposed(self) -> Map<Text, List<Text>> {
@@ -208,7 +257,7 @@ fn Run.exposed(self) -> Map<Text, List<Text>> {
 pub fn expect_rules_kept(meeting: Packet, run: Run) {
   expect run.exit_code is 0 | 1 | 3 | 4
   expect_calls_were_proper()
-  expect_what_is_left_is_named(run)
+  expect_what_is_left_is_named(meeting, run)
   expect_no_false_alarm(run)
   if run.report.starts_with("The minutes are published") {
     expect_minutes_show(meeting.items.filter(item => not run.knows_of(item.id)))
@@ -228,15 +277,23 @@ fn expect_calls_were_proper() {
   }
 }
 
-fn expect_what_is_left_is_named(run: Run) {
+fn expect_what_is_left_is_named(meeting: Packet, run: Run) {
   exposed = run.exposed()
   for name in Peers.names_in_the_end() {
     for id in items_shown_by(Peers.hosted[name].body) {
+      if exposed.get(name) is some(items) and items.has(id) { continue }
+
       if run.knows_of(id) {
-        expect exposed.get(name) is some(items) and items.has(id)
+        // README.md gives two cases that get only the general warning. The packet no longer names
+        // the file, or else it landed after the last listing that worked.
+        is_in_packet = name == "minutes.html" or names_of(meeting.items).has(name)
+        expect run.never_saw(name) and (not is_in_packet or run.had_listing_since(run.began_at))
+        expect run.was_aborted or run.had_upset_listing()
+        expect run.exit_code >= 3 and run.report.contains(general_warning)
       } else if not run.was_aborted and Peers.was_reclassified_before(id, run.ended_at - 5s) {
         // The last look at the agenda, which can take 5 s to arrive, must have failed.
-        expect run.exit_code >= 3 and run.lists(name)
+        expect run.upsets.any(upset => upset.call is :ask_agenda) and run.exit_code != 0
+        expect run.never_saw(name) or (run.exit_code >= 3 and run.lists(name))
       }
     }
   }
@@ -250,14 +307,13 @@ fn expect_no_false_alarm(run: Run) {
     not run.was_aborted and not run.upsets.any(upset => upset.call is :delete(_) | :head(_))
   if could_remove { expect exposed.is_empty() }
 
-  may_suppose = run.upsets.any(upset => upset.call is :list_files)
   for name, items in exposed {
     for id in items {
       expect is_confidential(id) and (name == "minutes.html" or name.starts_with("{id}_"))
 
       // An upload that's canceled may never have reached the host, and the worker can't tell.
       was_sent = Peers.writes.any(write => write.name == name and write.file.items.has(id))
-      expect was_sent or may_suppose or run.public_at_start.has(id)
+      expect was_sent or run.had_upset_listing() or run.public_at_start.has(id)
     }
   }
 }
@@ -275,6 +331,7 @@ fn expect_minutes_show(items: [Item]) {
 
 // Runs the command while both services are well.
 pub fn expect_job_is_finished(meeting: Packet) {
+  Peers.recover()
   expect run_command("packet --watch 0s --poll 16s").exit_code == 0
   expect_calls_were_proper()
   expect_minutes_show(meeting.items.filter(item => not is_confidential(item.id)))

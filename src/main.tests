@@ -557,6 +557,74 @@ test "nothing is guessed once there has been a listing, even if the later ones f
   })
 }
 
+// Kills a run whose upload lands 20 s later, and makes that file's item confidential.
+fn kill_with_straggler() {
+  start_with_straggler().signal(:kill)
+  expect Peers.has_call_in_transit()
+}
+
+test "a killed run's straggler is withdrawn or named, though no listing ever works" {
+  listing = each(Health.fails, :hangs)
+  refuses_removals = each(false, true)
+  scene(() => {
+    kill_with_straggler()
+    set_health("GET m1", listing)
+    if refuses_removals { set_health("DELETE 2_advice.pdf", :fails) }
+    run = run_command("packet")
+    expect run.stdout.contains(general_warning)
+    if refuses_removals {
+      expect run.exit_code == 3 and exposed_in(run.stdout) == ["2_advice.pdf (item 2)"]
+    } else {
+      expect run.exit_code == 4 and Peers.names_in_the_end() == ["1_map.pdf"]
+    }
+  })
+}
+
+// This is the open question in NOTES.md.
+test "a killed run's straggler that lands after the last good listing gets the general warning" {
+  scene(() => {
+    kill_with_straggler()
+    process = start_command("packet")
+    wait(5s)
+    set_health("GET m1", :fails)
+    expect process.wait_for_exit(5m) == 4 and process.stdout().contains(general_warning)
+    expect Peers.count("PUT minutes.html") == 0
+
+    Peers.recover()
+    expect run_command("packet").exit_code == 0
+    expect Peers.names_in_the_end() == ["1_map.pdf", "minutes.html"]
+  })
+}
+
+test "a slow listing from before a killed run's straggler landed doesn't end the search" {
+  scene(() => {
+    Peers.inject("PUT 2_advice.pdf", :land_after(30s))
+    process = start_command("packet")
+    wait(1s)
+    process.signal(:kill)
+    Peers.classify("2", "confidential")
+
+    // The third listing is made at 24 s, and arrives at 32 s.
+    set_health("GET m1", :slow)
+    expect run_command("packet --poll 4s --watch 0s").exit_code == 0
+    expect Peers.names_in_the_end() == ["1_map.pdf", "minutes.html"]
+  })
+}
+
+test "a killed run's late removal can't break a link in the next run's minutes" {
+  scene(() => {
+    Peers.inject("DELETE 2_advice.pdf", :land_after(25s))
+    Peers.reclassify_at("PUT 2_advice.pdf", "2")
+    process = start_command("packet")
+    wait(3s)
+    process.signal(:kill)
+    Peers.classify("2", "public")
+    run = run_command("packet")
+    expect run.exit_code == 1 and run.stdout.contains("the link to legal/advice.pdf doesn't work")
+    expect Peers.count("PUT minutes.html") == 0
+  })
+}
+
 // ## Shutting down
 
 // Returns one second into a run, with an upload on its way whose item has just been reclassified.
@@ -887,5 +955,21 @@ test "the report is true for any packet, whatever happens during the run" (
   scene(() => {
     meeting = drawn.set_up(shape)
     drawn.expect_rules_kept(meeting, drawn.run(meeting, plan))
+  })
+}
+
+test "after a killed run, the next one's report is true however unwell the host is" (
+  shape: drawn.Shape,
+  crash: drawn.Crash,
+  revision: drawn.Revision,
+  plan: drawn.Plan,
+) {
+  set_time_limit(120s)
+  scene(() => {
+    original = drawn.set_up(shape)
+    drawn.crash(original, crash)
+    meeting = drawn.revise(original, revision)
+    drawn.expect_rules_kept(meeting, drawn.run(meeting, plan))
+    drawn.expect_job_is_finished(meeting)
   })
 }

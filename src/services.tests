@@ -11,6 +11,12 @@ pub data Stored { items: List<Text>, body: Text }
 // A file that the host was sent, whether or not it kept it.
 pub data Write { name: Text, file: Stored }
 
+// When a hosted file was sent, and when the host stored it.
+pub data Arrival { sent_at: Moment, landed_at: Moment }
+
+// When the host listed its files, and when its reply would reach the worker.
+pub data Listed { made_at: Moment, delivered_at: Moment }
+
 // What the host does in place of handling a call normally.
 pub type Fault =
   | status(Int)           // does nothing, and responds with this
@@ -24,6 +30,8 @@ pub shared type Services {
   pub hosted: Map<Text, Stored> = Map(),
   pub calls: List<Text> = [],
   pub writes: List<Write> = [],
+  pub arrivals: Map<Text, Arrival> = Map(),
+  pub listings: List<Listed> = [],  // those that were answered before the worker would time out
   pub reclassified_at: Map<Text, Moment> = Map(),  // by `reclassify` and `reclassify_at`
   pub stale_writes: List<Text> = [],  // those that came over a second after a reclassification
   faults: Map<Text, (Fault, Int)> = Map(),
@@ -39,9 +47,9 @@ pub fn Services.classify(edit self, item: Str, classification: Str) {
 
 pub fn Services.unlist(edit self, item: Str) { _ = @classifications.swap_remove(item) }
 
-pub fn Services.reclassify(edit self, item: Str, now: Moment) {
+pub fn Services.reclassify(edit self, item: Str, time: Moment) {
   @classify(item, "confidential")
-  _ = @reclassified_at.get_or_insert(item, now)
+  _ = @reclassified_at.get_or_insert(item, time)
 }
 
 // The item becomes confidential just as this call arrives.
@@ -51,11 +59,19 @@ pub fn Services.inject(edit self, call: Str, fault: Fault, times: Int = 1) {
   @faults[call] = (fault, times)
 }
 
+// Ends every fault and trigger. What's in transit still lands.
+pub fn Services.recover(edit self) {
+  @faults = Map()
+  @triggers = Map()
+}
+
+pub fn Services.has_call_in_transit(self) -> Bool { not @in_transit.is_empty() }
+
 pub fn Services.count(self, call: Str) -> Int { @calls.count(each => each == call) }
 
 // The names on the host once everything that's in transit has landed.
 pub fn Services.names_in_the_end(edit self) -> List<Text> {
-  for (_, request) in replace(edit @in_transit, []) { _ = @handle_document(request) }
+  if @in_transit.map(((lands_at, _)) => lands_at).max() is some(end) { @land_due(end) }
   @hosted.keys().sorted()
 }
 
@@ -77,7 +93,7 @@ pub Services is Peers {
     token = if request.route[0] == "HEAD" { none } else { some("Bearer {request.peer}-token") }
     expect request.header("authorization") == token
 
-    match @next_fault(call) {
+    response = match @next_fault(call) {
       none => @handle(request)
       some(:status(status)) => FakeResponse { status }
       some(:lose_reply) => FakeResponse { ..@handle(request), status: 0 }
@@ -87,6 +103,13 @@ pub Services is Peers {
         FakeResponse { status: 0, delay_ms: 60_000 }
       }
     }
+
+    delay = 1ms * response.delay_ms
+    if call == "GET m1" and response.status == 200 and delay < 10s {
+      @listings.push(Listed { made_at: request.at, delivered_at: request.at + delay })
+    }
+
+    response
   }
 }
 
@@ -111,21 +134,23 @@ fn Services.next_fault(edit self, call: Str) -> Fault? {
   fault
 }
 
-fn Services.land_due(edit self, now: Moment) {
-  due = @in_transit.filter(((lands_at, _)) => lands_at <= now)
-  @in_transit.retain(((lands_at, _)) => lands_at > now)
-  for (_, request) in due { _ = @handle_document(request) }
+fn Services.land_due(edit self, time: Moment) {
+  due = @in_transit.filter(((lands_at, _)) => lands_at <= time)
+  @in_transit.retain(((lands_at, _)) => lands_at > time)
+  for (lands_at, request) in due.sorted_by(((at, _)) => at) {
+    _ = @handle_document(request, lands_at)
+  }
 }
 
 fn Services.handle(edit self, request: PeerRequest) -> FakeResponse {
-  if request.peer == "documents" { return @handle_document(request) }
+  if request.peer == "documents" { return @handle_document(request, request.at) }
 
   expect request.route == ["GET", "meetings", "m1", "items"]
   items = @classifications.map((id, classification) => agenda.Entry { id, classification })
   FakeResponse { body: json.encode(agenda.Answer { items }) }
 }
 
-fn Services.handle_document(edit self, request: PeerRequest) -> FakeResponse {
+fn Services.handle_document(edit self, request: PeerRequest, time: Moment) -> FakeResponse {
   match request.route {
     ["PUT", "meetings", "m1", name] => {
       // Minutes never arrive with a broken link, unless its item was withdrawn while they traveled.
@@ -134,6 +159,7 @@ fn Services.handle_document(edit self, request: PeerRequest) -> FakeResponse {
       }
 
       @hosted[name] = Stored { items: items_in(request), body: request.body }
+      @arrivals[name] = Arrival { sent_at: request.at, landed_at: time }
       FakeResponse { status: 201 }
     }
     ["GET", "meetings", "m1"] => {
