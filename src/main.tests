@@ -188,6 +188,31 @@ test "an upload is canceled without waiting for its timeout, and the others go o
   })
 }
 
+test "a canceled upload is removed at once, and not at the next poll" {
+  scene(() => {
+    // It's the other upload's second attempt that sees the reclassification.
+    Peers.inject("PUT 1_map.pdf", :slow_reply(9s))
+    Peers.inject("PUT 2_advice.pdf", :status(429))
+    Peers.reclassify_at("PUT 2_advice.pdf", "1")
+    _ = start_command("packet --poll 1m")
+    wait(3s)
+    expect Peers.count("PUT 1_map.pdf") == 1 and Peers.hosted.keys() == ["2_advice.pdf"]
+  })
+}
+
+test "a host that asks to be left alone is, and then the removal or the listing is repeated" {
+  call = each("DELETE 2_advice.pdf", "GET m1")
+  scene(() => {
+    Peers.inject(call, :busy(20s))
+    Peers.reclassify_at("PUT 2_advice.pdf", "2")
+    _ = start_command("packet")
+    wait(19s)
+    expect Peers.count(call) == 1
+    wait(5s)
+    expect Peers.count(call) > 1
+  })
+}
+
 test "a straggler is removed soon after it lands" {
   scene(() => {
     Peers.inject("PUT 2_advice.pdf", :land_after(15s))
@@ -254,6 +279,17 @@ test "minutes that are on their way can't land on top of their replacement" {
     expect run_command("packet --watch 0s").exit_code == 0
     expect Peers.names_in_the_end() == ["1_map.pdf", "minutes.html"]
     expect_item_2_is_withheld()
+  })
+}
+
+test "minutes are withdrawn without waiting for their upload's reply" {
+  scene(() => {
+    Peers.inject("PUT minutes.html", :slow_reply(9s))
+    Peers.reclassify_at("PUT minutes.html", "2")
+    _ = start_command("packet")
+    expect becomes_true(1m, () => Peers.hosted.has("minutes.html"))
+    wait(3s)
+    expect Peers.names_in_the_end() == ["1_map.pdf"]
   })
 }
 
@@ -376,6 +412,30 @@ test "an item that's first seen as confidential in the last look is still withdr
     Peers.classify("1", "confidential")
     expect process.wait_for_exit(5m) == 3 and listed_in(process.stdout()) == ["2_advice.pdf"]
     expect Peers.names_in_the_end() == ["2_advice.pdf"]
+  })
+}
+
+test "the watch goes on once the agenda is back" {
+  scene(() => {
+    _ = start_command("packet --watch 5m")
+    wait(40s)
+    set_peer("agenda", :down)
+    wait(30s)
+    set_peer("agenda", :ok)
+    Peers.classify("2", "confidential")
+    wait(5s)
+    expect Peers.names_in_the_end() == ["1_map.pdf", "minutes.html"]
+    expect_item_2_is_withheld()
+  })
+}
+
+test "minutes that show an item which has since dropped off the agenda are reported" {
+  scene(() => {
+    process = start_command("packet")
+    wait(40s)
+    Peers.unlist("2")
+    expect process.wait_for_exit(5m) == 4 and removals_sent() == 0
+    expect listed_in(process.stdout()) == ["2_advice.pdf", "minutes.html"]
   })
 }
 
@@ -639,11 +699,12 @@ fn start_with_straggler(command: Str = "packet") -> HostProcess {
 
 test "a shutdown stops the publishing, and still withdraws a straggler" {
   signal = each(unix.SignalKind.int, :term, :hup)
+  repeated = each(unix.SignalKind.term, :hup)
   scene(() => {
     process = start_with_straggler()
     process.signal(signal)
     wait(1s)
-    process.signal(:term)
+    process.signal(repeated)
     expect process.wait_for_exit(40s) == 1
     expect process.stdout().starts_with("Publishing didn't finish: it was told to stop\n")
     expect Peers.names_in_the_end() == ["1_map.pdf"]
@@ -716,6 +777,28 @@ test "files are uploaded several at a time, up to the limit" {
     wait(3s)
     expect Peers.hosted.size == 3
     expect process.wait_for_exit(2m) == 0 and services.links_in(published_page()).size == 6
+  })
+}
+
+test "a long withdrawal begins with the minutes, and isn't given up while it's getting somewhere" {
+  scene(() => {
+    names = List.filled_by(48, at => "{at}.pdf")
+    listed = names.map(name => "\"{name}\"").join(", ")
+    write_file("packet/packet.json", services.packet_json.replace(`"map.pdf"`, listed))
+    for name in names {
+      write_file("packet/{name}", name)
+      Peers.inject("DELETE 1_{name}", :slow_reply(8s))
+    }
+
+    process = start_command("packet --settle 1s")
+    wait(10s)
+    Peers.classify("1", "confidential")
+    process.signal(:term)
+    wait(1s)
+    expect Peers.count("DELETE minutes.html") == 1
+
+    // Eight at a time, they take 48 s, and the run gives up after 33 s without progress.
+    expect process.wait_for_exit(50s) == 1 and Peers.names_in_the_end() == ["2_advice.pdf"]
   })
 }
 

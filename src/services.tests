@@ -20,6 +20,7 @@ pub data Listed { made_at: Moment, delivered_at: Moment }
 // What the host does in place of handling a call normally.
 pub type Fault =
   | status(Int)           // does nothing, and responds with this
+  | busy(Duration)        // does nothing, and asks to be left alone for this long
   | lose_reply            // does the work, and hangs up
   | slow_reply(Duration)  // does the work, and responds after this long
   | land_after(Duration)  // never responds, and does the work after this long
@@ -93,9 +94,16 @@ pub Services is Peers {
     token = if request.route[0] == "HEAD" { none } else { some("Bearer {request.peer}-token") }
     expect request.header("authorization") == token
 
+    // A check is only fresh if no cache answers it.
+    if request.route[0] is "GET" | "HEAD" { expect request.header("cache-control") == "no-cache" }
+
     response = match @next_fault(call) {
       none => @handle(request)
       some(:status(status)) => FakeResponse { status }
+      some(:busy(delay)) => FakeResponse {
+        status: 429,
+        headers: [("retry-after", "{delay.seconds()}")],
+      }
       some(:lose_reply) => FakeResponse { ..@handle(request), status: 0 }
       some(:slow_reply(delay)) => FakeResponse { ..@handle(request), delay_ms: delay.ms() }
       some(:land_after(delay)) => {
