@@ -24,6 +24,9 @@ import ./worker
 claim never uses host.DocumentHost.store_attachment except [uploads.try_upload]
 claim never uses host.DocumentHost.store_minutes except [publishing.try_publish]
 
+// Every edition that's sent is made from the ledger's confidential items.
+claim never uses publishing.try_publish except [publishing.publish]
+
 // No task can see a reclassification and drop it.
 claim never uses agenda.Agenda.ask except [Job.check_agenda]
 

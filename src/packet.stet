@@ -37,6 +37,10 @@ pub fn Attachment.file_name(self) -> Str {
 pub fn Attachment.hosted_name(self) -> Text { "{@item}_{@file_name()}" }
 
 pub fn Item.files(self) -> List<Attachment> {
+  // The claims about "every attachment" go by this list.
+  claim result.size == @attachments.size
+  claim every at, file in result { file.item == @id and file.path == @attachments[at] }
+
   @attachments.map(path => Attachment { item: @id, path })
 }
 
