@@ -83,6 +83,10 @@ pub fn DocumentHost.store_attachment(self, name: Str, item: Str, file: io.File) 
     path == @path(name) and call.headers.has(("x-items", item))
   }
 
+  claim if succeeds {
+    last web.Client.upload returned sent and sent.status() is some(200 | 201 | 204)
+  }
+
   claim if fails Trouble { may_take_effect: false, .. } {
     last web.Client.upload returned sent and sent.shows_not_done()
   }

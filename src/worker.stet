@@ -101,8 +101,7 @@ fn wind_down(job: Job) -> Answer? {
   while not is_wound_down() {
     gave_up = not withdrawing.wait_until(job, is_wound_down)
 
-    // The agenda may have gone down during the wait, so the report can't rest on the earlier
-    // answer.
+    // The earlier answer is stale, and the agenda may have gone down during the wait.
     known = Ledger.confidential_count()
     latest = look_at_agenda(job)
     if tasks.is_canceled() { break }
@@ -159,7 +158,8 @@ fn exposures(job: Job) -> List<Concern> {
 
   records = Ledger.at_worst()
   files = records.files()
-  records.exposed().sorted().map(name => {
+  names = records.exposed().sorted()
+  concerns = names.map(name => {
     file = files.get(name) else panic("an exposed file is in the ledger")
     Concern {
       link: job.host.link(name),
@@ -167,6 +167,16 @@ fn exposures(job: Job) -> List<Concern> {
       reason: file.problem else "there wasn't time to confirm that it's gone for good",
     }
   })
+
+  // Each concern answers for the name at its own position.
+  prove every at, name in names {
+    files.get(name) is some(file)
+      and concerns[at].link == job.host.link(name)
+      and not concerns[at].items.is_empty()
+      and concerns[at].items == file.items.filter(item => records.is_confidential(item))
+  }
+
+  concerns
 }
 
 // The files that aren't known to be confidential, but that the last look didn't show to be public.
