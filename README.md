@@ -69,25 +69,56 @@ Each call has its service's bearer token, except a HEAD, which follows a link as
 The minutes are named minutes.html, and an attachment `ITEM_FILENAME`.
 
 ## How sure it is
-**Proved:**
+The proofs are about the calls that the command makes, and about its *ledger*, which is its record of
+the confidential items and of the files that may be on the host. Only tests compare that with a host.
+
+**Proved, of what's sent:**
 - Each attempt to send the minutes comes after every attachment of the items in them has passed a link
-  check, and after a later answer from the agenda has listed all of those items as public.
-- Each attempt to upload an attachment comes after a new answer that lists its item as public.
-- An edition of the minutes keeps only the id of an item that's known to be confidential.
-- An upload is recorded if it succeeded, or failed in a way that's marked as perhaps taking effect.
-- A recorded file with a confidential item counts as exposed until it has been deleted and has passed a
-  check that its link is gone, in a removal that's dated after the file's recorded settling time.
+  check, and after a later answer from the agenda has listed all of those items as public. A link passes
+  only on a 200 whose ETag is the hash that was kept for that file.
+- The page that's sent is made from the edition that was checked, and its `X-Items` are exactly the
+  items that this edition shows.
+- That edition withholds exactly the items that the ledger had as confidential when it was made. It's
+  the same whatever a withheld item's title, minutes and attachments are.
+- Each attempt to upload an attachment comes after a new answer that lists its item as public, and
+  after the ledger has said that the item isn't confidential.
+
+**Proved, of the ledger:**
+- Every item that an answer from the agenda doesn't classify as public becomes confidential, and stays so.
+- An upload that succeeded is recorded with its items. So is one that failed, unless the HTTP client
+  shows that it wasn't carried out, and that one counts as able to land for the settling time.
+- A recorded file with a confidential item counts as exposed until a DELETE has succeeded, and a later
+  HEAD has got 404 or 410. That removal is dated from before its DELETE was sent, and counts only if the
+  date is after the file's last upload could land.
+- A listing is noted only once it has succeeded and all of its files are recorded. The search for
+  earlier runs' files is complete only with a listing that was asked for after the first settling time.
 - If an item in the packet becomes confidential before a listing has been noted, the minutes and all of
-  that item's attachments count as exposed in the records that the report is made from.
+  that item's attachments count as exposed in the records that the report is made from. (A first listing
+  that then succeeds ends that, and so does a removal.)
+
+**Proved, of the report:**
+- Its list has the link of every file that counts as exposed once all work has ended, with the file's
+  confidential items, and has no other file. The list is in the text that's written to standard output,
+  or else to standard error.
+- After a signal, the progress messages name exactly the files that count as exposed then.
 - The exit code is 3 exactly when the report has an exposed file.
 
-**Only tested:** what the calls send and how their replies are read, including which failures may take
-effect; the HTML and the links in it; the times and items that are recorded; canceling uploads; replacing
-minutes; finding earlier runs' files; noting whether a listing worked, and removing the supposed files;
-shutdown; and the making of the report.
+The proofs about the page and the lists suppose that a link can be made for each file's name, and the
+command panics if one can't. Names are checked as a packet or a listing is read, which is only tested.
+
+**Only tested:**
+- That anything happens, and how soon: publishing, watching the agenda, canceling uploads, starting and
+  repeating removals, replacing minutes, shutting down, and naming files straight after a signal.
+- The HTML and the links in it, the files' names, addresses and hashes, an attachment's bytes, the
+  tokens and cache headers, and the reading of the packet and of the services' JSON.
+- That the minutes wait for earlier calls to settle, and that no more files are supposed than the rule says.
+- The rest of the report: the state of the minutes, the files that aren't confirmed to be public, the
+  general warning, and the wording.
 
 The tests run the whole command against fake services, with lost replies, late writes, outages, signals
-and kills, and compare its report with what's left on the host.
+and kills, and compare its report with what's left on the host. Drawn runs have up to four items with up
+to three attachments each, and some follow a killed run while the host is still unwell. Those accept the
+general warning alone only in the two cases under "When the host can't be listed".
 test/run.py runs the built command over real sockets, with 2,000 files and one of 500 MB.
 
 **Taken on trust:** that the host acts within the settling time, and keeps no copies of what it removes.
