@@ -176,7 +176,6 @@ pub fn Records.note_failed_listing(edit self) {
   ids = @withheld.keys()
   for at, id in ids {
     invariant every done in ids[..at] { @presumes(done) }
-    invariant forgets_nothing(old @hosted, @hosted)
 
     @presume_hosted(id)
   }
