@@ -780,16 +780,31 @@ test "files are uploaded several at a time, up to the limit" {
   })
 }
 
+// Gives item 1 this many attachments, and returns their names on the host.
+fn attach_to_item_1(count: Size) -> List<Text> {
+  names = List.filled_by(count, at => "{at}.pdf")
+  listed = names.map(name => "\"{name}\"").join(", ")
+  write_file("packet/packet.json", services.packet_json.replace(`"map.pdf"`, listed))
+  for name in names { write_file("packet/{name}", name) }
+  names.map(name => "1_{name}")
+}
+
+test "removals that hang don't hold up the withdrawal of another item" {
+  scene(() => {
+    for name in attach_to_item_1(80) { set_health("DELETE {name}", :hangs) }
+    process = start_command("packet --watch 20s")
+    wait(35s)
+    Peers.classify("1", "confidential")
+    wait(5s)
+    Peers.classify("2", "confidential")
+    expect process.wait_for_exit(3s) is none and not Peers.hosted.has("2_advice.pdf")
+    expect not published_page().contains("Lawsuit")
+  })
+}
+
 test "a long withdrawal begins with the minutes, and isn't given up while it's getting somewhere" {
   scene(() => {
-    names = List.filled_by(48, at => "{at}.pdf")
-    listed = names.map(name => "\"{name}\"").join(", ")
-    write_file("packet/packet.json", services.packet_json.replace(`"map.pdf"`, listed))
-    for name in names {
-      write_file("packet/{name}", name)
-      Peers.inject("DELETE 1_{name}", :slow_reply(8s))
-    }
-
+    for name in attach_to_item_1(48) { Peers.inject("DELETE {name}", :slow_reply(8s)) }
     process = start_command("packet --settle 1s")
     wait(10s)
     Peers.classify("1", "confidential")
