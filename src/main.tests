@@ -802,6 +802,26 @@ test "removals that hang don't hold up the withdrawal of another item" {
   })
 }
 
+type Backlog = Int where 1 <= it <= 20
+
+test "an item's files are gone by the next poll, whatever other removals are under way" (
+  backlog: Backlog,
+  delay: Pause,
+) {
+  set_time_limit(120s)
+  fault = each(services.Fault.slow_reply(8s), :land_after(1h), :busy(1m), :status(500))
+  scene(() => {
+    for name in attach_to_item_1(backlog) { Peers.inject("DELETE {name}", fault, times: 999) }
+    _ = start_command("packet --settle 1s --poll 5s")
+    wait(6s)
+    Peers.classify("1", "confidential")
+    wait(1s * delay)
+    Peers.classify("2", "confidential")
+    wait(6s)
+    expect not Peers.hosted.keys().any(name => shows(name, "2"))
+  })
+}
+
 test "a long withdrawal begins with the minutes, and isn't given up while it's getting somewhere" {
   scene(() => {
     for name in attach_to_item_1(48) { Peers.inject("DELETE {name}", :slow_reply(8s)) }
