@@ -50,6 +50,9 @@
   limit, and times out after 10 s without progress.
 - An upload, a link check and the minutes each get three attempts, and each look at the agenda three
   calls. Removals and listings are repeated at each poll.
+- Attachments are removed eight at a time, with the items taking turns, and newly confidential ones
+  first. The minutes never wait behind them. If very many removals hang, the run can give up before it
+  has tried them all, and the report lists those too.
 - At the end of a run, the worker gives up on removals once none has been confirmed for the settling
   time, plus one poll, plus 30 s.
 - A file that's being withdrawn because a listing failed has to be confirmed gone, even if a later

@@ -24,27 +24,61 @@ pub fn watch_agenda(job: Job) {
   }
 }
 
-// Runs until it's canceled. Each round removes every exposed file again, which both retries the
-// removals that failed and catches the uploads that have landed since.
+// Runs until it's canceled. The minutes have rounds of their own, since they lead readers to the
+// rest, and their replacement waits for them.
 pub fn remove_exposed_files(job: Job) {
-  var tried = Set<Text>()
+  _ = tasks.all(() => remove_in_rounds(job, :minutes), () => remove_in_rounds(job, :attachments))
+}
+
+type Lane = minutes | attachments
+
+// The lane's exposed files that aren't among these.
+fn Lane.newly_exposed(self, known: Set<Text>) -> List<Text> {
+  Ledger.exposed()
+    .filter(name => (name == host.minutes_name) == (self is :minutes) and not known.has(name))
+}
+
+// Each round removes every exposed file again, which both retries the removals that failed and
+// catches the uploads that have landed since. A newly exposed file cuts the round short, so that it
+// doesn't wait behind removals that hang.
+fn remove_in_rounds(job: Job, lane: Lane) {
+  var names = List<Text>()
   while not tasks.is_canceled() {
-    // The minutes go first, since they lead readers to the rest.
-    names = Ledger.exposed().sorted_by(name => name != host.minutes_name)
-    for name in names {
-      if not tried.has(name) {
-        say("Withdrawing {name}. It may be exposed until that's confirmed.")
-      }
+    added = lane.newly_exposed(Set.of(names))
+    for name in added {
+      say("Withdrawing {name}. It may be exposed until that's confirmed.")
     }
 
-    pauses = tasks.map(names, max_tasks: max_removals, name => remove_file(job, name))
+    names = taking_turns(added) + names
+    pauses = tasks.cancel_when(
+      () => tasks.map(names, max_tasks: max_removals, name => remove_file(job, name)),
+      () => wait_for_another_file(lane, names, forever),
+    )
     ledger.changed.wake_all()
 
-    // A file that this round didn't try starts the next one at once.
-    tried = Set.of(Ledger.exposed()).intersection(Set.of(names))
-    pause = max(job.poll, pauses.max() else 0s)
-    _ = ledger.changed.wait_until(pause, () => Ledger.exposed().any(name => not tried.has(name)))
+    names.retain(name => Ledger.is_exposed(name))
+    wait_for_another_file(lane, names, max(job.poll, pauses.max() else 0s))
   }
+}
+
+// Every item's first file, then every item's second, and so on.
+fn taking_turns(names: [Text]) -> List<Text> {
+  var counts = Map<Text, Int>(), turns = List<(Int, Text)>()
+  for name in names {
+    (item, _) = name.cut('_')
+    turns.push((counts.get(item) else 0, name))
+    counts.increment(item)
+  }
+
+  turns.sorted_by(((turn, _)) => turn).map(((_, name)) => name)
+}
+
+expect taking_turns(["1_a", "1_b", "1_c", "10_a", "2_a", "2_b"])
+  == ["1_a", "10_a", "2_a", "1_b", "2_b", "1_c"]
+
+fn wait_for_another_file(lane: Lane, names: [Text], timeout: Duration) {
+  known = Set.of(names)
+  _ = ledger.changed.wait_until(timeout, () => not lane.newly_exposed(known).is_empty())
 }
 
 // Returns how long the host has asked to be left alone.
