@@ -502,6 +502,17 @@ test "if the host is down, the clerk is told what an earlier run may have left" 
   })
 }
 
+test "if neither service can be checked, the clerk is told that the host is in doubt" {
+  scene(() => {
+    publish_and_revise()
+    Peers.classify("2", "confidential")
+    set_peer("agenda", :down)
+    set_peer("documents", :down)
+    run = run_command("packet")
+    expect run.exit_code == 4 and run.stdout.contains(general_warning)
+  })
+}
+
 test "the minutes are named even if the packet has nothing left of the item" {
   revision = each(Revision.attachment_dropped, :item_deleted)
   scene(() => {
