@@ -294,6 +294,9 @@ fn expect_what_is_left_is_named(meeting: Packet, run: Run) {
         // The last look at the agenda, which can take 5 s to arrive, must have failed.
         expect run.upsets.any(upset => upset.call is :ask_agenda) and run.exit_code != 0
         expect run.never_saw(name) or (run.exit_code >= 3 and run.lists(name))
+        if not run.had_listing_since(run.began_at) {
+          expect run.exit_code >= 3 and run.report.contains(general_warning)
+        }
       }
     }
   }

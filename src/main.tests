@@ -513,6 +513,24 @@ test "if neither service can be checked, the clerk is told that the host is in d
   })
 }
 
+test "with no answer from the agenda, what an earlier run left is named or warned of" {
+  state = each(scenarios.PeerResponse.down, :stall, :status(401))
+  listing = each(Health.all)
+  is_stopped = each(false, true)
+  scene(() => {
+    publish_and_revise()
+    set_peer("agenda", state)
+    set_health("GET m1", listing)
+    process = start_command("packet")
+    wait(1s)
+    if is_stopped { process.signal(:term) }
+    expect process.wait_for_exit(5m) == 4 and removals_sent() == 0
+    report = process.stdout()
+    expect listed_in(report) == Peers.names_in_the_end()
+      or (listing is not :well and report.contains(general_warning))
+  })
+}
+
 test "the minutes are named even if the packet has nothing left of the item" {
   revision = each(Revision.attachment_dropped, :item_deleted)
   scene(() => {
