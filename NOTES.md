@@ -31,6 +31,8 @@
 - A run that waits for withdrawals as it ends looks at the agenda again afterward. If that look fails,
   the report lists the files that are out, and the exit code is 4 or 3. After a second Ctrl-C, the report
   goes by the look from before the wait.
+- A run that has had no listing, and whose last look at the agenda fails, gives the general warning
+  even if no item is known to be confidential.
 - A withheld item appears as its number and "Withheld as confidential." Its files needn't exist.
 - The meeting's title and `opening` belong to no item, so they're never withheld.
 - The clerk's text is plain text, with a paragraph for each line. An address in it doesn't become a

@@ -18,6 +18,7 @@ pub shared port Ledger = Records {
   removals_settle_at,
   may_be_hosted,
   earlier_calls_settle_at,
+  has_listing,
   note_listing,
   note_failed_listing,
   survey,
@@ -153,6 +154,8 @@ pub fn Records.removals_settle_at(self, name: Str) -> MonotonicTime {
 pub fn Records.may_be_hosted(self, name: Str) -> Bool { @hosted.has(name) }
 
 pub fn Records.earlier_calls_settle_at(self) -> MonotonicTime { @earlier_calls_settle }
+
+pub fn Records.has_listing(self) -> Bool { @listing is :received }
 
 pub fn Records.note_listing(edit self) {
   claim identical(self, Records { ..old self, listing: :received })

@@ -26,7 +26,7 @@ pub fn run(job: Job, signals: SignalQueue) -> Report {
     withheld: job.packet.items.map(item => Text(item.id)).filter(id => Ledger.is_confidential(id)),
     exposed: exposures(job),
     unverified: unverified_files(job, answer),
-    survey_problem: survey_problem(),
+    survey_problem: survey_problem(answer),
   }
 }
 
@@ -116,12 +116,17 @@ fn look_at_agenda(job: Job) -> Answer? {
   some(job.check_agenda()) catch _ { none }
 }
 
-fn is_wound_down() -> Bool { Ledger.exposed().is_empty() and survey_problem() is none }
+// The survey is only worth waiting for if something is known to be confidential.
+fn is_wound_down() -> Bool {
+  Ledger.exposed().is_empty() and (Ledger.survey() is :complete or Ledger.confidential_count() == 0)
+}
 
-// What earlier runs left only matters if something is confidential.
-fn survey_problem() -> Text? {
+// What earlier runs left matters if something is confidential. It also does if neither service has
+// answered, since there's then no list of the files that are in doubt.
+fn survey_problem(answer: Answer?) -> Text? {
   :incomplete(reason) = Ledger.survey() else return none
-  if Ledger.confidential_count() > 0 { reason } else { none }
+  is_blind = answer is none and not Ledger.has_listing()
+  if Ledger.confidential_count() > 0 or is_blind { reason } else { none }
 }
 
 // The minutes may have been withdrawn while the run was winding down.
