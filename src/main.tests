@@ -29,6 +29,14 @@ test "a bad packet, option or setting is refused before anything is sent" {
   })
 }
 
+test "a host's address with a query is refused, since the links wouldn't have it" {
+  scene(() => {
+    run = run_command("DOCUMENTS_URL={peer_address("documents")}?key=k packet")
+    expect run.exit_code == 2 and run.stderr.contains("DOCUMENTS_URL")
+    expect Peers.calls.is_empty()
+  })
+}
+
 // ## Uploading
 
 test "each attachment is stored under its item" {
