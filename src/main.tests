@@ -37,6 +37,20 @@ test "a host's address with a query is refused, since the links wouldn't have it
   })
 }
 
+test "however the host's address ends, the links that are checked are those that are published" {
+  ending = each("", "/") + each("", "?", "?key=k", "?a&b/", "#top")
+  scene(() => {
+    run = run_command("DOCUMENTS_URL={peer_address("documents")}{ending} packet")
+    if run.exit_code == 2 {
+      expect ending is not "" | "/" and Peers.calls.is_empty()
+    } else {
+      // The fake host fails the test if a link is checked with anything that the public lacks.
+      expect run.exit_code == 0 and Peers.count("HEAD 1_map.pdf") == 1
+      expect published_page().contains("href=\"{link("1_map.pdf")}\"")
+    }
+  })
+}
+
 // ## Uploading
 
 test "each attachment is stored under its item" {

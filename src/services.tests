@@ -93,6 +93,7 @@ pub Services is Peers {
     // A link has to be checked as the public would follow it.
     token = if request.route[0] == "HEAD" { none } else { some("Bearer {request.peer}-token") }
     expect request.header("authorization") == token
+    if request.route[0] == "HEAD" { expect request.query.is_empty() }
 
     // A check is only fresh if no cache answers it.
     if request.route[0] is "GET" | "HEAD" { expect request.header("cache-control") == "no-cache" }
