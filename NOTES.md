@@ -39,6 +39,7 @@
   link, and isn't checked.
 - A packet's item that the agenda doesn't list holds the minutes back. Files on the host that belong to
   such an item are reported, and not removed.
+- `DOCUMENTS_URL` can't have a query.
 - An id has only letters, digits, dots and hyphens. An attachment is a regular file inside the packet's
   folder, reached by no symbolic link. It can't be attached twice, share its name with another of its
   item's, or be packet.json.

@@ -3,6 +3,7 @@
 import codec
 import io
 import json { Json }
+import settings
 import sha256 { Sha256 }
 import web
 import ./packet { Id }
@@ -27,7 +28,12 @@ const call_timeout = 10s
 const longest_retry_after = 1m
 
 pub fn from_env(meeting: Id) -> DocumentHost {
-  at(web.from_env(url: "DOCUMENTS_URL", bearer: "DOCUMENTS_TOKEN"), meeting)
+  client = web.from_env(url: "DOCUMENTS_URL", bearer: "DOCUMENTS_TOKEN")
+  if not client.site.own_query().is_empty() {
+    fail settings.invalid("DOCUMENTS_URL", "can't have a query, since the public's links wouldn't")
+  }
+
+  at(client, meeting)
 }
 
 fn at(client: web.Client, meeting: Id) -> DocumentHost {
