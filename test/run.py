@@ -1,5 +1,6 @@
 #!/usr/bin/env python3
 # Tests the built tool, $PROGRAM, over real sockets and with real signals. It runs in an empty folder.
+import hashlib
 import html
 import json
 import os
@@ -39,6 +40,7 @@ def new_packet(attachments):
     pathlib.Path("packet/packet.json").write_text(json.dumps(packet))
     services.classifications = {item: "public" for item in attachments}
     services.files.clear()
+    services.during_upload = lambda name, received: None
     services.before_store = lambda name: None
     services.refuses_removals = False
     services.refuses_listings = False
@@ -108,6 +110,31 @@ def test_second_ctrl_c_reports_what_is_exposed():
 
     exposed = finish(process, 3).split("MAY STILL BE EXPOSED:\n")[1].split("These files")[0]
     assert re.findall(r"m1/(\S+)", exposed) == ["2_advice"], exposed
+
+
+def check_saving_during_upload(sent_mb, new_mb):
+    """Saves over a file of 64 MB partway through its upload. The host must never have a mixture."""
+    new_packet({"1": ["scan"]})
+    old, new = b"a" * (64 << 20), b"b" * (new_mb << 20)
+    path = pathlib.Path("packet/1/scan")
+    path.write_bytes(old)
+    unsaved, hashes = [new], set()
+
+    def during_upload(name, received):
+        if name == "1_scan" and received >= sent_mb << 20 and unsaved:
+            with path.open("r+b") as file:
+                file.write(unsaved.pop())
+                file.truncate()
+        if stored := services.files.get("1_scan"):
+            hashes.add(stored["hash"])
+
+    services.during_upload = during_upload
+    finish(start(), 0)
+    assert hashes in [{hashlib.sha256(version).hexdigest()} for version in [old, new]], (sent_mb, new_mb)
+
+
+def test_file_saved_during_its_upload_is_published_whole():
+    check_saving_during_upload(sent_mb=1, new_mb=64)
 
 
 def test_large_packet_is_published_and_withdrawn():

@@ -21,6 +21,7 @@ class Services(http.server.ThreadingHTTPServer):
         super().__init__(("127.0.0.1", port), Handler)
         self.classifications = {item: "public" for item in items}
         self.files = {}
+        self.during_upload = lambda name, received: None
         self.before_store = lambda name: None
         self.refuses_removals = False
         self.refuses_listings = False
@@ -73,6 +74,7 @@ class Handler(http.server.BaseHTTPRequestHandler):
                 raise ConnectionError("the upload broke off")
             digest.update(chunk)
             left -= len(chunk)
+            self.server.during_upload(name, size - left)
             if size <= MAX_KEPT_BYTES:
                 body += chunk
 
