@@ -134,7 +134,9 @@ def check_saving_during_upload(sent_mb, new_mb):
 
 
 def test_file_saved_during_its_upload_is_published_whole():
-    check_saving_during_upload(sent_mb=1, new_mb=64)
+    for sent_mb in [1, 24]:
+        for new_mb in [0, 64, 65]:
+            check_saving_during_upload(sent_mb, new_mb)
 
 
 def test_large_packet_is_published_and_withdrawn():
