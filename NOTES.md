@@ -43,6 +43,7 @@
 - An id has only letters, digits, dots and hyphens. An attachment is a regular file inside the packet's
   folder, reached by no symbolic link. It can't be attached twice, share its name with another of its
   item's, or be packet.json.
+- If an attachment's size or modification time changes while it's being sent, that attempt fails.
 - The first attachment that can't be uploaded ends the publishing. Public files that were already
   uploaded stay on the host.
 - An attachment that's dropped from the packet stays on the host until its item is confidential.

@@ -104,12 +104,18 @@ pub fn DocumentHost.store_attachment(self, name: Str, item: Str, file: io.File) 
   }
 
   var hash = Sha256.new()
-  sent = @api.upload(@path(name), call, file.size(), (edit at) => {
-    chunk = try file.next_at(edit at)
-    hash.add(chunk)
-    chunk
-  }) catch io.Error(e) {
-    fail Trouble { reason: "{e}", may_take_effect: true, is_lasting: true }
+  sent = {
+    original = file.stat()
+    @api.upload(@path(name), call, original.size, (edit at) => {
+      chunk = try file.next_at(edit at)
+
+      // Failing here leaves the body incomplete, so the host drops it.
+      if file.stat() != original { fail file.error(:changed) }
+      hash.add(chunk)
+      chunk
+    })
+  } catch io.Error(e) {
+    fail Trouble { reason: "{e}", may_take_effect: true, is_lasting: e.reason is not :changed }
   }
 
   require_stored(sent)
