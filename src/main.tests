@@ -375,6 +375,17 @@ test "running again withdraws what an earlier run published" {
   })
 }
 
+test "minutes that were overwritten aren't reported for an item that they no longer show" {
+  scene(() => {
+    write_file("packet/packet.json", services.packet_json.replace(`"legal/advice.pdf"`, ""))
+    publish_and_revise(:item_deleted)
+    Peers.unlist("2")
+    run = run_command("packet")
+    expect run.stdout == "The minutes are published at {link("minutes.html")}\n"
+    expect run.exit_code == 0
+  })
+}
+
 test "the straggler of a run that was killed is withdrawn by the next" {
   scene(() => {
     Peers.inject("PUT 2_advice.pdf", :land_after(30s))
