@@ -386,6 +386,26 @@ test "minutes that were overwritten aren't reported for an item that they no lon
   })
 }
 
+test "the minutes are removed or reported for a deleted item only if they still show it" {
+  // With a 201, the host says that it has stored the new minutes, and keeps the old ones.
+  fault = each(services.Fault.slow_reply(0s), :lose_reply, :land_after(25s), :status(201))
+  is_reclassified = each(false, true)
+  scene(() => {
+    publish_and_revise(:item_deleted)
+    if not is_reclassified { Peers.unlist("2") }
+    Peers.inject("PUT minutes.html", fault)
+    set_health("DELETE minutes.html", :fails)
+    process = start_command("packet")
+    expect becomes_true(1m, () => Peers.count("HEAD minutes.html") > 1)
+    wait(500ms)
+    if is_reclassified { Peers.classify("2", "confidential") }
+
+    expect process.wait_for_exit(5m) is not none
+    expect listed_in(process.stdout()).has("minutes.html") == shows("minutes.html", "2")
+    expect Peers.count("DELETE minutes.html") == 0 or shows("minutes.html", "2")
+  })
+}
+
 test "the straggler of a run that was killed is withdrawn by the next" {
   scene(() => {
     Peers.inject("PUT 2_advice.pdf", :land_after(30s))
