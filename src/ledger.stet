@@ -13,6 +13,7 @@ pub shared port Ledger = Records {
   is_confidential,
   record_file,
   confirm_removal,
+  confirm_own_minutes,
   note_problem,
   expect_late_removal,
   removals_settle_at,
@@ -130,6 +131,25 @@ pub fn Records.confirm_removal(edit self, name: Str, began_at: MonotonicTime) ->
   if began_at <= file.settles_at { return false }
   _ = @hosted.swap_remove(name)
   true
+}
+
+// Takes note that this run's minutes have replaced any other run's, and so show only items from its
+// packet. Minutes that are being withdrawn stay exposed, since a DELETE may be on its way.
+pub fn Records.confirm_own_minutes(edit self) {
+  claim every name, before in old @hosted {
+    @hosted.get(name) is some(file)
+      and file.settles_at == before.settles_at
+      and every id in before.items {
+        file.items.has(id)
+          or (name == host.minutes_name
+            and not @withheld.has(id)
+            and every item in @packet_items { item.id != id })
+      }
+  }
+
+  edit file = @hosted.get(host.minutes_name) else return
+  file.items =
+    file.items.filter(id => @withheld.has(id) or @packet_items.any(item => item.id == id))
 }
 
 // Returns true if that's news.

@@ -33,6 +33,9 @@ claim never uses agenda.Agenda.ask except [Job.check_agenda]
 // A file leaves the ledger only by way of a removal that's checked.
 claim never uses Ledger.confirm_removal except [withdrawing.try_remove]
 
+// The minutes lose an item only by way of a replacement that's checked.
+claim never uses Ledger.confirm_own_minutes except [publishing.publish_edition]
+
 // Only a listing says what earlier runs left.
 claim never uses Ledger.note_listing except [survey.try_listing]
 claim never uses Ledger.set_survey except [survey.try_listing]

@@ -52,12 +52,20 @@ fn publish(job: Job, stored: Map<Text, Digest>) -> Int {
 fn publish_edition(job: Job, edition: Edition, stored: Map<Text, Digest>) {
   claim if succeeds { DocumentHost.store_minutes returned _ }
 
+  // What the old minutes showed is forgotten only once the public is served the new ones.
+  claim before Ledger.confirm_own_minutes() {
+    last try_publish returned sent
+      and DocumentHost.check_link(name: host.minutes_name, digest: sent) returned _
+  }
+
   wait_for_survey(job)
   wait_for_older_minutes(job)
   digest = retrying(() => try_publish(job, edition, stored))
   retrying(() => job.host.check_link(host.minutes_name, digest)) catch trouble {
     fail Trouble { ..trouble, reason: "the link to the minutes doesn't work: {trouble.reason}" }
   }
+
+  Ledger.confirm_own_minutes()
 }
 
 // Until then, a call from an earlier run could overwrite the minutes, or break one of their links.
