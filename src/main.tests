@@ -930,6 +930,20 @@ test "two workers on one meeting leave nothing confidential" {
   })
 }
 
+test "a run that's still watching withdraws an attachment that a later run added" {
+  scene(() => {
+    write_file("packet/packet.json", services.packet_json.replace(`"legal/advice.pdf"`, ""))
+    watcher = start_command("packet --watch 5m")
+    wait(1m)
+    write_file("packet/packet.json", services.packet_json)
+    expect run_command("packet").exit_code == 0
+
+    Peers.classify("2", "confidential")
+    expect watcher.wait_for_exit(5m) == 0
+    expect Peers.names_in_the_end() == ["1_map.pdf", "minutes.html"]
+  })
+}
+
 // ## Whatever fails
 
 // Whether a file on the host gives away an item, going by its contents.
