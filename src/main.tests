@@ -522,7 +522,10 @@ type Revision = unchanged | attachment_dropped | item_deleted
 
 fn publish_and_revise(revision: Revision = :unchanged) {
   expect run_command("packet --watch 0s").exit_code == 0
+  write_packet(revision)
+}
 
+fn write_packet(revision: Revision) {
   whole = services.packet_json
   write_file("packet/packet.json", match revision {
     :unchanged => whole
@@ -932,15 +935,41 @@ test "two workers on one meeting leave nothing confidential" {
 
 test "a run that's still watching withdraws an attachment that a later run added" {
   scene(() => {
-    write_file("packet/packet.json", services.packet_json.replace(`"legal/advice.pdf"`, ""))
+    write_packet(:attachment_dropped)
     watcher = start_command("packet --watch 5m")
     wait(1m)
-    write_file("packet/packet.json", services.packet_json)
+    write_packet(:unchanged)
     expect run_command("packet").exit_code == 0
 
     Peers.classify("2", "confidential")
     expect watcher.wait_for_exit(5m) == 0
     expect Peers.names_in_the_end() == ["1_map.pdf", "minutes.html"]
+  })
+}
+
+test "whatever a later run added, the run that's still watching withdraws it or warns" {
+  first_packet = each(Revision.all)
+  listing = each(Health.all)
+  is_stopped = each(false, true)
+  scene(() => {
+    write_packet(first_packet)
+    watcher = start_command("packet --watch 2m --poll 5s")
+    wait(1m)
+    write_packet(:unchanged)
+    expect run_command("packet --watch 0s --poll 16s").exit_code == 0
+
+    set_health("GET m1", listing)
+    Peers.classify("2", "confidential")
+    if is_stopped { watcher.signal(:term) }
+    exit_code = watcher.wait_for_exit(5m)
+    if listing is :fails | :hangs {
+      expect exit_code == 4 and watcher.stdout().contains(general_warning)
+    } else {
+      expect not Peers.names_in_the_end().any(name => shows(name, "2"))
+      expect exit_code == if is_stopped { 1 } else { 0 }
+    }
+
+    if not is_stopped { expect_item_2_is_withheld() }
   })
 }
 
