@@ -59,6 +59,9 @@
   has tried them all, and the report lists those too.
 - At the end of a run, the worker gives up on removals once none has been confirmed for the settling
   time, plus one poll, plus 30 s.
+- Each reclassification has the host listed again, in case a run that overlapped this one added files.
+  New minutes, and the end of the run, wait up to 20 s for that. If it fails, nothing is supposed, and the
+  report has the general warning.
 - A file that's being withdrawn because a listing failed has to be confirmed gone, even if a later
   listing doesn't have it.
 - With no listing, each item that becomes confidential has the minutes withdrawn again, even if they

@@ -24,6 +24,7 @@ pub shared port Ledger = Records {
   note_failed_listing,
   survey,
   set_survey,
+  abandon_survey,
   files,
   exposed,
   is_exposed,
@@ -37,10 +38,14 @@ pub data HostedFile {
   problem: Text? = none,      // why a removal last failed
 }
 
-// Whether the ledger has everything that earlier runs left on the host.
-pub type Survey = complete | incomplete(reason: Text)
+// Whether the ledger has everything that other runs left on the host.
+pub type Survey =
+  | complete
+  | incomplete(reason: Text)
+  | abandoned(reason: Text)  // it was complete once, but the host couldn't be listed again
 
 pub const survey_under_way: Survey = :incomplete("an earlier run's uploads could still land")
+const survey_outdated: Survey = :incomplete("it hasn't been listed since the last reclassification")
 
 // Whether the run has had a listing of the host. Once it's :received, later failures don't count.
 type Listing = awaited | failed | received
@@ -92,8 +97,12 @@ pub fn Records.withhold(edit self, item: Str) -> Bool {
   claim if @listing is :failed and not (old @withheld).has(item) { @presumes(item) }
   claim forgets_nothing(old @hosted, @hosted)
 
+  // Another run may have added to the item since the host was listed.
+  claim if not (old @withheld).has(item) { @surveyed is :incomplete(_) }
+
   is_news = @withheld.add(item)
   if is_news and @listing is :failed { @presume_hosted(item) }
+  if is_news and @surveyed is not :incomplete(_) { @surveyed = survey_outdated }
   is_news
 }
 
@@ -222,6 +231,13 @@ pub fn Records.set_survey(edit self, take survey: Survey) {
   claim identical(self, Records { ..old self, surveyed: old survey })
 
   @surveyed = survey
+}
+
+pub fn Records.abandon_survey(edit self) {
+  claim identical(self, Records { ..old self, surveyed: @surveyed })
+  claim (@surveyed is :complete) == (old @surveyed is :complete)
+
+  if @surveyed is :incomplete(reason) { @surveyed = :abandoned(reason) }
 }
 
 pub fn Records.files(self) -> Map<Text, HostedFile> { @hosted }

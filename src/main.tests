@@ -969,7 +969,29 @@ test "whatever a later run added, the run that's still watching withdraws it or 
       expect exit_code == if is_stopped { 1 } else { 0 }
     }
 
-    if not is_stopped { expect_item_2_is_withheld() }
+    if not is_stopped {
+      expect Peers.hosted["minutes.html"].items == ["1"] and not shows("minutes.html", "2")
+      if first_packet is not :item_deleted { expect_item_2_is_withheld() }
+    }
+  })
+}
+
+test "a slow listing from before a reclassification doesn't end the search" {
+  scene(() => {
+    write_packet(:attachment_dropped)
+    watcher = start_command("packet")
+    wait(41s)
+    Peers.inject("GET m1", :slow_reply(9s))
+    Peers.classify("9", "confidential")
+    wait(2s)
+
+    write_packet(:unchanged)
+    later = start_command("packet")
+    wait(1s)
+    later.signal(:kill)
+    Peers.classify("2", "confidential")
+    expect Peers.hosted.has("2_advice.pdf") and watcher.wait_for_exit(5m) == 0
+    expect Peers.names_in_the_end() == ["1_map.pdf", "minutes.html"]
   })
 }
 

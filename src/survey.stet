@@ -1,12 +1,28 @@
-// Finds what earlier runs left on the host. The worker saves nothing, so it supposes that the last
+// Finds what other runs left on the host. The worker saves nothing, so it supposes that the last
 // one was killed just as this one began, with calls still on their way.
 import tasks
 import ./host { DocumentHost, ListedFile }
 import ./job { Job, now }
 import ./ledger { Ledger }
 
-// Lists the host's files until it has a listing from after those calls have settled.
-pub fn find_earlier_files(job: Job) {
+// How long to try for a listing after a reclassification. The new minutes wait meanwhile.
+const relisting_limit = 20s
+
+// Runs until it's canceled.
+pub fn find_other_runs_files(job: Job) {
+  list_until_complete(job)
+  while not tasks.is_canceled()
+      and ledger.changed.wait_until(forever, () => Ledger.survey() is :incomplete(_)) {
+    known = Ledger.confidential_count()
+    tasks.cancel_when(() => list_until_complete(job), () => { _ = tasks.sleep(relisting_limit) })
+    if Ledger.confidential_count() == known { Ledger.abandon_survey() }
+    ledger.changed.wake_all()
+  }
+}
+
+// Lists the host's files until it has a listing from after those calls have settled, and after the
+// latest reclassification.
+fn list_until_complete(job: Job) {
   loop {
     pause = try_listing(job) catch _ { return }
     ledger.changed.wake_all()
@@ -34,6 +50,7 @@ fn try_listing(job: Job) -> Duration {
 
   claim before Ledger.note_failed_listing() { DocumentHost.list failed _ }
 
+  known = Ledger.confidential_count()
   has_settled = have_earlier_calls_settled()
   files = job.host.list() catch trouble {
     if tasks.is_canceled() { fail trouble }
@@ -44,16 +61,21 @@ fn try_listing(job: Job) -> Duration {
 
   record_listed(files)
   Ledger.note_listing()
+  if has_settled and Ledger.confidential_count() > known { return 0s }
+
   Ledger.set_survey(if has_settled { :complete } else { ledger.survey_under_way })
   job.poll
 }
 
 fn record_listed(files: [ListedFile]) {
-  // A removal that began before the listing came could have missed the file, so it mustn't count.
-  claim before Ledger.record_file(_, _, dated) { now returned dated }
+  // While an earlier run's uploads can land, a removal that began before the listing came could
+  // have missed the file, so it mustn't count.
+  claim before Ledger.record_file(_, _, dated) {
+    now returned dated or Ledger.earlier_calls_settle_at returned dated
+  }
 
-  listed_at = now()
-  for file in files { Ledger.record_file(file.name, file.items, listed_at) }
+  landed_by = min(now(), Ledger.earlier_calls_settle_at())
+  for file in files { Ledger.record_file(file.name, file.items, landed_by) }
 }
 
 spec fn is_listing_recorded() -> Bool {

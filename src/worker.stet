@@ -83,7 +83,7 @@ fn guard(job: Job) {
   _ = tasks.all(
     () => withdrawing.watch_agenda(job),
     () => withdrawing.remove_exposed_files(job),
-    () => survey.find_earlier_files(job),
+    () => survey.find_other_runs_files(job),
   )
 }
 
@@ -118,13 +118,18 @@ fn look_at_agenda(job: Job) -> Answer? {
 
 // The survey is only worth waiting for if something is known to be confidential.
 fn is_wound_down() -> Bool {
-  Ledger.exposed().is_empty() and (Ledger.survey() is :complete or Ledger.confidential_count() == 0)
+  Ledger.exposed().is_empty()
+    and (Ledger.survey() is not :incomplete(_) or Ledger.confidential_count() == 0)
 }
 
 // What earlier runs left matters if something is confidential. It also does if neither service has
 // answered, since there's then no list of the files that are in doubt.
 fn survey_problem(answer: Answer?) -> Text? {
-  :incomplete(reason) = Ledger.survey() else return none
+  reason = match Ledger.survey() {
+    :complete => return none
+    :incomplete(why) | :abandoned(why) => why
+  }
+
   is_blind = answer is none and not Ledger.has_listing()
   if Ledger.confidential_count() > 0 or is_blind { reason } else { none }
 }
