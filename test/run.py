@@ -99,6 +99,19 @@ def test_straggler_is_withdrawn_at_sigterm_with_nobody_reading_the_log():
     assert landed.is_set() and "2_advice" not in services.files
 
 
+def test_withdrawing_goes_on_while_the_log_is_stalled():
+    new_packet({"1": ["map"], "2": ["advice"]})
+    hold_and_reclassify("2_advice", "2", seconds=0)
+    reader, writer = os.pipe()
+    os.set_blocking(writer, False)
+    os.write(writer, bytes(4 << 20))  # This fills the pipe.
+    os.set_blocking(writer, True)
+    finish(start(stderr=writer), 0)
+    assert sorted(services.files) == ["1_map", "minutes.html"]
+    os.close(reader)
+    os.close(writer)
+
+
 def test_second_ctrl_c_reports_what_is_exposed():
     new_packet({"1": ["map"], "2": ["advice"]})
     services.refuses_removals = True
