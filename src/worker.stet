@@ -19,6 +19,11 @@ pub fn run(job: Job, signals: SignalQueue) -> Report {
   claim never uses Job.check_agenda except [run_tasks]
   claim never uses Job.recording except [run_tasks]
 
+  // These stop every task for as long as nobody reads what they write. main's pool is quiet.
+  claim never uses Log except [Http]
+  claim never uses Stderr
+  claim never uses Console
+
   (problem, answer) = run_tasks(job, signals)
 
   Report {
