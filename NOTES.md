@@ -33,6 +33,8 @@
   goes by the look from before the wait.
 - A run that has had no listing, and whose last look at the agenda fails, gives the general warning
   even if no item is known to be confidential.
+- The work never waits for its progress to be read. The report waits up to 2 s, and any progress that's
+  still unwritten is then dropped.
 - A withheld item appears as its number and "Withheld as confidential." Its files needn't exist.
 - The meeting's title and `opening` belong to no item, so they're never withheld.
 - The clerk's text is plain text, with a paragraph for each line. An address in it doesn't become a

@@ -1,11 +1,11 @@
 // One run's inputs, and the steps that its tasks have in common.
 import backoff
 import io
-import system
 import ./agenda { Agenda, Answer }
 import ./host { DocumentHost, Trouble }
 import ./ledger { Ledger }
 import ./packet { Packet }
+import ./progress { say }
 
 const max_attempts = 3
 
@@ -111,6 +111,3 @@ pub fn retrying<T>(attempt: fn() -> T fails Trouble) -> T {
     }
   }
 }
-
-// Progress goes to standard error, so that standard output is just the report.
-pub fn say(message: Str) { Log.line(system.unquoted_line(message)) }

@@ -14,6 +14,7 @@ import ./host
 import ./job { Job }
 import ./ledger { Ledger }
 import ./packet
+import ./progress
 import ./publishing
 import ./survey
 import ./uploads
@@ -82,7 +83,7 @@ fn run(job: Job) -> u8 {
   }
 
   sockets.receive_signals([:int, :term, :hup], signals => {
-    outcome = worker.run(job, signals)
+    outcome = progress.showing(() => worker.run(job, signals))
     text = outcome.text()
     io.write_stdout(text) catch _ { io.print_error(text) }
     outcome.exit_code()

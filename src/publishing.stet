@@ -1,10 +1,11 @@
 // Publishes the minutes, and replaces them when an item in them becomes confidential.
 import tasks
 import ./host { Digest, DocumentHost, Trouble }
-import ./job { Job, is_recorded, retrying, say }
+import ./job { Job, is_recorded, retrying }
 import ./ledger { Ledger }
 import ./minutes { Edition }
 import ./packet { Attachment }
+import ./progress { say }
 import ./withdrawing
 
 // Publishes the minutes, and then publishes them again after each reclassification, until the time

@@ -1,9 +1,10 @@
 // Uploads the attachments, several at a time.
 import tasks
 import ./host { Digest, DocumentHost, Trouble }
-import ./job { Job, is_recorded, retrying, say }
+import ./job { Job, is_recorded, retrying }
 import ./ledger { Ledger }
 import ./packet { Attachment }
+import ./progress { say }
 
 // Returns what was stored under each name, and skips the files of confidential items. The first
 // file that can't be uploaded stops the rest, since the minutes can't go out without it.

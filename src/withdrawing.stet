@@ -1,8 +1,9 @@
 // Watches the agenda, and takes whatever is confidential off the host.
 import tasks
 import ./host { DocumentHost }
-import ./job { Job, now, say }
+import ./job { Job, now }
 import ./ledger { Ledger }
+import ./progress { say }
 
 // Removals have slots of their own, so they never wait behind uploads.
 const max_removals = 8

@@ -3,8 +3,9 @@ import sockets { SignalQueue }
 import tasks
 import ./agenda { Answer }
 import ./host { DocumentHost }
-import ./job { Job, say }
+import ./job { Job }
 import ./ledger { Ledger, Records }
+import ./progress { say }
 import ./publishing
 import ./report { Concern, Report }
 import ./survey
