@@ -65,6 +65,8 @@ pub type Records {
   }
 
 pub fn Records.new(take packet_items: List<Item>, earlier_calls_settle: MonotonicTime) -> Records {
+  claim result.earlier_calls_settle_at() == earlier_calls_settle
+
   Records { packet_items, earlier_calls_settle }
 }
 
@@ -106,7 +108,11 @@ pub fn Records.withhold(edit self, item: Str) -> Bool {
   is_news
 }
 
-pub fn Records.confidential(self) -> Set<Text> { @withheld }
+pub fn Records.confidential(self) -> Set<Text> {
+  claim every id: Text { result.has(id) == @is_confidential(id) }
+
+  @withheld
+}
 
 pub fn Records.confidential_count(self) -> Int { @withheld.size }
 

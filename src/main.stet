@@ -31,6 +31,9 @@ claim never uses publishing.try_publish except [publishing.publish]
 // No task can see a reclassification and drop it.
 claim never uses agenda.Agenda.ask except [Job.check_agenda]
 
+// Nothing is removed behind the ledger's back.
+claim never uses host.DocumentHost.remove except [withdrawing.try_remove]
+
 // A file leaves the ledger only by way of a removal that's checked.
 claim never uses Ledger.confirm_removal except [withdrawing.try_remove]
 
@@ -91,12 +94,23 @@ fn run(job: Job) -> u8 {
 }
 
 fn main() -> u8 {
+  claim if succeeds {
+    every run returned code { result == code }
+  }
+
+  // Earlier runs' calls get a whole settling time from the start of this one.
+  claim before ledger.Records.new(items, settles_at) {
+    last job.now returned time and any prepare(_) returned given {
+      items == given.packet.items and settles_at == time + given.settle
+    }
+  }
+
   options = cli.read<Options>("publish-packet") catch e { return cli.report(e) }
   prepared = prepare(options) catch e {
     return io.report(2, "publish-packet: {system.unquoted_line("{e}")}")
   }
 
-  records = ledger.Records.new(prepared.packet.items, Clock.monotonic() + prepared.settle)
+  records = ledger.Records.new(prepared.packet.items, job.now() + prepared.settle)
 
   // The pool is quiet because each failure is reported in the clerk's terms.
   with Ledger = take records, Http = client.new_pool(quiet: true) { run(prepared) }
