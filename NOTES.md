@@ -7,7 +7,15 @@
   listing fails, or a second Ctrl-C comes before the next, the file isn't removed or named, and there's
   only the general warning, with exit code 4 (or 3, if other files are listed). Closing the gap would
   name files on a guess whenever a run with a confidential item is cut short in its first 30 s, and take
-  down good minutes whenever a listing fails in that time.
+  down good minutes whenever a listing fails in that time. A middle way is to name those files without
+  removing them. The same gap applies to an overlapping run's files, if the listing that follows a
+  reclassification fails.
+- **Should the watch go on when new minutes can't be published?** Today that ends the run, with its
+  report, however much of `--watch` is left. Public files stay on the host, and nobody watches them.
+  Going on would withdraw those too, but hold the report back until the watch ends.
+- **Should a run leave a later run's minutes alone?** Today a run that's watching sends its own packet's
+  minutes again after any reclassification, even of an item that it doesn't have. That undoes a
+  correction that a later run has published. It could stop and say so instead.
 
 ## Rules that must always hold
 1. The minutes go out only when every link in them works.

@@ -30,7 +30,8 @@ passed, and only then counts as gone. The minutes also wait that long from the s
 an earlier run was killed with calls on their way.
 
 Ctrl-C, SIGTERM and SIGHUP stop the publishing, and let the withdrawals finish. A second Ctrl-C reports
-at once. It's always safe to run the command again, which also withdraws what earlier runs left.
+at once. Running the command again also withdraws what earlier runs left. Before you publish a changed
+packet, stop any run that's still watching, or a reclassification will bring its minutes back.
 
 | Exit code | Meaning |
 |-|-|
@@ -53,7 +54,7 @@ confidential, even one that the packet no longer has, and all of the packet's at
 
 So without a listing, the report may name files that were never there, and can't name files that the
 packet doesn't. It has a general warning for those, and the exit code is 4 if no file is listed. That
-warning is also all there is for a killed run's upload that lands after the last listing that worked.
+warning is also all there is for another run's upload that lands after the last listing that worked.
 
 ## The services
 Each call has its service's bearer token, except a HEAD, which follows a link as the public would.
@@ -84,12 +85,14 @@ the confidential items and of the files that may be on the host. Only tests comp
   after the ledger has said that the item isn't confidential.
 
 **Proved, of the ledger:**
-- Every item that an answer from the agenda doesn't classify as public becomes confidential, and stays so.
+- Every item that an answer from the agenda lists as anything but public becomes confidential, and stays so.
 - An upload that succeeded is recorded with its items. So is one that failed, unless the HTTP client
   shows that it wasn't carried out, and that one counts as able to land for the settling time.
 - A recorded file with a confidential item counts as exposed until a DELETE has succeeded, and a later
   HEAD has got 404 or 410. That removal is dated from before its DELETE was sent, and counts only if the
   date is after the file's last upload could land.
+- When the minutes are overwritten, their record loses only items that aren't in the packet and aren't
+  confidential, and only after the new minutes have passed a link check.
 - A listing is noted only once it has succeeded and all of its files are recorded. The search for
   earlier runs' files is complete only with a listing that was asked for after the first settling time.
 - If an item in the packet becomes confidential before a listing has been noted, the minutes and all of
@@ -100,7 +103,7 @@ the confidential items and of the files that may be on the host. Only tests comp
 - Its list has the link of every file that counts as exposed once all work has ended, with the file's
   confidential items, and has no other file. The list is in the text that's written to standard output,
   or else to standard error.
-- After a signal, the progress messages name exactly the files that count as exposed then.
+- After a signal, progress messages are queued that name exactly the files that count as exposed then.
 - The exit code is 3 exactly when the report has an exposed file.
 
 The proofs about the page and the lists suppose that a link can be made for each file's name, and the
@@ -108,7 +111,8 @@ command panics if one can't. Names are checked as a packet or a listing is read,
 
 **Only tested:**
 - That anything happens, and how soon: publishing, watching the agenda, canceling uploads, starting and
-  repeating removals, replacing minutes, shutting down, and naming files straight after a signal.
+  repeating removals, listing the host again after a reclassification, replacing minutes, shutting
+  down, writing the progress, and naming files straight after a signal.
 - The HTML and the links in it, the files' names, addresses and hashes, an attachment's bytes, the
   tokens and cache headers, and the reading of the packet and of the services' JSON.
 - That the minutes wait for earlier calls to settle, and that no more files are supposed than the rule says.
@@ -119,7 +123,8 @@ The tests run the whole command against fake services, with lost replies, late w
 and kills, and compare its report with what's left on the host. Drawn runs have up to four items with up
 to three attachments each, and some follow a killed run while the host is still unwell. Those accept the
 general warning alone only in the two cases under "When the host can't be listed".
-test/run.py runs the built command over real sockets, with 2,000 files and one of 500 MB.
+test/run.py runs the built command over real sockets, with 2,000 files, one of 500 MB, one that changes
+as it's sent, and a standard error that nobody reads.
 
 **Taken on trust:** that the host acts within the settling time, and keeps no copies of what it removes.
 An item can be reclassified just after a check, and is then public until the next poll withdraws it.

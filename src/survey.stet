@@ -20,8 +20,8 @@ pub fn find_other_runs_files(job: Job) {
   }
 }
 
-// Lists the host's files until it has a listing from after those calls have settled, and after the
-// latest reclassification.
+// Lists the host's files until it has a listing from after earlier runs' calls have settled, and
+// after the latest reclassification.
 fn list_until_complete(job: Job) {
   loop {
     pause = try_listing(job) catch _ { return }
