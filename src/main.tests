@@ -995,6 +995,18 @@ test "a slow listing from before a reclassification doesn't end the search" {
   })
 }
 
+test "new minutes wait no more than 20 s for a listing" {
+  scene(() => {
+    _ = start_command("packet --watch 5m")
+    wait(40s)
+    set_health("GET m1", :fails)
+    Peers.classify("2", "confidential")
+    wait(23s)
+    expect Peers.names_in_the_end() == ["1_map.pdf", "minutes.html"]
+    expect_item_2_is_withheld()
+  })
+}
+
 // ## Whatever fails
 
 // Whether a file on the host gives away an item, going by its contents.
