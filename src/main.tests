@@ -1007,6 +1007,20 @@ test "new minutes wait no more than 20 s for a listing" {
   })
 }
 
+test "new minutes follow within a poll and 20 s, whatever the listing does" {
+  listing = each(Health.all)
+  (settle, poll) = each((2s, 2s), (1m, 5s))
+  item = each("2", "9")
+  scene(() => {
+    _ = start_command("packet --watch 5m --settle {settle.seconds()}s --poll {poll.seconds()}s")
+    wait(settle + poll * 2)
+    set_health("GET m1", listing)
+    Peers.classify(item, "confidential")
+    wait(poll + 21s)
+    expect Peers.count("PUT minutes.html") == 2 and shows("minutes.html", "2") == (item != "2")
+  })
+}
+
 // ## Whatever fails
 
 // Whether a file on the host gives away an item, going by its contents.
