@@ -71,10 +71,10 @@ fn publish_edition(job: Job, edition: Edition, stored: Map<Text, Digest>) {
 
 // Until then, a call from an earlier run could overwrite the minutes, or break one of their links.
 fn wait_for_survey(job: Job) {
-  if Ledger.survey() is :complete { return }
+  if Ledger.survey() is not :incomplete(_) { return }
 
   say("Waiting for the host to settle before publishing the minutes.")
-  _ = withdrawing.wait_until(job, () => Ledger.survey() is :complete)
+  _ = withdrawing.wait_until(job, () => Ledger.survey() is not :incomplete(_))
   if Ledger.survey() is :incomplete(reason) { fail Trouble { reason } }
 }
 
