@@ -1021,6 +1021,49 @@ test "new minutes follow within a poll and 20 s, whatever the listing does" {
   })
 }
 
+// ## A long watch
+
+// Returns 10 s into a run that has published, and that watches until about 62 s.
+fn start_long_watch(poll: Str = "2s") -> HostProcess {
+  Peers.classify("3", "public")
+  process = start_command("packet --settle 2s --watch 60s --poll {poll}")
+  wait(10s)
+  process
+}
+
+// Waits for the run to end, which has to be just as its watch does. Returns the exit code.
+fn exit_after_watch(process: HostProcess, began_at: Moment) -> Int? {
+  expect process.wait_for_exit(began_at + 62s - now()) is none
+  process.wait_for_exit(5s)
+}
+
+test "the watch goes on when new minutes can't be published, and the next ones may be" {
+  recovers = each(false, true)
+  scene(() => {
+    began_at = now()
+    process = start_long_watch()
+    Peers.inject("PUT minutes.html", :status(503), times: 999)
+    Peers.classify("2", "confidential")
+    wait(15s)
+    expect process.stderr().contains("can't store the minutes: answered 503")
+
+    if recovers { Peers.recover() }
+    sent = Peers.count("PUT minutes.html")
+    wait(5s)
+    expect Peers.count("PUT minutes.html") == sent
+    Peers.classify("1", "confidential")
+
+    if recovers {
+      expect exit_after_watch(process, began_at) == 0
+      expect Peers.names_in_the_end() == ["minutes.html"]
+      expect published_page().count("Withheld as confidential") == 2
+    } else {
+      expect exit_after_watch(process, began_at) == 1 and Peers.names_in_the_end().is_empty()
+      expect process.stdout().starts_with("Publishing didn't finish: can't store the minutes")
+    }
+  })
+}
+
 // ## Whatever fails
 
 // Whether a file on the host gives away an item, going by its contents.
