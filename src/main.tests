@@ -1064,6 +1064,75 @@ test "the watch goes on when new minutes can't be published, and the next ones m
   })
 }
 
+// What can keep new minutes from going out, and what the clerk is then told.
+table Obstacle     | reason: Str {
+  refused          | "can't store the minutes"
+  unanswered       | "can't store the minutes"
+  lost             | "the link to the minutes doesn't work"
+  broken_link      | "the link to map.pdf doesn't work"
+  old_minutes_stay | "the earlier minutes aren't confirmed to be withdrawn"
+  agenda_down      | "the agenda can't be checked"
+  item_unlisted    | "item 1 isn't on the agenda"
+}
+
+// Makes item 2 confidential, and blocks the minutes that would withhold it.
+fn Obstacle.meet(self, process: HostProcess) {
+  match self {
+    :refused => Peers.inject("PUT minutes.html", :status(403), times: 999)
+    :unanswered => Peers.inject("PUT minutes.html", :land_after(1s), times: 999)
+    :lost => Peers.inject("PUT minutes.html", :status(201), times: 999)
+    :broken_link => set_health("HEAD 1_map.pdf", :fails)
+    :old_minutes_stay => set_health("DELETE minutes.html", :fails)
+    :agenda_down => set_health("GET m1", :slow)  // This leaves time to take it down.
+    :item_unlisted => Peers.unlist("1")
+  }
+
+  Peers.classify("2", "confidential")
+  expect becomes_true(6s, () => process.stderr().contains("Item 2 is confidential"))
+  if self is :agenda_down { set_health("GET items", :fails) }
+}
+
+test "whatever blocks new minutes, the clerk is told why, and the whole watch is kept" {
+  set_time_limit(120s)
+  obstacle = each(Obstacle.all)
+  is_reclassified = each(false, true)
+  scene(() => {
+    watch_ends = now() + 82s
+    process = start_command("packet --settle 2s --watch 80s --poll 5s")
+    wait(3s)
+    obstacle.meet(process)
+    wait(50s)
+    (_, some(rest)) = process.stderr().cut_text(obstacle.reason) else panic("it wasn't told")
+    expect rest.contains("May still be exposed: {link("minutes.html")}")
+      == (obstacle is :old_minutes_stay)
+
+    sent = Peers.count("PUT minutes.html")
+    Peers.recover()
+    Peers.classify("1", "public")
+    wait(10s)
+    expect Peers.count("PUT minutes.html") == sent
+
+    if is_reclassified { Peers.classify("1", "confidential") }
+    wait(6s)
+    expect not Peers.hosted.keys().any(name => shows(name, "2"))
+    expect Peers.hosted.keys().any(name => shows(name, "1")) != is_reclassified
+
+    expect process.wait_for_exit(watch_ends - now()) is none
+    expect process.wait_for_exit(1s) == if is_reclassified { 0 } else { 1 }
+    expect process.stdout().contains(obstacle.reason) != is_reclassified
+  })
+}
+
+test "a signal ends a watch whose new minutes have failed, and the report still says why" {
+  scene(() => {
+    process = start_long_watch()
+    Obstacle.refused.meet(process)
+    wait(5s)
+    process.signal(:term)
+    expect process.wait_for_exit(1s) == 1 and process.stdout().contains(Obstacle.refused.reason)
+  })
+}
+
 // ## Whatever fails
 
 // Whether a file on the host gives away an item, going by its contents.

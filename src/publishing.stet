@@ -11,6 +11,9 @@ import ./withdrawing
 // Publishes the minutes, and then publishes them again after each reclassification, until the time
 // to watch is over. `stored` has what was uploaded for every item that isn't confidential.
 pub fn publish_and_watch(job: Job, stored: Map<Text, Digest>) {
+  // Once the minutes have been published, no failure ends the watch.
+  claim if fails { publish never returned _ }
+
   var known = publish(job, stored)
   deadline = Clock.monotonic() + job.watch
   loop {
