@@ -10,9 +10,6 @@
   down good minutes whenever a listing fails in that time. A middle way is to name those files without
   removing them. The same gap applies to an overlapping run's files, if the listing that follows a
   reclassification fails.
-- **Should the watch go on when new minutes can't be published?** Today that ends the run, with its
-  report, however much of `--watch` is left. Public files stay on the host, and nobody watches them.
-  Going on would withdraw those too, but hold the report back until the watch ends.
 - **Should a run leave a later run's minutes alone?** Today a run that's watching sends its own packet's
   minutes again after any reclassification, even of an item that it doesn't have. That undoes a
   correction that a later run has published. It could stop and say so instead.
@@ -30,6 +27,8 @@
 8. If the minutes, or an attachment in my packet, may still show an item that's known to be
    confidential, the report gives me that file's link, whichever run put it there and however this run
    ends.
+9. A run whose new minutes have failed still withdraws whatever becomes confidential during its watch, or
+   tells me which files may still be exposed.
 
 ## Other rules
 - Any classification but `public` counts as confidential.
@@ -59,6 +58,8 @@
 - An attachment that's dropped from the packet stays on the host until its item is confidential.
 - When minutes that are out have to be replaced, the old ones are removed first, so for a while there
   are none. That lasts for the settling time, or longer, if a call about them went unanswered.
+- If the latest try at new minutes failed, the exit code isn't 0, even where the old ones showed nothing
+  confidential and are still out. The report then says that minutes may be at their link.
 - An exposed attachment doesn't hold back minutes that withhold its item.
 - A call to the agenda times out after 5 s, and one to the host after 10 s. An upload has no overall
   limit, and times out after 10 s without progress.

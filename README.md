@@ -29,6 +29,11 @@ A canceled upload may still land, so its file is removed at every poll until the
 passed, and only then counts as gone. The minutes also wait that long from the start of a run, in case
 an earlier run was killed with calls on their way.
 
+A run whose first minutes can't be published ends without watching. Once it has said that they're
+published, only a signal cuts the watch short. If new minutes can't go out, it says why at once, names
+any files that may still be exposed, and goes on withdrawing. The next reclassification tries the minutes
+afresh, and nothing else does. The report and the exit code go by how things stand at the end.
+
 Ctrl-C, SIGTERM and SIGHUP stop the publishing, and let the withdrawals finish. A second Ctrl-C reports
 at once. Running the command again also withdraws what earlier runs left. Before you publish a changed
 packet, stop any run that's still watching, or a reclassification will bring its minutes back.

@@ -1097,9 +1097,9 @@ test "whatever blocks new minutes, the clerk is told why, and the whole watch is
   obstacle = each(Obstacle.all)
   is_reclassified = each(false, true)
   scene(() => {
-    watch_ends = now() + 82s
+    watch_ends = now() + 85s
     process = start_command("packet --settle 2s --watch 80s --poll 5s")
-    wait(3s)
+    wait(6s)
     obstacle.meet(process)
     wait(50s)
     (_, some(rest)) = process.stderr().cut_text(obstacle.reason) else panic("it wasn't told")

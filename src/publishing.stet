@@ -1,5 +1,6 @@
 // Publishes the minutes, and replaces them when an item in them becomes confidential.
 import tasks
+import ./exposure { name_exposed_files }
 import ./host { Digest, DocumentHost, Trouble }
 import ./job { Job, is_recorded, retrying }
 import ./ledger { Ledger }
@@ -8,23 +9,34 @@ import ./packet { Attachment }
 import ./progress { say }
 import ./withdrawing
 
-// Publishes the minutes, and then publishes them again after each reclassification, until the time
-// to watch is over. `stored` has what was uploaded for every item that isn't confidential.
-pub fn publish_and_watch(job: Job, stored: Map<Text, Digest>) {
+pub const told_to_stop = "it was told to stop"
+
+// Publishes the minutes, and then tries again after each reclassification, until the time to watch
+// is over. `stored` has what was uploaded for every item that isn't confidential. Returns why the
+// latest try failed, if it did.
+pub fn publish_and_watch(job: Job, stored: Map<Text, Digest>) -> Text? {
   // Once the minutes have been published, no failure ends the watch.
   claim if fails { publish never returned _ }
 
-  var known = publish(job, stored)
+  var known = publish(job, stored), problem: Text? = none
   deadline = Clock.monotonic() + job.watch
   loop {
     if not wait_for_reclassification(known, deadline - Clock.monotonic()) {
       // A last look, while there's still time to replace the minutes. If the agenda is down, the
       // minutes stay as they are.
-      _ = job.check_agenda() catch _ { return }
-      if Ledger.confidential_count() == known { return }
+      _ = job.check_agenda() catch _ { return problem }
+      if Ledger.confidential_count() == known { return problem }
     }
 
-    known = publish(job, stored)
+    problem = none
+    known = publish(job, stored) catch trouble {
+      if tasks.is_canceled() { return told_to_stop }
+
+      problem = trouble.reason
+      say("Warning: can't publish new minutes: {trouble.reason}.")
+      name_exposed_files(job)
+      Ledger.confidential_count()
+    }
   }
 }
 

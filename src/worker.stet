@@ -45,15 +45,12 @@ fn run_tasks(job: Job, signals: SignalQueue) -> (Text?, Answer?) {
 // published, and the agenda's last answer.
 fn publish_and_wind_down(job: Job, signals: SignalQueue) -> (Text?, Answer?) {
   claim not SignalQueue.next returned some(_) or name_exposed_files returned _
+  claim before wait_for_abort(_, _, told) { told or not SignalQueue.next returned some(_) }
 
   (problem, signal) = tasks.race(() => publish(job), () => signals.next())
   was_stopped = signal is not none
   answer = tasks.cancel_when(() => wind_down(job), () => wait_for_abort(job, signals, was_stopped))
-  if was_stopped and problem is not none {
-    ("it was told to stop", answer)
-  } else {
-    (problem, answer)
-  }
+  (problem, answer)
 }
 
 // Returns at a Ctrl-C that follows another signal. A repeated SIGTERM or SIGHUP needn't come from a
@@ -84,9 +81,10 @@ fn guard(job: Job) {
 
 // Returns what kept the minutes from being published, if anything did.
 fn publish(job: Job) -> Text? {
-  publishing.publish_and_watch(job, uploads.upload_all(job)) catch trouble { return trouble.reason }
-
-  none
+  publishing.publish_and_watch(job, uploads.upload_all(job)) catch trouble {
+    if tasks.is_canceled() { return publishing.told_to_stop }
+    return trouble.reason
+  }
 }
 
 // Every upload has ended by now. Lets the withdrawals finish, and takes a last look at the agenda.
