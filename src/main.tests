@@ -1133,6 +1133,129 @@ test "a signal ends a watch whose new minutes have failed, and the report still 
   })
 }
 
+// ## A later run's minutes
+
+const correction = "Passed. The vote was 2 to 1."
+const replaced = "Other minutes replaced this run's"
+const withdrew_them = "This run withdrew those, so the latest packet may need publishing again."
+
+fn write_corrected_packet(has_item_3: Bool = false) {
+  item_3 = `, {"id": "3", "title": "Staff", "minutes": "Hired.", "attachments": []}`
+  corrected = services.packet_json.replace("Passed.", correction)
+  write_file(
+    "packet/packet.json",
+    if has_item_3 { corrected.replace("\n]}", "{item_3}]}") } else { corrected },
+  )
+}
+
+// Starts a long watch, and publishes a corrected packet 10 s into it. Returns the first run at 30
+// s.
+fn supersede_long_watch(has_item_3: Bool = false) -> HostProcess {
+  began_at = now()
+  first = start_long_watch()
+  write_corrected_packet(has_item_3)
+  expect run_command("packet --settle 2s --watch 1s").exit_code == 0
+  wait(began_at + 30s - now())
+  first
+}
+
+test "a run that's still watching leaves a later run's correction alone" {
+  scene(() => {
+    began_at = now()
+    first = supersede_long_watch()
+    Peers.classify("3", "confidential")
+    expect exit_after_watch(first, began_at) == 1
+    expect Peers.count("PUT minutes.html") == 2 and removals_sent() == 0
+    expect Peers.names_in_the_end() == ["1_map.pdf", "2_advice.pdf", "minutes.html"]
+    expect published_page().contains(correction)
+    expect first.stdout() == "{replaced} at {link("minutes.html")}\n"
+    expect first.stderr().count("superseded") == 1
+  })
+}
+
+test "a superseded run withdraws the other minutes if they show a confidential item" {
+  scene(() => {
+    began_at = now()
+    first = supersede_long_watch()
+    Peers.classify("2", "confidential")
+    expect exit_after_watch(first, began_at) == 1 and Peers.names_in_the_end() == ["1_map.pdf"]
+    expect first.stdout().contains(replaced) and first.stdout().contains(withdrew_them)
+  })
+}
+
+test "a superseded run leaves minutes that the other run has already replaced" {
+  scene(() => {
+    // The first run's polls are 10 s apart, and the second's are 2 s.
+    first = start_long_watch(poll: "10s")
+    wait(1s)
+    write_corrected_packet()
+    second = start_command("packet --settle 2s --watch 60s")
+    wait(20s)
+    Peers.classify("2", "confidential")
+    wait(5s)
+    expect not first.stderr().contains("Item 2") and Peers.count("DELETE minutes.html") == 1
+
+    expect first.wait_for_exit(1m) == 1 and second.wait_for_exit(1m) == 0
+    expect Peers.count("DELETE minutes.html") == 1 and not first.stdout().contains(withdrew_them)
+    expect Peers.names_in_the_end() == ["1_map.pdf", "minutes.html"]
+    expect published_page().contains(correction)
+    expect_item_2_is_withheld()
+  })
+}
+
+test "a superseded run withdraws the other minutes as soon as the listing fails" {
+  scene(() => {
+    began_at = now()
+    first = supersede_long_watch(has_item_3: true)
+    Peers.classify("3", "confidential")
+    set_health("GET m1", :fails)
+    wait(2s)
+    expect not Peers.hosted.has("minutes.html")
+
+    expect exit_after_watch(first, began_at) == 4 and Peers.count("DELETE minutes.html") == 1
+    expect Peers.names_in_the_end() == ["1_map.pdf", "2_advice.pdf"]
+    expect first.stdout().contains(general_warning) and listed_in(first.stdout()).is_empty()
+    expect first.stdout().contains(withdrew_them)
+  })
+}
+
+test "while a superseded run awaits the listing, Ctrl-C names the minutes" {
+  scene(() => {
+    first = supersede_long_watch(has_item_3: true)
+    Peers.classify("3", "confidential")
+    set_health("GET m1", :hangs)
+    wait(4s)
+    first.signal(:int)
+    wait(1s)
+    expect first.stderr().contains("May still be exposed: {link("minutes.html")}\n")
+
+    first.signal(:int)
+    expect first.wait_for_exit(1s) == 3 and removals_sent() == 0
+    expect exposed_in(first.stdout()) == ["minutes.html (item 3)"]
+  })
+}
+
+test "a check that fails, or finds no minutes, doesn't supersede a run" {
+  scene(() => {
+    began_at = now()
+    process = start_long_watch()
+    for turn in 0..5 {
+      Peers.inject("HEAD minutes.html", :status(if turn % 2 == 0 { 500 } else { 404 }), times: 99)
+      wait(2s)
+    }
+
+    // This reply has no ETag.
+    Peers.inject("HEAD minutes.html", :status(200), times: 99)
+    wait(4s)
+    Peers.recover()
+    wait(6s)
+    Peers.classify("2", "confidential")
+    expect exit_after_watch(process, began_at) == 0 and not process.stderr().contains("superseded")
+    expect Peers.names_in_the_end() == ["1_map.pdf", "minutes.html"]
+    expect_item_2_is_withheld()
+  })
+}
+
 // ## Whatever fails
 
 // Whether a file on the host gives away an item, going by its contents.
