@@ -1256,6 +1256,91 @@ test "a check that fails, or finds no minutes, doesn't supersede a run" {
   })
 }
 
+type AgendaItem = Int where 1 <= it <= 3
+type Gap = Int where 1 <= it <= 12
+
+type Turn =
+  | reclassify(AgendaItem)
+  | later_run(leaves_out: AgendaItem?)
+  | listing(Health)
+  | refuse_removals
+
+type Turns = List<(Turn, Gap)> where it.size <= 3
+type Ending = watch_is_over | sigterm | ctrl_c_twice
+
+fn is_confidential(item: Str) -> Bool { Peers.classifications[item] != "public" }
+
+// Puts minutes on the host that show the public items, as a later run would.
+fn publish_other_minutes(leaves_out: AgendaItem? = none) {
+  numbers: List<AgendaItem> = [1, 2, 3]
+  items = numbers.filter(number => number != leaves_out and not is_confidential("{number}"))
+  body = "Corrected minutes of {items}"
+  Peers.put("minutes.html", services.Stored { items: items.map(number => "{number}"), body })
+}
+
+test "whatever follows, a later run's minutes are never overwritten, or left exposed in silence" (
+  before: Turns,
+  gap: Gap,
+  after: Turns,
+  ending: Ending,
+) {
+  set_time_limit(120s)
+  scene(() => {
+    Peers.classify("3", "public")
+    process = start_command("packet --settle 2s --watch 90s --poll 5s")
+    wait(5500ms)  // This keeps each turn clear of the moments at which the run is writing.
+
+    var sent: Int? = none, was_listing_upset = false, refuses_removals = false
+    for (turn, pause) in before + [(Turn.later_run(none), gap)] + after {
+      match turn {
+        :reclassify(item) => Peers.classify("{item}", "confidential")
+        :later_run(leaves_out) => {
+          publish_other_minutes(leaves_out)
+          sent = sent else Peers.count("PUT minutes.html")
+        }
+        :listing(health) => {
+          set_health("GET m1", health)
+          was_listing_upset = was_listing_upset or health is not :well
+        }
+        :refuse_removals => {
+          set_health("DELETE minutes.html", :fails)
+          refuses_removals = true
+        }
+      }
+
+      may_stay =
+        Peers.hosted.get("minutes.html") is some(page) and not page.items.any(is_confidential)
+      wait(1s * pause)
+      if may_stay and not was_listing_upset { expect Peers.hosted.has("minutes.html") }
+    }
+
+    wait(5s)
+    if ending is :sigterm { process.signal(:term) }
+    if ending is :ctrl_c_twice {
+      process.signal(:int)
+      if process.wait_for_exit(100ms) is none { process.signal(:int) }
+    }
+
+    exit_code = process.wait_for_exit(5m) else panic("the run never ended")
+    report = process.stdout()
+    expect Peers.count("PUT minutes.html") == sent
+    expect report.starts_with(replaced) and process.stderr().count("superseded") == 1
+
+    exposed = exposed_in(report)
+    is_warned = report.contains(general_warning)
+    expect exit_code == if not exposed.is_empty() { 3 } else if is_warned { 4 } else { 1 }
+    expect was_listing_upset or not is_warned
+    expect exposed.is_empty() or refuses_removals or ending is :ctrl_c_twice
+    for name, file in Peers.hosted {
+      for item in file.items.filter(is_confidential) {
+        expect exposed.any(line => line.strip_prefix("{name} ")?.contains(item) == true)
+      }
+    }
+
+    if not Peers.hosted.has("minutes.html") { expect report.contains(withdrew_them) }
+  })
+}
+
 // ## Whatever fails
 
 // Whether a file on the host gives away an item, going by its contents.

@@ -66,6 +66,9 @@ pub fn Services.recover(edit self) {
   @triggers = Map()
 }
 
+// As if another run had just sent it.
+pub fn Services.put(edit self, name: Str, file: Stored) { @hosted[name] = file }
+
 pub fn Services.has_call_in_transit(self) -> Bool { not @in_transit.is_empty() }
 
 pub fn Services.count(self, call: Str) -> Int { @calls.count(each => each == call) }
