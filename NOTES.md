@@ -1,18 +1,9 @@
 # Notes
 
 ## Open questions
-- **Should the supposing go on until there's a listing from after the settling time?** Today any
-  listing ends it, since the owner asked that nothing change when the first one succeeds. That leaves
-  one gap in rules 7 and 8. A killed run's upload can land just after that listing. If every later
-  listing fails, or a second Ctrl-C comes before the next, the file isn't removed or named, and there's
-  only the general warning, with exit code 4 (or 3, if other files are listed). Closing the gap would
-  name files on a guess whenever a run with a confidential item is cut short in its first 30 s, and take
-  down good minutes whenever a listing fails in that time. A middle way is to name those files without
-  removing them. The same gap applies to an overlapping run's files, if the listing that follows a
-  reclassification fails.
-- **Should a run leave a later run's minutes alone?** Today a run that's watching sends its own packet's
-  minutes again after any reclassification, even of an item that it doesn't have. That undoes a
-  correction that a later run has published. It could stop and say so instead.
+- **Should a run exit with 0 if a replacement fails, but its old minutes are still good?** That happens
+  when the item that became confidential wasn't in them. Today the report says why the latest try failed,
+  and that minutes may be at their link, and the exit code is 1, since the cause may be a broken link.
 
 ## Rules that must always hold
 1. The minutes go out only when every link in them works.
@@ -23,12 +14,16 @@
 5. If a removal can't be confirmed, even during shutdown, I'm told exactly which files may still be
    exposed. With no listing, that includes the files that are only supposed to be there.
 6. The minutes give away nothing about a withheld item but its number.
-7. A listing that fails never keeps confidential minutes on the host.
+7. A listing that fails never keeps confidential minutes on the host. The one limit is that a listing
+   that works ends the supposing, apart from a superseded run's rule in README.md. So another run's upload
+   that lands after the last good listing gets only the general warning.
 8. If the minutes, or an attachment in my packet, may still show an item that's known to be
    confidential, the report gives me that file's link, whichever run put it there and however this run
-   ends.
-9. A run whose new minutes have failed still withdraws whatever becomes confidential during its watch, or
-   tells me which files may still be exposed.
+   ends. This has the same limit: another run's upload that lands after the last good listing gets only
+   the general warning.
+9. A run that has been superseded, or whose new minutes have failed, still withdraws whatever becomes
+   confidential during its watch, or tells me which files may still be exposed.
+10. A run that has seen another run's minutes replace its own never sends minutes again.
 
 ## Other rules
 - Any classification but `public` counts as confidential.
@@ -58,8 +53,6 @@
 - An attachment that's dropped from the packet stays on the host until its item is confidential.
 - When minutes that are out have to be replaced, the old ones are removed first, so for a while there
   are none. That lasts for the settling time, or longer, if a call about them went unanswered.
-- If the latest try at new minutes failed, the exit code isn't 0, even where the old ones showed nothing
-  confidential and are still out. The report then says that minutes may be at their link.
 - An exposed attachment doesn't hold back minutes that withhold its item.
 - A call to the agenda times out after 5 s, and one to the host after 10 s. An upload has no overall
   limit, and times out after 10 s without progress.
@@ -71,9 +64,21 @@
 - At the end of a run, the worker gives up on removals once none has been confirmed for the settling
   time, plus one poll, plus 30 s.
 - Each reclassification has the host listed again, in case a run that overlapped this one added files.
-  New minutes, and the end of the run, wait up to 20 s for that. If it fails, nothing is supposed, and the
-  report has the general warning.
+  New minutes, and the end of the run, wait up to 20 s for that. If it fails, the report has the general
+  warning, and nothing is supposed but the minutes that superseded the run.
 - A file that's being withdrawn because a listing failed has to be confirmed gone, even if a later
   listing doesn't have it.
 - With no listing, each item that becomes confidential has the minutes withdrawn again, even if they
   were confirmed gone before.
+- A run's minutes have been out once they've passed a link check. A page counts as its own from the
+  start of its first attempt to send it, so two runs with the same page don't supersede each other.
+- Besides each poll, a run checks whose minutes are served before it sends new ones, and before it removes
+  its own. A removal waits at most 1 s for that. A reply whose ETag isn't a SHA-256 is a failed check.
+- If an item is already confidential when a run is superseded, the host is listed again.
+- While an unanswered upload of its own minutes could still land, a superseded run withdraws the minutes for
+  their items without waiting for a listing, since rule 4 comes first.
+- Once a superseded run has begun to withdraw the other minutes, it goes on until they're confirmed gone.
+- If one of a superseded run's calls could have acted after it last saw the other minutes, its report says
+  that the latest packet may need publishing again.
+- When a superseded run reports what isn't confirmed to be public, it supposes that the other minutes show
+  its own packet's items, as well as any that a listing gave.

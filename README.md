@@ -35,18 +35,32 @@ any files that may still be exposed, and goes on withdrawing. The next reclassif
 afresh, and nothing else does. The report and the exit code go by how things stand at the end.
 
 Ctrl-C, SIGTERM and SIGHUP stop the publishing, and let the withdrawals finish. A second Ctrl-C reports
-at once. Running the command again also withdraws what earlier runs left. Before you publish a changed
-packet, stop any run that's still watching, or a reclassification will bring its minutes back.
+at once. Running the command again also withdraws what earlier runs left.
 
 | Exit code | Meaning |
 |-|-|
 | 0 | The minutes are published, and nothing confidential is left on the host |
-| 1 | Publishing didn't finish, and nothing known to be confidential is left |
+| 1 | Publishing didn't finish or the run was superseded, and nothing known to be confidential is left |
 | 2 | The packet, an option or a setting is wrong, and nothing was sent |
 | 3 | **The confidential files in the report may still be exposed** |
 | 4 | The agenda or the host couldn't be checked, and the report says what's in doubt |
 
 Where several apply, 3 comes first, and then 4.
+
+## When another run publishes
+Once its minutes have been out, a run checks at each poll whose minutes the host serves. If they're minutes
+that it never sent, it has been *superseded*. A check that fails, or finds no minutes, changes nothing.
+- It says so once on standard error, and never sends minutes again.
+- It goes on watching until its time is up, and withdraws attachments as before.
+- After a reclassification it withdraws the other run's minutes if the new listing shows them with a
+  confidential item, or as soon as that listing fails. Otherwise it leaves them alone, since the other run
+  may already have replaced them. While that listing is awaited, a signal or the end of the run names the
+  minutes as perhaps exposed.
+- Its report says that other minutes replaced its own. If it withdrew those, it says that too, and that
+  the latest packet may need publishing again. Its exit code is 1, unless 3 or 4 applies.
+
+**The limit:** minutes that arrive after a run's last check, or just as it's removing or replacing some,
+can still be taken down or overwritten.
 
 ## When the host can't be listed
 Until a run has had a listing, it supposes that the host holds minutes that show every item known to be

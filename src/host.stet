@@ -142,8 +142,10 @@ pub fn DocumentHost.store_minutes(self, items: [Text], page: Str) -> Digest {
   }
 
   require_stored(@api.send(@path(minutes_name), call))
-  Digest(codec.hex(sha256.sha256(page)))
+  digest_of(page)
 }
+
+pub fn digest_of(page: Str) -> Digest { Digest(codec.hex(sha256.sha256(page))) }
 
 // Not every 2xx will do, since a 202 says that the file will be stored later.
 fn require_stored(sent: web.SendResult) {
@@ -161,6 +163,25 @@ pub fn DocumentHost.check_link(self, name: Str, digest: Digest) {
   if response.header("etag") != "\"{Text(digest)}\"" {
     fail Trouble { reason: "the host serves something other than what was sent" }
   }
+}
+
+// The hash of the minutes that the public gets. Fails if there are none, or the host doesn't say.
+pub fn DocumentHost.served_minutes(self) -> Digest {
+  claim if succeeds {
+    last web.Client.send returned sent
+      and @answered("HEAD", minutes_name, [200])
+      and has_etag(sent, result)
+  }
+
+  sent = @visitor.send(@path(minutes_name), web.Request { method: "HEAD" })
+  :response(response) = sent else fail trouble(sent)
+  if response.status != 200 { fail trouble(sent) }
+  digest_in(response.header("etag") else "") else fail Trouble { reason: "its ETag isn't a hash" }
+}
+
+fn digest_in(etag: Str) -> Digest? {
+  hex = try (try etag.strip_prefix("\"")).strip_suffix("\"")
+  if hex.size == 64 and hex.bytes.all(c => c is '0'..='9' | 'a'..='f') { Digest(hex) } else { none }
 }
 
 spec fn has_etag(sent: web.SendResult, digest: Digest) -> Bool {

@@ -59,6 +59,21 @@ test "a link works only if it serves what was sent" {
   expect not link_works(web.reply(each(302, 403, 404, 500), "", [("etag", etag)]))
 }
 
+fn served(take reply: web.SendResult) -> Digest? {
+  with Http = web.FakeHttp { replies: [reply] } {
+    some(example_host().served_minutes()) catch Trouble(_) { none }
+  }
+}
+
+test "only a 200 with a hash for its ETag says whose minutes are served" {
+  etag = "\"{Text(abc)}\""
+  expect served(web.reply(200, "", [("etag", etag)])) == abc
+  expect served(web.reply(each(302, 404, 500), "", [("etag", etag)])) is none
+
+  other = each("", `"0"`, "W/{etag}", etag.upper_ascii())
+  expect served(web.reply(200, "", [("etag", other)])) is none
+}
+
 fn is_gone(take reply: web.SendResult) -> Bool {
   with Http = web.FakeHttp { replies: [reply] } {
     example_host().check_gone("1_plan.pdf") catch Trouble(_) { return false }

@@ -91,6 +91,7 @@ pub spec fn is_recorded(name: Str, items: [Text], delay: Duration) -> Bool {
 
 fn record(name: Str, items: [Text], settles_at: MonotonicTime) {
   Ledger.record_file(name, items, settles_at)
+  if name == host.minutes_name { Ledger.note_sent(settles_at) }
   if Ledger.is_exposed(name) { ledger.changed.wake_all() }
 }
 

@@ -1,9 +1,10 @@
 // What the run knows: which items are confidential, and which files may be on the host.
 import tasks
-import ./host
+import ./host { Digest }
 import ./packet { Item }
 
-// Woken when an item becomes confidential, and when the exposed files or the survey change.
+// Woken when an item becomes confidential, when the run is superseded, and when the exposed files
+// or the survey change.
 pub const changed = tasks.Notify.new()
 
 pub shared port Ledger = Records {
@@ -29,6 +30,17 @@ pub shared port Ledger = Records {
   exposed,
   is_exposed,
   at_worst,
+  has_published,
+  is_superseded,
+  are_own_minutes_gone,
+  may_send_minutes,
+  note_sending,
+  note_sent,
+  note_served,
+  note_minutes_gone,
+  account_for_minutes,
+  note_failed_relisting,
+  other_minutes,
 }
 
 // A file that may be on the host, or on its way there.
@@ -46,9 +58,29 @@ pub type Survey =
 
 pub const survey_under_way: Survey = :incomplete("an earlier run's uploads could still land")
 const survey_outdated: Survey = :incomplete("it hasn't been listed since the last reclassification")
+const survey_superseded: Survey = :incomplete("it hasn't been listed since other minutes appeared")
 
 // Whether the run has had a listing of the host. Once it's :received, later failures don't count.
 type Listing = awaited | failed | received
+
+// What a superseded run did to the minutes that replaced its own.
+pub type OtherMinutes =
+  | left_alone
+  | withdrawn
+  | in_doubt  // one of its calls may have taken them down, or overwritten them
+
+// Every run's minutes have the same address. This is what's known of whose are there.
+type Authorship {
+  sent: Set<Digest> = Set(),  // every page that this run has set about sending
+  has_published: Bool = false,
+  own_settle_at: MonotonicTime = MonotonicTime.distant_past(),  // none of its own can land later
+  others_seen_at: MonotonicTime? = none,  // when the latest check that found others began
+  withdrew_others: Bool = false,
+
+  // The confidential items that another run's minutes could show, until a listing says.
+  unlisted: Set<Text> = Set(),
+  has_relisting_failed: Bool = false,  // since the latest reclassification
+}
 
 pub type Records {
   packet_items: List<Item>,
@@ -58,7 +90,13 @@ pub type Records {
   hosted: Map<Text, HostedFile> = Map(),
   late_removals: Map<Text, MonotonicTime> = Map(),
   surveyed: Survey = survey_under_way,
+  minutes: Authorship = Authorship {},
 }
+  // A run that has been superseded never may send minutes again.
+  claim every method {
+    if (old self).is_superseded() { @is_superseded() and not @may_send_minutes() }
+  }
+
   // An item is never public again.
   claim every method {
     every id in old @withheld { @withheld.has(id) }
@@ -78,6 +116,22 @@ spec fn forgets_nothing(earlier: Map<Text, HostedFile>, later: Map<Text, HostedF
   }
 }
 
+// Nothing has been forgotten since `earlier`, but for items of the minutes that await a listing.
+spec fn Records.only_defers(self, earlier: Map<Text, HostedFile>) -> Bool {
+  every name, before in earlier {
+    @hosted.get(name) is some(file)
+      and file.settles_at >= before.settles_at
+      and every id in before.items {
+        file.items.has(id)
+          or (name == host.minutes_name and @are_own_minutes_gone() and @minutes.unlisted.has(id))
+      }
+  }
+}
+
+spec fn Records.minutes_show(self, id: Str) -> Bool {
+  @hosted.get(host.minutes_name) is some(file) and file.items.has(id)
+}
+
 spec fn Records.holds(self, name: Str, id: Str) -> Bool {
   @hosted.get(name) is some(file)
     and file.items.has(id)
@@ -95,17 +149,27 @@ spec fn Records.presumes(self, id: Str) -> Bool {
 // late can't make an item public again.
 pub fn Records.withhold(edit self, item: Str) -> Bool {
   claim every id: Text { @withheld.has(id) == (id == item or (old @withheld).has(id)) }
-  claim if @listing is not :failed { identical(@hosted, old @hosted) }
+  claim if @listing is not :failed and not @are_own_minutes_gone() {
+    identical(@hosted, old @hosted)
+  }
+
   claim if @listing is :failed and not (old @withheld).has(item) { @presumes(item) }
-  claim forgets_nothing(old @hosted, @hosted)
+  claim if not @are_own_minutes_gone() { forgets_nothing(old @hosted, @hosted) }
+  claim @only_defers(old @hosted)
 
   // Another run may have added to the item since the host was listed.
-  claim if not (old @withheld).has(item) { @surveyed is :incomplete(_) }
+  claim if not (old @withheld).has(item) {
+    @surveyed is :incomplete(_) and @minutes.unlisted.has(item)
+  }
 
-  is_news = @withheld.add(item)
-  if is_news and @listing is :failed { @presume_hosted(item) }
-  if is_news and @surveyed is not :incomplete(_) { @surveyed = survey_outdated }
-  is_news
+  if not @withheld.add(item) { return false }
+
+  _ = @minutes.unlisted.add(item)
+  @minutes.has_relisting_failed = false
+  if @are_own_minutes_gone() { @defer_to_listing(item) }
+  if @listing is :failed { @presume_hosted(item) }
+  if @surveyed is not :incomplete(_) { @surveyed = survey_outdated }
+  true
 }
 
 pub fn Records.confidential(self) -> Set<Text> {
@@ -162,6 +226,7 @@ pub fn Records.confirm_own_minutes(edit self) {
       }
   }
 
+  @minutes.has_published = true
   edit file = @hosted.get(host.minutes_name) else return
   file.items =
     file.items.filter(id => @withheld.has(id) or @packet_items.any(item => item.id == id))
@@ -175,7 +240,7 @@ pub fn Records.note_problem(edit self, name: Str, problem: Str) -> Bool {
   replace(edit file.problem, problem) != problem
 }
 
-// A removal that got no answer could take down a newer file of the same name, until `settles_at`.
+// A removal could take down a newer file of the same name, until `settles_at`.
 pub fn Records.expect_late_removal(edit self, name: Str, settles_at: MonotonicTime) {
   claim identical(self, Records { ..old self, late_removals: @late_removals })
 
@@ -266,16 +331,167 @@ pub fn Records.exposed(self) -> List<Text> {
 // the run may end without it.
 pub fn Records.at_worst(self) -> Records {
   claim every name in @exposed() { result.is_exposed(name) }
+  claim forgets_nothing(@hosted, result.hosted) and identical(result.withheld, @withheld)
   claim if @listing is :awaited {
     every id in @withheld { result.is_exposed(host.minutes_name) and result.presumes(id) }
   }
 
-  claim if @listing is not :awaited { identical(result, self) }
+  claim if @is_superseded() {
+    every id in @minutes.unlisted { result.minutes_show(id) }
+  }
+
+  claim if @listing is not :awaited and (not @is_superseded() or @minutes.unlisted.is_empty()) {
+    identical(result, self)
+  }
 
   var worst = copy self
   worst.note_failed_listing()
+  spec supposed = worst
+  worst.presume_other_minutes(@earlier_calls_settle)
+  prove forgets_nothing(@hosted, worst.hosted) and identical(worst.withheld, @withheld)
+  prove every name: Text {
+    if @is_exposed(name) { worst.is_exposed(name) }
+  }
+
+  prove every name: Text, id: Text {
+    if supposed.holds(name, id) { worst.holds(name, id) }
+  }
+
+  prove every id: Text {
+    if supposed.presumes(id) { worst.presumes(id) }
+  }
+
   worst
 }
+
+// ## Whose minutes are out
+
+pub fn Records.has_published(self) -> Bool { @minutes.has_published }
+
+pub fn Records.is_superseded(self) -> Bool { @minutes.others_seen_at is not none }
+
+// Whether other minutes have been seen since the last of this run's could land.
+pub fn Records.are_own_minutes_gone(self) -> Bool {
+  @minutes.others_seen_at is some(seen_at) and seen_at > @minutes.own_settle_at
+}
+
+pub fn Records.may_send_minutes(self) -> Bool { not @is_superseded() }
+
+// Takes note of a page that's about to be sent.
+pub fn Records.note_sending(edit self, digest: Digest) {
+  claim every page: Digest {
+    @minutes.sent.has(page) == (page == digest or (old @minutes).sent.has(page))
+  }
+
+  claim identical(self, Records { ..old self, minutes: @minutes })
+
+  _ = @minutes.sent.add(digest)
+}
+
+pub fn Records.note_sent(edit self, settles_at: MonotonicTime) {
+  claim @minutes.own_settle_at >= settles_at
+  claim identical(self, Records { ..old self, minutes: @minutes })
+
+  @minutes.own_settle_at = max(@minutes.own_settle_at, settles_at)
+}
+
+// Takes note of the minutes that were found by a check that began at `began_at`.
+pub fn Records.note_served(edit self, digest: Digest, began_at: MonotonicTime) {
+  claim @is_superseded() == ((old self).is_superseded() or not (old @minutes).sent.has(digest))
+  claim @only_defers(old @hosted)
+  claim every id in old @minutes.unlisted { @minutes.unlisted.has(id) or @minutes_show(id) }
+  claim identical(@withheld, old @withheld)
+
+  if @minutes.sent.has(digest) { return }
+
+  was_superseded = @is_superseded()
+  were_gone = @are_own_minutes_gone()
+  @minutes.others_seen_at = max(@minutes.others_seen_at else began_at, began_at)
+
+  // If the agenda can't be checked at the end, the report has to name these minutes too.
+  if not @hosted.has(host.minutes_name) {
+    public = @packet_items.map(item => Text(item.id)).filter(id => not @withheld.has(id))
+    @record_file(host.minutes_name, public, @earlier_calls_settle)
+  }
+
+  if was_superseded and were_gone == @are_own_minutes_gone() { return }
+
+  // The items that are already confidential may be in these minutes, whatever the last ones showed.
+  if @are_own_minutes_gone() {
+    for id in @withheld.keys() { @defer_to_listing(id) }
+  }
+
+  if not @withheld.is_empty() and @surveyed is not :incomplete(_) { @surveyed = survey_superseded }
+  if @minutes.has_relisting_failed { @presume_other_minutes(began_at) }
+}
+
+// The other run may have replaced its minutes, so it takes a listing to say if they show the item.
+fn Records.defer_to_listing(edit self, id: Str) {
+  edit file = @hosted.get(host.minutes_name) else return
+  if not file.items.has(id) { return }
+  file.items.retain(item => item != id)
+  _ = @minutes.unlisted.add(id)
+}
+
+// Takes note that the minutes have been listed, removed or overwritten since these items were known
+// to be confidential.
+pub fn Records.account_for_minutes(edit self, known: Set<Text>) {
+  claim every id in old @minutes.unlisted { known.has(id) or @minutes.unlisted.has(id) }
+  claim identical(self, Records { ..old self, minutes: @minutes })
+
+  @minutes.unlisted = @minutes.unlisted.difference(known)
+  @minutes.has_relisting_failed = @minutes.has_relisting_failed and not @minutes.unlisted.is_empty()
+}
+
+pub fn Records.note_failed_relisting(edit self, asked_at: MonotonicTime) {
+  claim if @is_superseded() {
+    every id in old @minutes.unlisted { @minutes_show(id) }
+  }
+
+  claim forgets_nothing(old @hosted, @hosted)
+
+  @minutes.has_relisting_failed = true
+  @presume_other_minutes(asked_at)
+}
+
+// It's recorded once for each item, or its removal would never stay confirmed.
+fn Records.presume_other_minutes(edit self, dated: MonotonicTime) {
+  claim if @is_superseded() {
+    every id in old @minutes.unlisted { @minutes_show(id) }
+  }
+
+  claim if not @is_superseded() or (old @minutes).unlisted.is_empty() { identical(self, old self) }
+  claim forgets_nothing(old @hosted, @hosted)
+  claim identical(self, Records {
+    ..old self,
+    hosted: @hosted,
+    minutes: Authorship { ..old @minutes, unlisted: @minutes.unlisted },
+  })
+
+  if not @is_superseded() or @minutes.unlisted.is_empty() { return }
+
+  @record_file(host.minutes_name, @minutes.unlisted.keys(), dated)
+  @minutes.unlisted = Set()
+}
+
+pub fn Records.note_minutes_gone(edit self) {
+  claim identical(self, Records { ..old self, minutes: @minutes })
+
+  @minutes.withdrew_others = @is_superseded()
+}
+
+// It's none unless the run is superseded.
+pub fn Records.other_minutes(self) -> OtherMinutes? {
+  claim (result is not none) == @is_superseded()
+
+  seen_at = try @minutes.others_seen_at
+  if @minutes.withdrew_others { return :withdrawn }
+
+  calls_settle_at = max(@minutes.own_settle_at, @removals_settle_at(host.minutes_name))
+  if calls_settle_at < seen_at { :left_alone } else { :in_doubt }
+}
+
+// ## Harms
 
 // The harm to rule out: a file drops off the list of exposed ones while its upload could still
 // land.
@@ -320,5 +536,24 @@ pub proof fn an_unlisted_file_is_named(records: Records, item: Item, listing_the
 fn after_withholding(take records: Records, id: Str, listing_then_fails: Bool) -> Records {
   _ = records.withhold(id)
   if listing_then_fails { records.note_failed_listing() }
+  records.at_worst()
+}
+
+// A third: an item becomes confidential, and because another run's minutes are seen before or after
+// that, the run ends without naming the minutes.
+pub proof fn superseding_hides_nothing(
+  records: Records,
+  id: Text,
+  digest: Digest,
+  seen_at: MonotonicTime,
+) {
+  require not records.withheld.has(id)
+  require records.is_superseded() or not records.minutes.sent.has(digest)
+  claim after_both(records, id, digest, seen_at).is_exposed(host.minutes_name)
+}
+
+fn after_both(take records: Records, id: Str, digest: Digest, seen_at: MonotonicTime) -> Records {
+  _ = records.withhold(id)
+  records.note_served(digest, seen_at)
   records.at_worst()
 }

@@ -16,6 +16,7 @@ import ./ledger { Ledger }
 import ./packet
 import ./progress
 import ./publishing
+import ./succession
 import ./survey
 import ./uploads
 import ./withdrawing
@@ -39,6 +40,10 @@ claim never uses Ledger.confirm_removal except [withdrawing.try_remove]
 
 // The minutes lose an item only by way of a replacement that's checked.
 claim never uses Ledger.confirm_own_minutes except [publishing.publish_edition]
+
+// No task can see whose minutes are served and drop it, and nothing else supersedes a run.
+claim never uses host.DocumentHost.served_minutes except [succession.check_minutes]
+claim never uses Ledger.note_served except [succession.check_minutes]
 
 // Only a listing says what earlier runs left.
 claim never uses Ledger.note_listing except [survey.try_listing]

@@ -725,7 +725,7 @@ test "a killed run's straggler is withdrawn or named, though no listing ever wor
   })
 }
 
-// This is the open question in NOTES.md.
+// This is the limit of rules 7 and 8 in NOTES.md.
 test "a killed run's straggler that lands after the last good listing gets the general warning" {
   scene(() => {
     kill_with_straggler()
@@ -942,8 +942,8 @@ test "a run that's still watching withdraws an attachment that a later run added
     expect run_command("packet").exit_code == 0
 
     Peers.classify("2", "confidential")
-    expect watcher.wait_for_exit(5m) == 0
-    expect Peers.names_in_the_end() == ["1_map.pdf", "minutes.html"]
+    expect watcher.wait_for_exit(5m) == 1 and watcher.stdout().contains(withdrew_them)
+    expect Peers.names_in_the_end() == ["1_map.pdf"]
   })
 }
 
@@ -962,16 +962,19 @@ test "whatever a later run added, the run that's still watching withdraws it or 
     Peers.classify("2", "confidential")
     if is_stopped { watcher.signal(:term) }
     exit_code = watcher.wait_for_exit(5m)
+    is_superseded = first_packet is not :unchanged
+    expect watcher.stdout().contains(withdrew_them) == is_superseded
     if listing is :fails | :hangs {
       expect exit_code == 4 and watcher.stdout().contains(general_warning)
     } else {
       expect not Peers.names_in_the_end().any(name => shows(name, "2"))
-      expect exit_code == if is_stopped { 1 } else { 0 }
+      expect exit_code == if is_stopped or is_superseded { 1 } else { 0 }
     }
 
-    if not is_stopped {
-      expect Peers.hosted["minutes.html"].items == ["1"] and not shows("minutes.html", "2")
-      if first_packet is not :item_deleted { expect_item_2_is_withheld() }
+    if is_stopped or is_superseded {
+      expect not Peers.hosted.has("minutes.html")
+    } else {
+      expect_item_2_is_withheld()
     }
   })
 }
@@ -1253,6 +1256,87 @@ test "a check that fails, or finds no minutes, doesn't supersede a run" {
     expect exit_after_watch(process, began_at) == 0 and not process.stderr().contains("superseded")
     expect Peers.names_in_the_end() == ["1_map.pdf", "minutes.html"]
     expect_item_2_is_withheld()
+  })
+}
+
+test "minutes that came since the last poll are neither removed nor overwritten" {
+  item = each("2", "3")
+  scene(() => {
+    // The polls are at 40 s and 80 s, so it's the last look that sees the reclassification.
+    Peers.classify("3", "public")
+    process = start_command("packet --settle 2s --watch 20s --poll 40s")
+    wait(50s)
+    Peers.classify(item, "confidential")
+    publish_other_minutes()
+    expect process.wait_for_exit(11s) == 1 and process.stdout().starts_with(replaced)
+    expect Peers.count("PUT minutes.html") == 1 and Peers.count("DELETE minutes.html") == 0
+  })
+}
+
+test "a check that hangs holds up the minutes by 1 s, and the attachments not at all" {
+  scene(() => {
+    _ = start_long_watch()
+    set_health("HEAD minutes.html", :hangs)
+    wait(5s)
+    Peers.classify("2", "confidential")
+    wait(1500ms)
+    expect not Peers.hosted.has("2_advice.pdf")
+    wait(1s)
+    expect Peers.hosted.keys() == ["1_map.pdf"]
+  })
+}
+
+test "a run isn't superseded by its own minutes, whenever they land" {
+  fault = each(services.Fault.slow_reply(9s), :lose_reply, :land_after(2s))
+  scene(() => {
+    process = start_long_watch()
+    Peers.inject("PUT minutes.html", fault)
+    Peers.classify("2", "confidential")
+    expect process.wait_for_exit(1m) == 0 and not process.stderr().contains("superseded")
+  })
+}
+
+test "a superseded run owns up to minutes that were on their way, and still withdraws them" {
+  is_reclassified = each(false, true)
+  scene(() => {
+    Peers.classify("3", "public")
+    process = start_command("packet --watch 1m")
+    wait(41s)
+    Peers.inject("PUT minutes.html", :land_after(25s))
+    Peers.classify("2", "confidential")
+    wait(2s)
+    publish_other_minutes()
+    wait(4s)
+    if is_reclassified { Peers.classify("1", "confidential") }
+
+    expect process.wait_for_exit(2m) == 1 and Peers.count("PUT minutes.html") == 2
+    expect process.stdout().contains("the latest packet may need publishing again")
+    expect Peers.names_in_the_end().is_empty() == is_reclassified
+  })
+}
+
+test "a slow removal doesn't hide minutes that the other run has published since" {
+  scene(() => {
+    first = supersede_long_watch(has_item_3: true)
+    set_health("HEAD minutes.html", :slow)
+    Peers.classify("3", "confidential")
+    expect becomes_true(3s, () => not Peers.hosted.has("minutes.html"))
+    wait(1s)
+    publish_other_minutes()
+    Peers.classify("2", "confidential")
+    expect first.wait_for_exit(1m) == 1 and Peers.names_in_the_end() == ["1_map.pdf"]
+  })
+}
+
+test "if the agenda goes down, a superseded run names the other minutes among what's out" {
+  scene(() => {
+    process = start_long_watch()
+    Obstacle.refused.meet(process)
+    wait(5s)
+    publish_other_minutes()
+    set_peer("agenda", :down)
+    expect process.wait_for_exit(2m) == 4 and process.stdout().starts_with(replaced)
+    expect listed_in(process.stdout()) == ["1_map.pdf", "minutes.html"]
   })
 }
 

@@ -7,6 +7,7 @@ import ./ledger { Ledger }
 import ./minutes { Edition }
 import ./packet { Attachment }
 import ./progress { say }
+import ./succession
 import ./withdrawing
 
 pub const told_to_stop = "it was told to stop"
@@ -21,16 +22,22 @@ pub fn publish_and_watch(job: Job, stored: Map<Text, Digest>) -> Text? {
   var known = publish(job, stored), problem: Text? = none
   deadline = Clock.monotonic() + job.watch
   loop {
-    if not wait_for_reclassification(known, deadline - Clock.monotonic()) {
+    if not wait_for_news(known, deadline - Clock.monotonic()) {
       // A last look, while there's still time to replace the minutes. If the agenda is down, the
       // minutes stay as they are.
       _ = job.check_agenda() catch _ { return problem }
       if Ledger.confidential_count() == known { return problem }
     }
 
+    if Ledger.is_superseded() {
+      _ = tasks.sleep(deadline - Clock.monotonic())
+      return problem
+    }
+
     problem = none
     known = publish(job, stored) catch trouble {
       if tasks.is_canceled() { return told_to_stop }
+      if Ledger.is_superseded() { continue }
 
       problem = trouble.reason
       say("Warning: can't publish new minutes: {trouble.reason}.")
@@ -54,12 +61,13 @@ fn publish(job: Job, stored: Map<Text, Digest>) -> Int {
     // A reclassification cancels the work on this edition, and isn't counted as a failure.
     tasks.cancel_when(
       () => publish_edition(job, edition, stored),
-      () => { _ = wait_for_reclassification(confidential.size, forever) },
+      () => { _ = wait_for_news(confidential.size, forever) },
     ) catch trouble {
-      if Ledger.confidential_count() > confidential.size { continue }
+      if Ledger.confidential_count() > confidential.size and not Ledger.is_superseded() { continue }
       fail trouble
     }
 
+    Ledger.account_for_minutes(confidential)
     say("Published the minutes.")
     return confidential.size
   }
@@ -107,7 +115,7 @@ fn wait_for_older_minutes(job: Job) {
   }
 }
 
-// Each attempt makes both checks again. The agenda comes last, so that its answer is the fresher.
+// Each attempt makes every check again. The agenda comes last, so that its answer is the freshest.
 fn try_publish(job: Job, edition: Edition, stored: Map<Text, Digest>) -> Digest {
   claim before DocumentHost.store_minutes(_, _, _) {
     every file in edition.links() { check_attachment(file: file) returned _ }
@@ -122,6 +130,13 @@ fn try_publish(job: Job, edition: Edition, stored: Map<Text, Digest>) -> Digest 
 
   claim before DocumentHost.store_minutes(_, items, _) {
     every item in items { Ledger.is_confidential(item: item) returned false }
+  }
+
+  // A superseded run sends nothing, and no run is superseded by a page of its own.
+  claim before DocumentHost.store_minutes(_, _, page) {
+    Ledger.note_sending(host.digest_of(page)) called
+      and last Ledger.may_send_minutes returned true
+      and after Job.check_agenda(_) returned _ { Ledger.may_send_minutes returned true }
   }
 
   // What's sent is the edition that was checked.
@@ -139,8 +154,14 @@ fn try_publish(job: Job, edition: Edition, stored: Map<Text, Digest>) -> Digest 
 
   items = edition.items()
   page = page_of(edition, job.host)
+  Ledger.note_sending(host.digest_of(page))
   check_links(job, edition.links(), stored)
+  succession.check_minutes(job)
   job.require_public(items)
+  if not Ledger.may_send_minutes() {
+    fail Trouble { reason: "other minutes replaced this run's", is_lasting: true }
+  }
+
   job.recording(host.minutes_name, items, () => job.host.store_minutes(items, page)) catch trouble {
     fail Trouble { ..trouble, reason: "can't store the minutes: {trouble.reason}" }
   }
@@ -179,7 +200,10 @@ fn check_attachment(job: Job, file: Attachment, stored: Map<Text, Digest>) {
   }
 }
 
-// Returns true as soon as more than `known` items are confidential.
-fn wait_for_reclassification(known: Int, timeout: Duration) -> Bool {
-  ledger.changed.wait_until(timeout, () => Ledger.confidential_count() > known)
+// Returns true as soon as more than `known` items are confidential, or the run is superseded.
+fn wait_for_news(known: Int, timeout: Duration) -> Bool {
+  ledger.changed.wait_until(
+    timeout,
+    () => Ledger.confidential_count() > known or Ledger.is_superseded(),
+  )
 }

@@ -1,9 +1,11 @@
 // What the clerk is told when the run ends.
+import ./ledger { OtherMinutes }
 
 pub type Minutes =
   | published(link: Text)
   | uncertain(link: Text, reason: Text)  // publishing failed, but some edition may be on the host
   | unpublished(reason: Text)
+  | superseded(link: Text, other: OtherMinutes)
 
 // A file that may be on the host, and the items that make that a concern.
 pub data Concern { link: Text, items: List<Text>, reason: Text }
@@ -38,6 +40,7 @@ pub fn Report.text(self) -> Text {
     :published(link) => "The minutes are published at {link}\n"
     :uncertain(link, reason) => "Publishing didn't finish: {reason}\nMinutes may be at {link}\n"
     :unpublished(reason) => "Publishing didn't finish: {reason}\n"
+    :superseded(link, other) => "Other minutes replaced this run's at {link}\n{aftermath(other)}"
   }
 
   if not @withheld.is_empty() {
@@ -55,6 +58,12 @@ pub fn Report.text(self) -> Text {
   if @exit_code() >= 3 { out.add("Run this again, or check the host by hand.\n") }
 
   out
+}
+
+table aftermath(other: OtherMinutes) -> Str {
+  :left_alone => ""
+  :withdrawn  => "This run withdrew those, so the latest packet may need publishing again.\n"
+  :in_doubt   => "This run may have undone that, so the latest packet may need publishing again.\n"
 }
 
 fn section(heading: Str, files: [Concern]) -> Text {

@@ -10,23 +10,25 @@ const relisting_limit = 20s
 
 // Runs until it's canceled.
 pub fn find_other_runs_files(job: Job) {
-  list_until_complete(job)
+  _ = list_until_complete(job)
   while not tasks.is_canceled()
       and ledger.changed.wait_until(forever, () => Ledger.survey() is :incomplete(_)) {
     known = Ledger.confidential_count()
-    tasks.cancel_when(() => list_until_complete(job), () => { _ = tasks.sleep(relisting_limit) })
-    if Ledger.confidential_count() == known { Ledger.abandon_survey() }
+    was_listed =
+      tasks.cancel_when(() => list_until_complete(job), () => { _ = tasks.sleep(relisting_limit) })
+    if not was_listed and Ledger.confidential_count() == known { Ledger.abandon_survey() }
     ledger.changed.wake_all()
   }
 }
 
 // Lists the host's files until it has a listing from after earlier runs' calls have settled, and
-// after the latest reclassification.
-fn list_until_complete(job: Job) {
+// after the latest reclassification. Returns false if it was canceled.
+fn list_until_complete(job: Job) -> Bool {
   loop {
-    pause = try_listing(job) catch _ { return }
+    pause = try_listing(job) catch _ { return false }
     ledger.changed.wake_all()
-    if Ledger.survey() is :complete or tasks.sleep(pause) is not :woke { return }
+    if Ledger.survey() is :complete { return true }
+    if tasks.sleep(pause) is not :woke { return false }
   }
 }
 
@@ -50,18 +52,22 @@ fn try_listing(job: Job) -> Duration {
 
   claim before Ledger.note_failed_listing() { DocumentHost.list failed _ }
 
-  known = Ledger.confidential_count()
+  known = Ledger.confidential()
+  asked_at = now()
   has_settled = have_earlier_calls_settled()
   files = job.host.list() catch trouble {
     if tasks.is_canceled() { fail trouble }
     Ledger.set_survey(:incomplete("the host's files can't be listed: {trouble.reason}"))
     Ledger.note_failed_listing()
+    Ledger.note_failed_relisting(asked_at)
     return max(job.poll, trouble.retry_after)
   }
 
   record_listed(files)
+  record_other_minutes(files, asked_at)
+  Ledger.account_for_minutes(known)
   Ledger.note_listing()
-  if has_settled and Ledger.confidential_count() > known { return 0s }
+  if has_settled and Ledger.confidential_count() > known.size { return 0s }
 
   Ledger.set_survey(if has_settled { :complete } else { ledger.survey_under_way })
   job.poll
@@ -76,6 +82,14 @@ fn record_listed(files: [ListedFile]) {
 
   landed_by = min(now(), Ledger.earlier_calls_settle_at())
   for file in files { Ledger.record_file(file.name, file.items, landed_by) }
+}
+
+// The other run can publish again at any time, so a removal from before the listing mustn't count.
+fn record_other_minutes(files: [ListedFile], asked_at: MonotonicTime) {
+  file = files.first_where(listed => listed.name == host.minutes_name) else return
+  if Ledger.is_superseded() and file.items.any(item => Ledger.is_confidential(item)) {
+    Ledger.record_file(file.name, file.items, asked_at)
+  }
 }
 
 spec fn is_listing_recorded() -> Bool {

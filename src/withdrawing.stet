@@ -4,12 +4,16 @@ import ./host { DocumentHost }
 import ./job { Job, now }
 import ./ledger { Ledger }
 import ./progress { say }
+import ./succession
 
 // Removals have slots of their own, so they never wait behind uploads.
 const max_removals = 8
 
 // How much longer than the settling time to wait for a removal to be confirmed.
 const removal_patience = 30s
+
+// How long a removal of the minutes waits to hear whose they are.
+const check_patience = 1s
 
 // Runs until it's canceled.
 pub fn watch_agenda(job: Job) {
@@ -84,6 +88,12 @@ fn wait_for_another_file(lane: Lane, names: [Text], timeout: Duration) {
 
 // Returns how long the host has asked to be left alone.
 fn remove_file(job: Job, name: Str) -> Duration {
+  // Another run's minutes may have come since the last poll, and those go by the listing.
+  if name == host.minutes_name and not Ledger.are_own_minutes_gone() {
+    tasks.limit_waits(check_patience, () => succession.check_minutes(job))
+    if not Ledger.is_exposed(name) { return 0s }
+  }
+
   try_remove(job, name) catch trouble {
     if not tasks.is_canceled() and Ledger.note_problem(name, trouble.reason) {
       say("Warning: can't confirm the removal of {name}: {trouble.reason}.")
@@ -111,6 +121,7 @@ fn try_remove(job: Job, name: Str) {
 
   claim before DocumentHost.remove(_, removed) { removed == name }
 
+  known = Ledger.confidential()
   began_at = now()
   job.host.remove(name) catch trouble {
     if trouble.may_take_effect { Ledger.expect_late_removal(name, now() + job.settle) }
@@ -118,7 +129,13 @@ fn try_remove(job: Job, name: Str) {
     fail trouble
   }
 
+  Ledger.expect_late_removal(name, began_at)
   job.host.check_gone(name)
+  if name == host.minutes_name {
+    Ledger.note_minutes_gone()
+    Ledger.account_for_minutes(known)
+  }
+
   if Ledger.confirm_removal(name, began_at) { say("Withdrew {name}.") }
 }
 

@@ -9,12 +9,16 @@ import ./ledger { Ledger }
 import ./progress { say }
 import ./publishing
 import ./report { Concern, Report }
+import ./succession
 import ./survey
 import ./uploads
 import ./withdrawing
 
 pub fn run(job: Job, signals: SignalQueue) -> Report {
   claim last Ledger.at_worst returned records and lists_exposed(result.exposed, records, job.host)
+
+  claim last Ledger.other_minutes returned other
+    and (other is not none) == (result.minutes is :superseded(_, _))
 
   // The ledger is read once every task has ended, so nothing is recorded behind the report.
   claim after run_tasks(_, _) returned _ { Ledger.at_worst called }
@@ -74,6 +78,7 @@ fn wait_for_abort(job: Job, signals: SignalQueue, was_stopped: Bool) {
 fn guard(job: Job) {
   _ = tasks.all(
     () => withdrawing.watch_agenda(job),
+    () => succession.watch_minutes(job),
     () => withdrawing.remove_exposed_files(job),
     () => survey.find_other_runs_files(job),
   )
@@ -130,6 +135,8 @@ fn survey_problem(answer: Answer?) -> Text? {
 // The minutes may have been withdrawn while the run was winding down.
 fn state_of_minutes(job: Job, problem: Text?) -> report.Minutes {
   link = job.host.link(host.minutes_name)
+  if Ledger.other_minutes() is some(other) { return :superseded(link, other) }
+
   may_be_up = Ledger.may_be_hosted(host.minutes_name) and not Ledger.is_exposed(host.minutes_name)
   if may_be_up and problem is none { return :published(link) }
 
