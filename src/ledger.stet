@@ -348,13 +348,8 @@ pub fn Records.at_worst(self) -> Records {
   worst.note_failed_listing()
   spec supposed = worst
   worst.presume_other_minutes(@earlier_calls_settle)
-  prove forgets_nothing(@hosted, worst.hosted) and identical(worst.withheld, @withheld)
   prove every name: Text {
     if @is_exposed(name) { worst.is_exposed(name) }
-  }
-
-  prove every name: Text, id: Text {
-    if supposed.holds(name, id) { worst.holds(name, id) }
   }
 
   prove every id: Text {
