@@ -38,6 +38,7 @@ pub shared port Ledger = Records {
   note_sent,
   note_served,
   note_minutes_gone,
+  record_other_minutes,
   account_for_minutes,
   note_failed_relisting,
   other_minutes,
@@ -428,6 +429,12 @@ fn Records.defer_to_listing(edit self, id: Str) {
   _ = @minutes.unlisted.add(id)
 }
 
+// The other run can publish again at any time, so a removal that began before the host was asked
+// about its minutes mustn't count. One that begins in the same instant does.
+pub fn Records.record_other_minutes(edit self, items: [Text], asked_at: MonotonicTime) {
+  @record_file(host.minutes_name, items, asked_at - 1us)
+}
+
 // Takes note that the minutes have been listed, removed or overwritten since these items were known
 // to be confidential.
 pub fn Records.account_for_minutes(edit self, known: Set<Text>) {
@@ -450,7 +457,7 @@ pub fn Records.note_failed_relisting(edit self, asked_at: MonotonicTime) {
 }
 
 // It's recorded once for each item, or its removal would never stay confirmed.
-fn Records.presume_other_minutes(edit self, dated: MonotonicTime) {
+fn Records.presume_other_minutes(edit self, asked_at: MonotonicTime) {
   claim if @is_superseded() {
     every id in old @minutes.unlisted { @minutes_show(id) }
   }
@@ -465,7 +472,7 @@ fn Records.presume_other_minutes(edit self, dated: MonotonicTime) {
 
   if not @is_superseded() or @minutes.unlisted.is_empty() { return }
 
-  @record_file(host.minutes_name, @minutes.unlisted.keys(), dated)
+  @record_other_minutes(@minutes.unlisted.keys(), asked_at)
   @minutes.unlisted = Set()
 }
 

@@ -72,3 +72,10 @@ test "a listing ends the guessing, but what was supposed still has to be removed
   _ = records.withhold("2")
   expect records.exposed().sorted() == ["1_a", "minutes.html"]
 }
+
+test "a removal of another run's minutes counts unless it began before the host was asked" {
+  var records = Records.new([], second(0))
+  records.record_other_minutes(["1"], asked_at: second(10))
+  expect not records.confirm_removal("minutes.html", second(9))
+  expect records.confirm_removal("minutes.html", second(10))
+}

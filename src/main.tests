@@ -1315,6 +1315,23 @@ test "a superseded run owns up to minutes that were on their way, and still with
   })
 }
 
+test "a superseded run removes the other minutes just once, however quick the listing" {
+  listing = each(Health.well, :fails)
+  scene(() => {
+    Peers.classify("3", "public")
+    process = start_command("packet --settle 2s --watch 90s --poll 5s")
+    wait(5500ms)
+    publish_other_minutes()
+    wait(1s)
+    set_health("GET m1", listing)
+    Peers.classify("1", "confidential")
+    wait(5s)
+    publish_other_minutes()
+    expect process.wait_for_exit(2m) is not none and Peers.count("DELETE minutes.html") == 1
+    expect Peers.hosted["minutes.html"].items == ["2", "3"]
+  })
+}
+
 test "a slow removal doesn't hide minutes that the other run has published since" {
   scene(() => {
     first = supersede_long_watch(has_item_3: true)

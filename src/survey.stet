@@ -84,11 +84,10 @@ fn record_listed(files: [ListedFile]) {
   for file in files { Ledger.record_file(file.name, file.items, landed_by) }
 }
 
-// The other run can publish again at any time, so a removal from before the listing mustn't count.
 fn record_other_minutes(files: [ListedFile], asked_at: MonotonicTime) {
   file = files.first_where(listed => listed.name == host.minutes_name) else return
   if Ledger.is_superseded() and file.items.any(item => Ledger.is_confidential(item)) {
-    Ledger.record_file(file.name, file.items, asked_at)
+    Ledger.record_other_minutes(file.items, asked_at)
   }
 }
 
