@@ -46,8 +46,8 @@ def new_packet(attachments):
     services.refuses_listings = False
 
 
-def start(settle="1s", stderr=subprocess.PIPE):
-    command = [os.environ["PROGRAM"], "packet", "--settle", settle, "--poll", "200ms", "--watch", "0s"]
+def start(settle="1s", watch="0s", stderr=subprocess.PIPE):
+    command = [os.environ["PROGRAM"], "packet", "--settle", settle, "--poll", "200ms", "--watch", watch]
     return subprocess.Popen(command, env=os.environ | settings, stdout=subprocess.PIPE, stderr=stderr, text=True)
 
 
@@ -58,6 +58,13 @@ def finish(process, exit_code):
         process.kill()
     assert process.returncode == exit_code, (process.returncode, output, log)
     return output
+
+
+def wait_for_log(awaited, times=1):
+    """Waits for the file named log to say this, or for a minute."""
+    deadline = time.monotonic() + 60
+    while pathlib.Path("log").read_text().count(awaited) < times and time.monotonic() < deadline:
+        time.sleep(0.1)
 
 
 def hold_and_reclassify(name, item, seconds):
@@ -163,6 +170,27 @@ def test_large_packet_is_published_and_withdrawn():
     assert list(services.files) == ["minutes.html"] and services.files["minutes.html"]["items"] == []
 
 
+def test_large_packet_is_withdrawn_by_a_superseded_run():
+    new_packet({str(item): [f"{n}.pdf" for n in range(10)] for item in range(200)})
+    with open("log", "w") as log:
+        first = start(watch="5m", stderr=log)
+
+    try:
+        wait_for_log("Published the minutes")
+        index = pathlib.Path("packet/packet.json")
+        index.write_text(index.read_text().replace("Noted.", "Corrected."))
+        finish(start(), 0)
+        wait_for_log("superseded")
+
+        services.classifications = {item: "confidential" for item in services.classifications}
+        wait_for_log("Withdrew", 2001)
+    finally:
+        first.send_signal(signal.SIGTERM)
+
+    output = finish(first, 1)
+    assert not services.files and "This run withdrew those" in output, output
+
+
 def test_large_packet_is_withdrawn_with_no_listing():
     new_packet({str(item): [f"{n}.pdf" for n in range(10)] for item in range(200)})
     finish(start(), 0)
@@ -173,10 +201,8 @@ def test_large_packet_is_withdrawn_with_no_listing():
         process = start(stderr=log)
 
     # Once the files are gone, it would go on waiting for a listing.
-    deadline = time.monotonic() + 60
     for awaited, times in [("Withdrew", 2001), ("Stopping", 1)]:
-        while pathlib.Path("log").read_text().count(awaited) < times and time.monotonic() < deadline:
-            time.sleep(0.1)
+        wait_for_log(awaited, times)
         process.send_signal(signal.SIGINT)
 
     output = finish(process, 4)
