@@ -1332,6 +1332,21 @@ test "a superseded run removes the other minutes just once, however quick the li
   })
 }
 
+test "a removal that's due is dropped once the run's own minutes are seen to be gone" {
+  is_refused_first = each(false, true)
+  scene(() => {
+    Peers.classify("3", "public")
+    process = start_command("packet --settle 2s --watch 30s --poll 5s")
+    wait(10500ms)
+    if is_refused_first { Peers.inject("DELETE minutes.html", :busy(12s)) }
+    Peers.classify("2", "confidential")
+    wait(if is_refused_first { 7s } else { 2s })
+    publish_other_minutes()
+    expect process.wait_for_exit(1m) == 1 and Peers.hosted.has("minutes.html")
+    expect Peers.hosted["minutes.html"].items == ["1", "3"]
+  })
+}
+
 test "a slow removal doesn't hide minutes that the other run has published since" {
   scene(() => {
     first = supersede_long_watch(has_item_3: true)

@@ -88,11 +88,15 @@ fn wait_for_another_file(lane: Lane, names: [Text], timeout: Duration) {
 
 // Returns how long the host has asked to be left alone.
 fn remove_file(job: Job, name: Str) -> Duration {
+  // A file can stop being exposed after its round was planned.
+  claim before try_remove(_, removed) { last Ledger.is_exposed(removed) returned true }
+
   // Another run's minutes may have come since the last poll, and those go by the listing.
   if name == host.minutes_name and not Ledger.are_own_minutes_gone() {
     tasks.limit_waits(check_patience, () => succession.check_minutes(job))
-    if not Ledger.is_exposed(name) { return 0s }
   }
+
+  if not Ledger.is_exposed(name) { return 0s }
 
   try_remove(job, name) catch trouble {
     if not tasks.is_canceled() and Ledger.note_problem(name, trouble.reason) {
