@@ -1347,6 +1347,21 @@ test "a removal that's due is dropped once the run's own minutes are seen to be 
   })
 }
 
+test "other minutes that are first seen along with a reclassification go at that same poll" {
+  (check_takes, listing_takes) = (each(0ms, 1ms, 2ms), each(0ms, 1ms, 2ms, 3ms))
+  scene(() => {
+    Peers.classify("3", "public")
+    _ = start_command("packet --settle 2s --watch 30s --poll 5s")
+    wait(5500ms)
+    publish_other_minutes()
+    Peers.inject("HEAD minutes.html", :slow_reply(check_takes), times: 2)
+    Peers.inject("GET m1", :slow_reply(listing_takes))
+    Peers.classify("1", "confidential")
+    wait(5s)
+    expect Peers.hosted.keys() == ["2_advice.pdf"]
+  })
+}
+
 test "a slow removal doesn't hide minutes that the other run has published since" {
   scene(() => {
     first = supersede_long_watch(has_item_3: true)

@@ -55,14 +55,18 @@ fn remove_in_rounds(job: Job, lane: Lane) {
     }
 
     names = taking_turns(added) + names
-    pauses = tasks.cancel_when(
-      () => tasks.map(names, max_tasks: max_removals, name => remove_file(job, name)),
-      () => wait_for_another_file(lane, names, forever),
-    )
+    attempts = tasks
+      .cancel_when(
+        () => tasks.map(names, max_tasks: max_removals, name => remove_file(job, name)),
+        () => wait_for_another_file(lane, names, forever),
+      )
+      .filter_map(attempt => attempt)
     ledger.changed.wake_all()
 
-    names.retain(name => Ledger.is_exposed(name))
-    wait_for_another_file(lane, names, max(job.poll, pauses.max() else 0s))
+    // A file that was skipped counts as new if it's exposed again, so it doesn't wait for a poll.
+    names = attempts.map(attempt => attempt.name).filter(name => Ledger.is_exposed(name))
+    pause = attempts.map(attempt => attempt.pause).max() else 0s
+    wait_for_another_file(lane, names, max(job.poll, pause))
   }
 }
 
@@ -86,8 +90,11 @@ fn wait_for_another_file(lane: Lane, names: [Text], timeout: Duration) {
   _ = ledger.changed.wait_until(timeout, () => not lane.newly_exposed(known).is_empty())
 }
 
-// Returns how long the host has asked to be left alone.
-fn remove_file(job: Job, name: Str) -> Duration {
+// `pause` is how long the host has asked to be left alone.
+type Attempt { name: Text, pause: Duration = 0s }
+
+// Returns none if the file was skipped.
+fn remove_file(job: Job, name: Str) -> Attempt? {
   // A file can stop being exposed after its round was planned.
   claim before try_remove(_, removed) { last Ledger.is_exposed(removed) returned true }
 
@@ -96,17 +103,17 @@ fn remove_file(job: Job, name: Str) -> Duration {
     tasks.limit_waits(check_patience, () => succession.check_minutes(job))
   }
 
-  if not Ledger.is_exposed(name) { return 0s }
+  if not Ledger.is_exposed(name) { return none }
 
   try_remove(job, name) catch trouble {
     if not tasks.is_canceled() and Ledger.note_problem(name, trouble.reason) {
       say("Warning: can't confirm the removal of {name}: {trouble.reason}.")
     }
 
-    return trouble.retry_after
+    return Attempt { name, pause: trouble.retry_after }
   }
 
-  0s
+  Attempt { name }
 }
 
 fn try_remove(job: Job, name: Str) {
