@@ -100,8 +100,11 @@ the confidential items and of the files that may be on the host. Only tests comp
   items that this edition shows.
 - That edition withholds exactly the items that the ledger had as confidential when it was made. It's
   the same whatever a withheld item's title, minutes and attachments are.
+- Each attempt to send the minutes also comes after the ledger has said, since that answer, that the run
+  isn't superseded, and after the page's hash has been noted as the run's own.
 - Each attempt to upload an attachment comes after a new answer that lists its item as public, and
   after the ledger has said that the item isn't confidential.
+- Each attempt to remove a file comes after the ledger has said that it's exposed.
 
 **Proved, of the ledger:**
 - Every item that an answer from the agenda lists as anything but public becomes confidential, and stays so.
@@ -109,7 +112,14 @@ the confidential items and of the files that may be on the host. Only tests comp
   shows that it wasn't carried out, and that one counts as able to land for the settling time.
 - A recorded file with a confidential item counts as exposed until a DELETE has succeeded, and a later
   HEAD has got 404 or 410. That removal is dated from before its DELETE was sent, and counts only if the
-  date is after the file's last upload could land.
+  date is after the file's last upload could land. The one exception is a superseded run's minutes, once
+  others have been seen after its own could land. Their items then await a listing.
+- A check of the minutes that finds a hash that isn't among the run's own supersedes it for good. That
+  takes a 200 with that hash as its ETag, after the ledger has said that the run's minutes have been out.
+  That a check does find the hash in such a reply is only tested.
+- In a superseded run, an item that becomes confidential awaits a listing. While it does, the minutes count
+  as exposed in the records that the report is made from, and noting a failed listing records them with
+  that item. When the waiting ends is only tested.
 - When the minutes are overwritten, their record loses only items that aren't in the packet and aren't
   confidential, and only after the new minutes have passed a link check.
 - A listing is noted only once it has succeeded and all of its files are recorded. The search for
@@ -123,15 +133,20 @@ the confidential items and of the files that may be on the host. Only tests comp
   confidential items, and has no other file. The list is in the text that's written to standard output,
   or else to standard error.
 - After a signal, progress messages are queued that name exactly the files that count as exposed then.
-- The exit code is 3 exactly when the report has an exposed file.
+- The exit code is 3 exactly when the report has an exposed file. It's never 0 if the run was superseded.
+
+It's also proved that once the minutes have been published, a failed replacement can't make the watch fail.
+That it then lasts the whole time is only tested.
 
 The proofs about the page and the lists suppose that a link can be made for each file's name, and the
 command panics if one can't. Names are checked as a packet or a listing is read, which is only tested.
 
 **Only tested:**
 - That anything happens, and how soon: publishing, watching the agenda, canceling uploads, starting and
-  repeating removals, listing the host again after a reclassification, replacing minutes, shutting
-  down, writing the progress, and naming files straight after a signal.
+  repeating removals, listing the host again after a reclassification, replacing minutes, checking whose
+  are served, shutting down, writing the progress, and naming files straight after a signal or a failed
+  replacement.
+- That a superseded run leaves the other minutes alone when nothing calls for their removal.
 - The HTML and the links in it, the files' names, addresses and hashes, an attachment's bytes, the
   tokens and cache headers, and the reading of the packet and of the services' JSON.
 - That the minutes wait for earlier calls to settle, and that no more files are supposed than the rule says.
@@ -141,7 +156,8 @@ command panics if one can't. Names are checked as a packet or a listing is read,
 The tests run the whole command against fake services, with lost replies, late writes, outages, signals
 and kills, and compare its report with what's left on the host. Drawn runs have up to four items with up
 to three attachments each, and some follow a killed run while the host is still unwell. Those accept the
-general warning alone only in the two cases under "When the host can't be listed".
+general warning alone only in the two cases under "When the host can't be listed". Others put a later
+run's minutes on the host during a long watch.
 test/run.py runs the built command over real sockets, with 2,000 files, one of 500 MB, one that changes
 as it's sent, and a standard error that nobody reads.
 
