@@ -1,9 +1,7 @@
 # Notes
 
 ## Open questions
-- **Should a run exit with 0 if a replacement fails, but its old minutes are still good?** That happens
-  when the item that became confidential wasn't in them. Today the report says why the latest try failed,
-  and that minutes may be at their link, and the exit code is 1, since the cause may be a broken link.
+None.
 
 ## Rules that must always hold
 1. The minutes go out only when every link in them works.
@@ -24,6 +22,10 @@
 9. A run that has been superseded, or whose new minutes have failed, still withdraws whatever becomes
    confidential during its watch, or tells me which files may still be exposed.
 10. A run that has seen another run's minutes replace its own never sends minutes again.
+11. Amending never removes a public file that my packet attaches, and removes no public leftover before
+    my corrected minutes are out.
+12. Unless it's a preview, an amending run that exits with 0 leaves no leftover.
+13. A preview changes nothing on the host.
 
 ## Other rules
 - Any classification but `public` counts as confidential.
@@ -42,7 +44,7 @@
 - The clerk's text is plain text, with a paragraph for each line. An address in it doesn't become a
   link, and isn't checked.
 - A packet's item that the agenda doesn't list holds the minutes back. Files on the host that belong to
-  such an item are reported, and not removed.
+  such an item are reported, and not removed, unless they're leftovers and the run has `--amend`.
 - `DOCUMENTS_URL` can't have a query.
 - An id has only letters, digits, dots and hyphens. An attachment is a regular file inside the packet's
   folder, reached by no symbolic link. It can't be attached twice, share its name with another of its
@@ -50,7 +52,9 @@
 - If an attachment's size or modification time changes while it's being sent, that attempt fails.
 - The first attachment that can't be uploaded ends the publishing. Public files that were already
   uploaded stay on the host.
-- An attachment that's dropped from the packet stays on the host until its item is confidential.
+- An attachment that's dropped from the packet stays on the host until its item is confidential, or a run
+  has `--amend`.
+- If new minutes can't be published, the exit code is 1, even if the old ones are still good.
 - When minutes that are out have to be replaced, the old ones are removed first, so for a while there
   are none. That lasts for the settling time, or longer, if a call about them went unanswered.
 - An exposed attachment doesn't hold back minutes that withhold its item.
@@ -78,7 +82,19 @@
 - While an unanswered upload of its own minutes could still land, a superseded run withdraws the minutes for
   their items without waiting for a listing, since rule 4 comes first.
 - Once a superseded run has begun to withdraw the other minutes, it goes on until they're confirmed gone.
-- If one of a superseded run's calls could have acted after it last saw the other minutes, its report says
-  that the latest packet may need publishing again.
+- If a superseded run's upload or removal of the minutes could have acted after it last saw the other
+  minutes, its report says that the latest packet may need publishing again.
 - When a superseded run reports what isn't confirmed to be public, it supposes that the other minutes show
   its own packet's items, as well as any that a listing gave.
+- A file is a leftover if any listing shows it before the run's first minutes have passed their link check.
+  It then remains until this run confirms that it's gone. If it's uploaded again after that, it stays.
+- Leftovers are removed eight at a time, apart from the withdrawals. Before each, the run checks whose
+  minutes are served. A check that fails doesn't hold the removal back.
+- A leftover that was removed while it was public keeps its `Removed` line if its item becomes confidential.
+- With `--amend`, the uploads wait for the first listing to work or fail. An attachment gets one check, and
+  is sent if it changes while it's being compared.
+- An upload counts as `Sent` only if the host said that it was stored.
+- With `--amend`, an attachment that's listed with another item is sent only after the settling time, and
+  after any withdrawal of it. Until its link has served the new upload, it counts as that item's file too.
+- A preview makes three attempts at the listing. A signal ends it with no plan, and with exit code 4 or 3.
+- A preview has no list of files that aren't confirmed to be public.
