@@ -1,6 +1,6 @@
 // What the run knows: which items are confidential, and which files may be on the host.
 import tasks
-import ./host { Digest }
+import ./host { Digest, ListedFile }
 import ./packet { Item }
 
 // Woken when an item becomes confidential, when the run is superseded, and when the exposed files
@@ -42,6 +42,8 @@ pub shared port Ledger = Records {
   account_for_minutes,
   note_failed_relisting,
   other_minutes,
+  note_leftovers,
+  leftovers,
 }
 
 // A file that may be on the host, or on its way there.
@@ -92,6 +94,8 @@ pub type Records {
   late_removals: Map<Text, MonotonicTime> = Map(),
   surveyed: Survey = survey_under_way,
   minutes: Authorship = Authorship {},
+  attached: Set<Text>,  // the names of the packet's attachments
+  left_over: Set<Text> = Set(),
 }
   // A run that has been superseded never may send minutes again.
   claim every method {
@@ -106,7 +110,8 @@ pub type Records {
 pub fn Records.new(take packet_items: List<Item>, earlier_calls_settle: MonotonicTime) -> Records {
   claim result.earlier_calls_settle_at() == earlier_calls_settle
 
-  Records { packet_items, earlier_calls_settle }
+  attached = Set.of(packet_items.flat_map(item => item.files()).map(file => file.hosted_name()))
+  Records { packet_items, earlier_calls_settle, attached }
 }
 
 spec fn forgets_nothing(earlier: Map<Text, HostedFile>, later: Map<Text, HostedFile>) -> Bool {
@@ -209,6 +214,7 @@ pub fn Records.confirm_removal(edit self, name: Str, began_at: MonotonicTime) ->
 
   file = @hosted.get(name) else return false
   if began_at <= file.settles_at { return false }
+  _ = @left_over.swap_remove(name)
   _ = @hosted.swap_remove(name)
   true
 }
@@ -491,6 +497,34 @@ pub fn Records.other_minutes(self) -> OtherMinutes? {
 
   calls_settle_at = max(@minutes.own_settle_at, @removals_settle_at(host.minutes_name))
   if calls_settle_at < seen_at { :left_alone } else { :in_doubt }
+}
+
+// ## Leftovers
+
+// Takes note of the listed files that the packet doesn't account for. One that's first listed after
+// the run's minutes are out is a later run's.
+pub fn Records.note_leftovers(edit self, files: [ListedFile]) {
+  claim identical(self, Records { ..old self, left_over: @left_over })
+
+  if @has_published() { return }
+
+  for file in files {
+    if not file.items.is_empty()
+        and file.name != host.minutes_name
+        and not @attached.has(file.name) {
+      _ = @left_over.add(file.name)
+    }
+  }
+}
+
+// A superseded run has none, since the other minutes may link to them.
+pub fn Records.is_leftover(self, name: Str) -> Bool {
+  @left_over.has(name) and not @is_superseded()
+}
+
+// The leftovers that aren't known to be gone.
+pub fn Records.leftovers(self) -> List<Text> {
+  @left_over.keys().filter(name => @is_leftover(name))
 }
 
 // ## Harms

@@ -1472,6 +1472,85 @@ test "whatever follows, a later run's minutes are never overwritten, or left exp
   })
 }
 
+// ## Leftovers
+
+const leftovers_heading = "These files are no longer in the packet, and may still be on the host:"
+
+// Writes a packet like the example's, with these attachments.
+fn write_example(
+  first: [Str] = ["roads/quotes.txt"],
+  second: [Str] = ["legal/advice.txt"],
+  second_id: Str = "2",
+) {
+  quoted = [first, second].map(paths => paths.map(path => "\"{path}\"").join(", "))
+  write_file(
+    "packet/packet.json",
+    services.packet_json
+      .replace(`"map.pdf"`, quoted[0])
+      .replace(`"legal/advice.pdf"`, quoted[1])
+      .replace(`"id": "2"`, "\"id\": \"{second_id}\""),
+  )
+}
+
+// Runs the story once a run has published that packet, with items 1, 2 and 3 on the agenda.
+fn after_example(story: fn()) {
+  scene(() => {
+    Peers.classify("3", "public")
+    write_file("packet/roads/quotes.txt", "two quotes")
+    write_file("packet/legal/advice.txt", "some advice")
+    write_example()
+    expect run_command("packet --settle 2s --watch 0s").exit_code == 0
+    Peers.forget_calls()
+    story()
+  })
+}
+
+fn put_file(name: Str, items: [Text]) { Peers.put(name, services.Stored { items, body: name }) }
+
+fn sent_names() -> List<Text> { Peers.writes.map(write => write.name).sorted() }
+
+// The list of leftovers in a report, each as in "2_advice.txt (item 2)".
+fn leftovers_in(output: Str) -> List<Text> {
+  (_, some(list)) = output.cut_text(leftovers_heading) else return []
+  list.lines().filter_map(line => copy (try line.strip_prefix("  {link("")}")).cut(':').0)
+}
+
+test "a run names what's no longer in the packet, and leaves it on the host" {
+  after_example(() => {
+    write_example(second: [])
+    put_file("notice.pdf", [])
+    put_file("0_both", ["1", "3"])
+    run = run_command("packet --settle 2s --watch 20s")
+    expect run.exit_code == 0 and removals_sent() == 0
+    expect sent_names() == ["1_quotes.txt", "minutes.html"]
+    expect leftovers_in(run.stdout) == ["0_both (items 1, 3)", "2_advice.txt (item 2)"]
+  })
+}
+
+test "a leftover isn't listed if it's withdrawn, or if another list names it" {
+  (classification, removal, exit_code) =
+    each((some("confidential"), Health.well, 0), ("confidential", :fails, 3), (none, :well, 4))
+  after_example(() => {
+    write_example(second: [], second_id: "3")
+    if classification is some(value) { Peers.classify("2", value) } else { Peers.unlist("2") }
+    set_health("DELETE 2_advice.txt", removal)
+    run = run_command("packet --settle 2s --watch 0s")
+    expect run.exit_code == exit_code and not run.stdout.contains(leftovers_heading)
+    expect listed_in(run.stdout).has("2_advice.txt") == (exit_code != 0)
+  })
+}
+
+test "a superseded run lists no leftover" {
+  after_example(() => {
+    write_example(second: [])
+    process = start_command("packet --settle 2s --watch 20s")
+    wait(10s)
+    publish_other_minutes()
+    expect process.wait_for_exit(1m) == 1
+    expect process.stdout() == "{replaced} at {link("minutes.html")}\n"
+  })
+}
+
 // ## Whatever fails
 
 // Whether a file on the host gives away an item, going by its contents.

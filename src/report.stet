@@ -15,10 +15,12 @@ pub data Report {
   withheld: List<Text>,
   exposed: List<Concern>,     // confidential, and not confirmed to be removed
   unverified: List<Concern>,  // not confirmed to be public
+  leftovers: List<Concern>,   // no longer in the packet, and in neither of those lists
   survey_problem: Text?,      // why an earlier run's confidential files may have been missed
 }
 
 const exposed_heading = "These confidential files MAY STILL BE EXPOSED:"
+const leftovers_heading = "These files are no longer in the packet, and may still be on the host:"
 
 pub fn Report.exit_code(self) -> u8 {
   claim (result == 3) == (@exposed.size > 0)
@@ -51,6 +53,7 @@ pub fn Report.text(self) -> Text {
   out.add(
     section("These files may be on the host, and aren't confirmed to be public:", @unverified)
   )
+  out.add(section(leftovers_heading, @leftovers))
   if @survey_problem is some(reason) {
     out.add("An earlier run may have left confidential minutes or files on the host: {reason}\n")
   }

@@ -66,6 +66,11 @@ pub fn Services.recover(edit self) {
   @triggers = Map()
 }
 
+pub fn Services.forget_calls(edit self) {
+  @calls = []
+  @writes = []
+}
+
 // As if another run had just sent it.
 pub fn Services.put(edit self, name: Str, file: Stored) { @hosted[name] = file }
 

@@ -64,6 +64,7 @@ fn try_listing(job: Job) -> Duration {
   }
 
   record_listed(files)
+  Ledger.note_leftovers(files)
   record_other_minutes(files, asked_at)
   Ledger.account_for_minutes(known)
   Ledger.note_listing()

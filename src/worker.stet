@@ -31,12 +31,15 @@ pub fn run(job: Job, signals: SignalQueue) -> Report {
   claim never uses Console
 
   (problem, answer) = run_tasks(job, signals)
+  exposed = exposures(job)
+  unverified = unverified_files(job, answer)
 
   Report {
     minutes: state_of_minutes(job, problem),
     withheld: job.packet.items.map(item => Text(item.id)).filter(id => Ledger.is_confidential(id)),
-    exposed: exposures(job),
-    unverified: unverified_files(job, answer),
+    leftovers: leftovers_besides(job, exposed + unverified),
+    exposed,
+    unverified,
     survey_problem: survey_problem(answer),
   }
 }
@@ -156,4 +159,21 @@ fn unverified_files(job: Job, answer: Answer?) -> List<Concern> {
   }
 
   concerns.sorted_by(concern => concern.link[..])
+}
+
+// The leftovers that remain, apart from those that the report already names.
+fn leftovers_besides(job: Job, named: [Concern]) -> List<Concern> {
+  links = Set.of(named.map(concern => concern.link))
+  files = Ledger.files()
+  Ledger.leftovers()
+    .map(name => {
+      file = files.get(name) else panic("a leftover is in the ledger until it's gone")
+      Concern {
+        link: job.host.link(name),
+        items: file.items,
+        reason: file.problem else "left by an earlier run",
+      }
+    })
+    .filter(concern => not links.has(concern.link))
+    .sorted_by(concern => concern.link[..])
 }
