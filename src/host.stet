@@ -5,6 +5,7 @@ import io
 import json { Json }
 import settings
 import sha256 { Sha256 }
+import tasks
 import web
 import ./packet { Id }
 
@@ -146,6 +147,17 @@ pub fn DocumentHost.store_minutes(self, items: [Text], page: Str) -> Digest {
 }
 
 pub fn digest_of(page: Str) -> Digest { Digest(codec.hex(sha256.sha256(page))) }
+
+// Other tasks run meanwhile, so a large file can't hold up a withdrawal.
+pub fn digest_of_file(file: io.File) -> Digest {
+  var hash = Sha256.new()
+  file.fail_if_changed(() => file.read_with(chunk => {
+    if not tasks.yield_now() { fail file.error(:canceled) }
+    hash.add(chunk)
+  }))
+
+  Digest(codec.hex(hash.digest()))
+}
 
 // Not every 2xx will do, since a 202 says that the file will be stored later.
 fn require_stored(sent: web.SendResult) {

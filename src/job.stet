@@ -14,6 +14,7 @@ pub data Job {
   folder: io.Folder,
   agenda: Agenda,
   host: DocumentHost,
+  amends: Bool,
   max_uploads: Int,
   watch: Duration,   // how long to go on watching once the minutes are out
   poll: Duration,    // the time between two looks at the agenda, or two rounds of removals

@@ -21,6 +21,7 @@ pub shared port Ledger = Records {
   may_be_hosted,
   earlier_calls_settle_at,
   has_listing,
+  awaits_listing,
   note_listing,
   note_failed_listing,
   survey,
@@ -263,6 +264,8 @@ pub fn Records.may_be_hosted(self, name: Str) -> Bool { @hosted.has(name) }
 pub fn Records.earlier_calls_settle_at(self) -> MonotonicTime { @earlier_calls_settle }
 
 pub fn Records.has_listing(self) -> Bool { @listing is :received }
+
+pub fn Records.awaits_listing(self) -> Bool { @listing is :awaited }
 
 pub fn Records.note_listing(edit self) {
   claim identical(self, Records { ..old self, listing: :received })

@@ -52,6 +52,7 @@ claim never uses Ledger.set_survey except [survey.try_listing]
 // Publishes a meeting's minutes and attachments, and withdraws whatever becomes confidential.
 data Options {
   folder: cli.File,          // holds packet.json and the attachments
+  amend: Bool,               // send only the attachments that have changed
   uploads: UploadCount = 4,  // how many files to upload at once
   watch: Wait = 1m,          // how long to go on watching the agenda once the minutes are out
   poll: Period = 2s,         // how often to look at the agenda
@@ -73,6 +74,7 @@ fn prepare(options: Options) -> Job {
     host: host.from_env(contents.meeting),
     packet: contents,
     folder,
+    amends: options.amend,
     max_uploads: options.uploads,
     watch: options.watch,
     poll: options.poll,

@@ -1551,6 +1551,101 @@ test "a superseded run lists no leftover" {
   })
 }
 
+// ## Amending: what's sent
+
+const amend = "packet --amend --settle 2s --watch 20s"
+
+// A report's lines about what was changed, or would be.
+fn changes_in(output: Str) -> List<Text> {
+  labels = ["Sent:", "Removed:", "Would ", "Unchanged ", "Not on the agenda:", "Can't read:"]
+  output.lines().filter(line => labels.any(label => line.starts_with(label))).map(line => copy line)
+}
+
+test "amending an unchanged packet sends only the minutes, and still withdraws" {
+  is_reclassified = each(false, true)
+  after_example(() => {
+    process = start_command(amend)
+    wait(10s)
+    expect sent_names() == ["minutes.html"]
+    if is_reclassified { Peers.classify("2", "confidential") }
+
+    expect process.wait_for_exit(1m) == 0
+    expect changes_in(process.stdout()) == ["Unchanged attachments: 2"]
+    expect sent_names().all(name => name == "minutes.html")
+    if is_reclassified {
+      expect Peers.names_in_the_end() == ["1_quotes.txt", "minutes.html"]
+      expect published_page().contains("Withheld") and not shows("minutes.html", "2")
+    }
+  })
+}
+
+test "an attachment is sent again unless both the listing and its link show that it's unchanged" {
+  doubt = each(0..6)
+  after_example(() => {
+    match doubt {
+      0 => write_file("packet/roads/quotes.txt", "TWO QUOTES")
+      1 => Peers.put("1_quotes.txt", services.Stored { items: [], body: "two quotes" })
+      2 => Peers.put("1_quotes.txt", services.Stored { items: ["3"], body: "two quotes" })
+      3 => Peers.put("1_quotes.txt", services.Stored { items: ["1", "3"], body: "two quotes" })
+      4 => Peers.inject("HEAD 1_quotes.txt", :status(500))
+      else => Peers.inject("HEAD 1_quotes.txt", :slow_reply(1h))
+    }
+
+    run = run_command(amend)
+    expect run.exit_code == 0 and sent_names() == ["1_quotes.txt", "minutes.html"]
+    expect changes_in(run.stdout) == ["Sent: 1_quotes.txt", "Unchanged attachments: 1"]
+    expect Peers.hosted["1_quotes.txt"].items == ["1"]
+  })
+}
+
+test "every attachment is sent if the first listing fails, and none if it's only slow" {
+  (fault, sent) = each((services.Fault.status(500), 2), (:slow_reply(1h), 2), (:slow_reply(8s), 0))
+  after_example(() => {
+    Peers.inject("GET m1", fault)
+    run = run_command(amend)
+    expect run.exit_code == 0 and sent_names().size == sent + 1
+    expect changes_in(run.stdout).last() == "Unchanged attachments: {2 - sent}"
+  })
+}
+
+test "an unchanged attachment's link is checked again before the minutes go out" {
+  after_example(() => {
+    process = start_command(amend)
+    wait(1s)
+    put_file("1_quotes.txt", ["1"])
+    expect process.wait_for_exit(1m) == 1 and sent_names().is_empty()
+    expect process.stdout().contains("the link to roads/quotes.txt doesn't work")
+  })
+}
+
+test "the report says what was stored before an upload failed" {
+  is_missing = each(false, true)
+  after_example(() => {
+    write_example(first: ["roads/quotes.txt", "map.pdf"])
+    if is_missing {
+      remove_file("packet/legal/advice.txt")
+    } else {
+      put_file("2_advice.txt", ["2"])
+    }
+
+    Peers.inject("PUT 2_advice.txt", :status(403))
+    run = run_command("{amend} --uploads 1")
+    expect run.exit_code == 1 and run.stdout.contains("can't upload legal/advice.txt")
+    expect changes_in(run.stdout) == ["Sent: 1_map.pdf", "Unchanged attachments: 1"]
+  })
+}
+
+test "a signal ends the wait for the first listing, and nothing is sent" {
+  after_example(() => {
+    set_health("GET m1", :hangs)
+    process = start_command(amend)
+    wait(1s)
+    process.signal(:term)
+    expect process.wait_for_exit(1s) == 1 and sent_names().is_empty()
+    expect changes_in(process.stdout()) == ["Unchanged attachments: 0"]
+  })
+}
+
 // ## Whatever fails
 
 // Whether a file on the host gives away an item, going by its contents.

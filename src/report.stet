@@ -1,4 +1,5 @@
 // What the clerk is told when the run ends.
+import printf
 import ./ledger { OtherMinutes }
 
 pub type Minutes =
@@ -10,9 +11,13 @@ pub type Minutes =
 // A file that may be on the host, and the items that make that a concern.
 pub data Concern { link: Text, items: List<Text>, reason: Text }
 
+// What an amending run did. The names are those on the host.
+pub data Changes { sent: List<Text>, unchanged: Int }
+
 pub data Report {
   minutes: Minutes,
   withheld: List<Text>,
+  changes: Changes?,          // none without --amend
   exposed: List<Concern>,     // confidential, and not confirmed to be removed
   unverified: List<Concern>,  // not confirmed to be public
   leftovers: List<Concern>,   // no longer in the packet, and in neither of those lists
@@ -49,6 +54,8 @@ pub fn Report.text(self) -> Text {
     out.add("Withheld as confidential: {item_list(@withheld)}\n")
   }
 
+  if @changes is some(changes) { out.add(changes.text()) }
+
   out.add(section(exposed_heading, @exposed))
   out.add(
     section("These files may be on the host, and aren't confirmed to be public:", @unverified)
@@ -61,6 +68,15 @@ pub fn Report.text(self) -> Text {
   if @exit_code() >= 3 { out.add("Run this again, or check the host by hand.\n") }
 
   out
+}
+
+fn Changes.text(self) -> Text {
+  labeled("Sent:", @sent.sorted()) + "Unchanged attachments: {@unchanged}\n"
+}
+
+// A line for each name, whatever characters it has.
+fn labeled(label: Str, names: [Text]) -> Text {
+  names.map(name => "{label} {printf.replace_control_chars(name)}\n").join("")
 }
 
 table aftermath(other: OtherMinutes) -> Str {

@@ -1,18 +1,39 @@
 // Uploads the attachments, several at a time.
 import tasks
+import ./comparing
 import ./host { Digest, DocumentHost, Trouble }
 import ./job { Job, is_recorded, retrying }
-import ./ledger { Ledger }
+import ./ledger { HostedFile, Ledger }
 import ./packet { Attachment }
 import ./progress { say }
 
-// Returns what was stored under each name, and skips the files of confidential items. The first
+// What has become of the attachments. It's kept apart from the results, so that the report has it
+// even if the uploading fails or is stopped.
+pub shared port Tally = Outcomes { note_sent, note_unchanged, sent, unchanged }
+default Tally = Outcomes {}
+
+pub type Outcomes { sent_names: List<Text> = [], unchanged_names: List<Text> = [] }
+
+fn Outcomes.note_sent(edit self, take name: Text) { @sent_names.push(name) }
+
+fn Outcomes.note_unchanged(edit self, take name: Text) { @unchanged_names.push(name) }
+
+pub fn Outcomes.sent(self) -> List<Text> { @sent_names }
+
+pub fn Outcomes.unchanged(self) -> Int { @unchanged_names.size }
+
+// Returns what the host has under each name, and skips the files of confidential items. The first
 // file that can't be uploaded stops the rest, since the minutes can't go out without it.
 pub fn upload_all(job: Job) -> Map<Text, Digest> {
   retrying(() => check_items_are_listed(job))
 
+  listed = if job.amends { first_listing() } else { Map<Text, HostedFile>() }
   files = job.packet.files()
-  digests = tasks.map(files, max_tasks: job.max_uploads, file => upload_unless_withheld(job, file))
+  digests = tasks.map(
+    files,
+    max_tasks: job.max_uploads,
+    file => upload_unless_withheld(job, file, listed.get(file.hosted_name())),
+  )
 
   var stored = Map<Text, Digest>()
   for at, file in files {
@@ -32,11 +53,18 @@ fn check_items_are_listed(job: Job) {
   }
 }
 
-fn upload_unless_withheld(job: Job, file: Attachment) -> Digest? {
+// It's empty if the listing failed. These come from the ledger, so a file that isn't sent again is
+// still withdrawn with its item.
+fn first_listing() -> Map<Text, HostedFile> {
+  _ = ledger.changed.wait_until(forever, () => not Ledger.awaits_listing())
+  if Ledger.has_listing() { Ledger.files() } else { Map() }
+}
+
+fn upload_unless_withheld(job: Job, file: Attachment, listed: HostedFile?) -> Digest? {
   if Ledger.is_confidential(file.item) { return none }
 
-  digest = tasks.cancel_when(
-    () => retrying(() => try_upload(job, file)),
+  tasks.cancel_when(
+    () => upload_if_changed(job, file, listed),
     () => {
       _ = ledger.changed.wait_until(forever, () => Ledger.is_confidential(file.item))
     },
@@ -44,7 +72,22 @@ fn upload_unless_withheld(job: Job, file: Attachment) -> Digest? {
     if Ledger.is_confidential(file.item) { return none }
     fail Trouble { ..trouble, reason: "can't upload {file.path}: {trouble.reason}" }
   }
+}
 
+fn upload_if_changed(job: Job, file: Attachment, listed: HostedFile?) -> Digest {
+  // If the file can't be read, its upload says why.
+  same = comparing.digest_if_unchanged(job, file, listed) catch _ { none }
+  if same is some(digest) {
+    Tally.note_unchanged(file.hosted_name())
+    return digest
+  }
+
+  upload(job, file)
+}
+
+fn upload(job: Job, file: Attachment) -> Digest {
+  digest = retrying(() => try_upload(job, file))
+  Tally.note_sent(file.hosted_name())
   say("Uploaded {file.path}.")
   digest
 }

@@ -8,10 +8,10 @@ import ./job { Job }
 import ./ledger { Ledger }
 import ./progress { say }
 import ./publishing
-import ./report { Concern, Report }
+import ./report { Changes, Concern, Report }
 import ./succession
 import ./survey
-import ./uploads
+import ./uploads { Tally }
 import ./withdrawing
 
 pub fn run(job: Job, signals: SignalQueue) -> Report {
@@ -37,6 +37,7 @@ pub fn run(job: Job, signals: SignalQueue) -> Report {
   Report {
     minutes: state_of_minutes(job, problem),
     withheld: job.packet.items.map(item => Text(item.id)).filter(id => Ledger.is_confidential(id)),
+    changes: if job.amends { changes_made() } else { none },
     leftovers: leftovers_besides(job, exposed + unverified),
     exposed,
     unverified,
@@ -134,6 +135,8 @@ fn survey_problem(answer: Answer?) -> Text? {
   is_blind = answer is none and not Ledger.has_listing()
   if Ledger.confidential_count() > 0 or is_blind { reason } else { none }
 }
+
+fn changes_made() -> Changes { Changes { sent: Tally.sent(), unchanged: Tally.unchanged() } }
 
 // The minutes may have been withdrawn while the run was winding down.
 fn state_of_minutes(job: Job, problem: Text?) -> report.Minutes {
