@@ -3,8 +3,8 @@ import tasks
 import ./host { Digest, ListedFile }
 import ./packet { Item }
 
-// Woken when an item becomes confidential, when the run is superseded, and when the exposed files
-// or the survey change.
+// Woken when an item becomes confidential, when the run publishes, is superseded or stops amending,
+// and when the exposed files, the leftovers or the survey change.
 pub const changed = tasks.Notify.new()
 
 pub shared port Ledger = Records {
@@ -45,6 +45,11 @@ pub shared port Ledger = Records {
   other_minutes,
   note_leftovers,
   leftovers,
+  is_amending,
+  stop_amending,
+  is_removable_leftover,
+  removable_leftovers,
+  removed_leftovers,
 }
 
 // A file that may be on the host, or on its way there.
@@ -96,7 +101,9 @@ pub type Records {
   surveyed: Survey = survey_under_way,
   minutes: Authorship = Authorship {},
   attached: Set<Text>,  // the names of the packet's attachments
+  amends: Bool,
   left_over: Set<Text> = Set(),
+  cleared: Set<Text> = Set(),  // the leftovers that were public when they were confirmed gone
 }
   // A run that has been superseded never may send minutes again.
   claim every method {
@@ -108,11 +115,15 @@ pub type Records {
     every id in old @withheld { @withheld.has(id) }
   }
 
-pub fn Records.new(take packet_items: List<Item>, earlier_calls_settle: MonotonicTime) -> Records {
+pub fn Records.new(
+  take packet_items: List<Item>,
+  earlier_calls_settle: MonotonicTime,
+  amends: Bool = false,
+) -> Records {
   claim result.earlier_calls_settle_at() == earlier_calls_settle
 
   attached = Set.of(packet_items.flat_map(item => item.files()).map(file => file.hosted_name()))
-  Records { packet_items, earlier_calls_settle, attached }
+  Records { packet_items, earlier_calls_settle, attached, amends }
 }
 
 spec fn forgets_nothing(earlier: Map<Text, HostedFile>, later: Map<Text, HostedFile>) -> Bool {
@@ -215,7 +226,7 @@ pub fn Records.confirm_removal(edit self, name: Str, began_at: MonotonicTime) ->
 
   file = @hosted.get(name) else return false
   if began_at <= file.settles_at { return false }
-  _ = @left_over.swap_remove(name)
+  if @left_over.swap_remove(name) and not @shows_withheld(name) { _ = @cleared.add(name) }
   _ = @hosted.swap_remove(name)
   true
 }
@@ -323,7 +334,10 @@ pub fn Records.abandon_survey(edit self) {
 
 pub fn Records.files(self) -> Map<Text, HostedFile> { @hosted }
 
-pub fn Records.is_exposed(self, name: Str) -> Bool {
+pub fn Records.is_exposed(self, name: Str) -> Bool { @shows_withheld(name) }
+
+// The ledger's own steps ask this, since claims about the callers count the calls of `is_exposed`.
+fn Records.shows_withheld(self, name: Str) -> Bool {
   @hosted.get(name) is some(file) and file.items.any(item => @withheld.has(item))
 }
 
@@ -529,6 +543,26 @@ pub fn Records.is_leftover(self, name: Str) -> Bool {
 pub fn Records.leftovers(self) -> List<Text> {
   @left_over.keys().filter(name => @is_leftover(name))
 }
+
+pub fn Records.is_amending(self) -> Bool { @amends and not @is_superseded() }
+
+pub fn Records.stop_amending(edit self) {
+  claim identical(self, Records { ..old self, amends: false })
+
+  @amends = false
+}
+
+// The old minutes may link to a leftover until the run's own have replaced them. One that's exposed
+// is withdrawn instead.
+pub fn Records.is_removable_leftover(self, name: Str) -> Bool {
+  @is_amending() and @has_published() and @is_leftover(name) and not @shows_withheld(name)
+}
+
+pub fn Records.removable_leftovers(self) -> List<Text> {
+  @left_over.keys().filter(name => @is_removable_leftover(name))
+}
+
+pub fn Records.removed_leftovers(self) -> List<Text> { @cleared.keys() }
 
 // ## Harms
 

@@ -34,6 +34,7 @@ claim never uses agenda.Agenda.ask except [Job.check_agenda]
 
 // Nothing is removed behind the ledger's back.
 claim never uses host.DocumentHost.remove except [withdrawing.try_remove]
+claim never uses withdrawing.try_remove except [withdrawing.remove_file]
 
 // A file leaves the ledger only by way of a removal that's checked.
 claim never uses Ledger.confirm_removal except [withdrawing.try_remove]
@@ -52,7 +53,7 @@ claim never uses Ledger.set_survey except [survey.try_listing]
 // Publishes a meeting's minutes and attachments, and withdraws whatever becomes confidential.
 data Options {
   folder: cli.File,          // holds packet.json and the attachments
-  amend: Bool,               // send only the attachments that have changed
+  amend: Bool,               // send only what has changed, and remove what the packet no longer has
   uploads: UploadCount = 4,  // how many files to upload at once
   watch: Wait = 1m,          // how long to go on watching the agenda once the minutes are out
   poll: Period = 2s,         // how often to look at the agenda
@@ -106,9 +107,9 @@ fn main() -> u8 {
   }
 
   // Earlier runs' calls get a whole settling time from the start of this one.
-  claim before ledger.Records.new(items, settles_at) {
+  claim before ledger.Records.new(items, settles_at, amends) {
     last job.now returned time and any prepare(_) returned given {
-      items == given.packet.items and settles_at == time + given.settle
+      items == given.packet.items and settles_at == time + given.settle and amends == given.amends
     }
   }
 
@@ -117,7 +118,7 @@ fn main() -> u8 {
     return io.report(2, "publish-packet: {system.unquoted_line("{e}")}")
   }
 
-  records = ledger.Records.new(prepared.packet.items, job.now() + prepared.settle)
+  records = ledger.Records.new(prepared.packet.items, job.now() + prepared.settle, prepared.amends)
 
   // The pool is quiet because each failure is reported in the clerk's terms.
   with Ledger = take records, Http = client.new_pool(quiet: true) { run(prepared) }

@@ -1524,6 +1524,7 @@ test "a run names what's no longer in the packet, and leaves it on the host" {
     expect run.exit_code == 0 and removals_sent() == 0
     expect sent_names() == ["1_quotes.txt", "minutes.html"]
     expect leftovers_in(run.stdout) == ["0_both (items 1, 3)", "2_advice.txt (item 2)"]
+    expect run.stdout.contains("--amend") and changes_in(run.stdout).is_empty()
   })
 }
 
@@ -1643,6 +1644,208 @@ test "a signal ends the wait for the first listing, and nothing is sent" {
     process.signal(:term)
     expect process.wait_for_exit(1s) == 1 and sent_names().is_empty()
     expect changes_in(process.stdout()) == ["Unchanged attachments: 0"]
+  })
+}
+
+// ## Amending: what's removed
+
+// Changes the quotes but not their size, adds a map, and drops the advice.
+fn revise_example() {
+  write_file("packet/roads/quotes.txt", "TWO QUOTES")
+  write_file("packet/roads/map.txt", "a map")
+  write_example(first: ["roads/quotes.txt", "roads/map.txt"], second: [])
+  put_file("notice.pdf", [])
+}
+
+test "amending makes the host match the packet, once the new minutes have passed their check" {
+  after_example(() => {
+    revise_example()
+    Peers.inject("HEAD minutes.html", :slow_reply(5s))
+    process = start_command(amend)
+    expect becomes_true(1m, () => Peers.count("HEAD minutes.html") == 1)
+    wait(4s)
+    expect removals_sent() == 0
+
+    expect process.wait_for_exit(1m) == 0
+    expect process.stdout() == """
+      The minutes are published at {link("minutes.html")}
+      Sent: 1_map.txt
+      Sent: 1_quotes.txt
+      Removed: 2_advice.txt
+      Unchanged attachments: 0
+
+      """
+    expect Peers.names_in_the_end() == ["1_map.txt", "1_quotes.txt", "minutes.html", "notice.pdf"]
+  })
+}
+
+test "a leftover is removed even if the agenda no longer lists its item" {
+  after_example(() => {
+    write_example(second_id: "3")
+    Peers.classify("3", "confidential")
+    Peers.unlist("2")
+    run = run_command(amend)
+    expect run.exit_code == 0
+    expect changes_in(run.stdout) == ["Removed: 2_advice.txt", "Unchanged attachments: 1"]
+    expect Peers.names_in_the_end() == ["1_quotes.txt", "minutes.html"]
+    expect published_page().contains("<h2>Item 3</h2>\n<p>Withheld")
+  })
+}
+
+test "a confidential leftover is withdrawn at once, and only a public one counts as removed" {
+  (after, lines) = each((0s, 1), (10s, 2))
+  after_example(() => {
+    write_example(second: [])
+    if after == 0s { Peers.classify("2", "confidential") }
+    process = start_command(amend)
+    wait(after)
+    Peers.classify("2", "confidential")
+    wait(1s)
+    expect not Peers.hosted.has("2_advice.txt") and process.wait_for_exit(1m) == 0
+    expect changes_in(process.stdout())
+      == ["Removed: 2_advice.txt", "Unchanged attachments: 1"].last_items(lines)
+        .map(line => copy line)
+  })
+}
+
+test "no leftover is removed if the new minutes don't get out" {
+  // With a 201, the host says that it has stored the new minutes, and keeps the old ones.
+  status = each(503, 201)
+  after_example(() => {
+    write_example(second: [])
+    for name in Peers.hosted.keys() { Peers.inject("PUT {name}", :status(status), times: 999) }
+    run = run_command(amend)
+    expect run.exit_code == 1 and removals_sent() == 0
+    expect leftovers_in(run.stdout) == ["2_advice.txt (item 2)"]
+      and not run.stdout.contains("--amend")
+  })
+}
+
+test "a leftover that can't be removed is listed, or else exposed if it becomes confidential" {
+  // With a 204, the host says that the file is removed, and goes on serving it.
+  status = each(500, 204)
+  is_reclassified = each(false, true)
+  after_example(() => {
+    write_example(second: [])
+    for name in Peers.hosted.keys() { Peers.inject("DELETE {name}", :status(status), times: 999) }
+    process = start_command(amend)
+    wait(10s)
+    if is_reclassified { Peers.classify("2", "confidential") }
+
+    expect process.wait_for_exit(5m) == if is_reclassified { 3 } else { 1 }
+    report = process.stdout()
+    expect changes_in(report) == ["Unchanged attachments: 1"]
+    if is_reclassified {
+      expect exposed_in(report) == ["2_advice.txt (item 2)", "minutes.html (item 2)"]
+      expect not report.contains(leftovers_heading)
+    } else {
+      expect report.starts_with("The minutes are published")
+      expect leftovers_in(report) == ["2_advice.txt (item 2)"]
+    }
+  })
+}
+
+test "a superseded run removes no more leftovers" {
+  after_example(() => {
+    write_example(second: [])
+    set_health("DELETE 2_advice.txt", :fails)
+    began_at = now()
+    first = start_command(amend)
+    wait(4s)
+    write_example()
+    expect run_command("packet --settle 2s --watch 1s").exit_code == 0
+    expect becomes_true(3s, () => first.stderr().contains("superseded"))
+    sent = removals_sent()
+    wait(began_at + 15s - now())
+    Peers.recover()
+
+    expect first.wait_for_exit(1m) == 1 and removals_sent() == sent and sent > 0
+    expect not first.stdout().contains(leftovers_heading)
+    expect Peers.names_in_the_end() == ["1_quotes.txt", "2_advice.txt", "minutes.html"]
+    expect published_page().contains("2_advice.txt")
+  })
+}
+
+test "a leftover isn't removed from under minutes that came since the last poll" {
+  after_example(() => {
+    // The minutes go out at 20 s, and the removal is due again at 45 s, between two polls.
+    write_example(second: [])
+    Peers.inject("DELETE 2_advice.txt", :busy(25s))
+    process = start_command("packet --amend --settle 2s --watch 1m --poll 20s")
+    wait(42s)
+    publish_other_minutes()
+    expect process.wait_for_exit(2m) == 1 and removals_sent() == 1
+    expect Peers.hosted.has("2_advice.txt")
+  })
+}
+
+test "a killed run's straggler is a leftover, and a file that comes after the minutes isn't" {
+  after_example(() => {
+    process = start_command(amend)
+    wait(1s)
+    put_file("1_wrong.txt", ["1"])
+    wait(7s)
+    put_file("1_late.txt", ["1"])
+    wait(2s)
+    Peers.classify("3", "confidential")
+    expect process.wait_for_exit(1m) == 0 and not process.stdout().contains("1_late.txt")
+    expect changes_in(process.stdout()) == ["Removed: 1_wrong.txt", "Unchanged attachments: 2"]
+    expect Peers.names_in_the_end()
+      == ["1_late.txt", "1_quotes.txt", "2_advice.txt", "minutes.html"]
+  })
+}
+
+// Puts this many leftovers of item 1 on the host, and returns their names.
+fn leave_over(count: Size) -> List<Text> {
+  names = List.filled_by(count, at => "1_{at}.pdf")
+  for name in names { put_file(name, ["1"]) }
+  names
+}
+
+test "the run waits for its leftovers for as long as their removals are getting somewhere" {
+  after_example(() => {
+    // Eight at a time, they take 48 s, and the run gives up after 34 s without progress.
+    for name in leave_over(48) { set_health("DELETE {name}", :slow) }
+    run = run_command("packet --amend --settle 2s --watch 0s")
+    expect run.exit_code == 0 and Peers.hosted.size == 3 and changes_in(run.stdout).size == 49
+  })
+}
+
+test "a signal ends the removal of leftovers, during the watch or after it" {
+  watch = each("20s", "0s")
+  removal = each(Health.fails, :hangs)
+  after_example(() => {
+    for name in leave_over(9) { set_health("DELETE {name}", removal) }
+    process = start_command("packet --amend --settle 2s --watch {watch}")
+    wait(7s)
+    sent = removals_sent()
+    process.signal(:term)
+    expect process.wait_for_exit(1s) == 1 and removals_sent() == sent
+    expect leftovers_in(process.stdout()).size == 9
+  })
+}
+
+test "neither a withdrawal nor new minutes wait behind leftovers" {
+  after_example(() => {
+    // The removal of item 2's own leftover is among those that hang.
+    put_file("2_old.txt", ["2"])
+    Peers.inject("DELETE 2_old.txt", :land_after(1h))
+    for name in leave_over(20) { set_health("DELETE {name}", :hangs) }
+    _ = start_command(amend)
+    wait(5s)
+    expect Peers.hosted.has("2_old.txt")
+    Peers.classify("2", "confidential")
+    wait(2s)
+    expect not Peers.hosted.has("2_old.txt") and not Peers.hosted.has("2_advice.txt")
+    expect not shows("minutes.html", "2")
+  })
+}
+
+test "a name on the host can't pass for a line of the report" {
+  after_example(() => {
+    put_file("1_a\nSent: b", ["1"])
+    run = run_command(amend)
+    expect changes_in(run.stdout) == ["Removed: 1_a\u{fffd}Sent: b", "Unchanged attachments: 2"]
   })
 }
 

@@ -90,6 +90,7 @@ fn publish_edition(job: Job, edition: Edition, stored: Map<Text, Digest>) {
   }
 
   Ledger.confirm_own_minutes()
+  ledger.changed.wake_all()
 }
 
 // Until then, a call from an earlier run could overwrite the minutes, or break one of their links.

@@ -12,7 +12,7 @@ pub type Minutes =
 pub data Concern { link: Text, items: List<Text>, reason: Text }
 
 // What an amending run did. The names are those on the host.
-pub data Changes { sent: List<Text>, unchanged: Int }
+pub data Changes { sent: List<Text>, removed: List<Text>, unchanged: Int }
 
 pub data Report {
   minutes: Minutes,
@@ -33,10 +33,12 @@ pub fn Report.exit_code(self) -> u8 {
     == (@minutes is :published(_)
       and @exposed.size == 0
       and @unverified.size == 0
-      and @survey_problem is none)
+      and @survey_problem is none
+      and (@changes is none or @leftovers.size == 0))
 
   if not @exposed.is_empty() { return 3 }
   if not @unverified.is_empty() or @survey_problem is not none { return 4 }
+  if @changes is not none and not @leftovers.is_empty() { return 1 }
   if @minutes is :published(_) { 0 } else { 1 }
 }
 
@@ -61,6 +63,10 @@ pub fn Report.text(self) -> Text {
     section("These files may be on the host, and aren't confirmed to be public:", @unverified)
   )
   out.add(section(leftovers_heading, @leftovers))
+  if @changes is none and not @leftovers.is_empty() {
+    out.add("Run this again with --amend to remove them.\n")
+  }
+
   if @survey_problem is some(reason) {
     out.add("An earlier run may have left confidential minutes or files on the host: {reason}\n")
   }
@@ -71,7 +77,9 @@ pub fn Report.text(self) -> Text {
 }
 
 fn Changes.text(self) -> Text {
-  labeled("Sent:", @sent.sorted()) + "Unchanged attachments: {@unchanged}\n"
+  labeled("Sent:", @sent.sorted())
+    + labeled("Removed:", @removed.sorted())
+    + "Unchanged attachments: {@unchanged}\n"
 }
 
 // A line for each name, whatever characters it has.

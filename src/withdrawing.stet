@@ -1,4 +1,5 @@
-// Watches the agenda, and takes whatever is confidential off the host.
+// Watches the agenda, and takes whatever is confidential off the host. In an amending run, it takes
+// the leftovers off too.
 import tasks
 import ./host { DocumentHost }
 import ./job { Job, now }
@@ -6,7 +7,7 @@ import ./ledger { Ledger }
 import ./progress { say }
 import ./succession
 
-// Removals have slots of their own, so they never wait behind uploads.
+// Each lane has this many slots of its own, so it never waits behind uploads or another lane.
 const max_removals = 8
 
 // How much longer than the settling time to wait for a removal to be confirmed.
@@ -35,36 +36,60 @@ pub fn remove_exposed_files(job: Job) {
   _ = tasks.all(() => remove_in_rounds(job, :minutes), () => remove_in_rounds(job, :attachments))
 }
 
-type Lane = minutes | attachments
-
-// The lane's exposed files that aren't among these.
-fn Lane.newly_exposed(self, known: Set<Text>) -> List<Text> {
-  Ledger.exposed()
-    .filter(name => (name == host.minutes_name) == (self is :minutes) and not known.has(name))
+// Runs until it's canceled, or the run stops amending. That cancels the removals that are under
+// way.
+pub fn remove_leftovers(job: Job) {
+  tasks.cancel_when(
+    () => remove_in_rounds(job, :leftovers),
+    () => {
+      _ = ledger.changed.wait_until(forever, () => not Ledger.is_amending())
+    },
+  )
 }
 
-// Each round removes every exposed file again, which both retries the removals that failed and
-// catches the uploads that have landed since. A newly exposed file cuts the round short, so that it
-// doesn't wait behind removals that hang.
+type Lane = minutes | attachments | leftovers
+
+// The files that the lane has to remove, apart from these.
+fn Lane.newly_due(self, known: Set<Text>) -> List<Text> {
+  due = match self {
+    :minutes => Ledger.exposed().filter(name => name == host.minutes_name)
+    :attachments => Ledger.exposed().filter(name => name != host.minutes_name)
+    :leftovers => Ledger.removable_leftovers()
+  }
+
+  due.filter(name => not known.has(name))
+}
+
+fn Lane.is_due(self, name: Str) -> Bool {
+  if self is :leftovers { Ledger.is_removable_leftover(name) } else { Ledger.is_exposed(name) }
+}
+
+// Each round removes every file that's due again, which both retries the removals that failed and
+// catches the uploads that have landed since. A file that's newly due cuts the round short, so that
+// it doesn't wait behind removals that hang.
 fn remove_in_rounds(job: Job, lane: Lane) {
   var names = List<Text>()
   while not tasks.is_canceled() {
-    added = lane.newly_exposed(Set.of(names))
+    added = lane.newly_due(Set.of(names))
     for name in added {
-      say("Withdrawing {name}. It may be exposed until that's confirmed.")
+      if lane is :leftovers {
+        say("Removing {name}, which is no longer in the packet.")
+      } else {
+        say("Withdrawing {name}. It may be exposed until that's confirmed.")
+      }
     }
 
     names = taking_turns(added) + names
     attempts = tasks
       .cancel_when(
-        () => tasks.map(names, max_tasks: max_removals, name => remove_file(job, name)),
+        () => tasks.map(names, max_tasks: max_removals, name => remove_file(job, lane, name)),
         () => wait_for_another_file(lane, names, forever),
       )
       .filter_map(attempt => attempt)
     ledger.changed.wake_all()
 
-    // A file that was skipped counts as new if it's exposed again, so it doesn't wait for a poll.
-    names = attempts.map(attempt => attempt.name).filter(name => Ledger.is_exposed(name))
+    // A file that was skipped counts as new if it's due again, so it doesn't wait for a poll.
+    names = attempts.map(attempt => attempt.name).filter(name => lane.is_due(name))
     pause = attempts.map(attempt => attempt.pause).max() else 0s
     wait_for_another_file(lane, names, max(job.poll, pause))
   }
@@ -87,23 +112,32 @@ expect taking_turns(["1_a", "1_b", "1_c", "10_a", "2_a", "2_b"])
 
 fn wait_for_another_file(lane: Lane, names: [Text], timeout: Duration) {
   known = Set.of(names)
-  _ = ledger.changed.wait_until(timeout, () => not lane.newly_exposed(known).is_empty())
+  _ = ledger.changed.wait_until(timeout, () => not lane.newly_due(known).is_empty())
 }
 
 // `pause` is how long the host has asked to be left alone.
 type Attempt { name: Text, pause: Duration = 0s }
 
 // Returns none if the file was skipped.
-fn remove_file(job: Job, name: Str) -> Attempt? {
-  // A file can stop being exposed after its round was planned.
-  claim before try_remove(_, removed) { last Ledger.is_exposed(removed) returned true }
+fn remove_file(job: Job, lane: Lane, name: Str) -> Attempt? {
+  // A file can stop being due after its round was planned.
+  claim before try_remove(_, removed) {
+    if lane is :leftovers {
+      last Ledger.is_removable_leftover(removed) returned true
+    } else {
+      last Ledger.is_exposed(removed) returned true
+    }
+  }
 
-  // Another run's minutes may have come since the last poll, and those go by the listing.
+  // Another run's minutes may have come since the last poll, and may link to a leftover.
+  if lane is :leftovers { succession.check_minutes(job) }
+
+  // Such minutes themselves go by the listing.
   if name == host.minutes_name and not Ledger.are_own_minutes_gone() {
     tasks.limit_waits(check_patience, () => succession.check_minutes(job))
   }
 
-  if not Ledger.is_exposed(name) { return none }
+  if not lane.is_due(name) { return none }
 
   try_remove(job, name) catch trouble {
     if not tasks.is_canceled() and Ledger.note_problem(name, trouble.reason) {
@@ -147,16 +181,26 @@ fn try_remove(job: Job, name: Str) {
     Ledger.account_for_minutes(known)
   }
 
-  if Ledger.confirm_removal(name, began_at) { say("Withdrew {name}.") }
+  verb = if Ledger.is_exposed(name) { "Withdrew" } else { "Removed" }
+  if Ledger.confirm_removal(name, began_at) { say("{verb} {name}.") }
 }
 
 // Waits until `is_done`, for as long as the withdrawals are getting somewhere. Returns false if it
 // gave up or was canceled.
 pub fn wait_until(job: Job, is_done: nonblocking fn() -> Bool) -> Bool {
+  wait_while_moving(job, () => Ledger.exposed(), is_done)
+}
+
+// The same, for as long as the files that `pending` names keep changing.
+pub fn wait_while_moving(
+  job: Job,
+  pending: nonblocking fn() -> List<Text>,
+  is_done: nonblocking fn() -> Bool,
+) -> Bool {
   patience = job.settle + job.poll + removal_patience
   while not is_done() {
-    before = Ledger.exposed()
-    has_moved = ledger.changed.wait_until(patience, () => is_done() or Ledger.exposed() != before)
+    before = pending()
+    has_moved = ledger.changed.wait_until(patience, () => is_done() or pending() != before)
     if not has_moved { return false }
   }
 

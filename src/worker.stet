@@ -49,8 +49,8 @@ fn run_tasks(job: Job, signals: SignalQueue) -> (Text?, Answer?) {
   tasks.cancel_when(() => publish_and_wind_down(job, signals), () => guard(job))
 }
 
-// A signal stops the publishing, but not the withdrawals. Returns what kept the minutes from being
-// published, and the agenda's last answer.
+// A signal stops the publishing and the amending, but not the withdrawals. Returns what kept the
+// minutes from being published, and the agenda's last answer.
 fn publish_and_wind_down(job: Job, signals: SignalQueue) -> (Text?, Answer?) {
   claim not SignalQueue.next returned some(_) or name_exposed_files returned _
   claim before wait_for_abort(_, _, told) { told or not SignalQueue.next returned some(_) }
@@ -69,6 +69,9 @@ fn wait_for_abort(job: Job, signals: SignalQueue, was_stopped: Bool) {
 
   if not was_stopped and signals.next() is none { return }
 
+  Ledger.stop_amending()
+  ledger.changed.wake_all()
+
   // Whoever sent the signal may kill the process before the report, so the list comes now too.
   say("Stopping once the withdrawals are confirmed. Press Ctrl-C to stop without waiting.")
   name_exposed_files(job)
@@ -84,6 +87,7 @@ fn guard(job: Job) {
     () => withdrawing.watch_agenda(job),
     () => succession.watch_minutes(job),
     () => withdrawing.remove_exposed_files(job),
+    () => withdrawing.remove_leftovers(job),
     () => survey.find_other_runs_files(job),
   )
 }
@@ -96,12 +100,12 @@ fn publish(job: Job) -> Text? {
   }
 }
 
-// Every upload has ended by now. Lets the withdrawals finish, and takes a last look at the agenda.
+// Every upload has ended by now. Lets the removals finish, and takes a last look at the agenda.
 // Returns the agenda's answer, or none if it couldn't be had.
 fn wind_down(job: Job) -> Answer? {
   var answer = look_at_agenda(job)
   while not is_wound_down() {
-    gave_up = not withdrawing.wait_until(job, is_wound_down)
+    gave_up = not withdrawing.wait_while_moving(job, files_to_remove, is_wound_down)
 
     // The earlier answer is stale, and the agenda may have gone down during the wait.
     known = Ledger.confidential_count()
@@ -118,9 +122,11 @@ fn look_at_agenda(job: Job) -> Answer? {
   some(job.check_agenda()) catch _ { none }
 }
 
+fn files_to_remove() -> List<Text> { Ledger.exposed() + Ledger.removable_leftovers() }
+
 // The survey is only worth waiting for if something is known to be confidential.
 fn is_wound_down() -> Bool {
-  Ledger.exposed().is_empty()
+  files_to_remove().is_empty()
     and (Ledger.survey() is not :incomplete(_) or Ledger.confidential_count() == 0)
 }
 
@@ -136,7 +142,9 @@ fn survey_problem(answer: Answer?) -> Text? {
   if Ledger.confidential_count() > 0 or is_blind { reason } else { none }
 }
 
-fn changes_made() -> Changes { Changes { sent: Tally.sent(), unchanged: Tally.unchanged() } }
+fn changes_made() -> Changes {
+  Changes { sent: Tally.sent(), removed: Ledger.removed_leftovers(), unchanged: Tally.unchanged() }
+}
 
 // The minutes may have been withdrawn while the run was winding down.
 fn state_of_minutes(job: Job, problem: Text?) -> report.Minutes {
