@@ -518,20 +518,21 @@ pub fn Records.other_minutes(self) -> OtherMinutes? {
 
 // ## Leftovers
 
-// Takes note of the listed files that the packet doesn't account for. One that's first listed after
-// the run's minutes are out is a later run's.
-pub fn Records.note_leftovers(edit self, files: [ListedFile]) {
+// Takes note of the listed files that the packet doesn't account for. Once the run's minutes are
+// out, a new one is a later run's. But those that `remained` when the host was asked have to be
+// confirmed gone again, since the listing puts them back in the ledger.
+pub fn Records.note_leftovers(edit self, files: [ListedFile], remained: Set<Text>) {
   claim identical(self, Records { ..old self, left_over: @left_over })
 
-  if @has_published() { return }
-
   for file in files {
-    if not file.items.is_empty()
-        and file.name != host.minutes_name
-        and not @attached.has(file.name) {
+    if @is_stray(file) and (not @has_published() or remained.has(file.name)) {
       _ = @left_over.add(file.name)
     }
   }
+}
+
+fn Records.is_stray(self, file: ListedFile) -> Bool {
+  not file.items.is_empty() and file.name != host.minutes_name and not @attached.has(file.name)
 }
 
 // A superseded run has none, since the other minutes may link to them.
@@ -562,7 +563,9 @@ pub fn Records.removable_leftovers(self) -> List<Text> {
   @left_over.keys().filter(name => @is_removable_leftover(name))
 }
 
-pub fn Records.removed_leftovers(self) -> List<Text> { @cleared.keys() }
+pub fn Records.removed_leftovers(self) -> List<Text> {
+  @cleared.keys().filter(name => not @is_leftover(name))
+}
 
 // ## Harms
 

@@ -1795,6 +1795,32 @@ test "a killed run's straggler is a leftover, and a file that comes after the mi
   })
 }
 
+test "a slow listing from before a leftover's removal doesn't bring it back" {
+  after_example(() => {
+    write_example(second: [], second_id: "3")
+    Peers.unlist("2")
+    Peers.inject("DELETE 2_advice.txt", :busy(5s))
+    process = start_command(amend)
+    wait(3s)
+    Peers.inject("GET m1", :slow_reply(8s))
+    Peers.classify("3", "confidential")
+    expect process.wait_for_exit(1m) == 0 and listed_in(process.stdout()).is_empty()
+    expect changes_in(process.stdout()) == ["Removed: 2_advice.txt", "Unchanged attachments: 1"]
+  })
+}
+
+test "a leftover that a later run uploads again is left alone" {
+  after_example(() => {
+    write_example(second: [])
+    process = start_command(amend)
+    wait(5s)
+    put_file("2_advice.txt", ["2"])
+    Peers.classify("3", "confidential")
+    expect process.wait_for_exit(1m) == 0 and removals_sent() == 1
+    expect Peers.hosted.has("2_advice.txt")
+  })
+}
+
 // Puts this many leftovers of item 1 on the host, and returns their names.
 fn leave_over(count: Size) -> List<Text> {
   names = List.filled_by(count, at => "1_{at}.pdf")

@@ -53,6 +53,7 @@ fn try_listing(job: Job) -> Duration {
   claim before Ledger.note_failed_listing() { DocumentHost.list failed _ }
 
   known = Ledger.confidential()
+  remained = Set.of(Ledger.leftovers())
   asked_at = now()
   has_settled = have_earlier_calls_settled()
   files = job.host.list() catch trouble {
@@ -64,7 +65,7 @@ fn try_listing(job: Job) -> Duration {
   }
 
   record_listed(files)
-  Ledger.note_leftovers(files)
+  Ledger.note_leftovers(files, remained)
   record_other_minutes(files, asked_at)
   Ledger.account_for_minutes(known)
   Ledger.note_listing()
