@@ -15,6 +15,7 @@ pub shared port Ledger = Records {
   record_file,
   confirm_removal,
   confirm_own_minutes,
+  confirm_own_attachment,
   note_problem,
   expect_late_removal,
   removals_settle_at,
@@ -249,6 +250,20 @@ pub fn Records.confirm_own_minutes(edit self) {
   edit file = @hosted.get(host.minutes_name) else return
   file.items =
     file.items.filter(id => @withheld.has(id) or @packet_items.any(item => item.id == id))
+}
+
+// The same for an attachment, which then shows only its own item.
+pub fn Records.confirm_own_attachment(edit self, name: Str, item: Str) {
+  claim every known, before in old @hosted {
+    @hosted.get(known) is some(file)
+      and file.settles_at == before.settles_at
+      and every id in before.items {
+        file.items.has(id) or (known == name and id != item and not @withheld.has(id))
+      }
+  }
+
+  edit file = @hosted.get(name) else return
+  file.items = file.items.filter(id => id == item or @withheld.has(id))
 }
 
 // Returns true if that's news.

@@ -39,8 +39,9 @@ claim never uses withdrawing.try_remove except [withdrawing.remove_file]
 // A file leaves the ledger only by way of a removal that's checked.
 claim never uses Ledger.confirm_removal except [withdrawing.try_remove]
 
-// The minutes lose an item only by way of a replacement that's checked.
+// A file loses an item only by way of a replacement that's checked.
 claim never uses Ledger.confirm_own_minutes except [publishing.publish_edition]
+claim never uses Ledger.confirm_own_attachment except [uploads.replace_other_items_copy]
 
 // No task can see whose minutes are served and drop it, and nothing else supersedes a run.
 claim never uses host.DocumentHost.served_minutes except [succession.check_minutes]

@@ -1599,6 +1599,37 @@ test "an attachment is sent again unless both the listing and its link show that
   })
 }
 
+test "an attachment that was listed with another item isn't lost when that item is withdrawn" {
+  after = each(0s, 1s, 10s)
+  after_example(() => {
+    put_file("1_quotes.txt", ["1", "3"])
+    if after == 0s { Peers.classify("3", "confidential") }
+    process = start_command(amend)
+    wait(after)
+    Peers.classify("3", "confidential")
+
+    // The copy that showed item 3 is gone by the next poll, and only that one is ever removed.
+    wait(1500ms)
+    expect Peers.hosted.get("1_quotes.txt")?.body != "1_quotes.txt"
+    expect becomes_true(10s, () => Peers.count("PUT 1_quotes.txt") == 1)
+    sent = removals_sent()
+    expect process.wait_for_exit(1m) == 0 and removals_sent() == sent
+    expect Peers.hosted["1_quotes.txt"] == services.Stored { items: ["1"], body: "two quotes" }
+  })
+}
+
+test "an attachment is still withdrawn with another item if the host kept the copy that shows it" {
+  after_example(() => {
+    put_file("1_quotes.txt", ["1", "3"])
+    Peers.inject("PUT 1_quotes.txt", :status(201))
+    process = start_command(amend)
+    expect becomes_true(10s, () => Peers.count("PUT 1_quotes.txt") == 1)
+    set_health("GET m1", :fails)
+    Peers.classify("3", "confidential")
+    expect process.wait_for_exit(5m) == 4 and not Peers.hosted.has("1_quotes.txt")
+  })
+}
+
 test "every attachment is sent if the first listing fails, and none if it's only slow" {
   (fault, sent) = each((services.Fault.status(500), 2), (:slow_reply(1h), 2), (:slow_reply(8s), 0))
   after_example(() => {

@@ -109,11 +109,7 @@ fn wait_for_older_minutes(job: Job) {
     fail Trouble { reason: "the earlier minutes aren't confirmed to be withdrawn" }
   }
 
-  quiet_at = Ledger.removals_settle_at(host.minutes_name)
-  now = Clock.monotonic()
-  if now < quiet_at and tasks.sleep(quiet_at - now) is not :woke {
-    fail Trouble { reason: "it was interrupted" }
-  }
+  withdrawing.wait_for_late_removals(host.minutes_name)
 }
 
 // Each attempt makes every check again. The agenda comes last, so that its answer is the freshest.

@@ -6,6 +6,7 @@ import ./job { Job, is_recorded, retrying }
 import ./ledger { HostedFile, Ledger }
 import ./packet { Attachment }
 import ./progress { say }
+import ./withdrawing
 
 // What has become of the attachments. It's kept apart from the results, so that the report has it
 // even if the uploading fails or is stopped.
@@ -82,7 +83,35 @@ fn upload_if_changed(job: Job, file: Attachment, listed: HostedFile?) -> Digest 
     return digest
   }
 
+  if listed is some(entry) and entry.items.any(item => item != file.item) {
+    return replace_other_items_copy(job, file)
+  }
+
   upload(job, file)
+}
+
+// The host's copy is withdrawn with any of its items, and the new one mustn't be. So it's sent once
+// nothing can remove it or bring the old copy back, and the ledger then forgets the other items.
+fn replace_other_items_copy(job: Job, file: Attachment) -> Digest {
+  claim before Ledger.confirm_own_attachment(confirmed, item) {
+    confirmed == file.hosted_name()
+      and item == file.item
+      and last upload returned sent
+      and DocumentHost.check_link(name: confirmed, digest: sent) returned _
+  }
+
+  name = file.hosted_name()
+  is_clear = withdrawing.wait_until(
+    job,
+    () => Ledger.survey() is not :incomplete(_) and not Ledger.is_exposed(name),
+  )
+  withdrawing.wait_for_late_removals(name)
+  digest = upload(job, file)
+
+  // If the link doesn't work, the check before the minutes says so.
+  retrying(() => job.host.check_link(name, digest)) catch _ { return digest }
+  if is_clear { Ledger.confirm_own_attachment(name, file.item) }
+  digest
 }
 
 fn upload(job: Job, file: Attachment) -> Digest {

@@ -1,7 +1,7 @@
 // Watches the agenda, and takes whatever is confidential off the host. In an amending run, it takes
 // the leftovers off too.
 import tasks
-import ./host { DocumentHost }
+import ./host { DocumentHost, Trouble }
 import ./job { Job, now }
 import ./ledger { Ledger }
 import ./progress { say }
@@ -183,6 +183,15 @@ fn try_remove(job: Job, name: Str) {
 
   verb = if Ledger.is_exposed(name) { "Withdrew" } else { "Removed" }
   if Ledger.confirm_removal(name, began_at) { say("{verb} {name}.") }
+}
+
+// Waits until no removal that's on its way could take down a new file of this name.
+pub fn wait_for_late_removals(name: Str) {
+  quiet_at = Ledger.removals_settle_at(name)
+  time = Clock.monotonic()
+  if time < quiet_at and tasks.sleep(quiet_at - time) is not :woke {
+    fail Trouble { reason: "it was interrupted" }
+  }
 }
 
 // Waits until `is_done`, for as long as the withdrawals are getting somewhere. Returns false if it
