@@ -15,10 +15,10 @@ pub fn digest_if_unchanged(job: Job, file: Attachment, listed: HostedFile?) -> D
       and DocumentHost.check_link(name: file.hosted_name(), digest: digest) returned _
   }
 
+  digest = read_digest(job, file) catch io.Error { reason: :changed, .. } { return none }
   entry = try listed
   if entry.items != [file.item] { return none }
 
-  digest = read_digest(job, file) catch io.Error { reason: :changed, .. } { return none }
   job.host.check_link(file.hosted_name(), digest) catch _ { return none }
   digest
 }

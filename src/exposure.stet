@@ -36,7 +36,11 @@ pub spec fn lists_exposed(concerns: [Concern], records: Records, documents: Docu
   misses_none and adds_none
 }
 
-pub fn exposures(job: Job) -> List<Concern> {
+// `reason` is for the files whose removal hasn't failed.
+pub fn exposures(
+  job: Job,
+  reason: Str = "there wasn't time to confirm that it's gone for good",
+) -> List<Concern> {
   claim last Ledger.at_worst returned records and lists_exposed(result, records, job.host)
 
   records = Ledger.at_worst()
@@ -47,7 +51,7 @@ pub fn exposures(job: Job) -> List<Concern> {
     Concern {
       link: job.host.link(name),
       items: file.items.filter(item => records.is_confidential(item)),
-      reason: file.problem else "there wasn't time to confirm that it's gone for good",
+      reason: file.problem else reason,
     }
   })
 

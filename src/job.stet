@@ -47,6 +47,11 @@ fn withhold_confidential(answer: Answer) {
   }
 }
 
+// The ids of the packet's confidential items.
+pub fn Job.withheld_items(self) -> List<Text> {
+  @packet.items.map(item => Text(item.id)).filter(id => Ledger.is_confidential(id))
+}
+
 // Fails unless a fresh check shows that all of these items are public.
 pub fn Job.require_public(self, items: [Text]) {
   claim if succeeds {

@@ -14,6 +14,7 @@ import ./host
 import ./job { Job }
 import ./ledger { Ledger }
 import ./packet
+import ./preview
 import ./progress
 import ./publishing
 import ./succession
@@ -48,18 +49,19 @@ claim never uses host.DocumentHost.served_minutes except [succession.check_minut
 claim never uses Ledger.note_served except [succession.check_minutes]
 
 // Only a listing says what earlier runs left.
-claim never uses Ledger.note_listing except [survey.try_listing]
+claim never uses Ledger.note_listing except [survey.try_listing, survey.list_without_settling]
 claim never uses Ledger.set_survey except [survey.try_listing]
 
 // Publishes a meeting's minutes and attachments, and withdraws whatever becomes confidential.
 data Options {
   folder: cli.File,          // holds packet.json and the attachments
   amend: Bool,               // send only what has changed, and remove what the packet no longer has
+  preview: Bool,             // with --amend, say what it would do, and change nothing
   uploads: UploadCount = 4,  // how many files to upload at once
   watch: Wait = 1m,          // how long to go on watching the agenda once the minutes are out
   poll: Period = 2s,         // how often to look at the agenda
   settle: Period = 30s,      // how long the host may take to act on a call that it didn't answer
-}
+} where amend or not preview, "--preview needs --amend"
 
 type UploadCount = Int where it >= 1, "must be at least 1"
 type Wait = Duration where it >= 0s, "can't be negative"
@@ -96,16 +98,42 @@ fn run(job: Job) -> u8 {
 
   sockets.receive_signals([:int, :term, :hup], signals => {
     outcome = progress.showing(() => worker.run(job, signals))
-    text = outcome.text()
-    io.write_stdout(text) catch _ { io.print_error(text) }
+    print_report(outcome.text())
     outcome.exit_code()
   })
+}
+
+fn run_preview(job: Job) -> u8 {
+  claim if succeeds {
+    last preview.run returned outcome
+      and result == outcome.exit_code()
+      and (io.write_stdout(outcome.text().bytes) returned _
+        or io.print_error(outcome.text()) called)
+  }
+
+  sockets.receive_signals([:int, :term, :hup], signals => {
+    outcome = progress.showing(() => preview.run(job, signals))
+    print_report(outcome.text())
+    outcome.exit_code()
+  })
+}
+
+fn print_report(text: Str) {
+  io.write_stdout(text) catch _ { io.print_error(text) }
 }
 
 fn main() -> u8 {
   claim if succeeds {
     every run returned code { result == code }
+      and every run_preview returned code { result == code }
   }
+
+  // With --preview, nothing runs but the preview.
+  claim before run(_) {
+    any prepare(given) returned _ { not given.preview }
+  }
+
+  claim never uses Http except [run, run_preview]
 
   // Earlier runs' calls get a whole settling time from the start of this one.
   claim before ledger.Records.new(items, settles_at, amends) {
@@ -122,5 +150,7 @@ fn main() -> u8 {
   records = ledger.Records.new(prepared.packet.items, job.now() + prepared.settle, prepared.amends)
 
   // The pool is quiet because each failure is reported in the clerk's terms.
-  with Ledger = take records, Http = client.new_pool(quiet: true) { run(prepared) }
+  with Ledger = take records, Http = client.new_pool(quiet: true) {
+    if options.preview { run_preview(prepared) } else { run(prepared) }
+  }
 }

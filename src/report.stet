@@ -11,7 +11,7 @@ pub type Minutes =
 // A file that may be on the host, and the items that make that a concern.
 pub data Concern { link: Text, items: List<Text>, reason: Text }
 
-// What an amending run did. The names are those on the host.
+// What an amending run did, or would do. The names are those on the host.
 pub data Changes { sent: List<Text>, removed: List<Text>, unchanged: Int }
 
 pub data Report {
@@ -23,6 +23,12 @@ pub data Report {
   leftovers: List<Concern>,   // no longer in the packet, and in neither of those lists
   survey_problem: Text?,      // why an earlier run's confidential files may have been missed
 }
+
+pub type Plan =
+  | made(Changes, off_agenda: List<Text>, unreadable: List<Text>)
+  | unknown(reason: Text)
+
+pub data Preview { withheld: List<Text>, plan: Plan, exposed: List<Concern>, survey_problem: Text? }
 
 const exposed_heading = "These confidential files MAY STILL BE EXPOSED:"
 const leftovers_heading = "These files are no longer in the packet, and may still be on the host:"
@@ -52,11 +58,8 @@ pub fn Report.text(self) -> Text {
     :superseded(link, other) => "Other minutes replaced this run's at {link}\n{aftermath(other)}"
   }
 
-  if not @withheld.is_empty() {
-    out.add("Withheld as confidential: {item_list(@withheld)}\n")
-  }
-
-  if @changes is some(changes) { out.add(changes.text()) }
+  out.add(withheld_line(@withheld))
+  if @changes is some(changes) { out.add(changes.text("Sent:", "Removed:")) }
 
   out.add(section(exposed_heading, @exposed))
   out.add(
@@ -67,18 +70,56 @@ pub fn Report.text(self) -> Text {
     out.add("Run this again with --amend to remove them.\n")
   }
 
-  if @survey_problem is some(reason) {
-    out.add("An earlier run may have left confidential minutes or files on the host: {reason}\n")
-  }
-
+  out.add(general_warning(@survey_problem))
   if @exit_code() >= 3 { out.add("Run this again, or check the host by hand.\n") }
 
   out
 }
 
-fn Changes.text(self) -> Text {
-  labeled("Sent:", @sent.sorted())
-    + labeled("Removed:", @removed.sorted())
+pub fn Preview.exit_code(self) -> u8 {
+  claim (result == 3) == (@exposed.size > 0)
+  claim (result == 0) == (@exposed.size == 0 and @plan is :made(_, [], []))
+
+  if not @exposed.is_empty() { return 3 }
+  match @plan {
+    :unknown(_) => 4
+    :made(_, [], []) => 0
+    :made(_, _, _) => 1
+  }
+}
+
+pub fn Preview.text(self) -> Text {
+  claim result.contains(section(exposed_heading, @exposed))
+
+  var out = "Preview: nothing was changed.\n{withheld_line(@withheld)}"
+  match @plan {
+    :made(changes, off_agenda, unreadable) => {
+      out.add(changes.text("Would send:", "Would remove:"))
+      out.add(labeled("Not on the agenda: item", off_agenda))
+      out.add(labeled("Can't read:", unreadable))
+    }
+    :unknown(reason) => out.add("There's no plan: {reason}\n")
+  }
+
+  out.add(section(exposed_heading, @exposed))
+  out.add(general_warning(@survey_problem))
+  if not @exposed.is_empty() { out.add("Run this without --preview to withdraw them.\n") }
+
+  out
+}
+
+fn withheld_line(ids: [Text]) -> Text {
+  if ids.is_empty() { "" } else { "Withheld as confidential: {item_list(ids)}\n" }
+}
+
+fn general_warning(survey_problem: Text?) -> Text {
+  reason = survey_problem else return ""
+  "An earlier run may have left confidential minutes or files on the host: {reason}\n"
+}
+
+fn Changes.text(self, sent_label: Str, removed_label: Str) -> Text {
+  labeled(sent_label, @sent.sorted())
+    + labeled(removed_label, @removed.sorted())
     + "Unchanged attachments: {@unchanged}\n"
 }
 

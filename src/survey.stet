@@ -1,8 +1,8 @@
 // Finds what other runs left on the host. The worker saves nothing, so it supposes that the last
 // one was killed just as this one began, with calls still on their way.
 import tasks
-import ./host { DocumentHost, ListedFile }
-import ./job { Job, now }
+import ./host { DocumentHost, ListedFile, Trouble }
+import ./job { Job, now, retrying }
 import ./ledger { Ledger }
 
 // How long to try for a listing after a reclassification. The new minutes wait meanwhile.
@@ -58,7 +58,7 @@ fn try_listing(job: Job) -> Duration {
   has_settled = have_earlier_calls_settled()
   files = job.host.list() catch trouble {
     if tasks.is_canceled() { fail trouble }
-    Ledger.set_survey(:incomplete("the host's files can't be listed: {trouble.reason}"))
+    Ledger.set_survey(:incomplete(cant_list(trouble)))
     Ledger.note_failed_listing()
     Ledger.note_failed_relisting(asked_at)
     return max(job.poll, trouble.retry_after)
@@ -74,6 +74,21 @@ fn try_listing(job: Job) -> Duration {
   Ledger.set_survey(if has_settled { :complete } else { ledger.survey_under_way })
   job.poll
 }
+
+// A preview goes by what's on the host now.
+pub fn list_without_settling(job: Job) {
+  claim before Ledger.note_listing() { is_listing_recorded() }
+
+  files = retrying(() => job.host.list()) catch trouble {
+    fail Trouble { reason: cant_list(trouble) }
+  }
+
+  record_listed(files)
+  Ledger.note_leftovers(files, remained: Set())
+  Ledger.note_listing()
+}
+
+fn cant_list(trouble: Trouble) -> Text { "the host's files can't be listed: {trouble.reason}" }
 
 fn record_listed(files: [ListedFile]) {
   // While an earlier run's uploads can land, a removal that began before the listing came could

@@ -76,6 +76,8 @@ fn upload_unless_withheld(job: Job, file: Attachment, listed: HostedFile?) -> Di
 }
 
 fn upload_if_changed(job: Job, file: Attachment, listed: HostedFile?) -> Digest {
+  entry = listed else return upload(job, file)
+
   // If the file can't be read, its upload says why.
   same = comparing.digest_if_unchanged(job, file, listed) catch _ { none }
   if same is some(digest) {
@@ -83,9 +85,7 @@ fn upload_if_changed(job: Job, file: Attachment, listed: HostedFile?) -> Digest 
     return digest
   }
 
-  if listed is some(entry) and entry.items.any(item => item != file.item) {
-    return replace_other_items_copy(job, file)
-  }
+  if entry.items.any(item => item != file.item) { return replace_other_items_copy(job, file) }
 
   upload(job, file)
 }

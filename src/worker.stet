@@ -36,7 +36,7 @@ pub fn run(job: Job, signals: SignalQueue) -> Report {
 
   Report {
     minutes: state_of_minutes(job, problem),
-    withheld: job.packet.items.map(item => Text(item.id)).filter(id => Ledger.is_confidential(id)),
+    withheld: job.withheld_items(),
     changes: if job.amends { changes_made() } else { none },
     leftovers: leftovers_besides(job, exposed + unverified),
     exposed,
