@@ -158,22 +158,22 @@ pub data Run {
   was_aborted: Bool,
 }
 
-fn start(meeting: Packet, uploads: Int, triggers: Triggers) -> HostProcess {
+fn start(meeting: Packet, uploads: Int, triggers: Triggers, options: Str = "") -> HostProcess {
   for (call, pick) in triggers {
     for name in call.names(meeting) { Peers.reclassify_at(name, id_of(pick)) }
   }
 
-  start_command("packet --watch 0s --poll 5s --uploads {uploads}")
+  start_command("packet --watch 0s --poll 5s --uploads {uploads} {options}")
 }
 
-pub fn run(meeting: Packet, plan: Plan) -> Run {
+pub fn run(meeting: Packet, plan: Plan, options: Str = "") -> Run {
   var upsets: List<Upset> = plan.upsets, was_aborted = false
   for upset in upsets { upset.begin(meeting) }
   for pick in plan.confidential { Peers.reclassify(id_of(pick), now()) }
 
   public_at_start = ids.filter(id => not is_confidential(id))
   began_at = now()
-  process = start(meeting, plan.uploads, plan.triggers)
+  process = start(meeting, plan.uploads, plan.triggers, options)
   for (pause, event) in plan.events {
     if process.wait_for_exit(1s * pause) is not none { break }
     match event {
@@ -254,9 +254,10 @@ fn Run.exposed(self) -> Map<Text, List<Text>> {
 
 // ## The rules
 
-pub fn expect_rules_kept(meeting: Packet, run: Run) {
+// `leftovers` are those that the run was asked to remove.
+pub fn expect_rules_kept(meeting: Packet, run: Run, leftovers: [Text] = []) {
   expect run.exit_code is 0 | 1 | 3 | 4
-  expect_calls_were_proper()
+  expect_calls_were_proper(leftovers)
   expect_what_is_left_is_named(meeting, run)
   expect_no_false_alarm(run)
   if run.report.starts_with("The minutes are published") {
@@ -264,13 +265,14 @@ pub fn expect_rules_kept(meeting: Packet, run: Run) {
   }
 }
 
-fn expect_calls_were_proper() {
-  expect Peers.stale_writes.is_empty()
+fn expect_calls_were_proper(leftovers: [Text] = []) {
+  expect Peers.stale_writes.is_empty() and Peers.broken_links.is_empty()
   for write in Peers.writes { expect write.file.items == items_shown_by(write.file.body) }
 
-  // Nothing is removed that has only public items.
+  // Nothing else is removed that has only public items.
   for call in Peers.calls {
     name = call.strip_prefix("DELETE ") else continue
+    if leftovers.has(name) { continue }
     expect ids.any(
       id => is_confidential(id) and (name == "minutes.html" or name.starts_with("{id}_"))
     )
@@ -339,4 +341,84 @@ pub fn expect_job_is_finished(meeting: Packet) {
   expect_calls_were_proper()
   expect_minutes_show(meeting.items.filter(item => not is_confidential(item.id)))
   for _, file in Peers.hosted { expect not items_shown_by(file.body).any(is_confidential) }
+}
+
+// ## Amending
+
+// The packet that's out, the one that replaces it, and the items whose files have been edited.
+pub data Amendment { before: Shape, after: Shape, edited: Picks }
+
+// The packets, and the names on the host of the attachments that differ between them.
+data Difference { earlier: Packet, meeting: Packet, changed: List<Text>, leftovers: List<Text> }
+
+// Publishes the earlier packet, and writes the later one.
+fn Amendment.set_up(self) -> Difference {
+  earlier = set_up(@before)
+  is_edited = names_of(earlier.items.filter(item => @edited.any(pick => id_of(pick) == item.id)))
+  for name in is_edited {
+    write_file("packet/{name.replace("_", "/")}", "{mark(name.cut('_').0)} draft")
+  }
+
+  expect run_command("packet --watch 0s --settle 1s").exit_code == 0
+
+  meeting = set_up(@after)
+  (old_names, new_names) = (names_of(earlier.items), names_of(meeting.items))
+  Difference {
+    changed: new_names.filter(name => is_edited.has(name) or not old_names.has(name)).sorted(),
+    leftovers: old_names.filter(name => not new_names.has(name)).sorted(),
+    earlier,
+    meeting,
+  }
+}
+
+fn is_public_file(name: Str) -> Bool { not is_confidential(name.cut('_').0) }
+
+fn named_after(label: Str, report: Str) -> List<Text> {
+  report.lines().filter_map(line => copy (try line.strip_prefix(label)))
+}
+
+// Previews and then amends, while both services are well.
+pub fn expect_amending_matches(amendment: Amendment, confidential: Picks) {
+  difference = amendment.set_up()
+  for pick in confidential { Peers.reclassify(id_of(pick), now()) }
+  attached = names_of(difference.meeting.items).filter(name => is_public_file(name))
+  sent = difference.changed.filter(name => is_public_file(name))
+  removed = difference.leftovers.filter(name => is_public_file(name))
+  count = "Unchanged attachments: {attached.size - sent.size}\n"
+  is_exposed = difference.earlier.items.any(item => is_confidential(item.id))
+
+  Peers.forget_calls()
+  preview = run_command("packet --amend --preview")
+  expect Peers.writes.is_empty() and not Peers.calls.any(call => call.starts_with("DELETE"))
+  expect preview.exit_code == if is_exposed { 3 } else { 0 }
+  expect named_after("Would send: ", preview.stdout) == sent and preview.stdout.contains(count)
+  expect named_after("Would remove: ", preview.stdout) == removed
+
+  amended = run_command("packet --amend --watch 0s --settle 1s")
+  expect amended.exit_code == 0 and amended.stdout.ends_with(count)
+  expect named_after("Sent: ", amended.stdout) == sent
+  expect named_after("Removed: ", amended.stdout) == removed
+  expect Peers.writes.map(write => write.name).sorted() == sent + ["minutes.html"]
+  expect Peers.names_in_the_end() == attached.sorted() + ["minutes.html"]
+  expect_calls_were_proper(difference.leftovers)
+  expect_minutes_show(difference.meeting.items.filter(item => not is_confidential(item.id)))
+}
+
+pub fn expect_amending_keeps_rules(amendment: Amendment, plan: Plan) {
+  difference = amendment.set_up()
+
+  // The plan can upset the calls about either packet's files.
+  both = Packet { ..difference.meeting, items: difference.earlier.items + difference.meeting.items }
+  amended = run(both, plan, "--amend")
+  expect_rules_kept(difference.meeting, amended, difference.leftovers)
+
+  hosted = Peers.names_in_the_end()
+  for name in named_after("Removed: ", amended.report) {
+    expect difference.leftovers.has(name) and not hosted.has(name) and not amended.lists(name)
+  }
+
+  for name in difference.leftovers.filter(name => hosted.has(name)) {
+    expect amended.exit_code != 0
+    expect amended.lists(name) or amended.never_saw(name)
+  }
 }

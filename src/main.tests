@@ -2277,3 +2277,19 @@ test "after a killed run, the next one's report is true however unwell the host 
     drawn.expect_job_is_finished(meeting)
   })
 }
+
+test "amending any packet does what its preview said, and leaves just that packet on the host" (
+  amendment: drawn.Amendment,
+  confidential: drawn.Picks,
+) {
+  set_time_limit(120s)
+  scene(() => drawn.expect_amending_matches(amendment, confidential))
+}
+
+test "whatever happens while any packet is amended, no link breaks, and the report is true" (
+  amendment: drawn.Amendment,
+  plan: drawn.Plan,
+) {
+  set_time_limit(120s)
+  scene(() => drawn.expect_amending_keeps_rules(amendment, plan))
+}

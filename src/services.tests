@@ -35,6 +35,7 @@ pub shared type Services {
   pub listings: List<Listed> = [],  // those that were answered before the worker would time out
   pub reclassified_at: Map<Text, Moment> = Map(),  // by `reclassify` and `reclassify_at`
   pub stale_writes: List<Text> = [],  // those that came over a second after a reclassification
+  pub broken_links: List<Text> = [],  // public files that went while the minutes linked to them
   faults: Map<Text, (Fault, Int)> = Map(),
   triggers: Map<Text, Text> = Map(),
   in_transit: List<(Moment, PeerRequest)> = [],
@@ -184,6 +185,11 @@ fn Services.handle_document(edit self, request: PeerRequest, time: Moment) -> Fa
       FakeResponse { body: json.encode(host.Listing { files }) }
     }
     ["DELETE", "meetings", "m1", name] => {
+      is_linked = @hosted.get("minutes.html") is some(page) and links_in(page.body).has(name)
+      if is_linked and @classifications.get(name.cut('_').0) != "confidential" {
+        @broken_links.push(name)
+      }
+
       FakeResponse { status: if @hosted.swap_remove(name) is none { 404 } else { 204 } }
     }
     ["HEAD", "meetings", "m1", name] => {
