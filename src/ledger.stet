@@ -116,12 +116,27 @@ pub type Records {
     every id in old @withheld { @withheld.has(id) }
   }
 
+  // Neither the minutes nor an attachment is ever taken for a leftover.
+  claim every name in @left_over { name != host.minutes_name and not @attached.has(name) }
+  claim every item in @packet_items {
+    every file in item.files() { @attached.has(file.hosted_name()) }
+  }
+
+  claim every method { identical(@packet_items, old @packet_items) }
+
+  // A leftover is forgotten only along with its record, which takes a confirmed removal.
+  claim every method {
+    every name in old @left_over { @left_over.has(name) or not @hosted.has(name) }
+  }
+
 pub fn Records.new(
   take packet_items: List<Item>,
   earlier_calls_settle: MonotonicTime,
   amends: Bool = false,
 ) -> Records {
   claim result.earlier_calls_settle_at() == earlier_calls_settle
+  claim identical(result.packet_items, old packet_items)
+  claim result.is_amending() == amends and not result.has_published()
 
   attached = Set.of(packet_items.flat_map(item => item.files()).map(file => file.hosted_name()))
   Records { packet_items, earlier_calls_settle, attached, amends }
@@ -538,6 +553,19 @@ pub fn Records.other_minutes(self) -> OtherMinutes? {
 // confirmed gone again, since the listing puts them back in the ledger.
 pub fn Records.note_leftovers(edit self, files: [ListedFile], remained: Set<Text>) {
   claim identical(self, Records { ..old self, left_over: @left_over })
+  claim if not @has_published() {
+    every file in files {
+      if file.items.size > 0 and file.name != host.minutes_name and not @attached.has(file.name) {
+        @left_over.has(file.name)
+      }
+    }
+  }
+
+  claim every name in @left_over {
+    (old @left_over).has(name)
+      or ((not @has_published() or remained.has(name))
+        and any file in files { file.name == name and file.items.size > 0 })
+  }
 
   for file in files {
     if @is_stray(file) and (not @has_published() or remained.has(file.name)) {
@@ -557,6 +585,10 @@ pub fn Records.is_leftover(self, name: Str) -> Bool {
 
 // The leftovers that aren't known to be gone.
 pub fn Records.leftovers(self) -> List<Text> {
+  claim every name: Text {
+    result.has(name) == (@left_over.has(name) and not @is_superseded())
+  }
+
   @left_over.keys().filter(name => @is_leftover(name))
 }
 
@@ -647,4 +679,15 @@ fn after_both(take records: Records, id: Str, digest: Digest, seen_at: Monotonic
   _ = records.withhold(id)
   records.note_served(digest, seen_at)
   records.at_worst()
+}
+
+// A fourth: amending takes down something that the clerk's packet needs, or that the minutes on the
+// host may still link to.
+pub proof fn amending_spares_what_is_linked(records: Records, name: Text) {
+  require records.is_removable_leftover(name)
+  claim records.amends and records.has_published() and not records.is_superseded()
+  claim name != host.minutes_name
+  claim every item in records.packet_items {
+    every file in item.files() { file.hosted_name() != name }
+  }
 }

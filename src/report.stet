@@ -50,6 +50,7 @@ pub fn Report.exit_code(self) -> u8 {
 
 pub fn Report.text(self) -> Text {
   claim result.contains(section(exposed_heading, @exposed))
+  claim result.contains(section(leftovers_heading, @leftovers))
 
   var out = match @minutes {
     :published(link) => "The minutes are published at {link}\n"

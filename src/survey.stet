@@ -46,6 +46,7 @@ fn try_listing(job: Job) -> Duration {
 
   // Each listing is noted as what it was.
   claim after DocumentHost.list(_) returned _ { Ledger.note_listing called }
+  claim after DocumentHost.list(_) returned files { Ledger.note_leftovers(files: files) called }
   claim if succeeds {
     Ledger.note_listing called or Ledger.note_failed_listing called
   }

@@ -76,6 +76,11 @@ fn upload_unless_withheld(job: Job, file: Attachment, listed: HostedFile?) -> Di
 }
 
 fn upload_if_changed(job: Job, file: Attachment, listed: HostedFile?) -> Digest {
+  claim if succeeds {
+    DocumentHost.store_attachment returned _
+      or last comparing.digest_if_unchanged(_, file, _) returned some(same) and same == result
+  }
+
   entry = listed else return upload(job, file)
 
   // If the file can't be read, its upload says why.

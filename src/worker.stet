@@ -20,6 +20,13 @@ pub fn run(job: Job, signals: SignalQueue) -> Report {
   claim last Ledger.other_minutes returned other
     and (other is not none) == (result.minutes is :superseded(_, _))
 
+  // An amending run exits with 0 only if the ledger ends with no leftover.
+  claim if job.amends and result.exit_code() == 0 {
+    last Ledger.leftovers returned names and names.is_empty()
+  }
+
+  claim after run_tasks(_, _) returned _ { Ledger.leftovers called }
+
   // The ledger is read once every task has ended, so nothing is recorded behind the report.
   claim after run_tasks(_, _) returned _ { Ledger.at_worst called }
   claim never uses Job.check_agenda except [run_tasks]
@@ -174,6 +181,11 @@ fn unverified_files(job: Job, answer: Answer?) -> List<Concern> {
 
 // The leftovers that remain, apart from those that the report already names.
 fn leftovers_besides(job: Job, named: [Concern]) -> List<Concern> {
+  claim last Ledger.leftovers returned names and every name in names {
+    any concern in result { concern.link == job.host.link(name) }
+      or any concern in named { concern.link == job.host.link(name) }
+  }
+
   links = Set.of(named.map(concern => concern.link))
   files = Ledger.files()
   Ledger.leftovers()
