@@ -46,8 +46,8 @@ def new_packet(attachments):
     services.refuses_listings = False
 
 
-def start(settle="1s", watch="0s", stderr=subprocess.PIPE):
-    command = [os.environ["PROGRAM"], "packet", "--settle", settle, "--poll", "200ms", "--watch", watch]
+def start(settle="1s", watch="0s", stderr=subprocess.PIPE, options=()):
+    command = [os.environ["PROGRAM"], "packet", "--settle", settle, "--poll", "200ms", "--watch", watch, *options]
     return subprocess.Popen(command, env=os.environ | settings, stdout=subprocess.PIPE, stderr=stderr, text=True)
 
 
@@ -165,9 +165,29 @@ def test_large_packet_is_published_and_withdrawn():
     finish(start(), 0)
     assert len(services.files) == 2001
 
+    output = finish(start(options=["--amend"]), 0)
+    assert output.splitlines()[1:] == ["Unchanged attachments: 2000"], output
+
     services.classifications = {item: "confidential" for item in services.classifications}
     finish(start(), 0)
     assert list(services.files) == ["minutes.html"] and services.files["minutes.html"]["items"] == []
+
+
+def test_large_packet_is_previewed_and_amended():
+    new_packet({str(item): ["new.pdf"] for item in range(200)})
+    sent = sorted(f"{item}_new.pdf" for item in range(200))
+    leftovers = sorted(f"{item}_{n}.pdf" for item in range(200) for n in range(10))
+    for name in leftovers:
+        services.files[name] = {"items": [name.split("_")[0]], "type": "", "hash": "", "body": b""}
+
+    for options, send, remove, names in [
+        (["--amend", "--preview"], "Would send", "Would remove", leftovers),
+        (["--amend"], "Sent", "Removed", sent + ["minutes.html"]),
+    ]:
+        output = finish(start(options=options), 0)
+        lines = [f"{send}: {name}" for name in sent] + [f"{remove}: {name}" for name in leftovers]
+        assert output.splitlines()[1:] == lines + ["Unchanged attachments: 0"], output
+        assert sorted(services.files) == names
 
 
 def test_large_packet_is_withdrawn_by_a_superseded_run():
