@@ -133,7 +133,7 @@ fn main() -> u8 {
     any prepare(given) returned _ { not given.preview }
   }
 
-  claim never uses Http except [run, run_preview]
+  claim never uses Http except [run, preview.run]
 
   // Earlier runs' calls get a whole settling time from the start of this one.
   claim before ledger.Records.new(items, settles_at, amends) {
