@@ -1,7 +1,10 @@
 # Notes
 
 ## Open questions
-None.
+- **Should a leftover keep its `Removed` line if its item becomes confidential later in the run?** Today it
+  does, since it was public when it went. Only one that's withdrawn as confidential has no line.
+- **What should a preview exit with if a signal stops it?** Today it has no plan, and exits with 4, or with 3
+  if files may be exposed.
 
 ## Rules that must always hold
 1. The minutes go out only when every link in them works.
@@ -90,11 +93,10 @@ None.
   It then remains until this run confirms that it's gone. If it's uploaded again after that, it stays.
 - Leftovers are removed eight at a time, apart from the withdrawals. Before each, the run checks whose
   minutes are served. A check that fails doesn't hold the removal back.
-- A leftover that was removed while it was public keeps its `Removed` line if its item becomes confidential.
 - With `--amend`, the uploads wait for the first listing to work or fail. An attachment gets one check, and
   is sent if it changes while it's being compared.
 - An upload counts as `Sent` only if the host said that it was stored.
 - With `--amend`, an attachment that's listed with another item is sent only after the settling time, and
   after any withdrawal of it. Until its link has served the new upload, it counts as that item's file too.
-- A preview makes three attempts at the listing. A signal ends it with no plan, and with exit code 4 or 3.
+- A preview makes three attempts at the listing.
 - A preview has no list of files that aren't confirmed to be public.

@@ -20,6 +20,8 @@ it names. Progress goes to standard error, and the report to standard output.
 
 | Option | Default | Meaning |
 |-|-|-|
+| `--amend` | | Send only what has changed, and remove what the packet no longer has |
+| `--preview` | | With `--amend`, say what it would do, and change nothing |
 | `--uploads N` | 4 | How many files to upload at once |
 | `--watch TIME` | 1m | How long to go on watching the agenda once the minutes are out |
 | `--poll TIME` | 2s | How often to look at the agenda, and to repeat unconfirmed removals |
@@ -40,12 +42,49 @@ at once. Running the command again also withdraws what earlier runs left.
 | Exit code | Meaning |
 |-|-|
 | 0 | The minutes are published, and nothing confidential is left on the host |
-| 1 | Publishing didn't finish or the run was superseded, and nothing known to be confidential is left |
+| 1 | Publishing didn't finish, the run was superseded or `--amend` left a leftover, and nothing known to be confidential is left |
 | 2 | The packet, an option or a setting is wrong, and nothing was sent |
 | 3 | **The confidential files in the report may still be exposed** |
 | 4 | The agenda or the host couldn't be checked, and the report says what's in doubt |
 
 Where several apply, 3 comes first, and then 4.
+
+## Amending a packet that's already out
+`--amend` makes the host match the packet. An attachment isn't sent if the host lists it with just its own
+item, and its link serves the same bytes. If that listing or check fails, it's sent. Either way, its link
+is checked before the minutes go out, and it's withdrawn with its item. The minutes are always sent.
+
+A *leftover* is a file that's listed, with at least one item, before the run's first minutes go out, and is
+neither the minutes nor one of the packet's attachments. Any run withdraws one that has a confidential item.
+`--amend` removes the others, even if the agenda doesn't list their items.
+- It begins once the run's own minutes have passed their link check, so the old minutes' links never break.
+- These removals are confirmed, repeated and waited for as withdrawals are, but a signal ends them.
+  Withdrawals and new minutes never wait behind them.
+- A superseded run removes no more leftovers, and reports none as remaining.
+
+**The limit:** a file that an overlapping run has just uploaded can be taken for a leftover.
+
+The report has these lines before any warnings. `Removed` leaves out the leftovers that were withdrawn as
+confidential, and a file that's withdrawn later still counts as sent or unchanged.
+
+    Sent: 1_map.txt
+    Removed: 2_advice.txt
+    Unchanged attachments: 4
+
+With or without `--amend`, the report lists each leftover that remains, unless another of its lists names it.
+That changes the exit code only with `--amend`.
+
+`--amend --preview` checks the agenda, the host and the packet's files, and ends without settling or watching.
+Its report has `Would send:` and `Would remove:` lines. After the count, it gives each `Not on the agenda: item
+ID` and each `Can't read: PATH`, whose files are left out of the plan. **It doesn't even withdraw.**
+
+| A preview's exit code | Meaning |
+|-|-|
+| 0 | The plan is complete |
+| 1 | An item isn't on the agenda, or a file can't be read |
+| 2 | As above, or `--amend` wasn't given |
+| 3 | **The confidential files in the report may be exposed.** This comes first |
+| 4 | There's no plan, since the agenda or the listing couldn't be had, or a signal came |
 
 ## When another run publishes
 Once its minutes have been out, a run checks at each poll whose minutes the host serves. If they're minutes
@@ -104,7 +143,11 @@ the confidential items and of the files that may be on the host. Only tests comp
   isn't superseded, and after the page's hash has been noted as the run's own.
 - Each attempt to upload an attachment comes after a new answer that lists its item as public, and
   after the ledger has said that the item isn't confidential.
-- Each attempt to remove a file comes after the ledger has said that it's exposed.
+- Each attempt to remove a file comes after the ledger has said that it's exposed, or else that it's a
+  leftover that may be removed.
+- An upload is skipped as unchanged only if the file's record has just its own item, and its link has passed
+  a check against the hash that was just made of the file. Finding that record is only tested.
+- With `--preview`, only the preview runs. Apart from asking the agenda, its only calls are GETs and HEADs.
 
 **Proved, of the ledger:**
 - Every item that an answer from the agenda lists as anything but public becomes confidential, and stays so.
@@ -121,7 +164,13 @@ the confidential items and of the files that may be on the host. Only tests comp
   as exposed in the records that the report is made from, and noting a failed listing records them with
   that item. When the waiting ends is only tested.
 - When the minutes are overwritten, their record loses only items that aren't in the packet and aren't
-  confidential, and only after the new minutes have passed a link check.
+  confidential, and only after the new minutes have passed a link check. An attachment's record loses only
+  other items that aren't confidential, and only after a new upload of it has passed one.
+- Neither the minutes nor one of the packet's attachments is ever a leftover. Any other file with an item is
+  one if it's in a listing that comes before the ledger has the run's minutes as out, and stays one until
+  its record goes or the run is superseded.
+- A leftover may be removed only while the ledger has the run as amending, not superseded, and with its
+  minutes out. That those go by `--amend`, signals and the minutes' link check is only tested.
 - A listing is noted only once it has succeeded and all of its files are recorded. The search for
   earlier runs' files is complete only with a listing that was asked for after the first settling time.
 - If an item in the packet becomes confidential before a listing has been noted, the minutes and all of
@@ -134,12 +183,13 @@ the confidential items and of the files that may be on the host. Only tests comp
   or else to standard error.
 - After a signal, progress messages are queued that name exactly the files that count as exposed then.
 - The exit code is 3 exactly when the report has an exposed file. It's never 0 if the run was superseded.
+- An amending run that isn't a preview exits with 0 only if the ledger ends with no leftover.
 
 It's also proved that once the minutes have been published, a failed replacement can't make the watch fail.
 That it then lasts the whole time is only tested.
 
-The proofs about the page and the lists suppose that a link can be made for each file's name, and the
-command panics if one can't. Names are checked as a packet or a listing is read, which is only tested.
+The proofs suppose that a link can be made for each file's name, and the command panics if one can't.
+Names are checked as a packet or a listing is read, which is only tested.
 
 **Only tested:**
 - That anything happens, and how soon: publishing, watching the agenda, canceling uploads, starting and
@@ -149,17 +199,19 @@ command panics if one can't. Names are checked as a packet or a listing is read,
 - That a superseded run leaves the other minutes alone when nothing calls for their removal.
 - The HTML and the links in it, the files' names, addresses and hashes, an attachment's bytes, the
   tokens and cache headers, and the reading of the packet and of the services' JSON.
+- That an unchanged attachment is skipped, that a leftover is removed, and that a later run's file isn't
+  taken for one once the minutes are out.
 - That the minutes wait for earlier calls to settle, and that no more files are supposed than the rule says.
 - The rest of the report: the state of the minutes, the files that aren't confirmed to be public, the
-  general warning, and the wording.
+  general warning, the list of leftovers, what was sent and removed, a preview's plan, and the wording.
 
 The tests run the whole command against fake services, with lost replies, late writes, outages, signals
 and kills, and compare its report with what's left on the host. Drawn runs have up to four items with up
 to three attachments each, and some follow a killed run while the host is still unwell. Those accept the
 general warning alone only in the two cases under "When the host can't be listed". Others put a later
-run's minutes on the host during a long watch.
+run's minutes on the host during a long watch, or amend one drawn packet into another.
 test/run.py runs the built command over real sockets, with 2,000 files, one of 500 MB, one that changes
-as it's sent, and a standard error that nobody reads.
+as it's sent, 2,000 leftovers, and a standard error that nobody reads.
 
 **Taken on trust:** that the host acts within the settling time, and keeps no copies of what it removes.
 An item can be reclassified just after a check, and is then public until the next poll withdraws it.
