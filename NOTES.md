@@ -1,10 +1,9 @@
 # Notes
 
 ## Open questions
-- **Should a leftover keep its `Removed` line if its item becomes confidential later in the run?** Today it
-  does, since it was public when it went. Only one that's withdrawn as confidential has no line.
-- **What should a preview exit with if a signal stops it?** Today it has no plan, and exits with 4, or with 3
-  if files may be exposed.
+- **Should a reader be told that an item pointed to a file of a withheld item?** Today the whole "See also"
+  paragraph is left out. The file's name and link would break rules 1 and 6, and even "See also: item 2"
+  would say that the withheld item has a file that bears on this one.
 
 ## Rules that must always hold
 1. The minutes go out only when every link in them works.
@@ -29,6 +28,8 @@
     my corrected minutes are out.
 12. Unless it's a preview, an amending run that exits with 0 leaves no leftover.
 13. A preview changes nothing on the host.
+14. A "See also" link leads to the very file that the other item attaches.
+15. Pointing to a file never puts a second copy on the host.
 
 ## Other rules
 - Any classification but `public` counts as confidential.
@@ -52,6 +53,8 @@
 - An id has only letters, digits, dots and hyphens. An attachment is a regular file inside the packet's
   folder, reached by no symbolic link. It can't be attached twice, share its name with another of its
   item's, or be packet.json.
+- `see_also` is checked before the agenda is asked, so a wrong path refuses the packet even if its item is
+  confidential.
 - If an attachment's size or modification time changes while it's being sent, that attempt fails.
 - The first attachment that can't be uploaded ends the publishing. Public files that were already
   uploaded stay on the host.
@@ -91,6 +94,8 @@
   its own packet's items, as well as any that a listing gave.
 - A file is a leftover if any listing shows it before the run's first minutes have passed their link check.
   It then remains until this run confirms that it's gone. If it's uploaded again after that, it stays.
+- A leftover that was removed while public keeps its `Removed` line, even if its item becomes confidential
+  later in the run.
 - Leftovers are removed eight at a time, apart from the withdrawals. Before each, the run checks whose
   minutes are served. A check that fails doesn't hold the removal back.
 - With `--amend`, the uploads wait for the first listing to work or fail. An attachment gets one check, and
