@@ -1,4 +1,5 @@
 // These tests run the real main against the fakes in services.tests.
+import json
 import tasks
 import unix
 import server/scenarios {
@@ -6,6 +7,7 @@ import server/scenarios {
   start_command, wait, write_file,
 }
 import ./drawn
+import ./packet { Item, Packet }
 import ./services { Services, general_warning, link, now }
 
 with scenarios
@@ -2233,6 +2235,67 @@ test "whatever the listing does, an earlier run's confidential files are removed
         expect refuses_removals or was_aborted
       }
     }
+  })
+}
+
+// ## Pointing to another item's attachment
+
+const roads = Item {
+  id: "1",
+  title: "Resurfacing Mill Lane",
+  minutes: "The engineer presented two quotes.\nThe lower one was accepted, 3 to 0.",
+  attachments: ["roads/quotes.txt"],
+}
+
+const quarry = Item {
+  id: "2",
+  title: "Boundary dispute at the quarry",
+  minutes: "The council agreed to offer a settlement.",
+  attachments: ["legal/advice.txt"],
+}
+
+const budget = Item {
+  id: "3",
+  title: "Budget",
+  minutes: "Adopted.",
+  attachments: ["money/budget.txt"],
+}
+
+const publish = "packet --settle 2s --watch 1s"
+
+// Writes the example packet with these items, and puts them on the agenda as public. Each file
+// holds its own path.
+fn write_items(items: [Item]) {
+  for item in items {
+    Peers.classify(item.id, "public")
+    for path in item.attachments { write_file("packet/{path}", path) }
+  }
+
+  meeting = Packet {
+    meeting: "m1",
+    title: "Town Council, 5 January 2027",
+    opening: "Present: Mayor Okafor, and Councillors Lindqvist and Patel.\nThe meeting opened at 7 p.m.",
+    items,
+  }
+
+  write_file("packet/packet.json", json.encode(meeting))
+}
+
+test "a wrong path in see_also is refused before either service is called" {
+  command = each(publish, "{publish} --amend --preview")
+  see_also: List<Text> = each(
+    ["roads/nope.txt"],
+    ["quotes.txt"],
+    ["money/budget.txt"],
+    ["roads/quotes.txt", "roads/quotes.txt"],
+  )
+  scene(() => {
+    write_items([roads, quarry, Item { ..budget, see_also }])
+    run = run_command(command)
+    expect run.exit_code == 2 and Peers.calls.is_empty()
+    expect run.stderr.starts_with(
+      "publish-packet: packet.json: item 3: \"{see_also[0]}\" in see_also"
+    )
   })
 }
 

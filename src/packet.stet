@@ -17,8 +17,13 @@ fn is_id(text: Str) -> Bool {
 
 pub data Packet is Json { meeting: Id, title: Text, opening: Text = "", items: List<Item> }
 
-// Each attachment is a path inside the packet's folder.
-pub data Item is Json { id: Id, title: Text, minutes: Text, attachments: List<Text> = [] }
+pub data Item is Json {
+  id: Id,
+  title: Text,
+  minutes: Text,
+  attachments: List<Text> = [],  // paths inside the packet's folder
+  see_also: List<Text> = [],     // the paths of other items' attachments
+}
 
 pub data Attachment { item: Id, path: Text }
 
@@ -46,6 +51,10 @@ pub fn Item.files(self) -> List<Attachment> {
 
 pub fn Packet.files(self) -> List<Attachment> { @items.flat_map(item => item.files()) }
 
+pub fn by_path(files: [Attachment]) -> Map<Text, Attachment> {
+  Map.of(files, file => (file.path, file))
+}
+
 pub fn parse(source: [u8]) -> Packet {
   packet = json.decode_strict<Packet>(source) catch e { fail InvalidPacket { reason: "{e}" } }
 
@@ -56,7 +65,12 @@ pub fn parse(source: [u8]) -> Packet {
     }
   }
 
-  check_attachments(packet.files())
+  files = packet.files()
+  check_attachments(files)
+
+  attached = by_path(files)
+  for item in packet.items { check_see_also(item, attached) }
+
   packet
 }
 
@@ -78,6 +92,23 @@ fn check_attachments(files: [Attachment]) {
     }
 
     fail InvalidPacket { reason: "item {file.item}: {json.quote(file.path)} {problem}" }
+  }
+}
+
+fn check_see_also(item: Item, attached: Map<Text, Attachment>) {
+  var paths = Set<Text>()
+  for path in item.see_also {
+    problem = match attached.get(path) {
+      none => "isn't an attachment in the packet"
+      some(file) if file.item == item.id => "is the item's own attachment"
+      some(_) if paths.has(path) => "is listed twice"
+      some(_) => {
+        paths.add(path)
+        continue
+      }
+    }
+
+    fail InvalidPacket { reason: "item {item.id}: {json.quote(path)} in see_also {problem}" }
   }
 }
 

@@ -1,9 +1,11 @@
-fn item_json(id: Str, attachments: [Text]) -> Text {
+fn item_json(id: Str, attachments: [Text], see_also: [Text] = []) -> Text {
   `{"title": "T", "minutes": "M", `
     + `"id": `
     + json.quote(id)
     + `, "attachments": `
     + json.encode(copy attachments)
+    + `, "see_also": `
+    + json.encode(copy see_also)
     + `}`
 }
 
@@ -48,4 +50,23 @@ test "one file can't overwrite another on the host" {
 test "a misspelled field isn't skipped" {
   expect refusal([`{"id": "1", "title": "T", "minutes": "M", "atachments": ["a"]}`])
     .contains("atachments")
+}
+
+test "items may point to earlier and later items' files, and several to the same one" {
+  items = [item_json("1", ["a"], ["c", "b"]), item_json("2", ["b"], ["c"]), item_json("3", ["c"])]
+  expect parse(packet_json(items)).files().map(file => file.hosted_name()) == ["1_a", "2_b", "3_c"]
+}
+
+test "a path in see_also is written exactly as it's attached" {
+  path = each("", "a", "x", "1_a", "./x/a", "x//a", "X/A", "x/a ", "packet.json")
+  expect refusal([item_json("1", ["x/a"]), item_json("2", [], [path])])
+    == "item 2: \"{path}\" in see_also isn't an attachment in the packet"
+}
+
+test "an item can't point to its own file, or to one file twice" {
+  first = item_json("1", ["a", "b"])
+  expect refusal([first, item_json("2", ["c"], ["a", "c"])])
+    == `item 2: "c" in see_also is the item's own attachment`
+  expect refusal([first, item_json("2", ["c"], ["a", "b", "a"])])
+    == `item 2: "a" in see_also is listed twice`
 }
