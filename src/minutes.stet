@@ -2,8 +2,9 @@
 import markup
 import ./packet { Attachment, Id, Item, Packet }
 
-// A withheld item keeps only its id, so nothing else of it can reach the page.
-pub type Section = shown(Item) | withheld(Id)
+// A withheld item keeps only its id, so nothing else of it can reach the page. A shown item's own
+// `see_also` is emptied for the same reason, since a path in it could be a withheld item's.
+pub type Section = shown(Item, see_also: List<Attachment>) | withheld(Id)
 
 // One version of the minutes.
 pub data Edition { title: Text, opening: Text, sections: List<Section> }
@@ -13,20 +14,33 @@ pub fn edition(meeting: Packet, confidential: Set<Text>) -> Edition {
   claim result.sections.size == meeting.items.size
   claim every at, item in meeting.items {
     match result.sections[at] {
-      :shown(shown) => shown == item and not confidential.has(item.id)
+      :shown(shown, _) => shown == Item { ..item, see_also: [] } and not confidential.has(item.id)
       :withheld(id) => id == item.id and confidential.has(item.id)
     }
   }
 
+  public_items = meeting.items.filter(item => not confidential.has(item.id))
+  public_files = packet.by_path(public_items.flat_map(item => item.files()))
+
   Edition {
     title: meeting.title,
     opening: meeting.opening,
-    sections: meeting.items.map(item => section_for(item, confidential)),
+    sections: meeting.items.map(item => section_for(item, confidential, public_files)),
   }
 }
 
-fn section_for(item: Item, confidential: Set<Text>) -> Section {
-  if confidential.has(item.id) { :withheld(item.id) } else { :shown(item) }
+fn section_for(
+  item: Item,
+  confidential: Set<Text>,
+  public_files: Map<Text, Attachment>,
+) -> Section {
+  if confidential.has(item.id) { return :withheld(item.id) }
+
+  // A pointer to a withheld item's file is left out whole.
+  :shown(
+    Item { ..item, see_also: [] },
+    item.see_also.filter_map(path => copy public_files.get(path)),
+  )
 }
 
 // The harm to rule out: the minutes give away something about a withheld item besides its number.
@@ -47,16 +61,16 @@ pub proof fn a_withheld_item_leaves_no_trace(
 // The ids of the items whose minutes it shows.
 pub fn Edition.items(self) -> List<Text> {
   claim every section in @sections {
-    if section is :shown(item) { result.has(item.id) }
+    if section is :shown(item, _) { result.has(item.id) }
   }
 
   claim every id in result {
-    any section in @sections { section is :shown(item) and item.id == id }
+    any section in @sections { section is :shown(item, _) and item.id == id }
   }
 
   var ids = List<Text>()
   for section in @sections {
-    if section is :shown(item) { ids.push(item.id) }
+    if section is :shown(item, _) { ids.push(item.id) }
   }
 
   ids
@@ -65,18 +79,18 @@ pub fn Edition.items(self) -> List<Text> {
 // The attachments that it links to.
 pub fn Edition.links(self) -> List<Attachment> {
   claim every section in @sections {
-    if section is :shown(item) {
+    if section is :shown(item, _) {
       every file in item.files() { result.has(file) }
     }
   }
 
   claim every file in result {
-    any section in @sections { section is :shown(item) and item.files().has(file) }
+    any section in @sections { section is :shown(item, _) and item.files().has(file) }
   }
 
   var files = List<Attachment>()
   for section in @sections {
-    if section is :shown(item) { files.append(item.files()) }
+    if section is :shown(item, _) { files.append(item.files()) }
   }
 
   files
@@ -99,16 +113,21 @@ pub fn Edition.html(self, address_of: fn(Attachment) -> Text) -> Html {
 fn section_html(section: Section, address_of: fn(Attachment) -> Text) -> Html {
   match section {
     :withheld(id) => "<h2>Item {id}</h2>\n<p>Withheld as confidential.</p>\n"
-    :shown(item) => {
+    :shown(item, see_also) => {
       var links = List<Html>()
       for file in item.files() {
         links.push("<li><a href=\"{address_of(file)}\">{file.file_name()}</a></li>\n")
       }
 
       list: Html = if links.is_empty() { "" } else { "<ul>\n{links}</ul>\n" }
-      "<h2>Item {item.id}: {item.title}</h2>\n{paragraphs(item.minutes)}{list}"
+      pointers = see_also.map(file => see_also_html(file, address_of(file)))
+      "<h2>Item {item.id}: {item.title}</h2>\n{paragraphs(item.minutes)}{list}{pointers}"
     }
   }
+}
+
+fn see_also_html(file: Attachment, address: Str) -> Html {
+  "<p>See also: <a href=\"{address}\">{file.file_name()}</a> (item {file.item})</p>\n"
 }
 
 fn paragraphs(text: Str) -> List<Html> {

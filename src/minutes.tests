@@ -34,9 +34,16 @@ test "the page is the same whatever a withheld item holds" (
   title: Text,
   minutes: Text,
   attachments: List<Text>,
+  see_also: List<Text>,
 ) {
-  other = Item { id: "2", title, minutes, attachments }
+  other = Item { id: "2", title, minutes, attachments, see_also }
   expect page([roads, other], ["2"]) == page([roads, lawsuit], ["2"])
+}
+
+test "the page is the same whether or not an item points to a withheld item's file" (path: Text) {
+  pointing = Item { ..roads, see_also: ["legal/{path}"] }
+  other = Item { ..lawsuit, attachments: ["legal/{path}"], see_also: roads.attachments }
+  expect page([pointing, other], ["2"]) == page([roads, lawsuit], ["2"])
 }
 
 test "the page links to just the files that the edition lists" (first: Bool, second: Bool) {
