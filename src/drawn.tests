@@ -17,9 +17,10 @@ const file_names: List<Text> = ["plan.pdf", "site map.png", "minutes.html"]
 pub type Pick = Int where 0 <= it <= 3
 pub type Picks = List<Pick> where it.size <= 3
 
-// How many attachments each of the packet's items has.
-pub type Shape = List<FileCount> where it.size <= 4
+// How many attachments each of the packet's items has, and which of the others' it points to.
+pub type Shape = List<(FileCount, Pointers)> where it.size <= 4
 pub type FileCount = Int where 0 <= it <= 3
+pub type Pointers = List<FileIndex> where it.size <= 3
 
 pub fn id_of(pick: Pick) -> Text { ids[pick] }
 
@@ -31,11 +32,19 @@ pub fn set_up(shape: Shape) -> Packet {
   for id in ids { Peers.classify(id, "public") }
 
   var items = List<Item>()
-  for at, file_count in shape {
+  for at, (file_count, _) in shape {
     id = ids[at]
     attachments = file_names[..file_count].map(name => "{id}/{name}")
     for path in attachments { write_file("packet/{path}", "{mark(id)} {path}") }
     items.push(Item { id, title: "On {mark(id)}", minutes: "Passed {mark(id)}.", attachments })
+  }
+
+  for at, (_, pointers) in shape {
+    others = items.filter(item => item.id != ids[at]).flat_map(item => item.attachments)
+    if others.is_empty() { continue }
+    for index in pointers {
+      _ = items[at].see_also.push_unique(others[index % others.size])
+    }
   }
 
   meeting = Packet { meeting: "m1", title: "Council", items }
@@ -55,6 +64,9 @@ pub fn revise(take meeting: Packet, revision: Revision) -> Packet {
     :delete_item(pick) => meeting.items.retain(item => item.id != id_of(pick))
   }
 
+  attached = meeting.items.flat_map(item => item.attachments)
+  for edit item in meeting.items { item.see_also.retain(path => attached.has(path)) }
+
   write_file("packet/packet.json", json.encode(meeting))
   meeting
 }
@@ -62,6 +74,11 @@ pub fn revise(take meeting: Packet, revision: Revision) -> Packet {
 // The names on the host of these items' attachments.
 fn names_of(items: [Item]) -> List<Text> {
   items.flat_map(item => item.attachments.map(path => path.replace("/", "_")))
+}
+
+// The names on the host of the files that the item points to, if one of `shown` attaches them.
+fn pointed_to(item: Item, shown: [Item]) -> List<Text> {
+  item.see_also.map(path => path.replace("/", "_")).filter(name => names_of(shown).has(name))
 }
 
 fn items_shown_by(body: Str) -> List<Text> {
@@ -267,7 +284,15 @@ pub fn expect_rules_kept(meeting: Packet, run: Run, leftovers: [Text] = []) {
 
 fn expect_calls_were_proper(leftovers: [Text] = []) {
   expect Peers.stale_writes.is_empty() and Peers.broken_links.is_empty()
-  for write in Peers.writes { expect write.file.items == items_shown_by(write.file.body) }
+  for write in Peers.writes {
+    expect write.file.items == items_shown_by(write.file.body)
+
+    // A file is only ever sent under its own item's name, whichever items point to it.
+    expect write.name == "minutes.html" or write.file.items == [Text(write.name.cut('_').0)]
+
+    // A page links to no file of an item that it withholds.
+    for name in links_in(write.file.body) { expect write.file.body.contains(mark(name.cut('_').0)) }
+  }
 
   // Nothing else is removed that has only public items.
   for call in Peers.calls {
@@ -328,7 +353,8 @@ fn expect_minutes_show(items: [Item]) {
   expect Peers.names_in_the_end().has("minutes.html")
   page = Peers.hosted["minutes.html"].body
   expect items_shown_by(page) == items.map(item => Text(item.id))
-  expect links_in(page) == names_of(items)
+  expect links_in(page) == items.flat_map(item => names_of([item]) + pointed_to(item, items))
+  expect page.count("See also") == items.sum(item => pointed_to(item, items).size)
   for name in names_of(items) {
     expect Peers.hosted[name].body == "{mark(name.cut('_').0)} {name.replace("_", "/")}"
   }
