@@ -25,8 +25,8 @@ settings = {
 }
 
 
-def new_packet(attachments):
-    """Takes each item's file names, writes the packet, and resets the services."""
+def new_packet(attachments, see_also={}):
+    """Takes each item's file names and pointers, writes the packet, and resets the services."""
     items = []
     for item, names in attachments.items():
         folder = pathlib.Path("packet", item)
@@ -35,6 +35,7 @@ def new_packet(attachments):
             (folder / name).write_text(name)
         paths = [f"{item}/{name}" for name in names]
         items.append({"id": item, "title": "Title", "minutes": "Noted.", "attachments": paths})
+        items[-1]["see_also"] = see_also.get(item, [])
 
     packet = {"meeting": "m1", "title": "Council", "items": items}
     pathlib.Path("packet/packet.json").write_text(json.dumps(packet))
@@ -84,13 +85,13 @@ def hold_and_reclassify(name, item, seconds):
 
 def test_links_work_whatever_the_names():
     names = ["a b.pdf", "100% & more?.txt", "résumé #2.png", "\"quoted\" <it's>+", "empty"]
-    new_packet({"1": names})
+    new_packet({"1": names, "2": []}, see_also={"2": [f"1/{name}" for name in names]})
     pathlib.Path("packet/1/empty").write_text("")
     finish(start(), 0)
 
     page = services.files["minutes.html"]["body"].decode()
     links = [html.unescape(link) for link in re.findall('href="([^"]*)"', page)]
-    assert [urllib.request.urlopen(link).read().decode() for link in links] == names[:-1] + [""], page
+    assert [urllib.request.urlopen(link).read().decode() for link in links] == (names[:-1] + [""]) * 2, page
 
 
 def test_straggler_is_withdrawn_at_sigterm_with_nobody_reading_the_log():
@@ -160,10 +161,16 @@ def test_file_saved_during_its_upload_is_published_whole():
 
 
 def test_large_packet_is_published_and_withdrawn():
-    new_packet({str(item): [f"{n}.pdf" for n in range(10)] for item in range(200)})
+    items = [str(item) for item in range(200)]
+    see_also = {item: [f"{other}/0.pdf" for other in items if other != item] for item in items}
+    new_packet({item: [f"{n}.pdf" for n in range(10)] for item in items}, see_also)
     os.truncate("packet/0/0.pdf", 500 << 20)
     finish(start(), 0)
     assert len(services.files) == 2001
+
+    page = services.files["minutes.html"]["body"].decode()
+    pointed_to = re.findall('See also: <a href="[^"]*/m1/([^"]*)"', page)
+    assert pointed_to == [path.replace("/", "_") for item in items for path in see_also[item]]
 
     output = finish(start(options=["--amend"]), 0)
     assert output.splitlines()[1:] == ["Unchanged attachments: 2000"], output
