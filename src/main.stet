@@ -27,6 +27,9 @@ import ./worker
 claim never uses host.DocumentHost.store_attachment except [uploads.try_upload]
 claim never uses host.DocumentHost.store_minutes except [publishing.try_publish]
 
+// Every file that's uploaded is one of the packet's attachments.
+claim never uses uploads.try_upload except [uploads.upload_all]
+
 // Every edition that's sent is made from the ledger's confidential items.
 claim never uses publishing.try_publish except [publishing.publish]
 

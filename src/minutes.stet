@@ -7,7 +7,21 @@ import ./packet { Attachment, Id, Item, Packet }
 pub type Section = shown(Item, see_also: List<Attachment>) | withheld(Id)
 
 // One version of the minutes.
-pub data Edition { title: Text, opening: Text, sections: List<Section> }
+pub type Edition { title: Text, opening: Text, sections: List<Section> }
+  // It points only to files that it also shows under their own items, whose links are checked.
+  claim every section in @sections {
+    if section is :shown(_, see_also) {
+      every file in see_also {
+        any owner in @sections { owner is :shown(item, _) and item.files().has(file) }
+      }
+    }
+  }
+
+spec fn is_public_path(meeting: Packet, confidential: Set<Text>, path: Text) -> Bool {
+  any owner in meeting.items {
+    not confidential.has(owner.id) and owner.attachments.has(path)
+  }
+}
 
 pub fn edition(meeting: Packet, confidential: Set<Text>) -> Edition {
   // Every item keeps its place, and is withheld exactly when it's confidential.
@@ -19,14 +33,40 @@ pub fn edition(meeting: Packet, confidential: Set<Text>) -> Edition {
     }
   }
 
-  public_items = meeting.items.filter(item => not confidential.has(item.id))
-  public_files = packet.by_path(public_items.flat_map(item => item.files()))
+  // An item points to the public files that the clerk named, in the clerk's order.
+  claim every at, item in meeting.items {
+    if result.sections[at] is :shown(_, see_also) {
+      see_also.map(file => file.path)
+        == item.see_also.filter(path => is_public_path(meeting, confidential, path))
+    }
+  }
 
+  // The harm to rule out: a pointer leads to a confidential file, or to one that nobody attached.
+  claim every section in result.sections {
+    if section is :shown(_, see_also) {
+      every file in see_also { not confidential.has(file.item) and meeting.attaches(file) }
+    }
+  }
+
+  public_files = public_files_of(meeting, confidential)
   Edition {
     title: meeting.title,
     opening: meeting.opening,
     sections: meeting.items.map(item => section_for(item, confidential, public_files)),
   }
+}
+
+fn public_files_of(meeting: Packet, confidential: Set<Text>) -> Map<Text, Attachment> {
+  claim every path: Text {
+    result.has(path) == is_public_path(meeting, confidential, path)
+  }
+
+  claim every path, file in result {
+    file.path == path and not confidential.has(file.item) and meeting.attaches(file)
+  }
+
+  public_items = meeting.items.filter(item => not confidential.has(item.id))
+  packet.by_path(public_items.flat_map(item => item.files()))
 }
 
 fn section_for(
@@ -36,11 +76,20 @@ fn section_for(
 ) -> Section {
   if confidential.has(item.id) { return :withheld(item.id) }
 
-  // A pointer to a withheld item's file is left out whole.
-  :shown(
-    Item { ..item, see_also: [] },
-    item.see_also.filter_map(path => copy public_files.get(path)),
-  )
+  :shown(Item { ..item, see_also: [] }, look_up(item.see_also, public_files))
+}
+
+// A pointer to a withheld item's file is left out whole.
+fn look_up(paths: [Text], public_files: Map<Text, Attachment>) -> List<Attachment> {
+  claim every file in result {
+    any path in paths { public_files.get(path) == file }
+  }
+
+  claim if every path, file in public_files { file.path == path } {
+    result.map(file => file.path) == paths.filter(path => public_files.has(path))
+  }
+
+  paths.filter(path => public_files.has(path)).map(path => public_files[path])
 }
 
 // The harm to rule out: the minutes give away something about a withheld item besides its number.

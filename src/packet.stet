@@ -49,13 +49,34 @@ pub fn Item.files(self) -> List<Attachment> {
   @attachments.map(path => Attachment { item: @id, path })
 }
 
-pub fn Packet.files(self) -> List<Attachment> { @items.flat_map(item => item.files()) }
+pub spec fn Packet.attaches(self, file: Attachment) -> Bool {
+  any item in @items { item.id == file.item and item.attachments.has(file.path) }
+}
+
+pub fn Packet.files(self) -> List<Attachment> {
+  claim every file in result { @attaches(file) }
+
+  @items.flat_map(item => item.files())
+}
 
 pub fn by_path(files: [Attachment]) -> Map<Text, Attachment> {
   Map.of(files, file => (file.path, file))
 }
 
 pub fn parse(source: [u8]) -> Packet {
+  // No two files share a path or a name on the host, so a pointer can only lead to one of them.
+  claim if succeeds { result.files().all_distinct(file => file.path) }
+  claim if succeeds { result.files().all_distinct(file => file.hosted_name()) }
+
+  // Each pointer is to another item's attachment, and is in its list once.
+  claim if succeeds {
+    every item in result.items {
+      item.see_also.all_distinct(path => path) and every path in item.see_also {
+        any file in result.files() { file.path == path and file.item != item.id }
+      }
+    }
+  }
+
   packet = json.decode_strict<Packet>(source) catch e { fail InvalidPacket { reason: "{e}" } }
 
   var ids = Set<Text>()

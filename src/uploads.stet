@@ -26,6 +26,9 @@ pub fn Outcomes.unchanged(self) -> Int { @unchanged_names.size }
 // Returns what the host has under each name, and skips the files of confidential items. The first
 // file that can't be uploaded stops the rest, since the minutes can't go out without it.
 pub fn upload_all(job: Job) -> Map<Text, Digest> {
+  // A file is only sent as an attachment of its own item, so pointing to it makes no second copy.
+  claim before try_upload(_, file) { job.packet.attaches(file) }
+
   retrying(() => check_items_are_listed(job))
 
   listed = if job.amends { first_listing() } else { Map<Text, HostedFile>() }
