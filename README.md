@@ -49,6 +49,23 @@ at once. Running the command again also withdraws what earlier runs left.
 
 Where several apply, 3 comes first, and then 4.
 
+## Pointing to another item's attachment
+A file can't be attached twice, but an item's `see_also` can list the attachments of earlier or later items.
+Each path is written exactly as it is in that item's `attachments`.
+
+    {"id": "3", "title": "Budget", "minutes": "Adopted.", "see_also": ["roads/quotes.txt"]}
+
+In the minutes, each is a paragraph after the item's own text and attachments, in the order given:
+
+    See also: quotes.txt (item 1)
+
+- The file's name links to the same address as under its own item. Nothing more is uploaded, and the report
+  and a preview count the file once. Several items may point to it.
+- The file belongs to its own item alone. **If that item is withheld, the paragraph is left out.** If only
+  the item that points to it is withheld, the file stays public.
+- The packet is refused, with exit code 2, if a path isn't an attachment in the packet, is the item's own,
+  or is in the list twice.
+
 ## Amending a packet that's already out
 `--amend` makes the host match the packet. An attachment isn't sent if the host lists it with just its own
 item, and its link serves the same bytes. If that listing or check fails, it's sent. Either way, its link
@@ -138,7 +155,15 @@ the confidential items and of the files that may be on the host. Only tests comp
 - The page that's sent is made from the edition that was checked, and its `X-Items` are exactly the
   items that this edition shows.
 - That edition withholds exactly the items that the ledger had as confidential when it was made. It's
-  the same whatever a withheld item's title, minutes and attachments are.
+  the same whatever a withheld item's title, minutes, attachments and `see_also` are.
+- In that edition, a shown item points to just those paths in its `see_also` that a shown item attaches, in
+  the clerk's order. Each leads to that item's attachment, so it's among the links that are checked. Writing
+  those as "See also" paragraphs is only tested.
+- A packet is accepted only if no two attachments share a path or a name on the host, and each path in a
+  `see_also` is another item's attachment, and is in that list once. That a good packet is accepted, and
+  what a refusal says, are only tested.
+- A file is uploaded only under the name and the item of an attachment in the packet, so a pointer makes no
+  second copy.
 - Each attempt to send the minutes also comes after the ledger has said, since that answer, that the run
   isn't superseded, and after the page's hash has been noted as the run's own.
 - Each attempt to upload an attachment comes after a new answer that lists its item as public, and
@@ -198,7 +223,7 @@ Names are checked as a packet or a listing is read, which is only tested.
   replacement.
 - That a superseded run leaves the other minutes alone when nothing calls for their removal.
 - The HTML and the links in it, the files' names, addresses and hashes, an attachment's bytes, the
-  tokens and cache headers, and the reading of the packet and of the services' JSON.
+  tokens and cache headers, and the rest of the reading of the packet and of the services' JSON.
 - That an unchanged attachment is skipped, that a leftover is removed, and that a later run's file isn't
   taken for one once the minutes are out.
 - That the minutes wait for earlier calls to settle, and that no more files are supposed than the rule says.
@@ -207,11 +232,11 @@ Names are checked as a packet or a listing is read, which is only tested.
 
 The tests run the whole command against fake services, with lost replies, late writes, outages, signals
 and kills, and compare its report with what's left on the host. Drawn runs have up to four items with up
-to three attachments each, and some follow a killed run while the host is still unwell. Those accept the
-general warning alone only in the two cases under "When the host can't be listed". Others put a later
-run's minutes on the host during a long watch, or amend one drawn packet into another.
+to three attachments and three pointers each, and some follow a killed run while the host is still unwell.
+Those accept the general warning alone only in the two cases under "When the host can't be listed". Others
+put a later run's minutes on the host during a long watch, or amend one drawn packet into another.
 test/run.py runs the built command over real sockets, with 2,000 files, one of 500 MB, one that changes
-as it's sent, 2,000 leftovers, and a standard error that nobody reads.
+as it's sent, 39,800 pointers, 2,000 leftovers, and a standard error that nobody reads.
 
 **Taken on trust:** that the host acts within the settling time, and keeps no copies of what it removes.
 An item can be reclassified just after a check, and is then public until the next poll withdraws it.
