@@ -145,73 +145,79 @@ Each call has its service's bearer token, except a HEAD, which follows a link as
 The minutes are named minutes.html, and an attachment `ITEM_FILENAME`.
 
 ## How sure it is
-The proofs are about the calls that the command makes, and about its *ledger*, which is its record of
-the confidential items and of the files that may be on the host. Only tests compare that with a host.
+The proofs are about the command's own steps, and about its *ledger*, which is its record of the confidential
+items and of the files that may be on the host. A file in the ledger that has a confidential item is *exposed*.
+Two gaps apply throughout:
+- **Only tests compare the ledger with a host.** It can miss what another run uploads or removes. So it isn't
+  proved that, after exit code 0, the minutes are there and nothing confidential is. [REVIEWS.md](REVIEWS.md)
+  has a case where each of those fails.
+- The rules for uploading and removing are proved of the steps that do those jobs. Except in a preview, it's
+  only tested that the host is sent no other request.
+
+**Proved, of the packet and the minutes:**
+- A packet is accepted only if no two attachments share a path or a name on the host, and each path in a
+  `see_also` is another item's attachment, and is in that list once. That a good packet is accepted is only
+  tested.
+- Each version of the minutes withholds exactly the items that the ledger had as confidential when it was
+  made. It's the same whatever a withheld item's title, minutes, attachments and `see_also` are.
+- An item in the minutes points to just the files in its `see_also`, in the clerk's order, leaving out those of
+  withheld items. Each is the very file that the other item attaches. Writing the "See also" paragraph, with
+  the right address in its link, is only tested.
 
 **Proved, of what's sent:**
-- Each attempt to send the minutes comes after every attachment of the items in them has passed a link
-  check, and after a later answer from the agenda has listed all of those items as public. A link passes
-  only on a 200 whose ETag is the hash that was kept for that file.
-- The page that's sent is made from the edition that was checked, and its `X-Items` are exactly the
-  items that this edition shows.
-- That edition withholds exactly the items that the ledger had as confidential when it was made. It's
-  the same whatever a withheld item's title, minutes, attachments and `see_also` are.
-- In that edition, a shown item points to just those paths in its `see_also` that a shown item attaches, in
-  the clerk's order. Each leads to that item's attachment, so it's among the links that are checked. Writing
-  those as "See also" paragraphs is only tested.
-- A packet is accepted only if no two attachments share a path or a name on the host, and each path in a
-  `see_also` is another item's attachment, and is in that list once. That a good packet is accepted, and
-  what a refusal says, are only tested.
+- Before each attempt to send the minutes, every attachment in them has passed a link check, and the agenda has
+  then listed every item that they show as public. A link passes only on a 200 whose ETag is the hash that was
+  kept for that file.
+- The page that's sent is made from the version that was checked, and its `X-Items` are exactly the items that
+  this version shows.
+- The minutes are sent only if the ledger says, after that answer from the agenda, that the run isn't
+  superseded. Their hash is first noted as the run's own.
 - A file is uploaded only under the name and the item of an attachment in the packet, so a pointer makes no
   second copy.
-- Each attempt to send the minutes also comes after the ledger has said, since that answer, that the run
-  isn't superseded, and after the page's hash has been noted as the run's own.
-- Each attempt to upload an attachment comes after a new answer that lists its item as public, and
-  after the ledger has said that the item isn't confidential.
-- Each attempt to remove a file comes after the ledger has said that it's exposed, or else that it's a
-  leftover that may be removed.
+- Before each attempt to upload an attachment, a new answer from the agenda has listed its item as public, and
+  the ledger has said that the item isn't confidential.
 - An upload is skipped as unchanged only if the file's record has just its own item, and its link has passed
   a check against the hash that was just made of the file. Finding that record is only tested.
+- Before each attempt to remove a file, the ledger has said that it's exposed, or is a leftover that may be
+  removed.
 - With `--preview`, only the preview runs. Apart from asking the agenda, its only calls are GETs and HEADs.
 
 **Proved, of the ledger:**
 - Every item that an answer from the agenda lists as anything but public becomes confidential, and stays so.
-- An upload that succeeded is recorded with its items. So is one that failed, unless the HTTP client
-  shows that it wasn't carried out, and that one counts as able to land for the settling time.
-- A recorded file with a confidential item counts as exposed until a DELETE has succeeded, and a later
-  HEAD has got 404 or 410. That removal is dated from before its DELETE was sent, and counts only if the
-  date is after the file's last upload could land. The one exception is a superseded run's minutes, once
-  others have been seen after its own could land. Their items then await a listing.
-- A check of the minutes that finds a hash that isn't among the run's own supersedes it for good. That
-  takes a 200 with that hash as its ETag, after the ledger has said that the run's minutes have been out.
-  That a check does find the hash in such a reply is only tested.
-- In a superseded run, an item that becomes confidential awaits a listing. While it does, the minutes count
-  as exposed in the records that the report is made from, and noting a failed listing records them with
-  that item. When the waiting ends is only tested.
-- When the minutes are overwritten, their record loses only items that aren't in the packet and aren't
-  confidential, and only after the new minutes have passed a link check. An attachment's record loses only
-  other items that aren't confidential, and only after a new upload of it has passed one.
+- Each of the run's uploads is recorded with its items, unless the HTTP client shows that it wasn't carried
+  out. One that failed counts as able to land for the settling time.
+- A file stays exposed until a DELETE has succeeded, and a later HEAD has got 404 or 410. That DELETE has to
+  begin after the file's last recorded upload could land. The one exception is for minutes that another run's
+  are seen to have replaced for good, since a new listing then decides.
+- A file that's overwritten keeps its recorded items until the new one has passed a link check. Even then it
+  keeps the confidential ones. The minutes also keep the packet's items, and an attachment its own.
+- A run is superseded, for good, when a check of the minutes finds a hash that isn't among its own. That takes
+  a 200 with that hash as its ETag, after the ledger has the run's minutes as out. That a check does find the
+  hash in such a reply is only tested.
+- If an item becomes confidential in a superseded run, the report counts the minutes as exposed while a listing
+  is awaited. If that listing is noted as failed, they're recorded as showing the item. When the waiting ends is
+  only tested.
 - Neither the minutes nor one of the packet's attachments is ever a leftover. Any other file with an item is
-  one if it's in a listing that comes before the ledger has the run's minutes as out, and stays one until
-  its record goes or the run is superseded.
+  one if it's listed before the ledger has the run's minutes as out. It stays one until it's confirmed gone, or
+  the run is superseded.
 - A leftover may be removed only while the ledger has the run as amending, not superseded, and with its
-  minutes out. That those go by `--amend`, signals and the minutes' link check is only tested.
-- A listing is noted only once it has succeeded and all of its files are recorded. The search for
-  earlier runs' files is complete only with a listing that was asked for after the first settling time.
-- If an item in the packet becomes confidential before a listing has been noted, the minutes and all of
-  that item's attachments count as exposed in the records that the report is made from. (A first listing
-  that then succeeds ends that, and so does a removal.)
+  minutes out. That those follow `--amend`, signals and the minutes' link check is only tested.
+- A listing counts only once it has succeeded and all of its files are recorded. The search for earlier runs'
+  files is complete only with a listing that was asked for after the first settling time.
+- If an item in the packet becomes confidential before there's a listing, the report counts the minutes and all
+  of that item's attachments as exposed, until they're removed or the first listing succeeds.
 
 **Proved, of the report:**
-- Its list has the link of every file that counts as exposed once all work has ended, with the file's
-  confidential items, and has no other file. The list is in the text that's written to standard output,
-  or else to standard error.
-- After a signal, progress messages are queued that name exactly the files that count as exposed then.
+- Its list of exposed files has the link of every file that's exposed once all work has ended, and no other.
+  That list is written to standard output, or else to standard error. The items that are printed beside each
+  link are only tested.
+- A run that gets a signal also names the exposed files in its progress, unless it's a preview. That it does so
+  at the first signal, and that those messages get written, are only tested.
 - The exit code is 3 exactly when the report has an exposed file. It's never 0 if the run was superseded.
 - An amending run that isn't a preview exits with 0 only if the ledger ends with no leftover.
 
-It's also proved that once the minutes have been published, a failed replacement can't make the watch fail.
-That it then lasts the whole time is only tested.
+It's also proved that once the minutes have been published, a failed replacement can't end the watch with an
+error. That the watch then lasts the whole time is only tested.
 
 The proofs suppose that a link can be made for each file's name, and the command panics if one can't.
 Names are checked as a packet or a listing is read, which is only tested.
