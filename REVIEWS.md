@@ -62,3 +62,71 @@ These follow the rules as they're written, but could hurt. I saw each of them.
    The agenda then goes down. A exits with 4, and lists the other three files, with no hint of a fourth.
 6. **Should a hard link to packet.json be refused, as a symbolic one is?** Attached under another name, it's
    published, and it holds every item's minutes.
+
+## 2027-01-06, at e7ced8a
+A second review of the same code, which looked where the first didn't. Three more bugs, numbered on from those.
+
+I ran the built command against test/services.py, with added behavior, and tried:
+- An item that's confidential twice, an attachment that's moved to a confidential item, and files on the host
+  with odd names, or with the wrong items.
+- A host that limits its rate, reads 50 KB a second, or answers 202, 408 or 5xx and stores the file later.
+  Canceling, stopping and killing an upload whose bytes are still queued.
+- Replies that are huge, empty, not JSON, redirected or trickled, or have a BOM, a null or a repeated key.
+- Odd addresses and tokens, `nohup`, and suspending the command.
+- 2,000 items, a withdrawal during an upload of 5 GB, and memory over a watch of 23,000 calls. All were fine.
+
+As above, the packet is the example, and items 1, 2 and 3 are public at first.
+
+### Bugs
+**4. An item that becomes confidential a second time stays public, while the report says that it's withheld.**
+No call fails or is late, and no run is stopped.
+- Input: run A has `--settle 2s --watch 40s`. Once its minutes are out, make item 2 confidential, and let A
+  replace them. Make item 2 public again, and publish it with run B, which has `--settle 2s --watch 1s`. Three
+  seconds after B ends, make item 2 confidential again.
+- Right: A withdraws 2_advice.txt and the minutes, since SPEC.md says that reclassifying an item "removes its
+  files from the host". At the least, rule 8 of NOTES.md calls for their links or the general warning.
+- Seen: A watches for 30 s more, says nothing, and sends no DELETE. It reports "The minutes are published" and
+  "Withheld as confidential: item 2", and exits with 0. The public has 2_advice.txt, and item 2's minutes in full.
+- The same files stay, against rule 9, if a correction superseded A while item 2 was first withheld, and B
+  publishes that corrected packet. A then exits with 1, which means that "nothing known to be confidential is left".
+
+**5. If the host limits its rate, a withdrawal that needs seconds takes minutes, and is then given up.**
+- Input: item 2 has 30 small attachments, and the run has `--watch 2m`. The host takes 20 ms over each call,
+  accepts five in each second, HEADs included, and answers the rest with 429 and `Retry-After: 1`. The packet
+  is published in 37 s. Then make item 2 confidential.
+- Right: the files are gone in well under a minute. The host would accept their 30 DELETEs and 30 HEADs in 12 s.
+- Seen, in two runs: 12 of the files were still public after a minute. One run gave up after 190 s with nine
+  still public, and the other after 400 s with one. The host had accepted 413 and 912 DELETEs, and refused 2,009
+  and 3,417. Both runs did exit with 3 and a list.
+- At eight calls a second, the last file went after more than 140 s. At 20, all were gone within 10 s.
+
+**6. A withheld item's own attachment stays public, with exit code 0, unless the host lists it with that item.**
+The command never stores a file that way, so this takes one that was put there by other means.
+- Input: the host has 2_advice.txt, with the bytes of legal/advice.txt, and lists it with no items, or with just
+  item 1. Item 2 is confidential. Run with `--amend --settle 2s --watch 1s`.
+- Right: the file is withdrawn, or the report gives its link. It's "an attachment in my packet" that shows a
+  confidential item, as in rule 8, and exit code 0 means that "nothing confidential is left on the host".
+- Seen: the report has "Withheld as confidential: item 2", and doesn't name the file, which stays public. The
+  exit code is 0. A preview, which I tried with item 1, doesn't name it either, and exits with 0.
+
+### For the owner to decide
+These follow the rules as they're written, but could hurt. I saw each of them.
+
+7. **Should one bad entry in the agenda stop every withdrawal?** During a watch, item 3, which isn't in the
+   packet, gets `"classification": null`. The same answers say that item 2 is confidential. Nothing is withdrawn.
+   The run warns that the agenda can't be checked, and exits with 4.
+8. **Should a long watch list the host again after an outage?** While A watches, B adds 2_x.txt, and ends. Item 2
+   becomes confidential, and listings fail for 25 s. The host is then well for over 45 s, but A never asks again.
+   2_x.txt stays public, and A exits with 4 and the general warning.
+9. **Should the report say that good minutes were taken down on a guess?** The packet is out, and item 3, which
+   it never had, is confidential. In an amending run, just the first listing answers 500, and a new attachment is
+   missing from the folder. The run removes the minutes and exits with 1. Its report has only the missing file
+   as a problem, and only the progress says that the minutes were withdrawn.
+10. **Should a failed check of the minutes hold back a leftover's removal?** A is amending, and can't yet remove
+    2_advice.txt. B publishes minutes that link to it, and exits with 0. A's next check of the minutes answers
+    500, and its DELETE works. B's link is broken, and A's report doesn't say to publish again.
+11. **Should an answer from the agenda expire?** Suspend the command as the last answer before the minutes is on
+    its way. Make item 2 confidential, and resume 30 s later. The minutes go out with item 2 in them. The next
+    look at the agenda, which came at once, withdrew them.
+12. **Should the report say that a signal cut the watch short?** After a SIGHUP or SIGTERM at the start of the
+    watch, the report and the exit code of 0 are just those of a whole watch. Only the progress differs.
