@@ -23,6 +23,19 @@ test "an attachment is sent with its item and its type"
   expect http.sent[0].header("content-type") == "application/pdf"
 }
 
+// That's how a read fails if the file is emptied under it, as when it's saved.
+test "an attachment that's busy in the middle of a read is worth sending again"
+    with Fs, Disk, FileInfo, FileControl = FakeDisk.new() {
+  io.save("plan", "abc")
+  Disk.read_at_yielding.answer_next(:failed(:busy))
+  with Http = web.FakeHttp { replies: [web.reply(201)] } {
+    expect example_host().store_attachment("1_plan", "1", io.open("plan")) fails Trouble {
+      is_lasting: false,
+      ..,
+    }
+  }
+}
+
 fn trouble_storing(take reply: web.SendResult) -> Trouble {
   with Http = web.FakeHttp { replies: [reply] } {
     _ = example_host().store_minutes(["1"], "abc") catch Trouble(e) { return e }
