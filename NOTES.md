@@ -55,7 +55,8 @@
   item's, or be packet.json.
 - `see_also` is checked before the agenda is asked, so a wrong path refuses the packet even if its item is
   confidential.
-- If an attachment's size or modification time changes while it's being sent, that attempt fails.
+- If an attachment's size or modification time changes while it's being sent, or it's too busy to read, that
+  attempt fails.
 - The first attachment that can't be uploaded ends the publishing. Public files that were already
   uploaded stay on the host.
 - An attachment that's dropped from the packet stays on the host until its item is confidential, or a run

@@ -15,7 +15,11 @@ pub fn digest_if_unchanged(job: Job, file: Attachment, listed: HostedFile?) -> D
       and DocumentHost.check_link(name: file.hosted_name(), digest: digest) returned _
   }
 
-  digest = read_digest(job, file) catch io.Error { reason: :changed, .. } { return none }
+  digest = read_digest(job, file) catch io.Error(e) {
+    if host.may_pass(e) { return none }
+    fail e
+  }
+
   entry = try listed
   if entry.items != [file.item] { return none }
 

@@ -116,11 +116,16 @@ pub fn DocumentHost.store_attachment(self, name: Str, item: Str, file: io.File) 
       chunk
     })
   } catch io.Error(e) {
-    fail Trouble { reason: "{e}", may_take_effect: true, is_lasting: e.reason is not :changed }
+    fail Trouble { reason: "{e}", may_take_effect: true, is_lasting: not may_pass(e) }
   }
 
   require_stored(sent)
   Digest(codec.hex(hash.digest()))
+}
+
+// Whether a read may work at another attempt. A file that's being saved is changed, or else busy.
+pub fn may_pass(problem: io.Error) -> Bool {
+  problem.reason is :changed or problem.reason.is_transient()
 }
 
 // `items` are the ones whose minutes the page shows.
