@@ -3,8 +3,8 @@ import json
 import tasks
 import unix
 import server/scenarios {
-  CommandResult, HostProcess, Peers, becomes_true, peer_address, remove_file, run_command, set_peer,
-  start_command, wait, write_file,
+  CommandResult, HostProcess, Peers, becomes_true, peer_address, read_file, remove_file,
+  run_command, set_peer, start_command, wait, write_file,
 }
 import ./drawn
 import ./packet { Item, Packet }
@@ -1495,13 +1495,20 @@ fn write_example(
   )
 }
 
-// Runs the story once a run has published that packet, with items 1, 2 and 3 on the agenda.
-fn after_example(story: fn()) {
+// Runs the story with that packet, and with items 1, 2 and 3 on the agenda.
+fn with_example(story: fn()) {
   scene(() => {
     Peers.classify("3", "public")
     write_file("packet/roads/quotes.txt", "two quotes")
     write_file("packet/legal/advice.txt", "some advice")
     write_example()
+    story()
+  })
+}
+
+// The same, once a run has published it.
+fn after_example(story: fn()) {
+  with_example(() => {
     expect run_command("packet --settle 2s --watch 0s").exit_code == 0
     Peers.forget_calls()
     story()
@@ -2033,6 +2040,66 @@ test "a signal ends a preview with no plan, and it still names what may be expos
     report = finish_preview(process, if is_reclassified { 3 } else { 4 })
     expect changes_in(report).is_empty() and report.contains("it was told to stop")
     expect listed_in(report).size == if is_reclassified { 2 } else { 0 }
+  })
+}
+
+// ## Confidential a second time
+
+// Returns once the run's minutes are out.
+fn start_watching(options: Str) -> HostProcess {
+  process = start_command("packet {options}")
+  expect becomes_true(2m, () => process.stderr().contains("Published the minutes"))
+  process
+}
+
+// Makes item 2 confidential, and returns once the run has replaced its minutes.
+fn withhold_item_2(process: HostProcess) {
+  Peers.classify("2", "confidential")
+  expect becomes_true(5s, () => process.stderr().count("Published the minutes") == 2)
+}
+
+fn expect_only_item_1_is_out() {
+  expect Peers.names_in_the_end() == ["1_quotes.txt", "minutes.html"]
+  expect published_page().contains("Withheld as confidential") and not shows("minutes.html", "2")
+}
+
+fn published_without_item_2() -> Text {
+  "The minutes are published at {link("minutes.html")}\nWithheld as confidential: item 2\n"
+}
+
+// Five seconds from now, item 2 is made public and published. Then it's confidential again.
+fn publish_item_2_for_a_moment() {
+  wait(5s)
+  Peers.classify("2", "public")
+  expect run_command(publish).exit_code == 0
+  wait(3s)
+  expect Peers.hosted.has("2_advice.txt") and shows("minutes.html", "2")
+  Peers.forget_calls()
+  Peers.classify("2", "confidential")
+}
+
+test "an item that's confidential a second time is withdrawn again" {
+  with_example(() => {
+    first = start_watching("--settle 2s --watch 40s")
+    withhold_item_2(first)
+    publish_item_2_for_a_moment()
+    expect first.wait_for_exit(1m) == 0 and first.stdout() == published_without_item_2()
+    expect_only_item_1_is_out()
+  })
+}
+
+test "a superseded run withdraws an item that's confidential a second time" {
+  with_example(() => {
+    first = start_watching("--settle 2s --watch 40s")
+    withhold_item_2(first)
+    write_file(
+      "packet/packet.json",
+      (read_file("packet/packet.json") else "").replace("Passed.", correction),
+    )
+    expect run_command(publish).exit_code == 0
+    publish_item_2_for_a_moment()
+    expect first.wait_for_exit(1m) == 1 and first.stdout().contains(withdrew_them)
+    expect Peers.names_in_the_end() == ["1_quotes.txt"] and sent_names().is_empty()
   })
 }
 
