@@ -2103,11 +2103,44 @@ test "a superseded run withdraws an item that's confidential a second time" {
   })
 }
 
+// For a while an item is public, and another run publishes it. Then it's confidential.
+data Spell { is_item_1: Bool, lasts: Gap, is_corrected: Bool, listing: Health }
+type Spells = List<Spell> where it.size <= 3
+
+test "however often an item is reclassified, its files are withdrawn each time" (spells: Spells) {
+  set_time_limit(120s)
+  with_example(() => {
+    _ = start_watching("--settle 2s --watch 10m --poll 5s")
+    originals = copy Peers.hosted
+    for spell in spells {
+      (item, name) = if spell.is_item_1 { ("1", "1_quotes.txt") } else { ("2", "2_advice.txt") }
+      Peers.classify(item, "public")
+      wait(5s + 1s * spell.lasts)
+      Peers.put(name, originals[name])
+      if spell.is_corrected or is_confidential("1") or is_confidential("2") {
+        body = if spell.is_item_1 { correction } else { "Settled. Costs were shared." }
+        Peers.put("minutes.html", services.Stored { items: [item], body })
+      } else {
+        Peers.put("minutes.html", originals["minutes.html"])
+      }
+
+      // That's a poll, and the time that a listing takes to fail.
+      set_health("GET m1", spell.listing)
+      Peers.classify(item, "confidential")
+      wait(16s)
+      expect not Peers.hosted.keys().any(hosted => shows(hosted, item))
+
+      Peers.recover()
+      wait(15s)
+    }
+  })
+}
+
 // ## Whatever fails
 
 // Whether a file on the host gives away an item, going by its contents.
 fn shows(name: Str, item: Str) -> Bool {
-  words = if item == "1" { ["a map", "Passed."] } else { ["some advice", "Settled."] }
+  words = if item == "1" { ["a map", "two quotes", "Passed."] } else { ["some advice", "Settled."] }
   words.any(word => Peers.hosted[name].body.contains(word))
 }
 
