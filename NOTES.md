@@ -30,11 +30,18 @@
 13. A preview changes nothing on the host.
 14. A "See also" link leads to the very file that the other item attaches.
 15. Pointing to a file never puts a second copy on the host.
+16. Every reclassification that a run sees withdraws the item's files, or tells me which may remain.
 
 ## Other rules
 - Any classification but `public` counts as confidential.
 - An item that has been seen as confidential stays withheld for the rest of the run, even if it's made
   public again. The next run publishes it.
+- Each time that an item is seen to go from public to confidential is a reclassification, even in a
+  superseded run. An answer that was asked for before the item's last reclassification doesn't count as
+  seeing it public, since it may be the older one.
+- After an item's second reclassification, the new listing says what's withdrawn. If it fails, the minutes
+  and the packet's attachments for that item are supposed to be there, as in a run with no listing. While
+  it's awaited, a signal or the end of the run names them.
 - Nobody watches the agenda once the run has ended. A later reclassification needs another run.
 - A run that waits for withdrawals as it ends looks at the agenda again afterward. If that look fails,
   the report lists the files that are out, and the exit code is 4 or 3. After a second Ctrl-C, the report
@@ -76,7 +83,8 @@
   time, plus one poll, plus 30 s.
 - Each reclassification has the host listed again, in case a run that overlapped this one added files.
   New minutes, and the end of the run, wait up to 20 s for that. If it fails, the report has the general
-  warning, and nothing is supposed but the minutes that superseded the run.
+  warning, and nothing is supposed but the minutes that superseded the run, and the files of an item that's
+  confidential a second time.
 - A file that's being withdrawn because a listing failed has to be confirmed gone, even if a later
   listing doesn't have it.
 - With no listing, each item that becomes confidential has the minutes withdrawn again, even if they

@@ -2,7 +2,8 @@
 This command uploads a meeting's attachments to a public document host, several at a time, checks
 their links, and publishes the minutes there. All the while it watches the agenda service. When an
 item becomes confidential, it cancels that item's uploads, removes its files, and replaces any minutes
-that show it. If it can't confirm a removal, it says which files may still be exposed.
+that show it. If it can't confirm a removal, it says which files may still be exposed. An item that's made
+public again stays withheld, and all of that happens afresh if it becomes confidential once more.
 
 ## Try it
 `stet build` writes tmp/main. This runs it on example/, against stand-ins for both services, and

@@ -38,6 +38,13 @@ pub fn Answer.confidential(self) -> List<Text> {
   @items.filter(entry => entry.classification != "public").map(entry => entry.id)
 }
 
+pub fn Answer.public(self) -> List<Text> {
+  claim every id: Text { result.has(id) == @is_public(id) }
+
+  confidential = Set.of(@confidential())
+  @items.map(entry => entry.id).filter(id => not confidential.has(id))
+}
+
 pub fn Answer.is_public(self, item: Str) -> Bool {
   claim result
     == (any entry in @items { entry.id == item }

@@ -12,12 +12,12 @@ fn answer(entries: [(Str, Str)]) -> Answer {
 test "only an item that's listed as public is public" {
   said = answer([("1", "public"), ("2", "confidential"), ("3", "sealed"), ("4", "")])
   expect ["1", "2", "3", "4", "5"].filter(id => said.is_public(id)) == ["1"]
-  expect said.confidential() == ["2", "3", "4"]
+  expect said.public() == ["1"] and said.confidential() == ["2", "3", "4"]
 }
 
 test "an item that's listed both ways is confidential" {
   said = answer([("1", "public"), ("1", "confidential"), ("1", "public")])
-  expect not said.is_public("1") and said.confidential() == ["1"]
+  expect not said.is_public("1") and said.public().is_empty() and said.confidential() == ["1"]
 }
 
 test "the service's reply is read" {

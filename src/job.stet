@@ -26,11 +26,14 @@ pub fn Job.check_agenda(self) -> Answer {
   // The answer is the service's own, and never a remembered one.
   claim if succeeds { last Agenda.ask returned fresh and fresh == result }
   claim after Agenda.ask(_) returned answer { withhold_confidential(answer) returned _ }
+  claim after Agenda.ask(_) returned answer { Ledger.note_public(items: answer.public()) called }
 
+  known = Ledger.reclassifications()
   answer = @agenda.ask() catch e {
     fail Trouble { reason: "the agenda can't be checked: {e.operator_message()}" }
   }
 
+  Ledger.note_public(answer.public(), known)
   withhold_confidential(answer)
   answer
 }

@@ -9,6 +9,8 @@ pub const changed = tasks.Notify.new()
 
 pub shared port Ledger = Records {
   withhold,
+  note_public,
+  reclassifications,
   confidential,
   confidential_count,
   is_confidential,
@@ -42,6 +44,7 @@ pub shared port Ledger = Records {
   note_minutes_gone,
   record_other_minutes,
   account_for_minutes,
+  account_for_repeats,
   note_failed_relisting,
   other_minutes,
   note_leftovers,
@@ -92,11 +95,25 @@ type Authorship {
   has_relisting_failed: Bool = false,  // since the latest reclassification
 }
 
+// The times that the run has seen an item become confidential. They're numbered from 1, so a task
+// that takes the count before a call can tell which came after it.
+type Reclassifications {
+  count: Int = 0,
+  latest: Map<Text, Int> = Map(),  // for each item
+  reopened: Set<Text> = Set(),     // the withheld items that have been seen as public since
+}
+
+fn Reclassifications.is_since(self, item: Str, known: Int) -> Bool {
+  @latest.get(item) is some(number) and number > known
+}
+
 pub type Records {
   packet_items: List<Item>,
   earlier_calls_settle: MonotonicTime,  // no call from an earlier run can land after this
   listing: Listing = :awaited,
   withheld: Set<Text> = Set(),
+  seen: Reclassifications = Reclassifications {},
+  repeats: Set<Text> = Set(),  // confidential again, with no listing yet of what was put back
   hosted: Map<Text, HostedFile> = Map(),
   late_removals: Map<Text, MonotonicTime> = Map(),
   surveyed: Survey = survey_under_way,
@@ -179,25 +196,28 @@ spec fn Records.presumes(self, id: Str) -> Bool {
   }
 }
 
-// Returns true if that's news. There's no way back, so an old answer from the agenda that arrives
-// late can't make an item public again.
+// Returns true if that's a reclassification. The item stays withheld, whatever the agenda says
+// later.
 pub fn Records.withhold(edit self, item: Str) -> Bool {
+  claim result == (not (old @withheld).has(item) or (old @seen).reopened.has(item))
   claim every id: Text { @withheld.has(id) == (id == item or (old @withheld).has(id)) }
   claim if @listing is not :failed and not @are_own_minutes_gone() {
     identical(@hosted, old @hosted)
   }
 
-  claim if @listing is :failed and not (old @withheld).has(item) { @presumes(item) }
+  claim if @listing is :failed and result { @presumes(item) }
   claim if not @are_own_minutes_gone() { forgets_nothing(old @hosted, @hosted) }
   claim @only_defers(old @hosted)
 
   // Another run may have added to the item since the host was listed.
-  claim if not (old @withheld).has(item) {
-    @surveyed is :incomplete(_) and @minutes.unlisted.has(item)
-  }
+  claim if result { @surveyed is :incomplete(_) and @minutes.unlisted.has(item) }
 
-  if not @withheld.add(item) { return false }
+  is_repeat = @seen.reopened.swap_remove(item)
+  if not @withheld.add(item) and not is_repeat { return false }
 
+  @seen.count += 1
+  @seen.latest[item] = @seen.count
+  if is_repeat { _ = @repeats.add(item) }
   _ = @minutes.unlisted.add(item)
   @minutes.has_relisting_failed = false
   if @are_own_minutes_gone() { @defer_to_listing(item) }
@@ -205,6 +225,20 @@ pub fn Records.withhold(edit self, item: Str) -> Bool {
   if @surveyed is not :incomplete(_) { @surveyed = survey_outdated }
   true
 }
+
+// Takes note of an answer that was asked for after `known` reclassifications. It could be older
+// than any since, so it says nothing about their items.
+pub fn Records.note_public(edit self, items: [Text], known: Int) {
+  claim every item in items {
+    if @withheld.has(item) and not @seen.is_since(item, known) { @seen.reopened.has(item) }
+  }
+
+  for item in items {
+    if @withheld.has(item) and not @seen.is_since(item, known) { _ = @seen.reopened.add(item) }
+  }
+}
+
+pub fn Records.reclassifications(self) -> Int { @seen.count }
 
 pub fn Records.confidential(self) -> Set<Text> {
   claim every id: Text { result.has(id) == @is_confidential(id) }
@@ -347,6 +381,26 @@ fn Records.presume_hosted(edit self, id: Str) {
   }
 }
 
+// An item that's confidential again has files that only another run can have put back. If no
+// listing says which, they're all supposed to be there.
+fn Records.presume_repeats(edit self) {
+  claim every id in old @repeats { @presumes(id) }
+  claim forgets_nothing(old @hosted, @hosted)
+
+  ids = @repeats.keys()
+  @repeats = Set()
+  for at, id in ids {
+    invariant every done in ids[..at] { @presumes(done) }
+
+    @presume_hosted(id)
+  }
+}
+
+// Takes note that the host has been listed since the first `known` reclassifications.
+pub fn Records.account_for_repeats(edit self, known: Int) {
+  @repeats.retain(id => @seen.is_since(id, known))
+}
+
 pub fn Records.survey(self) -> Survey { @surveyed }
 
 pub fn Records.set_survey(edit self, take survey: Survey) {
@@ -394,12 +448,17 @@ pub fn Records.at_worst(self) -> Records {
     every id in @minutes.unlisted { result.minutes_show(id) }
   }
 
-  claim if @listing is not :awaited and (not @is_superseded() or @minutes.unlisted.is_empty()) {
+  claim every id in @repeats { result.presumes(id) }
+
+  claim if @listing is not :awaited
+      and @repeats.is_empty()
+      and (not @is_superseded() or @minutes.unlisted.is_empty()) {
     identical(result, self)
   }
 
   var worst = copy self
   worst.note_failed_listing()
+  worst.presume_repeats()
   spec supposed = worst
   worst.presume_other_minutes(@earlier_calls_settle)
   prove every name: Text {
@@ -488,13 +547,16 @@ pub fn Records.record_other_minutes(edit self, items: [Text], asked_at: Monotoni
   @record_file(host.minutes_name, items, asked_at - 1us)
 }
 
-// Takes note that the minutes have been listed, removed or overwritten since these items were known
-// to be confidential.
-pub fn Records.account_for_minutes(edit self, known: Set<Text>) {
-  claim every id in old @minutes.unlisted { known.has(id) or @minutes.unlisted.has(id) }
+// Takes note that the minutes have been listed, removed or overwritten since the first `known`
+// reclassifications.
+pub fn Records.account_for_minutes(edit self, known: Int) {
+  claim every id in old @minutes.unlisted {
+    if @seen.is_since(id, known) { @minutes.unlisted.has(id) }
+  }
+
   claim identical(self, Records { ..old self, minutes: @minutes })
 
-  @minutes.unlisted = @minutes.unlisted.difference(known)
+  @minutes.unlisted.retain(id => @seen.is_since(id, known))
   @minutes.has_relisting_failed = @minutes.has_relisting_failed and not @minutes.unlisted.is_empty()
 }
 
@@ -503,8 +565,10 @@ pub fn Records.note_failed_relisting(edit self, asked_at: MonotonicTime) {
     every id in old @minutes.unlisted { @minutes_show(id) }
   }
 
+  claim every id in old @repeats { @presumes(id) }
   claim forgets_nothing(old @hosted, @hosted)
 
+  @presume_repeats()
   @minutes.has_relisting_failed = true
   @presume_other_minutes(asked_at)
 }

@@ -2103,6 +2103,54 @@ test "a superseded run withdraws an item that's confidential a second time" {
   })
 }
 
+test "an item that's public again is still withheld, and that's no reclassification" {
+  with_example(() => {
+    process = start_watching("--settle 2s --watch 20s")
+    withhold_item_2(process)
+    wait(5s)
+    Peers.forget_calls()
+    Peers.classify("2", "public")
+    expect process.wait_for_exit(1m) == 0 and process.stdout() == published_without_item_2()
+    expect Peers.calls.all(call => call is "GET items" | "HEAD minutes.html")
+  })
+}
+
+test "an answer from before a reclassification that arrives after it doesn't make a second one" {
+  with_example(() => {
+    // The poll at 2 s is answered at 6 s. The check before the minutes comes in between.
+    process = start_command("packet --settle 3s --watch 20s")
+    wait(1s)
+    Peers.inject("GET items", :slow_reply(4s))
+    wait(2s)
+    Peers.classify("2", "confidential")
+    expect process.wait_for_exit(1m) == 0 and Peers.count("PUT minutes.html") == 1
+    expect process.stderr().count("Item 2 is confidential") == 1
+  })
+}
+
+test "after a second reclassification, files are supposed only while there's no listing" {
+  listing = each(Health.well, :hangs)
+  with_example(() => {
+    process = start_watching("--settle 2s --watch 40s")
+    withhold_item_2(process)
+    wait(5s)
+    Peers.classify("2", "public")
+    wait(3s)
+    Peers.forget_calls()
+    set_health("GET m1", listing)
+    Peers.classify("2", "confidential")
+    wait(6s)
+    process.signal(:int)
+    if process.wait_for_exit(100ms) is none { process.signal(:int) }
+
+    expect process.wait_for_exit(1s) == if listing is :well { 0 } else { 3 }
+    expect removals_sent() == 0
+    if listing is :hangs {
+      expect exposed_in(process.stdout()) == ["2_advice.txt (item 2)", "minutes.html (item 2)"]
+    }
+  })
+}
+
 // For a while an item is public, and another run publishes it. Then it's confidential.
 data Spell { is_item_1: Bool, lasts: Gap, is_corrected: Bool, listing: Health }
 type Spells = List<Spell> where it.size <= 3

@@ -26,7 +26,7 @@ pub fn publish_and_watch(job: Job, stored: Map<Text, Digest>) -> Text? {
       // A last look, while there's still time to replace the minutes. If the agenda is down, the
       // minutes stay as they are.
       _ = job.check_agenda() catch _ { return problem }
-      if Ledger.confidential_count() == known { return problem }
+      if Ledger.reclassifications() == known { return problem }
     }
 
     if Ledger.is_superseded() {
@@ -42,12 +42,12 @@ pub fn publish_and_watch(job: Job, stored: Map<Text, Digest>) -> Text? {
       problem = trouble.reason
       say("Warning: can't publish new minutes: {trouble.reason}.")
       name_exposed_files(job)
-      Ledger.confidential_count()
+      Ledger.reclassifications()
     }
   }
 }
 
-// Returns how many items were confidential for the edition that went out.
+// Returns how many reclassifications there had been for the edition that went out.
 fn publish(job: Job, stored: Map<Text, Digest>) -> Int {
   // Each edition is made from the packet, and from what the ledger last said was confidential.
   claim before try_publish(_, sent, _) {
@@ -55,21 +55,21 @@ fn publish(job: Job, stored: Map<Text, Digest>) -> Int {
   }
 
   loop {
-    confidential = Ledger.confidential()
-    edition = minutes.edition(job.packet, confidential)
+    known = Ledger.reclassifications()
+    edition = minutes.edition(job.packet, Ledger.confidential())
 
     // A reclassification cancels the work on this edition, and isn't counted as a failure.
     tasks.cancel_when(
       () => publish_edition(job, edition, stored),
-      () => { _ = wait_for_news(confidential.size, forever) },
+      () => { _ = wait_for_news(known, forever) },
     ) catch trouble {
-      if Ledger.confidential_count() > confidential.size and not Ledger.is_superseded() { continue }
+      if Ledger.reclassifications() > known and not Ledger.is_superseded() { continue }
       fail trouble
     }
 
-    Ledger.account_for_minutes(confidential)
+    Ledger.account_for_minutes(known)
     say("Published the minutes.")
-    return confidential.size
+    return known
   }
 }
 
@@ -197,10 +197,10 @@ fn check_attachment(job: Job, file: Attachment, stored: Map<Text, Digest>) {
   }
 }
 
-// Returns true as soon as more than `known` items are confidential, or the run is superseded.
+// Returns true as soon as there are more than `known` reclassifications, or the run is superseded.
 fn wait_for_news(known: Int, timeout: Duration) -> Bool {
   ledger.changed.wait_until(
     timeout,
-    () => Ledger.confidential_count() > known or Ledger.is_superseded(),
+    () => Ledger.reclassifications() > known or Ledger.is_superseded(),
   )
 }

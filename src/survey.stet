@@ -13,10 +13,10 @@ pub fn find_other_runs_files(job: Job) {
   _ = list_until_complete(job)
   while not tasks.is_canceled()
       and ledger.changed.wait_until(forever, () => Ledger.survey() is :incomplete(_)) {
-    known = Ledger.confidential_count()
+    known = Ledger.reclassifications()
     was_listed =
       tasks.cancel_when(() => list_until_complete(job), () => { _ = tasks.sleep(relisting_limit) })
-    if not was_listed and Ledger.confidential_count() == known { Ledger.abandon_survey() }
+    if not was_listed and Ledger.reclassifications() == known { Ledger.abandon_survey() }
     ledger.changed.wake_all()
   }
 }
@@ -53,7 +53,7 @@ fn try_listing(job: Job) -> Duration {
 
   claim before Ledger.note_failed_listing() { DocumentHost.list failed _ }
 
-  known = Ledger.confidential()
+  known = Ledger.reclassifications()
   remained = Set.of(Ledger.leftovers())
   asked_at = now()
   has_settled = have_earlier_calls_settled()
@@ -69,8 +69,9 @@ fn try_listing(job: Job) -> Duration {
   Ledger.note_leftovers(files, remained)
   record_other_minutes(files, asked_at)
   Ledger.account_for_minutes(known)
+  Ledger.account_for_repeats(known)
   Ledger.note_listing()
-  if has_settled and Ledger.confidential_count() > known.size { return 0s }
+  if has_settled and Ledger.reclassifications() > known { return 0s }
 
   Ledger.set_survey(if has_settled { :complete } else { ledger.survey_under_way })
   job.poll

@@ -166,7 +166,7 @@ fn try_remove(job: Job, name: Str) {
 
   claim before DocumentHost.remove(_, removed) { removed == name }
 
-  known = Ledger.confidential()
+  known = Ledger.reclassifications()
   began_at = now()
   job.host.remove(name) catch trouble {
     if trouble.may_take_effect { Ledger.expect_late_removal(name, now() + job.settle) }

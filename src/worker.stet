@@ -115,11 +115,11 @@ fn wind_down(job: Job) -> Answer? {
     gave_up = not withdrawing.wait_while_moving(job, files_to_remove, is_wound_down)
 
     // The earlier answer is stale, and the agenda may have gone down during the wait.
-    known = Ledger.confidential_count()
+    known = Ledger.reclassifications()
     latest = look_at_agenda(job)
     if tasks.is_canceled() { break }
     answer = latest
-    if gave_up and Ledger.confidential_count() == known { break }
+    if gave_up and Ledger.reclassifications() == known { break }
   }
 
   answer
