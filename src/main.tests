@@ -2184,6 +2184,64 @@ test "however often an item is reclassified, its files are withdrawn each time" 
   })
 }
 
+// ## Another run's late upload
+
+test "a stopped run's upload that lands within the settling time is withdrawn" {
+  name = each("2_advice.txt", "minutes.html")
+  watch = each(40s, if name == "minutes.html" { 14s } else { 4s })
+  with_example(() => {
+    first = start_watching("--settle 10s --watch {watch.seconds()}s")
+    Peers.inject("PUT {name}", :land_after(6s))
+    second = start_command("packet --settle 10s")
+    expect becomes_true(20s, () => Peers.has_call_in_transit())
+    second.signal(:kill)
+    Peers.classify("2", "confidential")
+
+    expect first.wait_for_exit(10s) is none
+    expect first.wait_for_exit(1m) == 0 and first.stdout() == published_without_item_2()
+    expect_only_item_1_is_out()
+  })
+}
+
+test "one more listing follows the settling time, and changes nothing if it finds nothing" {
+  with_example(() => {
+    process = start_watching("--settle 10s --watch 20s")
+    withhold_item_2(process)
+    Peers.forget_calls()
+    wait(9s)
+    expect Peers.count("GET m1") == 0
+    expect process.wait_for_exit(1m) == 0 and process.stdout() == published_without_item_2()
+    expect Peers.count("GET m1") == 1 and sent_names().is_empty() and removals_sent() == 0
+  })
+}
+
+test "a signal that comes before that listing ends the run at once, with the general warning" {
+  watch = each("20s", "3s")
+  with_example(() => {
+    process = start_watching("--settle 10s --watch {watch}")
+    withhold_item_2(process)
+    wait(1s)
+    process.signal(:int)
+    expect process.wait_for_exit(1s) == 4 and process.stdout().contains(general_warning)
+    expect_only_item_1_is_out()
+  })
+}
+
+test "if that listing fails, it's tried until the watch is over and 20 s have passed" {
+  (watch, ends_after) = each((20s, 30s), (60s, 58s))
+  with_example(() => {
+    process = start_watching("--settle 10s --watch {watch.seconds()}s")
+    withhold_item_2(process)
+    Peers.forget_calls()
+    set_health("GET m1", :fails)
+    expect process.wait_for_exit(ends_after - 1s) is none and process.wait_for_exit(2s) == 4
+    expect process.stdout().starts_with(published_without_item_2())
+    expect process.stdout().contains("{general_warning}: the host's files can't be listed")
+    expect Peers.count("GET m1") >= (ends_after - 10s).seconds() / 2 and removals_sent() == 0
+    expect_only_item_1_is_out()
+  })
+}
+
 // ## Whatever fails
 
 // Whether a file on the host gives away an item, going by its contents.
