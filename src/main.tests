@@ -2242,6 +2242,58 @@ test "if that listing fails, it's tried until the watch is over and 20 s have pa
   })
 }
 
+// What another run was sending.
+type Straggler = attachment | new_attachment | same_minutes | other_minutes
+
+// It lands this many tenths of the settling time after its item becomes confidential.
+type Tenths = Int where 1 <= it <= 10
+
+test "whatever lands within the settling time is withdrawn, unless the clerk is warned" (
+  straggler: Straggler,
+  tenths: Tenths,
+  settle: Gap,
+  watch: Gap,
+  follows_another: Gap?,
+  are_checks_slow: Bool,
+  listing: Health,
+  stop_after: Gap?,
+) {
+  set_time_limit(120s)
+  with_example(() => {
+    lead = follows_another else 0
+    process = start_watching("--settle {settle}s --watch {lead + watch}s")
+    (name, file) = match straggler {
+      :attachment => ("2_advice.txt", copy Peers.hosted["2_advice.txt"])
+      :new_attachment => ("2_more.txt", services.Stored { items: ["2"], body: "some advice" })
+      :same_minutes => ("minutes.html", copy Peers.hosted["minutes.html"])
+      :other_minutes => ("minutes.html", services.Stored { items: ["2"], body: "Settled." })
+    }
+
+    if lead > 0 { Peers.classify("3", "confidential") }
+    wait(1s * lead)
+    if are_checks_slow { set_health("HEAD 2_advice.txt", :slow) }
+    Peers.classify("2", "confidential")
+    wait(100ms * settle * tenths)
+    Peers.put(name, file)
+    set_health("GET m1", listing)
+
+    is_stopped = stop_after is some(seconds) and process.wait_for_exit(1s * seconds) is none
+    if is_stopped { process.signal(:term) }
+    exit_code = process.wait_for_exit(5m)
+    if listing is :fails | :hangs or (is_stopped and exit_code == 4) {
+      expect exit_code == 4 and process.stdout().contains(general_warning)
+      return
+    }
+
+    expect not Peers.names_in_the_end().any(hosted => shows(hosted, "2"))
+    expect exit_code is some(0 | 1)
+    if not is_stopped and straggler is not :other_minutes {
+      expect exit_code == 0 and process.stdout() == published_without_item_2()
+      expect_only_item_1_is_out()
+    }
+  })
+}
+
 // ## Whatever fails
 
 // Whether a file on the host gives away an item, going by its contents.
