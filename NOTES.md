@@ -15,12 +15,13 @@
    exposed. With no listing, that includes the files that are only supposed to be there.
 6. The minutes give away nothing about a withheld item but its number.
 7. A listing that fails never keeps confidential minutes on the host. The one limit is that a listing
-   that works ends the supposing, apart from a superseded run's rule in README.md. So another run's upload
-   that lands after the last good listing gets only the general warning.
+   that works ends the supposing, apart from a superseded run's rule in README.md and an item that's
+   confidential a second time. So another run's upload that lands after the last good listing gets only
+   the general warning, if a listing was still owed. Once a reclassification's follow-up has worked, such
+   an upload can go unnoticed.
 8. If the minutes, or an attachment in my packet, may still show an item that's known to be
    confidential, the report gives me that file's link, whichever run put it there and however this run
-   ends. This has the same limit: another run's upload that lands after the last good listing gets only
-   the general warning.
+   ends. This has the same limit for another run's upload that lands after the last good listing.
 9. A run that has been superseded, or whose new minutes have failed, still withdraws whatever becomes
    confidential during its watch, or tells me which files may still be exposed.
 10. A run that has seen another run's minutes replace its own never sends minutes again.
@@ -85,6 +86,15 @@
   New minutes, and the end of the run, wait up to 20 s for that. If it fails, the report has the general
   warning, and nothing is supposed but the minutes that superseded the run, and the files of an item that's
   confidential a second time.
+- An item that a run has never seen as public gets no follow-up. The wait at the start of the run covers
+  one that was already confidential.
+- Any listing that's asked for once a follow-up is due serves as it. One that works also clears the general
+  warning of a listing that failed earlier.
+- The 20 s for which a follow-up is tried count from when it's due. The end of a run waits for that first, and
+  then for the removals.
+- After a signal there are no more follow-ups, even for a reclassification that's seen while the run is ending.
+- A follow-up's minutes are replaced even after the watch, or after new minutes have failed. But a
+  reclassification that's seen after the watch gets no new minutes itself.
 - A file that's being withdrawn because a listing failed has to be confirmed gone, even if a later
   listing doesn't have it.
 - With no listing, each item that becomes confidential has the minutes withdrawn again, even if they

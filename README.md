@@ -32,17 +32,27 @@ A canceled upload may still land, so its file is removed at every poll until the
 passed, and only then counts as gone. The minutes also wait that long from the start of a run, in case
 an earlier run was killed with calls on their way.
 
+Another run's upload may land late too. So once the settling time has passed since an item was seen to go
+from public to confidential, the host is listed once more. That's the reclassification's *follow-up*.
+- Confidential files that it shows are withdrawn. Minutes among them are replaced, unless the run is superseded.
+- The end of the run waits for it, and new minutes don't.
+- If it fails, nothing is supposed. It's repeated at each poll, until the watch is over and it has been tried
+  for 20 s. If it never works, or a signal comes first, the report has the general warning, and the exit
+  code is 4 or 3.
+
+**The limit:** another run's upload that lands after the follow-up can go unnoticed.
+
 A run whose first minutes can't be published ends without watching. Once it has said that they're
 published, only a signal cuts the watch short. If new minutes can't go out, it says why at once, names
 any files that may still be exposed, and goes on withdrawing. The next reclassification tries the minutes
-afresh, and nothing else does. The report and the exit code go by how things stand at the end.
+afresh, as does a follow-up that finds confidential ones. The report and the exit code go by how things stand at the end.
 
 Ctrl-C, SIGTERM and SIGHUP stop the publishing, and let the withdrawals finish. A second Ctrl-C reports
 at once. Running the command again also withdraws what earlier runs left.
 
 | Exit code | Meaning |
 |-|-|
-| 0 | The minutes are published, and nothing confidential is left on the host |
+| 0 | The minutes are published, and nothing confidential is known to be left on the host |
 | 1 | Publishing didn't finish, the run was superseded or `--amend` left a leftover, and nothing known to be confidential is left |
 | 2 | The packet, an option or a setting is wrong, and nothing was sent |
 | 3 | **The confidential files in the report may still be exposed** |
@@ -130,7 +140,7 @@ confidential, even one that the packet no longer has, and all of the packet's at
 
 So without a listing, the report may name files that were never there, and can't name files that the
 packet doesn't. It has a general warning for those, and the exit code is 4 if no file is listed. That
-warning is also all there is for another run's upload that lands after the last listing that worked.
+warning is also all there is for another run's upload that only a listing that failed could have shown.
 
 ## The services
 Each call has its service's bearer token, except a HEAD, which follows a link as the public would.

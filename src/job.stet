@@ -40,10 +40,11 @@ pub fn Job.check_agenda(self) -> Answer {
 
 fn withhold_confidential(answer: Answer) {
   claim every item in answer.confidential() { Ledger.withhold(item: item) called }
-  claim before Ledger.withhold(item) { answer.confidential().has(item) }
+  claim before Ledger.withhold(item, _) { answer.confidential().has(item) }
 
+  seen_at = now()
   for item in answer.confidential() {
-    if Ledger.withhold(item) {
+    if Ledger.withhold(item, seen_at) {
       ledger.changed.wake_all()
       say("Item {item} is confidential.")
     }

@@ -3,8 +3,8 @@ import tasks
 import ./host { Digest, ListedFile }
 import ./packet { Item }
 
-// Woken when an item becomes confidential, when the run publishes, is superseded or stops amending,
-// and when the exposed files, the leftovers or the survey change.
+// Woken when an item becomes confidential, when the run publishes, is superseded or is told to
+// stop, and when the exposed files, the leftovers, the survey or the follow-ups change.
 pub const changed = tasks.Notify.new()
 
 pub shared port Ledger = Records {
@@ -47,6 +47,14 @@ pub shared port Ledger = Records {
   account_for_repeats,
   note_failed_relisting,
   other_minutes,
+  news,
+  awaited_follow_ups,
+  removals_count_from,
+  note_follow_up,
+  note_failed_follow_up,
+  abandon_follow_ups,
+  stop_following_up,
+  follow_up_problem,
   note_leftovers,
   leftovers,
   is_amending,
@@ -100,12 +108,25 @@ type Authorship {
 type Reclassifications {
   count: Int = 0,
   latest: Map<Text, Int> = Map(),  // for each item
-  reopened: Set<Text> = Set(),     // the withheld items that have been seen as public since
+  public: Set<Text> = Set(),       // the items that have been seen as public since their latest
 }
 
 fn Reclassifications.is_since(self, item: Str, known: Int) -> Bool {
   @latest.get(item) is some(number) and number > known
 }
+
+// Another run's upload can land for the settling time after an item stops being public. So the host
+// is listed once more when that time has passed, which is the reclassification's follow-up.
+type FollowUps {
+  owed: List<MonotonicTime> = [],  // when each reclassification was seen that hasn't had one
+  is_abandoned: Bool = false,      // until the next reclassification
+  is_stopped: Bool = false,        // for good
+  problem: Text? = none,           // why the latest listing failed, if it did
+  recalls: Int = 0,                // how many have shown minutes with a confidential item
+}
+
+// Counts of what calls for new minutes.
+pub data News { reclassifications: Int, recalls: Int }
 
 pub type Records {
   packet_items: List<Item>,
@@ -117,6 +138,7 @@ pub type Records {
   hosted: Map<Text, HostedFile> = Map(),
   late_removals: Map<Text, MonotonicTime> = Map(),
   surveyed: Survey = survey_under_way,
+  follow_ups: FollowUps = FollowUps {},
   minutes: Authorship = Authorship {},
   attached: Set<Text>,  // the names of the packet's attachments
   amends: Bool,
@@ -198,8 +220,9 @@ spec fn Records.presumes(self, id: Str) -> Bool {
 
 // Returns true if that's a reclassification. The item stays withheld, whatever the agenda says
 // later.
-pub fn Records.withhold(edit self, item: Str) -> Bool {
-  claim result == (not (old @withheld).has(item) or (old @seen).reopened.has(item))
+pub fn Records.withhold(edit self, item: Str, seen_at: MonotonicTime) -> Bool {
+  claim result == (not (old @withheld).has(item) or (old @seen).public.has(item))
+  claim if (old @seen).public.has(item) { @follow_ups.owed.has(seen_at) }
   claim every id: Text { @withheld.has(id) == (id == item or (old @withheld).has(id)) }
   claim if @listing is not :failed and not @are_own_minutes_gone() {
     identical(@hosted, old @hosted)
@@ -212,8 +235,14 @@ pub fn Records.withhold(edit self, item: Str) -> Bool {
   // Another run may have added to the item since the host was listed.
   claim if result { @surveyed is :incomplete(_) and @minutes.unlisted.has(item) }
 
-  is_repeat = @seen.reopened.swap_remove(item)
-  if not @withheld.add(item) and not is_repeat { return false }
+  was_public = @seen.public.swap_remove(item)
+  is_repeat = not @withheld.add(item)
+  if is_repeat and not was_public { return false }
+
+  if was_public {
+    _ = @follow_ups.owed.push_unique(seen_at)
+    @follow_ups.is_abandoned = false
+  }
 
   @seen.count += 1
   @seen.latest[item] = @seen.count
@@ -230,11 +259,11 @@ pub fn Records.withhold(edit self, item: Str) -> Bool {
 // than any since, so it says nothing about their items.
 pub fn Records.note_public(edit self, items: [Text], known: Int) {
   claim every item in items {
-    if @withheld.has(item) and not @seen.is_since(item, known) { @seen.reopened.has(item) }
+    if not @seen.is_since(item, known) { @seen.public.has(item) }
   }
 
   for item in items {
-    if @withheld.has(item) and not @seen.is_since(item, known) { _ = @seen.reopened.add(item) }
+    if not @seen.is_since(item, known) { _ = @seen.public.add(item) }
   }
 }
 
@@ -610,6 +639,63 @@ pub fn Records.other_minutes(self) -> OtherMinutes? {
   if calls_settle_at < seen_at { :left_alone } else { :in_doubt }
 }
 
+// ## Follow-ups
+
+pub fn Records.news(self) -> News {
+  News { reclassifications: @seen.count, recalls: @follow_ups.recalls }
+}
+
+// When each reclassification was seen whose follow-up is still to be tried for, oldest first.
+pub fn Records.awaited_follow_ups(self) -> List<MonotonicTime> {
+  if @follow_ups.is_abandoned or @follow_ups.is_stopped { [] } else { @follow_ups.owed }
+}
+
+// A listing looks for what landed before a reclassification, or before its follow-up was due. A
+// removal that began any earlier could have missed what the listing shows.
+pub fn Records.removals_count_from(
+  self,
+  asked_at: MonotonicTime,
+  settle: Duration,
+) -> MonotonicTime {
+  @follow_ups.owed
+      .map(seen_at => if seen_at + settle <= asked_at { seen_at + settle } else { seen_at })
+      .max()
+    else MonotonicTime.distant_past()
+}
+
+// Takes note of a listing that follows up the reclassifications that had been seen by `seen_by`.
+pub fn Records.note_follow_up(edit self, files: [ListedFile], seen_by: MonotonicTime) {
+  claim every seen_at in old @follow_ups.owed {
+    seen_at <= seen_by or @follow_ups.owed.has(seen_at)
+  }
+
+  claim identical(self, Records { ..old self, follow_ups: @follow_ups })
+
+  @follow_ups.problem = none
+  if @follow_ups.is_stopped or not @follow_ups.owed.any(seen_at => seen_at <= seen_by) { return }
+
+  @follow_ups.owed.retain(seen_at => seen_at > seen_by)
+  if files.any(file => file.name == host.minutes_name and file.items.any(id => @withheld.has(id))) {
+    @follow_ups.recalls += 1
+  }
+}
+
+pub fn Records.note_failed_follow_up(edit self, take problem: Text) {
+  @follow_ups.problem = problem
+}
+
+pub fn Records.abandon_follow_ups(edit self) { @follow_ups.is_abandoned = true }
+
+pub fn Records.stop_following_up(edit self) { @follow_ups.is_stopped = true }
+
+// Why a reclassification hasn't had its follow-up, if one hasn't.
+pub fn Records.follow_up_problem(self) -> Text? {
+  claim (result is none) == @follow_ups.owed.is_empty()
+
+  if @follow_ups.owed.is_empty() { return none }
+  @follow_ups.problem else "it wasn't listed again once the last reclassification had settled"
+}
+
 // ## Leftovers
 
 // Takes note of the listed files that the packet doesn't account for. Once the run's minutes are
@@ -700,7 +786,7 @@ fn after_early_removal(
   lands_at: MonotonicTime,
   removed_at: MonotonicTime,
 ) -> Records {
-  _ = records.withhold(item)
+  _ = records.withhold(item, removed_at)
   records.record_file(name, [item], lands_at)
   _ = records.confirm_removal(name, removed_at)
   records
@@ -708,11 +794,16 @@ fn after_early_removal(
 
 // Another harm: an item becomes confidential in a run that has had no listing, and the run ends
 // without naming a file that could show it.
-pub proof fn an_unlisted_file_is_named(records: Records, item: Item, listing_then_fails: Bool) {
+pub proof fn an_unlisted_file_is_named(
+  records: Records,
+  item: Item,
+  seen_at: MonotonicTime,
+  listing_then_fails: Bool,
+) {
   require records.listing is not :received
   require records.packet_items.has(item) and not records.withheld.has(item.id)
 
-  spec reported = after_withholding(records, item.id, listing_then_fails)
+  spec reported = after_withholding(records, item.id, seen_at, listing_then_fails)
   claim reported.is_exposed(host.minutes_name)
   claim every file in item.files() { reported.is_exposed(file.hosted_name()) }
 
@@ -720,8 +811,13 @@ pub proof fn an_unlisted_file_is_named(records: Records, item: Item, listing_the
   prove every file in item.files() { reported.holds(file.hosted_name(), item.id) }
 }
 
-fn after_withholding(take records: Records, id: Str, listing_then_fails: Bool) -> Records {
-  _ = records.withhold(id)
+fn after_withholding(
+  take records: Records,
+  id: Str,
+  seen_at: MonotonicTime,
+  listing_then_fails: Bool,
+) -> Records {
+  _ = records.withhold(id, seen_at)
   if listing_then_fails { records.note_failed_listing() }
   records.at_worst()
 }
@@ -740,7 +836,7 @@ pub proof fn superseding_hides_nothing(
 }
 
 fn after_both(take records: Records, id: Str, digest: Digest, seen_at: MonotonicTime) -> Records {
-  _ = records.withhold(id)
+  _ = records.withhold(id, seen_at)
   records.note_served(digest, seen_at)
   records.at_worst()
 }

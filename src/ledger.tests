@@ -7,14 +7,14 @@ test "a file is exposed once any item in it is confidential" {
   records.record_file("minutes", ["1", "2"], second(0))
   expect records.exposed().is_empty()
 
-  expect records.withhold("2")
-  expect not records.withhold("2")
+  expect records.withhold("2", second(0))
+  expect not records.withhold("2", second(0))
   expect records.exposed() == ["2_b", "minutes"]
 }
 
 test "only a removal that begins after the last upload could land is final" {
   var records = Records.new([], second(0))
-  _ = records.withhold("1")
+  _ = records.withhold("1", second(0))
   records.record_file("1_a", ["1"], second(30))
   records.record_file("1_a", ["1"], second(2))  // A retry succeeds, but the first try is still out.
 
@@ -28,7 +28,7 @@ test "new minutes don't hide what the old ones disclosed" {
   var records = Records.new([], second(0))
   records.record_file("minutes", ["1", "2"], second(0))
   records.record_file("minutes", ["1"], second(1))
-  _ = records.withhold("2")
+  _ = records.withhold("2", second(0))
   expect records.is_exposed("minutes")
 }
 
@@ -39,37 +39,37 @@ const two_items: List<Item> = [
 
 test "a failed listing exposes the minutes and attachments of items withheld before or after it" {
   var records = Records.new(two_items, second(30))
-  _ = records.withhold("2")
+  _ = records.withhold("2", second(0))
   expect records.exposed().is_empty()
 
   records.note_failed_listing()
   expect records.exposed().sorted() == ["2_b", "2_c", "minutes.html"]
 
-  _ = records.withhold("9")
-  _ = records.withhold("1")
+  _ = records.withhold("9", second(0))
+  _ = records.withhold("1", second(0))
   expect records.exposed().sorted() == ["1_a", "2_b", "2_c", "minutes.html"]
   expect records.files()["minutes.html"].items == ["2", "9", "1"]
 }
 
 test "a supposed file is gone once it's removed after an earlier run's calls have settled" {
   var records = Records.new(two_items, second(30))
-  _ = records.withhold("9")
+  _ = records.withhold("9", second(0))
   records.note_failed_listing()
   expect not records.confirm_removal("minutes.html", second(30))
   expect records.confirm_removal("minutes.html", second(31))
 
-  _ = records.withhold("9")
+  _ = records.withhold("9", second(0))
   records.note_failed_listing()
   expect records.exposed().is_empty()
 }
 
 test "a listing ends the guessing, but what was supposed still has to be removed" {
   var records = Records.new(two_items, second(30))
-  _ = records.withhold("1")
+  _ = records.withhold("1", second(0))
   records.note_failed_listing()
   records.note_listing()
   records.note_failed_listing()
-  _ = records.withhold("2")
+  _ = records.withhold("2", second(0))
   expect records.exposed().sorted() == ["1_a", "minutes.html"]
 }
 

@@ -793,7 +793,7 @@ test "a shutdown stops the publishing, and still withdraws a straggler" {
     process.signal(signal)
     wait(1s)
     process.signal(repeated)
-    expect process.wait_for_exit(40s) == 1
+    expect process.wait_for_exit(40s) == 4 and process.stdout().contains(general_warning)
     expect process.stdout().starts_with("Publishing didn't finish: it was told to stop\n")
     expect Peers.names_in_the_end() == ["1_map.pdf"]
   })
@@ -921,7 +921,8 @@ test "a long withdrawal begins with the minutes, and isn't given up while it's g
     expect Peers.count("DELETE minutes.html") == 1
 
     // Eight at a time, they take 48 s, and the run gives up after 33 s without progress.
-    expect process.wait_for_exit(50s) == 1 and Peers.names_in_the_end() == ["2_advice.pdf"]
+    expect process.wait_for_exit(50s) == 4 and listed_in(process.stdout()).is_empty()
+    expect Peers.names_in_the_end() == ["2_advice.pdf"]
   })
 }
 
@@ -971,7 +972,7 @@ test "whatever a later run added, the run that's still watching withdraws it or 
       expect exit_code == 4 and watcher.stdout().contains(general_warning)
     } else {
       expect not Peers.names_in_the_end().any(name => shows(name, "2"))
-      expect exit_code == if is_stopped or is_superseded { 1 } else { 0 }
+      expect exit_code == if is_stopped { 4 } else if is_superseded { 1 } else { 0 }
     }
 
     if is_stopped or is_superseded {
@@ -1271,7 +1272,7 @@ test "minutes that came since the last poll are neither removed nor overwritten"
     wait(50s)
     Peers.classify(item, "confidential")
     publish_other_minutes()
-    expect process.wait_for_exit(11s) == 1 and process.stdout().starts_with(replaced)
+    expect process.wait_for_exit(13s) == 1 and process.stdout().starts_with(replaced)
     expect Peers.count("PUT minutes.html") == 1 and Peers.count("DELETE minutes.html") == 0
   })
 }
@@ -2238,6 +2239,48 @@ test "if that listing fails, it's tried until the watch is over and 20 s have pa
     expect process.stdout().starts_with(published_without_item_2())
     expect process.stdout().contains("{general_warning}: the host's files can't be listed")
     expect Peers.count("GET m1") >= (ends_after - 10s).seconds() / 2 and removals_sent() == 0
+    expect_only_item_1_is_out()
+  })
+}
+
+test "a superseded run supposes nothing if that listing fails" {
+  scene(() => {
+    first = supersede_long_watch()
+    Peers.classify("3", "confidential")
+    expect becomes_true(3s, () => first.stderr().contains("Item 3 is confidential"))
+    set_health("GET m1", :fails)
+    expect first.wait_for_exit(1m) == 4 and first.stdout().contains(general_warning)
+    expect removals_sent() == 0 and listed_in(first.stdout()).is_empty()
+  })
+}
+
+test "once that listing works, it makes up for those that failed before it" {
+  settle = each("2s", "30s")
+  with_example(() => {
+    process = start_watching("--settle {settle} --watch 40s")
+    set_health("GET m1", :fails)
+    Peers.classify("2", "confidential")
+    wait(35s)
+    put_file("2_more.txt", ["2"])
+    Peers.recover()
+    expect process.wait_for_exit(1m) == 0 and process.stdout() == published_without_item_2()
+    expect_only_item_1_is_out()
+  })
+}
+
+test "each reclassification has its own listing, and a later one doesn't put it off" {
+  with_example(() => {
+    process = start_watching("--settle 10s --watch 40s")
+    withhold_item_2(process)
+    wait(4s)
+    Peers.classify("3", "confidential")
+    wait(4s)
+    put_file("2_more.txt", ["2"])
+    wait(3s)
+    expect not Peers.hosted.has("2_more.txt")
+
+    put_file("3_more.txt", ["3"])
+    expect process.wait_for_exit(1m) == 0
     expect_only_item_1_is_out()
   })
 }

@@ -3,18 +3,19 @@ import tasks
 import ./exposure { name_exposed_files }
 import ./host { Digest, DocumentHost, Trouble }
 import ./job { Job, is_recorded, retrying }
-import ./ledger { Ledger }
+import ./ledger { Ledger, News }
 import ./minutes { Edition }
 import ./packet { Attachment }
 import ./progress { say }
 import ./succession
+import ./survey
 import ./withdrawing
 
 pub const told_to_stop = "it was told to stop"
 
 // Publishes the minutes, and then tries again after each reclassification, until the time to watch
-// is over. `stored` has what was uploaded for every item that isn't confidential. Returns why the
-// latest try failed, if it did.
+// is over, and after each follow-up that finds confidential minutes. `stored` has what was uploaded
+// for every item that isn't confidential. Returns why the latest try failed, if it did.
 pub fn publish_and_watch(job: Job, stored: Map<Text, Digest>) -> Text? {
   // Once the minutes have been published, no failure ends the watch.
   claim if fails { publish never returned _ }
@@ -22,11 +23,8 @@ pub fn publish_and_watch(job: Job, stored: Map<Text, Digest>) -> Text? {
   var known = publish(job, stored), problem: Text? = none
   deadline = Clock.monotonic() + job.watch
   loop {
-    if not wait_for_news(known, deadline - Clock.monotonic()) {
-      // A last look, while there's still time to replace the minutes. If the agenda is down, the
-      // minutes stay as they are.
-      _ = job.check_agenda() catch _ { return problem }
-      if Ledger.reclassifications() == known { return problem }
+    if not wait_for_news(known, deadline - Clock.monotonic()) and not has_late_news(job, known) {
+      return problem
     }
 
     if Ledger.is_superseded() {
@@ -42,32 +40,47 @@ pub fn publish_and_watch(job: Job, stored: Map<Text, Digest>) -> Text? {
       problem = trouble.reason
       say("Warning: can't publish new minutes: {trouble.reason}.")
       name_exposed_files(job)
-      Ledger.reclassifications()
+      Ledger.news()
     }
   }
 }
 
-// Returns how many reclassifications there had been for the edition that went out.
-fn publish(job: Job, stored: Map<Text, Digest>) -> Int {
+// Whether the minutes still have to be replaced, now that the time to watch is over.
+fn has_late_news(job: Job, known: News) -> Bool {
+  // A last look at the agenda. If it's down, the minutes stay as they are.
+  _ = job.check_agenda() catch _ {}
+  if Ledger.news() != known { return true }
+
+  tasks.cancel_when(
+    () => survey.wait_for_follow_ups(job),
+    () => {
+      _ = ledger.changed.wait_until(forever, () => Ledger.news().recalls > known.recalls)
+    },
+  )
+  Ledger.news().recalls > known.recalls
+}
+
+// Returns the news that the edition that went out took account of.
+fn publish(job: Job, stored: Map<Text, Digest>) -> News {
   // Each edition is made from the packet, and from what the ledger last said was confidential.
   claim before try_publish(_, sent, _) {
     last Ledger.confidential returned known and sent == minutes.edition(job.packet, known)
   }
 
   loop {
-    known = Ledger.reclassifications()
+    known = Ledger.news()
     edition = minutes.edition(job.packet, Ledger.confidential())
 
-    // A reclassification cancels the work on this edition, and isn't counted as a failure.
+    // News cancels the work on this edition, and isn't counted as a failure.
     tasks.cancel_when(
       () => publish_edition(job, edition, stored),
       () => { _ = wait_for_news(known, forever) },
     ) catch trouble {
-      if Ledger.reclassifications() > known and not Ledger.is_superseded() { continue }
+      if Ledger.news() != known and not Ledger.is_superseded() { continue }
       fail trouble
     }
 
-    Ledger.account_for_minutes(known)
+    Ledger.account_for_minutes(known.reclassifications)
     say("Published the minutes.")
     return known
   }
@@ -197,10 +210,7 @@ fn check_attachment(job: Job, file: Attachment, stored: Map<Text, Digest>) {
   }
 }
 
-// Returns true as soon as there are more than `known` reclassifications, or the run is superseded.
-fn wait_for_news(known: Int, timeout: Duration) -> Bool {
-  ledger.changed.wait_until(
-    timeout,
-    () => Ledger.reclassifications() > known or Ledger.is_superseded(),
-  )
+// Returns true as soon as there's more news than `known`, or the run is superseded.
+fn wait_for_news(known: News, timeout: Duration) -> Bool {
+  ledger.changed.wait_until(timeout, () => Ledger.news() != known or Ledger.is_superseded())
 }

@@ -8,16 +8,53 @@ import ./ledger { Ledger }
 // How long to try for a listing after a reclassification. The new minutes wait meanwhile.
 const relisting_limit = 20s
 
+// How long to try for a follow-up, if the watch doesn't last longer.
+const follow_up_limit = 20s
+
 // Runs until it's canceled.
 pub fn find_other_runs_files(job: Job) {
   _ = list_until_complete(job)
-  while not tasks.is_canceled()
-      and ledger.changed.wait_until(forever, () => Ledger.survey() is :incomplete(_)) {
+  loop {
+    // The listings for a new reclassification also serve as any follow-up that's due meanwhile.
+    tasks.cancel_when(
+      () => follow_up(job),
+      () => {
+        _ = ledger.changed.wait_until(forever, () => Ledger.survey() is :incomplete(_))
+      },
+    )
+    if tasks.is_canceled() { return }
+
     known = Ledger.reclassifications()
     was_listed =
       tasks.cancel_when(() => list_until_complete(job), () => { _ = tasks.sleep(relisting_limit) })
     if not was_listed and Ledger.reclassifications() == known { Ledger.abandon_survey() }
     ledger.changed.wake_all()
+  }
+}
+
+// Lists the host's files once the settling time has passed since each reclassification. Runs until
+// it's canceled.
+fn follow_up(job: Job) {
+  var pause = 0s
+  while tasks.sleep(pause) is :woke
+      and ledger.changed.wait_for_item(() => Ledger.awaited_follow_ups().first()) is :ok(seen_at) {
+    pause = seen_at + job.settle - now()
+    if pause > 0s { continue }
+
+    pause = try_listing(job) catch _ { return }
+    ledger.changed.wake_all()
+  }
+}
+
+// Once the watch is over, waits until the follow-ups have worked, or have been tried for long
+// enough.
+pub fn wait_for_follow_ups(job: Job) {
+  while Ledger.awaited_follow_ups().last() is some(seen_at) {
+    time_left = seen_at + job.settle + follow_up_limit - now()
+    has_moved =
+      ledger.changed.wait_until(time_left, () => Ledger.awaited_follow_ups().last() != seen_at)
+    if tasks.is_canceled() { return }
+    if not has_moved { Ledger.abandon_follow_ups() }
   }
 }
 
@@ -44,6 +81,14 @@ fn try_listing(job: Job) -> Duration {
         and after have_earlier_calls_settled returned _ { DocumentHost.list returned _ })
   }
 
+  // A follow-up is a listing that was asked for a whole settling time after its reclassification.
+  claim before Ledger.note_follow_up(files, seen_by) {
+    last DocumentHost.list returned files
+      and last now returned time
+      and seen_by == time - job.settle
+      and after now returned _ { DocumentHost.list returned _ }
+  }
+
   // Each listing is noted as what it was.
   claim after DocumentHost.list(_) returned _ { Ledger.note_listing called }
   claim after DocumentHost.list(_) returned files { Ledger.note_leftovers(files: files) called }
@@ -55,17 +100,24 @@ fn try_listing(job: Job) -> Duration {
 
   known = Ledger.reclassifications()
   remained = Set.of(Ledger.leftovers())
-  asked_at = now()
   has_settled = have_earlier_calls_settled()
+  is_just_follow_up = Ledger.survey() is not :incomplete(_)
+  asked_at = now()
   files = job.host.list() catch trouble {
     if tasks.is_canceled() { fail trouble }
-    Ledger.set_survey(:incomplete(cant_list(trouble)))
     Ledger.note_failed_listing()
-    Ledger.note_failed_relisting(asked_at)
-    return max(job.poll, trouble.retry_after)
+    Ledger.note_failed_follow_up(cant_list(trouble))
+    if not is_just_follow_up {
+      Ledger.set_survey(:incomplete(cant_list(trouble)))
+      Ledger.note_failed_relisting(asked_at)
+    }
+
+    return max(next_pause(job, asked_at), trouble.retry_after)
   }
 
-  record_listed(files)
+  removals_count_from = Ledger.removals_count_from(asked_at, job.settle)
+  Ledger.note_follow_up(files, seen_by: asked_at - job.settle)
+  record_listed(files, removals_count_from)
   Ledger.note_leftovers(files, remained)
   record_other_minutes(files, asked_at)
   Ledger.account_for_minutes(known)
@@ -74,7 +126,14 @@ fn try_listing(job: Job) -> Duration {
   if has_settled and Ledger.reclassifications() > known { return 0s }
 
   Ledger.set_survey(if has_settled { :complete } else { ledger.survey_under_way })
-  job.poll
+  next_pause(job, asked_at)
+}
+
+// It's a poll, unless a follow-up that wasn't due at `asked_at` is due sooner.
+fn next_pause(job: Job, asked_at: MonotonicTime) -> Duration {
+  seen_at = Ledger.awaited_follow_ups().first_where(seen_at => seen_at + job.settle > asked_at)
+    else return job.poll
+  min(job.poll, seen_at + job.settle - now())
 }
 
 // A preview goes by what's on the host now.
@@ -85,21 +144,23 @@ pub fn list_without_settling(job: Job) {
     fail Trouble { reason: cant_list(trouble) }
   }
 
-  record_listed(files)
+  record_listed(files, MonotonicTime.distant_past())
   Ledger.note_leftovers(files, remained: Set())
   Ledger.note_listing()
 }
 
 fn cant_list(trouble: Trouble) -> Text { "the host's files can't be listed: {trouble.reason}" }
 
-fn record_listed(files: [ListedFile]) {
+fn record_listed(files: [ListedFile], removals_count_from: MonotonicTime) {
   // While an earlier run's uploads can land, a removal that began before the listing came could
   // have missed the file, so it mustn't count.
   claim before Ledger.record_file(_, _, dated) {
-    now returned dated or Ledger.earlier_calls_settle_at returned dated
+    last now returned time
+      and last Ledger.earlier_calls_settle_at returned settles_at
+      and dated >= min(time, settles_at)
   }
 
-  landed_by = min(now(), Ledger.earlier_calls_settle_at())
+  landed_by = max(min(now(), Ledger.earlier_calls_settle_at()), removals_count_from - 1us)
   for file in files { Ledger.record_file(file.name, file.items, landed_by) }
 }
 

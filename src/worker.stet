@@ -56,8 +56,8 @@ fn run_tasks(job: Job, signals: SignalQueue) -> (Text?, Answer?) {
   tasks.cancel_when(() => publish_and_wind_down(job, signals), () => guard(job))
 }
 
-// A signal stops the publishing and the amending, but not the withdrawals. Returns what kept the
-// minutes from being published, and the agenda's last answer.
+// A signal stops the publishing, the amending and the follow-ups, but not the withdrawals. Returns
+// what kept the minutes from being published, and the agenda's last answer.
 fn publish_and_wind_down(job: Job, signals: SignalQueue) -> (Text?, Answer?) {
   claim not SignalQueue.next returned some(_) or name_exposed_files returned _
   claim before wait_for_abort(_, _, told) { told or not SignalQueue.next returned some(_) }
@@ -77,6 +77,7 @@ fn wait_for_abort(job: Job, signals: SignalQueue, was_stopped: Bool) {
   if not was_stopped and signals.next() is none { return }
 
   Ledger.stop_amending()
+  Ledger.stop_following_up()
   ledger.changed.wake_all()
 
   // Whoever sent the signal may kill the process before the report, so the list comes now too.
@@ -107,11 +108,12 @@ fn publish(job: Job) -> Text? {
   }
 }
 
-// Every upload has ended by now. Lets the removals finish, and takes a last look at the agenda.
-// Returns the agenda's answer, or none if it couldn't be had.
+// Every upload has ended by now. Lets the follow-ups and the removals finish, and takes a last look
+// at the agenda. Returns the agenda's answer, or none if it couldn't be had.
 fn wind_down(job: Job) -> Answer? {
   var answer = look_at_agenda(job)
-  while not is_wound_down() {
+  while awaits_follow_up() or not is_wound_down() {
+    survey.wait_for_follow_ups(job)
     gave_up = not withdrawing.wait_while_moving(job, files_to_remove, is_wound_down)
 
     // The earlier answer is stale, and the agenda may have gone down during the wait.
@@ -119,7 +121,7 @@ fn wind_down(job: Job) -> Answer? {
     latest = look_at_agenda(job)
     if tasks.is_canceled() { break }
     answer = latest
-    if gave_up and Ledger.reclassifications() == known { break }
+    if gave_up and Ledger.reclassifications() == known and not awaits_follow_up() { break }
   }
 
   answer
@@ -131,6 +133,8 @@ fn look_at_agenda(job: Job) -> Answer? {
 
 fn files_to_remove() -> List<Text> { Ledger.exposed() + Ledger.removable_leftovers() }
 
+fn awaits_follow_up() -> Bool { not Ledger.awaited_follow_ups().is_empty() }
+
 // The survey is only worth waiting for if something is known to be confidential.
 fn is_wound_down() -> Bool {
   files_to_remove().is_empty()
@@ -141,7 +145,7 @@ fn is_wound_down() -> Bool {
 // answered, since there's then no list of the files that are in doubt.
 fn survey_problem(answer: Answer?) -> Text? {
   reason = match Ledger.survey() {
-    :complete => return none
+    :complete => return Ledger.follow_up_problem()
     :incomplete(why) | :abandoned(why) => why
   }
 
