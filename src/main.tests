@@ -2337,6 +2337,32 @@ test "whatever lands within the settling time is withdrawn, unless the clerk is 
   })
 }
 
+// ## Files that were put there by hand
+
+test "a withheld item's attachment is withdrawn or named, whatever items it's listed with" {
+  items: List<Text> = each([], ["1"])
+  options = each("", "--amend")
+  is_refused = each(false, true)
+  with_example(() => {
+    Peers.classify("2", "confidential")
+    put_file("2_advice.txt", items)
+    put_file("notice.txt", [])
+    expect listed_in(finish_preview(start_preview(), 3)) == ["2_advice.txt"]
+
+    if is_refused {
+      Peers.inject("DELETE 2_advice.txt", :status(403), times: 999)
+    }
+
+    run = run_command("{publish} {options}")
+    if is_refused {
+      expect run.exit_code == 3 and exposed_in(run.stdout) == ["2_advice.txt (item 2)"]
+    } else {
+      expect run.exit_code == 0
+      expect Peers.names_in_the_end() == ["1_quotes.txt", "minutes.html", "notice.txt"]
+    }
+  })
+}
+
 // ## Whatever fails
 
 // Whether a file on the host gives away an item, going by its contents.
