@@ -2363,6 +2363,41 @@ test "a withheld item's attachment is withdrawn or named, whatever items it's li
   })
 }
 
+type AgendaItems = List<AgendaItem> where it.size <= 2
+
+test "a file goes with the items that it's listed with, and with the one that attaches it" (
+  quotes: AgendaItems,
+  advice: AgendaItems,
+  unattached: AgendaItems,
+  confidential: AgendaItems,
+  amends: Bool,
+) {
+  set_time_limit(120s)
+  with_example(() => {
+    var withheld = List<Text>()
+    for number in confidential { Peers.classify("{number}", "confidential") }
+    files: List<(Text, Text?, AgendaItems)> = [
+      ("1_quotes.txt", "1", quotes),
+      ("2_advice.txt", "2", advice),
+      ("2_notice.txt", none, unattached),
+    ]
+    for (name, owner, numbers) in files {
+      items = numbers.map(number => "{number}")
+      put_file(name, items)
+      if items.any(is_confidential) or (owner is some(id) and is_confidential(id)) {
+        withheld.push(name)
+      }
+    }
+
+    report = finish_preview(start_preview(), if withheld.is_empty() { 0 } else { 3 })
+    expect listed_in(report) == withheld
+
+    _ = run_command(if amends { "{publish} --amend" } else { publish })
+    for name in withheld { expect Peers.hosted.get(name)?.body != name }
+    if unattached.is_empty() { expect Peers.hosted.has("2_notice.txt") }
+  })
+}
+
 // ## Whatever fails
 
 // Whether a file on the host gives away an item, going by its contents.
