@@ -153,7 +153,9 @@ Each call has its service's bearer token, except a HEAD, which follows a link as
 | Host | `HEAD /meetings/M/NAME` | 200, with the file's SHA-256 in hex as its quoted `ETag`, or else 404 or 410 |
 | Host | `DELETE /meetings/M/NAME` | 200, 204 or 404 |
 
-The minutes are named minutes.html, and an attachment `ITEM_FILENAME`.
+The minutes are named minutes.html, and an attachment `ITEM_FILENAME`. A listed file with the name of one of the
+packet's attachments belongs to that attachment's item, as well as to any that it's listed with. Any other file
+with no items is left alone.
 
 ## How sure it is
 The proofs are about the command's own steps, and about its *ledger*, which is its record of the confidential

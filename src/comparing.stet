@@ -11,6 +11,7 @@ pub fn digest_if_unchanged(job: Job, file: Attachment, listed: HostedFile?) -> D
   claim if succeeds and result is some(digest) {
     listed is some(entry)
       and entry.items == [file.item]
+      and not entry.is_mislabeled
       and last read_digest(_, file) returned digest
       and DocumentHost.check_link(name: file.hosted_name(), digest: digest) returned _
   }
@@ -21,7 +22,7 @@ pub fn digest_if_unchanged(job: Job, file: Attachment, listed: HostedFile?) -> D
   }
 
   entry = try listed
-  if entry.items != [file.item] { return none }
+  if entry.items != [file.item] or entry.is_mislabeled { return none }
 
   job.host.check_link(file.hosted_name(), digest) catch _ { return none }
   digest

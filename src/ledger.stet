@@ -15,6 +15,7 @@ pub shared port Ledger = Records {
   confidential_count,
   is_confidential,
   record_file,
+  record_listed_file,
   confirm_removal,
   confirm_own_minutes,
   confirm_own_attachment,
@@ -66,9 +67,10 @@ pub shared port Ledger = Records {
 
 // A file that may be on the host, or on its way there.
 pub data HostedFile {
-  items: List<Text>,          // every item that a version of it discloses
-  settles_at: MonotonicTime,  // no upload of it can land after this
-  problem: Text? = none,      // why a removal last failed
+  items: List<Text>,            // every item that a version of it discloses
+  settles_at: MonotonicTime,    // no upload of it can land after this
+  problem: Text? = none,        // why a removal last failed
+  is_mislabeled: Bool = false,  // it was listed without the item that attaches it
 }
 
 // Whether the ledger has everything that other runs left on the host.
@@ -140,7 +142,7 @@ pub type Records {
   surveyed: Survey = survey_under_way,
   follow_ups: FollowUps = FollowUps {},
   minutes: Authorship = Authorship {},
-  attached: Set<Text>,  // the names of the packet's attachments
+  attached: Map<Text, Text>,  // the item of each of the packet's attachments, by its name
   amends: Bool,
   left_over: Set<Text> = Set(),
   cleared: Set<Text> = Set(),  // the leftovers that were public when they were confirmed gone
@@ -177,7 +179,8 @@ pub fn Records.new(
   claim identical(result.packet_items, old packet_items)
   claim result.is_amending() == amends and not result.has_published()
 
-  attached = Set.of(packet_items.flat_map(item => item.files()).map(file => file.hosted_name()))
+  files = packet_items.flat_map(item => item.files())
+  attached = Map.of(files, file => (file.hosted_name(), Text(file.item)))
   Records { packet_items, earlier_calls_settle, attached, amends }
 }
 
@@ -290,6 +293,26 @@ pub fn Records.record_file(edit self, name: Str, items: [Text], settles_at: Mono
   edit entry = @hosted.get_or_insert(name, HostedFile { items: [], settles_at })
   for item in items { _ = entry.items.push_unique(item) }
   entry.settles_at = max(entry.settles_at, settles_at)
+}
+
+// A file that has an attachment's name belongs to that attachment's item, however it's listed.
+pub fn Records.record_listed_file(edit self, listed: ListedFile, settles_at: MonotonicTime) {
+  claim @hosted.get(listed.name) is some(file)
+    and file.settles_at >= settles_at
+    and every item in listed.items { file.items.has(item) }
+    and if @attached.get(listed.name) is some(owner) {
+      file.items.has(owner) and (listed.items.has(owner) or file.is_mislabeled)
+    }
+
+  claim forgets_nothing(old @hosted, @hosted)
+
+  @record_file(listed.name, listed.items, settles_at)
+  owner = @attached.get(listed.name) else return
+  if listed.items.has(owner) { return }
+
+  edit file = @hosted.get(listed.name) else panic("it has just been recorded")
+  _ = file.items.push_unique(owner)
+  file.is_mislabeled = true
 }
 
 // Takes note of a removal that began at `began_at` and succeeded. Returns true if the file is now

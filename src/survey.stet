@@ -154,14 +154,14 @@ fn cant_list(trouble: Trouble) -> Text { "the host's files can't be listed: {tro
 fn record_listed(files: [ListedFile], removals_count_from: MonotonicTime) {
   // While an earlier run's uploads can land, a removal that began before the listing came could
   // have missed the file, so it mustn't count.
-  claim before Ledger.record_file(_, _, dated) {
+  claim before Ledger.record_listed_file(_, dated) {
     last now returned time
       and last Ledger.earlier_calls_settle_at returned settles_at
       and dated >= min(time, settles_at)
   }
 
   landed_by = max(min(now(), Ledger.earlier_calls_settle_at()), removals_count_from - 1us)
-  for file in files { Ledger.record_file(file.name, file.items, landed_by) }
+  for file in files { Ledger.record_listed_file(file, landed_by) }
 }
 
 fn record_other_minutes(files: [ListedFile], asked_at: MonotonicTime) {
@@ -172,9 +172,8 @@ fn record_other_minutes(files: [ListedFile], asked_at: MonotonicTime) {
 }
 
 spec fn is_listing_recorded() -> Bool {
-  last DocumentHost.list returned files and every file in files {
-    Ledger.record_file(name: file.name, items: file.items) called
-  }
+  last DocumentHost.list returned files
+    and every file in files { Ledger.record_listed_file(listed: file) called }
 }
 
 fn have_earlier_calls_settled() -> Bool {
