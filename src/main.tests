@@ -2363,6 +2363,20 @@ test "a withheld item's attachment is withdrawn or named, whatever items it's li
   })
 }
 
+test "the minutes don't link to a file that's being withdrawn with another item" {
+  // A refusal makes sure that the removal goes on after the upload.
+  refusals = each(1, 3)
+  with_example(() => {
+    Peers.classify("2", "confidential")
+    put_file("1_quotes.txt", ["2"])
+    Peers.inject("DELETE 1_quotes.txt", :status(403), times: refusals)
+    run = run_command(publish)
+    expect run.exit_code == 1 and run.stdout.contains("the link to roads/quotes.txt doesn't work")
+    expect Peers.names_in_the_end().is_empty()
+    expect run_command(publish).exit_code == 0
+  })
+}
+
 type AgendaItems = List<AgendaItem> where it.size <= 2
 
 test "a file goes with the items that it's listed with, and with the one that attaches it" (
