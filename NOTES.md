@@ -122,5 +122,7 @@
 - An upload counts as `Sent` only if the host said that it was stored.
 - With `--amend`, an attachment that's listed with another item is sent only after the settling time, and
   after any withdrawal of it. Until its link has served the new upload, it counts as that item's file too.
+- Without `--amend`, such an attachment is withdrawn if the other item is confidential, even after its upload.
+  That holds the minutes back, and the next run publishes it.
 - A preview makes three attempts at the listing.
 - A preview has no list of files that aren't confirmed to be public.

@@ -200,7 +200,17 @@ fn check_attachment(job: Job, file: Attachment, stored: Map<Text, Digest>) {
       and DocumentHost.check_link(name: file.hosted_name(), digest: digest) returned _
   }
 
+  claim if succeeds { Ledger.is_exposed(name: file.hosted_name()) returned false }
+
+  // The host may have listed it with another item, and it's withdrawn with any of them.
   name = file.hosted_name()
+  if Ledger.is_exposed(name) {
+    fail Trouble {
+      reason: "the link to {file.path} doesn't work: it's being withdrawn with another item",
+      is_lasting: true,
+    }
+  }
+
   digest = stored.get(name) else panic("an item that was skipped stays confidential")
   retrying(() => job.host.check_link(name, digest)) catch trouble {
     fail Trouble {
