@@ -2412,6 +2412,33 @@ test "a file goes with the items that it's listed with, and with the one that at
   })
 }
 
+// ## A host that limits its rate
+
+// Gives item 2 of the example this many attachments.
+fn attach_to_item_2(count: Size) {
+  paths = List.filled_by(count, at => "legal/{at}.txt")
+  for path in paths { write_file("packet/{path}", "some advice") }
+  write_example(second: paths.map(path => path[..]))
+}
+
+test "a withdrawal from a host that takes five calls a second is done within 45 s" {
+  counting = each(services.Counting.all)
+  with_example(() => {
+    attach_to_item_2(30)
+    process = start_watching("--settle 2s --watch 60s")
+    Peers.limit_rate(services.Limit { rate: 5, counting })
+    Peers.classify("2", "confidential")
+    wait(7s)
+    expect Peers.hosted.has("minutes.html") and not shows("minutes.html", "2")
+    expect Peers.hosted.size > 10
+
+    wait(38s)
+    expect process.stderr().count("Withdrew 2_") == 30
+    expect process.wait_for_exit(1m) == 0 and process.stdout() == published_without_item_2()
+    expect_only_item_1_is_out()
+  })
+}
+
 // ## Whatever fails
 
 // Whether a file on the host gives away an item, going by its contents.

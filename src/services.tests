@@ -25,6 +25,17 @@ pub type Fault =
   | slow_reply(Duration)  // does the work, and responds after this long
   | land_after(Duration)  // never responds, and does the work after this long
 
+// How the host counts calls against a limit on its rate.
+pub type Counting =
+  | by_the_clock  // in each second of its clock
+  | sliding       // in any one second
+  | bucket        // each takes a token, and those come back evenly
+
+pub type Rate = Int where 1 <= it <= 20
+
+// The host takes 20 ms over each call, accepts `rate` a second, and answers the rest with 429.
+pub data Limit { rate: Rate, counting: Counting }
+
 // A call is named by its method and the last part of its path, as in "PUT 1_map.pdf".
 pub shared type Services {
   pub classifications: Map<Text, Text> = Map.of_pairs([("1", "public"), ("2", "public")]),
@@ -39,6 +50,9 @@ pub shared type Services {
   faults: Map<Text, (Fault, Int)> = Map(),
   triggers: Map<Text, Text> = Map(),
   in_transit: List<(Moment, PeerRequest)> = [],
+  limit: Limit? = none,
+  accepted: List<Moment> = [],           // the calls that have counted against the limit
+  refilled_at: Moment = Moment.epoch(),  // when the bucket will be full
 }
 
 pub fn Services.new() -> Services { Services {} }
@@ -60,6 +74,8 @@ pub fn Services.reclassify_at(edit self, call: Str, item: Str) { @triggers[call]
 pub fn Services.inject(edit self, call: Str, fault: Fault, times: Int = 1) {
   @faults[call] = (fault, times)
 }
+
+pub fn Services.limit_rate(edit self, limit: Limit) { @limit = limit }
 
 // Ends every fault and trigger. What's in transit still lands.
 pub fn Services.recover(edit self) {
@@ -107,7 +123,9 @@ pub Services is Peers {
     // A check is only fresh if no cache answers it.
     if request.route[0] is "GET" | "HEAD" { expect request.header("cache-control") == "no-cache" }
 
-    response = match @next_fault(call) {
+    limit = if request.peer == "documents" { @limit } else { none }
+    is_refused = limit is some(allowed) and not @accept(allowed, request.at)
+    var response = match if is_refused { some(Fault.busy(1s)) } else { @next_fault(call) } {
       none => @handle(request)
       some(:status(status)) => FakeResponse { status }
       some(:busy(delay)) => FakeResponse {
@@ -122,6 +140,7 @@ pub Services is Peers {
       }
     }
 
+    if limit is not none { response.delay_ms += 20 }
     delay = 1ms * response.delay_ms
     if call == "GET m1" and response.status == 200 and delay < 10s {
       @listings.push(Listed { made_at: request.at, delivered_at: request.at + delay })
@@ -143,6 +162,23 @@ fn items_in(request: PeerRequest) -> List<Text> {
 pub fn links_in(page: Str) -> List<Text> {
   page.lines()
     .filter_map(line => (try line.cut_text("/meetings/m1/").1).cut('"').0.percent_decode())
+}
+
+fn Services.accept(edit self, limit: Limit, time: Moment) -> Bool {
+  @accepted.retain(at => time - at < 1s)
+  refilled_at = max(@refilled_at, time) + 1s / limit.rate
+  has_room = match limit.counting {
+    :by_the_clock => @accepted.count(at => at.seconds() == time.seconds()) < limit.rate
+    :sliding => @accepted.size < limit.rate
+    :bucket => refilled_at - time <= 1s
+  }
+
+  if has_room {
+    @accepted.push(time)
+    @refilled_at = refilled_at
+  }
+
+  has_room
 }
 
 fn Services.next_fault(edit self, call: Str) -> Fault? {
