@@ -2439,6 +2439,59 @@ test "a withdrawal from a host that takes five calls a second is done within 45 
   })
 }
 
+type FileCount = Int where 1 <= it <= 40
+
+// A fair time for this many calls, which is half as long again as the host needs, after a start.
+fn time_for(calls: Int, limit: services.Limit) -> Duration { 15s + 1500ms * calls / limit.rate }
+
+test "at any rate, a withdrawal takes time in proportion to its files, and the minutes go first" (
+  count: FileCount,
+  limit: services.Limit,
+  is_stopped: Bool,
+) {
+  set_time_limit(120s)
+  with_example(() => {
+    attach_to_item_2(count)
+    process = start_watching("--settle 2s --watch 5m --poll 5s")
+    Peers.limit_rate(limit)
+    Peers.classify("2", "confidential")
+    if is_stopped { process.signal(:term) }
+    wait(12s)
+    expect not Peers.hosted.has("minutes.html") or not shows("minutes.html", "2")
+
+    // An attempt at new minutes takes three calls in a row, and a poll may take a fourth.
+    if limit.rate >= 4 and not is_stopped { expect Peers.hosted.has("minutes.html") }
+
+    wait(time_for(2 * count, limit) - 5s)
+    expect process.stderr().count("Withdrew 2_") >= count
+    expect not Peers.hosted.keys().any(name => shows(name, "2"))
+  })
+}
+
+test "at any rate, a run that finds files to withdraw or remove gets that done, and publishes" (
+  count: FileCount,
+  limit: services.Limit,
+  are_confidential: Bool,
+) {
+  set_time_limit(120s)
+  with_example(() => {
+    write_example(second: [])
+    for at in 0..count { put_file("2_{at}.txt", ["2"]) }
+    if are_confidential { Peers.classify("2", "confidential") }
+    Peers.limit_rate(limit)
+
+    // A leftover's removal takes a third call, to check whose minutes are served.
+    process = start_command("packet --amend --settle 2s --watch 0s --poll 5s")
+    exit_code = process.wait_for_exit(10s + time_for(3 * count, limit))
+    if limit.rate >= 4 {
+      expect exit_code == 0 and Peers.names_in_the_end() == ["1_quotes.txt", "minutes.html"]
+    } else if are_confidential {
+      expect exit_code is some(0 | 1)
+        and not Peers.hosted.keys().any(name => name.starts_with("2_"))
+    }
+  })
+}
+
 // ## Whatever fails
 
 // Whether a file on the host gives away an item, going by its contents.
