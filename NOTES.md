@@ -80,8 +80,16 @@
 - Attachments are removed eight at a time, with the items taking turns, and newly confidential ones
   first. The minutes never wait behind them. If very many removals hang, the run can give up before it
   has tried them all, and the report lists those too.
-- At the end of a run, the worker gives up on removals once none has been confirmed for the settling
-  time, plus one poll, plus 30 s.
+- The host is *busy* if it answers 429, or fails a call with a `Retry-After`. A 429 asks for at least 1 s, and
+  no wait is longer than a minute. A removal or a listing is then repeated after that time, and not at the next
+  poll. Checks of whose minutes are served wait that long too.
+- A removal that a busy host refused also waits, for up to 5 s more, while the minutes, a listing or an upload's
+  last attempt has been refused. A leftover waits for withdrawals in the same way.
+- If only the check of a removal is refused, only the check is repeated, unless an upload could still land.
+- New minutes still get just three attempts. So they fail on a host that won't take an attempt's last calls in a
+  row, such as one that allows two a second.
+- At the end of a run, the worker gives up on removals once none has been confirmed, and no file has had its
+  first DELETE accepted, for the settling time, plus one poll, plus 30 s.
 - Each reclassification has the host listed again, in case a run that overlapped this one added files.
   New minutes, and the end of the run, wait up to 20 s for that. If it fails, the report has the general
   warning, and nothing is supposed but the minutes that superseded the run, and the files of an item that's
@@ -102,7 +110,8 @@
 - A run's minutes have been out once they've passed a link check. A page counts as its own from the
   start of its first attempt to send it, so two runs with the same page don't supersede each other.
 - Besides each poll, a run checks whose minutes are served before it sends new ones, and before it removes
-  its own. A removal waits at most 1 s for that. A reply whose ETag isn't a SHA-256 is a failed check.
+  its own. A removal waits at most 1 s for that, and skips it once a busy host has refused it twice in a
+  row. A reply whose ETag isn't a SHA-256 is a failed check.
 - If an item is already confidential when a run is superseded, the host is listed again.
 - While an unanswered upload of its own minutes could still land, a superseded run withdraws the minutes for
   their items without waiting for a listing, since rule 4 comes first.
@@ -116,7 +125,7 @@
 - A leftover that was removed while public keeps its `Removed` line, even if its item becomes confidential
   later in the run.
 - Leftovers are removed eight at a time, apart from the withdrawals. Before each, the run checks whose
-  minutes are served. A check that fails doesn't hold the removal back.
+  minutes are served, and those that begin together share one check. A check that fails doesn't hold the removal back.
 - With `--amend`, the uploads wait for the first listing to work or fail. An attachment gets one check, and
   is sent if it changes while it's being compared.
 - An upload counts as `Sent` only if the host said that it was stored.

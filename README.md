@@ -32,6 +32,9 @@ A canceled upload may still land, so its file is removed at every poll until the
 passed, and only then counts as gone. The minutes also wait that long from the start of a run, in case
 an earlier run was killed with calls on their way.
 
+If the host limits its rate, removals go at the pace that it allows, and make way for the minutes. Each file
+takes two calls, so 30 files take about 15 s at five calls a second.
+
 Another run's upload may land late too. So once the settling time has passed since an item was seen to go
 from public to confidential, the host is listed once more. That's the reclassification's *follow-up*.
 - Confidential files that it shows are withdrawn. Minutes among them are replaced, unless the run is superseded.

@@ -23,10 +23,14 @@ pub data Trouble {
   retry_after: Duration = 0s,
 }
 
+// Whether the host asked to be left alone for a while.
+pub fn Trouble.is_busy(self) -> Bool { @retry_after > 0s }
+
 pub const minutes_name = "minutes.html"
 
 const call_timeout = 10s
 const longest_retry_after = 1m
+const default_retry_after = 1s  // for a 429 that doesn't say
 
 pub fn from_env(meeting: Id) -> DocumentHost {
   client = web.from_env(url: "DOCUMENTS_URL", bearer: "DOCUMENTS_TOKEN")
@@ -228,11 +232,12 @@ fn trouble(sent: web.SendResult) -> Trouble {
   // Silence is never taken for a refusal.
   claim if sent is :lost(_) | :timed_out | :canceled(_) { result.may_take_effect }
 
+  least_wait = if sent.status() == 429 { default_retry_after } else { 0s }
   Trouble {
     reason: sent.describe(),
     may_take_effect: not sent.shows_not_done(),
     is_lasting: sent.status() is some(status) and 300 <= status <= 499 and status is not 408 | 429,
-    retry_after: min(web.retry_wait(sent), longest_retry_after),
+    retry_after: min(max(web.retry_wait(sent), least_wait), longest_retry_after),
   }
 }
 

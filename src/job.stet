@@ -4,10 +4,12 @@ import io
 import ./agenda { Agenda, Answer }
 import ./host { DocumentHost, Trouble }
 import ./ledger { Ledger }
+import ./pacing
 import ./packet { Packet }
 import ./progress { say }
 
 const max_attempts = 3
+const longest_backoff = 2s
 
 pub data Job {
   packet: Packet,
@@ -113,10 +115,15 @@ pub fn now() -> MonotonicTime {
   Clock.monotonic()
 }
 
-pub fn retrying<T>(attempt: fn() -> T fails Trouble) -> T {
-  var retries = backoff.Backoff.new(max_attempts, first_delay: 1s)
+// If the host is busy, removals make way for the last attempt, or for each if it's urgent.
+pub fn retrying<T>(is_urgent: Bool = false, attempt: fn() -> T fails Trouble) -> T {
+  var retries = backoff.Backoff.new(max_attempts, first_delay: 1s, max_delay: longest_backoff)
   loop {
     return attempt() catch trouble {
+      if trouble.is_busy() and (is_urgent or retries.retries_left == 1) {
+        pacing.reserve(:minutes, max(trouble.retry_after, longest_backoff))
+      }
+
       if not trouble.is_lasting and retries.wait(trouble.retry_after) { continue }
       fail trouble
     }

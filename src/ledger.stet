@@ -16,6 +16,11 @@ pub shared port Ledger = Records {
   is_confidential,
   record_file,
   record_listed_file,
+  note_deletion,
+  note_busy_check,
+  deleted_at,
+  needs_only_check,
+  deleted_count,
   confirm_removal,
   confirm_own_minutes,
   confirm_own_attachment,
@@ -67,10 +72,12 @@ pub shared port Ledger = Records {
 
 // A file that may be on the host, or on its way there.
 pub data HostedFile {
-  items: List<Text>,            // every item that a version of it discloses
-  settles_at: MonotonicTime,    // no upload of it can land after this
-  problem: Text? = none,        // why a removal last failed
-  is_mislabeled: Bool = false,  // it was listed without the item that attaches it
+  items: List<Text>,                  // every item that a version of it discloses
+  settles_at: MonotonicTime,          // no upload of it can land after this
+  problem: Text? = none,              // why a removal last failed
+  is_mislabeled: Bool = false,        // it was listed without the item that attaches it
+  deleted_at: MonotonicTime? = none,  // when the latest DELETE of it that succeeded began
+  is_check_put_off: Bool = false,     // the host has since been too busy to say whether it's gone
 }
 
 // Whether the ledger has everything that other runs left on the host.
@@ -313,6 +320,38 @@ pub fn Records.record_listed_file(edit self, listed: ListedFile, settles_at: Mon
   edit file = @hosted.get(listed.name) else panic("it has just been recorded")
   _ = file.items.push_unique(owner)
   file.is_mislabeled = true
+}
+
+// Takes note of a DELETE that began at `began_at` and succeeded.
+pub fn Records.note_deletion(edit self, name: Str, began_at: MonotonicTime) {
+  claim forgets_nothing(old @hosted, @hosted)
+
+  edit file = @hosted.get(name) else return
+  file.deleted_at = began_at
+  file.is_check_put_off = false
+}
+
+// Takes note of whether a check that the file is gone failed only because the host was busy.
+pub fn Records.note_busy_check(edit self, name: Str, was_busy: Bool) {
+  claim forgets_nothing(old @hosted, @hosted)
+
+  edit file = @hosted.get(name) else return
+  file.is_check_put_off = was_busy
+}
+
+pub fn Records.deleted_at(self, name: Str) -> MonotonicTime? { (try @hosted.get(name)).deleted_at }
+
+// A DELETE that an upload could have landed behind has to be repeated, however busy the host is.
+pub fn Records.needs_only_check(self, name: Str) -> Bool {
+  @hosted.get(name) is some(file)
+    and file.is_check_put_off
+    and file.deleted_at is some(began_at)
+    and began_at > file.settles_at
+}
+
+// How many files have been deleted, and aren't yet confirmed gone.
+pub fn Records.deleted_count(self) -> Int {
+  @hosted.count((_, file) => file.deleted_at is not none)
 }
 
 // Takes note of a removal that began at `began_at` and succeeded. Returns true if the file is now

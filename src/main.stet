@@ -37,10 +37,12 @@ claim never uses publishing.try_publish except [publishing.publish]
 claim never uses agenda.Agenda.ask except [Job.check_agenda]
 
 // Nothing is removed behind the ledger's back.
-claim never uses host.DocumentHost.remove except [withdrawing.try_remove]
+claim never uses host.DocumentHost.remove except [withdrawing.delete]
+claim never uses withdrawing.delete except [withdrawing.try_remove]
 claim never uses withdrawing.try_remove except [withdrawing.remove_file]
 
 // A file leaves the ledger only by way of a removal that's checked.
+claim never uses Ledger.note_deletion except [withdrawing.delete]
 claim never uses Ledger.confirm_removal except [withdrawing.try_remove]
 
 // A file loses an item only by way of a replacement that's checked.

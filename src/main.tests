@@ -2439,6 +2439,55 @@ test "a withdrawal from a host that takes five calls a second is done within 45 
   })
 }
 
+// Puts this many files of item 2 on a host that takes five calls a second, and makes it
+// confidential.
+fn leave_confidential(count: Size) {
+  for at in 0..count { put_file("2_{at}.txt", ["2"]) }
+  Peers.classify("2", "confidential")
+  Peers.limit_rate(services.Limit { rate: 5, counting: :sliding })
+}
+
+fn count_of_item_2() -> Int { Peers.hosted.count((name, _) => name.starts_with("2_")) }
+
+test "a run doesn't give up while a busy host takes its DELETEs, and has yet to confirm any" {
+  with_example(() => {
+    leave_confidential(400)
+    process = start_command(publish)
+    expect process.wait_for_exit(4m) == 0 and count_of_item_2() == 0
+  })
+}
+
+test "while removals have to be repeated, a busy host's calls go to the files that are still there" {
+  with_example(() => {
+    leave_confidential(30)
+    process = start_command("packet --settle 1m --watch 0s")
+    wait(25s)
+    expect count_of_item_2() == 0 and process.wait_for_exit(1m) == 0
+  })
+}
+
+test "a call about the minutes that's always refused doesn't stop the other removals" {
+  call = each("DELETE minutes.html", "HEAD minutes.html", "GET m1")
+  with_example(() => {
+    attach_to_item_2(10)
+    _ = start_watching("--settle 2s --watch 5m")
+    Peers.inject(call, :busy(1s), times: 999)
+    leave_confidential(0)
+    wait(1m)
+    expect count_of_item_2() == 0
+  })
+}
+
+test "a file whose check is always refused is deleted once, and named" {
+  with_example(() => {
+    process = start_watching("--settle 2s --watch 10s")
+    Peers.inject("HEAD 2_advice.txt", :status(429), times: 999)
+    Peers.classify("2", "confidential")
+    expect process.wait_for_exit(2m) == 3 and listed_in(process.stdout()) == ["2_advice.txt"]
+    expect Peers.count("DELETE 2_advice.txt") == 1
+  })
+}
+
 type FileCount = Int where 1 <= it <= 40
 
 // A fair time for this many calls, which is half as long again as the host needs, after a start.
@@ -2486,8 +2535,7 @@ test "at any rate, a run that finds files to withdraw or remove gets that done, 
     if limit.rate >= 4 {
       expect exit_code == 0 and Peers.names_in_the_end() == ["1_quotes.txt", "minutes.html"]
     } else if are_confidential {
-      expect exit_code is some(0 | 1)
-        and not Peers.hosted.keys().any(name => name.starts_with("2_"))
+      expect exit_code is some(0 | 1) and count_of_item_2() == 0
     }
   })
 }

@@ -97,8 +97,8 @@ fn publish_edition(job: Job, edition: Edition, stored: Map<Text, Digest>) {
 
   wait_for_survey(job)
   wait_for_older_minutes(job)
-  digest = retrying(() => try_publish(job, edition, stored))
-  retrying(() => job.host.check_link(host.minutes_name, digest)) catch trouble {
+  digest = retrying(is_urgent: true, () => try_publish(job, edition, stored))
+  retrying(is_urgent: true, () => job.host.check_link(host.minutes_name, digest)) catch trouble {
     fail Trouble { ..trouble, reason: "the link to the minutes doesn't work: {trouble.reason}" }
   }
 
@@ -166,7 +166,7 @@ fn try_publish(job: Job, edition: Edition, stored: Map<Text, Digest>) -> Digest 
   page = page_of(edition, job.host)
   Ledger.note_sending(host.digest_of(page))
   check_links(job, edition.links(), stored)
-  succession.check_minutes(job)
+  _ = succession.check_minutes(job)
   job.require_public(items)
   if not Ledger.may_send_minutes() {
     fail Trouble { reason: "other minutes replaced this run's", is_lasting: true }
@@ -212,7 +212,7 @@ fn check_attachment(job: Job, file: Attachment, stored: Map<Text, Digest>) {
   }
 
   digest = stored.get(name) else panic("an item that was skipped stays confidential")
-  retrying(() => job.host.check_link(name, digest)) catch trouble {
+  retrying(is_urgent: true, () => job.host.check_link(name, digest)) catch trouble {
     fail Trouble {
       reason: "the link to {file.path} doesn't work: {trouble.reason}",
       is_lasting: true,

@@ -5,14 +5,46 @@ import ./job { Job, now }
 import ./ledger { Ledger }
 import ./progress { say }
 
+shared port SharedChecks = Checks { begin, end, ended }
+default SharedChecks = Checks {}
+
+type Checks { is_under_way: Bool = false, count: Int = 0 }
+
+// Returns false if one is already under way.
+fn Checks.begin(edit self) -> Bool { not replace(edit @is_under_way, true) }
+
+fn Checks.end(edit self) {
+  @is_under_way = false
+  @count += 1
+}
+
+fn Checks.ended(self) -> Int { @count }
+
+const check_ended = tasks.Notify.new()
+
 // Runs until it's canceled. It has a task of its own, so a slow host can't delay a look at the
 // agenda.
 pub fn watch_minutes(job: Job) {
-  while tasks.sleep(job.poll) is :woke { check_minutes(job) }
+  var pause = 0s
+  while tasks.sleep(max(job.poll, pause)) is :woke { pause = check_minutes(job) }
 }
 
-// Until the run's own minutes have been out, any others are an earlier run's.
-pub fn check_minutes(job: Job) {
+// Tasks that ask at the same time get one check between them. With one each, they could use up all
+// the calls that the host allows.
+pub fn share_check(job: Job) {
+  known = SharedChecks.ended()
+  if SharedChecks.begin() {
+    _ = check_minutes(job)
+    SharedChecks.end()
+    check_ended.wake_all()
+  } else {
+    _ = check_ended.wait_until(forever, () => SharedChecks.ended() > known)
+  }
+}
+
+// Until the run's own minutes have been out, any others are an earlier run's. Returns how long the
+// host has asked to be left alone.
+pub fn check_minutes(job: Job) -> Duration {
   claim after DocumentHost.served_minutes(_) returned digest {
     Ledger.note_served(digest: digest) called
   }
@@ -25,16 +57,18 @@ pub fn check_minutes(job: Job) {
       and after now returned _ { DocumentHost.served_minutes returned _ }
   }
 
-  if not Ledger.has_published() { return }
+  if not Ledger.has_published() { return 0s }
 
   began_at = now()
-  digest = job.host.served_minutes() catch _ { return }
+  digest = job.host.served_minutes() catch trouble { return trouble.retry_after }
   was_superseded = Ledger.is_superseded()
   Ledger.note_served(digest, began_at)
-  if not Ledger.is_superseded() { return }
+  if not Ledger.is_superseded() { return 0s }
 
   ledger.changed.wake_all()
   if not was_superseded {
     say("This run is superseded: other minutes replaced its own, so it won't send any again.")
   }
+
+  0s
 }

@@ -4,6 +4,7 @@ import tasks
 import ./host { DocumentHost, ListedFile, Trouble }
 import ./job { Job, now, retrying }
 import ./ledger { Ledger }
+import ./pacing
 
 // How long to try for a listing after a reclassification. The new minutes wait meanwhile.
 const relisting_limit = 20s
@@ -112,7 +113,10 @@ fn try_listing(job: Job) -> Duration {
       Ledger.note_failed_relisting(asked_at)
     }
 
-    return max(next_pause(job, asked_at), trouble.retry_after)
+    if not trouble.is_busy() { return next_pause(job, asked_at) }
+
+    pacing.reserve(:minutes, trouble.retry_after)
+    return trouble.retry_after
   }
 
   removals_count_from = Ledger.removals_count_from(asked_at, job.settle)

@@ -4,6 +4,7 @@ import tasks
 import ./host { DocumentHost, Trouble }
 import ./job { Job, now }
 import ./ledger { Ledger }
+import ./pacing { Lane }
 import ./progress { say }
 import ./succession
 
@@ -15,6 +16,9 @@ const removal_patience = 30s
 
 // How long a removal of the minutes waits to hear whose they are.
 const check_patience = 1s
+
+// After this many refusals in a row it doesn't ask, since that may use up the only call it gets.
+const max_checked_refusals = 2
 
 // Runs until it's canceled.
 pub fn watch_agenda(job: Job) {
@@ -47,11 +51,9 @@ pub fn remove_leftovers(job: Job) {
   )
 }
 
-type Lane = minutes | attachments | leftovers
-
 // The files that the lane has to remove, apart from these.
-fn Lane.newly_due(self, known: Set<Text>) -> List<Text> {
-  due = match self {
+fn newly_due(lane: Lane, known: Set<Text>) -> List<Text> {
+  due = match lane {
     :minutes => Ledger.exposed().filter(name => name == host.minutes_name)
     :attachments => Ledger.exposed().filter(name => name != host.minutes_name)
     :leftovers => Ledger.removable_leftovers()
@@ -60,17 +62,17 @@ fn Lane.newly_due(self, known: Set<Text>) -> List<Text> {
   due.filter(name => not known.has(name))
 }
 
-fn Lane.is_due(self, name: Str) -> Bool {
-  if self is :leftovers { Ledger.is_removable_leftover(name) } else { Ledger.is_exposed(name) }
+fn is_due(lane: Lane, name: Str) -> Bool {
+  if lane is :leftovers { Ledger.is_removable_leftover(name) } else { Ledger.is_exposed(name) }
 }
 
 // Each round removes every file that's due again, which both retries the removals that failed and
 // catches the uploads that have landed since. A file that's newly due cuts the round short, so that
 // it doesn't wait behind removals that hang.
 fn remove_in_rounds(job: Job, lane: Lane) {
-  var names = List<Text>()
+  var names = List<Text>(), refused_rounds = 0
   while not tasks.is_canceled() {
-    added = lane.newly_due(Set.of(names))
+    added = newly_due(lane, Set.of(names))
     for name in added {
       if lane is :leftovers {
         say("Removing {name}, which is no longer in the packet.")
@@ -80,18 +82,29 @@ fn remove_in_rounds(job: Job, lane: Lane) {
     }
 
     names = taking_turns(added) + names
+    may_check = refused_rounds < max_checked_refusals
     attempts = tasks
       .cancel_when(
-        () => tasks.map(names, max_tasks: max_removals, name => remove_file(job, lane, name)),
+        () => tasks.map(
+          names,
+          max_tasks: max_removals,
+          name => remove_file(job, lane, name, may_check),
+        ),
         () => wait_for_another_file(lane, names, forever),
       )
       .filter_map(attempt => attempt)
     ledger.changed.wake_all()
 
     // A file that was skipped counts as new if it's due again, so it doesn't wait for a poll.
-    names = attempts.map(attempt => attempt.name).filter(name => lane.is_due(name))
-    pause = attempts.map(attempt => attempt.pause).max() else 0s
-    wait_for_another_file(lane, names, max(job.poll, pause))
+    names = attempts.map(attempt => attempt.name).filter(name => is_due(lane, name))
+    if attempts.any(attempt => attempt.was_refused) {
+      // The refusals have been waited out. What's certainly still public gets the next calls.
+      refused_rounds += 1
+      names.sort_by(name => Ledger.deleted_at(name) is not none)
+    } else {
+      refused_rounds = 0
+      wait_for_another_file(lane, names, job.poll)
+    }
   }
 }
 
@@ -112,14 +125,14 @@ expect taking_turns(["1_a", "1_b", "1_c", "10_a", "2_a", "2_b"])
 
 fn wait_for_another_file(lane: Lane, names: [Text], timeout: Duration) {
   known = Set.of(names)
-  _ = ledger.changed.wait_until(timeout, () => not lane.newly_due(known).is_empty())
+  _ = ledger.changed.wait_until(timeout, () => not newly_due(lane, known).is_empty())
 }
 
-// `pause` is how long the host has asked to be left alone.
-type Attempt { name: Text, pause: Duration = 0s }
+type Attempt { name: Text, was_refused: Bool = false }
 
-// Returns none if the file was skipped.
-fn remove_file(job: Job, lane: Lane, name: Str) -> Attempt? {
+// Returns none if the file was skipped. If the host is busy, it keeps its slot until it's the
+// lane's turn again.
+fn remove_file(job: Job, lane: Lane, name: Str, may_check: Bool) -> Attempt? {
   // A file can stop being due after its round was planned.
   claim before try_remove(_, removed) {
     if lane is :leftovers {
@@ -129,44 +142,66 @@ fn remove_file(job: Job, lane: Lane, name: Str) -> Attempt? {
     }
   }
 
-  // Another run's minutes may have come since the last poll, and may link to a leftover.
-  if lane is :leftovers { succession.check_minutes(job) }
+  if not Ledger.needs_only_check(name) {
+    // Another run's minutes may have come since the last poll, and may link to a leftover.
+    if lane is :leftovers { succession.share_check(job) }
 
-  // Such minutes themselves go by the listing.
-  if name == host.minutes_name and not Ledger.are_own_minutes_gone() {
-    tasks.limit_waits(check_patience, () => succession.check_minutes(job))
+    // Such minutes themselves go by the listing.
+    if lane is :minutes and may_check and not Ledger.are_own_minutes_gone() {
+      _ = tasks.limit_waits(check_patience, () => succession.check_minutes(job))
+    }
   }
 
-  if not lane.is_due(name) { return none }
+  if not is_due(lane, name) { return none }
 
   try_remove(job, name) catch trouble {
     if not tasks.is_canceled() and Ledger.note_problem(name, trouble.reason) {
       say("Warning: can't confirm the removal of {name}: {trouble.reason}.")
     }
 
-    return Attempt { name, pause: trouble.retry_after }
+    if trouble.is_busy() { pacing.wait_for_turn(lane, trouble.retry_after) }
+    return Attempt { name, was_refused: trouble.is_busy() }
   }
 
   Attempt { name }
 }
 
 fn try_remove(job: Job, name: Str) {
-  claim before Ledger.confirm_removal(confirmed, _) {
+  claim before Ledger.confirm_removal(confirmed, dated) {
     confirmed == name
-      and DocumentHost.remove(name: name) returned _
-      and after DocumentHost.remove(_, _) returned _ {
-        DocumentHost.check_gone(name: name) returned _
-      }
-  }
-
-  // An upload can land while the DELETE is on its way back, so the removal is dated from before it.
-  claim before Ledger.confirm_removal(_, dated) {
-    last now returned dated and after now returned _ { DocumentHost.remove(name: name) returned _ }
+      and last Ledger.deleted_at(name) returned some(dated)
+      and after Ledger.deleted_at(_) returned _ { DocumentHost.check_gone(name: name) returned _ }
   }
 
   claim before DocumentHost.remove(_, removed) { removed == name }
 
   known = Ledger.reclassifications()
+  if not Ledger.needs_only_check(name) { delete(job, name) }
+
+  // A leftover that has just become confidential can be confirmed gone by the other lane.
+  began_at = Ledger.deleted_at(name) else return
+  job.host.check_gone(name) catch trouble {
+    Ledger.note_busy_check(name, trouble.is_busy())
+    fail trouble
+  }
+
+  if name == host.minutes_name {
+    Ledger.note_minutes_gone()
+    Ledger.account_for_minutes(known)
+  }
+
+  verb = if Ledger.is_exposed(name) { "Withdrew" } else { "Removed" }
+  if Ledger.confirm_removal(name, began_at) { say("{verb} {name}.") }
+}
+
+fn delete(job: Job, name: Str) {
+  // An upload can land while the DELETE is on its way back, so it's dated from before it was sent.
+  claim before Ledger.note_deletion(deleted, dated) {
+    deleted == name
+      and last now returned dated
+      and after now returned _ { DocumentHost.remove(name: name) returned _ }
+  }
+
   began_at = now()
   job.host.remove(name) catch trouble {
     if trouble.may_take_effect { Ledger.expect_late_removal(name, now() + job.settle) }
@@ -175,14 +210,7 @@ fn try_remove(job: Job, name: Str) {
   }
 
   Ledger.expect_late_removal(name, began_at)
-  job.host.check_gone(name)
-  if name == host.minutes_name {
-    Ledger.note_minutes_gone()
-    Ledger.account_for_minutes(known)
-  }
-
-  verb = if Ledger.is_exposed(name) { "Withdrew" } else { "Removed" }
-  if Ledger.confirm_removal(name, began_at) { say("{verb} {name}.") }
+  Ledger.note_deletion(name, began_at)
 }
 
 // Waits until no removal that's on its way could take down a new file of this name.
@@ -200,7 +228,8 @@ pub fn wait_until(job: Job, is_done: nonblocking fn() -> Bool) -> Bool {
   wait_while_moving(job, () => Ledger.exposed(), is_done)
 }
 
-// The same, for as long as the files that `pending` names keep changing.
+// The same, for as long as the files that `pending` names keep changing, or more are deleted. A
+// busy host may take many DELETEs before it confirms any.
 pub fn wait_while_moving(
   job: Job,
   pending: nonblocking fn() -> List<Text>,
@@ -208,8 +237,11 @@ pub fn wait_while_moving(
 ) -> Bool {
   patience = job.settle + job.poll + removal_patience
   while not is_done() {
-    before = pending()
-    has_moved = ledger.changed.wait_until(patience, () => is_done() or pending() != before)
+    before = (pending(), Ledger.deleted_count())
+    has_moved = ledger.changed.wait_until(
+      patience,
+      () => is_done() or (pending(), Ledger.deleted_count()) != before,
+    )
     if not has_moved { return false }
   }
 

@@ -45,10 +45,11 @@ def new_packet(attachments, see_also={}):
     services.before_store = lambda name: None
     services.refuses_removals = False
     services.refuses_listings = False
+    services.calls_per_second = None
 
 
-def start(settle="1s", watch="0s", stderr=subprocess.PIPE, options=()):
-    command = [os.environ["PROGRAM"], "packet", "--settle", settle, "--poll", "200ms", "--watch", watch, *options]
+def start(settle="1s", watch="0s", poll="200ms", stderr=subprocess.PIPE, options=()):
+    command = [os.environ["PROGRAM"], "packet", "--settle", settle, "--poll", poll, "--watch", watch, *options]
     return subprocess.Popen(command, env=os.environ | settings, stdout=subprocess.PIPE, stderr=stderr, text=True)
 
 
@@ -131,6 +132,20 @@ def test_second_ctrl_c_reports_what_is_exposed():
 
     exposed = finish(process, 3).split("MAY STILL BE EXPOSED:\n")[1].split("These files")[0]
     assert re.findall(r"m1/(\S+)", exposed) == ["2_advice"], exposed
+
+
+def test_withdrawal_from_a_host_that_limits_its_rate():
+    new_packet({"1": ["map"], "2": [f"{n}.txt" for n in range(30)]})
+    with open("log", "w") as log:
+        process = start(settle="2s", watch="3s", poll="2s", stderr=log)
+
+    wait_for_log("Published the minutes")
+    services.calls_per_second = 5
+    services.classifications["2"] = "confidential"
+    began = time.monotonic()
+    finish(process, 0)
+    assert time.monotonic() - began < 45
+    assert sorted(services.files) == ["1_map", "minutes.html"] and services.files["minutes.html"]["items"] == ["1"]
 
 
 def check_saving_during_upload(sent_mb, new_mb):

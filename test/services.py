@@ -25,7 +25,23 @@ class Services(http.server.ThreadingHTTPServer):
         self.before_store = lambda name: None
         self.refuses_removals = False
         self.refuses_listings = False
+        self.calls_per_second = None
+        self.accepted = []
+        self.lock = threading.Lock()
         threading.Thread(target=self.serve_forever, daemon=True).start()
+
+    def is_over_limit(self):
+        if self.calls_per_second is None:
+            return False
+
+        time.sleep(0.02)
+        with self.lock:
+            now = time.monotonic()
+            self.accepted = [at for at in self.accepted if now - at < 1]
+            if len(self.accepted) >= self.calls_per_second:
+                return True
+            self.accepted.append(now)
+            return False
 
     def handle_error(self, request, address):
         # The tool hangs up when it cancels a call.
@@ -47,6 +63,9 @@ class Handler(http.server.BaseHTTPRequestHandler):
             case ["POST", "agenda", "reclassify", item]:
                 services.classifications[item] = "confidential"
                 self.reply(204)
+            case [_, "documents", *_] if services.is_over_limit():
+                self.rfile.read(int(self.headers["Content-Length"] or 0))
+                self.reply(429, headers={"Retry-After": 1})
             case ["GET", "documents", "meetings", _] if services.refuses_listings:
                 self.reply(500)
             case ["GET", "documents", "meetings", _]:
