@@ -2540,6 +2540,45 @@ test "at any rate, a run that finds files to withdraw or remove gets that done, 
   })
 }
 
+// ## Minutes that go missing
+
+fn no_longer_published() -> Text {
+  "The minutes are no longer at {link("minutes.html")}\nThe latest packet may need publishing again.\n"
+}
+
+test "minutes that someone has taken down are reported as missing, and aren't sent again" {
+  do_later_checks_fail = each(false, true)
+  with_example(() => {
+    process = start_watching("--settle 2s --watch 10s")
+    wait(1s)
+    Peers.take_down("minutes.html")
+    wait(2s)
+    if do_later_checks_fail { set_health("HEAD minutes.html", :fails) }
+
+    expect process.wait_for_exit(6s) is none and process.wait_for_exit(2s) == 1
+    expect process.stdout() == no_longer_published() and Peers.count("PUT minutes.html") == 1
+  })
+}
+
+test "minutes that are put back, or that can't be checked, are still reported as published" {
+  is_taken_down = each(false, true)
+  with_example(() => {
+    process = start_watching("--settle 2s --watch 10s")
+    if is_taken_down {
+      page = copy Peers.hosted["minutes.html"]
+      wait(1s)
+      Peers.take_down("minutes.html")
+      wait(4s)
+      Peers.put("minutes.html", page)
+    } else {
+      set_health("HEAD minutes.html", :fails)
+    }
+
+    expect process.wait_for_exit(1m) == 0
+    expect process.stdout() == "The minutes are published at {link("minutes.html")}\n"
+  })
+}
+
 // ## Whatever fails
 
 // Whether a file on the host gives away an item, going by its contents.

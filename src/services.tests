@@ -91,6 +91,8 @@ pub fn Services.forget_calls(edit self) {
 // As if another run had just sent it.
 pub fn Services.put(edit self, name: Str, file: Stored) { @hosted[name] = file }
 
+pub fn Services.take_down(edit self, name: Str) { _ = @hosted.swap_remove(name) }
+
 pub fn Services.has_call_in_transit(self) -> Bool { not @in_transit.is_empty() }
 
 pub fn Services.count(self, call: Str) -> Int { @calls.count(each => each == call) }
