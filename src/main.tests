@@ -2579,6 +2579,46 @@ test "minutes that are put back, or that can't be checked, are still reported as
   })
 }
 
+type Meddling = take_down | put_back | check(Health) | reclassify(AgendaItem)
+type Meddlings = List<(Meddling, Gap)> where it.size <= 4
+
+test "whatever happens to the minutes, the report goes by the last check that worked" (
+  meddlings: Meddlings,
+  is_stopped: Bool,
+) {
+  set_time_limit(120s)
+  with_example(() => {
+    process = start_watching("--settle 2s --watch 50s --poll 5s")
+    var taken: services.Stored? = none
+    for (meddling, pause) in meddlings {
+      match meddling {
+        :take_down => {
+          taken = Peers.hosted.get("minutes.html").map(page => copy page) else taken
+          Peers.take_down("minutes.html")
+        }
+        :put_back => if taken is some(page) { Peers.put("minutes.html", page) }
+        :check(health) => {
+          Peers.recover()
+          set_health("HEAD minutes.html", health)
+        }
+        :reclassify(item) => Peers.classify("{item}", "confidential")
+      }
+
+      wait(1s * pause)
+    }
+
+    if is_stopped { process.signal(:term) }
+    exit_code = process.wait_for_exit(5m)
+    ended_at = now()
+    last = Peers.checks.last_where(check => check.delivered_at <= ended_at)
+    if last?.found == true {
+      expect not process.stdout().contains("no longer at")
+    } else {
+      expect not process.stdout().contains("are published") and exit_code != 0
+    }
+  })
+}
+
 // ## Whatever fails
 
 // Whether a file on the host gives away an item, going by its contents.

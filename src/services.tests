@@ -17,6 +17,9 @@ pub data Arrival { sent_at: Moment, landed_at: Moment }
 // When the host listed its files, and when its reply would reach the worker.
 pub data Listed { made_at: Moment, delivered_at: Moment }
 
+// Whether the host said that it had the minutes, and when that would reach the worker.
+pub data Checked { found: Bool, delivered_at: Moment }
+
 // What the host does in place of handling a call normally.
 pub type Fault =
   | status(Int)           // does nothing, and responds with this
@@ -44,6 +47,8 @@ pub shared type Services {
   pub writes: List<Write> = [],
   pub arrivals: Map<Text, Arrival> = Map(),
   pub listings: List<Listed> = [],  // those that were answered before the worker would time out
+  // the same for the minutes, in the order that they were asked for
+  pub checks: List<Checked> = [],
   pub reclassified_at: Map<Text, Moment> = Map(),  // by `reclassify` and `reclassify_at`
   pub stale_writes: List<Text> = [],  // those that came over a second after a reclassification
   pub broken_links: List<Text> = [],  // public files that went while the minutes linked to them
@@ -146,6 +151,10 @@ pub Services is Peers {
     delay = 1ms * response.delay_ms
     if call == "GET m1" and response.status == 200 and delay < 10s {
       @listings.push(Listed { made_at: request.at, delivered_at: request.at + delay })
+    }
+
+    if call == "HEAD minutes.html" and response.status is 200 | 404 and delay < 10s {
+      @checks.push(Checked { found: response.status == 200, delivered_at: request.at + delay })
     }
 
     response
