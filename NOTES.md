@@ -32,6 +32,7 @@
 14. A "See also" link leads to the very file that the other item attaches.
 15. Pointing to a file never puts a second copy on the host.
 16. Every reclassification that a run sees withdraws the item's files, or tells me which may remain.
+17. The report never calls minutes published that the run last found missing.
 
 ## Other rules
 - Any classification but `public` counts as confidential.
@@ -112,6 +113,8 @@
 - Besides each poll, a run checks whose minutes are served before it sends new ones, and before it removes
   its own. A removal waits at most 1 s for that, and skips it once a busy host has refused it twice in a
   row. A reply whose ETag isn't a SHA-256 is a failed check.
+- The last check of the minutes is the one that began last, of those that worked. A link check that passes
+  counts as one, and so does the check of their removal. A listing doesn't.
 - If an item is already confidential when a run is superseded, the host is listed again.
 - While an unanswered upload of its own minutes could still land, a superseded run withdraws the minutes for
   their items without waiting for a listing, since rule 4 comes first.

@@ -56,7 +56,7 @@ at once. Running the command again also withdraws what earlier runs left.
 | Exit code | Meaning |
 |-|-|
 | 0 | The minutes are published, and nothing confidential is known to be left on the host |
-| 1 | Publishing didn't finish, the run was superseded or `--amend` left a leftover, and nothing known to be confidential is left |
+| 1 | Publishing didn't finish, the minutes have gone missing, the run was superseded or `--amend` left a leftover, and nothing known to be confidential is left |
 | 2 | The packet, an option or a setting is wrong, and nothing was sent |
 | 3 | **The confidential files in the report may still be exposed** |
 | 4 | The agenda or the host couldn't be checked, and the report says what's in doubt |
@@ -119,7 +119,7 @@ ID` and each `Can't read: PATH`, whose files are left out of the plan. **It does
 
 ## When another run publishes
 Once its minutes have been out, a run checks at each poll whose minutes the host serves. If they're minutes
-that it never sent, it has been *superseded*. A check that fails, or finds no minutes, changes nothing.
+that it never sent, it has been *superseded*. A check that fails, or finds no minutes, doesn't count for that.
 - It says so once on standard error, and never sends minutes again.
 - It goes on watching until its time is up, and withdraws attachments as before.
 - After a reclassification it withdraws the other run's minutes if the new listing shows them with a
@@ -131,6 +131,15 @@ that it never sent, it has been *superseded*. A check that fails, or finds no mi
 
 **The limit:** minutes that arrive after a run's last check, or just as it's removing or replacing some,
 can still be taken down or overwritten.
+
+## When the minutes go missing
+If the last check of its minutes that worked found none, a run doesn't report them as published. It says this
+instead, and exits with 1, unless 3 or 4 applies:
+
+    The minutes are no longer at LINK
+    The latest packet may need publishing again.
+
+It goes on watching. It doesn't resend them for this alone, since someone may have removed them on purpose.
 
 ## When the host can't be listed
 Until a run has had a listing, it supposes that the host holds minutes that show every item known to be

@@ -186,18 +186,23 @@ pub fn DocumentHost.check_link(self, name: Str, digest: Digest) {
   }
 }
 
-// The hash of the minutes that the public gets. Fails if there are none, or the host doesn't say.
-pub fn DocumentHost.served_minutes(self) -> Digest {
-  claim if succeeds {
+// The hash of the minutes that the public gets, if there are any. Fails if the host doesn't say.
+pub fn DocumentHost.served_minutes(self) -> Digest? {
+  claim if succeeds and result is some(digest) {
     last web.Client.send returned sent
       and @answered("HEAD", minutes_name, [200])
-      and has_etag(sent, result)
+      and has_etag(sent, digest)
   }
+
+  claim (succeeds and result is none) == @answered("HEAD", minutes_name, [404, 410])
 
   sent = @visitor.send(@path(minutes_name), web.Request { method: "HEAD" })
   :response(response) = sent else fail trouble(sent)
+  if response.status is 404 | 410 { return none }
   if response.status != 200 { fail trouble(sent) }
-  digest_in(response.header("etag") else "") else fail Trouble { reason: "its ETag isn't a hash" }
+  digest = digest_in(response.header("etag") else "")
+    else fail Trouble { reason: "its ETag isn't a hash" }
+  digest
 }
 
 fn digest_in(etag: Str) -> Digest? {

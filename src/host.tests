@@ -73,18 +73,17 @@ test "a link works only if it serves what was sent" {
 }
 
 fn served(take reply: web.SendResult) -> Digest? {
-  with Http = web.FakeHttp { replies: [reply] } {
-    some(example_host().served_minutes()) catch Trouble(_) { none }
-  }
+  with Http = web.FakeHttp { replies: [reply] } { example_host().served_minutes() }
 }
 
-test "only a 200 with a hash for its ETag says whose minutes are served" {
+test "only a 200 with a hash for its ETag says whose minutes are served, and only a 404 or 410 that none are" {
   etag = "\"{Text(abc)}\""
   expect served(web.reply(200, "", [("etag", etag)])) == abc
-  expect served(web.reply(each(302, 404, 500), "", [("etag", etag)])) is none
+  expect served(web.reply(each(404, 410), "", [("etag", etag)])) is none
+  expect served(web.reply(each(302, 403, 500), "", [("etag", etag)])) fails Trouble { .. }
 
   other = each("", `"0"`, "W/{etag}", etag.upper_ascii())
-  expect served(web.reply(200, "", [("etag", other)])) is none
+  expect served(web.reply(200, "", [("etag", other)])) fails Trouble { .. }
 }
 
 fn is_gone(take reply: web.SendResult) -> Bool {

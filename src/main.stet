@@ -53,6 +53,9 @@ claim never uses Ledger.confirm_own_attachment except [uploads.replace_other_ite
 claim never uses host.DocumentHost.served_minutes except [succession.check_minutes]
 claim never uses Ledger.note_served except [succession.check_minutes]
 
+// Only a check that finds the minutes makes up for one that didn't.
+claim never uses Ledger.note_found except [succession.check_minutes, publishing.check_own_minutes]
+
 // Only a listing says what earlier runs left.
 claim never uses Ledger.note_listing except [survey.try_listing, survey.list_without_settling]
 claim never uses Ledger.set_survey except [survey.try_listing]

@@ -2579,6 +2579,32 @@ test "minutes that are put back, or that can't be checked, are still reported as
   })
 }
 
+test "a slow 404 from while the minutes were being replaced doesn't make the new ones missing" {
+  with_example(() => {
+    // The new minutes wait 5 s for the listing, and the poll before that is answered after them.
+    process = start_watching("--settle 2s --watch 20s")
+    Peers.inject("GET m1", :slow_reply(5s))
+    Peers.classify("2", "confidential")
+    expect becomes_true(5s, () => not Peers.hosted.has("minutes.html"))
+    wait(2s)
+    Peers.inject("HEAD minutes.html", :slow_reply(5s))
+    expect becomes_true(5s, () => process.stderr().count("Published the minutes") == 2)
+    set_health("HEAD minutes.html", :fails)
+    expect process.wait_for_exit(1m) == 0 and process.stdout() == published_without_item_2()
+  })
+}
+
+test "a run whose minutes are missing still withdraws, and publishes after a reclassification" {
+  with_example(() => {
+    process = start_watching("--settle 2s --watch 20s")
+    Peers.take_down("minutes.html")
+    wait(5s)
+    withhold_item_2(process)
+    expect process.wait_for_exit(1m) == 0 and process.stdout() == published_without_item_2()
+    expect_only_item_1_is_out()
+  })
+}
+
 type Meddling = take_down | put_back | check(Health) | reclassify(AgendaItem)
 type Meddlings = List<(Meddling, Gap)> where it.size <= 4
 

@@ -2,7 +2,7 @@
 import tasks
 import ./exposure { name_exposed_files }
 import ./host { Digest, DocumentHost, Trouble }
-import ./job { Job, is_recorded, retrying }
+import ./job { Job, is_recorded, now, retrying }
 import ./ledger { Ledger, News }
 import ./minutes { Edition }
 import ./packet { Attachment }
@@ -98,12 +98,27 @@ fn publish_edition(job: Job, edition: Edition, stored: Map<Text, Digest>) {
   wait_for_survey(job)
   wait_for_older_minutes(job)
   digest = retrying(is_urgent: true, () => try_publish(job, edition, stored))
-  retrying(is_urgent: true, () => job.host.check_link(host.minutes_name, digest)) catch trouble {
+  retrying(is_urgent: true, () => check_own_minutes(job, digest)) catch trouble {
     fail Trouble { ..trouble, reason: "the link to the minutes doesn't work: {trouble.reason}" }
   }
 
   Ledger.confirm_own_minutes()
   ledger.changed.wake_all()
+}
+
+fn check_own_minutes(job: Job, digest: Digest) {
+  claim if succeeds {
+    DocumentHost.check_link(name: host.minutes_name, digest: digest) returned _
+  }
+
+  claim before Ledger.note_found(dated) {
+    last now returned dated
+      and after now returned _ { DocumentHost.check_link(name: host.minutes_name) returned _ }
+  }
+
+  began_at = now()
+  job.host.check_link(host.minutes_name, digest)
+  Ledger.note_found(began_at)
 }
 
 // Until then, a call from an earlier run could overwrite the minutes, or break one of their links.

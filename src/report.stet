@@ -4,6 +4,7 @@ import ./ledger { OtherMinutes }
 
 pub type Minutes =
   | published(link: Text)
+  | missing(link: Text)                  // they were published, but the last check found none
   | uncertain(link: Text, reason: Text)  // publishing failed, but some edition may be on the host
   | unpublished(reason: Text)
   | superseded(link: Text, other: OtherMinutes)
@@ -54,6 +55,8 @@ pub fn Report.text(self) -> Text {
 
   var out = match @minutes {
     :published(link) => "The minutes are published at {link}\n"
+    :missing(link) =>
+      "The minutes are no longer at {link}\nThe latest packet may need publishing again.\n"
     :uncertain(link, reason) => "Publishing didn't finish: {reason}\nMinutes may be at {link}\n"
     :unpublished(reason) => "Publishing didn't finish: {reason}\n"
     :superseded(link, other) => "Other minutes replaced this run's at {link}\n{aftermath(other)}"

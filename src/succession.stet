@@ -1,4 +1,5 @@
-// Finds out whether another run's minutes have replaced this run's.
+// Finds out whether this run's minutes are still served, and whether another run's have replaced
+// them.
 import tasks
 import ./host { DocumentHost }
 import ./job { Job, now }
@@ -45,14 +46,24 @@ pub fn share_check(job: Job) {
 // Until the run's own minutes have been out, any others are an earlier run's. Returns how long the
 // host has asked to be left alone.
 pub fn check_minutes(job: Job) -> Duration {
-  claim after DocumentHost.served_minutes(_) returned digest {
+  claim after DocumentHost.served_minutes(_) returned some(digest) {
     Ledger.note_served(digest: digest) called
+  }
+
+  claim after DocumentHost.served_minutes(_) returned none {
+    last now returned time and Ledger.note_missing(time) called
+  }
+
+  claim before Ledger.note_found(dated) {
+    last DocumentHost.served_minutes returned some(_)
+      and last now returned dated
+      and after now returned _ { DocumentHost.served_minutes returned _ }
   }
 
   // Minutes can land while the reply is on its way back, so the check is dated from before it.
   claim before Ledger.note_served(digest, dated) {
     Ledger.has_published returned true
-      and last DocumentHost.served_minutes returned digest
+      and last DocumentHost.served_minutes returned some(digest)
       and last now returned dated
       and after now returned _ { DocumentHost.served_minutes returned _ }
   }
@@ -60,7 +71,13 @@ pub fn check_minutes(job: Job) -> Duration {
   if not Ledger.has_published() { return 0s }
 
   began_at = now()
-  digest = job.host.served_minutes() catch trouble { return trouble.retry_after }
+  served = job.host.served_minutes() catch trouble { return trouble.retry_after }
+  digest = served else {
+    Ledger.note_missing(began_at)
+    return 0s
+  }
+
+  Ledger.note_found(began_at)
   was_superseded = Ledger.is_superseded()
   Ledger.note_served(digest, began_at)
   if not Ledger.is_superseded() { return 0s }

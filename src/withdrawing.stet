@@ -180,12 +180,14 @@ fn try_remove(job: Job, name: Str) {
 
   // A leftover that has just become confidential can be confirmed gone by the other lane.
   began_at = Ledger.deleted_at(name) else return
+  checked_at = now()
   job.host.check_gone(name) catch trouble {
     Ledger.note_busy_check(name, trouble.is_busy())
     fail trouble
   }
 
   if name == host.minutes_name {
+    Ledger.note_missing(checked_at)
     Ledger.note_minutes_gone()
     Ledger.account_for_minutes(known)
   }

@@ -20,6 +20,8 @@ pub fn run(job: Job, signals: SignalQueue) -> Report {
   claim last Ledger.other_minutes returned other
     and (other is not none) == (result.minutes is :superseded(_, _))
 
+  claim if result.minutes is :published(_) { last Ledger.are_minutes_missing returned false }
+
   // An amending run exits with 0 only if the ledger ends with no leftover.
   claim if job.amends and result.exit_code() == 0 {
     last Ledger.leftovers returned names and names.is_empty()
@@ -163,7 +165,9 @@ fn state_of_minutes(job: Job, problem: Text?) -> report.Minutes {
   if Ledger.other_minutes() is some(other) { return :superseded(link, other) }
 
   may_be_up = Ledger.may_be_hosted(host.minutes_name) and not Ledger.is_exposed(host.minutes_name)
-  if may_be_up and problem is none { return :published(link) }
+  if may_be_up and problem is none {
+    return if Ledger.are_minutes_missing() { :missing(link) } else { :published(link) }
+  }
 
   reason = problem else "an item in the minutes became confidential as the run was ending"
   if may_be_up { :uncertain(link, reason) } else { :unpublished(reason) }
