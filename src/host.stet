@@ -197,8 +197,8 @@ pub fn DocumentHost.served_minutes(self) -> Digest? {
   claim (succeeds and result is none) == @answered("HEAD", minutes_name, [404, 410])
 
   sent = @visitor.send(@path(minutes_name), web.Request { method: "HEAD" })
+  if sent.status() is some(404 | 410) { return none }
   :response(response) = sent else fail trouble(sent)
-  if response.status is 404 | 410 { return none }
   if response.status != 200 { fail trouble(sent) }
   digest = digest_in(response.header("etag") else "")
     else fail Trouble { reason: "its ETag isn't a hash" }

@@ -483,7 +483,10 @@ fn Records.presume_hosted(edit self, id: Str) {
 // listing says which, they're all supposed to be there.
 fn Records.presume_repeats(edit self) {
   claim every id in old @repeats { @presumes(id) }
+  claim if (old @repeats).is_empty() { identical(self, old self) }
   claim forgets_nothing(old @hosted, @hosted)
+
+  if @repeats.is_empty() { return }
 
   ids = @repeats.keys()
   @repeats = Set()
@@ -927,7 +930,21 @@ fn after_both(take records: Records, id: Str, digest: Digest, seen_at: Monotonic
   records.at_worst()
 }
 
-// A fourth: amending takes down something that the clerk's packet needs, or that the minutes on the
+// A fourth: a withheld item is public for a while, and when it's confidential again, the run ends
+// without naming the files that another run may have put back.
+pub proof fn a_repeat_is_named(records: Records, id: Text, seen_at: MonotonicTime) {
+  require records.withheld.has(id) and not records.seen.is_since(id, records.seen.count)
+  claim after_repeat(records, id, seen_at).presumes(id)
+  claim after_repeat(records, id, seen_at).follow_up_problem() is not none
+}
+
+fn after_repeat(take records: Records, id: Text, seen_at: MonotonicTime) -> Records {
+  records.note_public([id], records.reclassifications())
+  _ = records.withhold(id, seen_at)
+  records.at_worst()
+}
+
+// A fifth: amending takes down something that the clerk's packet needs, or that the minutes on the
 // host may still link to.
 pub proof fn amending_spares_what_is_linked(records: Records, name: Text) {
   require records.is_removable_leftover(name)

@@ -59,6 +59,7 @@ claim never uses Ledger.note_found except [succession.check_minutes, publishing.
 // Only a listing says what earlier runs left.
 claim never uses Ledger.note_listing except [survey.try_listing, survey.list_without_settling]
 claim never uses Ledger.set_survey except [survey.try_listing]
+claim never uses Ledger.note_follow_up except [survey.try_listing]
 
 // Publishes a meeting's minutes and attachments, and withdraws whatever becomes confidential.
 data Options {

@@ -50,9 +50,8 @@ pub fn check_minutes(job: Job) -> Duration {
     Ledger.note_served(digest: digest) called
   }
 
-  claim after DocumentHost.served_minutes(_) returned none {
-    last now returned time and Ledger.note_missing(time) called
-  }
+  claim after DocumentHost.served_minutes(_) returned none { Ledger.note_missing called }
+  claim before Ledger.note_missing(dated) { last now returned dated }
 
   claim before Ledger.note_found(dated) {
     last DocumentHost.served_minutes returned some(_)

@@ -22,6 +22,8 @@ pub fn run(job: Job, signals: SignalQueue) -> Report {
 
   claim if result.minutes is :published(_) { last Ledger.are_minutes_missing returned false }
 
+  claim if result.survey_problem is none { last Ledger.follow_up_problem returned none }
+
   // An amending run exits with 0 only if the ledger ends with no leftover.
   claim if job.amends and result.exit_code() == 0 {
     last Ledger.leftovers returned names and names.is_empty()
@@ -50,7 +52,7 @@ pub fn run(job: Job, signals: SignalQueue) -> Report {
     leftovers: leftovers_besides(job, exposed + unverified),
     exposed,
     unverified,
-    survey_problem: survey_problem(answer),
+    survey_problem: survey_problem(answer) else Ledger.follow_up_problem(),
   }
 }
 
@@ -147,7 +149,7 @@ fn is_wound_down() -> Bool {
 // answered, since there's then no list of the files that are in doubt.
 fn survey_problem(answer: Answer?) -> Text? {
   reason = match Ledger.survey() {
-    :complete => return Ledger.follow_up_problem()
+    :complete => return none
     :incomplete(why) | :abandoned(why) => why
   }
 
