@@ -30,7 +30,7 @@ pub const minutes_name = "minutes.html"
 
 const call_timeout = 10s
 const longest_retry_after = 1m
-const default_retry_after = 1s  // for a 429 that doesn't say
+const shortest_retry_after = 1s  // for a 429, which needn't give one
 
 pub fn from_env(meeting: Id) -> DocumentHost {
   client = web.from_env(url: "DOCUMENTS_URL", bearer: "DOCUMENTS_TOKEN")
@@ -237,7 +237,7 @@ fn trouble(sent: web.SendResult) -> Trouble {
   // Silence is never taken for a refusal.
   claim if sent is :lost(_) | :timed_out | :canceled(_) { result.may_take_effect }
 
-  least_wait = if sent.status() == 429 { default_retry_after } else { 0s }
+  least_wait = if sent.status() == 429 { shortest_retry_after } else { 0s }
   Trouble {
     reason: sent.describe(),
     may_take_effect: not sent.shows_not_done(),

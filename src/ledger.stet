@@ -16,11 +16,7 @@ pub shared port Ledger = Records {
   is_confidential,
   record_file,
   record_listed_file,
-  note_deletion,
-  note_busy_check,
-  deleted_at,
-  needs_only_check,
-  deleted_count,
+  has_settled_by,
   confirm_removal,
   confirm_own_minutes,
   confirm_own_attachment,
@@ -75,12 +71,10 @@ pub shared port Ledger = Records {
 
 // A file that may be on the host, or on its way there.
 pub data HostedFile {
-  items: List<Text>,                  // every item that a version of it discloses
-  settles_at: MonotonicTime,          // no upload of it can land after this
-  problem: Text? = none,              // why a removal last failed
-  is_mislabeled: Bool = false,        // it was listed without the item that attaches it
-  deleted_at: MonotonicTime? = none,  // when the latest DELETE of it that succeeded began
-  is_check_put_off: Bool = false,     // the host has since been too busy to say whether it's gone
+  items: List<Text>,            // every item that a version of it discloses
+  settles_at: MonotonicTime,    // no upload of it can land after this
+  problem: Text? = none,        // why a removal last failed
+  is_mislabeled: Bool = false,  // it was listed without the item that attaches it
 }
 
 // Whether the ledger has everything that other runs left on the host.
@@ -329,36 +323,9 @@ pub fn Records.record_listed_file(edit self, listed: ListedFile, settles_at: Mon
   file.is_mislabeled = true
 }
 
-// Takes note of a DELETE that began at `began_at` and succeeded.
-pub fn Records.note_deletion(edit self, name: Str, began_at: MonotonicTime) {
-  claim forgets_nothing(old @hosted, @hosted)
-
-  edit file = @hosted.get(name) else return
-  file.deleted_at = began_at
-  file.is_check_put_off = false
-}
-
-// Takes note of whether a check that the file is gone failed only because the host was busy.
-pub fn Records.note_busy_check(edit self, name: Str, was_busy: Bool) {
-  claim forgets_nothing(old @hosted, @hosted)
-
-  edit file = @hosted.get(name) else return
-  file.is_check_put_off = was_busy
-}
-
-pub fn Records.deleted_at(self, name: Str) -> MonotonicTime? { (try @hosted.get(name)).deleted_at }
-
-// A DELETE that an upload could have landed behind has to be repeated, however busy the host is.
-pub fn Records.needs_only_check(self, name: Str) -> Bool {
-  @hosted.get(name) is some(file)
-    and file.is_check_put_off
-    and file.deleted_at is some(began_at)
-    and began_at > file.settles_at
-}
-
-// How many files have been deleted, and aren't yet confirmed gone.
-pub fn Records.deleted_count(self) -> Int {
-  @hosted.count((_, file) => file.deleted_at is not none)
+// Whether every upload of the file had landed before this time.
+pub fn Records.has_settled_by(self, name: Str, time: MonotonicTime) -> Bool {
+  @hosted.get(name) is some(file) and file.settles_at < time
 }
 
 // Takes note of a removal that began at `began_at` and succeeded. Returns true if the file is now
@@ -746,10 +713,13 @@ pub fn Records.removals_count_from(
   asked_at: MonotonicTime,
   settle: Duration,
 ) -> MonotonicTime {
-  @follow_ups.owed
-      .map(seen_at => if seen_at + settle <= asked_at { seen_at + settle } else { seen_at })
-      .max()
-    else MonotonicTime.distant_past()
+  times = @follow_ups.owed.map(seen_at => if seen_at + settle <= asked_at {
+    seen_at + settle
+  } else {
+    seen_at
+  })
+
+  times.max() else MonotonicTime.distant_past()
 }
 
 // Takes note of a listing that follows up the reclassifications that had been seen by `seen_by`.

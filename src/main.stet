@@ -10,6 +10,7 @@ import io
 import sockets
 import system
 import ./agenda
+import ./deletions { Deletions }
 import ./host
 import ./job { Job }
 import ./ledger { Ledger }
@@ -42,7 +43,7 @@ claim never uses withdrawing.delete except [withdrawing.try_remove]
 claim never uses withdrawing.try_remove except [withdrawing.remove_file]
 
 // A file leaves the ledger only by way of a removal that's checked.
-claim never uses Ledger.note_deletion except [withdrawing.delete]
+claim never uses Deletions.note except [withdrawing.delete]
 claim never uses Ledger.confirm_removal except [withdrawing.try_remove]
 
 // A file loses an item only by way of a replacement that's checked.

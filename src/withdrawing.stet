@@ -1,6 +1,7 @@
 // Watches the agenda, and takes whatever is confidential off the host. In an amending run, it takes
 // the leftovers off too.
 import tasks
+import ./deletions { Deletions }
 import ./host { DocumentHost, Trouble }
 import ./job { Job, now }
 import ./ledger { Ledger }
@@ -100,7 +101,7 @@ fn remove_in_rounds(job: Job, lane: Lane) {
     if attempts.any(attempt => attempt.was_refused) {
       // The refusals have been waited out. What's certainly still public gets the next calls.
       refused_rounds += 1
-      names.sort_by(name => Ledger.deleted_at(name) is not none)
+      names.sort_by(name => Deletions.began_at(name) is not none)
     } else {
       refused_rounds = 0
       wait_for_another_file(lane, names, job.poll)
@@ -142,7 +143,7 @@ fn remove_file(job: Job, lane: Lane, name: Str, may_check: Bool) -> Attempt? {
     }
   }
 
-  if not Ledger.needs_only_check(name) {
+  if not needs_only_check(name) {
     // Another run's minutes may have come since the last poll, and may link to a leftover.
     if lane is :leftovers { succession.share_check(job) }
 
@@ -169,20 +170,19 @@ fn remove_file(job: Job, lane: Lane, name: Str, may_check: Bool) -> Attempt? {
 fn try_remove(job: Job, name: Str) {
   claim before Ledger.confirm_removal(confirmed, dated) {
     confirmed == name
-      and last Ledger.deleted_at(name) returned some(dated)
-      and after Ledger.deleted_at(_) returned _ { DocumentHost.check_gone(name: name) returned _ }
+      and last Deletions.began_at(name) returned some(dated)
+      and after Deletions.began_at(_) returned _ { DocumentHost.check_gone(name: name) returned _ }
   }
 
   claim before DocumentHost.remove(_, removed) { removed == name }
 
   known = Ledger.reclassifications()
-  if not Ledger.needs_only_check(name) { delete(job, name) }
+  if not needs_only_check(name) { delete(job, name) }
 
-  // A leftover that has just become confidential can be confirmed gone by the other lane.
-  began_at = Ledger.deleted_at(name) else return
+  began_at = Deletions.began_at(name) else panic("its DELETE has been noted")
   checked_at = now()
   job.host.check_gone(name) catch trouble {
-    Ledger.note_busy_check(name, trouble.is_busy())
+    Deletions.note_failed_check(name, trouble.is_busy())
     fail trouble
   }
 
@@ -193,12 +193,20 @@ fn try_remove(job: Job, name: Str) {
   }
 
   verb = if Ledger.is_exposed(name) { "Withdrew" } else { "Removed" }
-  if Ledger.confirm_removal(name, began_at) { say("{verb} {name}.") }
+  if Ledger.confirm_removal(name, began_at) {
+    Deletions.forget(name)
+    say("{verb} {name}.")
+  }
+}
+
+// A DELETE that an upload could have landed behind has to be repeated, however busy the host is.
+fn needs_only_check(name: Str) -> Bool {
+  Deletions.put_off(name) is some(began_at) and Ledger.has_settled_by(name, began_at)
 }
 
 fn delete(job: Job, name: Str) {
   // An upload can land while the DELETE is on its way back, so it's dated from before it was sent.
-  claim before Ledger.note_deletion(deleted, dated) {
+  claim before Deletions.note(deleted, dated) {
     deleted == name
       and last now returned dated
       and after now returned _ { DocumentHost.remove(name: name) returned _ }
@@ -212,7 +220,7 @@ fn delete(job: Job, name: Str) {
   }
 
   Ledger.expect_late_removal(name, began_at)
-  Ledger.note_deletion(name, began_at)
+  Deletions.note(name, began_at)
 }
 
 // Waits until no removal that's on its way could take down a new file of this name.
@@ -239,10 +247,10 @@ pub fn wait_while_moving(
 ) -> Bool {
   patience = job.settle + job.poll + removal_patience
   while not is_done() {
-    before = (pending(), Ledger.deleted_count())
+    before = (pending(), Deletions.count())
     has_moved = ledger.changed.wait_until(
       patience,
-      () => is_done() or (pending(), Ledger.deleted_count()) != before,
+      () => is_done() or (pending(), Deletions.count()) != before,
     )
     if not has_moved { return false }
   }
