@@ -69,6 +69,18 @@ def wait_for_log(awaited, times=1):
         time.sleep(0.1)
 
 
+def wait_until(is_true):
+    deadline = time.monotonic() + 60
+    while not is_true():
+        assert time.monotonic() < deadline
+        time.sleep(0.1)
+
+
+def wait_for_polls():
+    asked = services.agenda_calls
+    wait_until(lambda: services.agenda_calls >= asked + 10)
+
+
 def hold_and_reclassify(name, item, seconds):
     """Returns an event that's set when the file arrives, and one that's set when it lands."""
     arrived, landed = threading.Event(), threading.Event()
@@ -104,7 +116,7 @@ def test_straggler_is_withdrawn_at_sigterm_with_nobody_reading_the_log():
     os.close(writer)
     assert arrived.wait(30)
     process.send_signal(signal.SIGTERM)
-    finish(process, 1)
+    assert "it wasn't listed again" in finish(process, 4)
     assert landed.is_set() and "2_advice" not in services.files
 
 
@@ -224,13 +236,38 @@ def test_large_packet_is_withdrawn_by_a_superseded_run():
         finish(start(), 0)
         wait_for_log("superseded")
 
+        listed = services.listings
         services.classifications = {item: "confidential" for item in services.classifications}
         wait_for_log("Withdrew", 2001)
+
+        # A signal that came before the follow-up would make the exit code 4.
+        wait_until(lambda: services.listings >= listed + 2)
+        wait_for_polls()
     finally:
         first.send_signal(signal.SIGTERM)
 
     output = finish(first, 1)
     assert not services.files and "This run withdrew those" in output, output
+
+
+def test_large_packet_is_withdrawn_each_time_that_it_is_confidential():
+    new_packet({str(item): [f"{n}.pdf" for n in range(10)] for item in range(200)})
+    with open("log", "w") as log:
+        process = start(watch="5m", stderr=log)
+
+    try:
+        wait_for_log("Published the minutes")
+        published = services.files.copy()
+        for _ in range(2):
+            services.files.update(published)
+            services.classifications = {item: "confidential" for item in services.classifications}
+            wait_until(lambda: [file["items"] for file in services.files.copy().values()] == [[]])
+
+            services.classifications = {item: "public" for item in services.classifications}
+            wait_for_polls()
+    finally:
+        process.kill()
+        process.communicate()
 
 
 def test_large_packet_is_withdrawn_with_no_listing():

@@ -20,6 +20,8 @@ class Services(http.server.ThreadingHTTPServer):
     def __init__(self, port, items):
         super().__init__(("127.0.0.1", port), Handler)
         self.classifications = {item: "public" for item in items}
+        self.agenda_calls = 0
+        self.listings = 0
         self.files = {}
         self.during_upload = lambda name, received: None
         self.before_store = lambda name: None
@@ -58,6 +60,7 @@ class Handler(http.server.BaseHTTPRequestHandler):
         route = [urllib.parse.unquote(part) for part in self.path.split("/")[1:]]
         match [self.command, *route]:
             case ["GET", "agenda", "meetings", _, "items"]:
+                services.agenda_calls += 1
                 items = services.classifications.items()
                 self.reply_json(items=[{"id": item, "classification": value} for item, value in items])
             case ["POST", "agenda", "reclassify", item]:
@@ -69,6 +72,7 @@ class Handler(http.server.BaseHTTPRequestHandler):
             case ["GET", "documents", "meetings", _] if services.refuses_listings:
                 self.reply(500)
             case ["GET", "documents", "meetings", _]:
+                services.listings += 1
                 files = services.files.copy().items()
                 self.reply_json(files=[{"name": name, "items": file["items"]} for name, file in files])
             case ["PUT", "documents", "meetings", _, name]:
