@@ -266,7 +266,7 @@ and kills, and compare its report with what's left on the host. Drawn runs have 
 to three attachments and three pointers each, and some follow a killed run while the host is still unwell.
 Those accept the general warning alone only in the two cases under "When the host can't be listed". Others
 put a later run's minutes on the host during a long watch, or amend one drawn packet into another.
-test/run.py runs the built command over real sockets, with 2,000 files, one of 500 MB, one that changes
+The scripts in test/ run the built command over real sockets, with 2,000 files, one of 500 MB, one that changes
 as it's sent, 39,800 pointers, 2,000 leftovers, and a standard error that nobody reads.
 
 **Taken on trust:** that the host acts within the settling time, and keeps no copies of what it removes.

@@ -1,6 +1,6 @@
 """Stands in for the agenda service and the document host, for one meeting, on the loopback address.
 
-test/run.py imports this. To try the tool by hand, run `python3 test/services.py PORT`, which serves
+The scripts import this. To try the tool by hand, run `python3 test/services.py PORT`, which serves
 for ten minutes. A POST to /agenda/reclassify/ITEM makes an item confidential.
 """
 import hashlib
