@@ -42,7 +42,7 @@ pub fn Answer.public(self) -> List<Text> {
   claim every id: Text { result.has(id) == @is_public(id) }
 
   confidential = Set.of(@confidential())
-  @items.map(entry => entry.id).filter(id => not confidential.has(id))
+  @items.filter_map(entry => if confidential.has(entry.id) { none } else { some(copy entry.id) })
 }
 
 pub fn Answer.is_public(self, item: Str) -> Bool {
