@@ -1,9 +1,11 @@
 # Notes
 
 ## Open questions
-- **Should a reader be told that an item pointed to a file of a withheld item?** Today the whole "See also"
-  paragraph is left out. The file's name and link would break rules 1 and 6, and even "See also: item 2"
-  would say that the withheld item has a file that bears on this one.
+- **Should a reclassification get new minutes if it's seen after the watch, while the run waits for a follow-up?**
+  Today it doesn't, as in any other wait at the end of a run. The minutes are withdrawn, and the exit code is 1.
+- **Should the minutes get more than three attempts on a host that limits its rate?** An attempt checks every
+  link, and then makes two more calls. If those use up the allowance just before the PUT, as at two calls a second,
+  it's refused each time. The withdrawal still finishes, but there are then no minutes, and the exit code is 1.
 
 ## Rules that must always hold
 1. The minutes go out only when every link in them works.
@@ -44,6 +46,7 @@
 - After an item's second reclassification, the new listing says what's withdrawn. If it fails, the minutes
   and the packet's attachments for that item are supposed to be there, as in a run with no listing. While
   it's awaited, a signal or the end of the run names them.
+- The first minutes wait for the first poll after the settling time, so a long `--poll` holds them back.
 - Nobody watches the agenda once the run has ended. A later reclassification needs another run.
 - A run that waits for withdrawals as it ends looks at the agenda again afterward. If that look fails,
   the report lists the files that are out, and the exit code is 4 or 3. After a second Ctrl-C, the report
@@ -87,8 +90,6 @@
 - A removal that a busy host refused also waits, for up to 5 s more, while the minutes, a listing or an upload's
   last attempt has been refused. A leftover waits for withdrawals in the same way.
 - If only the check of a removal is refused, only the check is repeated, unless an upload could still land.
-- New minutes still get just three attempts. So they fail on a host that won't take an attempt's last calls in a
-  row, such as one that allows two a second.
 - At the end of a run, the worker gives up on removals once none has been confirmed, and no file has had its
   first DELETE accepted, for the settling time, plus one poll, plus 30 s.
 - Each reclassification has the host listed again, in case a run that overlapped this one added files.
@@ -103,7 +104,8 @@
   then for the removals.
 - After a signal there are no more follow-ups, even for a reclassification that's seen while the run is ending.
 - A follow-up's minutes are replaced even after the watch, or after new minutes have failed. But a
-  reclassification that's seen after the watch gets no new minutes itself.
+  reclassification that's seen after the watch gets no new minutes itself, and once the run is only waiting for
+  removals, nor does its follow-up.
 - A file that's being withdrawn because a listing failed has to be confirmed gone, even if a later
   listing doesn't have it.
 - With no listing, each item that becomes confidential has the minutes withdrawn again, even if they
@@ -128,7 +130,8 @@
 - A leftover that was removed while public keeps its `Removed` line, even if its item becomes confidential
   later in the run.
 - Leftovers are removed eight at a time, apart from the withdrawals. Before each, the run checks whose
-  minutes are served, and those that begin together share one check. A check that fails doesn't hold the removal back.
+  minutes are served, and those that begin together share one check. A check that fails doesn't hold the
+  removal back.
 - With `--amend`, the uploads wait for the first listing to work or fail. An attachment gets one check, and
   is sent if it changes while it's being compared.
 - An upload counts as `Sent` only if the host said that it was stored.

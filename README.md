@@ -48,7 +48,8 @@ from public to confidential, the host is listed once more. That's the reclassifi
 A run whose first minutes can't be published ends without watching. Once it has said that they're
 published, only a signal cuts the watch short. If new minutes can't go out, it says why at once, names
 any files that may still be exposed, and goes on withdrawing. The next reclassification tries the minutes
-afresh, as does a follow-up that finds confidential ones. The report and the exit code go by how things stand at the end.
+afresh, as does a follow-up that finds confidential ones. The report and the exit code go by how things
+stand at the end.
 
 Ctrl-C, SIGTERM and SIGHUP stop the publishing, and let the withdrawals finish. A second Ctrl-C reports
 at once. Running the command again also withdraws what earlier runs left.
@@ -174,8 +175,8 @@ The proofs are about the command's own steps, and about its *ledger*, which is i
 items and of the files that may be on the host. A file in the ledger that has a confidential item is *exposed*.
 Two gaps apply throughout:
 - **Only tests compare the ledger with a host.** It can miss what another run uploads or removes. So it isn't
-  proved that, after exit code 0, the minutes are there and nothing confidential is. [REVIEWS.md](REVIEWS.md)
-  has a case where each of those fails.
+  proved that, after exit code 0, the minutes are there and nothing confidential is. An upload that lands
+  after the follow-up is missed, and so are minutes that are taken down after the last check.
 - The rules for uploading and removing are proved of the steps that do those jobs. Except in a preview, it's
   only tested that the host is sent no other request.
 
@@ -201,14 +202,23 @@ Two gaps apply throughout:
   second copy.
 - Before each attempt to upload an attachment, a new answer from the agenda has listed its item as public, and
   the ledger has said that the item isn't confidential.
-- An upload is skipped as unchanged only if the file's record has just its own item, and its link has passed
-  a check against the hash that was just made of the file. Finding that record is only tested.
+- An upload is skipped as unchanged only if the file's record has just its own item and isn't marked as
+  mislabeled, and its link has passed a check against the hash that was just made of the file. Finding that
+  record is only tested.
 - Before each attempt to remove a file, the ledger has said that it's exposed, or is a leftover that may be
   removed.
 - With `--preview`, only the preview runs. Apart from asking the agenda, its only calls are GETs and HEADs.
 
 **Proved, of the ledger:**
 - Every item that an answer from the agenda lists as anything but public becomes confidential, and stays so.
+- If a later call's answer lists it as public, and one after that as confidential, that's a reclassification
+  again. At that point the report counts the minutes and all of the item's attachments as exposed. That this
+  lasts until a listing or their removal is only tested.
+- An item that has been seen as public is owed a follow-up when it becomes confidential. A listing is noted as
+  that follow-up only if it was asked for a whole settling time later. That nothing else clears what's owed is only
+  tested.
+- A listed file is recorded with the items that it's listed with, and with the item of the attachment that has its
+  name.
 - Each of the run's uploads is recorded with its items, unless the HTTP client shows that it wasn't carried
   out. One that failed counts as able to land for the settling time.
 - A file stays exposed until a DELETE has succeeded, and a later HEAD has got 404 or 410. That DELETE has to
@@ -238,7 +248,11 @@ Two gaps apply throughout:
   link are only tested.
 - A run that gets a signal also names the exposed files in its progress, unless it's a preview. That it does so
   at the first signal, and that those messages get written, are only tested.
-- The exit code is 3 exactly when the report has an exposed file. It's never 0 if the run was superseded.
+- The exit code is 3 exactly when the report has an exposed file. It's never 0 if the run was superseded, or if
+  the ledger ends with a follow-up owed.
+- The minutes aren't reported as published if the ledger has them as missing. A poll's check that gets 404 or
+  410 is noted as that, and counts unless one that began no earlier has found minutes. That nothing else undoes
+  it is only tested.
 - An amending run that isn't a preview exits with 0 only if the ledger ends with no leftover.
 
 It's also proved that once the minutes have been published, a failed replacement can't end the watch with an
@@ -249,9 +263,9 @@ Names are checked as a packet or a listing is read, which is only tested.
 
 **Only tested:**
 - That anything happens, and how soon: publishing, watching the agenda, canceling uploads, starting and
-  repeating removals, listing the host again after a reclassification, replacing minutes, checking whose
-  are served, shutting down, writing the progress, and naming files straight after a signal or a failed
-  replacement.
+  repeating removals, pacing them on a busy host, listing the host again after a reclassification and
+  for its follow-up, replacing minutes, checking whose are served, shutting down, writing the progress, and
+  naming files straight after a signal or a failed replacement.
 - That a superseded run leaves the other minutes alone when nothing calls for their removal.
 - The HTML and the links in it, the files' names, addresses and hashes, an attachment's bytes, the
   tokens and cache headers, and the rest of the reading of the packet and of the services' JSON.
@@ -265,9 +279,13 @@ The tests run the whole command against fake services, with lost replies, late w
 and kills, and compare its report with what's left on the host. Drawn runs have up to four items with up
 to three attachments and three pointers each, and some follow a killed run while the host is still unwell.
 Those accept the general warning alone only in the two cases under "When the host can't be listed". Others
-put a later run's minutes on the host during a long watch, or amend one drawn packet into another.
+put a later run's minutes on the host during a long watch, or amend one drawn packet into another. More
+reclassify items again and again, land another run's upload late, mislabel files, take the minutes down, or
+limit the host to between 1 and 20 calls a second.
+
 The scripts in test/ run the built command over real sockets, with 2,000 files, one of 500 MB, one that changes
-as it's sent, 39,800 pointers, 2,000 leftovers, and a standard error that nobody reads.
+as it's sent, 39,800 pointers, 2,000 leftovers, a host that limits its rate, and a standard error that nobody
+reads.
 
 **Taken on trust:** that the host acts within the settling time, and keeps no copies of what it removes.
 An item can be reclassified just after a check, and is then public until the next poll withdraws it.

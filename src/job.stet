@@ -29,6 +29,7 @@ pub fn Job.check_agenda(self) -> Answer {
   claim if succeeds { last Agenda.ask returned fresh and fresh == result }
   claim after Agenda.ask(_) returned answer { withhold_confidential(answer) returned _ }
   claim after Agenda.ask(_) returned answer { Ledger.note_public(items: answer.public()) called }
+  claim before Ledger.note_public(_, known) { last Ledger.reclassifications returned known }
 
   known = Ledger.reclassifications()
   answer = @agenda.ask() catch e {
@@ -42,7 +43,9 @@ pub fn Job.check_agenda(self) -> Answer {
 
 fn withhold_confidential(answer: Answer) {
   claim every item in answer.confidential() { Ledger.withhold(item: item) called }
-  claim before Ledger.withhold(item, _) { answer.confidential().has(item) }
+  claim before Ledger.withhold(item, seen_at) {
+    answer.confidential().has(item) and last now returned seen_at
+  }
 
   seen_at = now()
   for item in answer.confidential() {

@@ -186,6 +186,11 @@ pub fn Records.new(
   claim result.earlier_calls_settle_at() == earlier_calls_settle
   claim identical(result.packet_items, old packet_items)
   claim result.is_amending() == amends and not result.has_published()
+  claim every name, id in result.attached {
+    any item in result.packet_items {
+      item.id == id and any file in item.files() { file.hosted_name() == name }
+    }
+  }
 
   files = packet_items.flat_map(item => item.files())
   attached = Map.of(files, file => (file.hosted_name(), Text(file.item)))
