@@ -238,6 +238,7 @@ spec fn Records.presumes(self, id: Str) -> Bool {
 // later.
 pub fn Records.withhold(edit self, item: Str, seen_at: MonotonicTime) -> Bool {
   claim result == (not (old @withheld).has(item) or (old @seen).public.has(item))
+  claim if result { @seen.is_since(item, (old self).reclassifications()) }
   claim if (old @seen).public.has(item) { @follow_ups.owed.has(seen_at) }
   claim every id: Text { @withheld.has(id) == (id == item or (old @withheld).has(id)) }
   claim if @listing is not :failed and not @are_own_minutes_gone() {
