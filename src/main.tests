@@ -1428,7 +1428,7 @@ test "whatever follows, a later run's minutes are never overwritten, or left exp
     var sent: Int? = none, was_listing_upset = false, refuses_removals = false
     for (turn, pause) in before + [(Turn.later_run(none), gap)] + after {
       match turn {
-        :reclassify(item) => Peers.classify("{item}", "confidential")
+        :reclassify(item) => Peers.reclassify("{item}", now())
         :later_run(leaves_out) => {
           publish_other_minutes(leaves_out)
           sent = sent else Peers.count("PUT minutes.html")
@@ -1450,6 +1450,10 @@ test "whatever follows, a later run's minutes are never overwritten, or left exp
     }
 
     wait(5s)
+
+    // A follow-up comes within a poll and the settling time.
+    may_miss_follow_up =
+      ending is not :watch_is_over and Peers.reclassified_at.any((_, at) => now() - at <= 7s)
     if ending is :sigterm { process.signal(:term) }
     if ending is :ctrl_c_twice {
       process.signal(:int)
@@ -1464,7 +1468,9 @@ test "whatever follows, a later run's minutes are never overwritten, or left exp
     exposed = exposed_in(report)
     is_warned = report.contains(general_warning)
     expect exit_code == if not exposed.is_empty() { 3 } else if is_warned { 4 } else { 1 }
-    expect was_listing_upset or not is_warned
+    expect was_listing_upset
+      or not is_warned
+      or (may_miss_follow_up and report.contains("it wasn't listed again"))
     expect exposed.is_empty() or refuses_removals or ending is :ctrl_c_twice
     for name, file in Peers.hosted {
       for item in file.items.filter(is_confidential) {
