@@ -523,6 +523,9 @@ pub fn Records.at_worst(self) -> Records {
   }
 
   claim every id in @repeats { result.presumes(id) }
+  claim every id in @withheld {
+    if @presumes(id) { result.presumes(id) }
+  }
 
   claim if @listing is not :awaited
       and @repeats.is_empty()
@@ -873,6 +876,7 @@ pub proof fn an_unlisted_file_is_named(
   claim every file in item.files() { reported.is_exposed(file.hosted_name()) }
 
   prove reported.packet_items == records.packet_items and reported.withheld.has(item.id)
+  prove reported.presumes(item.id)
   prove every file in item.files() { reported.holds(file.hosted_name(), item.id) }
 }
 
