@@ -1,12 +1,5 @@
 # Notes
 
-## Open questions
-- **Should a reclassification get new minutes if it's seen after the watch, while the run waits for a follow-up?**
-  Today it doesn't, as in any other wait at the end of a run. The minutes are withdrawn, and the exit code is 1.
-- **Should the minutes get more than three attempts on a host that limits its rate?** An attempt checks every
-  link, and then makes two more calls. If those use up the allowance just before the PUT, as at two calls a second,
-  it's refused each time. The withdrawal still finishes, but there are then no minutes, and the exit code is 1.
-
 ## Rules that must always hold
 1. The minutes go out only when every link in them works.
 2. The minutes go out only when a fresh check of the agenda shows that every item in them is public.

@@ -43,8 +43,6 @@ from public to confidential, the host is listed once more. That's the reclassifi
   for 20 s. If it never works, or a signal comes first, the report has the general warning, and the exit
   code is 4 or 3.
 
-**The limit:** another run's upload that lands after the follow-up can go unnoticed.
-
 A run whose first minutes can't be published ends without watching. Once it has said that they're
 published, only a signal cuts the watch short. If new minutes can't go out, it says why at once, names
 any files that may still be exposed, and goes on withdrawing. The next reclassification tries the minutes
@@ -94,8 +92,6 @@ neither the minutes nor one of the packet's attachments. Any run withdraws one t
   Withdrawals and new minutes never wait behind them.
 - A superseded run removes no more leftovers, and reports none as remaining.
 
-**The limit:** a file that an overlapping run has just uploaded can be taken for a leftover.
-
 The report has these lines before any warnings. `Removed` leaves out the leftovers that were withdrawn as
 confidential, and a file that's withdrawn later still counts as sent or unchanged.
 
@@ -130,9 +126,6 @@ that it never sent, it has been *superseded*. A check that fails, or finds no mi
 - Its report says that other minutes replaced its own. If it withdrew those, it says that too, and that
   the latest packet may need publishing again. Its exit code is 1, unless 3 or 4 applies.
 
-**The limit:** minutes that arrive after a run's last check, or just as it's removing or replacing some,
-can still be taken down or overwritten.
-
 ## When the minutes go missing
 If the last check of its minutes that worked found none, a run doesn't report them as published. It says this
 instead, and exits with 1, unless 3 or 4 applies:
@@ -154,6 +147,38 @@ confidential, even one that the packet no longer has, and all of the packet's at
 So without a listing, the report may name files that were never there, and can't name files that the
 packet doesn't. It has a general warning for those, and the exit code is 4 if no file is listed. That
 warning is also all there is for another run's upload that only a listing that failed could have shown.
+
+## Limits that could hurt you
+**Stop an old run before you start another.**
+- A slow run can overwrite a later run's correction, and both then report success.
+- An old watch takes down an item that's public again, because it still withholds that item.
+- An old watch can't replace its minutes once another run has corrected an attachment. A reclassification
+  then leaves you with no minutes.
+- A run can miss another run's upload that lands after its follow-up. With `--amend`, it can take the other
+  run's new file for a leftover. It can also remove or overwrite minutes that came after its last check.
+
+**A confidential item isn't always noticed.**
+- Nobody watches the agenda once the run has ended. Run the command again after a later reclassification.
+  If a signal cuts the watch short, only the progress messages say so.
+- A packet that's refused withdraws nothing, even if the mistake is in a confidential item.
+- One malformed entry in the agenda's answer stops any reclassification from being seen, even another item's.
+  The run warns that the agenda can't be checked.
+- An item can be reclassified just after a check, or while the command is suspended. It's then public until
+  the next poll withdraws it.
+- A hard link to packet.json is published like any attachment, and it holds every item's minutes.
+
+**You can be left without minutes.**
+- A long `--poll` delays the first minutes, since they wait for the first poll after the settling time.
+- A run can outlast its watch, to wait for a follow-up or a removal. If it sees a reclassification then, it
+  withdraws the minutes, doesn't replace them, and exits with 1.
+- If the host can't be listed while an item is confidential, the run may take down minutes that already
+  withheld that item. Only the progress messages say so.
+- On a host that limits its rate, uploads and minutes can use up their three attempts, and removals can take
+  the calls that new minutes need. At five calls a second, with five public attachments and ten to withdraw,
+  only five runs of twelve got new minutes out. The withdrawals go on regardless, and the exit code is 1.
+
+**The host is taken on trust.** It has to act on each call within the settling time, and keep no copies of
+what it removes.
 
 ## The services
 Each call has its service's bearer token, except a HEAD, which follows a link as the public would.
@@ -286,6 +311,3 @@ limit the host to between 1 and 20 calls a second.
 The scripts in test/ run the built command over real sockets, with 2,000 files, one of 500 MB, one that changes
 as it's sent, 39,800 pointers, 2,000 leftovers, a host that limits its rate, and a standard error that nobody
 reads.
-
-**Taken on trust:** that the host acts within the settling time, and keeps no copies of what it removes.
-An item can be reclassified just after a check, and is then public until the next poll withdraws it.
