@@ -728,7 +728,7 @@ test "a killed run's straggler is withdrawn or named, though no listing ever wor
   })
 }
 
-// This is the limit of rules 7 and 8 in NOTES.md.
+// NOTES.md allows this exception to "What's confidential is withdrawn or named".
 test "a killed run's straggler that lands after the last good listing gets the general warning" {
   scene(() => {
     kill_with_straggler()
