@@ -1,14 +1,17 @@
-// These tests run the real main against the fakes in services.tests.
-import json
+// These tests run the real main against the fakes in scenes/services.tests.
 import tasks
 import unix
 import server/scenarios {
-  CommandResult, HostProcess, Peers, becomes_true, peer_address, read_file, remove_file,
-  run_command, set_peer, start_command, wait, write_file,
+  CommandResult, HostProcess, Peers, becomes_true, peer_address, remove_file, run_command, set_peer,
+  start_command, wait, write_file,
 }
-import ./drawn
-import ./packet { Item, Packet }
-import ./services { Services, general_warning, link, now }
+import ./packet { Item }
+import ./scenes/drawn
+import ./scenes/packets {
+  Revision, budget, corrected_roads, correction, example, names_of, quarry, revise_item_2, roads,
+  with_files, write_attachment, write_packet, write_with_attachments,
+}
+import ./scenes/services { Services, general_warning, link, now }
 
 with scenarios
 with Peers = Services.new()
@@ -48,8 +51,8 @@ test "however the host's address ends, the links that are checked are those that
       expect ending is not "" | "/" and Peers.calls.is_empty()
     } else {
       // The fake host fails the test if a link is checked with anything that the public lacks.
-      expect run.exit_code == 0 and Peers.count("HEAD 1_map.pdf") == 1
-      expect published_page().contains("href=\"{link("1_map.pdf")}\"")
+      expect run.exit_code == 0 and Peers.count("HEAD 1_quotes.txt") == 1
+      expect published_page().contains("href=\"{link("1_quotes.txt")}\"")
     }
   })
 }
@@ -59,23 +62,25 @@ test "however the host's address ends, the links that are checked are those that
 test "each attachment is stored under its item" {
   scene(() => {
     expect run_command("packet").exit_code == 0
-    expect Peers.hosted["1_map.pdf"] == services.Stored { items: ["1"], body: "a map" }
-    expect Peers.hosted["2_advice.pdf"] == services.Stored { items: ["2"], body: "some advice" }
+    expect Peers.hosted["1_quotes.txt"]
+      == services.Stored { items: ["1"], body: "roads/quotes.txt" }
+    expect Peers.hosted["2_advice.txt"]
+      == services.Stored { items: ["2"], body: "legal/advice.txt" }
   })
 }
 
 test "an item that's already confidential is never sent, and needs no files" {
   scene(() => {
     Peers.classify("2", "confidential")
-    if each(true, false) { remove_file("packet/legal/advice.pdf") }
+    if each(true, false) { remove_file("packet/legal/advice.txt") }
     expect run_command("packet").exit_code == 0
-    expect Peers.count("PUT 2_advice.pdf") == 0
+    expect Peers.count("PUT 2_advice.txt") == 0
   })
 }
 
 test "nothing is uploaded if the agenda doesn't know an item" {
   scene(() => {
-    write_file("packet/packet.json", services.packet_json.replace(`"id": "2"`, `"id": "22"`))
+    write_packet([roads, Item { ..quarry, id: "22" }])
     run = run_command("packet")
     expect run.exit_code == 1 and run.stdout.contains("item 22 isn't on the agenda")
     expect Peers.hosted.is_empty()
@@ -85,19 +90,19 @@ test "nothing is uploaded if the agenda doesn't know an item" {
 test "an upload is tried three times, unless it's refused" {
   (status, attempts) = each((500, 3), (429, 3), (403, 1))
   scene(() => {
-    Peers.inject("PUT 1_map.pdf", :status(status), times: 99)
+    Peers.inject("PUT 1_quotes.txt", :status(status), times: 99)
     run = run_command("packet")
-    expect run.exit_code == 1 and run.stdout.contains("can't upload map.pdf")
-    expect Peers.count("PUT 1_map.pdf") == attempts
+    expect run.exit_code == 1 and run.stdout.contains("can't upload roads/quotes.txt")
+    expect Peers.count("PUT 1_quotes.txt") == attempts
   })
 }
 
 test "an upload isn't repeated once its item is confidential" {
   scene(() => {
-    Peers.inject("PUT 2_advice.pdf", :status(429))
-    Peers.reclassify_at("PUT 2_advice.pdf", "2")
+    Peers.inject("PUT 2_advice.txt", :status(429))
+    Peers.reclassify_at("PUT 2_advice.txt", "2")
     expect run_command("packet").exit_code == 0
-    expect Peers.count("PUT 2_advice.pdf") == 1
+    expect Peers.count("PUT 2_advice.txt") == 1
   })
 }
 
@@ -107,15 +112,15 @@ fn published_page() -> Text { Peers.hosted["minutes.html"].body }
 
 fn expect_item_2_is_withheld() {
   page = published_page()
-  expect page.contains("1_map.pdf") and page.contains("Withheld as confidential")
-  expect not ["Lawsuit", "Settled", "advice"].any(word => page.contains(word))
+  expect page.contains("1_quotes.txt") and page.contains("Withheld as confidential")
+  expect not ["quarry", "settlement", "advice"].any(word => page.contains(word))
   expect Peers.hosted["minutes.html"].items == ["1"]
 }
 
 test "the minutes link to every attachment" {
   scene(() => {
     expect run_command("packet").exit_code == 0
-    for name in ["1_map.pdf", "2_advice.pdf"] {
+    for name in ["1_quotes.txt", "2_advice.txt"] {
       expect published_page().contains("href=\"{peer_address("documents")}/meetings/m1/{name}\"")
     }
   })
@@ -124,27 +129,27 @@ test "the minutes link to every attachment" {
 test "the minutes don't go out with a broken link" {
   scene(() => {
     match each(1, 2, 3) {
-      1 => remove_file("packet/map.pdf")
-      2 => Peers.inject("PUT 1_map.pdf", :status(201))  // The host says yes, and loses the file.
-      else => Peers.inject("HEAD 1_map.pdf", :status(500), times: 99)
+      1 => remove_file("packet/roads/quotes.txt")
+      2 => Peers.inject("PUT 1_quotes.txt", :status(201))  // The host says yes, and loses the file.
+      else => Peers.inject("HEAD 1_quotes.txt", :status(500), times: 99)
     }
 
     run = run_command("packet")
-    expect run.exit_code == 1 and run.stdout.contains("map.pdf")
-    expect Peers.count("PUT minutes.html") == 0 and Peers.count("HEAD 1_map.pdf") <= 3
+    expect run.exit_code == 1 and run.stdout.contains("roads/quotes.txt")
+    expect Peers.count("PUT minutes.html") == 0 and Peers.count("HEAD 1_quotes.txt") <= 3
   })
 }
 
 test "a link that's slow to appear is tried again" {
   scene(() => {
-    Peers.inject("HEAD 1_map.pdf", :status(404), times: 2)
+    Peers.inject("HEAD 1_quotes.txt", :status(404), times: 2)
     expect run_command("packet").exit_code == 0
   })
 }
 
 test "an item that's reclassified while the links are checked never gets into the minutes" {
   scene(() => {
-    Peers.reclassify_at("HEAD 2_advice.pdf", "2")
+    Peers.reclassify_at("HEAD 2_advice.txt", "2")
     expect run_command("packet").exit_code == 0
     expect Peers.count("PUT minutes.html") == 1
     expect_item_2_is_withheld()
@@ -189,47 +194,47 @@ test "an item's files are removed, however their upload ends" {
   )
   scene(() => {
     // The upload starts late, so that a straggler lands after the last listing of the host.
-    Peers.inject("PUT 1_map.pdf", :slow_reply(9s))
-    Peers.inject("PUT 2_advice.pdf", fault)
-    Peers.reclassify_at("PUT 2_advice.pdf", "2")
+    Peers.inject("PUT 1_quotes.txt", :slow_reply(9s))
+    Peers.inject("PUT 2_advice.txt", fault)
+    Peers.reclassify_at("PUT 2_advice.txt", "2")
     run = run_command("packet --uploads 1 --watch 0s")
     expect run.exit_code == 0
     expect run.stdout
       == "The minutes are published at {link("minutes.html")}\nWithheld as confidential: item 2\n"
-    expect Peers.names_in_the_end() == ["1_map.pdf", "minutes.html"]
+    expect Peers.names_in_the_end() == ["1_quotes.txt", "minutes.html"]
     expect_item_2_is_withheld()
   })
 }
 
 test "an upload is canceled without waiting for its timeout, and the others go on" {
   scene(() => {
-    Peers.inject("PUT 1_map.pdf", :slow_reply(9s))
-    Peers.reclassify_at("PUT 1_map.pdf", "1")
+    Peers.inject("PUT 1_quotes.txt", :slow_reply(9s))
+    Peers.reclassify_at("PUT 1_quotes.txt", "1")
     _ = start_command("packet --uploads 1")
     wait(1s)
-    expect Peers.hosted.keys() == ["1_map.pdf"]
+    expect Peers.hosted.keys() == ["1_quotes.txt"]
     wait(2s)
-    expect not Peers.hosted.has("1_map.pdf") and Peers.hosted.has("2_advice.pdf")
+    expect not Peers.hosted.has("1_quotes.txt") and Peers.hosted.has("2_advice.txt")
   })
 }
 
 test "a canceled upload is removed at once, and not at the next poll" {
   scene(() => {
     // It's the other upload's second attempt that sees the reclassification.
-    Peers.inject("PUT 1_map.pdf", :slow_reply(9s))
-    Peers.inject("PUT 2_advice.pdf", :status(429))
-    Peers.reclassify_at("PUT 2_advice.pdf", "1")
+    Peers.inject("PUT 1_quotes.txt", :slow_reply(9s))
+    Peers.inject("PUT 2_advice.txt", :status(429))
+    Peers.reclassify_at("PUT 2_advice.txt", "1")
     _ = start_command("packet --poll 1m")
     wait(3s)
-    expect Peers.count("PUT 1_map.pdf") == 1 and Peers.hosted.keys() == ["2_advice.pdf"]
+    expect Peers.count("PUT 1_quotes.txt") == 1 and Peers.hosted.keys() == ["2_advice.txt"]
   })
 }
 
 test "a host that asks to be left alone is, and then the removal or the listing is repeated" {
-  call = each("DELETE 2_advice.pdf", "GET m1")
+  call = each("DELETE 2_advice.txt", "GET m1")
   scene(() => {
     Peers.inject(call, :busy(20s))
-    Peers.reclassify_at("PUT 2_advice.pdf", "2")
+    Peers.reclassify_at("PUT 2_advice.txt", "2")
     _ = start_command("packet")
     wait(19s)
     expect Peers.count(call) == 1
@@ -240,20 +245,20 @@ test "a host that asks to be left alone is, and then the removal or the listing 
 
 test "a straggler is removed soon after it lands" {
   scene(() => {
-    Peers.inject("PUT 2_advice.pdf", :land_after(15s))
-    Peers.reclassify_at("PUT 2_advice.pdf", "2")
+    Peers.inject("PUT 2_advice.txt", :land_after(15s))
+    Peers.reclassify_at("PUT 2_advice.txt", "2")
     process = start_command("packet")
     wait(18s)
-    expect not Peers.names_in_the_end().has("2_advice.pdf") and process.exit_code() is none
+    expect not Peers.names_in_the_end().has("2_advice.txt") and process.exit_code() is none
   })
 }
 
 test "a removal that fails is tried again" {
   scene(() => {
-    Peers.inject("DELETE 2_advice.pdf", each(services.Fault.status(500), :lose_reply), times: 3)
-    Peers.reclassify_at("HEAD 2_advice.pdf", "2")
+    Peers.inject("DELETE 2_advice.txt", each(services.Fault.status(500), :lose_reply), times: 3)
+    Peers.reclassify_at("HEAD 2_advice.txt", "2")
     expect run_command("packet").exit_code == 0
-    expect not Peers.hosted.has("2_advice.pdf")
+    expect not Peers.hosted.has("2_advice.txt")
   })
 }
 
@@ -261,21 +266,21 @@ test "the clerk is told of just the file whose removal isn't confirmed" {
   // With a 204, the host says that the file is removed, and goes on serving it.
   status = each(500, 403, 204)
   scene(() => {
-    Peers.inject("DELETE 2_advice.pdf", :status(status), times: 999)
-    Peers.reclassify_at("HEAD 1_map.pdf", "1")
-    Peers.reclassify_at("HEAD 2_advice.pdf", "2")
+    Peers.inject("DELETE 2_advice.txt", :status(status), times: 999)
+    Peers.reclassify_at("HEAD 1_quotes.txt", "1")
+    Peers.reclassify_at("HEAD 2_advice.txt", "2")
     run = run_command("packet")
     expect run.exit_code == 3 and run.stdout.contains("MAY STILL BE EXPOSED")
-    expect listed_in(run.stdout) == ["2_advice.pdf"]
-    expect run.stderr.count("can't confirm the removal of 2_advice.pdf") == 1
+    expect listed_in(run.stdout) == ["2_advice.txt"]
+    expect run.stderr.count("can't confirm the removal of 2_advice.txt") == 1
   })
 }
 
 test "a file that the host refused isn't reported as exposed" {
   scene(() => {
-    Peers.inject("PUT 2_advice.pdf", :status(429))
-    Peers.inject("DELETE 2_advice.pdf", :status(500), times: 999)
-    Peers.reclassify_at("PUT 2_advice.pdf", "2")
+    Peers.inject("PUT 2_advice.txt", :status(429))
+    Peers.inject("DELETE 2_advice.txt", :status(500), times: 999)
+    Peers.reclassify_at("PUT 2_advice.txt", "2")
     expect run_command("packet").exit_code == 0
   })
 }
@@ -286,11 +291,11 @@ test "minutes that are out are replaced when an item in them is reclassified" {
   scene(() => {
     process = start_command("packet --watch 5m")
     wait(5m)
-    expect published_page().contains("Lawsuit")
+    expect published_page().contains(quarry.title)
 
     Peers.classify("2", "confidential")
     wait(3s)
-    expect Peers.names_in_the_end() == ["1_map.pdf", "minutes.html"]
+    expect Peers.names_in_the_end() == ["1_quotes.txt", "minutes.html"]
     expect_item_2_is_withheld()
     expect process.wait_for_exit(1m) == 0
   })
@@ -302,7 +307,7 @@ test "minutes that are on their way can't land on top of their replacement" {
     Peers.inject("PUT minutes.html", fault)
     Peers.reclassify_at("PUT minutes.html", "2")
     expect run_command("packet --watch 0s").exit_code == 0
-    expect Peers.names_in_the_end() == ["1_map.pdf", "minutes.html"]
+    expect Peers.names_in_the_end() == ["1_quotes.txt", "minutes.html"]
     expect_item_2_is_withheld()
   })
 }
@@ -314,7 +319,7 @@ test "minutes are withdrawn without waiting for their upload's reply" {
     _ = start_command("packet")
     expect becomes_true(1m, () => Peers.hosted.has("minutes.html"))
     wait(3s)
-    expect Peers.names_in_the_end() == ["1_map.pdf"]
+    expect Peers.names_in_the_end() == ["1_quotes.txt"]
   })
 }
 
@@ -323,7 +328,7 @@ test "a removal that lands late can't take down the new minutes" {
     Peers.reclassify_at("HEAD minutes.html", "2")
     Peers.inject("DELETE minutes.html", :land_after(25s))
     expect run_command("packet").exit_code == 0
-    expect Peers.names_in_the_end() == ["1_map.pdf", "minutes.html"]
+    expect Peers.names_in_the_end() == ["1_quotes.txt", "minutes.html"]
   })
 }
 
@@ -347,8 +352,8 @@ test "the clerk is told that minutes whose replies were lost may be out" {
 test "minutes that are withdrawn as the run ends aren't reported as published" {
   scene(() => {
     // The run goes on past its watch, because it's waiting to confirm this removal.
-    Peers.inject("DELETE 2_advice.pdf", :status(500), times: 20)
-    Peers.reclassify_at("HEAD 2_advice.pdf", "2")
+    Peers.inject("DELETE 2_advice.txt", :status(500), times: 20)
+    Peers.reclassify_at("HEAD 2_advice.txt", "2")
     process = start_command("packet --watch 0s")
     expect becomes_true(1m, () => process.stderr().contains("Published"))
     wait(1s)
@@ -366,13 +371,11 @@ test "running again withdraws what an earlier run published" {
     Peers.classify("2", "confidential")
 
     // It's found on the host, even if the packet no longer mentions it.
-    if each(false, true) {
-      write_file("packet/packet.json", services.packet_json.replace(`"legal/advice.pdf"`, ""))
-    }
+    if each(false, true) { revise_item_2(:attachments_dropped) }
 
     process = start_command("packet")
     wait(1s)
-    expect Peers.names_in_the_end() == ["1_map.pdf"]
+    expect Peers.names_in_the_end() == ["1_quotes.txt"]
     expect process.wait_for_exit(2m) == 0
     expect_item_2_is_withheld()
   })
@@ -380,7 +383,7 @@ test "running again withdraws what an earlier run published" {
 
 test "minutes that were overwritten aren't reported for an item that they no longer show" {
   scene(() => {
-    write_file("packet/packet.json", services.packet_json.replace(`"legal/advice.pdf"`, ""))
+    revise_item_2(:attachments_dropped)
     publish_and_revise(:item_deleted)
     Peers.unlist("2")
     run = run_command("packet")
@@ -411,13 +414,13 @@ test "the minutes are removed or reported for a deleted item only if they still 
 
 test "the straggler of a run that was killed is withdrawn by the next" {
   scene(() => {
-    Peers.inject("PUT 2_advice.pdf", :land_after(30s))
+    Peers.inject("PUT 2_advice.txt", :land_after(30s))
     process = start_command("packet")
     wait(1s)
     process.signal(:kill)
     Peers.classify("2", "confidential")
     expect run_command("packet --watch 0s").exit_code == 0
-    expect Peers.names_in_the_end() == ["1_map.pdf", "minutes.html"]
+    expect Peers.names_in_the_end() == ["1_quotes.txt", "minutes.html"]
   })
 }
 
@@ -436,7 +439,7 @@ test "if the agenda goes down, the minutes stay in, and the clerk is told what's
     wait(5s)
     set_peer("agenda", :down)
     expect process.wait_for_exit(5m) == 4
-    expect listed_in(process.stdout()) == ["1_map.pdf", "2_advice.pdf"]
+    expect listed_in(process.stdout()) == ["1_quotes.txt", "2_advice.txt"]
     expect Peers.count("PUT minutes.html") == 0
   })
 }
@@ -445,29 +448,29 @@ test "if the agenda goes down while the run is ending, the clerk is told what's 
   is_stopped = each(false, true)
   scene(() => {
     // The run goes on past its watch, because it's waiting to confirm this removal.
-    Peers.inject("DELETE 2_advice.pdf", :status(500), times: 25)
-    Peers.reclassify_at("PUT 2_advice.pdf", "2")
+    Peers.inject("DELETE 2_advice.txt", :status(500), times: 25)
+    Peers.reclassify_at("PUT 2_advice.txt", "2")
     process = start_command("packet --watch 0s")
     wait(35s)
     if is_stopped { process.signal(:term) }
     set_peer("agenda", :down)
     Peers.classify("1", "confidential")
     expect process.wait_for_exit(2m) == 4
-    expect listed_in(process.stdout()) == ["1_map.pdf", "minutes.html"]
+    expect listed_in(process.stdout()) == ["1_quotes.txt", "minutes.html"]
   })
 }
 
 test "an item that's first seen as confidential in the last look is still withdrawn" {
   scene(() => {
-    Peers.inject("DELETE 2_advice.pdf", :status(500), times: 999)
+    Peers.inject("DELETE 2_advice.txt", :status(500), times: 999)
     process = start_with_straggler("packet --poll 1m")
     process.signal(:term)
 
     // The polls are at 60 s and 120 s, and the run gives up on the removal at 121 s.
     wait(119500ms)
     Peers.classify("1", "confidential")
-    expect process.wait_for_exit(5m) == 3 and listed_in(process.stdout()) == ["2_advice.pdf"]
-    expect Peers.names_in_the_end() == ["2_advice.pdf"]
+    expect process.wait_for_exit(5m) == 3 and listed_in(process.stdout()) == ["2_advice.txt"]
+    expect Peers.names_in_the_end() == ["2_advice.txt"]
   })
 }
 
@@ -480,7 +483,7 @@ test "the watch goes on once the agenda is back" {
     set_peer("agenda", :ok)
     Peers.classify("2", "confidential")
     wait(5s)
-    expect Peers.names_in_the_end() == ["1_map.pdf", "minutes.html"]
+    expect Peers.names_in_the_end() == ["1_quotes.txt", "minutes.html"]
     expect_item_2_is_withheld()
   })
 }
@@ -491,7 +494,7 @@ test "minutes that show an item which has since dropped off the agenda are repor
     wait(40s)
     Peers.unlist("2")
     expect process.wait_for_exit(5m) == 4 and removals_sent() == 0
-    expect listed_in(process.stdout()) == ["2_advice.pdf", "minutes.html"]
+    expect listed_in(process.stdout()) == ["2_advice.txt", "minutes.html"]
   })
 }
 
@@ -500,7 +503,7 @@ test "an item that drops off the agenda holds the minutes back" {
     process = start_command("packet")
     wait(5s)
     Peers.unlist("2")
-    expect process.wait_for_exit(5m) == 4 and listed_in(process.stdout()) == ["2_advice.pdf"]
+    expect process.wait_for_exit(5m) == 4 and listed_in(process.stdout()) == ["2_advice.txt"]
     expect Peers.count("PUT minutes.html") == 0
   })
 }
@@ -514,27 +517,15 @@ test "an item that's public again stays withheld until the next run" {
     expect process.wait_for_exit(5m) == 0
     expect_item_2_is_withheld()
 
-    expect run_command("packet").exit_code == 0 and published_page().contains("2_advice.pdf")
+    expect run_command("packet").exit_code == 0 and published_page().contains("2_advice.txt")
   })
 }
 
 // ## With no listing of the host
 
-// What the clerk has done to item 2 since the earlier run.
-type Revision = unchanged | attachment_dropped | item_deleted
-
 fn publish_and_revise(revision: Revision = :unchanged) {
   expect run_command("packet --watch 0s").exit_code == 0
-  write_packet(revision)
-}
-
-fn write_packet(revision: Revision) {
-  whole = services.packet_json
-  write_file("packet/packet.json", match revision {
-    :unchanged => whole
-    :attachment_dropped => whole.replace(`"legal/advice.pdf"`, "")
-    :item_deleted => whole.cut_text(",\n  \{\"id\": \"2\"").0 + "]}"
-  })
+  revise_item_2(revision)
 }
 
 // The list of exposed files in a report, each as in "minutes.html (items 1, 2)".
@@ -555,8 +546,8 @@ test "if the host is down, the clerk is told what an earlier run may have left" 
     Peers.classify("2", "confidential")
     set_peer("documents", state)
     run = run_command("packet")
-    expect run.exit_code == 3 and listed_in(run.stdout) == ["2_advice.pdf", "minutes.html"]
-    expect exposed_in(run.stdout) == ["2_advice.pdf (item 2)", "minutes.html (item 2)"]
+    expect run.exit_code == 3 and listed_in(run.stdout) == ["2_advice.txt", "minutes.html"]
+    expect exposed_in(run.stdout) == ["2_advice.txt (item 2)", "minutes.html (item 2)"]
     expect run.stdout.cut_text(general_warning).1 is some(rest) and listed_in(rest).is_empty()
   })
 }
@@ -591,7 +582,7 @@ test "with no answer from the agenda, what an earlier run left is named or warne
 }
 
 test "the minutes are named even if the packet has nothing left of the item" {
-  revision = each(Revision.attachment_dropped, :item_deleted)
+  revision = each(Revision.attachments_dropped, :item_deleted)
   scene(() => {
     publish_and_revise(revision)
     Peers.classify("2", "confidential")
@@ -609,7 +600,7 @@ test "with no listing, attachments and minutes are still withdrawn, and no minut
     run = run_command("packet")
     expect run.exit_code == 4 and listed_in(run.stdout).is_empty()
     expect run.stdout.contains("{general_warning}: the host's files can't be listed")
-    expect Peers.names_in_the_end() == ["1_map.pdf"] and Peers.count("PUT minutes.html") == 1
+    expect Peers.names_in_the_end() == ["1_quotes.txt"] and Peers.count("PUT minutes.html") == 1
   })
 }
 
@@ -621,7 +612,7 @@ test "an item that's reclassified after a listing has failed doesn't wait for th
     wait(13s)  // The first listing has timed out, and the second will at 22 s.
     Peers.classify("2", "confidential")
     wait(2s)
-    expect Peers.names_in_the_end() == ["1_map.pdf"]
+    expect Peers.names_in_the_end() == ["1_quotes.txt"]
   })
 }
 
@@ -638,11 +629,11 @@ test "while the first listing is awaited, Ctrl-C names what may be there, and re
       .lines()
       .filter_map(line => { copy (try line.cut_text("May still be exposed: ").1) })
 
-    expect named == [link("2_advice.pdf"), link("minutes.html")]
+    expect named == [link("2_advice.txt"), link("minutes.html")]
 
     process.signal(:int)
     expect process.wait_for_exit(1s) == 3 and process.stdout().contains(general_warning)
-    expect exposed_in(process.stdout()) == ["2_advice.pdf (item 2)", "minutes.html (item 2)"]
+    expect exposed_in(process.stdout()) == ["2_advice.txt (item 2)", "minutes.html (item 2)"]
     expect removals_sent() == 0
   })
 }
@@ -655,7 +646,7 @@ test "a file that's both uploaded and supposed is listed once" {
     wait(1s)
     process.signal(:int)
     expect process.wait_for_exit(1s) == 3
-    expect exposed_in(process.stdout()) == ["2_advice.pdf (item 2)", "minutes.html (item 2)"]
+    expect exposed_in(process.stdout()) == ["2_advice.txt (item 2)", "minutes.html (item 2)"]
   })
 }
 
@@ -679,7 +670,7 @@ test "the job is finished if only the first listing fails" {
     Peers.classify("2", "confidential")
     Peers.inject("GET m1", :status(500))
     expect run_command("packet").exit_code == 0
-    expect Peers.names_in_the_end() == ["1_map.pdf", "minutes.html"]
+    expect Peers.names_in_the_end() == ["1_quotes.txt", "minutes.html"]
     expect_item_2_is_withheld()
   })
 }
@@ -689,7 +680,7 @@ test "with no listing and nothing confidential, the earlier minutes stay" {
     publish_and_revise()
     Peers.inject("GET m1", :status(500), times: 999)
     expect run_command("packet").exit_code == 1
-    expect removals_sent() == 0 and published_page().contains("Lawsuit")
+    expect removals_sent() == 0 and published_page().contains(quarry.title)
   })
 }
 
@@ -717,13 +708,13 @@ test "a killed run's straggler is withdrawn or named, though no listing ever wor
   scene(() => {
     kill_with_straggler()
     set_health("GET m1", listing)
-    if refuses_removals { set_health("DELETE 2_advice.pdf", :fails) }
+    if refuses_removals { set_health("DELETE 2_advice.txt", :fails) }
     run = run_command("packet")
     expect run.stdout.contains(general_warning)
     if refuses_removals {
-      expect run.exit_code == 3 and exposed_in(run.stdout) == ["2_advice.pdf (item 2)"]
+      expect run.exit_code == 3 and exposed_in(run.stdout) == ["2_advice.txt (item 2)"]
     } else {
-      expect run.exit_code == 4 and Peers.names_in_the_end() == ["1_map.pdf"]
+      expect run.exit_code == 4 and Peers.names_in_the_end() == ["1_quotes.txt"]
     }
   })
 }
@@ -740,13 +731,13 @@ test "a killed run's straggler that lands after the last good listing gets the g
 
     Peers.recover()
     expect run_command("packet").exit_code == 0
-    expect Peers.names_in_the_end() == ["1_map.pdf", "minutes.html"]
+    expect Peers.names_in_the_end() == ["1_quotes.txt", "minutes.html"]
   })
 }
 
 test "a slow listing from before a killed run's straggler landed doesn't end the search" {
   scene(() => {
-    Peers.inject("PUT 2_advice.pdf", :land_after(30s))
+    Peers.inject("PUT 2_advice.txt", :land_after(30s))
     process = start_command("packet")
     wait(1s)
     process.signal(:kill)
@@ -755,20 +746,20 @@ test "a slow listing from before a killed run's straggler landed doesn't end the
     // The third listing is made at 24 s, and arrives at 32 s.
     set_health("GET m1", :slow)
     expect run_command("packet --poll 4s --watch 0s").exit_code == 0
-    expect Peers.names_in_the_end() == ["1_map.pdf", "minutes.html"]
+    expect Peers.names_in_the_end() == ["1_quotes.txt", "minutes.html"]
   })
 }
 
 test "a killed run's late removal can't break a link in the next run's minutes" {
   scene(() => {
-    Peers.inject("DELETE 2_advice.pdf", :land_after(25s))
-    Peers.reclassify_at("PUT 2_advice.pdf", "2")
+    Peers.inject("DELETE 2_advice.txt", :land_after(25s))
+    Peers.reclassify_at("PUT 2_advice.txt", "2")
     process = start_command("packet")
     wait(3s)
     process.signal(:kill)
     Peers.classify("2", "public")
     run = run_command("packet")
-    expect run.exit_code == 1 and run.stdout.contains("the link to legal/advice.pdf doesn't work")
+    expect run.exit_code == 1 and run.stdout.contains("the link to legal/advice.txt doesn't work")
     expect Peers.count("PUT minutes.html") == 0
   })
 }
@@ -778,8 +769,8 @@ test "a killed run's late removal can't break a link in the next run's minutes" 
 // Returns one second into a run, with an upload on its way whose item has just been reclassified.
 // The worker hasn't seen that yet.
 fn start_with_straggler(command: Str = "packet") -> HostProcess {
-  Peers.inject("PUT 2_advice.pdf", :land_after(20s))
-  Peers.reclassify_at("PUT 2_advice.pdf", "2")
+  Peers.inject("PUT 2_advice.txt", :land_after(20s))
+  Peers.reclassify_at("PUT 2_advice.txt", "2")
   process = start_command(command)
   wait(1s)
   process
@@ -795,16 +786,16 @@ test "a shutdown stops the publishing, and still withdraws a straggler" {
     process.signal(repeated)
     expect process.wait_for_exit(40s) == 4 and process.stdout().contains(general_warning)
     expect process.stdout().starts_with("Publishing didn't finish: it was told to stop\n")
-    expect Peers.names_in_the_end() == ["1_map.pdf"]
+    expect Peers.names_in_the_end() == ["1_quotes.txt"]
   })
 }
 
 test "a shutdown reports a removal that it can't confirm" {
   scene(() => {
     process = start_with_straggler()
-    Peers.inject("DELETE 2_advice.pdf", :land_after(1h), times: 999)
+    Peers.inject("DELETE 2_advice.txt", :land_after(1h), times: 999)
     process.signal(:term)
-    expect process.wait_for_exit(70s) == 3 and listed_in(process.stdout()) == ["2_advice.pdf"]
+    expect process.wait_for_exit(70s) == 3 and listed_in(process.stdout()) == ["2_advice.txt"]
   })
 }
 
@@ -814,7 +805,7 @@ test "a second Ctrl-C ends the wait, and the straggler is reported" {
     process.signal(:int)
     wait(1s)
     process.signal(:int)
-    expect process.wait_for_exit(1s) == 3 and listed_in(process.stdout()) == ["2_advice.pdf"]
+    expect process.wait_for_exit(1s) == 3 and listed_in(process.stdout()) == ["2_advice.txt"]
   })
 }
 
@@ -825,8 +816,8 @@ test "the exposed files are named before a supervisor can kill the process" {
     process.signal(:term)
     wait(100ms)
     process.signal(:kill)
-    expect process.stderr().contains("Withdrawing 2_advice.pdf.")
-    expect process.stderr().contains("May still be exposed: {link("2_advice.pdf")}\n")
+    expect process.stderr().contains("Withdrawing 2_advice.txt.")
+    expect process.stderr().contains("May still be exposed: {link("2_advice.txt")}\n")
   })
 }
 
@@ -843,9 +834,9 @@ test "a shutdown with nothing to withdraw is prompt" {
 test "the report goes to standard error if the output is closed" {
   scene(() => {
     process = start_with_straggler()
-    Peers.inject("DELETE 2_advice.pdf", :status(500), times: 999)
+    Peers.inject("DELETE 2_advice.txt", :status(500), times: 999)
     process.close_output()
-    expect process.wait_for_exit(5m) == 3 and listed_in(process.stderr()) == ["2_advice.pdf"]
+    expect process.wait_for_exit(5m) == 3 and listed_in(process.stderr()) == ["2_advice.txt"]
   })
 }
 
@@ -853,13 +844,9 @@ test "the report goes to standard error if the output is closed" {
 
 test "files are uploaded several at a time, up to the limit" {
   scene(() => {
-    names: List<Text> = ["a", "b", "c", "d", "e"]
-    listed = names.map(name => "\"{name}\"").join(", ")
-    write_file("packet/packet.json", services.packet_json.replace(`"map.pdf"`, listed))
-    for name in names {
-      write_file("packet/{name}", name)
-      Peers.inject("PUT 1_{name}", :slow_reply(4s))
-    }
+    item = with_files(roads, 5)
+    write_with_attachments([item, quarry])
+    for name in names_of([item]) { Peers.inject("PUT {name}", :slow_reply(4s)) }
 
     process = start_command("packet --uploads 3")
     wait(3s)
@@ -870,11 +857,9 @@ test "files are uploaded several at a time, up to the limit" {
 
 // Gives item 1 this many attachments, and returns their names on the host.
 fn attach_to_item_1(count: Size) -> List<Text> {
-  names = List.filled_by(count, at => "{at}.pdf")
-  listed = names.map(name => "\"{name}\"").join(", ")
-  write_file("packet/packet.json", services.packet_json.replace(`"map.pdf"`, listed))
-  for name in names { write_file("packet/{name}", name) }
-  names.map(name => "1_{name}")
+  item = with_files(roads, count)
+  write_with_attachments([item, quarry])
+  names_of([item])
 }
 
 test "removals that hang don't hold up the withdrawal of another item" {
@@ -885,8 +870,8 @@ test "removals that hang don't hold up the withdrawal of another item" {
     Peers.classify("1", "confidential")
     wait(5s)
     Peers.classify("2", "confidential")
-    expect process.wait_for_exit(3s) is none and not Peers.hosted.has("2_advice.pdf")
-    expect not published_page().contains("Lawsuit")
+    expect process.wait_for_exit(3s) is none and not Peers.hosted.has("2_advice.txt")
+    expect not published_page().contains(quarry.title)
   })
 }
 
@@ -922,32 +907,32 @@ test "a long withdrawal begins with the minutes, and isn't given up while it's g
 
     // Eight at a time, they take 48 s, and the run gives up after 33 s without progress.
     expect process.wait_for_exit(50s) == 4 and listed_in(process.stdout()).is_empty()
-    expect Peers.names_in_the_end() == ["2_advice.pdf"]
+    expect Peers.names_in_the_end() == ["2_advice.txt"]
   })
 }
 
 test "two workers on one meeting leave nothing confidential" {
   scene(() => {
-    Peers.inject("PUT 2_advice.pdf", :land_after(20s))
-    Peers.reclassify_at(each("PUT 2_advice.pdf", "PUT minutes.html"), "2")
+    Peers.inject("PUT 2_advice.txt", :land_after(20s))
+    Peers.reclassify_at(each("PUT 2_advice.txt", "PUT minutes.html"), "2")
     runs = tasks.map_index(2, _ => run_command("packet"))
     expect runs.map(run => run.exit_code) == [0, 0]
-    expect Peers.names_in_the_end() == ["1_map.pdf", "minutes.html"]
+    expect Peers.names_in_the_end() == ["1_quotes.txt", "minutes.html"]
     expect_item_2_is_withheld()
   })
 }
 
 test "a run that's still watching withdraws an attachment that a later run added" {
   scene(() => {
-    write_packet(:attachment_dropped)
+    revise_item_2(:attachments_dropped)
     watcher = start_command("packet --watch 5m")
     wait(1m)
-    write_packet(:unchanged)
+    revise_item_2(:unchanged)
     expect run_command("packet").exit_code == 0
 
     Peers.classify("2", "confidential")
     expect watcher.wait_for_exit(5m) == 1 and watcher.stdout().contains(withdrew_them)
-    expect Peers.names_in_the_end() == ["1_map.pdf"]
+    expect Peers.names_in_the_end() == ["1_quotes.txt"]
   })
 }
 
@@ -956,10 +941,10 @@ test "whatever a later run added, the run that's still watching withdraws it or 
   listing = each(Health.all)
   is_stopped = each(false, true)
   scene(() => {
-    write_packet(first_packet)
+    revise_item_2(first_packet)
     watcher = start_command("packet --watch 2m --poll 5s")
     wait(1m)
-    write_packet(:unchanged)
+    revise_item_2(:unchanged)
     expect run_command("packet --watch 0s --poll 16s").exit_code == 0
 
     set_health("GET m1", listing)
@@ -985,20 +970,20 @@ test "whatever a later run added, the run that's still watching withdraws it or 
 
 test "a slow listing from before a reclassification doesn't end the search" {
   scene(() => {
-    write_packet(:attachment_dropped)
+    revise_item_2(:attachments_dropped)
     watcher = start_command("packet")
     wait(41s)
     Peers.inject("GET m1", :slow_reply(9s))
     Peers.classify("9", "confidential")
     wait(2s)
 
-    write_packet(:unchanged)
+    revise_item_2(:unchanged)
     later = start_command("packet")
     wait(1s)
     later.signal(:kill)
     Peers.classify("2", "confidential")
-    expect Peers.hosted.has("2_advice.pdf") and watcher.wait_for_exit(5m) == 0
-    expect Peers.names_in_the_end() == ["1_map.pdf", "minutes.html"]
+    expect Peers.hosted.has("2_advice.txt") and watcher.wait_for_exit(5m) == 0
+    expect Peers.names_in_the_end() == ["1_quotes.txt", "minutes.html"]
   })
 }
 
@@ -1009,7 +994,7 @@ test "new minutes wait no more than 20 s for a listing" {
     set_health("GET m1", :fails)
     Peers.classify("2", "confidential")
     wait(23s)
-    expect Peers.names_in_the_end() == ["1_map.pdf", "minutes.html"]
+    expect Peers.names_in_the_end() == ["1_quotes.txt", "minutes.html"]
     expect_item_2_is_withheld()
   })
 }
@@ -1032,7 +1017,6 @@ test "new minutes follow within a poll and 20 s, whatever the listing does" {
 
 // Returns 10 s into a run that has published, and that watches until about 62 s.
 fn start_long_watch(poll: Str = "2s") -> HostProcess {
-  Peers.classify("3", "public")
   process = start_command("packet --settle 2s --watch 60s --poll {poll}")
   wait(10s)
   process
@@ -1076,7 +1060,7 @@ table Obstacle     | reason: Str {
   refused          | "can't store the minutes"
   unanswered       | "can't store the minutes"
   lost             | "the link to the minutes doesn't work"
-  broken_link      | "the link to map.pdf doesn't work"
+  broken_link      | "the link to roads/quotes.txt doesn't work"
   old_minutes_stay | "the earlier minutes aren't confirmed to be withdrawn"
   agenda_down      | "the agenda can't be checked"
   item_unlisted    | "item 1 isn't on the agenda"
@@ -1088,7 +1072,7 @@ fn Obstacle.meet(self, process: HostProcess) {
     :refused => Peers.inject("PUT minutes.html", :status(403), times: 999)
     :unanswered => Peers.inject("PUT minutes.html", :land_after(1s), times: 999)
     :lost => Peers.inject("PUT minutes.html", :status(201), times: 999)
-    :broken_link => set_health("HEAD 1_map.pdf", :fails)
+    :broken_link => set_health("HEAD 1_quotes.txt", :fails)
     :old_minutes_stay => set_health("DELETE minutes.html", :fails)
     :agenda_down => set_health("GET m1", :slow)  // This leaves time to take it down.
     :item_unlisted => Peers.unlist("1")
@@ -1142,25 +1126,21 @@ test "a signal ends a watch whose new minutes have failed, and the report still 
 
 // ## A later run's minutes
 
-const correction = "Passed. The vote was 2 to 1."
 const replaced = "Other minutes replaced this run's"
 const withdrew_them = "This run withdrew those, so the latest packet may need publishing again."
-
-fn write_corrected_packet(has_item_3: Bool = false) {
-  item_3 = `, {"id": "3", "title": "Staff", "minutes": "Hired.", "attachments": []}`
-  corrected = services.packet_json.replace("Passed.", correction)
-  write_file(
-    "packet/packet.json",
-    if has_item_3 { corrected.replace("\n]}", "{item_3}]}") } else { corrected },
-  )
-}
 
 // Starts a long watch, and publishes a corrected packet 10 s into it. Returns the first run at 30
 // s.
 fn supersede_long_watch(has_item_3: Bool = false) -> HostProcess {
   began_at = now()
   first = start_long_watch()
-  write_corrected_packet(has_item_3)
+  write_packet(
+    if has_item_3 {
+      [corrected_roads, quarry, Item { ..budget, attachments: [] }]
+    } else {
+      [corrected_roads, quarry]
+    }
+  )
   expect run_command("packet --settle 2s --watch 1s").exit_code == 0
   wait(began_at + 30s - now())
   first
@@ -1173,7 +1153,7 @@ test "a run that's still watching leaves a later run's correction alone" {
     Peers.classify("3", "confidential")
     expect exit_after_watch(first, began_at) == 1
     expect Peers.count("PUT minutes.html") == 2 and removals_sent() == 0
-    expect Peers.names_in_the_end() == ["1_map.pdf", "2_advice.pdf", "minutes.html"]
+    expect Peers.names_in_the_end() == ["1_quotes.txt", "2_advice.txt", "minutes.html"]
     expect published_page().contains(correction)
     expect first.stdout() == "{replaced} at {link("minutes.html")}\n"
     expect first.stderr().count("superseded") == 1
@@ -1185,7 +1165,7 @@ test "a superseded run withdraws the other minutes if they show a confidential i
     began_at = now()
     first = supersede_long_watch()
     Peers.classify("2", "confidential")
-    expect exit_after_watch(first, began_at) == 1 and Peers.names_in_the_end() == ["1_map.pdf"]
+    expect exit_after_watch(first, began_at) == 1 and Peers.names_in_the_end() == ["1_quotes.txt"]
     expect first.stdout().contains(replaced) and first.stdout().contains(withdrew_them)
   })
 }
@@ -1195,7 +1175,7 @@ test "a superseded run leaves minutes that the other run has already replaced" {
     // The first run's polls are 10 s apart, and the second's are 2 s.
     first = start_long_watch(poll: "10s")
     wait(1s)
-    write_corrected_packet()
+    write_packet([corrected_roads, quarry])
     second = start_command("packet --settle 2s --watch 60s")
     wait(20s)
     Peers.classify("2", "confidential")
@@ -1204,7 +1184,7 @@ test "a superseded run leaves minutes that the other run has already replaced" {
 
     expect first.wait_for_exit(1m) == 1 and second.wait_for_exit(1m) == 0
     expect Peers.count("DELETE minutes.html") == 1 and not first.stdout().contains(withdrew_them)
-    expect Peers.names_in_the_end() == ["1_map.pdf", "minutes.html"]
+    expect Peers.names_in_the_end() == ["1_quotes.txt", "minutes.html"]
     expect published_page().contains(correction)
     expect_item_2_is_withheld()
   })
@@ -1220,7 +1200,7 @@ test "a superseded run withdraws the other minutes as soon as the listing fails"
     expect not Peers.hosted.has("minutes.html")
 
     expect exit_after_watch(first, began_at) == 4 and Peers.count("DELETE minutes.html") == 1
-    expect Peers.names_in_the_end() == ["1_map.pdf", "2_advice.pdf"]
+    expect Peers.names_in_the_end() == ["1_quotes.txt", "2_advice.txt"]
     expect first.stdout().contains(general_warning) and listed_in(first.stdout()).is_empty()
     expect first.stdout().contains(withdrew_them)
   })
@@ -1258,7 +1238,7 @@ test "a check that fails, or finds no minutes, doesn't supersede a run" {
     wait(6s)
     Peers.classify("2", "confidential")
     expect exit_after_watch(process, began_at) == 0 and not process.stderr().contains("superseded")
-    expect Peers.names_in_the_end() == ["1_map.pdf", "minutes.html"]
+    expect Peers.names_in_the_end() == ["1_quotes.txt", "minutes.html"]
     expect_item_2_is_withheld()
   })
 }
@@ -1267,7 +1247,6 @@ test "minutes that came since the last poll are neither removed nor overwritten"
   item = each("2", "3")
   scene(() => {
     // The polls are at 40 s and 80 s, so it's the last look that sees the reclassification.
-    Peers.classify("3", "public")
     process = start_command("packet --settle 2s --watch 20s --poll 40s")
     wait(50s)
     Peers.classify(item, "confidential")
@@ -1284,9 +1263,9 @@ test "a check that hangs holds up the minutes by 1 s, and the attachments not at
     wait(5s)
     Peers.classify("2", "confidential")
     wait(1500ms)
-    expect not Peers.hosted.has("2_advice.pdf")
+    expect not Peers.hosted.has("2_advice.txt")
     wait(1s)
-    expect Peers.hosted.keys() == ["1_map.pdf"]
+    expect Peers.hosted.keys() == ["1_quotes.txt"]
   })
 }
 
@@ -1303,7 +1282,6 @@ test "a run isn't superseded by its own minutes, whenever they land" {
 test "a superseded run owns up to minutes that were on their way, and still withdraws them" {
   is_reclassified = each(false, true)
   scene(() => {
-    Peers.classify("3", "public")
     process = start_command("packet --watch 1m")
     wait(41s)
     Peers.inject("PUT minutes.html", :land_after(25s))
@@ -1322,7 +1300,6 @@ test "a superseded run owns up to minutes that were on their way, and still with
 test "a superseded run removes the other minutes just once, however quick the listing" {
   listing = each(Health.well, :fails)
   scene(() => {
-    Peers.classify("3", "public")
     process = start_command("packet --settle 2s --watch 90s --poll 5s")
     wait(5500ms)
     publish_other_minutes()
@@ -1339,7 +1316,6 @@ test "a superseded run removes the other minutes just once, however quick the li
 test "a removal that's due is dropped once the run's own minutes are seen to be gone" {
   is_refused_first = each(false, true)
   scene(() => {
-    Peers.classify("3", "public")
     process = start_command("packet --settle 2s --watch 30s --poll 5s")
     wait(10500ms)
     if is_refused_first { Peers.inject("DELETE minutes.html", :busy(12s)) }
@@ -1354,7 +1330,6 @@ test "a removal that's due is dropped once the run's own minutes are seen to be 
 test "other minutes that are first seen along with a reclassification go at that same poll" {
   (check_takes, listing_takes) = (each(0ms, 1ms, 2ms), each(0ms, 1ms, 2ms, 3ms))
   scene(() => {
-    Peers.classify("3", "public")
     _ = start_command("packet --settle 2s --watch 30s --poll 5s")
     wait(5500ms)
     publish_other_minutes()
@@ -1362,7 +1337,7 @@ test "other minutes that are first seen along with a reclassification go at that
     Peers.inject("GET m1", :slow_reply(listing_takes))
     Peers.classify("1", "confidential")
     wait(5s)
-    expect Peers.hosted.keys() == ["2_advice.pdf"]
+    expect Peers.hosted.keys() == ["2_advice.txt"]
   })
 }
 
@@ -1375,7 +1350,7 @@ test "a slow removal doesn't hide minutes that the other run has published since
     wait(1s)
     publish_other_minutes()
     Peers.classify("2", "confidential")
-    expect first.wait_for_exit(1m) == 1 and Peers.names_in_the_end() == ["1_map.pdf"]
+    expect first.wait_for_exit(1m) == 1 and Peers.names_in_the_end() == ["1_quotes.txt"]
   })
 }
 
@@ -1387,7 +1362,7 @@ test "if the agenda goes down, a superseded run names the other minutes among wh
     publish_other_minutes()
     set_peer("agenda", :down)
     expect process.wait_for_exit(2m) == 4 and process.stdout().starts_with(replaced)
-    expect listed_in(process.stdout()) == ["1_map.pdf", "minutes.html"]
+    expect listed_in(process.stdout()) == ["1_quotes.txt", "minutes.html"]
   })
 }
 
@@ -1421,7 +1396,6 @@ test "whatever follows, a later run's minutes are never overwritten, or left exp
 ) {
   set_time_limit(120s)
   scene(() => {
-    Peers.classify("3", "public")
     process = start_command("packet --settle 2s --watch 90s --poll 5s")
     wait(5500ms)  // This keeps each turn clear of the moments at which the run is writing.
 
@@ -1486,36 +1460,9 @@ test "whatever follows, a later run's minutes are never overwritten, or left exp
 
 const leftovers_heading = "These files are no longer in the packet, and may still be on the host:"
 
-// Writes a packet like the example's, with these attachments.
-fn write_example(
-  first: [Str] = ["roads/quotes.txt"],
-  second: [Str] = ["legal/advice.txt"],
-  second_id: Str = "2",
-) {
-  quoted = [first, second].map(paths => paths.map(path => "\"{path}\"").join(", "))
-  write_file(
-    "packet/packet.json",
-    services.packet_json
-      .replace(`"map.pdf"`, quoted[0])
-      .replace(`"legal/advice.pdf"`, quoted[1])
-      .replace(`"id": "2"`, "\"id\": \"{second_id}\""),
-  )
-}
-
-// Runs the story with that packet, and with items 1, 2 and 3 on the agenda.
-fn with_example(story: fn()) {
-  scene(() => {
-    Peers.classify("3", "public")
-    write_file("packet/roads/quotes.txt", "two quotes")
-    write_file("packet/legal/advice.txt", "some advice")
-    write_example()
-    story()
-  })
-}
-
-// The same, once a run has published it.
+// Runs the story once a run has published the example.
 fn after_example(story: fn()) {
-  with_example(() => {
+  scene(() => {
     expect run_command("packet --settle 2s --watch 0s").exit_code == 0
     Peers.forget_calls()
     story()
@@ -1534,7 +1481,7 @@ fn leftovers_in(output: Str) -> List<Text> {
 
 test "a run names what's no longer in the packet, and leaves it on the host" {
   after_example(() => {
-    write_example(second: [])
+    revise_item_2(:attachments_dropped)
     put_file("notice.pdf", [])
     put_file("0_both", ["1", "3"])
     run = run_command("packet --settle 2s --watch 20s")
@@ -1549,7 +1496,7 @@ test "a leftover isn't listed if it's withdrawn, or if another list names it" {
   (classification, removal, exit_code) =
     each((some("confidential"), Health.well, 0), ("confidential", :fails, 3), (none, :well, 4))
   after_example(() => {
-    write_example(second: [], second_id: "3")
+    write_packet([roads, Item { ..quarry, id: "3", attachments: [] }])
     if classification is some(value) { Peers.classify("2", value) } else { Peers.unlist("2") }
     set_health("DELETE 2_advice.txt", removal)
     run = run_command("packet --settle 2s --watch 0s")
@@ -1560,7 +1507,7 @@ test "a leftover isn't listed if it's withdrawn, or if another list names it" {
 
 test "a superseded run lists no leftover" {
   after_example(() => {
-    write_example(second: [])
+    revise_item_2(:attachments_dropped)
     process = start_command("packet --settle 2s --watch 20s")
     wait(10s)
     publish_other_minutes()
@@ -1572,6 +1519,8 @@ test "a superseded run lists no leftover" {
 // ## Amending: what's sent
 
 const amend = "packet --amend --settle 2s --watch 20s"
+
+const roads_with_map = Item { ..roads, attachments: ["roads/quotes.txt", "roads/map.txt"] }
 
 // A report's lines about what was changed, or would be.
 fn changes_in(output: Str) -> List<Text> {
@@ -1601,10 +1550,13 @@ test "an attachment is sent again unless both the listing and its link show that
   doubt = each(0..6)
   after_example(() => {
     match doubt {
-      0 => write_file("packet/roads/quotes.txt", "TWO QUOTES")
-      1 => Peers.put("1_quotes.txt", services.Stored { items: [], body: "two quotes" })
-      2 => Peers.put("1_quotes.txt", services.Stored { items: ["3"], body: "two quotes" })
-      3 => Peers.put("1_quotes.txt", services.Stored { items: ["1", "3"], body: "two quotes" })
+      0 => write_file("packet/roads/quotes.txt", "ROADS/QUOTES.TXT")
+      1 => Peers.put("1_quotes.txt", services.Stored { items: [], body: "roads/quotes.txt" })
+      2 => Peers.put("1_quotes.txt", services.Stored { items: ["3"], body: "roads/quotes.txt" })
+      3 => Peers.put("1_quotes.txt", services.Stored {
+        items: ["1", "3"],
+        body: "roads/quotes.txt",
+      })
       4 => Peers.inject("HEAD 1_quotes.txt", :status(500))
       else => Peers.inject("HEAD 1_quotes.txt", :slow_reply(1h))
     }
@@ -1631,7 +1583,8 @@ test "an attachment that was listed with another item isn't lost when that item 
     expect becomes_true(10s, () => Peers.count("PUT 1_quotes.txt") == 1)
     sent = removals_sent()
     expect process.wait_for_exit(1m) == 0 and removals_sent() == sent
-    expect Peers.hosted["1_quotes.txt"] == services.Stored { items: ["1"], body: "two quotes" }
+    expect Peers.hosted["1_quotes.txt"]
+      == services.Stored { items: ["1"], body: "roads/quotes.txt" }
   })
 }
 
@@ -1670,7 +1623,7 @@ test "an unchanged attachment's link is checked again before the minutes go out"
 test "the report says what was stored before an upload failed" {
   is_missing = each(false, true)
   after_example(() => {
-    write_example(first: ["roads/quotes.txt", "map.pdf"])
+    write_with_attachments([roads_with_map, quarry])
     if is_missing {
       remove_file("packet/legal/advice.txt")
     } else {
@@ -1680,7 +1633,7 @@ test "the report says what was stored before an upload failed" {
     Peers.inject("PUT 2_advice.txt", :status(403))
     run = run_command("{amend} --uploads 1")
     expect run.exit_code == 1 and run.stdout.contains("can't upload legal/advice.txt")
-    expect changes_in(run.stdout) == ["Sent: 1_map.pdf", "Unchanged attachments: 1"]
+    expect changes_in(run.stdout) == ["Sent: 1_map.txt", "Unchanged attachments: 1"]
   })
 }
 
@@ -1699,9 +1652,9 @@ test "a signal ends the wait for the first listing, and nothing is sent" {
 
 // Changes the quotes but not their size, adds a map, and drops the advice.
 fn revise_example() {
-  write_file("packet/roads/quotes.txt", "TWO QUOTES")
-  write_file("packet/roads/map.txt", "a map")
-  write_example(first: ["roads/quotes.txt", "roads/map.txt"], second: [])
+  write_file("packet/roads/quotes.txt", "ROADS/QUOTES.TXT")
+  write_attachment("roads/map.txt")
+  write_packet([roads_with_map, Item { ..quarry, attachments: [] }])
   put_file("notice.pdf", [])
 }
 
@@ -1729,7 +1682,7 @@ test "amending makes the host match the packet, once the new minutes have passed
 
 test "a leftover is removed even if the agenda no longer lists its item" {
   after_example(() => {
-    write_example(second_id: "3")
+    write_packet([roads, Item { ..quarry, id: "3" }])
     Peers.classify("3", "confidential")
     Peers.unlist("2")
     run = run_command(amend)
@@ -1743,7 +1696,7 @@ test "a leftover is removed even if the agenda no longer lists its item" {
 test "a confidential leftover is withdrawn at once, and only a public one counts as removed" {
   (after, lines) = each((0s, 1), (10s, 2))
   after_example(() => {
-    write_example(second: [])
+    revise_item_2(:attachments_dropped)
     if after == 0s { Peers.classify("2", "confidential") }
     process = start_command(amend)
     wait(after)
@@ -1760,7 +1713,7 @@ test "no leftover is removed if the new minutes don't get out" {
   // With a 201, the host says that it has stored the new minutes, and keeps the old ones.
   status = each(503, 201)
   after_example(() => {
-    write_example(second: [])
+    revise_item_2(:attachments_dropped)
     for name in Peers.hosted.keys() { Peers.inject("PUT {name}", :status(status), times: 999) }
     run = run_command(amend)
     expect run.exit_code == 1 and removals_sent() == 0
@@ -1774,7 +1727,7 @@ test "a leftover that can't be removed is listed, or else exposed if it becomes 
   status = each(500, 204)
   is_reclassified = each(false, true)
   after_example(() => {
-    write_example(second: [])
+    revise_item_2(:attachments_dropped)
     for name in Peers.hosted.keys() { Peers.inject("DELETE {name}", :status(status), times: 999) }
     process = start_command(amend)
     wait(10s)
@@ -1795,12 +1748,12 @@ test "a leftover that can't be removed is listed, or else exposed if it becomes 
 
 test "a superseded run removes no more leftovers" {
   after_example(() => {
-    write_example(second: [])
+    revise_item_2(:attachments_dropped)
     set_health("DELETE 2_advice.txt", :fails)
     began_at = now()
     first = start_command(amend)
     wait(4s)
-    write_example()
+    write_packet(example)
     expect run_command("packet --settle 2s --watch 1s").exit_code == 0
     expect becomes_true(3s, () => first.stderr().contains("superseded"))
     sent = removals_sent()
@@ -1817,7 +1770,7 @@ test "a superseded run removes no more leftovers" {
 test "a leftover isn't removed from under minutes that came since the last poll" {
   after_example(() => {
     // The minutes go out at 20 s, and the removal is due again at 45 s, between two polls.
-    write_example(second: [])
+    revise_item_2(:attachments_dropped)
     Peers.inject("DELETE 2_advice.txt", :busy(25s))
     process = start_command("packet --amend --settle 2s --watch 1m --poll 20s")
     wait(42s)
@@ -1845,7 +1798,7 @@ test "a killed run's straggler is a leftover, and a file that comes after the mi
 
 test "a slow listing from before a leftover's removal doesn't bring it back" {
   after_example(() => {
-    write_example(second: [], second_id: "3")
+    write_packet([roads, Item { ..quarry, id: "3", attachments: [] }])
     Peers.unlist("2")
     Peers.inject("DELETE 2_advice.txt", :busy(5s))
     process = start_command(amend)
@@ -1859,7 +1812,7 @@ test "a slow listing from before a leftover's removal doesn't bring it back" {
 
 test "a leftover that a later run uploads again is left alone" {
   after_example(() => {
-    write_example(second: [])
+    revise_item_2(:attachments_dropped)
     process = start_command(amend)
     wait(5s)
     put_file("2_advice.txt", ["2"])
@@ -1979,11 +1932,11 @@ test "a preview reports confidential files, and doesn't withdraw them" {
 
 test "a preview gives what's off the agenda and then what's unreadable, in the packet's order" {
   after_example(() => {
-    write_example(
-      first: ["z", "roads/quotes.txt", "roads"],
-      second: ["map.pdf", "a"],
-      second_id: "0",
-    )
+    write_attachment("map.txt")
+    write_packet([
+      Item { ..roads, attachments: ["z", "roads/quotes.txt", "roads"] },
+      Item { ..quarry, id: "0", attachments: ["map.txt", "a"] },
+    ])
     Peers.unlist("1")
     expect changes_in(finish_preview(start_preview(), 1)) == [
       "Would remove: 2_advice.txt",
@@ -1999,7 +1952,8 @@ test "a preview gives what's off the agenda and then what's unreadable, in the p
 
 test "a preview needs neither a withheld item's files, nor a leftover's item on the agenda" {
   after_example(() => {
-    write_example(second: ["absent", "map.pdf"], second_id: "3")
+    write_attachment("map.txt")
+    write_packet([roads, Item { ..quarry, id: "3", attachments: ["absent", "map.txt"] }])
     Peers.classify("3", "confidential")
     Peers.unlist("2")
     expect changes_in(finish_preview(start_preview(), 0))
@@ -2028,7 +1982,7 @@ test "a preview says why it has no plan, and what may then be exposed" {
 
 test "a preview supposes nothing if the listing works at another attempt" {
   after_example(() => {
-    write_example(second_id: "3")
+    write_packet([roads, Item { ..quarry, id: "3" }])
     Peers.classify("3", "confidential")
     set_health("GET m1", :fails_once)
     expect listed_in(finish_preview(start_preview(), 0, limit: 5s)).is_empty()
@@ -2086,7 +2040,7 @@ fn publish_item_2_for_a_moment() {
 }
 
 test "an item that's confidential a second time is withdrawn again" {
-  with_example(() => {
+  scene(() => {
     first = start_watching("--settle 2s --watch 40s")
     withhold_item_2(first)
     publish_item_2_for_a_moment()
@@ -2096,13 +2050,10 @@ test "an item that's confidential a second time is withdrawn again" {
 }
 
 test "a superseded run withdraws an item that's confidential a second time" {
-  with_example(() => {
+  scene(() => {
     first = start_watching("--settle 2s --watch 40s")
     withhold_item_2(first)
-    write_file(
-      "packet/packet.json",
-      (read_file("packet/packet.json") else "").replace("Passed.", correction),
-    )
+    write_packet([corrected_roads, quarry])
     expect run_command(publish).exit_code == 0
     publish_item_2_for_a_moment()
     expect first.wait_for_exit(1m) == 1 and first.stdout().contains(withdrew_them)
@@ -2111,7 +2062,7 @@ test "a superseded run withdraws an item that's confidential a second time" {
 }
 
 test "an item that's public again is still withheld, and that's no reclassification" {
-  with_example(() => {
+  scene(() => {
     process = start_watching("--settle 2s --watch 20s")
     withhold_item_2(process)
     wait(5s)
@@ -2123,7 +2074,7 @@ test "an item that's public again is still withheld, and that's no reclassificat
 }
 
 test "an answer from before a reclassification that arrives after it doesn't make a second one" {
-  with_example(() => {
+  scene(() => {
     // The poll at 2 s is answered at 6 s. The check before the minutes comes in between.
     process = start_command("packet --settle 3s --watch 20s")
     wait(1s)
@@ -2137,7 +2088,7 @@ test "an answer from before a reclassification that arrives after it doesn't mak
 
 test "after a second reclassification, files are supposed only while there's no listing" {
   listing = each(Health.well, :hangs)
-  with_example(() => {
+  scene(() => {
     process = start_watching("--settle 2s --watch 40s")
     withhold_item_2(process)
     wait(5s)
@@ -2164,7 +2115,7 @@ type Spells = List<Spell> where it.size <= 3
 
 test "however often an item is reclassified, its files are withdrawn each time" (spells: Spells) {
   set_time_limit(120s)
-  with_example(() => {
+  scene(() => {
     _ = start_watching("--settle 2s --watch 10m --poll 5s")
     originals = copy Peers.hosted
     for spell in spells {
@@ -2173,7 +2124,7 @@ test "however often an item is reclassified, its files are withdrawn each time" 
       wait(5s + 1s * spell.lasts)
       Peers.put(name, originals[name])
       if spell.is_corrected or is_confidential("1") or is_confidential("2") {
-        body = if spell.is_item_1 { correction } else { "Settled. Costs were shared." }
+        body = if spell.is_item_1 { correction } else { "{quarry.minutes} Costs were shared." }
         Peers.put("minutes.html", services.Stored { items: [item], body })
       } else {
         Peers.put("minutes.html", originals["minutes.html"])
@@ -2196,7 +2147,7 @@ test "however often an item is reclassified, its files are withdrawn each time" 
 test "a stopped run's upload that lands within the settling time is withdrawn" {
   name = each("2_advice.txt", "minutes.html")
   watch = each(40s, if name == "minutes.html" { 14s } else { 4s })
-  with_example(() => {
+  scene(() => {
     first = start_watching("--settle 10s --watch {watch.seconds()}s")
     Peers.inject("PUT {name}", :land_after(6s))
     second = start_command("packet --settle 10s")
@@ -2211,7 +2162,7 @@ test "a stopped run's upload that lands within the settling time is withdrawn" {
 }
 
 test "one more listing follows the settling time, and changes nothing if it finds nothing" {
-  with_example(() => {
+  scene(() => {
     process = start_watching("--settle 10s --watch 20s")
     withhold_item_2(process)
     Peers.forget_calls()
@@ -2224,7 +2175,7 @@ test "one more listing follows the settling time, and changes nothing if it find
 
 test "a signal that comes before that listing ends the run at once, with the general warning" {
   watch = each("20s", "3s")
-  with_example(() => {
+  scene(() => {
     process = start_watching("--settle 10s --watch {watch}")
     withhold_item_2(process)
     wait(1s)
@@ -2236,7 +2187,7 @@ test "a signal that comes before that listing ends the run at once, with the gen
 
 test "if that listing fails, it's tried until the watch is over and 20 s have passed" {
   (watch, ends_after) = each((20s, 30s), (60s, 58s))
-  with_example(() => {
+  scene(() => {
     process = start_watching("--settle 10s --watch {watch.seconds()}s")
     withhold_item_2(process)
     Peers.forget_calls()
@@ -2262,7 +2213,7 @@ test "a superseded run supposes nothing if that listing fails" {
 
 test "once that listing works, it makes up for those that failed before it" {
   settle = each("2s", "30s")
-  with_example(() => {
+  scene(() => {
     process = start_watching("--settle {settle} --watch 40s")
     set_health("GET m1", :fails)
     Peers.classify("2", "confidential")
@@ -2275,7 +2226,7 @@ test "once that listing works, it makes up for those that failed before it" {
 }
 
 test "each reclassification has its own listing, and a later one doesn't put it off" {
-  with_example(() => {
+  scene(() => {
     process = start_watching("--settle 10s --watch 40s")
     withhold_item_2(process)
     wait(4s)
@@ -2308,14 +2259,14 @@ test "whatever lands within the settling time is withdrawn, unless the clerk is 
   stop_after: Gap?,
 ) {
   set_time_limit(120s)
-  with_example(() => {
+  scene(() => {
     lead = follows_another else 0
     process = start_watching("--settle {settle}s --watch {lead + watch}s")
     (name, file) = match straggler {
       :attachment => ("2_advice.txt", copy Peers.hosted["2_advice.txt"])
-      :new_attachment => ("2_more.txt", services.Stored { items: ["2"], body: "some advice" })
+      :new_attachment => ("2_more.txt", services.Stored { items: ["2"], body: "legal/more.txt" })
       :same_minutes => ("minutes.html", copy Peers.hosted["minutes.html"])
-      :other_minutes => ("minutes.html", services.Stored { items: ["2"], body: "Settled." })
+      :other_minutes => ("minutes.html", services.Stored { items: ["2"], body: quarry.minutes })
     }
 
     if lead > 0 { Peers.classify("3", "confidential") }
@@ -2349,7 +2300,7 @@ test "a withheld item's attachment is withdrawn or named, whatever items it's li
   items: List<Text> = each([], ["1"])
   options = each("", "--amend")
   is_refused = each(false, true)
-  with_example(() => {
+  scene(() => {
     Peers.classify("2", "confidential")
     put_file("2_advice.txt", items)
     put_file("notice.txt", [])
@@ -2372,7 +2323,7 @@ test "a withheld item's attachment is withdrawn or named, whatever items it's li
 test "the minutes don't link to a file that's being withdrawn with another item" {
   // A refusal makes sure that the removal goes on after the upload.
   refusals = each(1, 3)
-  with_example(() => {
+  scene(() => {
     Peers.classify("2", "confidential")
     put_file("1_quotes.txt", ["2"])
     Peers.inject("DELETE 1_quotes.txt", :status(403), times: refusals)
@@ -2393,7 +2344,7 @@ test "a file goes with the items that it's listed with, and with the one that at
   amends: Bool,
 ) {
   set_time_limit(120s)
-  with_example(() => {
+  scene(() => {
     var withheld = List<Text>()
     for number in confidential { Peers.classify("{number}", "confidential") }
     files: List<(Text, Text?, AgendaItems)> = [
@@ -2420,17 +2371,10 @@ test "a file goes with the items that it's listed with, and with the one that at
 
 // ## A host that limits its rate
 
-// Gives item 2 of the example this many attachments.
-fn attach_to_item_2(count: Size) {
-  paths = List.filled_by(count, at => "legal/{at}.txt")
-  for path in paths { write_file("packet/{path}", "some advice") }
-  write_example(second: paths.map(path => path[..]))
-}
-
 test "a withdrawal from a host that takes five calls a second is done within 45 s" {
   counting = each(services.Counting.all)
-  with_example(() => {
-    attach_to_item_2(30)
+  scene(() => {
+    write_with_attachments([roads, with_files(quarry, 30)])
     process = start_watching("--settle 2s --watch 60s")
     Peers.limit_rate(services.Limit { rate: 5, counting })
     Peers.classify("2", "confidential")
@@ -2456,7 +2400,7 @@ fn leave_confidential(count: Size) {
 fn count_of_item_2() -> Int { Peers.hosted.count((name, _) => name.starts_with("2_")) }
 
 test "a run doesn't give up while a busy host takes its DELETEs, and has yet to confirm any" {
-  with_example(() => {
+  scene(() => {
     leave_confidential(400)
     process = start_command(publish)
     expect process.wait_for_exit(4m) == 0 and count_of_item_2() == 0
@@ -2464,7 +2408,7 @@ test "a run doesn't give up while a busy host takes its DELETEs, and has yet to 
 }
 
 test "while removals have to be repeated, a busy host's calls go to the files that are still there" {
-  with_example(() => {
+  scene(() => {
     leave_confidential(30)
     process = start_command("packet --settle 1m --watch 0s")
     wait(25s)
@@ -2474,8 +2418,8 @@ test "while removals have to be repeated, a busy host's calls go to the files th
 
 test "a call about the minutes that's always refused doesn't stop the other removals" {
   call = each("DELETE minutes.html", "HEAD minutes.html", "GET m1")
-  with_example(() => {
-    attach_to_item_2(10)
+  scene(() => {
+    write_with_attachments([roads, with_files(quarry, 10)])
     _ = start_watching("--settle 2s --watch 5m")
     Peers.inject(call, :busy(1s), times: 999)
     leave_confidential(0)
@@ -2485,7 +2429,7 @@ test "a call about the minutes that's always refused doesn't stop the other remo
 }
 
 test "a file whose check is always refused is deleted once, and named" {
-  with_example(() => {
+  scene(() => {
     process = start_watching("--settle 2s --watch 10s")
     Peers.inject("HEAD 2_advice.txt", :status(429), times: 999)
     Peers.classify("2", "confidential")
@@ -2505,8 +2449,8 @@ test "at any rate, a withdrawal takes time in proportion to its files, and the m
   is_stopped: Bool,
 ) {
   set_time_limit(120s)
-  with_example(() => {
-    attach_to_item_2(count)
+  scene(() => {
+    write_with_attachments([roads, with_files(quarry, count)])
     process = start_watching("--settle 2s --watch 5m --poll 5s")
     Peers.limit_rate(limit)
     Peers.classify("2", "confidential")
@@ -2529,8 +2473,8 @@ test "at any rate, a run that finds files to withdraw or remove gets that done, 
   are_confidential: Bool,
 ) {
   set_time_limit(120s)
-  with_example(() => {
-    write_example(second: [])
+  scene(() => {
+    revise_item_2(:attachments_dropped)
     for at in 0..count { put_file("2_{at}.txt", ["2"]) }
     if are_confidential { Peers.classify("2", "confidential") }
     Peers.limit_rate(limit)
@@ -2554,7 +2498,7 @@ fn no_longer_published() -> Text {
 
 test "minutes that someone has taken down are reported as missing, and aren't sent again" {
   do_later_checks_fail = each(false, true)
-  with_example(() => {
+  scene(() => {
     process = start_watching("--settle 2s --watch 10s")
     wait(1s)
     Peers.take_down("minutes.html")
@@ -2568,7 +2512,7 @@ test "minutes that someone has taken down are reported as missing, and aren't se
 
 test "minutes that are put back, or that can't be checked, are still reported as published" {
   is_taken_down = each(false, true)
-  with_example(() => {
+  scene(() => {
     process = start_watching("--settle 2s --watch 10s")
     if is_taken_down {
       page = copy Peers.hosted["minutes.html"]
@@ -2586,7 +2530,7 @@ test "minutes that are put back, or that can't be checked, are still reported as
 }
 
 test "a slow 404 from while the minutes were being replaced doesn't make the new ones missing" {
-  with_example(() => {
+  scene(() => {
     // The new minutes wait 5 s for the listing, and the poll before that is answered after them.
     process = start_watching("--settle 2s --watch 20s")
     Peers.inject("GET m1", :slow_reply(5s))
@@ -2601,7 +2545,7 @@ test "a slow 404 from while the minutes were being replaced doesn't make the new
 }
 
 test "a run whose minutes are missing still withdraws, and publishes after a reclassification" {
-  with_example(() => {
+  scene(() => {
     process = start_watching("--settle 2s --watch 20s")
     Peers.take_down("minutes.html")
     wait(5s)
@@ -2619,7 +2563,7 @@ test "whatever happens to the minutes, the report goes by the last check that wo
   is_stopped: Bool,
 ) {
   set_time_limit(120s)
-  with_example(() => {
+  scene(() => {
     process = start_watching("--settle 2s --watch 50s --poll 5s")
     var taken: services.Stored? = none
     for (meddling, pause) in meddlings {
@@ -2655,7 +2599,7 @@ test "whatever happens to the minutes, the report goes by the last check that wo
 
 // Whether a file on the host gives away an item, going by its contents.
 fn shows(name: Str, item: Str) -> Bool {
-  words = if item == "1" { ["a map", "two quotes", "Passed."] } else { ["some advice", "Settled."] }
+  words = if item == "1" { ["roads/", "two quotes"] } else { ["legal/", "settlement"] }
   words.any(word => Peers.hosted[name].body.contains(word))
 }
 
@@ -2683,12 +2627,12 @@ fn expect_truthful(run: CommandResult, ended_at: Moment) {
 
 // The calls that a test can upset, or have an item reclassified at.
 table Call       | text: Str {
-  put_map        | "PUT 1_map.pdf"
-  put_advice     | "PUT 2_advice.pdf"
+  put_quotes     | "PUT 1_quotes.txt"
+  put_advice     | "PUT 2_advice.txt"
   put_minutes    | "PUT minutes.html"
-  head_advice    | "HEAD 2_advice.pdf"
+  head_advice    | "HEAD 2_advice.txt"
   head_minutes   | "HEAD minutes.html"
-  delete_advice  | "DELETE 2_advice.pdf"
+  delete_advice  | "DELETE 2_advice.txt"
   delete_minutes | "DELETE minutes.html"
   ask_agenda     | "GET items"
   list_files     | "GET m1"
@@ -2746,7 +2690,7 @@ test "the report is true for any mix of faults, reclassifications and shutdown" 
 
 test "whatever fails, the report is true, and running again finishes the job" {
   set_time_limit(120s)
-  call = each("PUT 2_advice.pdf", "PUT minutes.html")
+  call = each("PUT 2_advice.txt", "PUT minutes.html")
   scene(() => {
     Peers.reclassify_at(call, "2")
     (run, ended_at) = simulate(() => (run_command("packet --watch 0s --poll 16s"), now()))
@@ -2758,7 +2702,7 @@ test "whatever fails, the report is true, and running again finishes the job" {
     }
 
     expect run_command("packet --watch 0s --poll 16s").exit_code == 0
-    expect Peers.names_in_the_end() == ["1_map.pdf", "minutes.html"]
+    expect Peers.names_in_the_end() == ["1_quotes.txt", "minutes.html"]
     expect_item_2_is_withheld()
   })
 }
@@ -2841,7 +2785,7 @@ test "whatever the listing does, an earlier run's confidential files are removed
       disclosed = known.filter(item => shows(name, item))
       if disclosed.is_empty() { continue }
 
-      if name == "2_advice.pdf" and revision is not :unchanged and may_lack_listing {
+      if name == "2_advice.txt" and revision is not :unchanged and may_lack_listing {
         // Only a listing could find a file that the packet no longer names.
         expect exit_code >= 3 and report.contains(general_warning)
       } else {
@@ -2855,46 +2799,7 @@ test "whatever the listing does, an earlier run's confidential files are removed
 
 // ## Pointing to another item's attachment
 
-const roads = Item {
-  id: "1",
-  title: "Resurfacing Mill Lane",
-  minutes: "The engineer presented two quotes.\nThe lower one was accepted, 3 to 0.",
-  attachments: ["roads/quotes.txt"],
-}
-
-const quarry = Item {
-  id: "2",
-  title: "Boundary dispute at the quarry",
-  minutes: "The council agreed to offer a settlement.",
-  attachments: ["legal/advice.txt"],
-}
-
-const budget = Item {
-  id: "3",
-  title: "Budget",
-  minutes: "Adopted.",
-  attachments: ["money/budget.txt"],
-}
-
 const publish = "packet --settle 2s --watch 1s"
-
-// Writes the example packet with these items, and puts them on the agenda as public. Each file
-// holds its own path.
-fn write_items(items: [Item]) {
-  for item in items {
-    Peers.classify(item.id, "public")
-    for path in item.attachments { write_file("packet/{path}", path) }
-  }
-
-  meeting = Packet {
-    meeting: "m1",
-    title: "Town Council, 5 January 2027",
-    opening: "Present: Mayor Okafor, and Councillors Lindqvist and Patel.\nThe meeting opened at 7 p.m.",
-    items,
-  }
-
-  write_file("packet/packet.json", json.encode(meeting))
-}
 
 test "a wrong path in see_also is refused before either service is called" {
   command = each(publish, "{publish} --amend --preview")
@@ -2905,7 +2810,7 @@ test "a wrong path in see_also is refused before either service is called" {
     ["roads/quotes.txt", "roads/quotes.txt"],
   )
   scene(() => {
-    write_items([roads, quarry, Item { ..budget, see_also }])
+    write_with_attachments([roads, quarry, Item { ..budget, see_also }])
     run = run_command(command)
     expect run.exit_code == 2 and Peers.calls.is_empty()
     expect run.stderr.starts_with(
@@ -2930,7 +2835,7 @@ fn see_also_line(item: Str, file_name: Str) -> Text {
 
 test "an item links to another's file, which is sent once and keeps its one item" {
   scene(() => {
-    write_items([roads, quarry, budget_with_quotes])
+    write_with_attachments([roads, quarry, budget_with_quotes])
     run = run_command(publish)
     expect run.exit_code == 0
     expect run.stdout == "The minutes are published at {link("minutes.html")}\n"
@@ -2950,7 +2855,7 @@ test "an item links to another's file, which is sent once and keeps its one item
 
 test "pointers keep the clerk's order, and several items may point to a later one's file" {
   scene(() => {
-    write_items([
+    write_with_attachments([
       Item { ..roads, see_also: ["money/budget.txt", "legal/advice.txt"] },
       Item { ..quarry, see_also: ["money/budget.txt"] },
       budget,
@@ -2965,7 +2870,7 @@ test "pointers keep the clerk's order, and several items may point to a later on
 
 test "a pointer goes by the file's path, and not by its name" {
   scene(() => {
-    write_items([
+    write_with_attachments([
       roads,
       Item { ..quarry, attachments: ["legal/advice.txt", "legal/quotes.txt"] },
       Item { ..budget, attachments: [], see_also: ["legal/quotes.txt", "roads/quotes.txt"] },
@@ -2982,7 +2887,7 @@ test "a pointer goes by the file's path, and not by its name" {
 
 test "a pointer's name is escaped, and its address is the one under the file's own item" {
   scene(() => {
-    write_items([
+    write_with_attachments([
       Item { ..roads, attachments: ["roads/quotes.txt", "roads/A&B <2>.txt"] },
       quarry,
       Item { ..budget, see_also: ["roads/A&B <2>.txt"] },
@@ -2997,7 +2902,7 @@ test "a pointer's name is escaped, and its address is the one under the file's o
 
 test "with nothing in see_also, the minutes are as they were before there was such a field" {
   scene(() => {
-    write_items([roads, quarry])
+    write_with_attachments([roads, quarry])
     expect run_command(publish).exit_code == 0
     expect published_page() == """
       <!doctype html>
@@ -3025,12 +2930,12 @@ test "with nothing in see_also, the minutes are as they were before there was su
 
 test "amending a packet to add a pointer sends only the minutes" {
   scene(() => {
-    write_items([roads, quarry, budget])
+    write_with_attachments([roads, quarry, budget])
     expect run_command(publish).exit_code == 0
     earlier = published_page()
     Peers.forget_calls()
 
-    write_items([roads, quarry, budget_with_quotes])
+    write_with_attachments([roads, quarry, budget_with_quotes])
     expect changes_in(finish_preview(start_preview(), 0)) == ["Unchanged attachments: 3"]
 
     run = run_command("{publish} --amend")
@@ -3043,7 +2948,7 @@ test "amending a packet to add a pointer sends only the minutes" {
 test "a pointer is left out once the file's item is confidential, and the others stay" {
   trigger = each("GET items", "PUT 1_quotes.txt", "HEAD 1_quotes.txt", "PUT minutes.html")
   scene(() => {
-    write_items([
+    write_with_attachments([
       roads,
       quarry,
       Item { ..budget, see_also: ["roads/quotes.txt", "legal/advice.txt"] },
@@ -3060,7 +2965,7 @@ test "a pointer is left out once the file's item is confidential, and the others
 test "a file stays when an item that points to it is withdrawn" {
   trigger = each("GET items", "PUT minutes.html")
   scene(() => {
-    write_items([roads, quarry, budget_with_quotes])
+    write_with_attachments([roads, quarry, budget_with_quotes])
     Peers.reclassify_at(trigger, "3")
     expect run_command(publish).exit_code == 0 and Peers.count("DELETE 1_quotes.txt") == 0
     expect Peers.names_in_the_end() == ["1_quotes.txt", "2_advice.txt", "minutes.html"]
@@ -3097,14 +3002,15 @@ test "the report is true for any packet, whatever happens during the run" (
 test "after a killed run, the next one's report is true however unwell the host is" (
   shape: drawn.Shape,
   crash: drawn.Crash,
-  revision: drawn.Revision,
+  revised_item: drawn.Pick,
+  revision: Revision,
   plan: drawn.Plan,
 ) {
   set_time_limit(120s)
   scene(() => {
     original = drawn.set_up(shape)
     drawn.crash(original, crash)
-    meeting = drawn.revise(original, revision)
+    meeting = drawn.revise(original, revised_item, revision)
     drawn.expect_rules_kept(meeting, drawn.run(meeting, plan))
     drawn.expect_job_is_finished(meeting)
   })

@@ -3,8 +3,9 @@ import codec
 import json { Json }
 import sha256
 import server/scenarios { FakeResponse, PeerRequest, Peers, checkpoint, peer_address }
-import ./agenda
-import ./host
+import /src/agenda
+import /src/host
+import ./packets
 
 pub data Stored { items: List<Text>, body: Text }
 
@@ -39,9 +40,9 @@ pub type Rate = Int where 1 <= it <= 20
 // The host takes 20 ms over each call, accepts `rate` a second, and answers the rest with 429.
 pub data Limit { rate: Rate, counting: Counting }
 
-// A call is named by its method and the last part of its path, as in "PUT 1_map.pdf".
+// A call is named by its method and the last part of its path, as in "PUT 1_quotes.txt".
 pub shared type Services {
-  pub classifications: Map<Text, Text> = Map.of_pairs([("1", "public"), ("2", "public")]),
+  pub classifications: Map<Text, Text> = Map.of(["1", "2", "3"], id => (Text(id), Text("public"))),
   pub hosted: Map<Text, Stored> = Map(),
   pub calls: List<Text> = [],
   pub writes: List<Write> = [],
@@ -247,13 +248,6 @@ fn Services.handle_document(edit self, request: PeerRequest, time: Moment) -> Fa
   }
 }
 
-pub const packet_json = """
-  \{"meeting": "m1", "title": "Council", "items": [
-    \{"id": "1", "title": "Roads", "minutes": "Passed.", "attachments": ["map.pdf"]},
-    \{"id": "2", "title": "Lawsuit", "minutes": "Settled.", "attachments": ["legal/advice.pdf"]}
-  ]}
-  """
-
 pub fn link(name: Str) -> Text {
   "{peer_address("documents")}/meetings/m1/{name.percent_encode()}"
 }
@@ -262,7 +256,7 @@ pub fn now() -> Moment { Moment.from_ms(checkpoint().at) }
 
 pub const general_warning = "An earlier run may have left confidential minutes or files on the host"
 
-// Runs the story on a machine whose folder "packet" is ready to publish.
+// Runs the story on a machine that has the example in its folder "packet".
 pub fn with_packet(main: concurrent fn() -> u8, story: fn()) {
   settings: [Str] = [
     "AGENDA_URL={peer_address("agenda")}",
@@ -270,10 +264,11 @@ pub fn with_packet(main: concurrent fn() -> u8, story: fn()) {
     "DOCUMENTS_URL={peer_address("documents")}",
     "DOCUMENTS_TOKEN=documents-token",
   ]
+  index = json.encode(packets.packet_of(packets.example))
   files: [(Str, [u8])] = [
-    ("packet/packet.json", packet_json),
-    ("packet/map.pdf", "a map"),
-    ("packet/legal/advice.pdf", "some advice"),
+    ("packet/packet.json", index),
+    ("packet/roads/quotes.txt", "roads/quotes.txt"),
+    ("packet/legal/advice.txt", "legal/advice.txt"),
   ]
   scenarios.run(main, autostart: false, settings: settings, files: files, story)
 }

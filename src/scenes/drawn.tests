@@ -1,8 +1,8 @@
 // Drawn packets, drawn things that happen while the command runs, and the rules that every run has
 // to keep. The rules go by what the files say, and not by the items that they're labeled with.
-import json
 import server/scenarios { HostProcess, Peers, becomes_true, run_command, start_command, write_file }
-import ./packet { Item, Packet }
+import /src/packet { Item, Packet }
+import ./packets { Revision, names_of, packet_of, revised, write_packet }
 import ./services { Services, general_warning, link, links_in, now }
 
 with Peers = Services.new()
@@ -47,33 +47,14 @@ pub fn set_up(shape: Shape) -> Packet {
     }
   }
 
-  meeting = Packet { meeting: "m1", title: "Council", items }
-  write_file("packet/packet.json", json.encode(meeting))
-  meeting
+  write_packet(items)
+  packet_of(items)
 }
 
-// What the clerk does to the packet between two runs.
-pub type Revision = unchanged | drop_attachments(Pick) | delete_item(Pick)
-
-pub fn revise(take meeting: Packet, revision: Revision) -> Packet {
-  match revision {
-    :unchanged => {}
-    :drop_attachments(pick) => if edit meeting.items.get(pick) is some(item) {
-      item.attachments = []
-    }
-    :delete_item(pick) => meeting.items.retain(item => item.id != id_of(pick))
-  }
-
-  attached = meeting.items.flat_map(item => item.attachments)
-  for edit item in meeting.items { item.see_also.retain(path => attached.has(path)) }
-
-  write_file("packet/packet.json", json.encode(meeting))
-  meeting
-}
-
-// The names on the host of these items' attachments.
-fn names_of(items: [Item]) -> List<Text> {
-  items.flat_map(item => item.attachments.map(path => path.replace("/", "_")))
+pub fn revise(meeting: Packet, pick: Pick, revision: Revision) -> Packet {
+  items = revised(meeting.items, id_of(pick), revision)
+  write_packet(items)
+  packet_of(items)
 }
 
 // The names on the host of the files that the item points to, if one of `shown` attaches them.
