@@ -11,7 +11,11 @@ import ./scenes/packets {
   Revision, budget, corrected_roads, correction, example, names_of, quarry, revise_item_2, roads,
   with_files, write_attachment, write_packet, write_with_attachments,
 }
-import ./scenes/services { Services, general_warning, link, now }
+import ./scenes/reports {
+  changes_in, exposed_in, general_warning, is_named_as_exposed, leftovers_heading, leftovers_in,
+  listed_in, published_without_item_2, replaced, withdrew_them,
+}
+import ./scenes/services { Services, link, now }
 
 with scenarios
 with Peers = Services.new()
@@ -175,14 +179,6 @@ test "minutes that the public can't reach aren't reported as published" {
 }
 
 // ## Withdrawing
-
-// The names of the files that a report lists.
-fn listed_in(output: Str) -> List<Text> {
-  output.lines().filter_map(line => {
-    rest = try line.strip_prefix("  {link("")}")
-    copy rest.cut(' ').0
-  })
-}
 
 test "an item's files are removed, however their upload ends" {
   fault = each(
@@ -526,15 +522,6 @@ test "an item that's public again stays withheld until the next run" {
 fn publish_and_revise(revision: Revision = :unchanged) {
   expect run_command("packet --watch 0s").exit_code == 0
   revise_item_2(revision)
-}
-
-// The list of exposed files in a report, each as in "minutes.html (items 1, 2)".
-fn exposed_in(output: Str) -> List<Text> {
-  (_, some(list)) = output.cut_text("MAY STILL BE EXPOSED:\n") else return []
-  list.cut_text("These files may be").0.lines().filter_map(line => {
-    rest = try line.strip_prefix("  {link("")}")
-    copy rest.cut(':').0
-  })
 }
 
 fn removals_sent() -> Int { Peers.calls.count(call => call.starts_with("DELETE")) }
@@ -1126,9 +1113,6 @@ test "a signal ends a watch whose new minutes have failed, and the report still 
 
 // ## A later run's minutes
 
-const replaced = "Other minutes replaced this run's"
-const withdrew_them = "This run withdrew those, so the latest packet may need publishing again."
-
 // Starts a long watch, and publishes a corrected packet 10 s into it. Returns the first run at 30
 // s.
 fn supersede_long_watch(has_item_3: Bool = false) -> HostProcess {
@@ -1448,7 +1432,7 @@ test "whatever follows, a later run's minutes are never overwritten, or left exp
     expect exposed.is_empty() or refuses_removals or ending is :ctrl_c_twice
     for name, file in Peers.hosted {
       for item in file.items.filter(is_confidential) {
-        expect exposed.any(line => line.strip_prefix("{name} ")?.contains(item) == true)
+        expect is_named_as_exposed(report, name, item)
       }
     }
 
@@ -1457,8 +1441,6 @@ test "whatever follows, a later run's minutes are never overwritten, or left exp
 }
 
 // ## Leftovers
-
-const leftovers_heading = "These files are no longer in the packet, and may still be on the host:"
 
 // Runs the story once a run has published the example.
 fn after_example(story: fn()) {
@@ -1472,12 +1454,6 @@ fn after_example(story: fn()) {
 fn put_file(name: Str, items: [Text]) { Peers.put(name, services.Stored { items, body: name }) }
 
 fn sent_names() -> List<Text> { Peers.writes.map(write => write.name).sorted() }
-
-// The list of leftovers in a report, each as in "2_advice.txt (item 2)".
-fn leftovers_in(output: Str) -> List<Text> {
-  (_, some(list)) = output.cut_text(leftovers_heading) else return []
-  list.lines().filter_map(line => copy (try line.strip_prefix("  {link("")}")).cut(':').0)
-}
 
 test "a run names what's no longer in the packet, and leaves it on the host" {
   after_example(() => {
@@ -1521,12 +1497,6 @@ test "a superseded run lists no leftover" {
 const amend = "packet --amend --settle 2s --watch 20s"
 
 const roads_with_map = Item { ..roads, attachments: ["roads/quotes.txt", "roads/map.txt"] }
-
-// A report's lines about what was changed, or would be.
-fn changes_in(output: Str) -> List<Text> {
-  labels = ["Sent:", "Removed:", "Would ", "Unchanged ", "Not on the agenda:", "Can't read:"]
-  output.lines().filter(line => labels.any(label => line.starts_with(label))).map(line => copy line)
-}
 
 test "amending an unchanged packet sends only the minutes, and still withdraws" {
   is_reclassified = each(false, true)
@@ -2022,10 +1992,6 @@ fn withhold_item_2(process: HostProcess) {
 fn expect_only_item_1_is_out() {
   expect Peers.names_in_the_end() == ["1_quotes.txt", "minutes.html"]
   expect published_page().contains("Withheld as confidential") and not shows("minutes.html", "2")
-}
-
-fn published_without_item_2() -> Text {
-  "The minutes are published at {link("minutes.html")}\nWithheld as confidential: item 2\n"
 }
 
 // Five seconds from now, item 2 is made public and published. Then it's confidential again.
@@ -2789,8 +2755,7 @@ test "whatever the listing does, an earlier run's confidential files are removed
         // Only a listing could find a file that the packet no longer names.
         expect exit_code >= 3 and report.contains(general_warning)
       } else {
-        entries = exposed.filter_map(line => copy (try line.strip_prefix("{name} ")))
-        expect entries.size == 1 and disclosed.all(item => entries[0].contains(item))
+        expect disclosed.all(item => is_named_as_exposed(report, name, item))
         expect refuses_removals or was_aborted
       }
     }

@@ -3,7 +3,11 @@
 import server/scenarios { HostProcess, Peers, becomes_true, run_command, start_command, write_file }
 import /src/packet { Item, Packet }
 import ./packets { Revision, names_of, packet_of, revised, write_packet }
-import ./services { Services, general_warning, link, links_in, now }
+import ./reports {
+  Entry, entries_under, exposed_heading, general_warning, is_named_as_exposed, listed_in,
+  named_after,
+}
+import ./services { Services, links_in, now }
 
 with Peers = Services.new()
 
@@ -222,7 +226,7 @@ pub fn crash(meeting: Packet, plan: Crash) {
 
 fn Run.knows_of(self, id: Str) -> Bool { @log.contains("Item {id} is confidential") }
 
-fn Run.lists(self, name: Str) -> Bool { @report.contains("\n  {link(name)} (") }
+fn Run.lists(self, name: Str) -> Bool { listed_in(@report).has(name) }
 
 // Whether it's a file that an earlier run sent, and that was in none of this run's listings.
 fn Run.never_saw(self, name: Str) -> Bool {
@@ -234,20 +238,6 @@ fn Run.had_upset_listing(self) -> Bool { @upsets.any(upset => upset.call is :lis
 
 fn Run.had_listing_since(self, time: Moment) -> Bool {
   Peers.listings.any(listed => listed.made_at >= time and listed.delivered_at < @ended_at)
-}
-
-// The report's list of exposed files, with each one's items.
-fn Run.exposed(self) -> Map<Text, List<Text>> {
-  var files = Map<Text, List<Text>>()
-  (_, some(list)) = @report.cut_text("MAY STILL BE EXPOSED:\n") else return files
-  for line in list.lines() {
-    entry = line.strip_prefix("  {link("")}") else break
-    name = entry.cut(' ').0.percent_decode() else panic("a link is percent-encoded")
-    expect not files.has(name)
-    files[name] = entry.cut(')').0.replace(",", "").words().list()[2..].map(id => copy id)
-  }
-
-  files
 }
 
 // ## The rules
@@ -286,10 +276,9 @@ fn expect_calls_were_proper(leftovers: [Text] = []) {
 }
 
 fn expect_what_is_left_is_named(meeting: Packet, run: Run) {
-  exposed = run.exposed()
   for name in Peers.names_in_the_end() {
     for id in items_shown_by(Peers.hosted[name].body) {
-      if exposed.get(name) is some(items) and items.has(id) { continue }
+      if is_named_as_exposed(run.report, name, id) { continue }
 
       if run.knows_of(id) {
         // README.md gives two cases that get only the general warning. The packet no longer names
@@ -311,14 +300,14 @@ fn expect_what_is_left_is_named(meeting: Packet, run: Run) {
 }
 
 fn expect_no_false_alarm(run: Run) {
-  exposed = run.exposed()
+  exposed = entries_under(exposed_heading, run.report)
   expect (run.exit_code == 3) == not exposed.is_empty()
 
   could_remove =
     not run.was_aborted and not run.upsets.any(upset => upset.call is :delete(_) | :head(_))
   if could_remove { expect exposed.is_empty() }
 
-  for name, items in exposed {
+  for Entry { name, items, .. } in exposed {
     for id in items {
       expect is_confidential(id) and (name == "minutes.html" or name.starts_with("{id}_"))
 
@@ -379,10 +368,6 @@ fn Amendment.set_up(self) -> Difference {
 }
 
 fn is_public_file(name: Str) -> Bool { not is_confidential(name.cut('_').0) }
-
-fn named_after(label: Str, report: Str) -> List<Text> {
-  report.lines().filter_map(line => copy (try line.strip_prefix(label)))
-}
 
 // Previews and then amends, while both services are well.
 pub fn expect_amending_matches(amendment: Amendment, confidential: Picks) {

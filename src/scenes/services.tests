@@ -254,8 +254,6 @@ pub fn link(name: Str) -> Text {
 
 pub fn now() -> Moment { Moment.from_ms(checkpoint().at) }
 
-pub const general_warning = "An earlier run may have left confidential minutes or files on the host"
-
 // Runs the story on a machine that has the example in its folder "packet".
 pub fn with_packet(main: concurrent fn() -> u8, story: fn()) {
   settings: [Str] = [
