@@ -7,6 +7,7 @@ import server/scenarios {
 }
 import ./packet { Item }
 import ./scenes/drawn
+import ./scenes/mishaps { Call, Health, Mishap, set_health }
 import ./scenes/packets {
   Revision, budget, corrected_roads, correction, example, names_of, quarry, revise_item_2, roads,
   with_files, write_attachment, write_packet, write_with_attachments,
@@ -2076,28 +2077,30 @@ test "after a second reclassification, files are supposed only while there's no 
 }
 
 // For a while an item is public, and another run publishes it. Then it's confidential.
-data Spell { is_item_1: Bool, lasts: Gap, is_corrected: Bool, listing: Health }
-type Spells = List<Spell> where it.size <= 3
+data PublicPeriod { is_item_1: Bool, lasts: Gap, is_corrected: Bool, listing: Health }
+type PublicPeriods = List<PublicPeriod> where it.size <= 3
 
-test "however often an item is reclassified, its files are withdrawn each time" (spells: Spells) {
+test "however often an item is reclassified, its files are withdrawn each time" (
+  periods: PublicPeriods,
+) {
   set_time_limit(120s)
   scene(() => {
     _ = start_watching("--settle 2s --watch 10m --poll 5s")
     originals = copy Peers.hosted
-    for spell in spells {
-      (item, name) = if spell.is_item_1 { ("1", "1_quotes.txt") } else { ("2", "2_advice.txt") }
+    for period in periods {
+      (item, name) = if period.is_item_1 { ("1", "1_quotes.txt") } else { ("2", "2_advice.txt") }
       Peers.classify(item, "public")
-      wait(5s + 1s * spell.lasts)
+      wait(5s + 1s * period.lasts)
       Peers.put(name, originals[name])
-      if spell.is_corrected or is_confidential("1") or is_confidential("2") {
-        body = if spell.is_item_1 { correction } else { "{quarry.minutes} Costs were shared." }
+      if period.is_corrected or is_confidential("1") or is_confidential("2") {
+        body = if period.is_item_1 { correction } else { "{quarry.minutes} Costs were shared." }
         Peers.put("minutes.html", services.Stored { items: [item], body })
       } else {
         Peers.put("minutes.html", originals["minutes.html"])
       }
 
       // That's a poll, and the time that a listing takes to fail.
-      set_health("GET m1", spell.listing)
+      set_health("GET m1", period.listing)
       Peers.classify(item, "confidential")
       wait(16s)
       expect not Peers.hosted.keys().any(hosted => shows(hosted, item))
@@ -2404,13 +2407,13 @@ test "a file whose check is always refused is deleted once, and named" {
   })
 }
 
-type FileCount = Int where 1 <= it <= 40
+type RemovalCount = Int where 1 <= it <= 40
 
 // A fair time for this many calls, which is half as long again as the host needs, after a start.
 fn time_for(calls: Int, limit: services.Limit) -> Duration { 15s + 1500ms * calls / limit.rate }
 
 test "at any rate, a withdrawal takes time in proportion to its files, and the minutes go first" (
-  count: FileCount,
+  count: RemovalCount,
   limit: services.Limit,
   is_stopped: Bool,
 ) {
@@ -2434,7 +2437,7 @@ test "at any rate, a withdrawal takes time in proportion to its files, and the m
 }
 
 test "at any rate, a run that finds files to withdraw or remove gets that done, and publishes" (
-  count: FileCount,
+  count: RemovalCount,
   limit: services.Limit,
   are_confidential: Bool,
 ) {
@@ -2591,54 +2594,20 @@ fn expect_truthful(run: CommandResult, ended_at: Moment) {
   }
 }
 
-// The calls that a test can upset, or have an item reclassified at.
-table Call       | text: Str {
-  put_quotes     | "PUT 1_quotes.txt"
-  put_advice     | "PUT 2_advice.txt"
-  put_minutes    | "PUT minutes.html"
-  head_advice    | "HEAD 2_advice.txt"
-  head_minutes   | "HEAD minutes.html"
-  delete_advice  | "DELETE 2_advice.txt"
-  delete_minutes | "DELETE minutes.html"
-  ask_agenda     | "GET items"
-  list_files     | "GET m1"
-}
-
-type Mishap = error | busy | lost_reply | slow_reply | lands_soon | lands_late
-
-table fault_for(mishap: Mishap) -> services.Fault {
-  :error      => :status(500)
-  :busy       => :status(429)
-  :lost_reply => :lose_reply
-  :slow_reply => :slow_reply(20s)
-  :lands_soon => :land_after(3s)
-  :lands_late => :land_after(30s)
-}
-
 type Repeats = Int where 1 <= it <= 50
-type Seconds = Int where 1 <= it <= 90
+type StopTime = Int where 1 <= it <= 90
 
 test "the report is true for any mix of faults, reclassifications and shutdown" (
-  mishaps: List<(Call, Mishap, Repeats)>,
+  upsets: List<(Call, Mishap, Repeats)>,
   first_at: Call?,
   second_at: Call,
-  stop_after: Seconds?,
+  stop_after: StopTime?,
 ) {
   set_time_limit(120s)
   scene(() => {
-    for (call, mishap, times) in mishaps {
-      // Only a write can land late.
-      is_write = call.text.starts_with("PUT") or call.text.starts_with("DELETE")
-      is_late = mishap is :lands_soon | :lands_late
-      Peers.inject(
-        call.text,
-        if is_late and not is_write { :lose_reply } else { fault_for(mishap) },
-        times,
-      )
-    }
-
-    if first_at is some(call) { Peers.reclassify_at(call.text, "1") }
-    Peers.reclassify_at(second_at.text, "2")
+    for (call, mishap, times) in upsets { call.upset(example, mishap, times) }
+    if first_at is some(call) { call.reclassifies(example, "1") }
+    second_at.reclassifies(example, "2")
 
     process = start_command("packet --watch 0s --poll 5s")
     if stop_after is some(seconds) and process.wait_for_exit(1s * seconds) is none {
@@ -2678,7 +2647,7 @@ test "the report is true when both services are flaky" (call: Call) {
   scene(() => {
     set_peer("agenda", :flaky(15))
     set_peer("documents", :flaky(25))
-    Peers.reclassify_at(call.text, "2")
+    call.reclassifies(example, "2")
     run = run_command("packet --watch 0s --poll 5s")
     ended_at = now()
     wait(31s)
@@ -2686,30 +2655,17 @@ test "the report is true when both services are flaky" (call: Call) {
   })
 }
 
-// How the host takes a kind of call.
-type Health = well | fails_once | fails | slow | hangs
-
-fn set_health(call: Str, health: Health) {
-  match health {
-    :well => {}
-    :fails_once => Peers.inject(call, :status(500))
-    :fails => Peers.inject(call, :status(500), times: 999)
-    :slow => Peers.inject(call, :slow_reply(8s), times: 999)
-    :hangs => Peers.inject(call, :slow_reply(1h), times: 999)
-  }
-}
-
 // What happens while the command runs, after a pause.
-type Event = reclassify_1 | reclassify_2 | sigterm | ctrl_c_twice
+type Interruption = reclassify_1 | reclassify_2 | sigterm | ctrl_c_twice
 type Pause = Int where 1 <= it <= 40
-type Events = List<(Pause, Event)> where it.size <= 4
+type Interruptions = List<(Pause, Interruption)> where it.size <= 4
 
 test "whatever the listing does, an earlier run's confidential files are removed or named" (
   listing: Health,
   revision: Revision,
   starts_confidential: Bool,
   refuses_removals: Bool,
-  events: Events,
+  interruptions: Interruptions,
 ) {
   set_time_limit(120s)
   scene(() => {
@@ -2723,9 +2679,9 @@ test "whatever the listing does, an earlier run's confidential files are removed
     process = start_command("packet --watch 0s --poll 5s")
     began_at = now()
     var was_aborted = false
-    for (pause, event) in events {
+    for (pause, interruption) in interruptions {
       if process.wait_for_exit(1s * pause) is not none { break }
-      match event {
+      match interruption {
         :reclassify_1 => Peers.classify("1", "confidential")
         :reclassify_2 => Peers.classify("2", "confidential")
         :sigterm => process.signal(:term)

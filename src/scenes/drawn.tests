@@ -2,6 +2,7 @@
 // to keep. The rules go by what the files say, and not by the items that they're labeled with.
 import server/scenarios { HostProcess, Peers, becomes_true, run_command, start_command, write_file }
 import /src/packet { Item, Packet }
+import ./mishaps { Call, FileIndex, Mishap, Target }
 import ./packets { Revision, names_of, packet_of, revised, write_packet }
 import ./reports {
   Entry, entries_under, exposed_heading, general_warning, is_named_as_exposed, listed_in,
@@ -74,64 +75,15 @@ fn is_confidential(id: Str) -> Bool { Peers.classifications[id] != "public" }
 
 // ## What happens during a run
 
-pub type FileIndex = Int where 0 <= it <= 11
-pub type Target = minutes | attachment(FileIndex) | every_file
-pub type Call = put(Target) | head(Target) | delete(Target) | ask_agenda | list_files
-
-// The fake services' names for the calls.
-fn Call.names(self, meeting: Packet) -> List<Text> {
-  (method, target) = match self {
-    :put(target) => ("PUT", target)
-    :head(target) => ("HEAD", target)
-    :delete(target) => ("DELETE", target)
-    :ask_agenda => return ["GET items"]
-    :list_files => return ["GET m1"]
-  }
-
-  attachments = names_of(meeting.items)
-  files: List<Text> = match target {
-    :attachment(index) if not attachments.is_empty() => [attachments[index % attachments.size]]
-    :minutes | :attachment(_) => ["minutes.html"]
-    :every_file => attachments + ["minutes.html"]
-  }
-
-  files.map(name => "{method} {name}")
+pub table Persistence | times: Int {
+  once                | 1
+  a_few_times         | 4
+  for_good            | 9999
 }
 
-pub type Mishap =
-  | error
-  | busy
-  | refusal
-  | lost_reply
-  | slow_reply
-  | no_reply
-  | lands_soon
-  | lands_late
+pub data Upset { call: Call, mishap: Mishap, persistence: Persistence }
 
-// Only a write can land late.
-table fault_for(mishap: Mishap, is_write: Bool) -> services.Fault {
-  :error      | _    => :status(500)
-  :busy       | _    => :status(429)
-  :refusal    | _    => :status(403)
-  :slow_reply | _    => :slow_reply(8s)
-  :no_reply   | _    => :slow_reply(1h)
-  :lands_soon | true => :land_after(3s)
-  :lands_late | true => :land_after(30s)
-  _           | _    => :lose_reply
-}
-
-pub table Spell | times: Int {
-  once          | 1
-  a_few_times   | 4
-  for_good      | 9999
-}
-
-pub data Upset { call: Call, mishap: Mishap, spell: Spell }
-
-fn Upset.begin(self, meeting: Packet) {
-  fault = fault_for(@mishap, @call is :put(_) | :delete(_))
-  for name in @call.names(meeting) { Peers.inject(name, fault, @spell.times) }
-}
+fn Upset.begin(self, meeting: Packet) { @call.upset(meeting.items, @mishap, @persistence.times) }
 
 pub type Event = reclassify(Pick) | upset(Upset) | sigterm | ctrl_c_twice
 pub type Seconds = Int where 1 <= it <= 30
@@ -161,10 +113,7 @@ pub data Run {
 }
 
 fn start(meeting: Packet, uploads: Int, triggers: Triggers, options: Str = "") -> HostProcess {
-  for (call, pick) in triggers {
-    for name in call.names(meeting) { Peers.reclassify_at(name, id_of(pick)) }
-  }
-
+  for (call, pick) in triggers { call.reclassifies(meeting.items, id_of(pick)) }
   start_command("packet --watch 0s --poll 5s --uploads {uploads} {options}")
 }
 
@@ -217,7 +166,7 @@ pub fn crash(meeting: Packet, plan: Crash) {
     :delete(target) => :delete(target)
   }
 
-  for name in call.names(meeting) { Peers.inject(name, :land_after(1s * plan.lands_after)) }
+  for name in call.names(meeting.items) { Peers.inject(name, :land_after(1s * plan.lands_after)) }
   process = start(meeting, 4, plan.triggers)
   _ = becomes_true(40s, () => Peers.has_call_in_transit())
   if process.exit_code() is none { process.signal(:kill) }
