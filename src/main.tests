@@ -1,27 +1,36 @@
-// These tests run the real main against the fakes in scenes/services.tests.
+// These tests run the real main against the fakes in scenes/support/services.tests.
 import tasks
 import unix
 import server/scenarios {
-  CommandResult, HostProcess, Peers, becomes_true, peer_address, remove_file, run_command, set_peer,
+  CommandResult, Peers, becomes_true, peer_address, remove_file, run_command, set_peer,
   start_command, wait, write_file,
 }
 import ./packet { Item }
-import ./scenes/drawn
-import ./scenes/mishaps { Call, Health, Mishap, set_health }
-import ./scenes/packets {
-  Revision, budget, corrected_roads, correction, example, names_of, quarry, revise_item_2, roads,
-  with_files, write_attachment, write_packet, write_with_attachments,
+import ./scenes/support/drawn
+import ./scenes/support/hosted {
+  AgendaItem, expect_item_2_is_withheld, expect_only_item_1_is_out, is_confidential,
+  publish_other_minutes, published_page, put_file, removals_sent, sent_names, shows,
 }
-import ./scenes/reports {
+import ./scenes/support/mishaps { Call, Gap, Health, Mishap, Obstacle, Pause, set_health }
+import ./scenes/support/packets {
+  Revision, budget, corrected_roads, correction, example, names_of, quarry, revise_item_2, roads,
+  roads_with_map, with_files, write_attachment, write_packet, write_with_attachments,
+}
+import ./scenes/support/reports {
   changes_in, exposed_in, general_warning, is_named_as_exposed, leftovers_heading, leftovers_in,
   listed_in, published_without_item_2, replaced, withdrew_them,
 }
-import ./scenes/services { Services, link, now }
+import ./scenes/support/runs {
+  after_example, amend, exit_after_watch, finish_preview, press_ctrl_c_twice, publish,
+  publish_and_revise, revise_example, start_long_watch, start_preview, start_watching,
+  start_with_straggler, supersede_long_watch, withhold_item_2,
+}
+import ./scenes/support/services { Services, link, now }
 
 with scenarios
 with Peers = Services.new()
 
-fn scene(story: fn()) { services.with_packet(main, story) }
+pub fn scene(story: fn()) { services.with_packet(main, story) }
 
 // ## Starting
 
@@ -113,15 +122,6 @@ test "an upload isn't repeated once its item is confidential" {
 
 // ## Publishing
 
-fn published_page() -> Text { Peers.hosted["minutes.html"].body }
-
-fn expect_item_2_is_withheld() {
-  page = published_page()
-  expect page.contains("1_quotes.txt") and page.contains("Withheld as confidential")
-  expect not ["quarry", "settlement", "advice"].any(word => page.contains(word))
-  expect Peers.hosted["minutes.html"].items == ["1"]
-}
-
 test "the minutes link to every attachment" {
   scene(() => {
     expect run_command("packet").exit_code == 0
@@ -198,8 +198,7 @@ test "an item's files are removed, however their upload ends" {
     expect run.exit_code == 0
     expect run.stdout
       == "The minutes are published at {link("minutes.html")}\nWithheld as confidential: item 2\n"
-    expect Peers.names_in_the_end() == ["1_quotes.txt", "minutes.html"]
-    expect_item_2_is_withheld()
+    expect_only_item_1_is_out()
   })
 }
 
@@ -292,8 +291,7 @@ test "minutes that are out are replaced when an item in them is reclassified" {
 
     Peers.classify("2", "confidential")
     wait(3s)
-    expect Peers.names_in_the_end() == ["1_quotes.txt", "minutes.html"]
-    expect_item_2_is_withheld()
+    expect_only_item_1_is_out()
     expect process.wait_for_exit(1m) == 0
   })
 }
@@ -304,8 +302,7 @@ test "minutes that are on their way can't land on top of their replacement" {
     Peers.inject("PUT minutes.html", fault)
     Peers.reclassify_at("PUT minutes.html", "2")
     expect run_command("packet --watch 0s").exit_code == 0
-    expect Peers.names_in_the_end() == ["1_quotes.txt", "minutes.html"]
-    expect_item_2_is_withheld()
+    expect_only_item_1_is_out()
   })
 }
 
@@ -480,8 +477,7 @@ test "the watch goes on once the agenda is back" {
     set_peer("agenda", :ok)
     Peers.classify("2", "confidential")
     wait(5s)
-    expect Peers.names_in_the_end() == ["1_quotes.txt", "minutes.html"]
-    expect_item_2_is_withheld()
+    expect_only_item_1_is_out()
   })
 }
 
@@ -519,13 +515,6 @@ test "an item that's public again stays withheld until the next run" {
 }
 
 // ## With no listing of the host
-
-fn publish_and_revise(revision: Revision = :unchanged) {
-  expect run_command("packet --watch 0s").exit_code == 0
-  revise_item_2(revision)
-}
-
-fn removals_sent() -> Int { Peers.calls.count(call => call.starts_with("DELETE")) }
 
 test "if the host is down, the clerk is told what an earlier run may have left" {
   state = each(scenarios.PeerResponse.status(500), :down)
@@ -658,8 +647,7 @@ test "the job is finished if only the first listing fails" {
     Peers.classify("2", "confidential")
     Peers.inject("GET m1", :status(500))
     expect run_command("packet").exit_code == 0
-    expect Peers.names_in_the_end() == ["1_quotes.txt", "minutes.html"]
-    expect_item_2_is_withheld()
+    expect_only_item_1_is_out()
   })
 }
 
@@ -753,16 +741,6 @@ test "a killed run's late removal can't break a link in the next run's minutes" 
 }
 
 // ## Shutting down
-
-// Returns one second into a run, with an upload on its way whose item has just been reclassified.
-// The worker hasn't seen that yet.
-fn start_with_straggler(command: Str = "packet") -> HostProcess {
-  Peers.inject("PUT 2_advice.txt", :land_after(20s))
-  Peers.reclassify_at("PUT 2_advice.txt", "2")
-  process = start_command(command)
-  wait(1s)
-  process
-}
 
 test "a shutdown stops the publishing, and still withdraws a straggler" {
   signal = each(unix.SignalKind.int, :term, :hup)
@@ -905,8 +883,7 @@ test "two workers on one meeting leave nothing confidential" {
     Peers.reclassify_at(each("PUT 2_advice.txt", "PUT minutes.html"), "2")
     runs = tasks.map_index(2, _ => run_command("packet"))
     expect runs.map(run => run.exit_code) == [0, 0]
-    expect Peers.names_in_the_end() == ["1_quotes.txt", "minutes.html"]
-    expect_item_2_is_withheld()
+    expect_only_item_1_is_out()
   })
 }
 
@@ -982,8 +959,7 @@ test "new minutes wait no more than 20 s for a listing" {
     set_health("GET m1", :fails)
     Peers.classify("2", "confidential")
     wait(23s)
-    expect Peers.names_in_the_end() == ["1_quotes.txt", "minutes.html"]
-    expect_item_2_is_withheld()
+    expect_only_item_1_is_out()
   })
 }
 
@@ -1002,19 +978,6 @@ test "new minutes follow within a poll and 20 s, whatever the listing does" {
 }
 
 // ## A long watch
-
-// Returns 10 s into a run that has published, and that watches until about 62 s.
-fn start_long_watch(poll: Str = "2s") -> HostProcess {
-  process = start_command("packet --settle 2s --watch 60s --poll {poll}")
-  wait(10s)
-  process
-}
-
-// Waits for the run to end, which has to be just as its watch does. Returns the exit code.
-fn exit_after_watch(process: HostProcess, began_at: Moment) -> Int? {
-  expect process.wait_for_exit(began_at + 62s - now()) is none
-  process.wait_for_exit(5s)
-}
 
 test "the watch goes on when new minutes can't be published, and the next ones may be" {
   recovers = each(false, true)
@@ -1041,34 +1004,6 @@ test "the watch goes on when new minutes can't be published, and the next ones m
       expect process.stdout().starts_with("Publishing didn't finish: can't store the minutes")
     }
   })
-}
-
-// What can keep new minutes from going out, and what the clerk is then told.
-table Obstacle     | reason: Str {
-  refused          | "can't store the minutes"
-  unanswered       | "can't store the minutes"
-  lost             | "the link to the minutes doesn't work"
-  broken_link      | "the link to roads/quotes.txt doesn't work"
-  old_minutes_stay | "the earlier minutes aren't confirmed to be withdrawn"
-  agenda_down      | "the agenda can't be checked"
-  item_unlisted    | "item 1 isn't on the agenda"
-}
-
-// Makes item 2 confidential, and blocks the minutes that would withhold it.
-fn Obstacle.meet(self, process: HostProcess) {
-  match self {
-    :refused => Peers.inject("PUT minutes.html", :status(403), times: 999)
-    :unanswered => Peers.inject("PUT minutes.html", :land_after(1s), times: 999)
-    :lost => Peers.inject("PUT minutes.html", :status(201), times: 999)
-    :broken_link => set_health("HEAD 1_quotes.txt", :fails)
-    :old_minutes_stay => set_health("DELETE minutes.html", :fails)
-    :agenda_down => set_health("GET m1", :slow)  // This leaves time to take it down.
-    :item_unlisted => Peers.unlist("1")
-  }
-
-  Peers.classify("2", "confidential")
-  expect becomes_true(6s, () => process.stderr().contains("Item 2 is confidential"))
-  if self is :agenda_down { set_health("GET items", :fails) }
 }
 
 test "whatever blocks new minutes, the clerk is told why, and the whole watch is kept" {
@@ -1113,23 +1048,6 @@ test "a signal ends a watch whose new minutes have failed, and the report still 
 }
 
 // ## A later run's minutes
-
-// Starts a long watch, and publishes a corrected packet 10 s into it. Returns the first run at 30
-// s.
-fn supersede_long_watch(has_item_3: Bool = false) -> HostProcess {
-  began_at = now()
-  first = start_long_watch()
-  write_packet(
-    if has_item_3 {
-      [corrected_roads, quarry, Item { ..budget, attachments: [] }]
-    } else {
-      [corrected_roads, quarry]
-    }
-  )
-  expect run_command("packet --settle 2s --watch 1s").exit_code == 0
-  wait(began_at + 30s - now())
-  first
-}
 
 test "a run that's still watching leaves a later run's correction alone" {
   scene(() => {
@@ -1223,8 +1141,7 @@ test "a check that fails, or finds no minutes, doesn't supersede a run" {
     wait(6s)
     Peers.classify("2", "confidential")
     expect exit_after_watch(process, began_at) == 0 and not process.stderr().contains("superseded")
-    expect Peers.names_in_the_end() == ["1_quotes.txt", "minutes.html"]
-    expect_item_2_is_withheld()
+    expect_only_item_1_is_out()
   })
 }
 
@@ -1351,9 +1268,6 @@ test "if the agenda goes down, a superseded run names the other minutes among wh
   })
 }
 
-type AgendaItem = Int where 1 <= it <= 3
-type Gap = Int where 1 <= it <= 12
-
 type Turn =
   | reclassify(AgendaItem)
   | later_run(leaves_out: AgendaItem?)
@@ -1362,16 +1276,6 @@ type Turn =
 
 type Turns = List<(Turn, Gap)> where it.size <= 3
 type Ending = watch_is_over | sigterm | ctrl_c_twice
-
-fn is_confidential(item: Str) -> Bool { Peers.classifications[item] != "public" }
-
-// Puts minutes on the host that show the public items, as a later run would.
-fn publish_other_minutes(leaves_out: AgendaItem? = none) {
-  numbers: List<AgendaItem> = [1, 2, 3]
-  items = numbers.filter(number => number != leaves_out and not is_confidential("{number}"))
-  body = "Corrected minutes of {items}"
-  Peers.put("minutes.html", services.Stored { items: items.map(number => "{number}"), body })
-}
 
 test "whatever follows, a later run's minutes are never overwritten, or left exposed in silence" (
   before: Turns,
@@ -1414,10 +1318,7 @@ test "whatever follows, a later run's minutes are never overwritten, or left exp
     may_miss_follow_up =
       ending is not :watch_is_over and Peers.reclassified_at.any((_, at) => now() - at <= 7s)
     if ending is :sigterm { process.signal(:term) }
-    if ending is :ctrl_c_twice {
-      process.signal(:int)
-      if process.wait_for_exit(100ms) is none { process.signal(:int) }
-    }
+    if ending is :ctrl_c_twice { press_ctrl_c_twice(process) }
 
     exit_code = process.wait_for_exit(5m) else panic("the run never ended")
     report = process.stdout()
@@ -1442,19 +1343,6 @@ test "whatever follows, a later run's minutes are never overwritten, or left exp
 }
 
 // ## Leftovers
-
-// Runs the story once a run has published the example.
-fn after_example(story: fn()) {
-  scene(() => {
-    expect run_command("packet --settle 2s --watch 0s").exit_code == 0
-    Peers.forget_calls()
-    story()
-  })
-}
-
-fn put_file(name: Str, items: [Text]) { Peers.put(name, services.Stored { items, body: name }) }
-
-fn sent_names() -> List<Text> { Peers.writes.map(write => write.name).sorted() }
 
 test "a run names what's no longer in the packet, and leaves it on the host" {
   after_example(() => {
@@ -1494,10 +1382,6 @@ test "a superseded run lists no leftover" {
 }
 
 // ## Amending: what's sent
-
-const amend = "packet --amend --settle 2s --watch 20s"
-
-const roads_with_map = Item { ..roads, attachments: ["roads/quotes.txt", "roads/map.txt"] }
 
 test "amending an unchanged packet sends only the minutes, and still withdraws" {
   is_reclassified = each(false, true)
@@ -1620,14 +1504,6 @@ test "a signal ends the wait for the first listing, and nothing is sent" {
 }
 
 // ## Amending: what's removed
-
-// Changes the quotes but not their size, adds a map, and drops the advice.
-fn revise_example() {
-  write_file("packet/roads/quotes.txt", "ROADS/QUOTES.TXT")
-  write_attachment("roads/map.txt")
-  write_packet([roads_with_map, Item { ..quarry, attachments: [] }])
-  put_file("notice.pdf", [])
-}
 
 test "amending makes the host match the packet, once the new minutes have passed their check" {
   after_example(() => {
@@ -1849,17 +1725,6 @@ test "a name on the host can't pass for a line of the report" {
 
 // ## Previewing
 
-fn start_preview() -> HostProcess { start_command("{amend} --preview") }
-
-// Waits for a preview to end, which has to have left the host alone. Returns its report.
-fn finish_preview(process: HostProcess, exit_code: Int, limit: Duration = 1s) -> Text {
-  expect process.wait_for_exit(limit) == exit_code
-  expect Peers.calls.all(call => call.starts_with("GET ") or call.starts_with("HEAD "))
-  expect process.stdout().starts_with("Preview: nothing was changed.\n")
-  expect not process.stdout().contains(leftovers_heading)
-  process.stdout()
-}
-
 test "a preview says what amending would do" {
   after_example(() => {
     revise_example()
@@ -1977,24 +1842,6 @@ test "a signal ends a preview with no plan, and it still names what may be expos
 
 // ## Confidential a second time
 
-// Returns once the run's minutes are out.
-fn start_watching(options: Str) -> HostProcess {
-  process = start_command("packet {options}")
-  expect becomes_true(2m, () => process.stderr().contains("Published the minutes"))
-  process
-}
-
-// Makes item 2 confidential, and returns once the run has replaced its minutes.
-fn withhold_item_2(process: HostProcess) {
-  Peers.classify("2", "confidential")
-  expect becomes_true(5s, () => process.stderr().count("Published the minutes") == 2)
-}
-
-fn expect_only_item_1_is_out() {
-  expect Peers.names_in_the_end() == ["1_quotes.txt", "minutes.html"]
-  expect published_page().contains("Withheld as confidential") and not shows("minutes.html", "2")
-}
-
 // Five seconds from now, item 2 is made public and published. Then it's confidential again.
 fn publish_item_2_for_a_moment() {
   wait(5s)
@@ -2065,8 +1912,7 @@ test "after a second reclassification, files are supposed only while there's no 
     set_health("GET m1", listing)
     Peers.classify("2", "confidential")
     wait(6s)
-    process.signal(:int)
-    if process.wait_for_exit(100ms) is none { process.signal(:int) }
+    press_ctrl_c_twice(process)
 
     expect process.wait_for_exit(1s) == if listing is :well { 0 } else { 3 }
     expect removals_sent() == 0
@@ -2566,12 +2412,6 @@ test "whatever happens to the minutes, the report goes by the last check that wo
 
 // ## Whatever fails
 
-// Whether a file on the host gives away an item, going by its contents.
-fn shows(name: Str, item: Str) -> Bool {
-  words = if item == "1" { ["roads/", "two quotes"] } else { ["legal/", "settlement"] }
-  words.any(word => Peers.hosted[name].body.contains(word))
-}
-
 // Compares the report of a run that has just ended with what's on the host once all has landed. It
 // goes by the files' contents, and not by the items that the worker labeled them with.
 fn expect_truthful(run: CommandResult, ended_at: Moment) {
@@ -2637,8 +2477,7 @@ test "whatever fails, the report is true, and running again finishes the job" {
     }
 
     expect run_command("packet --watch 0s --poll 16s").exit_code == 0
-    expect Peers.names_in_the_end() == ["1_quotes.txt", "minutes.html"]
-    expect_item_2_is_withheld()
+    expect_only_item_1_is_out()
   })
 }
 
@@ -2657,7 +2496,6 @@ test "the report is true when both services are flaky" (call: Call) {
 
 // What happens while the command runs, after a pause.
 type Interruption = reclassify_1 | reclassify_2 | sigterm | ctrl_c_twice
-type Pause = Int where 1 <= it <= 40
 type Interruptions = List<(Pause, Interruption)> where it.size <= 4
 
 test "whatever the listing does, an earlier run's confidential files are removed or named" (
@@ -2687,8 +2525,7 @@ test "whatever the listing does, an earlier run's confidential files are removed
         :sigterm => process.signal(:term)
         :ctrl_c_twice => {
           was_aborted = true
-          process.signal(:int)
-          if process.wait_for_exit(100ms) is none { process.signal(:int) }
+          press_ctrl_c_twice(process)
         }
       }
     }
@@ -2719,8 +2556,6 @@ test "whatever the listing does, an earlier run's confidential files are removed
 }
 
 // ## Pointing to another item's attachment
-
-const publish = "packet --settle 2s --watch 1s"
 
 test "a wrong path in see_also is refused before either service is called" {
   command = each(publish, "{publish} --amend --preview")

@@ -1,5 +1,5 @@
 // The ways in which a test upsets the fake services.
-import server/scenarios { Peers }
+import server/scenarios { HostProcess, Peers, becomes_true }
 import /src/packet { Item }
 import ./packets { names_of }
 import ./services { Fault, Services }
@@ -77,3 +77,35 @@ pub fn Call.upset(self, items: [Item], mishap: Mishap, times: Int) {
 pub fn Call.reclassifies(self, items: [Item], id: Str) {
   for name in @names(items) { Peers.reclassify_at(name, id) }
 }
+
+// What can keep new minutes from going out, and what the clerk is then told.
+pub table Obstacle | reason: Str {
+  refused          | "can't store the minutes"
+  unanswered       | "can't store the minutes"
+  lost             | "the link to the minutes doesn't work"
+  broken_link      | "the link to roads/quotes.txt doesn't work"
+  old_minutes_stay | "the earlier minutes aren't confirmed to be withdrawn"
+  agenda_down      | "the agenda can't be checked"
+  item_unlisted    | "item 1 isn't on the agenda"
+}
+
+// Makes item 2 confidential, and blocks the minutes that would withhold it.
+pub fn Obstacle.meet(self, process: HostProcess) {
+  match self {
+    :refused => Peers.inject("PUT minutes.html", :status(403), times: 999)
+    :unanswered => Peers.inject("PUT minutes.html", :land_after(1s), times: 999)
+    :lost => Peers.inject("PUT minutes.html", :status(201), times: 999)
+    :broken_link => set_health("HEAD 1_quotes.txt", :fails)
+    :old_minutes_stay => set_health("DELETE minutes.html", :fails)
+    :agenda_down => set_health("GET m1", :slow)  // This leaves time to take it down.
+    :item_unlisted => Peers.unlist("1")
+  }
+
+  Peers.classify("2", "confidential")
+  expect becomes_true(6s, () => process.stderr().contains("Item 2 is confidential"))
+  if self is :agenda_down { set_health("GET items", :fails) }
+}
+
+// Times in seconds, for tests that draw them.
+pub type Gap = Int where 1 <= it <= 12
+pub type Pause = Int where 1 <= it <= 40

@@ -2,12 +2,14 @@
 // to keep. The rules go by what the files say, and not by the items that they're labeled with.
 import server/scenarios { HostProcess, Peers, becomes_true, run_command, start_command, write_file }
 import /src/packet { Item, Packet }
+import ./hosted { is_confidential }
 import ./mishaps { Call, FileIndex, Mishap, Target }
 import ./packets { Revision, names_of, packet_of, revised, write_packet }
 import ./reports {
   Entry, entries_under, exposed_heading, general_warning, is_named_as_exposed, listed_in,
   named_after,
 }
+import ./runs { press_ctrl_c_twice }
 import ./services { Services, links_in, now }
 
 with Peers = Services.new()
@@ -70,8 +72,6 @@ fn pointed_to(item: Item, shown: [Item]) -> List<Text> {
 fn items_shown_by(body: Str) -> List<Text> {
   ids.filter(id => body.contains(mark(id)) or body.contains("/{id}_"))
 }
-
-fn is_confidential(id: Str) -> Bool { Peers.classifications[id] != "public" }
 
 // ## What happens during a run
 
@@ -136,8 +136,7 @@ pub fn run(meeting: Packet, plan: Plan, options: Str = "") -> Run {
       :sigterm => process.signal(:term)
       :ctrl_c_twice => {
         was_aborted = true
-        process.signal(:int)
-        if process.wait_for_exit(100ms) is none { process.signal(:int) }
+        press_ctrl_c_twice(process)
       }
     }
   }
@@ -353,12 +352,12 @@ pub fn expect_amending_keeps_rules(amendment: Amendment, plan: Plan) {
   amended = run(both, plan, "--amend")
   expect_rules_kept(difference.meeting, amended, difference.leftovers)
 
-  hosted = Peers.names_in_the_end()
+  remaining = Peers.names_in_the_end()
   for name in named_after("Removed: ", amended.report) {
-    expect difference.leftovers.has(name) and not hosted.has(name) and not amended.lists(name)
+    expect difference.leftovers.has(name) and not remaining.has(name) and not amended.lists(name)
   }
 
-  for name in difference.leftovers.filter(name => hosted.has(name)) {
+  for name in difference.leftovers.filter(name => remaining.has(name)) {
     expect amended.exit_code != 0
     expect amended.lists(name) or amended.never_saw(name)
   }

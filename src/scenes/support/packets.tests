@@ -30,6 +30,7 @@ pub const budget = Item {
 
 pub const correction = "The engineer presented two quotes. The vote was 2 to 1."
 pub const corrected_roads = Item { ..roads, minutes: correction }
+pub const roads_with_map = Item { ..roads, attachments: ["roads/quotes.txt", "roads/map.txt"] }
 
 pub fn packet_of(items: [Item]) -> Packet {
   Packet {
