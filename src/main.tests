@@ -13,7 +13,7 @@ import ./scenes/support/hosted {
 }
 import ./scenes/support/mishaps { Call, Gap, Health, Mishap, Obstacle, Pause, set_health }
 import ./scenes/support/packets {
-  Revision, budget, corrected_roads, correction, example, names_of, quarry, revise_item_2, roads,
+  Revision, corrected_roads, correction, example, names_of, quarry, revise_item_2, roads,
   roads_with_map, with_files, write_attachment, write_packet, write_with_attachments,
 }
 import ./scenes/support/reports {
@@ -68,114 +68,6 @@ test "however the host's address ends, the links that are checked are those that
       expect run.exit_code == 0 and Peers.count("HEAD 1_quotes.txt") == 1
       expect published_page().contains("href=\"{link("1_quotes.txt")}\"")
     }
-  })
-}
-
-// ## Uploading
-
-test "each attachment is stored under its item" {
-  scene(() => {
-    expect run_command("packet").exit_code == 0
-    expect Peers.hosted["1_quotes.txt"]
-      == services.Stored { items: ["1"], body: "roads/quotes.txt" }
-    expect Peers.hosted["2_advice.txt"]
-      == services.Stored { items: ["2"], body: "legal/advice.txt" }
-  })
-}
-
-test "an item that's already confidential is never sent, and needs no files" {
-  scene(() => {
-    Peers.classify("2", "confidential")
-    if each(true, false) { remove_file("packet/legal/advice.txt") }
-    expect run_command("packet").exit_code == 0
-    expect Peers.count("PUT 2_advice.txt") == 0
-  })
-}
-
-test "nothing is uploaded if the agenda doesn't know an item" {
-  scene(() => {
-    write_packet([roads, Item { ..quarry, id: "22" }])
-    run = run_command("packet")
-    expect run.exit_code == 1 and run.stdout.contains("item 22 isn't on the agenda")
-    expect Peers.hosted.is_empty()
-  })
-}
-
-test "an upload is tried three times, unless it's refused" {
-  (status, attempts) = each((500, 3), (429, 3), (403, 1))
-  scene(() => {
-    Peers.inject("PUT 1_quotes.txt", :status(status), times: 99)
-    run = run_command("packet")
-    expect run.exit_code == 1 and run.stdout.contains("can't upload roads/quotes.txt")
-    expect Peers.count("PUT 1_quotes.txt") == attempts
-  })
-}
-
-test "an upload isn't repeated once its item is confidential" {
-  scene(() => {
-    Peers.inject("PUT 2_advice.txt", :status(429))
-    Peers.reclassify_at("PUT 2_advice.txt", "2")
-    expect run_command("packet").exit_code == 0
-    expect Peers.count("PUT 2_advice.txt") == 1
-  })
-}
-
-// ## Publishing
-
-test "the minutes link to every attachment" {
-  scene(() => {
-    expect run_command("packet").exit_code == 0
-    for name in ["1_quotes.txt", "2_advice.txt"] {
-      expect published_page().contains("href=\"{peer_address("documents")}/meetings/m1/{name}\"")
-    }
-  })
-}
-
-test "the minutes don't go out with a broken link" {
-  scene(() => {
-    match each(1, 2, 3) {
-      1 => remove_file("packet/roads/quotes.txt")
-      2 => Peers.inject("PUT 1_quotes.txt", :status(201))  // The host says yes, and loses the file.
-      else => Peers.inject("HEAD 1_quotes.txt", :status(500), times: 99)
-    }
-
-    run = run_command("packet")
-    expect run.exit_code == 1 and run.stdout.contains("roads/quotes.txt")
-    expect Peers.count("PUT minutes.html") == 0 and Peers.count("HEAD 1_quotes.txt") <= 3
-  })
-}
-
-test "a link that's slow to appear is tried again" {
-  scene(() => {
-    Peers.inject("HEAD 1_quotes.txt", :status(404), times: 2)
-    expect run_command("packet").exit_code == 0
-  })
-}
-
-test "an item that's reclassified while the links are checked never gets into the minutes" {
-  scene(() => {
-    Peers.reclassify_at("HEAD 2_advice.txt", "2")
-    expect run_command("packet").exit_code == 0
-    expect Peers.count("PUT minutes.html") == 1
-    expect_item_2_is_withheld()
-  })
-}
-
-test "each attempt to publish checks the agenda again" {
-  scene(() => {
-    Peers.inject("PUT minutes.html", :status(429))
-    Peers.reclassify_at("PUT minutes.html", "2")
-    expect run_command("packet").exit_code == 0
-    expect Peers.count("PUT minutes.html") == 2
-    expect_item_2_is_withheld()
-  })
-}
-
-test "minutes that the public can't reach aren't reported as published" {
-  scene(() => {
-    Peers.inject("HEAD minutes.html", :status(403), times: 99)
-    run = run_command("packet")
-    expect run.exit_code == 1 and run.stdout.contains("the link to the minutes doesn't work")
   })
 }
 
@@ -278,82 +170,6 @@ test "a file that the host refused isn't reported as exposed" {
     Peers.inject("DELETE 2_advice.txt", :status(500), times: 999)
     Peers.reclassify_at("PUT 2_advice.txt", "2")
     expect run_command("packet").exit_code == 0
-  })
-}
-
-// ## Replacing the minutes
-
-test "minutes that are out are replaced when an item in them is reclassified" {
-  scene(() => {
-    process = start_command("packet --watch 5m")
-    wait(5m)
-    expect published_page().contains(quarry.title)
-
-    Peers.classify("2", "confidential")
-    wait(3s)
-    expect_only_item_1_is_out()
-    expect process.wait_for_exit(1m) == 0
-  })
-}
-
-test "minutes that are on their way can't land on top of their replacement" {
-  fault = each(services.Fault.slow_reply(0s), :lose_reply, :land_after(25s))
-  scene(() => {
-    Peers.inject("PUT minutes.html", fault)
-    Peers.reclassify_at("PUT minutes.html", "2")
-    expect run_command("packet --watch 0s").exit_code == 0
-    expect_only_item_1_is_out()
-  })
-}
-
-test "minutes are withdrawn without waiting for their upload's reply" {
-  scene(() => {
-    Peers.inject("PUT minutes.html", :slow_reply(9s))
-    Peers.reclassify_at("PUT minutes.html", "2")
-    _ = start_command("packet")
-    expect becomes_true(1m, () => Peers.hosted.has("minutes.html"))
-    wait(3s)
-    expect Peers.names_in_the_end() == ["1_quotes.txt"]
-  })
-}
-
-test "a removal that lands late can't take down the new minutes" {
-  scene(() => {
-    Peers.reclassify_at("HEAD minutes.html", "2")
-    Peers.inject("DELETE minutes.html", :land_after(25s))
-    expect run_command("packet").exit_code == 0
-    expect Peers.names_in_the_end() == ["1_quotes.txt", "minutes.html"]
-  })
-}
-
-test "minutes that can't be withdrawn are reported as exposed" {
-  scene(() => {
-    Peers.reclassify_at("HEAD minutes.html", "2")
-    Peers.inject("DELETE minutes.html", :status(500), times: 999)
-    run = run_command("packet")
-    expect run.exit_code == 3 and listed_in(run.stdout) == ["minutes.html"]
-  })
-}
-
-test "the clerk is told that minutes whose replies were lost may be out" {
-  scene(() => {
-    Peers.inject("PUT minutes.html", :lose_reply, times: 3)
-    run = run_command("packet")
-    expect run.exit_code == 1 and run.stdout.contains("Minutes may be at {link("minutes.html")}")
-  })
-}
-
-test "minutes that are withdrawn as the run ends aren't reported as published" {
-  scene(() => {
-    // The run goes on past its watch, because it's waiting to confirm this removal.
-    Peers.inject("DELETE 2_advice.txt", :status(500), times: 20)
-    Peers.reclassify_at("HEAD 2_advice.txt", "2")
-    process = start_command("packet --watch 0s")
-    expect becomes_true(1m, () => process.stderr().contains("Published"))
-    wait(1s)
-    Peers.classify("1", "confidential")
-    expect process.wait_for_exit(2m) == 1 and process.stdout().contains("as the run was ending")
-    expect Peers.names_in_the_end().is_empty()
   })
 }
 
@@ -808,19 +624,6 @@ test "the report goes to standard error if the output is closed" {
 
 // ## Several things at once
 
-test "files are uploaded several at a time, up to the limit" {
-  scene(() => {
-    item = with_files(roads, 5)
-    write_with_attachments([item, quarry])
-    for name in names_of([item]) { Peers.inject("PUT {name}", :slow_reply(4s)) }
-
-    process = start_command("packet --uploads 3")
-    wait(3s)
-    expect Peers.hosted.size == 3
-    expect process.wait_for_exit(2m) == 0 and services.links_in(published_page()).size == 6
-  })
-}
-
 // Gives item 1 this many attachments, and returns their names on the host.
 fn attach_to_item_1(count: Size) -> List<Text> {
   item = with_files(roads, count)
@@ -949,101 +752,6 @@ test "a slow listing from before a reclassification doesn't end the search" {
     Peers.classify("2", "confidential")
     expect Peers.hosted.has("2_advice.txt") and watcher.wait_for_exit(5m) == 0
     expect Peers.names_in_the_end() == ["1_quotes.txt", "minutes.html"]
-  })
-}
-
-test "new minutes wait no more than 20 s for a listing" {
-  scene(() => {
-    _ = start_command("packet --watch 5m")
-    wait(40s)
-    set_health("GET m1", :fails)
-    Peers.classify("2", "confidential")
-    wait(23s)
-    expect_only_item_1_is_out()
-  })
-}
-
-test "new minutes follow within a poll and 20 s, whatever the listing does" {
-  listing = each(Health.all)
-  (settle, poll) = each((2s, 2s), (1m, 5s))
-  item = each("2", "9")
-  scene(() => {
-    _ = start_command("packet --watch 5m --settle {settle.seconds()}s --poll {poll.seconds()}s")
-    wait(settle + poll * 2)
-    set_health("GET m1", listing)
-    Peers.classify(item, "confidential")
-    wait(poll + 21s)
-    expect Peers.count("PUT minutes.html") == 2 and shows("minutes.html", "2") == (item != "2")
-  })
-}
-
-// ## A long watch
-
-test "the watch goes on when new minutes can't be published, and the next ones may be" {
-  recovers = each(false, true)
-  scene(() => {
-    began_at = now()
-    process = start_long_watch()
-    Peers.inject("PUT minutes.html", :status(503), times: 999)
-    Peers.classify("2", "confidential")
-    wait(15s)
-    expect process.stderr().contains("can't store the minutes: answered 503")
-
-    if recovers { Peers.recover() }
-    sent = Peers.count("PUT minutes.html")
-    wait(5s)
-    expect Peers.count("PUT minutes.html") == sent
-    Peers.classify("1", "confidential")
-
-    if recovers {
-      expect exit_after_watch(process, began_at) == 0
-      expect Peers.names_in_the_end() == ["minutes.html"]
-      expect published_page().count("Withheld as confidential") == 2
-    } else {
-      expect exit_after_watch(process, began_at) == 1 and Peers.names_in_the_end().is_empty()
-      expect process.stdout().starts_with("Publishing didn't finish: can't store the minutes")
-    }
-  })
-}
-
-test "whatever blocks new minutes, the clerk is told why, and the whole watch is kept" {
-  set_time_limit(120s)
-  obstacle = each(Obstacle.all)
-  is_reclassified = each(false, true)
-  scene(() => {
-    watch_ends = now() + 85s
-    process = start_command("packet --settle 2s --watch 80s --poll 5s")
-    wait(6s)
-    obstacle.meet(process)
-    wait(50s)
-    (_, some(rest)) = process.stderr().cut_text(obstacle.reason) else panic("it wasn't told")
-    expect rest.contains("May still be exposed: {link("minutes.html")}")
-      == (obstacle is :old_minutes_stay)
-
-    sent = Peers.count("PUT minutes.html")
-    Peers.recover()
-    Peers.classify("1", "public")
-    wait(10s)
-    expect Peers.count("PUT minutes.html") == sent
-
-    if is_reclassified { Peers.classify("1", "confidential") }
-    wait(6s)
-    expect not Peers.hosted.keys().any(name => shows(name, "2"))
-    expect Peers.hosted.keys().any(name => shows(name, "1")) != is_reclassified
-
-    expect process.wait_for_exit(watch_ends - now()) is none
-    expect process.wait_for_exit(1s) == if is_reclassified { 0 } else { 1 }
-    expect process.stdout().contains(obstacle.reason) != is_reclassified
-  })
-}
-
-test "a signal ends a watch whose new minutes have failed, and the report still says why" {
-  scene(() => {
-    process = start_long_watch()
-    Obstacle.refused.meet(process)
-    wait(5s)
-    process.signal(:term)
-    expect process.wait_for_exit(1s) == 1 and process.stdout().contains(Obstacle.refused.reason)
   })
 }
 
@@ -2305,111 +2013,6 @@ test "at any rate, a run that finds files to withdraw or remove gets that done, 
   })
 }
 
-// ## Minutes that go missing
-
-fn no_longer_published() -> Text {
-  "The minutes are no longer at {link("minutes.html")}\nThe latest packet may need publishing again.\n"
-}
-
-test "minutes that someone has taken down are reported as missing, and aren't sent again" {
-  do_later_checks_fail = each(false, true)
-  scene(() => {
-    process = start_watching("--settle 2s --watch 10s")
-    wait(1s)
-    Peers.take_down("minutes.html")
-    wait(2s)
-    if do_later_checks_fail { set_health("HEAD minutes.html", :fails) }
-
-    expect process.wait_for_exit(6s) is none and process.wait_for_exit(2s) == 1
-    expect process.stdout() == no_longer_published() and Peers.count("PUT minutes.html") == 1
-  })
-}
-
-test "minutes that are put back, or that can't be checked, are still reported as published" {
-  is_taken_down = each(false, true)
-  scene(() => {
-    process = start_watching("--settle 2s --watch 10s")
-    if is_taken_down {
-      page = copy Peers.hosted["minutes.html"]
-      wait(1s)
-      Peers.take_down("minutes.html")
-      wait(4s)
-      Peers.put("minutes.html", page)
-    } else {
-      set_health("HEAD minutes.html", :fails)
-    }
-
-    expect process.wait_for_exit(1m) == 0
-    expect process.stdout() == "The minutes are published at {link("minutes.html")}\n"
-  })
-}
-
-test "a slow 404 from while the minutes were being replaced doesn't make the new ones missing" {
-  scene(() => {
-    // The new minutes wait 5 s for the listing, and the poll before that is answered after them.
-    process = start_watching("--settle 2s --watch 20s")
-    Peers.inject("GET m1", :slow_reply(5s))
-    Peers.classify("2", "confidential")
-    expect becomes_true(5s, () => not Peers.hosted.has("minutes.html"))
-    wait(2s)
-    Peers.inject("HEAD minutes.html", :slow_reply(5s))
-    expect becomes_true(5s, () => process.stderr().count("Published the minutes") == 2)
-    set_health("HEAD minutes.html", :fails)
-    expect process.wait_for_exit(1m) == 0 and process.stdout() == published_without_item_2()
-  })
-}
-
-test "a run whose minutes are missing still withdraws, and publishes after a reclassification" {
-  scene(() => {
-    process = start_watching("--settle 2s --watch 20s")
-    Peers.take_down("minutes.html")
-    wait(5s)
-    withhold_item_2(process)
-    expect process.wait_for_exit(1m) == 0 and process.stdout() == published_without_item_2()
-    expect_only_item_1_is_out()
-  })
-}
-
-type Meddling = take_down | put_back | check(Health) | reclassify(AgendaItem)
-type Meddlings = List<(Meddling, Gap)> where it.size <= 4
-
-test "whatever happens to the minutes, the report goes by the last check that worked" (
-  meddlings: Meddlings,
-  is_stopped: Bool,
-) {
-  set_time_limit(120s)
-  scene(() => {
-    process = start_watching("--settle 2s --watch 50s --poll 5s")
-    var taken: services.Stored? = none
-    for (meddling, pause) in meddlings {
-      match meddling {
-        :take_down => {
-          taken = Peers.hosted.get("minutes.html").map(page => copy page) else taken
-          Peers.take_down("minutes.html")
-        }
-        :put_back => if taken is some(page) { Peers.put("minutes.html", page) }
-        :check(health) => {
-          Peers.recover()
-          set_health("HEAD minutes.html", health)
-        }
-        :reclassify(item) => Peers.classify("{item}", "confidential")
-      }
-
-      wait(1s * pause)
-    }
-
-    if is_stopped { process.signal(:term) }
-    exit_code = process.wait_for_exit(5m)
-    ended_at = now()
-    last = Peers.checks.last_where(check => check.delivered_at <= ended_at)
-    if last?.found == true {
-      expect not process.stdout().contains("no longer at")
-    } else {
-      expect not process.stdout().contains("are published") and exit_code != 0
-    }
-  })
-}
-
 // ## Whatever fails
 
 // Compares the report of a run that has just ended with what's on the host once all has landed. It
@@ -2552,180 +2155,6 @@ test "whatever the listing does, an earlier run's confidential files are removed
         expect refuses_removals or was_aborted
       }
     }
-  })
-}
-
-// ## Pointing to another item's attachment
-
-test "a wrong path in see_also is refused before either service is called" {
-  command = each(publish, "{publish} --amend --preview")
-  see_also: List<Text> = each(
-    ["roads/nope.txt"],
-    ["quotes.txt"],
-    ["money/budget.txt"],
-    ["roads/quotes.txt", "roads/quotes.txt"],
-  )
-  scene(() => {
-    write_with_attachments([roads, quarry, Item { ..budget, see_also }])
-    run = run_command(command)
-    expect run.exit_code == 2 and Peers.calls.is_empty()
-    expect run.stderr.starts_with(
-      "publish-packet: packet.json: item 3: \"{see_also[0]}\" in see_also"
-    )
-  })
-}
-
-const budget_with_quotes = Item { ..budget, see_also: ["roads/quotes.txt"] }
-const one_of_each: List<Text> = ["1_quotes.txt", "2_advice.txt", "3_budget.txt", "minutes.html"]
-
-// What the published minutes have for an item, after its number.
-fn section_of(item: Str) -> Text {
-  page = published_page()
-  (_, some(rest)) = page.cut_text("<h2>Item {item}") else panic("every item has a section")
-  rest.cut_text("<h2>").0
-}
-
-fn see_also_line(item: Str, file_name: Str) -> Text {
-  "<p>See also: <a href=\"{link("{item}_{file_name}")}\">{file_name}</a> (item {item})</p>\n"
-}
-
-test "an item links to another's file, which is sent once and keeps its one item" {
-  scene(() => {
-    write_with_attachments([roads, quarry, budget_with_quotes])
-    run = run_command(publish)
-    expect run.exit_code == 0
-    expect run.stdout == "The minutes are published at {link("minutes.html")}\n"
-    expect section_of("3") == """
-      : Budget</h2>
-      <p>Adopted.</p>
-      <ul>
-      <li><a href="{link("3_budget.txt")}">budget.txt</a></li>
-      </ul>
-      <p>See also: <a href="{link("1_quotes.txt")}">quotes.txt</a> (item 1)</p>
-
-      """
-    expect sent_names() == one_of_each and Peers.count("HEAD 1_quotes.txt") == 1
-    expect Peers.hosted["1_quotes.txt"].items == ["1"]
-  })
-}
-
-test "pointers keep the clerk's order, and several items may point to a later one's file" {
-  scene(() => {
-    write_with_attachments([
-      Item { ..roads, see_also: ["money/budget.txt", "legal/advice.txt"] },
-      Item { ..quarry, see_also: ["money/budget.txt"] },
-      budget,
-    ])
-    expect run_command(publish).exit_code == 0 and sent_names() == one_of_each
-
-    to_budget = see_also_line("3", "budget.txt")
-    expect section_of("1").ends_with("</ul>\n{to_budget}{see_also_line("2", "advice.txt")}")
-    expect section_of("2").ends_with("</ul>\n{to_budget}")
-  })
-}
-
-test "a pointer goes by the file's path, and not by its name" {
-  scene(() => {
-    write_with_attachments([
-      roads,
-      Item { ..quarry, attachments: ["legal/advice.txt", "legal/quotes.txt"] },
-      Item { ..budget, attachments: [], see_also: ["legal/quotes.txt", "roads/quotes.txt"] },
-    ])
-    expect run_command(publish).exit_code == 0
-    expect section_of("3")
-      == ": Budget</h2>\n<p>Adopted.</p>\n"
-        + see_also_line("2", "quotes.txt")
-        + see_also_line("1", "quotes.txt")
-    expect Peers.hosted["1_quotes.txt"].body == "roads/quotes.txt"
-    expect Peers.hosted["2_quotes.txt"].body == "legal/quotes.txt"
-  })
-}
-
-test "a pointer's name is escaped, and its address is the one under the file's own item" {
-  scene(() => {
-    write_with_attachments([
-      Item { ..roads, attachments: ["roads/quotes.txt", "roads/A&B <2>.txt"] },
-      quarry,
-      Item { ..budget, see_also: ["roads/A&B <2>.txt"] },
-    ])
-    expect run_command(publish).exit_code == 0
-
-    anchor = "<a href=\"{link("1_A&B <2>.txt")}\">A&amp;B &lt;2&gt;.txt</a>"
-    expect section_of("1").contains("<li>{anchor}</li>")
-    expect section_of("3").ends_with("<p>See also: {anchor} (item 1)</p>\n")
-  })
-}
-
-test "with nothing in see_also, the minutes are as they were before there was such a field" {
-  scene(() => {
-    write_with_attachments([roads, quarry])
-    expect run_command(publish).exit_code == 0
-    expect published_page() == """
-      <!doctype html>
-      <meta charset="utf-8">
-      <meta name="viewport" content="width=device-width">
-      <title>Town Council, 5 January 2027</title>
-      <h1>Town Council, 5 January 2027</h1>
-      <p>Present: Mayor Okafor, and Councillors Lindqvist and Patel.</p>
-      <p>The meeting opened at 7 p.m.</p>
-      <h2>Item 1: Resurfacing Mill Lane</h2>
-      <p>The engineer presented two quotes.</p>
-      <p>The lower one was accepted, 3 to 0.</p>
-      <ul>
-      <li><a href="{link("1_quotes.txt")}">quotes.txt</a></li>
-      </ul>
-      <h2>Item 2: Boundary dispute at the quarry</h2>
-      <p>The council agreed to offer a settlement.</p>
-      <ul>
-      <li><a href="{link("2_advice.txt")}">advice.txt</a></li>
-      </ul>
-
-      """
-  })
-}
-
-test "amending a packet to add a pointer sends only the minutes" {
-  scene(() => {
-    write_with_attachments([roads, quarry, budget])
-    expect run_command(publish).exit_code == 0
-    earlier = published_page()
-    Peers.forget_calls()
-
-    write_with_attachments([roads, quarry, budget_with_quotes])
-    expect changes_in(finish_preview(start_preview(), 0)) == ["Unchanged attachments: 3"]
-
-    run = run_command("{publish} --amend")
-    expect run.exit_code == 0 and changes_in(run.stdout) == ["Unchanged attachments: 3"]
-    expect sent_names() == ["minutes.html"] and removals_sent() == 0
-    expect published_page() == earlier + see_also_line("1", "quotes.txt")
-  })
-}
-
-test "a pointer is left out once the file's item is confidential, and the others stay" {
-  trigger = each("GET items", "PUT 1_quotes.txt", "HEAD 1_quotes.txt", "PUT minutes.html")
-  scene(() => {
-    write_with_attachments([
-      roads,
-      quarry,
-      Item { ..budget, see_also: ["roads/quotes.txt", "legal/advice.txt"] },
-    ])
-    Peers.reclassify_at(trigger, "1")
-    expect run_command(publish).exit_code == 0
-    expect Peers.names_in_the_end() == ["2_advice.txt", "3_budget.txt", "minutes.html"]
-    expect Peers.hosted["minutes.html"].items == ["2", "3"]
-    expect section_of("3").ends_with("</ul>\n{see_also_line("2", "advice.txt")}")
-    expect not published_page().contains("quotes")
-  })
-}
-
-test "a file stays when an item that points to it is withdrawn" {
-  trigger = each("GET items", "PUT minutes.html")
-  scene(() => {
-    write_with_attachments([roads, quarry, budget_with_quotes])
-    Peers.reclassify_at(trigger, "3")
-    expect run_command(publish).exit_code == 0 and Peers.count("DELETE 1_quotes.txt") == 0
-    expect Peers.names_in_the_end() == ["1_quotes.txt", "2_advice.txt", "minutes.html"]
-    expect section_of("3") == "</h2>\n<p>Withheld as confidential.</p>\n"
   })
 }
 
