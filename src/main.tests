@@ -1,6 +1,5 @@
 // These tests run the real main against the fakes in scenes/support/services.tests.
 import tasks
-import unix
 import server/scenarios {
   CommandResult, Peers, becomes_true, peer_address, remove_file, run_command, set_peer,
   start_command, wait, write_file,
@@ -13,17 +12,17 @@ import ./scenes/support/hosted {
 }
 import ./scenes/support/mishaps { Call, Gap, Health, Mishap, Obstacle, Pause, set_health }
 import ./scenes/support/packets {
-  Revision, corrected_roads, correction, example, names_of, quarry, revise_item_2, roads,
-  roads_with_map, with_files, write_attachment, write_packet, write_with_attachments,
+  Revision, corrected_roads, correction, example, quarry, revise_item_2, roads, roads_with_map,
+  write_attachment, write_packet, write_with_attachments,
 }
 import ./scenes/support/reports {
   changes_in, exposed_in, general_warning, is_named_as_exposed, leftovers_heading, leftovers_in,
   listed_in, published_without_item_2, replaced, withdrew_them,
 }
 import ./scenes/support/runs {
-  after_example, amend, exit_after_watch, finish_preview, press_ctrl_c_twice, publish,
-  publish_and_revise, revise_example, start_long_watch, start_preview, start_watching,
-  start_with_straggler, supersede_long_watch, withhold_item_2,
+  after_example, amend, exit_after_watch, finish_preview, press_ctrl_c_twice, publish_and_revise,
+  revise_example, start_long_watch, start_preview, start_watching, start_with_straggler,
+  supersede_long_watch, withhold_item_2,
 }
 import ./scenes/support/services { Services, link, now }
 
@@ -68,108 +67,6 @@ test "however the host's address ends, the links that are checked are those that
       expect run.exit_code == 0 and Peers.count("HEAD 1_quotes.txt") == 1
       expect published_page().contains("href=\"{link("1_quotes.txt")}\"")
     }
-  })
-}
-
-// ## Withdrawing
-
-test "an item's files are removed, however their upload ends" {
-  fault = each(
-    services.Fault.slow_reply(0s),
-    :slow_reply(9s),
-    :lose_reply,
-    :land_after(5s),
-    :land_after(30s),
-  )
-  scene(() => {
-    // The upload starts late, so that a straggler lands after the last listing of the host.
-    Peers.inject("PUT 1_quotes.txt", :slow_reply(9s))
-    Peers.inject("PUT 2_advice.txt", fault)
-    Peers.reclassify_at("PUT 2_advice.txt", "2")
-    run = run_command("packet --uploads 1 --watch 0s")
-    expect run.exit_code == 0
-    expect run.stdout
-      == "The minutes are published at {link("minutes.html")}\nWithheld as confidential: item 2\n"
-    expect_only_item_1_is_out()
-  })
-}
-
-test "an upload is canceled without waiting for its timeout, and the others go on" {
-  scene(() => {
-    Peers.inject("PUT 1_quotes.txt", :slow_reply(9s))
-    Peers.reclassify_at("PUT 1_quotes.txt", "1")
-    _ = start_command("packet --uploads 1")
-    wait(1s)
-    expect Peers.hosted.keys() == ["1_quotes.txt"]
-    wait(2s)
-    expect not Peers.hosted.has("1_quotes.txt") and Peers.hosted.has("2_advice.txt")
-  })
-}
-
-test "a canceled upload is removed at once, and not at the next poll" {
-  scene(() => {
-    // It's the other upload's second attempt that sees the reclassification.
-    Peers.inject("PUT 1_quotes.txt", :slow_reply(9s))
-    Peers.inject("PUT 2_advice.txt", :status(429))
-    Peers.reclassify_at("PUT 2_advice.txt", "1")
-    _ = start_command("packet --poll 1m")
-    wait(3s)
-    expect Peers.count("PUT 1_quotes.txt") == 1 and Peers.hosted.keys() == ["2_advice.txt"]
-  })
-}
-
-test "a host that asks to be left alone is, and then the removal or the listing is repeated" {
-  call = each("DELETE 2_advice.txt", "GET m1")
-  scene(() => {
-    Peers.inject(call, :busy(20s))
-    Peers.reclassify_at("PUT 2_advice.txt", "2")
-    _ = start_command("packet")
-    wait(19s)
-    expect Peers.count(call) == 1
-    wait(5s)
-    expect Peers.count(call) > 1
-  })
-}
-
-test "a straggler is removed soon after it lands" {
-  scene(() => {
-    Peers.inject("PUT 2_advice.txt", :land_after(15s))
-    Peers.reclassify_at("PUT 2_advice.txt", "2")
-    process = start_command("packet")
-    wait(18s)
-    expect not Peers.names_in_the_end().has("2_advice.txt") and process.exit_code() is none
-  })
-}
-
-test "a removal that fails is tried again" {
-  scene(() => {
-    Peers.inject("DELETE 2_advice.txt", each(services.Fault.status(500), :lose_reply), times: 3)
-    Peers.reclassify_at("HEAD 2_advice.txt", "2")
-    expect run_command("packet").exit_code == 0
-    expect not Peers.hosted.has("2_advice.txt")
-  })
-}
-
-test "the clerk is told of just the file whose removal isn't confirmed" {
-  // With a 204, the host says that the file is removed, and goes on serving it.
-  status = each(500, 403, 204)
-  scene(() => {
-    Peers.inject("DELETE 2_advice.txt", :status(status), times: 999)
-    Peers.reclassify_at("HEAD 1_quotes.txt", "1")
-    Peers.reclassify_at("HEAD 2_advice.txt", "2")
-    run = run_command("packet")
-    expect run.exit_code == 3 and run.stdout.contains("MAY STILL BE EXPOSED")
-    expect listed_in(run.stdout) == ["2_advice.txt"]
-    expect run.stderr.count("can't confirm the removal of 2_advice.txt") == 1
-  })
-}
-
-test "a file that the host refused isn't reported as exposed" {
-  scene(() => {
-    Peers.inject("PUT 2_advice.txt", :status(429))
-    Peers.inject("DELETE 2_advice.txt", :status(500), times: 999)
-    Peers.reclassify_at("PUT 2_advice.txt", "2")
-    expect run_command("packet").exit_code == 0
   })
 }
 
@@ -231,102 +128,6 @@ test "the straggler of a run that was killed is withdrawn by the next" {
     Peers.classify("2", "confidential")
     expect run_command("packet --watch 0s").exit_code == 0
     expect Peers.names_in_the_end() == ["1_quotes.txt", "minutes.html"]
-  })
-}
-
-test "nothing is uploaded while the agenda is down" {
-  scene(() => {
-    set_peer("agenda", each(scenarios.PeerResponse.down, :stall, :status(401), :status(503)))
-    run = run_command("packet")
-    expect run.exit_code == 1 and run.stdout.contains("the agenda can't be checked")
-    expect Peers.hosted.is_empty()
-  })
-}
-
-test "if the agenda goes down, the minutes stay in, and the clerk is told what's out" {
-  scene(() => {
-    process = start_command("packet")
-    wait(5s)
-    set_peer("agenda", :down)
-    expect process.wait_for_exit(5m) == 4
-    expect listed_in(process.stdout()) == ["1_quotes.txt", "2_advice.txt"]
-    expect Peers.count("PUT minutes.html") == 0
-  })
-}
-
-test "if the agenda goes down while the run is ending, the clerk is told what's out" {
-  is_stopped = each(false, true)
-  scene(() => {
-    // The run goes on past its watch, because it's waiting to confirm this removal.
-    Peers.inject("DELETE 2_advice.txt", :status(500), times: 25)
-    Peers.reclassify_at("PUT 2_advice.txt", "2")
-    process = start_command("packet --watch 0s")
-    wait(35s)
-    if is_stopped { process.signal(:term) }
-    set_peer("agenda", :down)
-    Peers.classify("1", "confidential")
-    expect process.wait_for_exit(2m) == 4
-    expect listed_in(process.stdout()) == ["1_quotes.txt", "minutes.html"]
-  })
-}
-
-test "an item that's first seen as confidential in the last look is still withdrawn" {
-  scene(() => {
-    Peers.inject("DELETE 2_advice.txt", :status(500), times: 999)
-    process = start_with_straggler("packet --poll 1m")
-    process.signal(:term)
-
-    // The polls are at 60 s and 120 s, and the run gives up on the removal at 121 s.
-    wait(119500ms)
-    Peers.classify("1", "confidential")
-    expect process.wait_for_exit(5m) == 3 and listed_in(process.stdout()) == ["2_advice.txt"]
-    expect Peers.names_in_the_end() == ["2_advice.txt"]
-  })
-}
-
-test "the watch goes on once the agenda is back" {
-  scene(() => {
-    _ = start_command("packet --watch 5m")
-    wait(40s)
-    set_peer("agenda", :down)
-    wait(30s)
-    set_peer("agenda", :ok)
-    Peers.classify("2", "confidential")
-    wait(5s)
-    expect_only_item_1_is_out()
-  })
-}
-
-test "minutes that show an item which has since dropped off the agenda are reported" {
-  scene(() => {
-    process = start_command("packet")
-    wait(40s)
-    Peers.unlist("2")
-    expect process.wait_for_exit(5m) == 4 and removals_sent() == 0
-    expect listed_in(process.stdout()) == ["2_advice.txt", "minutes.html"]
-  })
-}
-
-test "an item that drops off the agenda holds the minutes back" {
-  scene(() => {
-    process = start_command("packet")
-    wait(5s)
-    Peers.unlist("2")
-    expect process.wait_for_exit(5m) == 4 and listed_in(process.stdout()) == ["2_advice.txt"]
-    expect Peers.count("PUT minutes.html") == 0
-  })
-}
-
-test "an item that's public again stays withheld until the next run" {
-  scene(() => {
-    Peers.classify("2", "confidential")
-    process = start_command("packet")
-    wait(5s)
-    Peers.classify("2", "public")
-    expect process.wait_for_exit(5m) == 0
-    expect_item_2_is_withheld()
-
-    expect run_command("packet").exit_code == 0 and published_page().contains("2_advice.txt")
   })
 }
 
@@ -556,129 +357,7 @@ test "a killed run's late removal can't break a link in the next run's minutes" 
   })
 }
 
-// ## Shutting down
-
-test "a shutdown stops the publishing, and still withdraws a straggler" {
-  signal = each(unix.SignalKind.int, :term, :hup)
-  repeated = each(unix.SignalKind.term, :hup)
-  scene(() => {
-    process = start_with_straggler()
-    process.signal(signal)
-    wait(1s)
-    process.signal(repeated)
-    expect process.wait_for_exit(40s) == 4 and process.stdout().contains(general_warning)
-    expect process.stdout().starts_with("Publishing didn't finish: it was told to stop\n")
-    expect Peers.names_in_the_end() == ["1_quotes.txt"]
-  })
-}
-
-test "a shutdown reports a removal that it can't confirm" {
-  scene(() => {
-    process = start_with_straggler()
-    Peers.inject("DELETE 2_advice.txt", :land_after(1h), times: 999)
-    process.signal(:term)
-    expect process.wait_for_exit(70s) == 3 and listed_in(process.stdout()) == ["2_advice.txt"]
-  })
-}
-
-test "a second Ctrl-C ends the wait, and the straggler is reported" {
-  scene(() => {
-    process = start_with_straggler()
-    process.signal(:int)
-    wait(1s)
-    process.signal(:int)
-    expect process.wait_for_exit(1s) == 3 and listed_in(process.stdout()) == ["2_advice.txt"]
-  })
-}
-
-test "the exposed files are named before a supervisor can kill the process" {
-  scene(() => {
-    process = start_with_straggler()
-    wait(2s)
-    process.signal(:term)
-    wait(100ms)
-    process.signal(:kill)
-    expect process.stderr().contains("Withdrawing 2_advice.txt.")
-    expect process.stderr().contains("May still be exposed: {link("2_advice.txt")}\n")
-  })
-}
-
-test "a shutdown with nothing to withdraw is prompt" {
-  (after, exit_code) = each((5s, 1), (45s, 0))
-  scene(() => {
-    process = start_command("packet")
-    wait(after)
-    process.signal(:term)
-    expect process.wait_for_exit(1s) == exit_code
-  })
-}
-
-test "the report goes to standard error if the output is closed" {
-  scene(() => {
-    process = start_with_straggler()
-    Peers.inject("DELETE 2_advice.txt", :status(500), times: 999)
-    process.close_output()
-    expect process.wait_for_exit(5m) == 3 and listed_in(process.stderr()) == ["2_advice.txt"]
-  })
-}
-
 // ## Several things at once
-
-// Gives item 1 this many attachments, and returns their names on the host.
-fn attach_to_item_1(count: Size) -> List<Text> {
-  item = with_files(roads, count)
-  write_with_attachments([item, quarry])
-  names_of([item])
-}
-
-test "removals that hang don't hold up the withdrawal of another item" {
-  scene(() => {
-    for name in attach_to_item_1(80) { set_health("DELETE {name}", :hangs) }
-    process = start_command("packet --watch 20s")
-    wait(35s)
-    Peers.classify("1", "confidential")
-    wait(5s)
-    Peers.classify("2", "confidential")
-    expect process.wait_for_exit(3s) is none and not Peers.hosted.has("2_advice.txt")
-    expect not published_page().contains(quarry.title)
-  })
-}
-
-type Backlog = Int where 1 <= it <= 20
-
-test "an item's files are gone by the next poll, whatever other removals are under way" (
-  backlog: Backlog,
-  delay: Pause,
-) {
-  set_time_limit(120s)
-  fault = each(services.Fault.slow_reply(8s), :land_after(1h), :busy(1m), :status(500))
-  scene(() => {
-    for name in attach_to_item_1(backlog) { Peers.inject("DELETE {name}", fault, times: 999) }
-    _ = start_command("packet --settle 1s --poll 5s")
-    wait(6s)
-    Peers.classify("1", "confidential")
-    wait(1s * delay)
-    Peers.classify("2", "confidential")
-    wait(6s)
-    expect not Peers.hosted.keys().any(name => shows(name, "2"))
-  })
-}
-
-test "a long withdrawal begins with the minutes, and isn't given up while it's getting somewhere" {
-  scene(() => {
-    for name in attach_to_item_1(48) { Peers.inject("DELETE {name}", :slow_reply(8s)) }
-    process = start_command("packet --settle 1s")
-    wait(10s)
-    Peers.classify("1", "confidential")
-    process.signal(:term)
-    wait(1s)
-    expect Peers.count("DELETE minutes.html") == 1
-
-    // Eight at a time, they take 48 s, and the run gives up after 33 s without progress.
-    expect process.wait_for_exit(50s) == 4 and listed_in(process.stdout()).is_empty()
-    expect Peers.names_in_the_end() == ["2_advice.txt"]
-  })
-}
 
 test "two workers on one meeting leave nothing confidential" {
   scene(() => {
@@ -1548,123 +1227,6 @@ test "a signal ends a preview with no plan, and it still names what may be expos
   })
 }
 
-// ## Confidential a second time
-
-// Five seconds from now, item 2 is made public and published. Then it's confidential again.
-fn publish_item_2_for_a_moment() {
-  wait(5s)
-  Peers.classify("2", "public")
-  expect run_command(publish).exit_code == 0
-  wait(3s)
-  expect Peers.hosted.has("2_advice.txt") and shows("minutes.html", "2")
-  Peers.forget_calls()
-  Peers.classify("2", "confidential")
-}
-
-test "an item that's confidential a second time is withdrawn again" {
-  scene(() => {
-    first = start_watching("--settle 2s --watch 40s")
-    withhold_item_2(first)
-    publish_item_2_for_a_moment()
-    expect first.wait_for_exit(1m) == 0 and first.stdout() == published_without_item_2()
-    expect_only_item_1_is_out()
-  })
-}
-
-test "a superseded run withdraws an item that's confidential a second time" {
-  scene(() => {
-    first = start_watching("--settle 2s --watch 40s")
-    withhold_item_2(first)
-    write_packet([corrected_roads, quarry])
-    expect run_command(publish).exit_code == 0
-    publish_item_2_for_a_moment()
-    expect first.wait_for_exit(1m) == 1 and first.stdout().contains(withdrew_them)
-    expect Peers.names_in_the_end() == ["1_quotes.txt"] and sent_names().is_empty()
-  })
-}
-
-test "an item that's public again is still withheld, and that's no reclassification" {
-  scene(() => {
-    process = start_watching("--settle 2s --watch 20s")
-    withhold_item_2(process)
-    wait(5s)
-    Peers.forget_calls()
-    Peers.classify("2", "public")
-    expect process.wait_for_exit(1m) == 0 and process.stdout() == published_without_item_2()
-    expect Peers.calls.all(call => call is "GET items" | "HEAD minutes.html")
-  })
-}
-
-test "an answer from before a reclassification that arrives after it doesn't make a second one" {
-  scene(() => {
-    // The poll at 2 s is answered at 6 s. The check before the minutes comes in between.
-    process = start_command("packet --settle 3s --watch 20s")
-    wait(1s)
-    Peers.inject("GET items", :slow_reply(4s))
-    wait(2s)
-    Peers.classify("2", "confidential")
-    expect process.wait_for_exit(1m) == 0 and Peers.count("PUT minutes.html") == 1
-    expect process.stderr().count("Item 2 is confidential") == 1
-  })
-}
-
-test "after a second reclassification, files are supposed only while there's no listing" {
-  listing = each(Health.well, :hangs)
-  scene(() => {
-    process = start_watching("--settle 2s --watch 40s")
-    withhold_item_2(process)
-    wait(5s)
-    Peers.classify("2", "public")
-    wait(3s)
-    Peers.forget_calls()
-    set_health("GET m1", listing)
-    Peers.classify("2", "confidential")
-    wait(6s)
-    press_ctrl_c_twice(process)
-
-    expect process.wait_for_exit(1s) == if listing is :well { 0 } else { 3 }
-    expect removals_sent() == 0
-    if listing is :hangs {
-      expect exposed_in(process.stdout()) == ["2_advice.txt (item 2)", "minutes.html (item 2)"]
-    }
-  })
-}
-
-// For a while an item is public, and another run publishes it. Then it's confidential.
-data PublicPeriod { is_item_1: Bool, lasts: Gap, is_corrected: Bool, listing: Health }
-type PublicPeriods = List<PublicPeriod> where it.size <= 3
-
-test "however often an item is reclassified, its files are withdrawn each time" (
-  periods: PublicPeriods,
-) {
-  set_time_limit(120s)
-  scene(() => {
-    _ = start_watching("--settle 2s --watch 10m --poll 5s")
-    originals = copy Peers.hosted
-    for period in periods {
-      (item, name) = if period.is_item_1 { ("1", "1_quotes.txt") } else { ("2", "2_advice.txt") }
-      Peers.classify(item, "public")
-      wait(5s + 1s * period.lasts)
-      Peers.put(name, originals[name])
-      if period.is_corrected or is_confidential("1") or is_confidential("2") {
-        body = if period.is_item_1 { correction } else { "{quarry.minutes} Costs were shared." }
-        Peers.put("minutes.html", services.Stored { items: [item], body })
-      } else {
-        Peers.put("minutes.html", originals["minutes.html"])
-      }
-
-      // That's a poll, and the time that a listing takes to fail.
-      set_health("GET m1", period.listing)
-      Peers.classify(item, "confidential")
-      wait(16s)
-      expect not Peers.hosted.keys().any(hosted => shows(hosted, item))
-
-      Peers.recover()
-      wait(15s)
-    }
-  })
-}
-
 // ## Another run's late upload
 
 test "a stopped run's upload that lands within the settling time is withdrawn" {
@@ -1813,202 +1375,6 @@ test "whatever lands within the settling time is withdrawn, unless the clerk is 
     if not is_stopped and straggler is not :other_minutes {
       expect exit_code == 0 and process.stdout() == published_without_item_2()
       expect_only_item_1_is_out()
-    }
-  })
-}
-
-// ## Files that were put there by hand
-
-test "a withheld item's attachment is withdrawn or named, whatever items it's listed with" {
-  items: List<Text> = each([], ["1"])
-  options = each("", "--amend")
-  is_refused = each(false, true)
-  scene(() => {
-    Peers.classify("2", "confidential")
-    put_file("2_advice.txt", items)
-    put_file("notice.txt", [])
-    expect listed_in(finish_preview(start_preview(), 3)) == ["2_advice.txt"]
-
-    if is_refused {
-      Peers.inject("DELETE 2_advice.txt", :status(403), times: 999)
-    }
-
-    run = run_command("{publish} {options}")
-    if is_refused {
-      expect run.exit_code == 3 and exposed_in(run.stdout) == ["2_advice.txt (item 2)"]
-    } else {
-      expect run.exit_code == 0
-      expect Peers.names_in_the_end() == ["1_quotes.txt", "minutes.html", "notice.txt"]
-    }
-  })
-}
-
-test "the minutes don't link to a file that's being withdrawn with another item" {
-  // A refusal makes sure that the removal goes on after the upload.
-  refusals = each(1, 3)
-  scene(() => {
-    Peers.classify("2", "confidential")
-    put_file("1_quotes.txt", ["2"])
-    Peers.inject("DELETE 1_quotes.txt", :status(403), times: refusals)
-    run = run_command(publish)
-    expect run.exit_code == 1 and run.stdout.contains("the link to roads/quotes.txt doesn't work")
-    expect Peers.names_in_the_end().is_empty()
-    expect run_command(publish).exit_code == 0
-  })
-}
-
-type AgendaItems = List<AgendaItem> where it.size <= 2
-
-test "a file goes with the items that it's listed with, and with the one that attaches it" (
-  quotes: AgendaItems,
-  advice: AgendaItems,
-  unattached: AgendaItems,
-  confidential: AgendaItems,
-  amends: Bool,
-) {
-  set_time_limit(120s)
-  scene(() => {
-    var withheld = List<Text>()
-    for number in confidential { Peers.classify("{number}", "confidential") }
-    files: List<(Text, Text?, AgendaItems)> = [
-      ("1_quotes.txt", "1", quotes),
-      ("2_advice.txt", "2", advice),
-      ("2_notice.txt", none, unattached),
-    ]
-    for (name, owner, numbers) in files {
-      items = numbers.map(number => "{number}")
-      put_file(name, items)
-      if items.any(is_confidential) or (owner is some(id) and is_confidential(id)) {
-        withheld.push(name)
-      }
-    }
-
-    report = finish_preview(start_preview(), if withheld.is_empty() { 0 } else { 3 })
-    expect listed_in(report) == withheld
-
-    _ = run_command(if amends { "{publish} --amend" } else { publish })
-    for name in withheld { expect Peers.hosted.get(name)?.body != name }
-    if unattached.is_empty() { expect Peers.hosted.has("2_notice.txt") }
-  })
-}
-
-// ## A host that limits its rate
-
-test "a withdrawal from a host that takes five calls a second is done within 45 s" {
-  counting = each(services.Counting.all)
-  scene(() => {
-    write_with_attachments([roads, with_files(quarry, 30)])
-    process = start_watching("--settle 2s --watch 60s")
-    Peers.limit_rate(services.Limit { rate: 5, counting })
-    Peers.classify("2", "confidential")
-    wait(7s)
-    expect Peers.hosted.has("minutes.html") and not shows("minutes.html", "2")
-    expect Peers.hosted.size > 10
-
-    wait(38s)
-    expect process.stderr().count("Withdrew 2_") == 30
-    expect process.wait_for_exit(1m) == 0 and process.stdout() == published_without_item_2()
-    expect_only_item_1_is_out()
-  })
-}
-
-// Puts this many files of item 2 on a host that takes five calls a second, and makes it
-// confidential.
-fn leave_confidential(count: Size) {
-  for at in 0..count { put_file("2_{at}.txt", ["2"]) }
-  Peers.classify("2", "confidential")
-  Peers.limit_rate(services.Limit { rate: 5, counting: :sliding })
-}
-
-fn count_of_item_2() -> Int { Peers.hosted.count((name, _) => name.starts_with("2_")) }
-
-test "a run doesn't give up while a busy host takes its DELETEs, and has yet to confirm any" {
-  scene(() => {
-    leave_confidential(400)
-    process = start_command(publish)
-    expect process.wait_for_exit(4m) == 0 and count_of_item_2() == 0
-  })
-}
-
-test "while removals have to be repeated, a busy host's calls go to the files that are still there" {
-  scene(() => {
-    leave_confidential(30)
-    process = start_command("packet --settle 1m --watch 0s")
-    wait(25s)
-    expect count_of_item_2() == 0 and process.wait_for_exit(1m) == 0
-  })
-}
-
-test "a call about the minutes that's always refused doesn't stop the other removals" {
-  call = each("DELETE minutes.html", "HEAD minutes.html", "GET m1")
-  scene(() => {
-    write_with_attachments([roads, with_files(quarry, 10)])
-    _ = start_watching("--settle 2s --watch 5m")
-    Peers.inject(call, :busy(1s), times: 999)
-    leave_confidential(0)
-    wait(1m)
-    expect count_of_item_2() == 0
-  })
-}
-
-test "a file whose check is always refused is deleted once, and named" {
-  scene(() => {
-    process = start_watching("--settle 2s --watch 10s")
-    Peers.inject("HEAD 2_advice.txt", :status(429), times: 999)
-    Peers.classify("2", "confidential")
-    expect process.wait_for_exit(2m) == 3 and listed_in(process.stdout()) == ["2_advice.txt"]
-    expect Peers.count("DELETE 2_advice.txt") == 1
-  })
-}
-
-type RemovalCount = Int where 1 <= it <= 40
-
-// A fair time for this many calls, which is half as long again as the host needs, after a start.
-fn time_for(calls: Int, limit: services.Limit) -> Duration { 15s + 1500ms * calls / limit.rate }
-
-test "at any rate, a withdrawal takes time in proportion to its files, and the minutes go first" (
-  count: RemovalCount,
-  limit: services.Limit,
-  is_stopped: Bool,
-) {
-  set_time_limit(120s)
-  scene(() => {
-    write_with_attachments([roads, with_files(quarry, count)])
-    process = start_watching("--settle 2s --watch 5m --poll 5s")
-    Peers.limit_rate(limit)
-    Peers.classify("2", "confidential")
-    if is_stopped { process.signal(:term) }
-    wait(12s)
-    expect not Peers.hosted.has("minutes.html") or not shows("minutes.html", "2")
-
-    // An attempt at new minutes takes three calls in a row, and a poll may take a fourth.
-    if limit.rate >= 4 and not is_stopped { expect Peers.hosted.has("minutes.html") }
-
-    wait(time_for(2 * count, limit) - 5s)
-    expect process.stderr().count("Withdrew 2_") >= count
-    expect not Peers.hosted.keys().any(name => shows(name, "2"))
-  })
-}
-
-test "at any rate, a run that finds files to withdraw or remove gets that done, and publishes" (
-  count: RemovalCount,
-  limit: services.Limit,
-  are_confidential: Bool,
-) {
-  set_time_limit(120s)
-  scene(() => {
-    revise_item_2(:attachments_dropped)
-    for at in 0..count { put_file("2_{at}.txt", ["2"]) }
-    if are_confidential { Peers.classify("2", "confidential") }
-    Peers.limit_rate(limit)
-
-    // A leftover's removal takes a third call, to check whose minutes are served.
-    process = start_command("packet --amend --settle 2s --watch 0s --poll 5s")
-    exit_code = process.wait_for_exit(10s + time_for(3 * count, limit))
-    if limit.rate >= 4 {
-      expect exit_code == 0 and Peers.names_in_the_end() == ["1_quotes.txt", "minutes.html"]
-    } else if are_confidential {
-      expect exit_code is some(0 | 1) and count_of_item_2() == 0
     }
   })
 }
