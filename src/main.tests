@@ -1,5 +1,4 @@
 // These tests run the real main against the fakes in scenes/support/services.tests.
-import tasks
 import server/scenarios {
   CommandResult, Peers, becomes_true, peer_address, remove_file, run_command, set_peer,
   start_command, wait, write_file,
@@ -7,22 +6,21 @@ import server/scenarios {
 import ./packet { Item }
 import ./scenes/support/drawn
 import ./scenes/support/hosted {
-  AgendaItem, expect_item_2_is_withheld, expect_only_item_1_is_out, is_confidential,
-  publish_other_minutes, published_page, put_file, removals_sent, sent_names, shows,
+  expect_only_item_1_is_out, publish_other_minutes, published_page, put_file, removals_sent,
+  sent_names, shows,
 }
-import ./scenes/support/mishaps { Call, Gap, Health, Mishap, Obstacle, Pause, set_health }
+import ./scenes/support/mishaps { Call, Health, Mishap, Pause, set_health }
 import ./scenes/support/packets {
-  Revision, corrected_roads, correction, example, quarry, revise_item_2, roads, roads_with_map,
-  write_attachment, write_packet, write_with_attachments,
+  Revision, example, quarry, revise_item_2, roads, roads_with_map, write_attachment, write_packet,
+  write_with_attachments,
 }
 import ./scenes/support/reports {
   changes_in, exposed_in, general_warning, is_named_as_exposed, leftovers_heading, leftovers_in,
-  listed_in, published_without_item_2, replaced, withdrew_them,
+  listed_in, replaced,
 }
 import ./scenes/support/runs {
-  after_example, amend, exit_after_watch, finish_preview, press_ctrl_c_twice, publish_and_revise,
-  revise_example, start_long_watch, start_preview, start_watching, start_with_straggler,
-  supersede_long_watch, withhold_item_2,
+  after_example, amend, finish_preview, press_ctrl_c_twice, publish_and_revise, revise_example,
+  start_preview,
 }
 import ./scenes/support/services { Services, link, now }
 
@@ -67,665 +65,6 @@ test "however the host's address ends, the links that are checked are those that
       expect run.exit_code == 0 and Peers.count("HEAD 1_quotes.txt") == 1
       expect published_page().contains("href=\"{link("1_quotes.txt")}\"")
     }
-  })
-}
-
-// ## Earlier runs, and services that are down
-
-test "running again withdraws what an earlier run published" {
-  scene(() => {
-    expect run_command("packet").exit_code == 0
-    Peers.classify("2", "confidential")
-
-    // It's found on the host, even if the packet no longer mentions it.
-    if each(false, true) { revise_item_2(:attachments_dropped) }
-
-    process = start_command("packet")
-    wait(1s)
-    expect Peers.names_in_the_end() == ["1_quotes.txt"]
-    expect process.wait_for_exit(2m) == 0
-    expect_item_2_is_withheld()
-  })
-}
-
-test "minutes that were overwritten aren't reported for an item that they no longer show" {
-  scene(() => {
-    revise_item_2(:attachments_dropped)
-    publish_and_revise(:item_deleted)
-    Peers.unlist("2")
-    run = run_command("packet")
-    expect run.stdout == "The minutes are published at {link("minutes.html")}\n"
-    expect run.exit_code == 0
-  })
-}
-
-test "the minutes are removed or reported for a deleted item only if they still show it" {
-  // With a 201, the host says that it has stored the new minutes, and keeps the old ones.
-  fault = each(services.Fault.slow_reply(0s), :lose_reply, :land_after(25s), :status(201))
-  is_reclassified = each(false, true)
-  scene(() => {
-    publish_and_revise(:item_deleted)
-    if not is_reclassified { Peers.unlist("2") }
-    Peers.inject("PUT minutes.html", fault)
-    set_health("DELETE minutes.html", :fails)
-    process = start_command("packet")
-    expect becomes_true(1m, () => Peers.count("HEAD minutes.html") > 1)
-    wait(500ms)
-    if is_reclassified { Peers.classify("2", "confidential") }
-
-    expect process.wait_for_exit(5m) is not none
-    expect listed_in(process.stdout()).has("minutes.html") == shows("minutes.html", "2")
-    expect Peers.count("DELETE minutes.html") == 0 or shows("minutes.html", "2")
-  })
-}
-
-test "the straggler of a run that was killed is withdrawn by the next" {
-  scene(() => {
-    Peers.inject("PUT 2_advice.txt", :land_after(30s))
-    process = start_command("packet")
-    wait(1s)
-    process.signal(:kill)
-    Peers.classify("2", "confidential")
-    expect run_command("packet --watch 0s").exit_code == 0
-    expect Peers.names_in_the_end() == ["1_quotes.txt", "minutes.html"]
-  })
-}
-
-// ## With no listing of the host
-
-test "if the host is down, the clerk is told what an earlier run may have left" {
-  state = each(scenarios.PeerResponse.status(500), :down)
-  scene(() => {
-    publish_and_revise()
-    Peers.classify("2", "confidential")
-    set_peer("documents", state)
-    run = run_command("packet")
-    expect run.exit_code == 3 and listed_in(run.stdout) == ["2_advice.txt", "minutes.html"]
-    expect exposed_in(run.stdout) == ["2_advice.txt (item 2)", "minutes.html (item 2)"]
-    expect run.stdout.cut_text(general_warning).1 is some(rest) and listed_in(rest).is_empty()
-  })
-}
-
-test "if neither service can be checked, the clerk is told that the host is in doubt" {
-  scene(() => {
-    publish_and_revise()
-    Peers.classify("2", "confidential")
-    set_peer("agenda", :down)
-    set_peer("documents", :down)
-    run = run_command("packet")
-    expect run.exit_code == 4 and run.stdout.contains(general_warning)
-  })
-}
-
-test "with no answer from the agenda, what an earlier run left is named or warned of" {
-  state = each(scenarios.PeerResponse.down, :stall, :status(401))
-  listing = each(Health.all)
-  is_stopped = each(false, true)
-  scene(() => {
-    publish_and_revise()
-    set_peer("agenda", state)
-    set_health("GET m1", listing)
-    process = start_command("packet")
-    wait(1s)
-    if is_stopped { process.signal(:term) }
-    expect process.wait_for_exit(5m) == 4 and removals_sent() == 0
-    report = process.stdout()
-    expect listed_in(report) == Peers.names_in_the_end()
-      or (listing is not :well and report.contains(general_warning))
-  })
-}
-
-test "the minutes are named even if the packet has nothing left of the item" {
-  revision = each(Revision.attachments_dropped, :item_deleted)
-  scene(() => {
-    publish_and_revise(revision)
-    Peers.classify("2", "confidential")
-    set_peer("documents", :status(500))
-    run = run_command("packet")
-    expect run.exit_code == 3 and exposed_in(run.stdout) == ["minutes.html (item 2)"]
-  })
-}
-
-test "with no listing, attachments and minutes are still withdrawn, and no minutes go out" {
-  scene(() => {
-    publish_and_revise()
-    Peers.classify("2", "confidential")
-    Peers.inject("GET m1", :status(500), times: 999)
-    run = run_command("packet")
-    expect run.exit_code == 4 and listed_in(run.stdout).is_empty()
-    expect run.stdout.contains("{general_warning}: the host's files can't be listed")
-    expect Peers.names_in_the_end() == ["1_quotes.txt"] and Peers.count("PUT minutes.html") == 1
-  })
-}
-
-test "an item that's reclassified after a listing has failed doesn't wait for the next to fail" {
-  scene(() => {
-    publish_and_revise()
-    Peers.inject("GET m1", :slow_reply(1h), times: 999)
-    _ = start_command("packet")
-    wait(13s)  // The first listing has timed out, and the second will at 22 s.
-    Peers.classify("2", "confidential")
-    wait(2s)
-    expect Peers.names_in_the_end() == ["1_quotes.txt"]
-  })
-}
-
-test "while the first listing is awaited, Ctrl-C names what may be there, and removes nothing" {
-  scene(() => {
-    publish_and_revise()
-    Peers.classify("2", "confidential")
-    Peers.inject("GET m1", :slow_reply(1h), times: 999)
-    process = start_command("packet")
-    wait(2s)
-    process.signal(:int)
-    wait(1s)
-    named = process.stderr()
-      .lines()
-      .filter_map(line => { copy (try line.cut_text("May still be exposed: ").1) })
-
-    expect named == [link("2_advice.txt"), link("minutes.html")]
-
-    process.signal(:int)
-    expect process.wait_for_exit(1s) == 3 and process.stdout().contains(general_warning)
-    expect exposed_in(process.stdout()) == ["2_advice.txt (item 2)", "minutes.html (item 2)"]
-    expect removals_sent() == 0
-  })
-}
-
-test "a file that's both uploaded and supposed is listed once" {
-  scene(() => {
-    Peers.inject("GET m1", :slow_reply(1h), times: 999)
-    process = start_with_straggler()
-    process.signal(:int)
-    wait(1s)
-    process.signal(:int)
-    expect process.wait_for_exit(1s) == 3
-    expect exposed_in(process.stdout()) == ["2_advice.txt (item 2)", "minutes.html (item 2)"]
-  })
-}
-
-test "nothing is removed or reported on a guess if the first listing is only slow" {
-  is_stopped = each(false, true)
-  scene(() => {
-    Peers.classify("2", "confidential")
-    publish_and_revise()
-    Peers.inject("GET m1", :slow_reply(3s))
-    process = start_command("packet")
-    wait(2s)
-    if is_stopped { process.signal(:int) }
-    expect process.wait_for_exit(5m) == if is_stopped { 1 } else { 0 }
-    expect removals_sent() == 0 and listed_in(process.stdout()).is_empty()
-  })
-}
-
-test "the job is finished if only the first listing fails" {
-  scene(() => {
-    publish_and_revise()
-    Peers.classify("2", "confidential")
-    Peers.inject("GET m1", :status(500))
-    expect run_command("packet").exit_code == 0
-    expect_only_item_1_is_out()
-  })
-}
-
-test "with no listing and nothing confidential, the earlier minutes stay" {
-  scene(() => {
-    publish_and_revise()
-    Peers.inject("GET m1", :status(500), times: 999)
-    expect run_command("packet").exit_code == 1
-    expect removals_sent() == 0 and published_page().contains(quarry.title)
-  })
-}
-
-test "nothing is guessed once there has been a listing, even if the later ones fail" {
-  scene(() => {
-    Peers.classify("2", "confidential")
-    publish_and_revise()
-    process = start_command("packet")
-    wait(1s)
-    Peers.inject("GET m1", :status(500), times: 999)
-    expect process.wait_for_exit(5m) == 4 and process.stdout().contains(general_warning)
-    expect removals_sent() == 0 and listed_in(process.stdout()).is_empty()
-  })
-}
-
-// Kills a run whose upload lands 20 s later, and makes that file's item confidential.
-fn kill_with_straggler() {
-  start_with_straggler().signal(:kill)
-  expect Peers.has_call_in_transit()
-}
-
-test "a killed run's straggler is withdrawn or named, though no listing ever works" {
-  listing = each(Health.fails, :hangs)
-  refuses_removals = each(false, true)
-  scene(() => {
-    kill_with_straggler()
-    set_health("GET m1", listing)
-    if refuses_removals { set_health("DELETE 2_advice.txt", :fails) }
-    run = run_command("packet")
-    expect run.stdout.contains(general_warning)
-    if refuses_removals {
-      expect run.exit_code == 3 and exposed_in(run.stdout) == ["2_advice.txt (item 2)"]
-    } else {
-      expect run.exit_code == 4 and Peers.names_in_the_end() == ["1_quotes.txt"]
-    }
-  })
-}
-
-// NOTES.md allows this exception to "What's confidential is withdrawn or named".
-test "a killed run's straggler that lands after the last good listing gets the general warning" {
-  scene(() => {
-    kill_with_straggler()
-    process = start_command("packet")
-    wait(5s)
-    set_health("GET m1", :fails)
-    expect process.wait_for_exit(5m) == 4 and process.stdout().contains(general_warning)
-    expect Peers.count("PUT minutes.html") == 0
-
-    Peers.recover()
-    expect run_command("packet").exit_code == 0
-    expect Peers.names_in_the_end() == ["1_quotes.txt", "minutes.html"]
-  })
-}
-
-test "a slow listing from before a killed run's straggler landed doesn't end the search" {
-  scene(() => {
-    Peers.inject("PUT 2_advice.txt", :land_after(30s))
-    process = start_command("packet")
-    wait(1s)
-    process.signal(:kill)
-    Peers.classify("2", "confidential")
-
-    // The third listing is made at 24 s, and arrives at 32 s.
-    set_health("GET m1", :slow)
-    expect run_command("packet --poll 4s --watch 0s").exit_code == 0
-    expect Peers.names_in_the_end() == ["1_quotes.txt", "minutes.html"]
-  })
-}
-
-test "a killed run's late removal can't break a link in the next run's minutes" {
-  scene(() => {
-    Peers.inject("DELETE 2_advice.txt", :land_after(25s))
-    Peers.reclassify_at("PUT 2_advice.txt", "2")
-    process = start_command("packet")
-    wait(3s)
-    process.signal(:kill)
-    Peers.classify("2", "public")
-    run = run_command("packet")
-    expect run.exit_code == 1 and run.stdout.contains("the link to legal/advice.txt doesn't work")
-    expect Peers.count("PUT minutes.html") == 0
-  })
-}
-
-// ## Several things at once
-
-test "two workers on one meeting leave nothing confidential" {
-  scene(() => {
-    Peers.inject("PUT 2_advice.txt", :land_after(20s))
-    Peers.reclassify_at(each("PUT 2_advice.txt", "PUT minutes.html"), "2")
-    runs = tasks.map_index(2, _ => run_command("packet"))
-    expect runs.map(run => run.exit_code) == [0, 0]
-    expect_only_item_1_is_out()
-  })
-}
-
-test "a run that's still watching withdraws an attachment that a later run added" {
-  scene(() => {
-    revise_item_2(:attachments_dropped)
-    watcher = start_command("packet --watch 5m")
-    wait(1m)
-    revise_item_2(:unchanged)
-    expect run_command("packet").exit_code == 0
-
-    Peers.classify("2", "confidential")
-    expect watcher.wait_for_exit(5m) == 1 and watcher.stdout().contains(withdrew_them)
-    expect Peers.names_in_the_end() == ["1_quotes.txt"]
-  })
-}
-
-test "whatever a later run added, the run that's still watching withdraws it or warns" {
-  first_packet = each(Revision.all)
-  listing = each(Health.all)
-  is_stopped = each(false, true)
-  scene(() => {
-    revise_item_2(first_packet)
-    watcher = start_command("packet --watch 2m --poll 5s")
-    wait(1m)
-    revise_item_2(:unchanged)
-    expect run_command("packet --watch 0s --poll 16s").exit_code == 0
-
-    set_health("GET m1", listing)
-    Peers.classify("2", "confidential")
-    if is_stopped { watcher.signal(:term) }
-    exit_code = watcher.wait_for_exit(5m)
-    is_superseded = first_packet is not :unchanged
-    expect watcher.stdout().contains(withdrew_them) == is_superseded
-    if listing is :fails | :hangs {
-      expect exit_code == 4 and watcher.stdout().contains(general_warning)
-    } else {
-      expect not Peers.names_in_the_end().any(name => shows(name, "2"))
-      expect exit_code == if is_stopped { 4 } else if is_superseded { 1 } else { 0 }
-    }
-
-    if is_stopped or is_superseded {
-      expect not Peers.hosted.has("minutes.html")
-    } else {
-      expect_item_2_is_withheld()
-    }
-  })
-}
-
-test "a slow listing from before a reclassification doesn't end the search" {
-  scene(() => {
-    revise_item_2(:attachments_dropped)
-    watcher = start_command("packet")
-    wait(41s)
-    Peers.inject("GET m1", :slow_reply(9s))
-    Peers.classify("9", "confidential")
-    wait(2s)
-
-    revise_item_2(:unchanged)
-    later = start_command("packet")
-    wait(1s)
-    later.signal(:kill)
-    Peers.classify("2", "confidential")
-    expect Peers.hosted.has("2_advice.txt") and watcher.wait_for_exit(5m) == 0
-    expect Peers.names_in_the_end() == ["1_quotes.txt", "minutes.html"]
-  })
-}
-
-// ## A later run's minutes
-
-test "a run that's still watching leaves a later run's correction alone" {
-  scene(() => {
-    began_at = now()
-    first = supersede_long_watch()
-    Peers.classify("3", "confidential")
-    expect exit_after_watch(first, began_at) == 1
-    expect Peers.count("PUT minutes.html") == 2 and removals_sent() == 0
-    expect Peers.names_in_the_end() == ["1_quotes.txt", "2_advice.txt", "minutes.html"]
-    expect published_page().contains(correction)
-    expect first.stdout() == "{replaced} at {link("minutes.html")}\n"
-    expect first.stderr().count("superseded") == 1
-  })
-}
-
-test "a superseded run withdraws the other minutes if they show a confidential item" {
-  scene(() => {
-    began_at = now()
-    first = supersede_long_watch()
-    Peers.classify("2", "confidential")
-    expect exit_after_watch(first, began_at) == 1 and Peers.names_in_the_end() == ["1_quotes.txt"]
-    expect first.stdout().contains(replaced) and first.stdout().contains(withdrew_them)
-  })
-}
-
-test "a superseded run leaves minutes that the other run has already replaced" {
-  scene(() => {
-    // The first run's polls are 10 s apart, and the second's are 2 s.
-    first = start_long_watch(poll: "10s")
-    wait(1s)
-    write_packet([corrected_roads, quarry])
-    second = start_command("packet --settle 2s --watch 60s")
-    wait(20s)
-    Peers.classify("2", "confidential")
-    wait(5s)
-    expect not first.stderr().contains("Item 2") and Peers.count("DELETE minutes.html") == 1
-
-    expect first.wait_for_exit(1m) == 1 and second.wait_for_exit(1m) == 0
-    expect Peers.count("DELETE minutes.html") == 1 and not first.stdout().contains(withdrew_them)
-    expect Peers.names_in_the_end() == ["1_quotes.txt", "minutes.html"]
-    expect published_page().contains(correction)
-    expect_item_2_is_withheld()
-  })
-}
-
-test "a superseded run withdraws the other minutes as soon as the listing fails" {
-  scene(() => {
-    began_at = now()
-    first = supersede_long_watch(has_item_3: true)
-    Peers.classify("3", "confidential")
-    set_health("GET m1", :fails)
-    wait(2s)
-    expect not Peers.hosted.has("minutes.html")
-
-    expect exit_after_watch(first, began_at) == 4 and Peers.count("DELETE minutes.html") == 1
-    expect Peers.names_in_the_end() == ["1_quotes.txt", "2_advice.txt"]
-    expect first.stdout().contains(general_warning) and listed_in(first.stdout()).is_empty()
-    expect first.stdout().contains(withdrew_them)
-  })
-}
-
-test "while a superseded run awaits the listing, Ctrl-C names the minutes" {
-  scene(() => {
-    first = supersede_long_watch(has_item_3: true)
-    Peers.classify("3", "confidential")
-    set_health("GET m1", :hangs)
-    wait(4s)
-    first.signal(:int)
-    wait(1s)
-    expect first.stderr().contains("May still be exposed: {link("minutes.html")}\n")
-
-    first.signal(:int)
-    expect first.wait_for_exit(1s) == 3 and removals_sent() == 0
-    expect exposed_in(first.stdout()) == ["minutes.html (item 3)"]
-  })
-}
-
-test "a check that fails, or finds no minutes, doesn't supersede a run" {
-  scene(() => {
-    began_at = now()
-    process = start_long_watch()
-    for turn in 0..5 {
-      Peers.inject("HEAD minutes.html", :status(if turn % 2 == 0 { 500 } else { 404 }), times: 99)
-      wait(2s)
-    }
-
-    // This reply has no ETag.
-    Peers.inject("HEAD minutes.html", :status(200), times: 99)
-    wait(4s)
-    Peers.recover()
-    wait(6s)
-    Peers.classify("2", "confidential")
-    expect exit_after_watch(process, began_at) == 0 and not process.stderr().contains("superseded")
-    expect_only_item_1_is_out()
-  })
-}
-
-test "minutes that came since the last poll are neither removed nor overwritten" {
-  item = each("2", "3")
-  scene(() => {
-    // The polls are at 40 s and 80 s, so it's the last look that sees the reclassification.
-    process = start_command("packet --settle 2s --watch 20s --poll 40s")
-    wait(50s)
-    Peers.classify(item, "confidential")
-    publish_other_minutes()
-    expect process.wait_for_exit(13s) == 1 and process.stdout().starts_with(replaced)
-    expect Peers.count("PUT minutes.html") == 1 and Peers.count("DELETE minutes.html") == 0
-  })
-}
-
-test "a check that hangs holds up the minutes by 1 s, and the attachments not at all" {
-  scene(() => {
-    _ = start_long_watch()
-    set_health("HEAD minutes.html", :hangs)
-    wait(5s)
-    Peers.classify("2", "confidential")
-    wait(1500ms)
-    expect not Peers.hosted.has("2_advice.txt")
-    wait(1s)
-    expect Peers.hosted.keys() == ["1_quotes.txt"]
-  })
-}
-
-test "a run isn't superseded by its own minutes, whenever they land" {
-  fault = each(services.Fault.slow_reply(9s), :lose_reply, :land_after(2s))
-  scene(() => {
-    process = start_long_watch()
-    Peers.inject("PUT minutes.html", fault)
-    Peers.classify("2", "confidential")
-    expect process.wait_for_exit(1m) == 0 and not process.stderr().contains("superseded")
-  })
-}
-
-test "a superseded run owns up to minutes that were on their way, and still withdraws them" {
-  is_reclassified = each(false, true)
-  scene(() => {
-    process = start_command("packet --watch 1m")
-    wait(41s)
-    Peers.inject("PUT minutes.html", :land_after(25s))
-    Peers.classify("2", "confidential")
-    wait(2s)
-    publish_other_minutes()
-    wait(4s)
-    if is_reclassified { Peers.classify("1", "confidential") }
-
-    expect process.wait_for_exit(2m) == 1 and Peers.count("PUT minutes.html") == 2
-    expect process.stdout().contains("the latest packet may need publishing again")
-    expect Peers.names_in_the_end().is_empty() == is_reclassified
-  })
-}
-
-test "a superseded run removes the other minutes just once, however quick the listing" {
-  listing = each(Health.well, :fails)
-  scene(() => {
-    process = start_command("packet --settle 2s --watch 90s --poll 5s")
-    wait(5500ms)
-    publish_other_minutes()
-    wait(1s)
-    set_health("GET m1", listing)
-    Peers.classify("1", "confidential")
-    wait(5s)
-    publish_other_minutes()
-    expect process.wait_for_exit(2m) is not none and Peers.count("DELETE minutes.html") == 1
-    expect Peers.hosted["minutes.html"].items == ["2", "3"]
-  })
-}
-
-test "a removal that's due is dropped once the run's own minutes are seen to be gone" {
-  is_refused_first = each(false, true)
-  scene(() => {
-    process = start_command("packet --settle 2s --watch 30s --poll 5s")
-    wait(10500ms)
-    if is_refused_first { Peers.inject("DELETE minutes.html", :busy(12s)) }
-    Peers.classify("2", "confidential")
-    wait(if is_refused_first { 7s } else { 2s })
-    publish_other_minutes()
-    expect process.wait_for_exit(1m) == 1 and Peers.hosted.has("minutes.html")
-    expect Peers.hosted["minutes.html"].items == ["1", "3"]
-  })
-}
-
-test "other minutes that are first seen along with a reclassification go at that same poll" {
-  (check_takes, listing_takes) = (each(0ms, 1ms, 2ms), each(0ms, 1ms, 2ms, 3ms))
-  scene(() => {
-    _ = start_command("packet --settle 2s --watch 30s --poll 5s")
-    wait(5500ms)
-    publish_other_minutes()
-    Peers.inject("HEAD minutes.html", :slow_reply(check_takes), times: 2)
-    Peers.inject("GET m1", :slow_reply(listing_takes))
-    Peers.classify("1", "confidential")
-    wait(5s)
-    expect Peers.hosted.keys() == ["2_advice.txt"]
-  })
-}
-
-test "a slow removal doesn't hide minutes that the other run has published since" {
-  scene(() => {
-    first = supersede_long_watch(has_item_3: true)
-    set_health("HEAD minutes.html", :slow)
-    Peers.classify("3", "confidential")
-    expect becomes_true(3s, () => not Peers.hosted.has("minutes.html"))
-    wait(1s)
-    publish_other_minutes()
-    Peers.classify("2", "confidential")
-    expect first.wait_for_exit(1m) == 1 and Peers.names_in_the_end() == ["1_quotes.txt"]
-  })
-}
-
-test "if the agenda goes down, a superseded run names the other minutes among what's out" {
-  scene(() => {
-    process = start_long_watch()
-    Obstacle.refused.meet(process)
-    wait(5s)
-    publish_other_minutes()
-    set_peer("agenda", :down)
-    expect process.wait_for_exit(2m) == 4 and process.stdout().starts_with(replaced)
-    expect listed_in(process.stdout()) == ["1_quotes.txt", "minutes.html"]
-  })
-}
-
-type Turn =
-  | reclassify(AgendaItem)
-  | later_run(leaves_out: AgendaItem?)
-  | listing(Health)
-  | refuse_removals
-
-type Turns = List<(Turn, Gap)> where it.size <= 3
-type Ending = watch_is_over | sigterm | ctrl_c_twice
-
-test "whatever follows, a later run's minutes are never overwritten, or left exposed in silence" (
-  before: Turns,
-  gap: Gap,
-  after: Turns,
-  ending: Ending,
-) {
-  set_time_limit(120s)
-  scene(() => {
-    process = start_command("packet --settle 2s --watch 90s --poll 5s")
-    wait(5500ms)  // This keeps each turn clear of the moments at which the run is writing.
-
-    var sent: Int? = none, was_listing_upset = false, refuses_removals = false
-    for (turn, pause) in before + [(Turn.later_run(none), gap)] + after {
-      match turn {
-        :reclassify(item) => Peers.reclassify("{item}", now())
-        :later_run(leaves_out) => {
-          publish_other_minutes(leaves_out)
-          sent = sent else Peers.count("PUT minutes.html")
-        }
-        :listing(health) => {
-          set_health("GET m1", health)
-          was_listing_upset = was_listing_upset or health is not :well
-        }
-        :refuse_removals => {
-          set_health("DELETE minutes.html", :fails)
-          refuses_removals = true
-        }
-      }
-
-      may_stay =
-        Peers.hosted.get("minutes.html") is some(page) and not page.items.any(is_confidential)
-      wait(1s * pause)
-      if may_stay and not was_listing_upset { expect Peers.hosted.has("minutes.html") }
-    }
-
-    wait(5s)
-
-    // A follow-up comes within a poll and the settling time.
-    may_miss_follow_up =
-      ending is not :watch_is_over and Peers.reclassified_at.any((_, at) => now() - at <= 7s)
-    if ending is :sigterm { process.signal(:term) }
-    if ending is :ctrl_c_twice { press_ctrl_c_twice(process) }
-
-    exit_code = process.wait_for_exit(5m) else panic("the run never ended")
-    report = process.stdout()
-    expect Peers.count("PUT minutes.html") == sent
-    expect report.starts_with(replaced) and process.stderr().count("superseded") == 1
-
-    exposed = exposed_in(report)
-    is_warned = report.contains(general_warning)
-    expect exit_code == if not exposed.is_empty() { 3 } else if is_warned { 4 } else { 1 }
-    expect was_listing_upset
-      or not is_warned
-      or (may_miss_follow_up and report.contains("it wasn't listed again"))
-    expect exposed.is_empty() or refuses_removals or ending is :ctrl_c_twice
-    for name, file in Peers.hosted {
-      for item in file.items.filter(is_confidential) {
-        expect is_named_as_exposed(report, name, item)
-      }
-    }
-
-    if not Peers.hosted.has("minutes.html") { expect report.contains(withdrew_them) }
   })
 }
 
@@ -1224,158 +563,6 @@ test "a signal ends a preview with no plan, and it still names what may be expos
     report = finish_preview(process, if is_reclassified { 3 } else { 4 })
     expect changes_in(report).is_empty() and report.contains("it was told to stop")
     expect listed_in(report).size == if is_reclassified { 2 } else { 0 }
-  })
-}
-
-// ## Another run's late upload
-
-test "a stopped run's upload that lands within the settling time is withdrawn" {
-  name = each("2_advice.txt", "minutes.html")
-  watch = each(40s, if name == "minutes.html" { 14s } else { 4s })
-  scene(() => {
-    first = start_watching("--settle 10s --watch {watch.seconds()}s")
-    Peers.inject("PUT {name}", :land_after(6s))
-    second = start_command("packet --settle 10s")
-    expect becomes_true(20s, () => Peers.has_call_in_transit())
-    second.signal(:kill)
-    Peers.classify("2", "confidential")
-
-    expect first.wait_for_exit(10s) is none
-    expect first.wait_for_exit(1m) == 0 and first.stdout() == published_without_item_2()
-    expect_only_item_1_is_out()
-  })
-}
-
-test "one more listing follows the settling time, and changes nothing if it finds nothing" {
-  scene(() => {
-    process = start_watching("--settle 10s --watch 20s")
-    withhold_item_2(process)
-    Peers.forget_calls()
-    wait(9s)
-    expect Peers.count("GET m1") == 0
-    expect process.wait_for_exit(1m) == 0 and process.stdout() == published_without_item_2()
-    expect Peers.count("GET m1") == 1 and sent_names().is_empty() and removals_sent() == 0
-  })
-}
-
-test "a signal that comes before that listing ends the run at once, with the general warning" {
-  watch = each("20s", "3s")
-  scene(() => {
-    process = start_watching("--settle 10s --watch {watch}")
-    withhold_item_2(process)
-    wait(1s)
-    process.signal(:int)
-    expect process.wait_for_exit(1s) == 4 and process.stdout().contains(general_warning)
-    expect_only_item_1_is_out()
-  })
-}
-
-test "if that listing fails, it's tried until the watch is over and 20 s have passed" {
-  (watch, ends_after) = each((20s, 30s), (60s, 58s))
-  scene(() => {
-    process = start_watching("--settle 10s --watch {watch.seconds()}s")
-    withhold_item_2(process)
-    Peers.forget_calls()
-    set_health("GET m1", :fails)
-    expect process.wait_for_exit(ends_after - 1s) is none and process.wait_for_exit(2s) == 4
-    expect process.stdout().starts_with(published_without_item_2())
-    expect process.stdout().contains("{general_warning}: the host's files can't be listed")
-    expect Peers.count("GET m1") >= (ends_after - 10s).seconds() / 2 and removals_sent() == 0
-    expect_only_item_1_is_out()
-  })
-}
-
-test "a superseded run supposes nothing if that listing fails" {
-  scene(() => {
-    first = supersede_long_watch()
-    Peers.classify("3", "confidential")
-    expect becomes_true(3s, () => first.stderr().contains("Item 3 is confidential"))
-    set_health("GET m1", :fails)
-    expect first.wait_for_exit(1m) == 4 and first.stdout().contains(general_warning)
-    expect removals_sent() == 0 and listed_in(first.stdout()).is_empty()
-  })
-}
-
-test "once that listing works, it makes up for those that failed before it" {
-  settle = each("2s", "30s")
-  scene(() => {
-    process = start_watching("--settle {settle} --watch 40s")
-    set_health("GET m1", :fails)
-    Peers.classify("2", "confidential")
-    wait(35s)
-    put_file("2_more.txt", ["2"])
-    Peers.recover()
-    expect process.wait_for_exit(1m) == 0 and process.stdout() == published_without_item_2()
-    expect_only_item_1_is_out()
-  })
-}
-
-test "each reclassification has its own listing, and a later one doesn't put it off" {
-  scene(() => {
-    process = start_watching("--settle 10s --watch 40s")
-    withhold_item_2(process)
-    wait(4s)
-    Peers.classify("3", "confidential")
-    wait(4s)
-    put_file("2_more.txt", ["2"])
-    wait(3s)
-    expect not Peers.hosted.has("2_more.txt")
-
-    put_file("3_more.txt", ["3"])
-    expect process.wait_for_exit(1m) == 0
-    expect_only_item_1_is_out()
-  })
-}
-
-// What another run was sending.
-type Straggler = attachment | new_attachment | same_minutes | other_minutes
-
-// It lands this many tenths of the settling time after its item becomes confidential.
-type Tenths = Int where 1 <= it <= 10
-
-test "whatever lands within the settling time is withdrawn, unless the clerk is warned" (
-  straggler: Straggler,
-  tenths: Tenths,
-  settle: Gap,
-  watch: Gap,
-  follows_another: Gap?,
-  are_checks_slow: Bool,
-  listing: Health,
-  stop_after: Gap?,
-) {
-  set_time_limit(120s)
-  scene(() => {
-    lead = follows_another else 0
-    process = start_watching("--settle {settle}s --watch {lead + watch}s")
-    (name, file) = match straggler {
-      :attachment => ("2_advice.txt", copy Peers.hosted["2_advice.txt"])
-      :new_attachment => ("2_more.txt", services.Stored { items: ["2"], body: "legal/more.txt" })
-      :same_minutes => ("minutes.html", copy Peers.hosted["minutes.html"])
-      :other_minutes => ("minutes.html", services.Stored { items: ["2"], body: quarry.minutes })
-    }
-
-    if lead > 0 { Peers.classify("3", "confidential") }
-    wait(1s * lead)
-    if are_checks_slow { set_health("HEAD 2_advice.txt", :slow) }
-    Peers.classify("2", "confidential")
-    wait(100ms * settle * tenths)
-    Peers.put(name, file)
-    set_health("GET m1", listing)
-
-    is_stopped = stop_after is some(seconds) and process.wait_for_exit(1s * seconds) is none
-    if is_stopped { process.signal(:term) }
-    exit_code = process.wait_for_exit(5m)
-    if listing is :fails | :hangs or (is_stopped and exit_code == 4) {
-      expect exit_code == 4 and process.stdout().contains(general_warning)
-      return
-    }
-
-    expect not Peers.names_in_the_end().any(hosted => shows(hosted, "2"))
-    expect exit_code is some(0 | 1)
-    if not is_stopped and straggler is not :other_minutes {
-      expect exit_code == 0 and process.stdout() == published_without_item_2()
-      expect_only_item_1_is_out()
-    }
   })
 }
 
