@@ -25,6 +25,24 @@ test "a bad packet, option or setting is refused before anything is sent" {
   })
 }
 
+test "a refusal names the option or the field that's wrong" {
+  no_minutes = `{"meeting": "m1", "title": "Council", "items": [{"id": "1", "title": "Roads"}]}`
+  good = `{"meeting": "m1", "title": "Council", "items": [{"id": "1", "title": "Roads", "minutes": "Passed."}]}`
+  bad_id = `{"meeting": "../m1", "title": "Council", "items": [{"id": "1", "title": "Roads", "minutes": "Passed."}]}`
+  (options, index, culprit) = each(
+    ("--poll 0s", good, "--poll"),
+    ("--watch 5", good, "--watch"),
+    ("", no_minutes, "items[0].minutes"),
+    ("", bad_id, "meeting"),
+  )
+  scene(() => {
+    write_file("packet/packet.json", index)
+    run = run_command("packet {options}")
+    expect run.exit_code == 2 and run.stdout == "" and run.stderr.contains(culprit)
+    expect Peers.calls.is_empty()
+  })
+}
+
 test "a host's address with a query is refused, since the links wouldn't have it" {
   scene(() => {
     run = run_command("DOCUMENTS_URL={peer_address("documents")}?key=k packet")

@@ -11,7 +11,7 @@ import ./support/reports { exposed_in, listed_in, published_without_item_2, with
 import ./support/runs {
   press_ctrl_c_twice, publish, start_watching, start_with_straggler, withhold_item_2,
 }
-import ./support/services { Services }
+import ./support/services { Services, link }
 
 with scenarios
 with Peers = Services.new()
@@ -78,6 +78,26 @@ test "the watch goes on once the agenda is back" {
     Peers.classify("2", "confidential")
     wait(5s)
     expect_only_item_1_is_out()
+  })
+}
+
+test "one malformed entry stops any reclassification from being seen" {
+  answer = `{"items": [{"id": "1", "classification": "public"}, `
+    + `{"id": "2", "classification": "confidential"}, {"id": "3", "classification": null}]}`
+  scene(() => {
+    process = start_watching("--settle 2s --watch 10s")
+    Peers.inject("GET items", :answer(answer), times: 999)
+
+    expect process.wait_for_exit(1m) == 4 and removals_sent() == 0
+    expect process.stdout() == """
+      The minutes are published at {link("minutes.html")}
+      These files may be on the host, and aren't confirmed to be public:
+        {link("1_quotes.txt")} (item 1): the agenda can't be checked
+        {link("2_advice.txt")} (item 2): the agenda can't be checked
+        {link("minutes.html")} (items 1, 2): the agenda can't be checked
+      Run this again, or check the host by hand.
+
+      """
   })
 }
 

@@ -1,15 +1,15 @@
 // Withdrawing what another run adds during this one.
 import tasks
-import server/scenarios { Peers, becomes_true, run_command, start_command, wait }
+import server/scenarios { Peers, becomes_true, run_command, start_command, wait, write_file }
 import /src/main { scene }
 import ./support/hosted {
   expect_item_2_is_withheld, expect_only_item_1_is_out, put_file, removals_sent, sent_names, shows,
 }
 import ./support/mishaps { Gap, Health, set_health }
-import ./support/packets { Revision, quarry, revise_item_2 }
+import ./support/packets { Revision, quarry, revise_item_2, roads }
 import ./support/reports { general_warning, listed_in, published_without_item_2, withdrew_them }
 import ./support/runs { start_watching, supersede_long_watch, withhold_item_2 }
-import ./support/services { Services }
+import ./support/services { Services, link }
 
 with scenarios
 with Peers = Services.new()
@@ -88,6 +88,26 @@ test "a slow listing from before a reclassification doesn't end the search" {
     Peers.classify("2", "confidential")
     expect Peers.hosted.has("2_advice.txt") and watcher.wait_for_exit(5m) == 0
     expect Peers.names_in_the_end() == ["1_quotes.txt", "minutes.html"]
+  })
+}
+
+test "an old watch can't replace its minutes once another run has corrected an attachment" {
+  scene(() => {
+    first = start_watching("--settle 2s --watch 20s")
+    Peers.forget_calls()
+    write_file("packet/roads/quotes.txt", "new quotes")
+    expect run_command("packet --amend --settle 2s --watch 0s").exit_code == 0
+    expect sent_names() == ["1_quotes.txt", "minutes.html"]
+
+    Peers.classify("2", "confidential")
+    expect first.wait_for_exit(1m) == 1 and not first.stderr().contains("superseded")
+    expect first.stdout() == """
+      Publishing didn't finish: the link to roads/quotes.txt doesn't work: the host serves something other than what was sent
+      Withheld as confidential: item 2
+
+      """
+    expect Peers.names_in_the_end() == ["1_quotes.txt"]
+    expect Peers.hosted["1_quotes.txt"].body == "new quotes"
   })
 }
 

@@ -1,5 +1,7 @@
 // Publishing the minutes, and noticing when they go missing.
-import server/scenarios { Peers, becomes_true, peer_address, remove_file, run_command, wait }
+import server/scenarios {
+  Peers, becomes_true, peer_address, remove_file, run_command, start_command, wait,
+}
 import /src/main { scene }
 import ./support/hosted {
   AgendaItem, expect_item_2_is_withheld, expect_only_item_1_is_out, published_page,
@@ -20,6 +22,15 @@ test "the minutes link to every attachment" {
     for name in ["1_quotes.txt", "2_advice.txt"] {
       expect published_page().contains("href=\"{peer_address("documents")}/meetings/m1/{name}\"")
     }
+  })
+}
+
+test "the first minutes wait for the first poll after the settling time" {
+  scene(() => {
+    process = start_command("packet --settle 2s --poll 10s --watch 0s")
+    wait(9500ms)
+    expect Peers.count("PUT minutes.html") == 0
+    expect process.wait_for_exit(1s) == 0 and Peers.hosted.has("minutes.html")
   })
 }
 

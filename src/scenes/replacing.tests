@@ -5,7 +5,7 @@ import ./support/hosted { expect_only_item_1_is_out, published_page, shows }
 import ./support/mishaps { Health, Obstacle, set_health }
 import ./support/packets { quarry }
 import ./support/reports { listed_in }
-import ./support/runs { exit_after_watch, start_long_watch }
+import ./support/runs { exit_after_watch, start_long_watch, start_watching, withhold_item_2 }
 import ./support/services { Services, link, now }
 
 with scenarios
@@ -82,6 +82,25 @@ test "minutes that are withdrawn as the run ends aren't reported as published" {
     Peers.classify("1", "confidential")
     expect process.wait_for_exit(2m) == 1 and process.stdout().contains("as the run was ending")
     expect Peers.names_in_the_end().is_empty()
+  })
+}
+
+test "a reclassification that's seen while a follow-up is awaited gets no new minutes" {
+  scene(() => {
+    process = start_watching("--settle 10s --watch 4s")
+    published_at = now()
+    wait(500ms)
+    withhold_item_2(process)
+    wait(published_at + 7s - now())
+    Peers.classify("1", "confidential")
+
+    expect process.wait_for_exit(1m) == 1
+    expect process.stdout() == """
+      Publishing didn't finish: an item in the minutes became confidential as the run was ending
+      Withheld as confidential: items 1, 2
+
+      """
+    expect Peers.count("PUT minutes.html") == 2 and Peers.names_in_the_end().is_empty()
   })
 }
 

@@ -24,6 +24,7 @@ pub data Checked { found: Bool, delivered_at: Moment }
 // What the host does in place of handling a call normally.
 pub type Fault =
   | status(Int)           // does nothing, and responds with this
+  | answer(Text)          // does nothing, and responds with 200 and this body
   | busy(Duration)        // does nothing, and asks to be left alone for this long
   | lose_reply            // does the work, and hangs up
   | slow_reply(Duration)  // does the work, and responds after this long
@@ -136,6 +137,7 @@ pub Services is Peers {
     var response = match if is_refused { some(Fault.busy(1s)) } else { @next_fault(call) } {
       none => @handle(request)
       some(:status(status)) => FakeResponse { status }
+      some(:answer(body)) => FakeResponse { body }
       some(:busy(delay)) => FakeResponse {
         status: 429,
         headers: [("retry-after", "{delay.seconds()}")],
@@ -194,7 +196,7 @@ fn Services.accept(edit self, limit: Limit, time: Moment) -> Bool {
 }
 
 fn Services.next_fault(edit self, call: Str) -> Fault? {
-  (fault, times) = try @faults.get(call)
+  (fault, times) = copy (try @faults.get(call))
   if times == 0 { return none }
   @faults[call] = (fault, times - 1)
   fault
