@@ -7,31 +7,37 @@ import signal
 
 from harness import finish, new_packet, run_tests, services, start, wait_for_log, wait_for_polls, wait_until
 
+ITEMS = [str(item) for item in range(200)]
+LARGE_PACKET = {item: [f"{n}.pdf" for n in range(10)] for item in ITEMS}
+
+
+def classify_all(classification):
+    services.classifications = {item: classification for item in ITEMS}
+
 
 def test_large_packet_is_published_and_withdrawn():
-    items = [str(item) for item in range(200)]
-    see_also = {item: [f"{other}/0.pdf" for other in items if other != item] for item in items}
-    new_packet({item: [f"{n}.pdf" for n in range(10)] for item in items}, see_also)
+    see_also = {item: [f"{other}/0.pdf" for other in ITEMS if other != item] for item in ITEMS}
+    new_packet(LARGE_PACKET, see_also)
     os.truncate("packet/0/0.pdf", 500 << 20)
     finish(start(), 0)
     assert len(services.files) == 2001
 
     page = services.files["minutes.html"]["body"].decode()
     pointed_to = re.findall('See also: <a href="[^"]*/m1/([^"]*)"', page)
-    assert pointed_to == [path.replace("/", "_") for item in items for path in see_also[item]]
+    assert pointed_to == [path.replace("/", "_") for item in ITEMS for path in see_also[item]]
 
     output = finish(start(options=["--amend"]), 0)
     assert output.splitlines()[1:] == ["Unchanged attachments: 2000"], output
 
-    services.classifications = {item: "confidential" for item in services.classifications}
+    classify_all("confidential")
     finish(start(), 0)
     assert list(services.files) == ["minutes.html"] and services.files["minutes.html"]["items"] == []
 
 
 def test_large_packet_is_previewed_and_amended():
-    new_packet({str(item): ["new.pdf"] for item in range(200)})
-    sent = sorted(f"{item}_new.pdf" for item in range(200))
-    leftovers = sorted(f"{item}_{n}.pdf" for item in range(200) for n in range(10))
+    new_packet({item: ["new.pdf"] for item in ITEMS})
+    sent = sorted(f"{item}_new.pdf" for item in ITEMS)
+    leftovers = sorted(f"{item}_{name}" for item in ITEMS for name in LARGE_PACKET[item])
     for name in leftovers:
         services.files[name] = {"items": [name.split("_")[0]], "type": "", "hash": "", "body": b""}
 
@@ -46,7 +52,7 @@ def test_large_packet_is_previewed_and_amended():
 
 
 def test_large_packet_is_withdrawn_by_a_superseded_run():
-    new_packet({str(item): [f"{n}.pdf" for n in range(10)] for item in range(200)})
+    new_packet(LARGE_PACKET)
     with open("log", "w") as log:
         first = start(watch="5m", stderr=log)
 
@@ -58,7 +64,7 @@ def test_large_packet_is_withdrawn_by_a_superseded_run():
         wait_for_log("superseded")
 
         listed = services.listings
-        services.classifications = {item: "confidential" for item in services.classifications}
+        classify_all("confidential")
         wait_for_log("Withdrew", 2001)
 
         # A signal that came before the follow-up would make the exit code 4.
@@ -72,7 +78,7 @@ def test_large_packet_is_withdrawn_by_a_superseded_run():
 
 
 def test_large_packet_is_withdrawn_each_time_that_it_is_confidential():
-    new_packet({str(item): [f"{n}.pdf" for n in range(10)] for item in range(200)})
+    new_packet(LARGE_PACKET)
     with open("log", "w") as log:
         process = start(watch="5m", stderr=log)
 
@@ -81,10 +87,10 @@ def test_large_packet_is_withdrawn_each_time_that_it_is_confidential():
         published = services.files.copy()
         for _ in range(2):
             services.files.update(published)
-            services.classifications = {item: "confidential" for item in services.classifications}
+            classify_all("confidential")
             wait_until(lambda: [file["items"] for file in services.files.copy().values()] == [[]])
 
-            services.classifications = {item: "public" for item in services.classifications}
+            classify_all("public")
             wait_for_polls()
     finally:
         process.kill()
@@ -92,10 +98,10 @@ def test_large_packet_is_withdrawn_each_time_that_it_is_confidential():
 
 
 def test_large_packet_is_withdrawn_with_no_listing():
-    new_packet({str(item): [f"{n}.pdf" for n in range(10)] for item in range(200)})
+    new_packet(LARGE_PACKET)
     finish(start(), 0)
 
-    services.classifications = {item: "confidential" for item in services.classifications}
+    classify_all("confidential")
     services.refuses_listings = True
     with open("log", "w") as log:
         process = start(stderr=log)
