@@ -51,11 +51,11 @@ claim never uses Ledger.confirm_own_minutes except [publishing.publish_edition]
 claim never uses Ledger.confirm_own_attachment except [uploads.replace_other_items_copy]
 
 // No task can see whose minutes are served and drop it, and nothing else supersedes a run.
-claim never uses host.DocumentHost.served_minutes except [succession.check_minutes]
-claim never uses Ledger.note_served except [succession.check_minutes]
+claim never uses host.DocumentHost.served_minutes except [succession.try_check]
+claim never uses Ledger.note_served except [succession.try_check]
 
 // Only a check that finds the minutes makes up for one that didn't.
-claim never uses Ledger.note_found except [succession.check_minutes, publishing.check_own_minutes]
+claim never uses Ledger.note_found except [succession.try_check, publishing.check_own_minutes]
 
 // Only a listing says what earlier runs left.
 claim never uses Ledger.note_listing except [survey.try_listing, survey.list_without_settling]

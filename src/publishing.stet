@@ -9,7 +9,7 @@ import ./packet { Attachment }
 import ./progress { say }
 import ./succession
 import ./survey
-import ./withdrawing
+import ./waiting
 
 pub const told_to_stop = "it was told to stop"
 
@@ -126,18 +126,18 @@ fn wait_for_survey(job: Job) {
   if Ledger.survey() is not :incomplete(_) { return }
 
   say("Waiting for the host to settle before publishing the minutes.")
-  _ = withdrawing.wait_until(job, () => Ledger.survey() is not :incomplete(_))
+  _ = waiting.wait_until(job, () => Ledger.survey() is not :incomplete(_))
   if Ledger.survey() is :incomplete(reason) { fail Trouble { reason } }
 }
 
 // Every edition has the same address. So a new one waits until those that have to be withdrawn are
 // gone for good, and no removal of theirs is still on its way.
 fn wait_for_older_minutes(job: Job) {
-  if not withdrawing.wait_until(job, () => not Ledger.is_exposed(host.minutes_name)) {
+  if not waiting.wait_until(job, () => not Ledger.is_exposed(host.minutes_name)) {
     fail Trouble { reason: "the earlier minutes aren't confirmed to be withdrawn" }
   }
 
-  withdrawing.wait_for_late_removals(host.minutes_name)
+  waiting.wait_for_late_removals(host.minutes_name)
 }
 
 // Each attempt makes every check again. The agenda comes last, so that its answer is the freshest.
@@ -181,7 +181,7 @@ fn try_publish(job: Job, edition: Edition, stored: Map<Text, Digest>) -> Digest 
   page = page_of(edition, job.host)
   Ledger.note_sending(host.digest_of(page))
   check_links(job, edition.links(), stored)
-  _ = succession.check_minutes(job)
+  succession.check_minutes(job)
   job.require_public(items)
   if not Ledger.may_send_minutes() {
     fail Trouble { reason: "other minutes replaced this run's", is_lasting: true }

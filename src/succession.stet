@@ -23,19 +23,12 @@ fn Checks.ended(self) -> Int { @count }
 
 const check_ended = tasks.Notify.new()
 
-// Runs until it's canceled. It has a task of its own, so a slow host can't delay a look at the
-// agenda.
-pub fn watch_minutes(job: Job) {
-  var pause = 0s
-  while tasks.sleep(max(job.poll, pause)) is :woke { pause = check_minutes(job) }
-}
-
 // Tasks that ask at the same time get one check between them. With one each, they could use up all
 // the calls that the host allows.
 pub fn share_check(job: Job) {
   known = SharedChecks.ended()
   if SharedChecks.begin() {
-    _ = check_minutes(job)
+    check_minutes(job)
     SharedChecks.end()
     check_ended.wake_all()
   } else {
@@ -43,9 +36,13 @@ pub fn share_check(job: Job) {
   }
 }
 
-// Until the run's own minutes have been out, any others are an earlier run's. Returns how long the
-// host has asked to be left alone.
-pub fn check_minutes(job: Job) -> Duration {
+// A check that fails holds nothing back, so the caller goes by what the ledger already had.
+pub fn check_minutes(job: Job) {
+  try_check(job) catch _ {}
+}
+
+// Until the run's own minutes have been out, any others are an earlier run's.
+pub fn try_check(job: Job) {
   claim after DocumentHost.served_minutes(_) returned some(digest) {
     Ledger.note_served(digest: digest) called
   }
@@ -67,24 +64,21 @@ pub fn check_minutes(job: Job) -> Duration {
       and after now returned _ { DocumentHost.served_minutes returned _ }
   }
 
-  if not Ledger.has_published() { return 0s }
+  if not Ledger.has_published() { return }
 
   began_at = now()
-  served = job.host.served_minutes() catch trouble { return trouble.retry_after }
-  digest = served else {
+  digest = job.host.served_minutes() else {
     Ledger.note_missing(began_at)
-    return 0s
+    return
   }
 
   Ledger.note_found(began_at)
   was_superseded = Ledger.is_superseded()
   Ledger.note_served(digest, began_at)
-  if not Ledger.is_superseded() { return 0s }
+  if not Ledger.is_superseded() { return }
 
   ledger.changed.wake_all()
   if not was_superseded {
     say("This run is superseded: other minutes replaced its own, so it won't send any again.")
   }
-
-  0s
 }

@@ -6,7 +6,7 @@ import ./job { Job, is_recorded, retrying }
 import ./ledger { HostedFile, Ledger }
 import ./packet { Attachment }
 import ./progress { say }
-import ./withdrawing
+import ./waiting
 
 // What has become of the attachments. It's kept apart from the results, so that the report has it
 // even if the uploading fails or is stopped.
@@ -109,11 +109,11 @@ fn replace_other_items_copy(job: Job, file: Attachment) -> Digest {
   }
 
   name = file.hosted_name()
-  is_clear = withdrawing.wait_until(
+  is_clear = waiting.wait_until(
     job,
     () => Ledger.survey() is not :incomplete(_) and not Ledger.is_exposed(name),
   )
-  withdrawing.wait_for_late_removals(name)
+  waiting.wait_for_late_removals(name)
   digest = upload(job, file)
 
   // If the link doesn't work, the check before the minutes says so.

@@ -1,8 +1,7 @@
-// Watches the agenda, and takes whatever is confidential off the host. In an amending run, it takes
-// the leftovers off too.
+// Takes whatever is confidential off the host. In an amending run, it takes the leftovers off too.
 import tasks
 import ./deletions { Deletions }
-import ./host { DocumentHost, Trouble }
+import ./host { DocumentHost }
 import ./job { Job, now }
 import ./ledger { Ledger }
 import ./pacing { Lane }
@@ -12,28 +11,11 @@ import ./succession
 // Each lane has this many slots of its own, so it never waits behind uploads or another lane.
 const max_removals = 8
 
-// How much longer than the settling time to wait for a removal to be confirmed.
-const removal_patience = 30s
-
 // How long a removal of the minutes waits to hear whose they are.
 const check_patience = 1s
 
 // After this many refusals in a row it doesn't ask, since that may use up the only call it gets.
 const max_checked_refusals = 2
-
-// Runs until it's canceled.
-pub fn watch_agenda(job: Job) {
-  var was_reachable = true
-  while tasks.sleep(job.poll) is :woke {
-    _ = job.check_agenda() catch trouble {
-      if was_reachable and not tasks.is_canceled() { say("Warning: {trouble.reason}.") }
-      was_reachable = false
-      continue
-    }
-
-    was_reachable = true
-  }
-}
 
 // Runs until it's canceled. The minutes have rounds of their own, since they lead readers to the
 // rest, and their replacement waits for them.
@@ -149,7 +131,7 @@ fn remove_file(job: Job, lane: Lane, name: Str, may_check: Bool) -> Attempt? {
 
     // Such minutes themselves go by the listing.
     if lane is :minutes and may_check and not Ledger.are_own_minutes_gone() {
-      _ = tasks.limit_waits(check_patience, () => succession.check_minutes(job))
+      tasks.limit_waits(check_patience, () => succession.check_minutes(job))
     }
   }
 
@@ -221,39 +203,4 @@ fn delete(job: Job, name: Str) {
 
   Ledger.expect_late_removal(name, began_at)
   Deletions.note(name, began_at)
-}
-
-// Waits until no removal that's on its way could take down a new file of this name.
-pub fn wait_for_late_removals(name: Str) {
-  quiet_at = Ledger.removals_settle_at(name)
-  time = Clock.monotonic()
-  if time < quiet_at and tasks.sleep(quiet_at - time) is not :woke {
-    fail Trouble { reason: "it was interrupted" }
-  }
-}
-
-// Waits until `is_done`, for as long as the withdrawals are getting somewhere. Returns false if it
-// gave up or was canceled.
-pub fn wait_until(job: Job, is_done: nonblocking fn() -> Bool) -> Bool {
-  wait_while_moving(job, () => Ledger.exposed(), is_done)
-}
-
-// The same, for as long as the files that `pending` names keep changing, or more are deleted. A
-// busy host may take many DELETEs before it confirms any.
-pub fn wait_while_moving(
-  job: Job,
-  pending: nonblocking fn() -> List<Text>,
-  is_done: nonblocking fn() -> Bool,
-) -> Bool {
-  patience = job.settle + job.poll + removal_patience
-  while not is_done() {
-    before = (pending(), Deletions.count())
-    has_moved = ledger.changed.wait_until(
-      patience,
-      () => is_done() or (pending(), Deletions.count()) != before,
-    )
-    if not has_moved { return false }
-  }
-
-  true
 }

@@ -9,9 +9,10 @@ import ./ledger { Ledger }
 import ./progress { say }
 import ./publishing
 import ./report { Changes, Concern, Report }
-import ./succession
 import ./survey
 import ./uploads { Tally }
+import ./waiting
+import ./watching
 import ./withdrawing
 
 pub fn run(job: Job, signals: SignalQueue) -> Report {
@@ -96,8 +97,8 @@ fn wait_for_abort(job: Job, signals: SignalQueue, was_stopped: Bool) {
 // Runs until it's canceled.
 fn guard(job: Job) {
   _ = tasks.all(
-    () => withdrawing.watch_agenda(job),
-    () => succession.watch_minutes(job),
+    () => watching.watch_agenda(job),
+    () => watching.watch_minutes(job),
     () => withdrawing.remove_exposed_files(job),
     () => withdrawing.remove_leftovers(job),
     () => survey.find_other_runs_files(job),
@@ -118,7 +119,7 @@ fn wind_down(job: Job) -> Answer? {
   var answer = look_at_agenda(job)
   while awaits_follow_up() or not is_wound_down() {
     survey.wait_for_follow_ups(job)
-    gave_up = not withdrawing.wait_while_moving(job, files_to_remove, is_wound_down)
+    gave_up = not waiting.wait_while_moving(job, files_to_remove, is_wound_down)
 
     // The earlier answer is stale, and the agenda may have gone down during the wait.
     known = Ledger.reclassifications()
