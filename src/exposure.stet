@@ -3,6 +3,7 @@ import ./host { DocumentHost }
 import ./job { Job }
 import ./ledger { Ledger, Records }
 import ./progress { say }
+import ./removals { Removals }
 import ./report { Concern }
 
 pub fn name_exposed_files(job: Job) {
@@ -51,7 +52,7 @@ pub fn exposures(
     Concern {
       link: job.host.link(name),
       items: file.items.filter(item => records.is_confidential(item)),
-      reason: file.problem else reason,
+      reason: Removals.problem(name) else reason,
     }
   })
 

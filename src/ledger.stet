@@ -20,9 +20,6 @@ pub shared port Ledger = Records {
   confirm_removal,
   confirm_own_minutes,
   confirm_own_attachment,
-  note_problem,
-  expect_late_removal,
-  removals_settle_at,
   may_be_hosted,
   earlier_calls_settle_at,
   has_listing,
@@ -73,7 +70,6 @@ pub shared port Ledger = Records {
 pub data HostedFile {
   items: List<Text>,            // every item that a version of it discloses
   settles_at: MonotonicTime,    // no upload of it can land after this
-  problem: Text? = none,        // why a removal last failed
   is_mislabeled: Bool = false,  // it was listed without the item that attaches it
 }
 
@@ -146,7 +142,6 @@ pub type Records {
   seen: Reclassifications = Reclassifications {},
   repeats: Set<Text> = Set(),  // confidential again, with no listing yet of what was put back
   hosted: Map<Text, HostedFile> = Map(),
-  late_removals: Map<Text, MonotonicTime> = Map(),
   surveyed: Survey = survey_under_way,
   follow_ups: FollowUps = FollowUps {},
   minutes: Authorship = Authorship {},
@@ -384,25 +379,6 @@ pub fn Records.confirm_own_attachment(edit self, name: Str, item: Str) {
 
   edit file = @hosted.get(name) else return
   file.items = file.items.filter(id => id == item or @withheld.has(id))
-}
-
-// Returns true if that's news.
-pub fn Records.note_problem(edit self, name: Str, problem: Str) -> Bool {
-  claim forgets_nothing(old @hosted, @hosted)
-
-  edit file = @hosted.get(name) else return false
-  replace(edit file.problem, problem) != problem
-}
-
-// A removal could take down a newer file of the same name, until `settles_at`.
-pub fn Records.expect_late_removal(edit self, name: Str, settles_at: MonotonicTime) {
-  claim identical(self, Records { ..old self, late_removals: @late_removals })
-
-  @late_removals[name] = max(@removals_settle_at(name), settles_at)
-}
-
-pub fn Records.removals_settle_at(self, name: Str) -> MonotonicTime {
-  @late_removals.get(name) else MonotonicTime.distant_past()
 }
 
 pub fn Records.may_be_hosted(self, name: Str) -> Bool { @hosted.has(name) }
@@ -693,14 +669,15 @@ pub fn Records.note_minutes_gone(edit self) {
   @minutes.withdrew_others = @is_superseded()
 }
 
-// It's none unless the run is superseded.
-pub fn Records.other_minutes(self) -> OtherMinutes? {
+// It's none unless the run is superseded. None of its DELETEs of the minutes can act after
+// `deletes_settle_at`.
+pub fn Records.other_minutes(self, deletes_settle_at: MonotonicTime) -> OtherMinutes? {
   claim (result is not none) == @is_superseded()
 
   seen_at = try @minutes.others_seen_at
   if @minutes.withdrew_others { return :withdrawn }
 
-  calls_settle_at = max(@minutes.own_settle_at, @removals_settle_at(host.minutes_name))
+  calls_settle_at = max(@minutes.own_settle_at, deletes_settle_at)
   if calls_settle_at < seen_at { :left_alone } else { :in_doubt }
 }
 

@@ -10,7 +10,6 @@ import io
 import sockets
 import system
 import ./agenda
-import ./deletions { Deletions }
 import ./host
 import ./job { Job }
 import ./ledger { Ledger }
@@ -18,6 +17,7 @@ import ./packet
 import ./preview
 import ./progress
 import ./publishing
+import ./removals { Removals }
 import ./succession
 import ./survey
 import ./uploads
@@ -43,7 +43,7 @@ claim never uses withdrawing.delete except [withdrawing.try_remove]
 claim never uses withdrawing.try_remove except [withdrawing.remove_file]
 
 // A file leaves the ledger only by way of a removal that's checked.
-claim never uses Deletions.note except [withdrawing.delete]
+claim never uses Removals.note_delete except [withdrawing.delete]
 claim never uses Ledger.confirm_removal except [withdrawing.try_remove]
 
 // A file loses an item only by way of a replacement that's checked.

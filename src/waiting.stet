@@ -1,16 +1,16 @@
 // The waits for removals, by the tasks that upload, publish and end the run.
 import tasks
-import ./deletions { Deletions }
 import ./host { Trouble }
 import ./job { Job }
 import ./ledger { Ledger }
+import ./removals { Removals }
 
 // How much longer than the settling time to wait for a removal to be confirmed.
 const removal_patience = 30s
 
 // Waits until no removal that's on its way could take down a new file of this name.
 pub fn wait_for_late_removals(name: Str) {
-  quiet_at = Ledger.removals_settle_at(name)
+  quiet_at = Removals.settles_at(name)
   time = Clock.monotonic()
   if time < quiet_at and tasks.sleep(quiet_at - time) is not :woke {
     fail Trouble { reason: "it was interrupted" }
@@ -32,10 +32,10 @@ pub fn wait_while_moving(
 ) -> Bool {
   patience = job.settle + job.poll + removal_patience
   while not is_done() {
-    before = (pending(), Deletions.count())
+    before = (pending(), Removals.unconfirmed_count())
     has_moved = ledger.changed.wait_until(
       patience,
-      () => is_done() or (pending(), Deletions.count()) != before,
+      () => is_done() or (pending(), Removals.unconfirmed_count()) != before,
     )
     if not has_moved { return false }
   }

@@ -1,11 +1,11 @@
 // Takes whatever is confidential off the host. In an amending run, it takes the leftovers off too.
 import tasks
-import ./deletions { Deletions }
 import ./host { DocumentHost }
 import ./job { Job, now }
 import ./ledger { Ledger }
 import ./pacing { Lane }
 import ./progress { say }
+import ./removals { Removals }
 import ./succession
 
 // Each lane has this many slots of its own, so it never waits behind uploads or another lane.
@@ -83,7 +83,7 @@ fn remove_in_rounds(job: Job, lane: Lane) {
     if attempts.any(attempt => attempt.was_refused) {
       // The refusals have been waited out. What's certainly still public gets the next calls.
       refused_rounds += 1
-      names.sort_by(name => Deletions.began_at(name) is not none)
+      names.sort_by(name => Removals.deleted_at(name) is not none)
     } else {
       refused_rounds = 0
       wait_for_another_file(lane, names, job.poll)
@@ -138,7 +138,9 @@ fn remove_file(job: Job, lane: Lane, name: Str, may_check: Bool) -> Attempt? {
   if not is_due(lane, name) { return none }
 
   try_remove(job, name) catch trouble {
-    if not tasks.is_canceled() and Ledger.note_problem(name, trouble.reason) {
+    // Another lane may have confirmed the removal meanwhile.
+    is_relevant = not tasks.is_canceled() and Ledger.may_be_hosted(name)
+    if is_relevant and Removals.note_problem(name, trouble.reason) {
       say("Warning: can't confirm the removal of {name}: {trouble.reason}.")
     }
 
@@ -152,8 +154,8 @@ fn remove_file(job: Job, lane: Lane, name: Str, may_check: Bool) -> Attempt? {
 fn try_remove(job: Job, name: Str) {
   claim before Ledger.confirm_removal(confirmed, dated) {
     confirmed == name
-      and last Deletions.began_at(name) returned some(dated)
-      and after Deletions.began_at(_) returned _ { DocumentHost.check_gone(name: name) returned _ }
+      and last Removals.deleted_at(name) returned some(dated)
+      and after Removals.deleted_at(_) returned _ { DocumentHost.check_gone(name: name) returned _ }
   }
 
   claim before DocumentHost.remove(_, removed) { removed == name }
@@ -161,10 +163,10 @@ fn try_remove(job: Job, name: Str) {
   known = Ledger.reclassifications()
   if not needs_only_check(name) { delete(job, name) }
 
-  began_at = Deletions.began_at(name) else panic("its DELETE has been noted")
+  began_at = Removals.deleted_at(name) else panic("its DELETE has been noted")
   checked_at = now()
   job.host.check_gone(name) catch trouble {
-    Deletions.note_failed_check(name, trouble.is_busy())
+    Removals.note_failed_check(name, trouble.is_busy())
     fail trouble
   }
 
@@ -176,19 +178,22 @@ fn try_remove(job: Job, name: Str) {
 
   verb = if Ledger.is_exposed(name) { "Withdrew" } else { "Removed" }
   if Ledger.confirm_removal(name, began_at) {
-    Deletions.forget(name)
+    Removals.finish(name)
     say("{verb} {name}.")
   }
 }
 
-// A DELETE that an upload could have landed behind has to be repeated, however busy the host is.
+// A busy host's few calls mustn't be spent on deleting a file again. But a DELETE that an upload
+// could have landed behind has to be repeated, however busy the host is.
 fn needs_only_check(name: Str) -> Bool {
-  Deletions.put_off(name) is some(began_at) and Ledger.has_settled_by(name, began_at)
+  Removals.is_check_refused(name)
+    and Removals.deleted_at(name) is some(began_at)
+    and Ledger.has_settled_by(name, began_at)
 }
 
 fn delete(job: Job, name: Str) {
   // An upload can land while the DELETE is on its way back, so it's dated from before it was sent.
-  claim before Deletions.note(deleted, dated) {
+  claim before Removals.note_delete(deleted, dated) {
     deleted == name
       and last now returned dated
       and after now returned _ { DocumentHost.remove(name: name) returned _ }
@@ -196,11 +201,10 @@ fn delete(job: Job, name: Str) {
 
   began_at = now()
   job.host.remove(name) catch trouble {
-    if trouble.may_take_effect { Ledger.expect_late_removal(name, now() + job.settle) }
+    if trouble.may_take_effect { Removals.note_unanswered_delete(name, now() + job.settle) }
 
     fail trouble
   }
 
-  Ledger.expect_late_removal(name, began_at)
-  Deletions.note(name, began_at)
+  Removals.note_delete(name, began_at)
 }

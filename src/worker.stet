@@ -8,6 +8,7 @@ import ./job { Job }
 import ./ledger { Ledger }
 import ./progress { say }
 import ./publishing
+import ./removals { Removals }
 import ./report { Changes, Concern, Report }
 import ./survey
 import ./uploads { Tally }
@@ -165,7 +166,9 @@ fn changes_made() -> Changes {
 // The minutes may have been withdrawn while the run was winding down.
 fn state_of_minutes(job: Job, problem: Text?) -> report.Minutes {
   link = job.host.link(host.minutes_name)
-  if Ledger.other_minutes() is some(other) { return :superseded(link, other) }
+  if Ledger.other_minutes(Removals.settles_at(host.minutes_name)) is some(other) {
+    return :superseded(link, other)
+  }
 
   may_be_up = Ledger.may_be_hosted(host.minutes_name) and not Ledger.is_exposed(host.minutes_name)
   if may_be_up and problem is none {
@@ -205,7 +208,7 @@ fn leftovers_besides(job: Job, named: [Concern]) -> List<Concern> {
       Concern {
         link: job.host.link(name),
         items: file.items,
-        reason: file.problem else "left by an earlier run",
+        reason: Removals.problem(name) else "left by an earlier run",
       }
     })
     .filter(concern => not links.has(concern.link))
