@@ -124,7 +124,7 @@ pub fn retrying<T>(is_urgent: Bool = false, attempt: fn() -> T fails Trouble) ->
   loop {
     return attempt() catch trouble {
       if trouble.is_busy() and (is_urgent or retries.retries_left == 1) {
-        pacing.reserve(:minutes, max(trouble.retry_after, longest_backoff))
+        pacing.reserve(:high, max(trouble.retry_after, longest_backoff))
       }
 
       if not trouble.is_lasting and retries.wait(trouble.retry_after) { continue }

@@ -10,6 +10,7 @@ import io
 import sockets
 import system
 import ./agenda
+import ./deleting
 import ./host
 import ./job { Job }
 import ./ledger { Ledger }
@@ -38,13 +39,13 @@ claim never uses publishing.try_publish except [publishing.publish]
 claim never uses agenda.Agenda.ask except [Job.check_agenda]
 
 // Nothing is removed behind the ledger's back.
-claim never uses host.DocumentHost.remove except [withdrawing.delete]
-claim never uses withdrawing.delete except [withdrawing.try_remove]
-claim never uses withdrawing.try_remove except [withdrawing.remove_file]
+claim never uses host.DocumentHost.remove except [deleting.delete]
+claim never uses deleting.delete except [deleting.try_remove]
+claim never uses deleting.try_remove except [withdrawing.Round.remove_file]
 
 // A file leaves the ledger only by way of a removal that's checked.
-claim never uses Removals.note_delete except [withdrawing.delete]
-claim never uses Ledger.confirm_removal except [withdrawing.try_remove]
+claim never uses Removals.note_delete except [deleting.delete]
+claim never uses Ledger.confirm_removal except [deleting.try_remove]
 
 // A file loses an item only by way of a replacement that's checked.
 claim never uses Ledger.confirm_own_minutes except [publishing.publish_edition]

@@ -3,8 +3,11 @@
 // here unless it has been refused.
 import tasks
 
-// The most urgent comes first. What the minutes wait for, such as a listing, goes with them.
-pub type Lane = minutes | attachments | leftovers
+// The most urgent comes first.
+pub type Priority =
+  | high    // the minutes and their removal, a listing, and the last attempt at any other call
+  | medium  // the withdrawal of attachments
+  | low     // the removal of leftovers
 
 // How long the host is kept free once a refused call is due again.
 const turn = 1s
@@ -15,29 +18,29 @@ const longest_deferral = 5s
 shared port Turns = Reservations { reserve, taken_until }
 default Turns = Reservations {}
 
-type Reservations { ends: Map<Lane, MonotonicTime> = Map() }
+type Reservations { ends: Map<Priority, MonotonicTime> = Map() }
 
-fn Reservations.reserve(edit self, lane: Lane, until: MonotonicTime) {
-  @ends[lane] = max(@ends.get(lane) else until, until)
+fn Reservations.reserve(edit self, priority: Priority, until: MonotonicTime) {
+  @ends[priority] = max(@ends.get(priority) else until, until)
 }
 
-// When the turns of the lanes ahead of this one are over.
-fn Reservations.taken_until(self, lane: Lane) -> MonotonicTime {
-  ahead = Lane.all.filter(other => Int(other) < Int(lane))
+// When the turns of the more urgent calls are over.
+fn Reservations.taken_until(self, priority: Priority) -> MonotonicTime {
+  ahead = Priority.all.filter(other => Int(other) < Int(priority))
   ahead.filter_map(other => @ends.get(other)).max() else MonotonicTime.distant_past()
 }
 
 // Takes note that a refused call will be repeated after `pause`.
-pub fn reserve(lane: Lane, pause: Duration) {
-  Turns.reserve(lane, Clock.monotonic() + pause + turn)
+pub fn reserve(priority: Priority, pause: Duration) {
+  Turns.reserve(priority, Clock.monotonic() + pause + turn)
 }
 
-// Waits out a refusal, and then the turns of the more urgent lanes.
-pub fn wait_for_turn(lane: Lane, pause: Duration) {
-  reserve(lane, pause)
+// Waits out a refusal, and then the turns of the more urgent calls.
+pub fn wait_for_turn(priority: Priority, pause: Duration) {
+  reserve(priority, pause)
   latest = Clock.monotonic() + pause + longest_deferral
   var left = pause
   while left > 0s and tasks.sleep(left) is :woke {
-    left = min(Turns.taken_until(lane), latest) - Clock.monotonic()
+    left = min(Turns.taken_until(priority), latest) - Clock.monotonic()
   }
 }

@@ -115,7 +115,7 @@ fn try_listing(job: Job) -> Duration {
 
     if not trouble.is_busy() { return next_pause(job, asked_at) }
 
-    pacing.reserve(:minutes, trouble.retry_after)
+    pacing.reserve(:high, trouble.retry_after)
     return trouble.retry_after
   }
 
