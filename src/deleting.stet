@@ -3,6 +3,7 @@ import tasks
 import ./host { DocumentHost, Trouble }
 import ./job { Job, now }
 import ./ledger { Ledger }
+import ./presence { Presence }
 import ./progress { say }
 import ./removals { Removals }
 
@@ -26,7 +27,7 @@ pub fn try_remove(job: Job, name: Str) {
   }
 
   if name == host.minutes_name {
-    Ledger.note_missing(checked_at)
+    Presence.note_missing(checked_at)
     Ledger.note_minutes_gone()
     Ledger.account_for_minutes(count_before)
   }

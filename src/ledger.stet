@@ -40,9 +40,6 @@ pub shared port Ledger = Records {
   note_sending,
   note_sent,
   note_served,
-  note_found,
-  note_missing,
-  are_minutes_missing,
   note_minutes_gone,
   record_other_minutes,
   account_for_minutes,
@@ -99,10 +96,6 @@ type Authorship {
   own_settle_at: MonotonicTime = MonotonicTime.distant_past(),  // none of its own can land later
   others_seen_at: MonotonicTime? = none,  // when the latest check that found others began
   withdrew_others: Bool = false,
-
-  // When the latest check began that found any minutes, and the latest that found none.
-  found_at: MonotonicTime = MonotonicTime.distant_past(),
-  missed_at: MonotonicTime = MonotonicTime.distant_past(),
 
   // The confidential items that another run's minutes could show, until a listing says.
   unlisted: Set<Text> = Set(),
@@ -554,23 +547,6 @@ pub fn Records.note_sent(edit self, settles_at: MonotonicTime) {
   claim identical(self, Records { ..old self, minutes: @minutes })
 
   @minutes.own_settle_at = max(@minutes.own_settle_at, settles_at)
-}
-
-// A slow reply can arrive after a later check's, so checks are put in order by when they began.
-pub fn Records.are_minutes_missing(self) -> Bool { @minutes.missed_at > @minutes.found_at }
-
-pub fn Records.note_found(edit self, began_at: MonotonicTime) {
-  claim @are_minutes_missing()
-    == ((old self).are_minutes_missing() and began_at < old @minutes.missed_at)
-
-  @minutes.found_at = max(@minutes.found_at, began_at)
-}
-
-pub fn Records.note_missing(edit self, began_at: MonotonicTime) {
-  claim @are_minutes_missing()
-    == ((old self).are_minutes_missing() or began_at > old @minutes.found_at)
-
-  @minutes.missed_at = max(@minutes.missed_at, began_at)
 }
 
 // Takes note of the minutes that were found by a check that began at `began_at`.

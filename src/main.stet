@@ -15,6 +15,7 @@ import ./host
 import ./job { Job }
 import ./ledger { Ledger }
 import ./packet
+import ./presence { Presence }
 import ./preview
 import ./progress
 import ./publishing
@@ -56,7 +57,7 @@ claim never uses host.DocumentHost.served_minutes except [succession.try_check]
 claim never uses Ledger.note_served except [succession.try_check]
 
 // Only a check that finds the minutes makes up for one that didn't.
-claim never uses Ledger.note_found except [succession.try_check, publishing.check_own_minutes]
+claim never uses Presence.note_found except [succession.try_check, publishing.check_own_minutes]
 
 // Only a listing says what earlier runs left.
 claim never uses Ledger.note_listing except [survey.try_listing, survey.list_without_settling]

@@ -6,6 +6,7 @@ import ./job { Job, is_recorded, now, retrying }
 import ./ledger { Ledger, News }
 import ./minutes { Edition }
 import ./packet { Attachment }
+import ./presence { Presence }
 import ./progress { say }
 import ./succession
 import ./survey
@@ -111,14 +112,14 @@ fn check_own_minutes(job: Job, digest: Digest) {
     DocumentHost.check_link(name: host.minutes_name, digest: digest) returned _
   }
 
-  claim before Ledger.note_found(dated) {
+  claim before Presence.note_found(dated) {
     last now returned dated
       and after now returned _ { DocumentHost.check_link(name: host.minutes_name) returned _ }
   }
 
   began_at = now()
   job.host.check_link(host.minutes_name, digest)
-  Ledger.note_found(began_at)
+  Presence.note_found(began_at)
 }
 
 // Until then, a call from an earlier run could overwrite the minutes, or break one of their links.

@@ -4,6 +4,7 @@ import tasks
 import ./host { DocumentHost }
 import ./job { Job, now }
 import ./ledger { Ledger }
+import ./presence { Presence }
 import ./progress { say }
 
 shared port SharedChecks = Checks { begin, end, ended }
@@ -47,10 +48,10 @@ pub fn try_check(job: Job) {
     Ledger.note_served(digest: digest) called
   }
 
-  claim after DocumentHost.served_minutes(_) returned none { Ledger.note_missing called }
-  claim before Ledger.note_missing(dated) { last now returned dated }
+  claim after DocumentHost.served_minutes(_) returned none { Presence.note_missing called }
+  claim before Presence.note_missing(dated) { last now returned dated }
 
-  claim before Ledger.note_found(dated) {
+  claim before Presence.note_found(dated) {
     last DocumentHost.served_minutes returned some(_)
       and last now returned dated
       and after now returned _ { DocumentHost.served_minutes returned _ }
@@ -68,11 +69,11 @@ pub fn try_check(job: Job) {
 
   began_at = now()
   digest = job.host.served_minutes() else {
-    Ledger.note_missing(began_at)
+    Presence.note_missing(began_at)
     return
   }
 
-  Ledger.note_found(began_at)
+  Presence.note_found(began_at)
   was_superseded = Ledger.is_superseded()
   Ledger.note_served(digest, began_at)
   if not Ledger.is_superseded() { return }

@@ -6,6 +6,7 @@ import ./exposure { exposures, lists_exposed, name_exposed_files }
 import ./host
 import ./job { Job }
 import ./ledger { Ledger }
+import ./presence { Presence }
 import ./progress { say }
 import ./publishing
 import ./removals { Removals }
@@ -22,7 +23,7 @@ pub fn run(job: Job, signals: SignalQueue) -> Report {
   claim last Ledger.other_minutes returned other
     and (other is not none) == (result.minutes is :superseded(_, _))
 
-  claim if result.minutes is :published(_) { last Ledger.are_minutes_missing returned false }
+  claim if result.minutes is :published(_) { last Presence.are_minutes_missing returned false }
 
   claim if result.survey_problem is none { last Ledger.follow_up_problem returned none }
 
@@ -172,7 +173,7 @@ fn state_of_minutes(job: Job, problem: Text?) -> report.Minutes {
 
   may_be_up = Ledger.may_be_hosted(host.minutes_name) and not Ledger.is_exposed(host.minutes_name)
   if may_be_up and problem is none {
-    return if Ledger.are_minutes_missing() { :missing(link) } else { :published(link) }
+    return if Presence.are_minutes_missing() { :missing(link) } else { :published(link) }
   }
 
   reason = problem else "an item in the minutes became confidential as the run was ending"
