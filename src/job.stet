@@ -29,14 +29,16 @@ pub fn Job.check_agenda(self) -> Answer {
   claim if succeeds { last Agenda.ask returned fresh and fresh == result }
   claim after Agenda.ask(_) returned answer { withhold_confidential(answer) returned _ }
   claim after Agenda.ask(_) returned answer { Ledger.note_public(items: answer.public()) called }
-  claim before Ledger.note_public(_, known) { last Ledger.reclassifications returned known }
+  claim before Ledger.note_public(_, count_before) {
+    last Ledger.reclassifications returned count_before
+  }
 
-  known = Ledger.reclassifications()
+  count_before = Ledger.reclassifications()
   answer = @agenda.ask() catch e {
     fail Trouble { reason: "the agenda can't be checked: {e.operator_message()}" }
   }
 
-  Ledger.note_public(answer.public(), known)
+  Ledger.note_public(answer.public(), count_before)
   withhold_confidential(answer)
   answer
 }

@@ -1,6 +1,8 @@
 // What the run knows: which items are confidential, and which files may be on the host.
 import tasks
 import ./host { Digest, ListedFile }
+import ./ledger/authorship { Authorship, OtherMinutes }
+import ./ledger/classifications { Classifications }
 import ./packet { Item }
 
 // Woken when an item becomes confidential, when the run publishes, is superseded or is told to
@@ -12,7 +14,7 @@ pub shared port Ledger = Records {
   note_public,
   reclassifications,
   confidential,
-  confidential_count,
+  has_confidential,
   is_confidential,
   record_file,
   record_listed_file,
@@ -36,7 +38,6 @@ pub shared port Ledger = Records {
   has_published,
   is_superseded,
   are_own_minutes_gone,
-  may_send_minutes,
   note_sending,
   note_sent,
   note_served,
@@ -83,37 +84,6 @@ const survey_superseded: Survey = :incomplete("it hasn't been listed since other
 // Whether the run has had a listing of the host. Once it's :received, later failures don't count.
 type Listing = awaited | failed | received
 
-// What a superseded run did to the minutes that replaced its own.
-pub type OtherMinutes =
-  | left_alone
-  | withdrawn
-  | in_doubt  // one of its calls may have taken them down, or overwritten them
-
-// Every run's minutes have the same address. This is what's known of whose are there.
-type Authorship {
-  sent: Set<Digest> = Set(),  // every page that this run has set about sending
-  has_published: Bool = false,
-  own_settle_at: MonotonicTime = MonotonicTime.distant_past(),  // none of its own can land later
-  others_seen_at: MonotonicTime? = none,  // when the latest check that found others began
-  withdrew_others: Bool = false,
-
-  // The confidential items that another run's minutes could show, until a listing says.
-  unlisted: Set<Text> = Set(),
-  has_relisting_failed: Bool = false,  // since the latest reclassification
-}
-
-// The times that the run has seen an item become confidential. They're numbered from 1, so a task
-// that takes the count before a call can tell which came after it.
-type Reclassifications {
-  count: Int = 0,
-  latest: Map<Text, Int> = Map(),  // for each item
-  public: Set<Text> = Set(),       // the items that have been seen as public since their latest
-}
-
-fn Reclassifications.is_since(self, item: Str, known: Int) -> Bool {
-  @latest.get(item) is some(number) and number > known
-}
-
 // Another run's upload can land for the settling time after an item stops being public. So the host
 // is listed once more when that time has passed, which is the reclassification's follow-up.
 type FollowUps {
@@ -131,26 +101,29 @@ pub type Records {
   packet_items: List<Item>,
   earlier_calls_settle: MonotonicTime,  // no call from an earlier run can land after this
   listing: Listing = :awaited,
-  withheld: Set<Text> = Set(),
-  seen: Reclassifications = Reclassifications {},
+  classifications: Classifications = Classifications(),
   repeats: Set<Text> = Set(),  // confidential again, with no listing yet of what was put back
   hosted: Map<Text, HostedFile> = Map(),
   surveyed: Survey = survey_under_way,
   follow_ups: FollowUps = FollowUps {},
-  minutes: Authorship = Authorship {},
-  attached: Map<Text, Text>,  // the item of each of the packet's attachments, by its name
+  authorship: Authorship = Authorship(),
+
+  // The confidential items that another run's minutes could show, until a listing says.
+  unlisted: Set<Text> = Set(),
+  has_relisting_failed: Bool = false,  // since the latest reclassification
+  attached: Map<Text, Text>,           // the item of each of the packet's attachments, by its name
   amends: Bool,
   left_over: Set<Text> = Set(),
   cleared: Set<Text> = Set(),  // the leftovers that were public when they were confirmed gone
 }
-  // A run that has been superseded never may send minutes again.
+  // A run stays superseded, and so never sends minutes again.
   claim every method {
-    if (old self).is_superseded() { @is_superseded() and not @may_send_minutes() }
+    if (old self).is_superseded() { @authorship.is_superseded() }
   }
 
   // An item is never public again.
   claim every method {
-    every id in old @withheld { @withheld.has(id) }
+    every id in old @classifications.confidential { @classifications.confidential.has(id) }
   }
 
   // Neither the minutes nor an attachment is ever taken for a leftover.
@@ -200,7 +173,7 @@ spec fn Records.only_defers(self, earlier: Map<Text, HostedFile>) -> Bool {
       and file.settles_at >= before.settles_at
       and every id in before.items {
         file.items.has(id)
-          or (name == host.minutes_name and @are_own_minutes_gone() and @minutes.unlisted.has(id))
+          or (name == host.minutes_name and @authorship.are_own_gone() and @unlisted.has(id))
       }
   }
 }
@@ -225,64 +198,67 @@ spec fn Records.presumes(self, id: Str) -> Bool {
 // Returns true if that's a reclassification. The item stays withheld, whatever the agenda says
 // later.
 pub fn Records.withhold(edit self, item: Str, seen_at: MonotonicTime) -> Bool {
-  claim result == (not (old @withheld).has(item) or (old @seen).public.has(item))
-  claim if result { @seen.is_since(item, (old self).reclassifications()) }
-  claim if (old @seen).public.has(item) { @follow_ups.owed.has(seen_at) }
-  claim every id: Text { @withheld.has(id) == (id == item or (old @withheld).has(id)) }
-  claim if @listing is not :failed and not @are_own_minutes_gone() {
+  claim result
+    == (not (old @classifications).confidential.has(item)
+      or (old @classifications).seen_as_public.has(item))
+  claim if result {
+    @classifications.is_reclassified_since(item, (old self).reclassifications())
+  }
+
+  claim if (old @classifications).seen_as_public.has(item) { @follow_ups.owed.has(seen_at) }
+  claim every id: Text {
+    @classifications.confidential.has(id)
+      == (id == item or (old @classifications).confidential.has(id))
+  }
+
+  claim if @listing is not :failed and not @authorship.are_own_gone() {
     identical(@hosted, old @hosted)
   }
 
   claim if @listing is :failed and result { @presumes(item) }
-  claim if not @are_own_minutes_gone() { forgets_nothing(old @hosted, @hosted) }
+  claim if not @authorship.are_own_gone() { forgets_nothing(old @hosted, @hosted) }
   claim @only_defers(old @hosted)
 
   // Another run may have added to the item since the host was listed.
-  claim if result { @surveyed is :incomplete(_) and @minutes.unlisted.has(item) }
+  claim if result { @surveyed is :incomplete(_) and @unlisted.has(item) }
 
-  was_public = @seen.public.swap_remove(item)
-  is_repeat = not @withheld.add(item)
-  if is_repeat and not was_public { return false }
-
-  if was_public {
+  reclassification = @classifications.note_confidential(item) else return false
+  if reclassification.was_public {
     _ = @follow_ups.owed.push_unique(seen_at)
     @follow_ups.is_abandoned = false
   }
 
-  @seen.count += 1
-  @seen.latest[item] = @seen.count
-  if is_repeat { _ = @repeats.add(item) }
-  _ = @minutes.unlisted.add(item)
-  @minutes.has_relisting_failed = false
-  if @are_own_minutes_gone() { @defer_to_listing(item) }
+  if reclassification.is_repeat { _ = @repeats.add(item) }
+  _ = @unlisted.add(item)
+  @has_relisting_failed = false
+  if @authorship.are_own_gone() { @defer_to_listing(item) }
   if @listing is :failed { @presume_hosted(item) }
   if @surveyed is not :incomplete(_) { @surveyed = survey_outdated }
   true
 }
 
-// Takes note of an answer that was asked for after `known` reclassifications. It could be older
-// than any since, so it says nothing about their items.
-pub fn Records.note_public(edit self, items: [Text], known: Int) {
+// Takes note of an answer that was asked for after `count_before` reclassifications.
+pub fn Records.note_public(edit self, items: [Text], count_before: Int) {
   claim every item in items {
-    if not @seen.is_since(item, known) { @seen.public.has(item) }
+    if not @classifications.is_reclassified_since(item, count_before) {
+      @classifications.seen_as_public.has(item)
+    }
   }
 
-  for item in items {
-    if not @seen.is_since(item, known) { _ = @seen.public.add(item) }
-  }
+  @classifications.note_public(items, count_before)
 }
 
-pub fn Records.reclassifications(self) -> Int { @seen.count }
+pub fn Records.reclassifications(self) -> Int { @classifications.count }
 
 pub fn Records.confidential(self) -> Set<Text> {
   claim every id: Text { result.has(id) == @is_confidential(id) }
 
-  @withheld
+  @classifications.confidential
 }
 
-pub fn Records.confidential_count(self) -> Int { @withheld.size }
+pub fn Records.has_confidential(self) -> Bool { not @classifications.confidential.is_empty() }
 
-pub fn Records.is_confidential(self, item: Str) -> Bool { @withheld.has(item) }
+pub fn Records.is_confidential(self, item: Str) -> Bool { @classifications.confidential.has(item) }
 
 // An upload may fail to replace what was there, so this adds to what's known of the name.
 pub fn Records.record_file(edit self, name: Str, items: [Text], settles_at: MonotonicTime) {
@@ -290,7 +266,7 @@ pub fn Records.record_file(edit self, name: Str, items: [Text], settles_at: Mono
     and file.settles_at >= settles_at
     and every item in items { file.items.has(item) }
   claim forgets_nothing(old @hosted, @hosted)
-  claim identical(@withheld, old @withheld)
+  claim identical(@classifications.confidential, old @classifications.confidential)
 
   edit entry = @hosted.get_or_insert(name, HostedFile { items: [], settles_at })
   for item in items { _ = entry.items.push_unique(item) }
@@ -327,11 +303,11 @@ pub fn Records.has_settled_by(self, name: Str, time: MonotonicTime) -> Bool {
 pub fn Records.confirm_removal(edit self, name: Str, began_at: MonotonicTime) -> Bool {
   claim result == ((old @hosted).get(name) is some(file) and file.settles_at < began_at)
   claim if result { not @hosted.has(name) }
-  claim every known, file in old @hosted {
-    (result and known == name) or @hosted.get(known) == file
+  claim every other, file in old @hosted {
+    (result and other == name) or @hosted.get(other) == file
   }
 
-  claim identical(@withheld, old @withheld)
+  claim identical(@classifications.confidential, old @classifications.confidential)
 
   file = @hosted.get(name) else return false
   if began_at <= file.settles_at { return false }
@@ -349,29 +325,31 @@ pub fn Records.confirm_own_minutes(edit self) {
       and every id in before.items {
         file.items.has(id)
           or (name == host.minutes_name
-            and not @withheld.has(id)
+            and not @classifications.confidential.has(id)
             and every item in @packet_items { item.id != id })
       }
   }
 
-  @minutes.has_published = true
+  @authorship.note_published()
   edit file = @hosted.get(host.minutes_name) else return
-  file.items =
-    file.items.filter(id => @withheld.has(id) or @packet_items.any(item => item.id == id))
+  file.items = file.items.filter(
+    id => @classifications.confidential.has(id) or @packet_items.any(item => item.id == id)
+  )
 }
 
 // The same for an attachment, which then shows only its own item.
 pub fn Records.confirm_own_attachment(edit self, name: Str, item: Str) {
-  claim every known, before in old @hosted {
-    @hosted.get(known) is some(file)
+  claim every other, before in old @hosted {
+    @hosted.get(other) is some(file)
       and file.settles_at == before.settles_at
       and every id in before.items {
-        file.items.has(id) or (known == name and id != item and not @withheld.has(id))
+        file.items.has(id)
+          or (other == name and id != item and not @classifications.confidential.has(id))
       }
   }
 
   edit file = @hosted.get(name) else return
-  file.items = file.items.filter(id => id == item or @withheld.has(id))
+  file.items = file.items.filter(id => id == item or @classifications.confidential.has(id))
 }
 
 pub fn Records.may_be_hosted(self, name: Str) -> Bool { @hosted.has(name) }
@@ -392,7 +370,7 @@ pub fn Records.note_listing(edit self) {
 // the host. It's recorded once for each item, or its removal would never stay confirmed.
 pub fn Records.note_failed_listing(edit self) {
   claim if old @listing is :awaited {
-    @listing is :failed and every id in @withheld { @presumes(id) }
+    @listing is :failed and every id in @classifications.confidential { @presumes(id) }
   }
 
   claim if old @listing is not :awaited { identical(self, old self) }
@@ -401,7 +379,7 @@ pub fn Records.note_failed_listing(edit self) {
   if @listing is not :awaited { return }
 
   @listing = :failed
-  ids = @withheld.keys()
+  ids = @classifications.confidential.keys()
   for at, id in ids {
     invariant every done in ids[..at] { @presumes(done) }
 
@@ -439,9 +417,9 @@ fn Records.presume_repeats(edit self) {
   }
 }
 
-// Takes note that the host has been listed since the first `known` reclassifications.
-pub fn Records.account_for_repeats(edit self, known: Int) {
-  @repeats.retain(id => @seen.is_since(id, known))
+// Takes note that the host has been listed since the first `count_before` reclassifications.
+pub fn Records.account_for_repeats(edit self, count_before: Int) {
+  @repeats.retain(id => @classifications.is_reclassified_since(id, count_before))
 }
 
 pub fn Records.survey(self) -> Survey { @surveyed }
@@ -465,14 +443,15 @@ pub fn Records.is_exposed(self, name: Str) -> Bool { @shows_withheld(name) }
 
 // The ledger's own steps ask this, since claims about the callers count the calls of `is_exposed`.
 fn Records.shows_withheld(self, name: Str) -> Bool {
-  @hosted.get(name) is some(file) and file.items.any(item => @withheld.has(item))
+  @hosted.get(name) is some(file) and @classifications.any_confidential(file.items)
 }
 
 // The names of the files that disclose a confidential item, and aren't known to be gone.
 pub fn Records.exposed(self) -> List<Text> {
   claim every name: Text {
     result.has(name)
-      == (@hosted.get(name) is some(file) and any item in file.items { @withheld.has(item) })
+      == (@hosted.get(name) is some(file)
+        and any item in file.items { @classifications.confidential.has(item) })
   }
 
   @hosted.keys().filter(name => @is_exposed(name))
@@ -482,23 +461,26 @@ pub fn Records.exposed(self) -> List<Text> {
 // the run may end without it.
 pub fn Records.at_worst(self) -> Records {
   claim every name in @exposed() { result.is_exposed(name) }
-  claim forgets_nothing(@hosted, result.hosted) and identical(result.withheld, @withheld)
+  claim forgets_nothing(@hosted, result.hosted)
+    and identical(result.classifications.confidential, @classifications.confidential)
   claim if @listing is :awaited {
-    every id in @withheld { result.is_exposed(host.minutes_name) and result.presumes(id) }
+    every id in @classifications.confidential {
+      result.is_exposed(host.minutes_name) and result.presumes(id)
+    }
   }
 
-  claim if @is_superseded() {
-    every id in @minutes.unlisted { result.minutes_show(id) }
+  claim if @authorship.is_superseded() {
+    every id in @unlisted { result.minutes_show(id) }
   }
 
   claim every id in @repeats { result.presumes(id) }
-  claim every id in @withheld {
+  claim every id in @classifications.confidential {
     if @presumes(id) { result.presumes(id) }
   }
 
   claim if @listing is not :awaited
       and @repeats.is_empty()
-      and (not @is_superseded() or @minutes.unlisted.is_empty()) {
+      and (not @authorship.is_superseded() or @unlisted.is_empty()) {
     identical(result, self)
   }
 
@@ -520,63 +502,64 @@ pub fn Records.at_worst(self) -> Records {
 
 // ## Whose minutes are out
 
-pub fn Records.has_published(self) -> Bool { @minutes.has_published }
+pub fn Records.has_published(self) -> Bool { @authorship.has_published }
 
-pub fn Records.is_superseded(self) -> Bool { @minutes.others_seen_at is not none }
+pub fn Records.is_superseded(self) -> Bool { @authorship.is_superseded() }
 
-// Whether other minutes have been seen since the last of this run's could land.
-pub fn Records.are_own_minutes_gone(self) -> Bool {
-  @minutes.others_seen_at is some(seen_at) and seen_at > @minutes.own_settle_at
-}
-
-pub fn Records.may_send_minutes(self) -> Bool { not @is_superseded() }
+pub fn Records.are_own_minutes_gone(self) -> Bool { @authorship.are_own_gone() }
 
 // Takes note of a page that's about to be sent.
 pub fn Records.note_sending(edit self, digest: Digest) {
   claim every page: Digest {
-    @minutes.sent.has(page) == (page == digest or (old @minutes).sent.has(page))
+    @authorship.own_pages.has(page) == (page == digest or (old @authorship).own_pages.has(page))
   }
 
-  claim identical(self, Records { ..old self, minutes: @minutes })
+  claim identical(self, Records { ..old self, authorship: @authorship })
 
-  _ = @minutes.sent.add(digest)
+  @authorship.note_sending(digest)
 }
 
 pub fn Records.note_sent(edit self, settles_at: MonotonicTime) {
-  claim @minutes.own_settle_at >= settles_at
-  claim identical(self, Records { ..old self, minutes: @minutes })
+  claim @authorship.own_settle_at >= settles_at
+  claim identical(self, Records { ..old self, authorship: @authorship })
 
-  @minutes.own_settle_at = max(@minutes.own_settle_at, settles_at)
+  @authorship.note_sent(settles_at)
 }
 
 // Takes note of the minutes that were found by a check that began at `began_at`.
 pub fn Records.note_served(edit self, digest: Digest, began_at: MonotonicTime) {
-  claim @is_superseded() == ((old self).is_superseded() or not (old @minutes).sent.has(digest))
+  claim @authorship.is_superseded()
+    == ((old self).is_superseded() or not (old @authorship).own_pages.has(digest))
   claim @only_defers(old @hosted)
-  claim every id in old @minutes.unlisted { @minutes.unlisted.has(id) or @minutes_show(id) }
-  claim identical(@withheld, old @withheld)
+  claim every id in old @unlisted { @unlisted.has(id) or @minutes_show(id) }
+  claim identical(@classifications.confidential, old @classifications.confidential)
 
-  if @minutes.sent.has(digest) { return }
+  if @authorship.own_pages.has(digest) { return }
 
-  was_superseded = @is_superseded()
-  were_gone = @are_own_minutes_gone()
-  @minutes.others_seen_at = max(@minutes.others_seen_at else began_at, began_at)
+  was_superseded = @authorship.is_superseded()
+  were_gone = @authorship.are_own_gone()
+  @authorship.note_others(began_at)
 
   // If the agenda can't be checked at the end, the report has to name these minutes too.
   if not @hosted.has(host.minutes_name) {
-    public = @packet_items.map(item => Text(item.id)).filter(id => not @withheld.has(id))
+    public = @packet_items
+      .map(item => Text(item.id))
+      .filter(id => not @classifications.confidential.has(id))
     @record_file(host.minutes_name, public, @earlier_calls_settle)
   }
 
-  if was_superseded and were_gone == @are_own_minutes_gone() { return }
+  if was_superseded and were_gone == @authorship.are_own_gone() { return }
 
   // The items that are already confidential may be in these minutes, whatever the last ones showed.
-  if @are_own_minutes_gone() {
-    for id in @withheld.keys() { @defer_to_listing(id) }
+  if @authorship.are_own_gone() {
+    for id in @classifications.confidential.keys() { @defer_to_listing(id) }
   }
 
-  if not @withheld.is_empty() and @surveyed is not :incomplete(_) { @surveyed = survey_superseded }
-  if @minutes.has_relisting_failed { @presume_other_minutes(began_at) }
+  if not @classifications.confidential.is_empty() and @surveyed is not :incomplete(_) {
+    @surveyed = survey_superseded
+  }
+
+  if @has_relisting_failed { @presume_other_minutes(began_at) }
 }
 
 // The other run may have replaced its minutes, so it takes a listing to say if they show the item.
@@ -584,7 +567,7 @@ fn Records.defer_to_listing(edit self, id: Str) {
   edit file = @hosted.get(host.minutes_name) else return
   if not file.items.has(id) { return }
   file.items.retain(item => item != id)
-  _ = @minutes.unlisted.add(id)
+  _ = @unlisted.add(id)
 }
 
 // The other run can publish again at any time, so a removal that began before the host was asked
@@ -593,74 +576,73 @@ pub fn Records.record_other_minutes(edit self, items: [Text], asked_at: Monotoni
   @record_file(host.minutes_name, items, asked_at - 1us)
 }
 
-// Takes note that the minutes have been listed, removed or overwritten since the first `known`
-// reclassifications.
-pub fn Records.account_for_minutes(edit self, known: Int) {
-  claim every id in old @minutes.unlisted {
-    if @seen.is_since(id, known) { @minutes.unlisted.has(id) }
+// Takes note that the minutes have been listed, removed or overwritten since the first
+// `count_before` reclassifications.
+pub fn Records.account_for_minutes(edit self, count_before: Int) {
+  claim every id in old @unlisted {
+    if @classifications.is_reclassified_since(id, count_before) { @unlisted.has(id) }
   }
 
-  claim identical(self, Records { ..old self, minutes: @minutes })
+  claim identical(self, Records {
+    ..old self,
+    unlisted: @unlisted,
+    has_relisting_failed: @has_relisting_failed,
+  })
 
-  @minutes.unlisted.retain(id => @seen.is_since(id, known))
-  @minutes.has_relisting_failed = @minutes.has_relisting_failed and not @minutes.unlisted.is_empty()
+  @unlisted.retain(id => @classifications.is_reclassified_since(id, count_before))
+  @has_relisting_failed = @has_relisting_failed and not @unlisted.is_empty()
 }
 
 pub fn Records.note_failed_relisting(edit self, asked_at: MonotonicTime) {
-  claim if @is_superseded() {
-    every id in old @minutes.unlisted { @minutes_show(id) }
+  claim if @authorship.is_superseded() {
+    every id in old @unlisted { @minutes_show(id) }
   }
 
   claim every id in old @repeats { @presumes(id) }
   claim forgets_nothing(old @hosted, @hosted)
 
   @presume_repeats()
-  @minutes.has_relisting_failed = true
+  @has_relisting_failed = true
   @presume_other_minutes(asked_at)
 }
 
 // It's recorded once for each item, or its removal would never stay confirmed.
 fn Records.presume_other_minutes(edit self, asked_at: MonotonicTime) {
-  claim if @is_superseded() {
-    every id in old @minutes.unlisted { @minutes_show(id) }
+  claim if @authorship.is_superseded() {
+    every id in old @unlisted { @minutes_show(id) }
   }
 
-  claim if not @is_superseded() or (old @minutes).unlisted.is_empty() { identical(self, old self) }
+  claim if not @authorship.is_superseded() or (old @unlisted).is_empty() {
+    identical(self, old self)
+  }
+
   claim forgets_nothing(old @hosted, @hosted)
-  claim identical(self, Records {
-    ..old self,
-    hosted: @hosted,
-    minutes: Authorship { ..old @minutes, unlisted: @minutes.unlisted },
-  })
+  claim identical(self, Records { ..old self, hosted: @hosted, unlisted: @unlisted })
 
-  if not @is_superseded() or @minutes.unlisted.is_empty() { return }
+  if not @authorship.is_superseded() or @unlisted.is_empty() { return }
 
-  @record_other_minutes(@minutes.unlisted.keys(), asked_at)
-  @minutes.unlisted = Set()
+  @record_other_minutes(@unlisted.keys(), asked_at)
+  @unlisted = Set()
 }
 
 pub fn Records.note_minutes_gone(edit self) {
-  claim identical(self, Records { ..old self, minutes: @minutes })
+  claim identical(self, Records { ..old self, authorship: @authorship })
 
-  @minutes.withdrew_others = @is_superseded()
+  @authorship.note_removed()
 }
 
 // It's none unless the run is superseded. None of its DELETEs of the minutes can act after
 // `deletes_settle_at`.
 pub fn Records.other_minutes(self, deletes_settle_at: MonotonicTime) -> OtherMinutes? {
-  claim (result is not none) == @is_superseded()
+  claim (result is not none) == @authorship.is_superseded()
 
-  seen_at = try @minutes.others_seen_at
-  if @minutes.withdrew_others { return :withdrawn }
-
-  calls_settle_at = max(@minutes.own_settle_at, deletes_settle_at)
-  if calls_settle_at < seen_at { :left_alone } else { :in_doubt }
+  @authorship.other_minutes(deletes_settle_at)
 }
 
 // ## Follow-ups
 
 pub fn Records.news(self) -> News {
-  News { reclassifications: @seen.count, recalls: @follow_ups.recalls }
+  News { reclassifications: @classifications.count, recalls: @follow_ups.recalls }
 }
 
 // When each reclassification was seen whose follow-up is still to be tried for, oldest first.
@@ -696,7 +678,9 @@ pub fn Records.note_follow_up(edit self, files: [ListedFile], seen_by: Monotonic
   if @follow_ups.is_stopped or not @follow_ups.owed.any(seen_at => seen_at <= seen_by) { return }
 
   @follow_ups.owed.retain(seen_at => seen_at > seen_by)
-  if files.any(file => file.name == host.minutes_name and file.items.any(id => @withheld.has(id))) {
+  if files.any(
+    file => file.name == host.minutes_name and @classifications.any_confidential(file.items)
+  ) {
     @follow_ups.recalls += 1
   }
 }
@@ -751,19 +735,19 @@ fn Records.is_stray(self, file: ListedFile) -> Bool {
 
 // A superseded run has none, since the other minutes may link to them.
 pub fn Records.is_leftover(self, name: Str) -> Bool {
-  @left_over.has(name) and not @is_superseded()
+  @left_over.has(name) and not @authorship.is_superseded()
 }
 
 // The leftovers that aren't known to be gone.
 pub fn Records.leftovers(self) -> List<Text> {
   claim every name: Text {
-    result.has(name) == (@left_over.has(name) and not @is_superseded())
+    result.has(name) == (@left_over.has(name) and not @authorship.is_superseded())
   }
 
   @left_over.keys().filter(name => @is_leftover(name))
 }
 
-pub fn Records.is_amending(self) -> Bool { @amends and not @is_superseded() }
+pub fn Records.is_amending(self) -> Bool { @amends and not @authorship.is_superseded() }
 
 pub fn Records.stop_amending(edit self) {
   claim identical(self, Records { ..old self, amends: false })
@@ -822,13 +806,14 @@ pub proof fn an_unlisted_file_is_named(
   listing_then_fails: Bool,
 ) {
   require records.listing is not :received
-  require records.packet_items.has(item) and not records.withheld.has(item.id)
+  require records.packet_items.has(item) and not records.classifications.confidential.has(item.id)
 
   spec reported = after_withholding(records, item.id, seen_at, listing_then_fails)
   claim reported.is_exposed(host.minutes_name)
   claim every file in item.files() { reported.is_exposed(file.hosted_name()) }
 
-  prove reported.packet_items == records.packet_items and reported.withheld.has(item.id)
+  prove reported.packet_items == records.packet_items
+    and reported.classifications.confidential.has(item.id)
   prove reported.presumes(item.id)
   prove every file in item.files() { reported.holds(file.hosted_name(), item.id) }
 }
@@ -852,8 +837,8 @@ pub proof fn superseding_hides_nothing(
   digest: Digest,
   seen_at: MonotonicTime,
 ) {
-  require not records.withheld.has(id)
-  require records.is_superseded() or not records.minutes.sent.has(digest)
+  require not records.classifications.confidential.has(id)
+  require records.is_superseded() or not records.authorship.own_pages.has(digest)
   claim after_both(records, id, digest, seen_at).is_exposed(host.minutes_name)
 }
 
@@ -866,7 +851,8 @@ fn after_both(take records: Records, id: Str, digest: Digest, seen_at: Monotonic
 // A fourth: a withheld item is public for a while, and when it's confidential again, the run ends
 // without naming the files that another run may have put back.
 pub proof fn a_repeat_is_named(records: Records, id: Text, seen_at: MonotonicTime) {
-  require records.withheld.has(id) and not records.seen.is_since(id, records.seen.count)
+  require records.classifications.confidential.has(id)
+    and not records.classifications.is_reclassified_since(id, records.classifications.count)
   claim after_repeat(records, id, seen_at).presumes(id)
   claim after_repeat(records, id, seen_at).follow_up_problem() is not none
 }

@@ -161,8 +161,8 @@ fn try_publish(job: Job, edition: Edition, stored: Map<Text, Digest>) -> Digest 
   // A superseded run sends nothing, and no run is superseded by a page of its own.
   claim before DocumentHost.store_minutes(_, _, page) {
     Ledger.note_sending(host.digest_of(page)) called
-      and last Ledger.may_send_minutes returned true
-      and after Job.check_agenda(_) returned _ { Ledger.may_send_minutes returned true }
+      and last Ledger.is_superseded returned false
+      and after Job.check_agenda(_) returned _ { Ledger.is_superseded returned false }
   }
 
   // What's sent is the edition that was checked.
@@ -184,7 +184,7 @@ fn try_publish(job: Job, edition: Edition, stored: Map<Text, Digest>) -> Digest 
   check_links(job, edition.links(), stored)
   succession.check_minutes(job)
   job.require_public(items)
-  if not Ledger.may_send_minutes() {
+  if Ledger.is_superseded() {
     fail Trouble { reason: "other minutes replaced this run's", is_lasting: true }
   }
 

@@ -1,6 +1,6 @@
 // What the clerk is told when the run ends.
 import printf
-import ./ledger { OtherMinutes }
+import ./ledger/authorship { OtherMinutes }
 
 pub type Minutes =
   | published(link: Text)

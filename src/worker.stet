@@ -124,11 +124,11 @@ fn wind_down(job: Job) -> Answer? {
     gave_up = not waiting.wait_while_moving(job, files_to_remove, is_wound_down)
 
     // The earlier answer is stale, and the agenda may have gone down during the wait.
-    known = Ledger.reclassifications()
+    count_before = Ledger.reclassifications()
     latest = look_at_agenda(job)
     if tasks.is_canceled() { break }
     answer = latest
-    if gave_up and Ledger.reclassifications() == known and not awaits_follow_up() { break }
+    if gave_up and Ledger.reclassifications() == count_before and not awaits_follow_up() { break }
   }
 
   answer
@@ -145,7 +145,7 @@ fn awaits_follow_up() -> Bool { not Ledger.awaited_follow_ups().is_empty() }
 // The survey is only worth waiting for if something is known to be confidential.
 fn is_wound_down() -> Bool {
   files_to_remove().is_empty()
-    and (Ledger.survey() is not :incomplete(_) or Ledger.confidential_count() == 0)
+    and (Ledger.survey() is not :incomplete(_) or not Ledger.has_confidential())
 }
 
 // What earlier runs left matters if something is confidential. It also does if neither service has
@@ -157,7 +157,7 @@ fn survey_problem(answer: Answer?) -> Text? {
   }
 
   is_blind = answer is none and not Ledger.has_listing()
-  if Ledger.confidential_count() > 0 or is_blind { reason } else { none }
+  if Ledger.has_confidential() or is_blind { reason } else { none }
 }
 
 fn changes_made() -> Changes {
