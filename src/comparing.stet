@@ -2,7 +2,7 @@
 import io
 import ./host { Digest, DocumentHost }
 import ./job { Job }
-import ./ledger { HostedFile }
+import ./ledger/inventory { HostedFile }
 import ./packet { Attachment }
 
 // Returns the file's hash if the host has it just as it would be sent. A check that fails counts as

@@ -103,12 +103,11 @@ pub fn Job.recording<T>(self, name: Str, items: [Text], store: fn() -> T fails T
 // Whether the file is in the ledger, with these items, as able to land for `delay` from now.
 pub spec fn is_recorded(name: Str, items: [Text], delay: Duration) -> Bool {
   last now returned time
-    and Ledger.record_file(name: name, items: items, settles_at: time + delay) called
+    and Ledger.record_upload(name: name, items: items, settles_at: time + delay) called
 }
 
 fn record(name: Str, items: [Text], settles_at: MonotonicTime) {
-  Ledger.record_file(name, items, settles_at)
-  if name == host.minutes_name { Ledger.note_sent(settles_at) }
+  Ledger.record_upload(name, items, settles_at)
   if Ledger.is_exposed(name) { ledger.changed.wake_all() }
 }
 

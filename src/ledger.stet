@@ -3,6 +3,8 @@ import tasks
 import ./host { Digest, ListedFile }
 import ./ledger/authorship { Authorship, OtherMinutes }
 import ./ledger/classifications { Classifications }
+import ./ledger/inventory { HostedFile, Inventory }
+import ./ledger/leftovers { Leftovers }
 import ./packet { Item }
 
 // Woken when an item becomes confidential, when the run publishes, is superseded or is told to
@@ -16,7 +18,7 @@ pub shared port Ledger = Records {
   confidential,
   has_confidential,
   is_confidential,
-  record_file,
+  record_upload,
   record_listed_file,
   has_settled_by,
   confirm_removal,
@@ -39,7 +41,6 @@ pub shared port Ledger = Records {
   is_superseded,
   are_own_minutes_gone,
   note_sending,
-  note_sent,
   note_served,
   note_minutes_gone,
   record_other_minutes,
@@ -56,19 +57,12 @@ pub shared port Ledger = Records {
   stop_following_up,
   follow_up_problem,
   note_leftovers,
-  leftovers,
+  remaining_leftovers,
   is_amending,
   stop_amending,
   is_removable_leftover,
   removable_leftovers,
   removed_leftovers,
-}
-
-// A file that may be on the host, or on its way there.
-pub data HostedFile {
-  items: List<Text>,            // every item that a version of it discloses
-  settles_at: MonotonicTime,    // no upload of it can land after this
-  is_mislabeled: Bool = false,  // it was listed without the item that attaches it
 }
 
 // Whether the ledger has everything that other runs left on the host.
@@ -98,12 +92,11 @@ type FollowUps {
 pub data News { reclassifications: Int, recalls: Int }
 
 pub type Records {
-  packet_items: List<Item>,
-  earlier_calls_settle: MonotonicTime,  // no call from an earlier run can land after this
+  inventory: Inventory,
+  leftovers: Leftovers,
   listing: Listing = :awaited,
   classifications: Classifications = Classifications(),
   repeats: Set<Text> = Set(),  // confidential again, with no listing yet of what was put back
-  hosted: Map<Text, HostedFile> = Map(),
   surveyed: Survey = survey_under_way,
   follow_ups: FollowUps = FollowUps {},
   authorship: Authorship = Authorship(),
@@ -111,10 +104,6 @@ pub type Records {
   // The confidential items that another run's minutes could show, until a listing says.
   unlisted: Set<Text> = Set(),
   has_relisting_failed: Bool = false,  // since the latest reclassification
-  attached: Map<Text, Text>,           // the item of each of the packet's attachments, by its name
-  amends: Bool,
-  left_over: Set<Text> = Set(),
-  cleared: Set<Text> = Set(),  // the leftovers that were public when they were confirmed gone
 }
   // A run stays superseded, and so never sends minutes again.
   claim every method {
@@ -127,16 +116,19 @@ pub type Records {
   }
 
   // Neither the minutes nor an attachment is ever taken for a leftover.
-  claim every name in @left_over { name != host.minutes_name and not @attached.has(name) }
-  claim every item in @packet_items {
-    every file in item.files() { @attached.has(file.hosted_name()) }
+  claim every name in @leftovers.remaining {
+    name != host.minutes_name and not @inventory.owners.has(name)
   }
 
-  claim every method { identical(@packet_items, old @packet_items) }
+  claim every method {
+    identical(@inventory.packet_items, old @inventory.packet_items)
+  }
 
   // A leftover is forgotten only along with its record, which takes a confirmed removal.
   claim every method {
-    every name in old @left_over { @left_over.has(name) or not @hosted.has(name) }
+    every name in old @leftovers.remaining {
+      @leftovers.remaining.has(name) or not @inventory.files.has(name)
+    }
   }
 
 pub fn Records.new(
@@ -145,53 +137,21 @@ pub fn Records.new(
   amends: Bool = false,
 ) -> Records {
   claim result.earlier_calls_settle_at() == earlier_calls_settle
-  claim identical(result.packet_items, old packet_items)
+  claim identical(result.inventory.packet_items, old packet_items)
   claim result.is_amending() == amends and not result.has_published()
-  claim every name, id in result.attached {
-    any item in result.packet_items {
-      item.id == id and any file in item.files() { file.hosted_name() == name }
-    }
-  }
 
-  files = packet_items.flat_map(item => item.files())
-  attached = Map.of(files, file => (file.hosted_name(), Text(file.item)))
-  Records { packet_items, earlier_calls_settle, attached, amends }
-}
-
-spec fn forgets_nothing(earlier: Map<Text, HostedFile>, later: Map<Text, HostedFile>) -> Bool {
-  every name, before in earlier {
-    later.get(name) is some(file)
-      and file.settles_at >= before.settles_at
-      and every item in before.items { file.items.has(item) }
-  }
+  Records { inventory: Inventory(packet_items, earlier_calls_settle), leftovers: Leftovers(amends) }
 }
 
 // Nothing has been forgotten since `earlier`, but for items of the minutes that await a listing.
-spec fn Records.only_defers(self, earlier: Map<Text, HostedFile>) -> Bool {
-  every name, before in earlier {
-    @hosted.get(name) is some(file)
+spec fn Records.only_defers(self, earlier: Inventory) -> Bool {
+  every name, before in earlier.files {
+    @inventory.files.get(name) is some(file)
       and file.settles_at >= before.settles_at
       and every id in before.items {
         file.items.has(id)
           or (name == host.minutes_name and @authorship.are_own_gone() and @unlisted.has(id))
       }
-  }
-}
-
-spec fn Records.minutes_show(self, id: Str) -> Bool {
-  @hosted.get(host.minutes_name) is some(file) and file.items.has(id)
-}
-
-spec fn Records.holds(self, name: Str, id: Str) -> Bool {
-  @hosted.get(name) is some(file)
-    and file.items.has(id)
-    and file.settles_at >= @earlier_calls_settle
-}
-
-// The item's minutes and attachments are recorded, as if an earlier run had just sent them.
-spec fn Records.presumes(self, id: Str) -> Bool {
-  @holds(host.minutes_name, id) and every item in @packet_items {
-    item.id != id or every file in item.files() { @holds(file.hosted_name(), id) }
   }
 }
 
@@ -212,12 +172,12 @@ pub fn Records.withhold(edit self, item: Str, seen_at: MonotonicTime) -> Bool {
   }
 
   claim if @listing is not :failed and not @authorship.are_own_gone() {
-    identical(@hosted, old @hosted)
+    identical(@inventory.files, old @inventory.files)
   }
 
-  claim if @listing is :failed and result { @presumes(item) }
-  claim if not @authorship.are_own_gone() { forgets_nothing(old @hosted, @hosted) }
-  claim @only_defers(old @hosted)
+  claim if @listing is :failed and result { @inventory.supposes(item) }
+  claim if not @authorship.are_own_gone() { @inventory.forgets_nothing(old @inventory) }
+  claim @only_defers(old @inventory)
 
   // Another run may have added to the item since the host was listed.
   claim if result { @surveyed is :incomplete(_) and @unlisted.has(item) }
@@ -232,7 +192,7 @@ pub fn Records.withhold(edit self, item: Str, seen_at: MonotonicTime) -> Bool {
   _ = @unlisted.add(item)
   @has_relisting_failed = false
   if @authorship.are_own_gone() { @defer_to_listing(item) }
-  if @listing is :failed { @presume_hosted(item) }
+  if @listing is :failed { @inventory.suppose([item]) }
   if @surveyed is not :incomplete(_) { @surveyed = survey_outdated }
   true
 }
@@ -260,87 +220,71 @@ pub fn Records.has_confidential(self) -> Bool { not @classifications.confidentia
 
 pub fn Records.is_confidential(self, item: Str) -> Bool { @classifications.confidential.has(item) }
 
-// An upload may fail to replace what was there, so this adds to what's known of the name.
-pub fn Records.record_file(edit self, name: Str, items: [Text], settles_at: MonotonicTime) {
-  claim @hosted.get(name) is some(file)
-    and file.settles_at >= settles_at
-    and every item in items { file.items.has(item) }
-  claim forgets_nothing(old @hosted, @hosted)
-  claim identical(@classifications.confidential, old @classifications.confidential)
+// Takes note of an upload by this run, which may land until `settles_at`.
+pub fn Records.record_upload(edit self, name: Str, items: [Text], settles_at: MonotonicTime) {
+  claim @inventory.has_record(name, items, settles_at)
+    and @inventory.forgets_nothing(old @inventory)
+  claim if name == host.minutes_name { @authorship.own_settle_at >= settles_at }
+  claim identical(self, Records { ..old self, inventory: @inventory, authorship: @authorship })
 
-  edit entry = @hosted.get_or_insert(name, HostedFile { items: [], settles_at })
-  for item in items { _ = entry.items.push_unique(item) }
-  entry.settles_at = max(entry.settles_at, settles_at)
+  @inventory.record(name, items, settles_at)
+  if name == host.minutes_name { @authorship.note_sent(settles_at) }
 }
 
-// A file that has an attachment's name belongs to that attachment's item, however it's listed.
 pub fn Records.record_listed_file(edit self, listed: ListedFile, settles_at: MonotonicTime) {
-  claim @hosted.get(listed.name) is some(file)
-    and file.settles_at >= settles_at
-    and every item in listed.items { file.items.has(item) }
-    and if @attached.get(listed.name) is some(owner) {
-      file.items.has(owner) and (listed.items.has(owner) or file.is_mislabeled)
-    }
+  claim @inventory.has_listed(listed, settles_at) and @inventory.forgets_nothing(old @inventory)
 
-  claim forgets_nothing(old @hosted, @hosted)
-
-  @record_file(listed.name, listed.items, settles_at)
-  owner = @attached.get(listed.name) else return
-  if listed.items.has(owner) { return }
-
-  edit file = @hosted.get(listed.name) else panic("it has just been recorded")
-  _ = file.items.push_unique(owner)
-  file.is_mislabeled = true
+  @inventory.record_listed(listed, settles_at)
 }
 
-// Whether every upload of the file had landed before this time.
 pub fn Records.has_settled_by(self, name: Str, time: MonotonicTime) -> Bool {
-  @hosted.get(name) is some(file) and file.settles_at < time
+  @inventory.has_settled_by(name, time)
 }
 
 // Takes note of a removal that began at `began_at` and succeeded. Returns true if the file is now
 // gone for good, and false if an upload could have landed behind the removal.
 pub fn Records.confirm_removal(edit self, name: Str, began_at: MonotonicTime) -> Bool {
-  claim result == ((old @hosted).get(name) is some(file) and file.settles_at < began_at)
-  claim if result { not @hosted.has(name) }
-  claim every other, file in old @hosted {
-    (result and other == name) or @hosted.get(other) == file
+  claim result == ((old @inventory).files.get(name) is some(file) and file.settles_at < began_at)
+  claim if result { not @inventory.files.has(name) }
+  claim every other, file in old @inventory.files {
+    (result and other == name) or @inventory.files.get(other) == file
   }
 
   claim identical(@classifications.confidential, old @classifications.confidential)
 
-  file = @hosted.get(name) else return false
-  if began_at <= file.settles_at { return false }
-  if @left_over.swap_remove(name) and not @shows_withheld(name) { _ = @cleared.add(name) }
-  _ = @hosted.swap_remove(name)
+  if not @inventory.has_settled_by(name, began_at) { return false }
+
+  @leftovers.note_gone(name, was_exposed: @shows_confidential(name))
+  @inventory.forget(name)
   true
 }
 
 // Takes note that this run's minutes have replaced any other run's, and so show only items from its
 // packet. Minutes that are being withdrawn stay exposed, since a DELETE may be on its way.
 pub fn Records.confirm_own_minutes(edit self) {
-  claim every name, before in old @hosted {
-    @hosted.get(name) is some(file)
+  claim every name, before in old @inventory.files {
+    @inventory.files.get(name) is some(file)
       and file.settles_at == before.settles_at
       and every id in before.items {
         file.items.has(id)
           or (name == host.minutes_name
             and not @classifications.confidential.has(id)
-            and every item in @packet_items { item.id != id })
+            and every item in @inventory.packet_items { item.id != id })
       }
   }
 
   @authorship.note_published()
-  edit file = @hosted.get(host.minutes_name) else return
-  file.items = file.items.filter(
-    id => @classifications.confidential.has(id) or @packet_items.any(item => item.id == id)
+  packet_ids = Set.of(@inventory.packet_items.map(item => Text(item.id)))
+  @inventory.keep_items(
+    host.minutes_name,
+    id => @classifications.confidential.has(id) or packet_ids.has(id),
   )
 }
 
 // The same for an attachment, which then shows only its own item.
 pub fn Records.confirm_own_attachment(edit self, name: Str, item: Str) {
-  claim every other, before in old @hosted {
-    @hosted.get(other) is some(file)
+  claim every other, before in old @inventory.files {
+    @inventory.files.get(other) is some(file)
       and file.settles_at == before.settles_at
       and every id in before.items {
         file.items.has(id)
@@ -348,13 +292,12 @@ pub fn Records.confirm_own_attachment(edit self, name: Str, item: Str) {
       }
   }
 
-  edit file = @hosted.get(name) else return
-  file.items = file.items.filter(id => id == item or @classifications.confidential.has(id))
+  @inventory.keep_items(name, id => id == item or @classifications.confidential.has(id))
 }
 
-pub fn Records.may_be_hosted(self, name: Str) -> Bool { @hosted.has(name) }
+pub fn Records.may_be_hosted(self, name: Str) -> Bool { @inventory.files.has(name) }
 
-pub fn Records.earlier_calls_settle_at(self) -> MonotonicTime { @earlier_calls_settle }
+pub fn Records.earlier_calls_settle_at(self) -> MonotonicTime { @inventory.earlier_calls_settle_at }
 
 pub fn Records.has_listing(self) -> Bool { @listing is :received }
 
@@ -370,51 +313,29 @@ pub fn Records.note_listing(edit self) {
 // the host. It's recorded once for each item, or its removal would never stay confirmed.
 pub fn Records.note_failed_listing(edit self) {
   claim if old @listing is :awaited {
-    @listing is :failed and every id in @classifications.confidential { @presumes(id) }
+    @listing is :failed and every id in @classifications.confidential { @inventory.supposes(id) }
   }
 
   claim if old @listing is not :awaited { identical(self, old self) }
-  claim forgets_nothing(old @hosted, @hosted)
+  claim @inventory.forgets_nothing(old @inventory)
 
   if @listing is not :awaited { return }
 
   @listing = :failed
-  ids = @classifications.confidential.keys()
-  for at, id in ids {
-    invariant every done in ids[..at] { @presumes(done) }
-
-    @presume_hosted(id)
-  }
-}
-
-// Earlier minutes could show the item even if the packet no longer has it.
-fn Records.presume_hosted(edit self, id: Str) {
-  claim @presumes(id)
-  claim forgets_nothing(old @hosted, @hosted)
-
-  @record_file(host.minutes_name, [id], @earlier_calls_settle)
-  files = @packet_items.filter(item => item.id == id).flat_map(item => item.files())
-  for file in files {
-    @record_file(file.hosted_name(), [id], @earlier_calls_settle)
-  }
+  @inventory.suppose(@classifications.confidential.keys())
 }
 
 // An item that's confidential again has files that only another run can have put back. If no
 // listing says which, they're all supposed to be there.
-fn Records.presume_repeats(edit self) {
-  claim every id in old @repeats { @presumes(id) }
+fn Records.suppose_repeats(edit self) {
+  claim every id in old @repeats { @inventory.supposes(id) }
   claim if (old @repeats).is_empty() { identical(self, old self) }
-  claim forgets_nothing(old @hosted, @hosted)
+  claim @inventory.forgets_nothing(old @inventory)
 
   if @repeats.is_empty() { return }
 
-  ids = @repeats.keys()
+  @inventory.suppose(@repeats.keys())
   @repeats = Set()
-  for at, id in ids {
-    invariant every done in ids[..at] { @presumes(done) }
-
-    @presume_hosted(id)
-  }
 }
 
 // Takes note that the host has been listed since the first `count_before` reclassifications.
@@ -437,45 +358,45 @@ pub fn Records.abandon_survey(edit self) {
   if @surveyed is :incomplete(reason) { @surveyed = :abandoned(reason) }
 }
 
-pub fn Records.files(self) -> Map<Text, HostedFile> { @hosted }
+pub fn Records.files(self) -> Map<Text, HostedFile> { @inventory.files }
 
-pub fn Records.is_exposed(self, name: Str) -> Bool { @shows_withheld(name) }
+pub fn Records.is_exposed(self, name: Str) -> Bool { @shows_confidential(name) }
 
 // The ledger's own steps ask this, since claims about the callers count the calls of `is_exposed`.
-fn Records.shows_withheld(self, name: Str) -> Bool {
-  @hosted.get(name) is some(file) and @classifications.any_confidential(file.items)
+fn Records.shows_confidential(self, name: Str) -> Bool {
+  @inventory.files.get(name) is some(file) and @classifications.any_confidential(file.items)
 }
 
 // The names of the files that disclose a confidential item, and aren't known to be gone.
 pub fn Records.exposed(self) -> List<Text> {
   claim every name: Text {
     result.has(name)
-      == (@hosted.get(name) is some(file)
+      == (@inventory.files.get(name) is some(file)
         and any item in file.items { @classifications.confidential.has(item) })
   }
 
-  @hosted.keys().filter(name => @is_exposed(name))
+  @inventory.files.keys().filter(name => @is_exposed(name))
 }
 
 // What to tell the clerk from. A listing that's still awaited is no reason to remove anything, but
 // the run may end without it.
 pub fn Records.at_worst(self) -> Records {
   claim every name in @exposed() { result.is_exposed(name) }
-  claim forgets_nothing(@hosted, result.hosted)
+  claim result.inventory.forgets_nothing(@inventory)
     and identical(result.classifications.confidential, @classifications.confidential)
   claim if @listing is :awaited {
     every id in @classifications.confidential {
-      result.is_exposed(host.minutes_name) and result.presumes(id)
+      result.is_exposed(host.minutes_name) and result.inventory.supposes(id)
     }
   }
 
   claim if @authorship.is_superseded() {
-    every id in @unlisted { result.minutes_show(id) }
+    every id in @unlisted { result.inventory.shows(host.minutes_name, id) }
   }
 
-  claim every id in @repeats { result.presumes(id) }
+  claim every id in @repeats { result.inventory.supposes(id) }
   claim every id in @classifications.confidential {
-    if @presumes(id) { result.presumes(id) }
+    if @inventory.supposes(id) { result.inventory.supposes(id) }
   }
 
   claim if @listing is not :awaited
@@ -486,15 +407,15 @@ pub fn Records.at_worst(self) -> Records {
 
   var worst = copy self
   worst.note_failed_listing()
-  worst.presume_repeats()
+  worst.suppose_repeats()
   spec supposed = worst
-  worst.presume_other_minutes(@earlier_calls_settle)
+  worst.suppose_other_minutes(@inventory.earlier_calls_settle_at)
   prove every name: Text {
     if @is_exposed(name) { worst.is_exposed(name) }
   }
 
   prove every id: Text {
-    if supposed.presumes(id) { worst.presumes(id) }
+    if supposed.inventory.supposes(id) { worst.inventory.supposes(id) }
   }
 
   worst
@@ -519,19 +440,12 @@ pub fn Records.note_sending(edit self, digest: Digest) {
   @authorship.note_sending(digest)
 }
 
-pub fn Records.note_sent(edit self, settles_at: MonotonicTime) {
-  claim @authorship.own_settle_at >= settles_at
-  claim identical(self, Records { ..old self, authorship: @authorship })
-
-  @authorship.note_sent(settles_at)
-}
-
 // Takes note of the minutes that were found by a check that began at `began_at`.
 pub fn Records.note_served(edit self, digest: Digest, began_at: MonotonicTime) {
   claim @authorship.is_superseded()
     == ((old self).is_superseded() or not (old @authorship).own_pages.has(digest))
-  claim @only_defers(old @hosted)
-  claim every id in old @unlisted { @unlisted.has(id) or @minutes_show(id) }
+  claim @only_defers(old @inventory)
+  claim every id in old @unlisted { @unlisted.has(id) or @inventory.shows(host.minutes_name, id) }
   claim identical(@classifications.confidential, old @classifications.confidential)
 
   if @authorship.own_pages.has(digest) { return }
@@ -541,11 +455,11 @@ pub fn Records.note_served(edit self, digest: Digest, began_at: MonotonicTime) {
   @authorship.note_others(began_at)
 
   // If the agenda can't be checked at the end, the report has to name these minutes too.
-  if not @hosted.has(host.minutes_name) {
-    public = @packet_items
+  if not @inventory.files.has(host.minutes_name) {
+    public = @inventory.packet_items
       .map(item => Text(item.id))
       .filter(id => not @classifications.confidential.has(id))
-    @record_file(host.minutes_name, public, @earlier_calls_settle)
+    @inventory.record(host.minutes_name, public, @inventory.earlier_calls_settle_at)
   }
 
   if was_superseded and were_gone == @authorship.are_own_gone() { return }
@@ -559,21 +473,19 @@ pub fn Records.note_served(edit self, digest: Digest, began_at: MonotonicTime) {
     @surveyed = survey_superseded
   }
 
-  if @has_relisting_failed { @presume_other_minutes(began_at) }
+  if @has_relisting_failed { @suppose_other_minutes(began_at) }
 }
 
 // The other run may have replaced its minutes, so it takes a listing to say if they show the item.
 fn Records.defer_to_listing(edit self, id: Str) {
-  edit file = @hosted.get(host.minutes_name) else return
-  if not file.items.has(id) { return }
-  file.items.retain(item => item != id)
+  if @inventory.files.get(host.minutes_name)?.items.has(id) != true { return }
+
+  @inventory.keep_items(host.minutes_name, item => item != id)
   _ = @unlisted.add(id)
 }
 
-// The other run can publish again at any time, so a removal that began before the host was asked
-// about its minutes mustn't count. One that begins in the same instant does.
 pub fn Records.record_other_minutes(edit self, items: [Text], asked_at: MonotonicTime) {
-  @record_file(host.minutes_name, items, asked_at - 1us)
+  @inventory.record_other_minutes(items, asked_at)
 }
 
 // Takes note that the minutes have been listed, removed or overwritten since the first
@@ -595,29 +507,29 @@ pub fn Records.account_for_minutes(edit self, count_before: Int) {
 
 pub fn Records.note_failed_relisting(edit self, asked_at: MonotonicTime) {
   claim if @authorship.is_superseded() {
-    every id in old @unlisted { @minutes_show(id) }
+    every id in old @unlisted { @inventory.shows(host.minutes_name, id) }
   }
 
-  claim every id in old @repeats { @presumes(id) }
-  claim forgets_nothing(old @hosted, @hosted)
+  claim every id in old @repeats { @inventory.supposes(id) }
+  claim @inventory.forgets_nothing(old @inventory)
 
-  @presume_repeats()
+  @suppose_repeats()
   @has_relisting_failed = true
-  @presume_other_minutes(asked_at)
+  @suppose_other_minutes(asked_at)
 }
 
 // It's recorded once for each item, or its removal would never stay confirmed.
-fn Records.presume_other_minutes(edit self, asked_at: MonotonicTime) {
+fn Records.suppose_other_minutes(edit self, asked_at: MonotonicTime) {
   claim if @authorship.is_superseded() {
-    every id in old @unlisted { @minutes_show(id) }
+    every id in old @unlisted { @inventory.shows(host.minutes_name, id) }
   }
 
   claim if not @authorship.is_superseded() or (old @unlisted).is_empty() {
     identical(self, old self)
   }
 
-  claim forgets_nothing(old @hosted, @hosted)
-  claim identical(self, Records { ..old self, hosted: @hosted, unlisted: @unlisted })
+  claim @inventory.forgets_nothing(old @inventory)
+  claim identical(self, Records { ..old self, inventory: @inventory, unlisted: @unlisted })
 
   if not @authorship.is_superseded() or @unlisted.is_empty() { return }
 
@@ -707,66 +619,63 @@ pub fn Records.follow_up_problem(self) -> Text? {
 // out, a new one is a later run's. But those that `remained` when the host was asked have to be
 // confirmed gone again, since the listing puts them back in the ledger.
 pub fn Records.note_leftovers(edit self, files: [ListedFile], remained: Set<Text>) {
-  claim identical(self, Records { ..old self, left_over: @left_over })
+  claim identical(self, Records { ..old self, leftovers: @leftovers })
   claim if not @has_published() {
     every file in files {
-      if file.items.size > 0 and file.name != host.minutes_name and not @attached.has(file.name) {
-        @left_over.has(file.name)
+      if file.items.size > 0
+          and file.name != host.minutes_name
+          and not @inventory.owners.has(file.name) {
+        @leftovers.remaining.has(file.name)
       }
     }
   }
 
-  claim every name in @left_over {
-    (old @left_over).has(name)
+  claim every name in @leftovers.remaining {
+    (old @leftovers).remaining.has(name)
       or ((not @has_published() or remained.has(name))
         and any file in files { file.name == name and file.items.size > 0 })
   }
 
   for file in files {
-    if @is_stray(file) and (not @has_published() or remained.has(file.name)) {
-      _ = @left_over.add(file.name)
-    }
+    if file.items.is_empty() or @inventory.is_in_packet(file.name) { continue }
+    if not @authorship.has_published or remained.has(file.name) { @leftovers.add(file.name) }
   }
-}
-
-fn Records.is_stray(self, file: ListedFile) -> Bool {
-  not file.items.is_empty() and file.name != host.minutes_name and not @attached.has(file.name)
 }
 
 // A superseded run has none, since the other minutes may link to them.
 pub fn Records.is_leftover(self, name: Str) -> Bool {
-  @left_over.has(name) and not @authorship.is_superseded()
+  @leftovers.remaining.has(name) and not @authorship.is_superseded()
 }
 
 // The leftovers that aren't known to be gone.
-pub fn Records.leftovers(self) -> List<Text> {
+pub fn Records.remaining_leftovers(self) -> List<Text> {
   claim every name: Text {
-    result.has(name) == (@left_over.has(name) and not @authorship.is_superseded())
+    result.has(name) == (@leftovers.remaining.has(name) and not @authorship.is_superseded())
   }
 
-  @left_over.keys().filter(name => @is_leftover(name))
+  @leftovers.remaining.keys().filter(name => @is_leftover(name))
 }
 
-pub fn Records.is_amending(self) -> Bool { @amends and not @authorship.is_superseded() }
+pub fn Records.is_amending(self) -> Bool { @leftovers.amends and not @authorship.is_superseded() }
 
 pub fn Records.stop_amending(edit self) {
-  claim identical(self, Records { ..old self, amends: false })
+  claim not @is_amending() and identical(self, Records { ..old self, leftovers: @leftovers })
 
-  @amends = false
+  @leftovers.stop_amending()
 }
 
 // The old minutes may link to a leftover until the run's own have replaced them. One that's exposed
 // is withdrawn instead.
 pub fn Records.is_removable_leftover(self, name: Str) -> Bool {
-  @is_amending() and @has_published() and @is_leftover(name) and not @shows_withheld(name)
+  @is_amending() and @has_published() and @is_leftover(name) and not @shows_confidential(name)
 }
 
 pub fn Records.removable_leftovers(self) -> List<Text> {
-  @left_over.keys().filter(name => @is_removable_leftover(name))
+  @leftovers.remaining.keys().filter(name => @is_removable_leftover(name))
 }
 
 pub fn Records.removed_leftovers(self) -> List<Text> {
-  @cleared.keys().filter(name => not @is_leftover(name))
+  @leftovers.removed.keys().filter(name => not @is_leftover(name))
 }
 
 // ## Harms
@@ -792,7 +701,7 @@ fn after_early_removal(
   removed_at: MonotonicTime,
 ) -> Records {
   _ = records.withhold(item, removed_at)
-  records.record_file(name, [item], lands_at)
+  records.record_upload(name, [item], lands_at)
   _ = records.confirm_removal(name, removed_at)
   records
 }
@@ -806,16 +715,17 @@ pub proof fn an_unlisted_file_is_named(
   listing_then_fails: Bool,
 ) {
   require records.listing is not :received
-  require records.packet_items.has(item) and not records.classifications.confidential.has(item.id)
+  require records.inventory.packet_items.has(item)
+    and not records.classifications.confidential.has(item.id)
 
   spec reported = after_withholding(records, item.id, seen_at, listing_then_fails)
   claim reported.is_exposed(host.minutes_name)
   claim every file in item.files() { reported.is_exposed(file.hosted_name()) }
 
-  prove reported.packet_items == records.packet_items
+  prove reported.inventory.packet_items == records.inventory.packet_items
     and reported.classifications.confidential.has(item.id)
-  prove reported.presumes(item.id)
-  prove every file in item.files() { reported.holds(file.hosted_name(), item.id) }
+  prove reported.inventory.supposes(item.id)
+  prove every file in item.files() { reported.inventory.holds(file.hosted_name(), item.id) }
 }
 
 fn after_withholding(
@@ -853,7 +763,7 @@ fn after_both(take records: Records, id: Str, digest: Digest, seen_at: Monotonic
 pub proof fn a_repeat_is_named(records: Records, id: Text, seen_at: MonotonicTime) {
   require records.classifications.confidential.has(id)
     and not records.classifications.is_reclassified_since(id, records.classifications.count)
-  claim after_repeat(records, id, seen_at).presumes(id)
+  claim after_repeat(records, id, seen_at).inventory.supposes(id)
   claim after_repeat(records, id, seen_at).follow_up_problem() is not none
 }
 
@@ -867,9 +777,9 @@ fn after_repeat(take records: Records, id: Text, seen_at: MonotonicTime) -> Reco
 // host may still link to.
 pub proof fn amending_spares_what_is_linked(records: Records, name: Text) {
   require records.is_removable_leftover(name)
-  claim records.amends and records.has_published() and not records.is_superseded()
+  claim records.leftovers.amends and records.has_published() and not records.is_superseded()
   claim name != host.minutes_name
-  claim every item in records.packet_items {
+  claim every item in records.inventory.packet_items {
     every file in item.files() { file.hosted_name() != name }
   }
 }

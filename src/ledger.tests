@@ -2,9 +2,9 @@ fn second(n: Int) -> MonotonicTime { MonotonicTime.distant_past() + 1s * n }
 
 test "a file is exposed once any item in it is confidential" {
   var records = Records.new([], second(0))
-  records.record_file("1_a", ["1"], second(0))
-  records.record_file("2_b", ["2"], second(0))
-  records.record_file("minutes", ["1", "2"], second(0))
+  records.record_upload("1_a", ["1"], second(0))
+  records.record_upload("2_b", ["2"], second(0))
+  records.record_upload("minutes", ["1", "2"], second(0))
   expect records.exposed().is_empty()
 
   expect records.withhold("2", second(0))
@@ -15,8 +15,10 @@ test "a file is exposed once any item in it is confidential" {
 test "only a removal that begins after the last upload could land is final" {
   var records = Records.new([], second(0))
   _ = records.withhold("1", second(0))
-  records.record_file("1_a", ["1"], second(30))
-  records.record_file("1_a", ["1"], second(2))  // A retry succeeds, but the first try is still out.
+  records.record_upload("1_a", ["1"], second(30))
+
+  // A retry succeeds, but the first try is still out.
+  records.record_upload("1_a", ["1"], second(2))
 
   expect not records.confirm_removal("1_a", second(each(3, 30)))
   expect records.exposed() == ["1_a"]
@@ -26,8 +28,8 @@ test "only a removal that begins after the last upload could land is final" {
 
 test "new minutes don't hide what the old ones disclosed" {
   var records = Records.new([], second(0))
-  records.record_file("minutes", ["1", "2"], second(0))
-  records.record_file("minutes", ["1"], second(1))
+  records.record_upload("minutes", ["1", "2"], second(0))
+  records.record_upload("minutes", ["1"], second(1))
   _ = records.withhold("2", second(0))
   expect records.is_exposed("minutes")
 }

@@ -6,7 +6,8 @@ import ./agenda { Answer }
 import ./comparing
 import ./exposure { exposures, lists_exposed }
 import ./job { Job }
-import ./ledger { HostedFile, Ledger }
+import ./ledger { Ledger }
+import ./ledger/inventory { HostedFile }
 import ./packet { Attachment }
 import ./publishing
 import ./report { Changes, Plan, Preview }
@@ -81,7 +82,7 @@ fn make_plan(job: Job, answer: Answer) -> Plan {
     }
   }
 
-  removed = Ledger.leftovers().filter(name => not Ledger.is_exposed(name))
+  removed = Ledger.remaining_leftovers().filter(name => not Ledger.is_exposed(name))
   off_agenda = items.map(item => Text(item.id)).filter(id => not answer.is_public(id))
   :made(Changes { sent, removed, unchanged: unchanged.size }, off_agenda, unreadable)
 }

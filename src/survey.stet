@@ -100,7 +100,7 @@ fn try_listing(job: Job) -> Duration {
   claim before Ledger.note_failed_listing() { DocumentHost.list failed _ }
 
   known = Ledger.reclassifications()
-  remained = Set.of(Ledger.leftovers())
+  remained = Set.of(Ledger.remaining_leftovers())
   has_settled = have_earlier_calls_settled()
   is_just_follow_up = Ledger.survey() is not :incomplete(_)
   asked_at = now()

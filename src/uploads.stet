@@ -3,7 +3,8 @@ import tasks
 import ./comparing
 import ./host { Digest, DocumentHost, Trouble }
 import ./job { Job, is_recorded, retrying }
-import ./ledger { HostedFile, Ledger }
+import ./ledger { Ledger }
+import ./ledger/inventory { HostedFile }
 import ./packet { Attachment }
 import ./progress { say }
 import ./waiting

@@ -29,10 +29,10 @@ pub fn run(job: Job, signals: SignalQueue) -> Report {
 
   // An amending run exits with 0 only if the ledger ends with no leftover.
   claim if job.amends and result.exit_code() == 0 {
-    last Ledger.leftovers returned names and names.is_empty()
+    last Ledger.remaining_leftovers returned names and names.is_empty()
   }
 
-  claim after run_tasks(_, _) returned _ { Ledger.leftovers called }
+  claim after run_tasks(_, _) returned _ { Ledger.remaining_leftovers called }
 
   // The ledger is read once every task has ended, so nothing is recorded behind the report.
   claim after run_tasks(_, _) returned _ { Ledger.at_worst called }
@@ -196,14 +196,14 @@ fn unverified_files(job: Job, answer: Answer?) -> List<Concern> {
 
 // The leftovers that remain, apart from those that the report already names.
 fn leftovers_besides(job: Job, named: [Concern]) -> List<Concern> {
-  claim last Ledger.leftovers returned names and every name in names {
+  claim last Ledger.remaining_leftovers returned names and every name in names {
     any concern in result { concern.link == job.host.link(name) }
       or any concern in named { concern.link == job.host.link(name) }
   }
 
   links = Set.of(named.map(concern => concern.link))
   files = Ledger.files()
-  Ledger.leftovers()
+  Ledger.remaining_leftovers()
     .map(name => {
       file = files.get(name) else panic("a leftover is in the ledger until it's gone")
       Concern {
