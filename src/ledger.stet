@@ -3,6 +3,7 @@ import tasks
 import ./host { Digest, ListedFile }
 import ./ledger/authorship { Authorship, OtherMinutes }
 import ./ledger/classifications { Classifications }
+import ./ledger/follow_ups { FollowUps }
 import ./ledger/inventory { HostedFile, Inventory }
 import ./ledger/leftovers { Leftovers }
 import ./packet { Item }
@@ -54,12 +55,11 @@ pub shared port Ledger = Records {
   note_follow_up,
   note_failed_follow_up,
   abandon_follow_ups,
-  stop_following_up,
   follow_up_problem,
   note_leftovers,
   remaining_leftovers,
   is_amending,
-  stop_amending,
+  note_signal,
   is_removable_leftover,
   removable_leftovers,
   removed_leftovers,
@@ -78,18 +78,11 @@ const survey_superseded: Survey = :incomplete("it hasn't been listed since other
 // Whether the run has had a listing of the host. Once it's :received, later failures don't count.
 type Listing = awaited | failed | received
 
-// Another run's upload can land for the settling time after an item stops being public. So the host
-// is listed once more when that time has passed, which is the reclassification's follow-up.
-type FollowUps {
-  owed: List<MonotonicTime> = [],  // when each reclassification was seen that hasn't had one
-  is_abandoned: Bool = false,      // until the next reclassification
-  is_stopped: Bool = false,        // for good
-  problem: Text? = none,           // why the latest listing failed, if it did
-  recalls: Int = 0,                // how many have shown minutes with a confidential item
+// Counts of the two things that call for new minutes.
+pub data News {
+  reclassifications: Int,
+  late_minutes: Int,  // the follow-ups that found minutes with a confidential item
 }
-
-// Counts of what calls for new minutes.
-pub data News { reclassifications: Int, recalls: Int }
 
 pub type Records {
   inventory: Inventory,
@@ -98,7 +91,7 @@ pub type Records {
   classifications: Classifications = Classifications(),
   repeats: Set<Text> = Set(),  // confidential again, with no listing yet of what was put back
   surveyed: Survey = survey_under_way,
-  follow_ups: FollowUps = FollowUps {},
+  follow_ups: FollowUps,
   authorship: Authorship = Authorship(),
 
   // The confidential items that another run's minutes could show, until a listing says.
@@ -133,14 +126,20 @@ pub type Records {
 
 pub fn Records.new(
   take packet_items: List<Item>,
-  earlier_calls_settle: MonotonicTime,
+  started_at: MonotonicTime,
+  settle: Duration,
   amends: Bool = false,
 ) -> Records {
-  claim result.earlier_calls_settle_at() == earlier_calls_settle
+  claim result.earlier_calls_settle_at() == started_at + settle
+  claim result.follow_ups.settle == settle
   claim identical(result.inventory.packet_items, old packet_items)
   claim result.is_amending() == amends and not result.has_published()
 
-  Records { inventory: Inventory(packet_items, earlier_calls_settle), leftovers: Leftovers(amends) }
+  Records {
+    inventory: Inventory(packet_items, started_at + settle),
+    follow_ups: FollowUps(settle),
+    leftovers: Leftovers(amends),
+  }
 }
 
 // Nothing has been forgotten since `earlier`, but for items of the minutes that await a listing.
@@ -183,11 +182,7 @@ pub fn Records.withhold(edit self, item: Str, seen_at: MonotonicTime) -> Bool {
   claim if result { @surveyed is :incomplete(_) and @unlisted.has(item) }
 
   reclassification = @classifications.note_confidential(item) else return false
-  if reclassification.was_public {
-    _ = @follow_ups.owed.push_unique(seen_at)
-    @follow_ups.is_abandoned = false
-  }
-
+  if reclassification.was_public { @follow_ups.owe(seen_at) }
   if reclassification.is_repeat { _ = @repeats.add(item) }
   _ = @unlisted.add(item)
   @has_relisting_failed = false
@@ -554,64 +549,38 @@ pub fn Records.other_minutes(self, deletes_settle_at: MonotonicTime) -> OtherMin
 // ## Follow-ups
 
 pub fn Records.news(self) -> News {
-  News { reclassifications: @classifications.count, recalls: @follow_ups.recalls }
+  News {
+    reclassifications: @classifications.count,
+    late_minutes: @follow_ups.with_confidential_minutes,
+  }
 }
 
-// When each reclassification was seen whose follow-up is still to be tried for, oldest first.
-pub fn Records.awaited_follow_ups(self) -> List<MonotonicTime> {
-  if @follow_ups.is_abandoned or @follow_ups.is_stopped { [] } else { @follow_ups.owed }
+pub fn Records.awaited_follow_ups(self) -> List<MonotonicTime> { @follow_ups.awaited() }
+
+pub fn Records.removals_count_from(self, asked_at: MonotonicTime) -> MonotonicTime {
+  @follow_ups.removals_count_from(asked_at)
 }
 
-// A listing looks for what landed before a reclassification, or before its follow-up was due. A
-// removal that began any earlier could have missed what the listing shows.
-pub fn Records.removals_count_from(
-  self,
-  asked_at: MonotonicTime,
-  settle: Duration,
-) -> MonotonicTime {
-  times = @follow_ups.owed.map(seen_at => if seen_at + settle <= asked_at {
-    seen_at + settle
-  } else {
-    seen_at
-  })
-
-  times.max() else MonotonicTime.distant_past()
-}
-
-// Takes note of a listing that follows up the reclassifications that had been seen by `seen_by`.
-pub fn Records.note_follow_up(edit self, files: [ListedFile], seen_by: MonotonicTime) {
+pub fn Records.note_follow_up(edit self, files: [ListedFile], asked_at: MonotonicTime) {
   claim every seen_at in old @follow_ups.owed {
-    seen_at <= seen_by or @follow_ups.owed.has(seen_at)
+    seen_at <= asked_at - @follow_ups.settle or @follow_ups.owed.has(seen_at)
   }
 
   claim identical(self, Records { ..old self, follow_ups: @follow_ups })
 
-  @follow_ups.problem = none
-  if @follow_ups.is_stopped or not @follow_ups.owed.any(seen_at => seen_at <= seen_by) { return }
-
-  @follow_ups.owed.retain(seen_at => seen_at > seen_by)
-  if files.any(
+  has_confidential_minutes = files.any(
     file => file.name == host.minutes_name and @classifications.any_confidential(file.items)
-  ) {
-    @follow_ups.recalls += 1
-  }
+  )
+  @follow_ups.note_listing(asked_at, has_confidential_minutes)
 }
 
-pub fn Records.note_failed_follow_up(edit self, take problem: Text) {
-  @follow_ups.problem = problem
+pub fn Records.note_failed_follow_up(edit self, take reason: Text) {
+  @follow_ups.note_failure(reason)
 }
 
-pub fn Records.abandon_follow_ups(edit self) { @follow_ups.is_abandoned = true }
+pub fn Records.abandon_follow_ups(edit self) { @follow_ups.abandon() }
 
-pub fn Records.stop_following_up(edit self) { @follow_ups.is_stopped = true }
-
-// Why a reclassification hasn't had its follow-up, if one hasn't.
-pub fn Records.follow_up_problem(self) -> Text? {
-  claim (result is none) == @follow_ups.owed.is_empty()
-
-  if @follow_ups.owed.is_empty() { return none }
-  @follow_ups.problem else "it wasn't listed again once the last reclassification had settled"
-}
+pub fn Records.follow_up_problem(self) -> Text? { @follow_ups.problem() }
 
 // ## Leftovers
 
@@ -658,10 +627,13 @@ pub fn Records.remaining_leftovers(self) -> List<Text> {
 
 pub fn Records.is_amending(self) -> Bool { @leftovers.amends and not @authorship.is_superseded() }
 
-pub fn Records.stop_amending(edit self) {
-  claim not @is_amending() and identical(self, Records { ..old self, leftovers: @leftovers })
+// A signal ends the amending and the follow-ups, but not the withdrawals.
+pub fn Records.note_signal(edit self) {
+  claim not @is_amending() and @follow_ups.owed == old @follow_ups.owed
+  claim identical(self, Records { ..old self, leftovers: @leftovers, follow_ups: @follow_ups })
 
   @leftovers.stop_amending()
+  @follow_ups.stop()
 }
 
 // The old minutes may link to a leftover until the run's own have replaced them. One that's exposed

@@ -1,7 +1,7 @@
 fn second(n: Int) -> MonotonicTime { MonotonicTime.distant_past() + 1s * n }
 
 test "a file is exposed once any item in it is confidential" {
-  var records = Records.new([], second(0))
+  var records = Records.new([], second(0), 0s)
   records.record_upload("1_a", ["1"], second(0))
   records.record_upload("2_b", ["2"], second(0))
   records.record_upload("minutes", ["1", "2"], second(0))
@@ -13,7 +13,7 @@ test "a file is exposed once any item in it is confidential" {
 }
 
 test "only a removal that begins after the last upload could land is final" {
-  var records = Records.new([], second(0))
+  var records = Records.new([], second(0), 0s)
   _ = records.withhold("1", second(0))
   records.record_upload("1_a", ["1"], second(30))
 
@@ -27,7 +27,7 @@ test "only a removal that begins after the last upload could land is final" {
 }
 
 test "new minutes don't hide what the old ones disclosed" {
-  var records = Records.new([], second(0))
+  var records = Records.new([], second(0), 0s)
   records.record_upload("minutes", ["1", "2"], second(0))
   records.record_upload("minutes", ["1"], second(1))
   _ = records.withhold("2", second(0))
@@ -40,7 +40,7 @@ const two_items: List<Item> = [
 ]
 
 test "a failed listing exposes the minutes and attachments of items withheld before or after it" {
-  var records = Records.new(two_items, second(30))
+  var records = Records.new(two_items, second(0), 30s)
   _ = records.withhold("2", second(0))
   expect records.exposed().is_empty()
 
@@ -54,7 +54,7 @@ test "a failed listing exposes the minutes and attachments of items withheld bef
 }
 
 test "a supposed file is gone once it's removed after an earlier run's calls have settled" {
-  var records = Records.new(two_items, second(30))
+  var records = Records.new(two_items, second(0), 30s)
   _ = records.withhold("9", second(0))
   records.note_failed_listing()
   expect not records.confirm_removal("minutes.html", second(30))
@@ -66,7 +66,7 @@ test "a supposed file is gone once it's removed after an earlier run's calls hav
 }
 
 test "a listing ends the guessing, but what was supposed still has to be removed" {
-  var records = Records.new(two_items, second(30))
+  var records = Records.new(two_items, second(0), 30s)
   _ = records.withhold("1", second(0))
   records.note_failed_listing()
   records.note_listing()
@@ -76,7 +76,7 @@ test "a listing ends the guessing, but what was supposed still has to be removed
 }
 
 test "a removal of another run's minutes counts unless it began before the host was asked" {
-  var records = Records.new([], second(0))
+  var records = Records.new([], second(0), 0s)
   records.record_other_minutes(["1"], asked_at: second(10))
   expect not records.confirm_removal("minutes.html", second(9))
   expect records.confirm_removal("minutes.html", second(10))

@@ -148,9 +148,9 @@ fn main() -> u8 {
   claim never uses Http except [run, preview.run]
 
   // Earlier runs' calls get a whole settling time from the start of this one.
-  claim before ledger.Records.new(items, settles_at, amends) {
-    last job.now returned time and any prepare(_) returned given {
-      items == given.packet.items and settles_at == time + given.settle and amends == given.amends
+  claim before ledger.Records.new(items, started_at, settle, amends) {
+    last job.now returned started_at and any prepare(_) returned given {
+      items == given.packet.items and settle == given.settle and amends == given.amends
     }
   }
 
@@ -159,7 +159,7 @@ fn main() -> u8 {
     return io.report(2, "publish-packet: {system.unquoted_line("{e}")}")
   }
 
-  records = ledger.Records.new(prepared.packet.items, job.now() + prepared.settle, prepared.amends)
+  records = ledger.Records.new(prepared.packet.items, job.now(), prepared.settle, prepared.amends)
 
   // The pool is quiet because each failure is reported in the clerk's terms.
   with Ledger = take records, Http = client.new_pool(quiet: true) {

@@ -21,10 +21,11 @@ pub fn publish_and_watch(job: Job, stored: Map<Text, Digest>) -> Text? {
   // Once the minutes have been published, no failure ends the watch.
   claim if fails { publish never returned _ }
 
-  var known = publish(job, stored), problem: Text? = none
+  var handled = publish(job, stored), problem: Text? = none
   deadline = Clock.monotonic() + job.watch
   loop {
-    if not wait_for_news(known, deadline - Clock.monotonic()) and not has_late_news(job, known) {
+    if not wait_for_news(handled, deadline - Clock.monotonic())
+        and not has_late_news(job, handled) {
       return problem
     }
 
@@ -34,7 +35,7 @@ pub fn publish_and_watch(job: Job, stored: Map<Text, Digest>) -> Text? {
     }
 
     problem = none
-    known = publish(job, stored) catch trouble {
+    handled = publish(job, stored) catch trouble {
       if tasks.is_canceled() { return told_to_stop }
       if Ledger.is_superseded() { continue }
 
@@ -47,43 +48,46 @@ pub fn publish_and_watch(job: Job, stored: Map<Text, Digest>) -> Text? {
 }
 
 // Whether the minutes still have to be replaced, now that the time to watch is over.
-fn has_late_news(job: Job, known: News) -> Bool {
+fn has_late_news(job: Job, handled: News) -> Bool {
   // A last look at the agenda. If it's down, the minutes stay as they are.
   _ = job.check_agenda() catch _ {}
-  if Ledger.news() != known { return true }
+  if Ledger.news() != handled { return true }
 
   tasks.cancel_when(
     () => survey.wait_for_follow_ups(job),
     () => {
-      _ = ledger.changed.wait_until(forever, () => Ledger.news().recalls > known.recalls)
+      _ = ledger.changed.wait_until(
+        forever,
+        () => Ledger.news().late_minutes > handled.late_minutes,
+      )
     },
   )
-  Ledger.news().recalls > known.recalls
+  Ledger.news().late_minutes > handled.late_minutes
 }
 
 // Returns the news that the edition that went out took account of.
 fn publish(job: Job, stored: Map<Text, Digest>) -> News {
   // Each edition is made from the packet, and from what the ledger last said was confidential.
   claim before try_publish(_, sent, _) {
-    last Ledger.confidential returned known and sent == minutes.edition(job.packet, known)
+    last Ledger.confidential returned ids and sent == minutes.edition(job.packet, ids)
   }
 
   loop {
-    known = Ledger.news()
+    handled = Ledger.news()
     edition = minutes.edition(job.packet, Ledger.confidential())
 
     // News cancels the work on this edition, and isn't counted as a failure.
     tasks.cancel_when(
       () => publish_edition(job, edition, stored),
-      () => { _ = wait_for_news(known, forever) },
+      () => { _ = wait_for_news(handled, forever) },
     ) catch trouble {
-      if Ledger.news() != known and not Ledger.is_superseded() { continue }
+      if Ledger.news() != handled and not Ledger.is_superseded() { continue }
       fail trouble
     }
 
-    Ledger.account_for_minutes(known.reclassifications)
+    Ledger.account_for_minutes(handled.reclassifications)
     say("Published the minutes.")
-    return known
+    return handled
   }
 }
 
@@ -236,7 +240,7 @@ fn check_attachment(job: Job, file: Attachment, stored: Map<Text, Digest>) {
   }
 }
 
-// Returns true as soon as there's more news than `known`, or the run is superseded.
-fn wait_for_news(known: News, timeout: Duration) -> Bool {
-  ledger.changed.wait_until(timeout, () => Ledger.news() != known or Ledger.is_superseded())
+// Returns true as soon as there's more news than what has been `handled`, or the run is superseded.
+fn wait_for_news(handled: News, timeout: Duration) -> Bool {
+  ledger.changed.wait_until(timeout, () => Ledger.news() != handled or Ledger.is_superseded())
 }

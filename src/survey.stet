@@ -38,8 +38,8 @@ pub fn find_other_runs_files(job: Job) {
 fn follow_up(job: Job) {
   var pause = 0s
   while tasks.sleep(pause) is :woke
-      and ledger.changed.wait_for_item(() => Ledger.awaited_follow_ups().first()) is :ok(seen_at) {
-    pause = seen_at + job.settle - now()
+      and ledger.changed.wait_for_item(() => Ledger.awaited_follow_ups().first()) is :ok(due_at) {
+    pause = due_at - now()
     if pause > 0s { continue }
 
     pause = try_listing(job) catch _ { return }
@@ -50,10 +50,10 @@ fn follow_up(job: Job) {
 // Once the watch is over, waits until the follow-ups have worked, or have been tried for long
 // enough.
 pub fn wait_for_follow_ups(job: Job) {
-  while Ledger.awaited_follow_ups().last() is some(seen_at) {
-    time_left = seen_at + job.settle + follow_up_limit - now()
+  while Ledger.awaited_follow_ups().last() is some(due_at) {
+    time_left = due_at + follow_up_limit - now()
     has_moved =
-      ledger.changed.wait_until(time_left, () => Ledger.awaited_follow_ups().last() != seen_at)
+      ledger.changed.wait_until(time_left, () => Ledger.awaited_follow_ups().last() != due_at)
     if tasks.is_canceled() { return }
     if not has_moved { Ledger.abandon_follow_ups() }
   }
@@ -83,10 +83,9 @@ fn try_listing(job: Job) -> Duration {
   }
 
   // A follow-up is a listing that was asked for a whole settling time after its reclassification.
-  claim before Ledger.note_follow_up(files, seen_by) {
+  claim before Ledger.note_follow_up(files, dated) {
     last DocumentHost.list returned files
-      and last now returned time
-      and seen_by == time - job.settle
+      and last now returned dated
       and after now returned _ { DocumentHost.list returned _ }
   }
 
@@ -119,8 +118,8 @@ fn try_listing(job: Job) -> Duration {
     return trouble.retry_after
   }
 
-  removals_count_from = Ledger.removals_count_from(asked_at, job.settle)
-  Ledger.note_follow_up(files, seen_by: asked_at - job.settle)
+  removals_count_from = Ledger.removals_count_from(asked_at)
+  Ledger.note_follow_up(files, asked_at)
   record_listed(files, removals_count_from)
   Ledger.note_leftovers(files, remained)
   record_other_minutes(files, asked_at)
@@ -135,9 +134,8 @@ fn try_listing(job: Job) -> Duration {
 
 // It's a poll, unless a follow-up that wasn't due at `asked_at` is due sooner.
 fn next_pause(job: Job, asked_at: MonotonicTime) -> Duration {
-  seen_at = Ledger.awaited_follow_ups().first_where(seen_at => seen_at + job.settle > asked_at)
-    else return job.poll
-  min(job.poll, seen_at + job.settle - now())
+  due_at = Ledger.awaited_follow_ups().first_where(due_at => due_at > asked_at) else return job.poll
+  min(job.poll, due_at - now())
 }
 
 // A preview goes by what's on the host now.

@@ -83,8 +83,7 @@ fn wait_for_abort(job: Job, signals: SignalQueue, was_stopped: Bool) {
 
   if not was_stopped and signals.next() is none { return }
 
-  Ledger.stop_amending()
-  Ledger.stop_following_up()
+  Ledger.note_signal()
   ledger.changed.wake_all()
 
   // Whoever sent the signal may kill the process before the report, so the list comes now too.
