@@ -28,8 +28,7 @@ pub fn try_remove(job: Job, name: Str) {
 
   if name == host.minutes_name {
     Presence.note_missing(checked_at)
-    Ledger.note_minutes_gone()
-    Ledger.account_for_minutes(count_before)
+    Ledger.note_minutes_gone(count_before)
   }
 
   verb = if Ledger.is_exposed(name) { "Withdrew" } else { "Removed" }

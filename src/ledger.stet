@@ -3,9 +3,9 @@ import tasks
 import ./host { Digest, ListedFile }
 import ./ledger/authorship { Authorship, OtherMinutes }
 import ./ledger/classifications { Classifications }
-import ./ledger/follow_ups { FollowUps }
-import ./ledger/inventory { HostedFile, Inventory }
+import ./ledger/inventory { HostedFile, Inventory, just_before }
 import ./ledger/leftovers { Leftovers }
+import ./ledger/listings { FirstListing, Listings, Request, Survey, Verdict }
 import ./packet { Item }
 
 // Woken when an item becomes confidential, when the run publishes, is superseded or is told to
@@ -20,19 +20,15 @@ pub shared port Ledger = Records {
   has_confidential,
   is_confidential,
   record_upload,
-  record_listed_file,
   has_settled_by,
   confirm_removal,
   confirm_own_minutes,
   confirm_own_attachment,
   may_be_hosted,
-  earlier_calls_settle_at,
-  has_listing,
-  awaits_listing,
+  first_listing,
   note_listing,
-  note_failed_listing,
+  note_failed_survey,
   survey,
-  set_survey,
   abandon_survey,
   files,
   exposed,
@@ -44,19 +40,13 @@ pub shared port Ledger = Records {
   note_sending,
   note_served,
   note_minutes_gone,
-  record_other_minutes,
-  account_for_minutes,
-  account_for_repeats,
-  note_failed_relisting,
+  note_minutes_replaced,
   other_minutes,
   news,
   awaited_follow_ups,
-  removals_count_from,
-  note_follow_up,
   note_failed_follow_up,
   abandon_follow_ups,
   follow_up_problem,
-  note_leftovers,
   remaining_leftovers,
   is_amending,
   note_signal,
@@ -65,19 +55,6 @@ pub shared port Ledger = Records {
   removed_leftovers,
 }
 
-// Whether the ledger has everything that other runs left on the host.
-pub type Survey =
-  | complete
-  | incomplete(reason: Text)
-  | abandoned(reason: Text)  // it was complete once, but the host couldn't be listed again
-
-pub const survey_under_way: Survey = :incomplete("an earlier run's uploads could still land")
-const survey_outdated: Survey = :incomplete("it hasn't been listed since the last reclassification")
-const survey_superseded: Survey = :incomplete("it hasn't been listed since other minutes appeared")
-
-// Whether the run has had a listing of the host. Once it's :received, later failures don't count.
-type Listing = awaited | failed | received
-
 // Counts of the two things that call for new minutes.
 pub data News {
   reclassifications: Int,
@@ -85,18 +62,11 @@ pub data News {
 }
 
 pub type Records {
+  classifications: Classifications,
   inventory: Inventory,
+  listings: Listings,
+  authorship: Authorship,
   leftovers: Leftovers,
-  listing: Listing = :awaited,
-  classifications: Classifications = Classifications(),
-  repeats: Set<Text> = Set(),  // confidential again, with no listing yet of what was put back
-  surveyed: Survey = survey_under_way,
-  follow_ups: FollowUps,
-  authorship: Authorship = Authorship(),
-
-  // The confidential items that another run's minutes could show, until a listing says.
-  unlisted: Set<Text> = Set(),
-  has_relisting_failed: Bool = false,  // since the latest reclassification
 }
   // A run stays superseded, and so never sends minutes again.
   claim every method {
@@ -130,14 +100,16 @@ pub fn Records.new(
   settle: Duration,
   amends: Bool = false,
 ) -> Records {
-  claim result.earlier_calls_settle_at() == started_at + settle
-  claim result.follow_ups.settle == settle
+  claim result.inventory.earlier_calls_settle_at == started_at + settle
+  claim result.listings.follow_ups.settle == settle
   claim identical(result.inventory.packet_items, old packet_items)
   claim result.is_amending() == amends and not result.has_published()
 
   Records {
+    classifications: Classifications(),
     inventory: Inventory(packet_items, started_at + settle),
-    follow_ups: FollowUps(settle),
+    listings: Listings(settle),
+    authorship: Authorship(),
     leftovers: Leftovers(amends),
   }
 }
@@ -149,7 +121,9 @@ spec fn Records.only_defers(self, earlier: Inventory) -> Bool {
       and file.settles_at >= before.settles_at
       and every id in before.items {
         file.items.has(id)
-          or (name == host.minutes_name and @authorship.are_own_gone() and @unlisted.has(id))
+          or (name == host.minutes_name
+            and @authorship.are_own_gone()
+            and @listings.items_maybe_in_minutes.has(id))
       }
   }
 }
@@ -164,31 +138,32 @@ pub fn Records.withhold(edit self, item: Str, seen_at: MonotonicTime) -> Bool {
     @classifications.is_reclassified_since(item, (old self).reclassifications())
   }
 
-  claim if (old @classifications).seen_as_public.has(item) { @follow_ups.owed.has(seen_at) }
+  claim if (old @classifications).seen_as_public.has(item) {
+    @listings.follow_ups.owed.has(seen_at)
+  }
+
   claim every id: Text {
     @classifications.confidential.has(id)
       == (id == item or (old @classifications).confidential.has(id))
   }
 
-  claim if @listing is not :failed and not @authorship.are_own_gone() {
+  claim if @listings.first is not :failed and not @authorship.are_own_gone() {
     identical(@inventory.files, old @inventory.files)
   }
 
-  claim if @listing is :failed and result { @inventory.supposes(item) }
+  claim if @listings.first is :failed and result { @inventory.supposes(item) }
   claim if not @authorship.are_own_gone() { @inventory.forgets_nothing(old @inventory) }
   claim @only_defers(old @inventory)
 
   // Another run may have added to the item since the host was listed.
-  claim if result { @surveyed is :incomplete(_) and @unlisted.has(item) }
+  claim if result {
+    @listings.survey is :incomplete(_) and @listings.items_maybe_in_minutes.has(item)
+  }
 
   reclassification = @classifications.note_confidential(item) else return false
-  if reclassification.was_public { @follow_ups.owe(seen_at) }
-  if reclassification.is_repeat { _ = @repeats.add(item) }
-  _ = @unlisted.add(item)
-  @has_relisting_failed = false
+  @listings.note_reclassification(reclassification, seen_at)
   if @authorship.are_own_gone() { @defer_to_listing(item) }
-  if @listing is :failed { @inventory.suppose([item]) }
-  if @surveyed is not :incomplete(_) { @surveyed = survey_outdated }
+  if @listings.first is :failed { @inventory.suppose([item]) }
   true
 }
 
@@ -224,12 +199,6 @@ pub fn Records.record_upload(edit self, name: Str, items: [Text], settles_at: Mo
 
   @inventory.record(name, items, settles_at)
   if name == host.minutes_name { @authorship.note_sent(settles_at) }
-}
-
-pub fn Records.record_listed_file(edit self, listed: ListedFile, settles_at: MonotonicTime) {
-  claim @inventory.has_listed(listed, settles_at) and @inventory.forgets_nothing(old @inventory)
-
-  @inventory.record_listed(listed, settles_at)
 }
 
 pub fn Records.has_settled_by(self, name: Str, time: MonotonicTime) -> Bool {
@@ -292,67 +261,6 @@ pub fn Records.confirm_own_attachment(edit self, name: Str, item: Str) {
 
 pub fn Records.may_be_hosted(self, name: Str) -> Bool { @inventory.files.has(name) }
 
-pub fn Records.earlier_calls_settle_at(self) -> MonotonicTime { @inventory.earlier_calls_settle_at }
-
-pub fn Records.has_listing(self) -> Bool { @listing is :received }
-
-pub fn Records.awaits_listing(self) -> Bool { @listing is :awaited }
-
-pub fn Records.note_listing(edit self) {
-  claim identical(self, Records { ..old self, listing: :received })
-
-  @listing = :received
-}
-
-// From now until there's a listing, whatever could show a confidential item is supposed to be on
-// the host. It's recorded once for each item, or its removal would never stay confirmed.
-pub fn Records.note_failed_listing(edit self) {
-  claim if old @listing is :awaited {
-    @listing is :failed and every id in @classifications.confidential { @inventory.supposes(id) }
-  }
-
-  claim if old @listing is not :awaited { identical(self, old self) }
-  claim @inventory.forgets_nothing(old @inventory)
-
-  if @listing is not :awaited { return }
-
-  @listing = :failed
-  @inventory.suppose(@classifications.confidential.keys())
-}
-
-// An item that's confidential again has files that only another run can have put back. If no
-// listing says which, they're all supposed to be there.
-fn Records.suppose_repeats(edit self) {
-  claim every id in old @repeats { @inventory.supposes(id) }
-  claim if (old @repeats).is_empty() { identical(self, old self) }
-  claim @inventory.forgets_nothing(old @inventory)
-
-  if @repeats.is_empty() { return }
-
-  @inventory.suppose(@repeats.keys())
-  @repeats = Set()
-}
-
-// Takes note that the host has been listed since the first `count_before` reclassifications.
-pub fn Records.account_for_repeats(edit self, count_before: Int) {
-  @repeats.retain(id => @classifications.is_reclassified_since(id, count_before))
-}
-
-pub fn Records.survey(self) -> Survey { @surveyed }
-
-pub fn Records.set_survey(edit self, take survey: Survey) {
-  claim identical(self, Records { ..old self, surveyed: old survey })
-
-  @surveyed = survey
-}
-
-pub fn Records.abandon_survey(edit self) {
-  claim identical(self, Records { ..old self, surveyed: @surveyed })
-  claim (@surveyed is :complete) == (old @surveyed is :complete)
-
-  if @surveyed is :incomplete(reason) { @surveyed = :abandoned(reason) }
-}
-
 pub fn Records.files(self) -> Map<Text, HostedFile> { @inventory.files }
 
 pub fn Records.is_exposed(self, name: Str) -> Bool { @shows_confidential(name) }
@@ -379,41 +287,82 @@ pub fn Records.at_worst(self) -> Records {
   claim every name in @exposed() { result.is_exposed(name) }
   claim result.inventory.forgets_nothing(@inventory)
     and identical(result.classifications.confidential, @classifications.confidential)
-  claim if @listing is :awaited {
+  claim if @listings.first is :awaited {
     every id in @classifications.confidential {
       result.is_exposed(host.minutes_name) and result.inventory.supposes(id)
     }
   }
 
   claim if @authorship.is_superseded() {
-    every id in @unlisted { result.inventory.shows(host.minutes_name, id) }
+    every id in @listings.items_maybe_in_minutes { result.inventory.shows(host.minutes_name, id) }
   }
 
-  claim every id in @repeats { result.inventory.supposes(id) }
+  claim every id in @listings.items_maybe_put_back { result.inventory.supposes(id) }
   claim every id in @classifications.confidential {
     if @inventory.supposes(id) { result.inventory.supposes(id) }
   }
 
-  claim if @listing is not :awaited
-      and @repeats.is_empty()
-      and (not @authorship.is_superseded() or @unlisted.is_empty()) {
+  claim if @listings.first is not :awaited
+      and @listings.items_maybe_put_back.is_empty()
+      and (not @authorship.is_superseded() or @listings.items_maybe_in_minutes.is_empty()) {
     identical(result, self)
   }
 
   var worst = copy self
-  worst.note_failed_listing()
-  worst.suppose_repeats()
-  spec supposed = worst
-  worst.suppose_other_minutes(@inventory.earlier_calls_settle_at)
+  worst.suppose_what_is_in_doubt(@inventory.earlier_calls_settle_at)
   prove every name: Text {
     if @is_exposed(name) { worst.is_exposed(name) }
   }
 
-  prove every id: Text {
-    if supposed.inventory.supposes(id) { worst.inventory.supposes(id) }
+  worst
+}
+
+// Every item that was in doubt in `earlier` has its files recorded.
+spec fn Records.has_supposed(self, earlier: Records) -> Bool {
+  for_first_listing = if earlier.listings.first is :awaited {
+    @listings.first is :failed
+      and every id in earlier.classifications.confidential { @inventory.supposes(id) }
   }
 
-  worst
+  for_other_minutes = if earlier.authorship.is_superseded() {
+    every id in earlier.listings.items_maybe_in_minutes { @inventory.shows(host.minutes_name, id) }
+  }
+
+  for_first_listing
+    and for_other_minutes
+    and every id in earlier.listings.items_maybe_put_back { @inventory.supposes(id) }
+}
+
+// Records the files that only a listing could have ruled out.
+fn Records.suppose_what_is_in_doubt(edit self, asked_at: MonotonicTime) {
+  claim @has_supposed(old self) and @inventory.forgets_nothing(old @inventory)
+
+  if @listings.first is :awaited {
+    @listings.give_up_on_first()
+    @inventory.suppose(@classifications.confidential.keys())
+  }
+
+  if not @listings.items_maybe_put_back.is_empty() {
+    @inventory.suppose(@listings.take_items_maybe_put_back())
+  }
+
+  @suppose_other_minutes(asked_at)
+}
+
+fn Records.suppose_other_minutes(edit self, asked_at: MonotonicTime) {
+  claim if @authorship.is_superseded() {
+    every id in old @listings.items_maybe_in_minutes { @inventory.shows(host.minutes_name, id) }
+  }
+
+  claim if not @authorship.is_superseded() or (old @listings).items_maybe_in_minutes.is_empty() {
+    identical(self, old self)
+  }
+
+  claim @inventory.forgets_nothing(old @inventory)
+
+  if not @authorship.is_superseded() or @listings.items_maybe_in_minutes.is_empty() { return }
+
+  @inventory.record_other_minutes(@listings.take_items_maybe_in_minutes(), asked_at)
 }
 
 // ## Whose minutes are out
@@ -440,7 +389,10 @@ pub fn Records.note_served(edit self, digest: Digest, began_at: MonotonicTime) {
   claim @authorship.is_superseded()
     == ((old self).is_superseded() or not (old @authorship).own_pages.has(digest))
   claim @only_defers(old @inventory)
-  claim every id in old @unlisted { @unlisted.has(id) or @inventory.shows(host.minutes_name, id) }
+  claim every id in old @listings.items_maybe_in_minutes {
+    @listings.items_maybe_in_minutes.has(id) or @inventory.shows(host.minutes_name, id)
+  }
+
   claim identical(@classifications.confidential, old @classifications.confidential)
 
   if @authorship.own_pages.has(digest) { return }
@@ -464,11 +416,11 @@ pub fn Records.note_served(edit self, digest: Digest, began_at: MonotonicTime) {
     for id in @classifications.confidential.keys() { @defer_to_listing(id) }
   }
 
-  if not @classifications.confidential.is_empty() and @surveyed is not :incomplete(_) {
-    @surveyed = survey_superseded
+  if @has_confidential() {
+    @listings.reopen_survey("it hasn't been listed since other minutes appeared")
   }
 
-  if @has_relisting_failed { @suppose_other_minutes(began_at) }
+  if @listings.has_survey_failed { @suppose_other_minutes(began_at) }
 }
 
 // The other run may have replaced its minutes, so it takes a listing to say if they show the item.
@@ -476,66 +428,33 @@ fn Records.defer_to_listing(edit self, id: Str) {
   if @inventory.files.get(host.minutes_name)?.items.has(id) != true { return }
 
   @inventory.keep_items(host.minutes_name, item => item != id)
-  _ = @unlisted.add(id)
+  @listings.doubt_minutes(id)
 }
 
-pub fn Records.record_other_minutes(edit self, items: [Text], asked_at: MonotonicTime) {
-  @inventory.record_other_minutes(items, asked_at)
-}
-
-// Takes note that the minutes have been listed, removed or overwritten since the first
-// `count_before` reclassifications.
-pub fn Records.account_for_minutes(edit self, count_before: Int) {
-  claim every id in old @unlisted {
-    if @classifications.is_reclassified_since(id, count_before) { @unlisted.has(id) }
-  }
-
-  claim identical(self, Records {
-    ..old self,
-    unlisted: @unlisted,
-    has_relisting_failed: @has_relisting_failed,
-  })
-
-  @unlisted.retain(id => @classifications.is_reclassified_since(id, count_before))
-  @has_relisting_failed = @has_relisting_failed and not @unlisted.is_empty()
-}
-
-pub fn Records.note_failed_relisting(edit self, asked_at: MonotonicTime) {
-  claim if @authorship.is_superseded() {
-    every id in old @unlisted { @inventory.shows(host.minutes_name, id) }
-  }
-
-  claim every id in old @repeats { @inventory.supposes(id) }
-  claim @inventory.forgets_nothing(old @inventory)
-
-  @suppose_repeats()
-  @has_relisting_failed = true
-  @suppose_other_minutes(asked_at)
-}
-
-// It's recorded once for each item, or its removal would never stay confirmed.
-fn Records.suppose_other_minutes(edit self, asked_at: MonotonicTime) {
-  claim if @authorship.is_superseded() {
-    every id in old @unlisted { @inventory.shows(host.minutes_name, id) }
-  }
-
-  claim if not @authorship.is_superseded() or (old @unlisted).is_empty() {
-    identical(self, old self)
-  }
-
-  claim @inventory.forgets_nothing(old @inventory)
-  claim identical(self, Records { ..old self, inventory: @inventory, unlisted: @unlisted })
-
-  if not @authorship.is_superseded() or @unlisted.is_empty() { return }
-
-  @record_other_minutes(@unlisted.keys(), asked_at)
-  @unlisted = Set()
-}
-
-pub fn Records.note_minutes_gone(edit self) {
-  claim identical(self, Records { ..old self, authorship: @authorship })
+// Takes note that the minutes were deleted after `count_before` reclassifications, and are gone.
+pub fn Records.note_minutes_gone(edit self, count_before: Int) {
+  claim @still_doubts_minutes(old @listings, count_before)
+  claim identical(self, Records { ..old self, authorship: @authorship, listings: @listings })
 
   @authorship.note_removed()
+  @listings.account_for_minutes(@classifications, count_before)
+}
+
+// Takes note that the run has published minutes that it made after `count_before` of them.
+pub fn Records.note_minutes_replaced(edit self, count_before: Int) {
+  claim @still_doubts_minutes(old @listings, count_before)
+  claim identical(self, Records { ..old self, listings: @listings })
+
+  @listings.account_for_minutes(@classifications, count_before)
+}
+
+// A call says nothing about the items that were reclassified after it was made.
+spec fn Records.still_doubts_minutes(self, earlier: Listings, count_before: Int) -> Bool {
+  every id in earlier.items_maybe_in_minutes {
+    if @classifications.is_reclassified_since(id, count_before) {
+      @listings.items_maybe_in_minutes.has(id)
+    }
+  }
 }
 
 // It's none unless the run is superseded. None of its DELETEs of the minutes can act after
@@ -546,69 +465,161 @@ pub fn Records.other_minutes(self, deletes_settle_at: MonotonicTime) -> OtherMin
   @authorship.other_minutes(deletes_settle_at)
 }
 
-// ## Follow-ups
+// ## Listings
+
+pub fn Records.first_listing(self) -> FirstListing { @listings.first }
+
+pub fn Records.survey(self) -> Survey { @listings.survey }
+
+// Takes note of a listing that worked, whatever it was asked for.
+pub fn Records.note_listing(
+  edit self,
+  request: Request,
+  files: [ListedFile],
+  received_at: MonotonicTime,
+) -> Verdict {
+  // It ends the supposing, so all that it found is recorded.
+  claim @listings.first is :received and @inventory.forgets_nothing(old @inventory)
+  claim every file in files {
+    @inventory.has_listed(file, min(received_at, @inventory.earlier_calls_settle_at))
+  }
+
+  claim if @listings.survey is :complete { request.asked_at > @inventory.earlier_calls_settle_at }
+  claim @still_doubts_minutes(old @listings, request.reclassifications)
+
+  // A follow-up is a listing that was asked for a whole settling time after its reclassification.
+  claim every seen_at in old @listings.follow_ups.owed {
+    seen_at <= request.asked_at - @listings.follow_ups.settle
+      or @listings.follow_ups.owed.has(seen_at)
+  }
+
+  claim @has_noted_leftovers(old @leftovers, files, request.leftovers)
+  claim identical(@classifications, old @classifications)
+    and identical(@authorship, old @authorship)
+
+  // The files are dated by the follow-ups that are owed, so they come before any is crossed off.
+  // The order of the other steps doesn't matter.
+  @record_listed(files, request.asked_at, received_at)
+  @listings.follow_ups.note_listing(
+    request.asked_at,
+    files.any(file => @are_confidential_minutes(file)),
+  )
+  @note_leftovers(files, remained: request.leftovers)
+
+  verdict = @verdict_on(request)
+  @listings.note_success(verdict, @classifications, request.reclassifications)
+  verdict
+}
+
+// A removal that's already under way could have missed a listed file. So each gets the later of two
+// dates, and a removal that began before that has to be repeated.
+fn Records.record_listed(
+  edit self,
+  files: [ListedFile],
+  asked_at: MonotonicTime,
+  received_at: MonotonicTime,
+) {
+  claim every file in files {
+    @inventory.has_listed(file, min(received_at, @inventory.earlier_calls_settle_at))
+  }
+
+  claim @inventory.forgets_nothing(old @inventory)
+  claim identical(self, Records { ..old self, inventory: @inventory })
+
+  // An earlier run's upload could have landed just before the reply, unless those had all settled.
+  by_earlier_run = min(received_at, @inventory.earlier_calls_settle_at)
+
+  // A removal that a reclassification sets off can begin in the same instant, and that one counts.
+  by_overlapping_run = just_before(@listings.follow_ups.removals_count_from(asked_at))
+  for file in files {
+    @inventory.record_listed(file, max(by_earlier_run, by_overlapping_run))
+  }
+
+  minutes = files.first_where(file => file.name == host.minutes_name) else return
+  if @authorship.is_superseded() and @are_confidential_minutes(minutes) {
+    @inventory.record_other_minutes(minutes.items, asked_at)
+  }
+}
+
+fn Records.are_confidential_minutes(self, file: ListedFile) -> Bool {
+  file.name == host.minutes_name and @classifications.any_confidential(file.items)
+}
+
+fn Records.verdict_on(self, request: Request) -> Verdict {
+  if request.asked_at <= @inventory.earlier_calls_settle_at { return :too_early }
+  if @classifications.count > request.reclassifications { :outdated } else { :current }
+}
+
+// Takes note that a survey's listing failed.
+pub fn Records.note_failed_survey(edit self, take reason: Text, asked_at: MonotonicTime) {
+  claim @listings.survey is :incomplete(_)
+  claim @has_supposed(old self) and @inventory.forgets_nothing(old @inventory)
+  claim (@listings.first is :received) == (old @listings.first is :received)
+
+  @listings.note_failed_survey(reason)
+  @suppose_what_is_in_doubt(asked_at)
+}
+
+pub fn Records.abandon_survey(edit self) {
+  claim identical(self, Records { ..old self, listings: @listings })
+  claim (@listings.survey is :complete) == (old @listings.survey is :complete)
+
+  @listings.abandon_survey()
+}
 
 pub fn Records.news(self) -> News {
   News {
     reclassifications: @classifications.count,
-    late_minutes: @follow_ups.with_confidential_minutes,
+    late_minutes: @listings.follow_ups.with_confidential_minutes,
   }
 }
 
-pub fn Records.awaited_follow_ups(self) -> List<MonotonicTime> { @follow_ups.awaited() }
-
-pub fn Records.removals_count_from(self, asked_at: MonotonicTime) -> MonotonicTime {
-  @follow_ups.removals_count_from(asked_at)
-}
-
-pub fn Records.note_follow_up(edit self, files: [ListedFile], asked_at: MonotonicTime) {
-  claim every seen_at in old @follow_ups.owed {
-    seen_at <= asked_at - @follow_ups.settle or @follow_ups.owed.has(seen_at)
-  }
-
-  claim identical(self, Records { ..old self, follow_ups: @follow_ups })
-
-  has_confidential_minutes = files.any(
-    file => file.name == host.minutes_name and @classifications.any_confidential(file.items)
-  )
-  @follow_ups.note_listing(asked_at, has_confidential_minutes)
-}
+pub fn Records.awaited_follow_ups(self) -> List<MonotonicTime> { @listings.follow_ups.awaited() }
 
 pub fn Records.note_failed_follow_up(edit self, take reason: Text) {
-  @follow_ups.note_failure(reason)
+  @listings.follow_ups.note_failure(reason)
 }
 
-pub fn Records.abandon_follow_ups(edit self) { @follow_ups.abandon() }
+pub fn Records.abandon_follow_ups(edit self) { @listings.follow_ups.abandon() }
 
-pub fn Records.follow_up_problem(self) -> Text? { @follow_ups.problem() }
+pub fn Records.follow_up_problem(self) -> Text? { @listings.follow_ups.problem() }
 
 // ## Leftovers
 
 // Takes note of the listed files that the packet doesn't account for. Once the run's minutes are
 // out, a new one is a later run's. But those that `remained` when the host was asked have to be
 // confirmed gone again, since the listing puts them back in the ledger.
-pub fn Records.note_leftovers(edit self, files: [ListedFile], remained: Set<Text>) {
+fn Records.note_leftovers(edit self, files: [ListedFile], remained: Set<Text>) {
   claim identical(self, Records { ..old self, leftovers: @leftovers })
-  claim if not @has_published() {
-    every file in files {
-      if file.items.size > 0
-          and file.name != host.minutes_name
-          and not @inventory.owners.has(file.name) {
-        @leftovers.remaining.has(file.name)
-      }
-    }
-  }
-
-  claim every name in @leftovers.remaining {
-    (old @leftovers).remaining.has(name)
-      or ((not @has_published() or remained.has(name))
-        and any file in files { file.name == name and file.items.size > 0 })
-  }
+  claim @has_noted_leftovers(old @leftovers, files, remained)
 
   for file in files {
     if file.items.is_empty() or @inventory.is_in_packet(file.name) { continue }
     if not @authorship.has_published or remained.has(file.name) { @leftovers.add(file.name) }
   }
+}
+
+spec fn Records.has_noted_leftovers(
+  self,
+  earlier: Leftovers,
+  files: [ListedFile],
+  remained: Set<Text>,
+) -> Bool {
+  misses_none = @authorship.has_published or every file in files {
+    if file.items.size > 0
+        and file.name != host.minutes_name
+        and not @inventory.owners.has(file.name) {
+      @leftovers.remaining.has(file.name)
+    }
+  }
+
+  adds_none = every name in @leftovers.remaining {
+    earlier.remaining.has(name)
+      or ((not @authorship.has_published or remained.has(name))
+        and any file in files { file.name == name and file.items.size > 0 })
+  }
+
+  misses_none and adds_none
 }
 
 // A superseded run has none, since the other minutes may link to them.
@@ -629,11 +640,11 @@ pub fn Records.is_amending(self) -> Bool { @leftovers.amends and not @authorship
 
 // A signal ends the amending and the follow-ups, but not the withdrawals.
 pub fn Records.note_signal(edit self) {
-  claim not @is_amending() and @follow_ups.owed == old @follow_ups.owed
-  claim identical(self, Records { ..old self, leftovers: @leftovers, follow_ups: @follow_ups })
+  claim not @is_amending() and @listings.follow_ups.owed == old @listings.follow_ups.owed
+  claim identical(self, Records { ..old self, leftovers: @leftovers, listings: @listings })
 
   @leftovers.stop_amending()
-  @follow_ups.stop()
+  @listings.follow_ups.stop()
 }
 
 // The old minutes may link to a leftover until the run's own have replaced them. One that's exposed
@@ -686,7 +697,7 @@ pub proof fn an_unlisted_file_is_named(
   seen_at: MonotonicTime,
   listing_then_fails: Bool,
 ) {
-  require records.listing is not :received
+  require records.listings.first is not :received
   require records.inventory.packet_items.has(item)
     and not records.classifications.confidential.has(item.id)
 
@@ -707,7 +718,7 @@ fn after_withholding(
   listing_then_fails: Bool,
 ) -> Records {
   _ = records.withhold(id, seen_at)
-  if listing_then_fails { records.note_failed_listing() }
+  if listing_then_fails { records.note_failed_survey("", seen_at) }
   records.at_worst()
 }
 

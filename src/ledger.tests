@@ -44,7 +44,7 @@ test "a failed listing exposes the minutes and attachments of items withheld bef
   _ = records.withhold("2", second(0))
   expect records.exposed().is_empty()
 
-  records.note_failed_listing()
+  records.note_failed_survey("down", second(0))
   expect records.exposed().sorted() == ["2_b", "2_c", "minutes.html"]
 
   _ = records.withhold("9", second(0))
@@ -56,28 +56,29 @@ test "a failed listing exposes the minutes and attachments of items withheld bef
 test "a supposed file is gone once it's removed after an earlier run's calls have settled" {
   var records = Records.new(two_items, second(0), 30s)
   _ = records.withhold("9", second(0))
-  records.note_failed_listing()
+  records.note_failed_survey("down", second(0))
   expect not records.confirm_removal("minutes.html", second(30))
   expect records.confirm_removal("minutes.html", second(31))
 
   _ = records.withhold("9", second(0))
-  records.note_failed_listing()
+  records.note_failed_survey("down", second(0))
   expect records.exposed().is_empty()
 }
 
 test "a listing ends the guessing, but what was supposed still has to be removed" {
   var records = Records.new(two_items, second(0), 30s)
   _ = records.withhold("1", second(0))
-  records.note_failed_listing()
-  records.note_listing()
-  records.note_failed_listing()
+  records.note_failed_survey("down", second(0))
+  request = Request { asked_at: second(0), reclassifications: 1, leftovers: Set() }
+  expect records.note_listing(request, [], second(0)) is :too_early
+  records.note_failed_survey("down", second(0))
   _ = records.withhold("2", second(0))
   expect records.exposed().sorted() == ["1_a", "minutes.html"]
 }
 
 test "a removal of another run's minutes counts unless it began before the host was asked" {
   var records = Records.new([], second(0), 0s)
-  records.record_other_minutes(["1"], asked_at: second(10))
+  records.inventory.record_other_minutes(["1"], asked_at: second(10))
   expect not records.confirm_removal("minutes.html", second(9))
   expect records.confirm_removal("minutes.html", second(10))
 }

@@ -60,9 +60,15 @@ claim never uses Ledger.note_served except [succession.try_check]
 claim never uses Presence.note_found except [succession.try_check, publishing.check_own_minutes]
 
 // Only a listing says what earlier runs left.
-claim never uses Ledger.note_listing except [survey.try_listing, survey.list_without_settling]
-claim never uses Ledger.set_survey except [survey.try_listing]
-claim never uses Ledger.note_follow_up except [survey.try_listing]
+claim never uses Ledger.note_listing except [survey.list]
+
+claim never uses survey.list except [
+  survey.try_survey,
+  survey.try_follow_up,
+  survey.list_without_settling,
+]
+
+claim never uses Ledger.note_failed_survey except [survey.try_survey]
 
 // Publishes a meeting's minutes and attachments, and withdraws whatever becomes confidential.
 data Options {

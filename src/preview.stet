@@ -24,7 +24,8 @@ pub fn run(job: Job, signals: SignalQueue) -> Preview {
   (plan, has_answer) = outcome
 
   // As in any run, what the host holds matters if something is confidential, or could be.
-  is_in_doubt = not Ledger.has_listing() and (Ledger.has_confidential() or not has_answer)
+  is_in_doubt =
+    Ledger.first_listing() is not :received and (Ledger.has_confidential() or not has_answer)
   Preview {
     withheld: job.withheld_items(),
     plan,

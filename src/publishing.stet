@@ -54,7 +54,7 @@ fn has_late_news(job: Job, handled: News) -> Bool {
   if Ledger.news() != handled { return true }
 
   tasks.cancel_when(
-    () => survey.wait_for_follow_ups(job),
+    () => survey.wait_for_follow_ups(),
     () => {
       _ = ledger.changed.wait_until(
         forever,
@@ -85,7 +85,7 @@ fn publish(job: Job, stored: Map<Text, Digest>) -> News {
       fail trouble
     }
 
-    Ledger.account_for_minutes(handled.reclassifications)
+    Ledger.note_minutes_replaced(handled.reclassifications)
     say("Published the minutes.")
     return handled
   }

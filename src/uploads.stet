@@ -32,7 +32,7 @@ pub fn upload_all(job: Job) -> Map<Text, Digest> {
 
   retrying(() => check_items_are_listed(job))
 
-  listed = if job.amends { first_listing() } else { Map<Text, HostedFile>() }
+  listed = if job.amends { first_listed_files() } else { Map<Text, HostedFile>() }
   files = job.packet.files()
   digests = tasks.map(
     files,
@@ -60,9 +60,9 @@ fn check_items_are_listed(job: Job) {
 
 // It's empty if the listing failed. These come from the ledger, so a file that isn't sent again is
 // still withdrawn with its item.
-fn first_listing() -> Map<Text, HostedFile> {
-  _ = ledger.changed.wait_until(forever, () => not Ledger.awaits_listing())
-  if Ledger.has_listing() { Ledger.files() } else { Map() }
+fn first_listed_files() -> Map<Text, HostedFile> {
+  _ = ledger.changed.wait_until(forever, () => Ledger.first_listing() is not :awaited)
+  if Ledger.first_listing() is :received { Ledger.files() } else { Map() }
 }
 
 fn upload_unless_withheld(job: Job, file: Attachment, listed: HostedFile?) -> Digest? {

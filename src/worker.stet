@@ -119,7 +119,7 @@ fn publish(job: Job) -> Text? {
 fn wind_down(job: Job) -> Answer? {
   var answer = look_at_agenda(job)
   while awaits_follow_up() or not is_wound_down() {
-    survey.wait_for_follow_ups(job)
+    survey.wait_for_follow_ups()
     gave_up = not waiting.wait_while_moving(job, files_to_remove, is_wound_down)
 
     // The earlier answer is stale, and the agenda may have gone down during the wait.
@@ -155,7 +155,7 @@ fn survey_problem(answer: Answer?) -> Text? {
     :incomplete(why) | :abandoned(why) => why
   }
 
-  is_blind = answer is none and not Ledger.has_listing()
+  is_blind = answer is none and Ledger.first_listing() is not :received
   if Ledger.has_confidential() or is_blind { reason } else { none }
 }
 
