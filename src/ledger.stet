@@ -5,7 +5,7 @@ import ./ledger/authorship { Authorship, OtherMinutes }
 import ./ledger/classifications { Classifications }
 import ./ledger/inventory { HostedFile, Inventory, just_before }
 import ./ledger/leftovers { Leftovers }
-import ./ledger/listings { FirstListing, Listings, Request, Survey, Verdict }
+import ./ledger/listings { FirstListing, Listings, Need, Request, Survey, Verdict }
 import ./packet { Item }
 
 // Woken when an item becomes confidential, when the run publishes, is superseded or is told to
@@ -46,7 +46,7 @@ pub shared port Ledger = Records {
   awaited_follow_ups,
   note_failed_follow_up,
   abandon_follow_ups,
-  follow_up_problem,
+  general_warning,
   remaining_leftovers,
   is_amending,
   note_signal,
@@ -77,6 +77,9 @@ pub type Records {
   claim every method {
     every id in old @classifications.confidential { @classifications.confidential.has(id) }
   }
+
+  // Only a confidential item is owed a follow-up.
+  claim @listings.follow_ups.owed.is_empty() or not @classifications.confidential.is_empty()
 
   // Neither the minutes nor an attachment is ever taken for a leftover.
   claim every name in @leftovers.remaining {
@@ -582,7 +585,17 @@ pub fn Records.note_failed_follow_up(edit self, take reason: Text) {
 
 pub fn Records.abandon_follow_ups(edit self) { @listings.follow_ups.abandon() }
 
-pub fn Records.follow_up_problem(self) -> Text? { @listings.follow_ups.problem() }
+// The reason for the report's general warning, if it has one. A missing listing matters if
+// something is confidential. It also does if neither service has answered, since there's then no
+// list of the files that are in doubt.
+pub fn Records.general_warning(self, need: Need, has_agenda_answered: Bool) -> Text? {
+  claim if need is :every_listing and result is none { @listings.follow_ups.owed.is_empty() }
+
+  is_blind = not has_agenda_answered and @listings.first is not :received
+  if @classifications.confidential.is_empty() and not is_blind { return none }
+
+  @listings.shortfall(need)
+}
 
 // ## Leftovers
 
@@ -747,7 +760,7 @@ pub proof fn a_repeat_is_named(records: Records, id: Text, seen_at: MonotonicTim
   require records.classifications.confidential.has(id)
     and not records.classifications.is_reclassified_since(id, records.classifications.count)
   claim after_repeat(records, id, seen_at).inventory.supposes(id)
-  claim after_repeat(records, id, seen_at).follow_up_problem() is not none
+  claim after_repeat(records, id, seen_at).general_warning(:every_listing, true) is not none
 }
 
 fn after_repeat(take records: Records, id: Text, seen_at: MonotonicTime) -> Records {

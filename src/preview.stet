@@ -9,7 +9,6 @@ import ./job { Job }
 import ./ledger { Ledger }
 import ./ledger/inventory { HostedFile }
 import ./packet { Attachment }
-import ./publishing
 import ./report { Changes, Plan, Preview }
 import ./survey
 
@@ -21,16 +20,12 @@ pub fn run(job: Job, signals: SignalQueue) -> Preview {
   claim never uses Http except [web.Client.send, agenda.Agenda.ask]
 
   (outcome, _) = tasks.race(() => look(job), () => signals.next())
-  (plan, has_answer) = outcome
-
-  // As in any run, what the host holds matters if something is confidential, or could be.
-  is_in_doubt =
-    Ledger.first_listing() is not :received and (Ledger.has_confidential() or not has_answer)
+  (plan, has_agenda_answered) = outcome
   Preview {
     withheld: job.withheld_items(),
     plan,
     exposed: exposures(job, "a preview doesn't withdraw it"),
-    survey_problem: if is_in_doubt { "it hasn't been listed" } else { none },
+    general_warning: Ledger.general_warning(:one_listing, has_agenda_answered),
   }
 }
 
@@ -46,10 +41,7 @@ fn look(job: Job) -> (Plan, Bool) {
   }
 
   // The checks that a signal cut short say nothing about the files.
-  (
-    if tasks.is_canceled() { :unknown(publishing.told_to_stop) } else { plan },
-    reply is :answered(_),
-  )
+  (if tasks.is_canceled() { :unknown(report.told_to_stop) } else { plan }, reply is :answered(_))
 }
 
 fn ask_agenda(job: Job) -> Reply {

@@ -8,11 +8,10 @@ import ./minutes { Edition }
 import ./packet { Attachment }
 import ./presence { Presence }
 import ./progress { say }
+import ./report
 import ./succession
 import ./survey
 import ./waiting
-
-pub const told_to_stop = "it was told to stop"
 
 // Publishes the minutes, and then tries again after each reclassification, until the time to watch
 // is over, and after each follow-up that finds confidential minutes. `stored` has what was uploaded
@@ -36,7 +35,7 @@ pub fn publish_and_watch(job: Job, stored: Map<Text, Digest>) -> Text? {
 
     problem = none
     handled = publish(job, stored) catch trouble {
-      if tasks.is_canceled() { return told_to_stop }
+      if tasks.is_canceled() { return report.told_to_stop }
       if Ledger.is_superseded() { continue }
 
       problem = trouble.reason

@@ -22,14 +22,24 @@ pub data Report {
   exposed: List<Concern>,     // confidential, and not confirmed to be removed
   unverified: List<Concern>,  // not confirmed to be public
   leftovers: List<Concern>,   // no longer in the packet, and in neither of those lists
-  survey_problem: Text?,      // why an earlier run's confidential files may have been missed
+
+  // Why other runs' confidential files may have been missed: a survey or a follow-up is still owed.
+  general_warning: Text?,
 }
 
 pub type Plan =
   | made(Changes, off_agenda: List<Text>, unreadable: List<Text>)
   | unknown(reason: Text)
 
-pub data Preview { withheld: List<Text>, plan: Plan, exposed: List<Concern>, survey_problem: Text? }
+pub data Preview {
+  withheld: List<Text>,
+  plan: Plan,
+  exposed: List<Concern>,
+  general_warning: Text?,
+}
+
+// The reason that either report gives after a signal.
+pub const told_to_stop = "it was told to stop"
 
 const exposed_heading = "These confidential files MAY STILL BE EXPOSED:"
 const leftovers_heading = "These files are no longer in the packet, and may still be on the host:"
@@ -40,11 +50,11 @@ pub fn Report.exit_code(self) -> u8 {
     == (@minutes is :published(_)
       and @exposed.size == 0
       and @unverified.size == 0
-      and @survey_problem is none
+      and @general_warning is none
       and (@changes is none or @leftovers.size == 0))
 
   if not @exposed.is_empty() { return 3 }
-  if not @unverified.is_empty() or @survey_problem is not none { return 4 }
+  if not @unverified.is_empty() or @general_warning is not none { return 4 }
   if @changes is not none and not @leftovers.is_empty() { return 1 }
   if @minutes is :published(_) { 0 } else { 1 }
 }
@@ -74,7 +84,7 @@ pub fn Report.text(self) -> Text {
     out.add("Run this again with --amend to remove them.\n")
   }
 
-  out.add(general_warning(@survey_problem))
+  out.add(warning_line(@general_warning))
   if @exit_code() >= 3 { out.add("Run this again, or check the host by hand.\n") }
 
   out
@@ -106,7 +116,7 @@ pub fn Preview.text(self) -> Text {
   }
 
   out.add(section(exposed_heading, @exposed))
-  out.add(general_warning(@survey_problem))
+  out.add(warning_line(@general_warning))
   if not @exposed.is_empty() { out.add("Run this without --preview to withdraw them.\n") }
 
   out
@@ -116,8 +126,8 @@ fn withheld_line(ids: [Text]) -> Text {
   if ids.is_empty() { "" } else { "Withheld as confidential: {item_list(ids)}\n" }
 }
 
-fn general_warning(survey_problem: Text?) -> Text {
-  reason = survey_problem else return ""
+fn warning_line(general_warning: Text?) -> Text {
+  reason = general_warning else return ""
   "An earlier run may have left confidential minutes or files on the host: {reason}\n"
 }
 

@@ -25,7 +25,8 @@ pub fn run(job: Job, signals: SignalQueue) -> Report {
 
   claim if result.minutes is :published(_) { last Presence.are_minutes_missing returned false }
 
-  claim if result.survey_problem is none { last Ledger.follow_up_problem returned none }
+  claim last Ledger.general_warning(:every_listing, _) returned reason
+    and result.general_warning == reason
 
   // An amending run exits with 0 only if the ledger ends with no leftover.
   claim if job.amends and result.exit_code() == 0 {
@@ -55,7 +56,10 @@ pub fn run(job: Job, signals: SignalQueue) -> Report {
     leftovers: leftovers_besides(job, exposed + unverified),
     exposed,
     unverified,
-    survey_problem: survey_problem(answer) else Ledger.follow_up_problem(),
+    general_warning: Ledger.general_warning(
+      :every_listing,
+      has_agenda_answered: answer is not none,
+    ),
   }
 }
 
@@ -109,7 +113,7 @@ fn guard(job: Job) {
 // Returns what kept the minutes from being published, if anything did.
 fn publish(job: Job) -> Text? {
   publishing.publish_and_watch(job, uploads.upload_all(job)) catch trouble {
-    if tasks.is_canceled() { return publishing.told_to_stop }
+    if tasks.is_canceled() { return report.told_to_stop }
     return trouble.reason
   }
 }
@@ -145,18 +149,6 @@ fn awaits_follow_up() -> Bool { not Ledger.awaited_follow_ups().is_empty() }
 fn is_wound_down() -> Bool {
   files_to_remove().is_empty()
     and (Ledger.survey() is not :incomplete(_) or not Ledger.has_confidential())
-}
-
-// What earlier runs left matters if something is confidential. It also does if neither service has
-// answered, since there's then no list of the files that are in doubt.
-fn survey_problem(answer: Answer?) -> Text? {
-  reason = match Ledger.survey() {
-    :complete => return none
-    :incomplete(why) | :abandoned(why) => why
-  }
-
-  is_blind = answer is none and Ledger.first_listing() is not :received
-  if Ledger.has_confidential() or is_blind { reason } else { none }
 }
 
 fn changes_made() -> Changes {

@@ -48,7 +48,19 @@ pub type Verdict =
   | outdated   // there has been a reclassification since
   | current
 
+// Which listings a report needs. A preview makes do with any one.
+pub type Need = one_listing | every_listing
+
 pub fn Listings.new(settle: Duration) -> Listings { Listings { follow_ups: FollowUps(settle) } }
+
+// Why the run lacks a listing that it needs, if it does.
+pub fn Listings.shortfall(self, need: Need) -> Text? {
+  match (need, @survey) {
+    (:one_listing, _) => if @first is :received { none } else { "it hasn't been listed" }
+    (:every_listing, :incomplete(reason) | :abandoned(reason)) => reason
+    (:every_listing, :complete) => @follow_ups.problem()
+  }
+}
 
 pub fn Listings.note_reclassification(edit self, change: Reclassification, seen_at: MonotonicTime) {
   @reopen_survey("it hasn't been listed since the last reclassification")
