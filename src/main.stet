@@ -7,7 +7,7 @@ must only panic explicitly
 import cli
 import client
 import io
-import sockets
+import sockets { SignalQueue }
 import system
 import ./agenda
 import ./deleting
@@ -104,54 +104,56 @@ fn prepare(options: Options) -> Job {
   }
 }
 
+// What the clerk is told at the end of a run or a preview.
+data Ending { report: Text, exit_code: u8 }
+
+fn work(job: Job, is_preview: Bool, signals: SignalQueue) -> Ending {
+  claim if is_preview {
+    last preview.run returned outcome
+      and result.report == outcome.text()
+      and result.exit_code == outcome.exit_code()
+  } else {
+    last worker.run returned outcome
+      and result.report == outcome.text()
+      and result.exit_code == outcome.exit_code()
+  }
+
+  if is_preview {
+    outcome = preview.run(job, signals)
+    Ending { report: outcome.text(), exit_code: outcome.exit_code() }
+  } else {
+    outcome = worker.run(job, signals)
+    Ending { report: outcome.text(), exit_code: outcome.exit_code() }
+  }
+}
+
 // The report may be the only list of exposed files, so neither a signal nor a closed output may
 // lose it.
-fn run(job: Job) -> u8 {
+fn run(job: Job, is_preview: Bool) -> u8 {
   claim if succeeds {
-    last worker.run returned outcome
-      and result == outcome.exit_code()
-      and (io.write_stdout(outcome.text().bytes) returned _
-        or io.print_error(outcome.text()) called)
+    last work(_, is_preview, _) returned ending
+      and result == ending.exit_code
+      and (io.write_stdout(ending.report.bytes) returned _ or io.print_error(ending.report) called)
   }
 
   sockets.receive_signals([:int, :term, :hup], signals => {
-    outcome = progress.showing(() => worker.run(job, signals))
-    print_report(outcome.text())
-    outcome.exit_code()
+    ending = progress.showing(() => work(job, is_preview, signals))
+    io.write_stdout(ending.report) catch _ { io.print_error(ending.report) }
+    ending.exit_code
   })
-}
-
-fn run_preview(job: Job) -> u8 {
-  claim if succeeds {
-    last preview.run returned outcome
-      and result == outcome.exit_code()
-      and (io.write_stdout(outcome.text().bytes) returned _
-        or io.print_error(outcome.text()) called)
-  }
-
-  sockets.receive_signals([:int, :term, :hup], signals => {
-    outcome = progress.showing(() => preview.run(job, signals))
-    print_report(outcome.text())
-    outcome.exit_code()
-  })
-}
-
-fn print_report(text: Str) {
-  io.write_stdout(text) catch _ { io.print_error(text) }
 }
 
 fn main() -> u8 {
   claim if succeeds {
     every run returned code { result == code }
-      and every run_preview returned code { result == code }
   }
 
   // With --preview, nothing runs but the preview.
-  claim before run(_) {
+  claim before worker.run(_, _) {
     any prepare(given) returned _ { not given.preview }
   }
 
-  claim never uses Http except [run, preview.run]
+  claim never uses Http except [worker.run, preview.run]
 
   // Earlier runs' calls get a whole settling time from the start of this one.
   claim before ledger.Records.new(items, started_at, settle, amends) {
@@ -168,7 +170,5 @@ fn main() -> u8 {
   records = ledger.Records.new(prepared.packet.items, job.now(), prepared.settle, prepared.amends)
 
   // The pool is quiet because each failure is reported in the clerk's terms.
-  with Ledger = take records, Http = client.new_pool(quiet: true) {
-    if options.preview { run_preview(prepared) } else { run(prepared) }
-  }
+  with Ledger = take records, Http = client.new_pool(quiet: true) { run(prepared, options.preview) }
 }
