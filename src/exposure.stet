@@ -44,6 +44,7 @@ pub fn exposures(
 ) -> List<Concern> {
   claim last Ledger.at_worst returned records and lists_exposed(result, records, job.host)
 
+  problems = Removals.problems()
   records = Ledger.at_worst()
   files = records.files()
   names = records.exposed().sorted()
@@ -52,7 +53,7 @@ pub fn exposures(
     Concern {
       link: job.host.link(name),
       items: file.items.filter(item => records.is_confidential(item)),
-      reason: Removals.problem(name) else reason,
+      reason: problems.get(name) else reason,
     }
   })
 

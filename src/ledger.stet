@@ -92,8 +92,11 @@ pub type Records {
     name != host.minutes_name and not @inventory.owners.has(name)
   }
 
+  // What the run began with never changes.
   claim every method {
     identical(@inventory.packet_items, old @inventory.packet_items)
+      and @inventory.earlier_calls_settle_at == old @inventory.earlier_calls_settle_at
+      and @listings.follow_ups.settle == old @listings.follow_ups.settle
   }
 
   // A leftover is forgotten only along with its record, which takes a confirmed removal.

@@ -8,7 +8,7 @@ pub shared port Removals = RemovalLog {
   finish,
   deleted_at,
   is_check_refused,
-  problem,
+  problems,
   settles_at,
   unconfirmed_count,
 }
@@ -78,7 +78,10 @@ pub fn RemovalLog.is_check_refused(self, name: Str) -> Bool {
   @by_name.get(name) is some(removal) and removal.is_check_refused
 }
 
-pub fn RemovalLog.problem(self, name: Str) -> Text? { (try @by_name.get(name)).problem }
+// Why each file's removal last failed, for those whose removal has.
+pub fn RemovalLog.problems(self) -> Map<Text, Text> {
+  Map.of_pairs(@by_name.filter_map((name, removal) => (copy name, copy (try removal.problem))))
+}
 
 pub fn RemovalLog.settles_at(self, name: Str) -> MonotonicTime {
   @by_name.get(name)?.settles_at else MonotonicTime.distant_past()

@@ -46,7 +46,7 @@ fn remove_in_rounds(job: Job, lane: Lane) {
     round.add_new_files()
     outcomes = round.run(job)
     ledger.changed.wake_all()
-    round = round.next(outcomes)
+    round.plan_next(outcomes)
 
     // A refusal sets the pace in place of the poll.
     if round.refusals_in_a_row == 0 { round.wait_for_new_file(job.poll) }
@@ -117,13 +117,16 @@ fn Round.remove_file(self, job: Job, name: Str) -> Outcome {
 }
 
 // A file that was skipped counts as new if it's due again, so it doesn't wait for a poll.
-fn Round.next(self, outcomes: [(Text, Outcome)]) -> Round {
-  var names = outcomes
+fn Round.plan_next(edit self, outcomes: [(Text, Outcome)]) {
+  @names = outcomes
     .filter(((name, outcome)) => outcome is not :skipped and @lane.is_still_due(name))
     .map(((name, _)) => name)
-  if not outcomes.any(((_, outcome)) => outcome is :refused) { return Round { lane: @lane, names } }
 
-  // A busy host's next calls go to the files that are certainly still public.
-  names.sort_by(name => Removals.deleted_at(name) is not none)
-  Round { lane: @lane, names, refusals_in_a_row: @refusals_in_a_row + 1 }
+  if outcomes.any(((_, outcome)) => outcome is :refused) {
+    // A busy host's next calls go to the files that are certainly still public.
+    @names.sort_by(name => Removals.deleted_at(name) is not none)
+    @refusals_in_a_row += 1
+  } else {
+    @refusals_in_a_row = 0
+  }
 }

@@ -194,13 +194,14 @@ fn leftovers_besides(job: Job, named: [Concern]) -> List<Concern> {
 
   links = Set.of(named.map(concern => concern.link))
   files = Ledger.files()
+  problems = Removals.problems()
   Ledger.remaining_leftovers()
     .map(name => {
       file = files.get(name) else panic("a leftover is in the ledger until it's gone")
       Concern {
         link: job.host.link(name),
         items: file.items,
-        reason: Removals.problem(name) else "left by an earlier run",
+        reason: problems.get(name) else "left by an earlier run",
       }
     })
     .filter(concern => not links.has(concern.link))

@@ -39,7 +39,12 @@ pub fn Inventory.new(
 }
 
 pub spec fn Inventory.forgets_nothing(self, earlier: Inventory) -> Bool {
-  every name, before in earlier.files { @has_record(name, before.items, before.settles_at) }
+  every name, before in earlier.files {
+    @files.get(name) is some(file)
+      and file.settles_at >= before.settles_at
+      and (file.is_mislabeled or not before.is_mislabeled)
+      and every item in before.items { file.items.has(item) }
+  }
 }
 
 pub spec fn Inventory.has_record(

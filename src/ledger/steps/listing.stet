@@ -94,6 +94,10 @@ fn Records.verdict_on(self, request: Request) -> Verdict {
 pub fn Records.note_failed_survey(edit self, take reason: Text, asked_at: MonotonicTime) {
   claim @listings.survey is :incomplete(_)
   claim @has_supposed(old self) and @inventory.forgets_nothing(old @inventory)
+  claim every id in @classifications.confidential {
+    if (old @inventory).supposes(id) { @inventory.supposes(id) }
+  }
+
   claim (@listings.first is :received) == (old @listings.first is :received)
 
   @listings.note_failed_survey(reason)
