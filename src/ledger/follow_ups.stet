@@ -45,7 +45,11 @@ pub fn FollowUps.note_failure(edit self, take reason: Text) { @failure = reason 
 
 pub fn FollowUps.abandon(edit self) { @is_abandoned = true }
 
-pub fn FollowUps.stop(edit self) { @is_stopped = true }
+pub fn FollowUps.stop(edit self) {
+  claim identical(self, FollowUps { ..old self, is_stopped: true })
+
+  @is_stopped = true
+}
 
 // Why a reclassification hasn't had its follow-up, if one hasn't.
 pub fn FollowUps.problem(self) -> Text? {

@@ -59,4 +59,8 @@ pub fn Leftovers.note_gone(edit self, name: Str, was_exposed: Bool) {
   if @remaining.swap_remove(name) and not was_exposed { _ = @removed.add(name) }
 }
 
-pub fn Leftovers.stop_amending(edit self) { @amends = false }
+pub fn Leftovers.stop_amending(edit self) {
+  claim identical(self, Leftovers { ..old self, amends: false })
+
+  @amends = false
+}

@@ -83,6 +83,8 @@ pub fn Listings.note_success(
   classifications: Classifications,
   count_before: Int,
 ) {
+  claim identical(@follow_ups, old @follow_ups)
+
   @first = :received
   @account_for_minutes(classifications, count_before)
   @items_maybe_put_back.retain(id => classifications.is_reclassified_since(id, count_before))
@@ -100,16 +102,30 @@ pub fn Listings.account_for_minutes(
   classifications: Classifications,
   count_before: Int,
 ) {
+  claim identical(self, Listings {
+    ..old self,
+    items_maybe_in_minutes: @items_maybe_in_minutes,
+    has_survey_failed: @has_survey_failed,
+  })
+
   @items_maybe_in_minutes.retain(id => classifications.is_reclassified_since(id, count_before))
   if @items_maybe_in_minutes.is_empty() { @has_survey_failed = false }
 }
 
 pub fn Listings.note_failed_survey(edit self, take reason: Text) {
+  claim identical(self, Listings {
+    ..old self,
+    survey: :incomplete(old reason),
+    has_survey_failed: true,
+  })
+
   @survey = :incomplete(reason)
   @has_survey_failed = true
 }
 
 pub fn Listings.abandon_survey(edit self) {
+  claim identical(self, Listings { ..old self, survey: @survey })
+
   if @survey is :incomplete(reason) { @survey = :abandoned(reason) }
 }
 
