@@ -27,13 +27,13 @@ const check_ended = tasks.Notify.new()
 // Tasks that ask at the same time get one check between them. With one each, they could use up all
 // the calls that the host allows.
 pub fn share_check(job: Job) {
-  known = SharedChecks.ended()
+  ended_before = SharedChecks.ended()
   if SharedChecks.begin() {
     check_minutes(job)
     SharedChecks.end()
     check_ended.wake_all()
   } else {
-    _ = check_ended.wait_until(forever, () => SharedChecks.ended() > known)
+    _ = check_ended.wait_until(forever, () => SharedChecks.ended() > ended_before)
   }
 }
 

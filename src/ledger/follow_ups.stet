@@ -3,11 +3,16 @@
 
 pub type FollowUps {
   pub readonly settle: Duration,
-  pub readonly owed: List<MonotonicTime> = [],  // when each was seen that hasn't had one, in order
-  pub readonly with_confidential_minutes: Int = 0,  // how many follow-ups have listed such minutes
+
+  // When each reclassification was seen that hasn't had its follow-up, earliest first.
+  pub readonly owed: List<MonotonicTime> = [],
+
+  // How many follow-ups have found minutes with a confidential item.
+  pub readonly with_confidential_minutes: Int = 0,
+
   is_abandoned: Bool = false,  // until the next reclassification
-  is_stopped: Bool = false,  // for good
-  failure: Text? = none,  // why one failed, until a listing works
+  is_stopped: Bool = false,    // for good
+  failure: Text? = none,       // why one failed, until a listing works
 }
   claim every method { @settle == old @settle }
 
@@ -18,7 +23,7 @@ pub fn FollowUps.owe(edit self, seen_at: MonotonicTime) {
   @is_abandoned = false
 }
 
-// When each one is due that's still to be tried for, earliest first.
+// The times at which they're due, unless the run has given up on them.
 pub fn FollowUps.awaited(self) -> List<MonotonicTime> {
   if @is_abandoned or @is_stopped { [] } else { @owed.map(seen_at => seen_at + @settle) }
 }

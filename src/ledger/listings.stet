@@ -39,7 +39,7 @@ pub type Survey =
 
 const survey_under_way: Survey = :incomplete("an earlier run's uploads could still land")
 
-// How things stood when a listing was asked for.
+// The time, the count of reclassifications and the remaining leftovers, as a listing is asked for.
 pub data Request { asked_at: MonotonicTime, reclassifications: Int, leftovers: Set<Text> }
 
 // What a listing that worked is worth to the survey.

@@ -110,7 +110,7 @@ pub fn Records.note_minutes_gone(edit self, count_before: Int) {
   @listings.account_for_minutes(@classifications, count_before)
 }
 
-// Takes note that the run has published minutes that it made after `count_before` of them.
+// The same for minutes that the run made after `count_before` reclassifications, and has published.
 pub fn Records.note_minutes_replaced(edit self, count_before: Int) {
   claim @still_doubts_minutes(old @listings, count_before)
   claim identical(self, Records { ..old self, listings: @listings })
