@@ -24,12 +24,14 @@ README.md explains the terms that these rules use.
 ## Other rules
 
 ### The packet and the settings
-- An id has only letters, digits, dots and hyphens. An attachment is a regular file inside the packet's
-  folder, reached by no symbolic link. It can't share its name with another of its item's, or be packet.json.
+- An attachment is a regular file inside the packet's folder, reached by no symbolic link. It can't share its name
+  with another of its item's, or be packet.json.
+- A path in `see_also` can be an earlier or a later item's, but not the item's own, and is in the list once. Its
+  paragraph comes after the item's text and attachments, in the order given. The file belongs to its own item alone,
+  so it stays public if only the item that points to it is withheld.
 - A withheld item appears as its number and "Withheld as confidential." Its files needn't exist.
 - The meeting's title and `opening` belong to no item, so they're never withheld.
-- The clerk's text is plain text, with a paragraph for each line. An address in it doesn't become a
-  link, and isn't checked.
+- An address in the clerk's text doesn't become a link, and isn't checked.
 - `DOCUMENTS_URL` can't have a query.
 
 ### The agenda
@@ -51,7 +53,10 @@ README.md explains the terms that these rules use.
 - When minutes that are out have to be replaced, the old ones are removed first, so for a while there
   are none. That lasts for the settling time, or longer, if a call about them went unanswered.
 - An exposed attachment doesn't hold back minutes that withhold its item.
-- If new minutes can't be published, the exit code is 1, even if the old ones are still good.
+- If new minutes can't go out, the run says why at once, names any files that may be exposed, and keeps its whole
+  watch. The next reclassification tries them afresh, as does a follow-up that finds confidential minutes. Failing
+  that, the exit code is 1, even if the old ones are still good.
+- Except in a preview, a signal has the exposed files named at once, in the progress messages.
 - The work never waits for its progress to be read. The report waits up to 2 s, and any progress that's
   still unwritten is then dropped.
 
@@ -65,9 +70,12 @@ README.md explains the terms that these rules use.
   poll. Checks of whose minutes are served wait that long too.
 - A removal that a busy host refused also waits, for up to 5 s more, while the minutes, a listing or an upload's
   last attempt has been refused. A leftover waits for withdrawals in the same way.
-- If only the check of a removal is refused, only the check is repeated, unless an upload could still land.
+- If only the check of a removal is refused, only the check is repeated, unless an upload could still land. Each file
+  takes two calls, so 30 files take about 15 s at five calls a second.
 
 ### Removals
+- A canceled upload may still land, so its file is removed at every poll until the settling time has passed, and
+  only then counts as gone.
 - Attachments are removed eight at a time, with the items taking turns, and newly confidential ones
   first. The minutes never wait behind them, and leftovers have eight places of their own.
 - At the end of a run, the worker gives up on removals once none has been confirmed, and no file has had its
@@ -75,6 +83,12 @@ README.md explains the terms that these rules use.
   before it has tried them all, and the report lists those too.
 
 ### Listings
+- A listed file with the name of one of the packet's attachments belongs to that attachment's item, as well as to
+  any that it's listed with. Any other file with no items is left alone.
+- Until a run has had a listing, it *supposes* that the host holds the packet's attachments for every confidential
+  item, and minutes that show all such items, even ones that the packet no longer has. While the first listing is
+  only awaited, a signal or the end of the run names those files, and nothing is removed. Once it has failed,
+  they're withdrawn, and new minutes still wait for a listing. So the report can name files that were never there.
 - Each reclassification has the host listed again, in case a run that overlapped this one added files.
   New minutes, and the end of the run, wait up to 20 s for that. If it fails, the report has the general
   warning, and nothing is supposed but the minutes that superseded the run, and the minutes and attachments of
@@ -89,37 +103,54 @@ README.md explains the terms that these rules use.
   it. After a signal, no reclassification gets one.
 - Any listing that's asked for once a follow-up is due serves as it. One that works also clears the general
   warning of a listing that failed earlier.
-- The 20 s for which a follow-up is tried count from when it's due. The end of a run waits for that first, and
-  then for the removals.
-- Confidential minutes that a follow-up finds are replaced even after the watch, unless the run is by then
-  only waiting for removals.
+- If a follow-up fails, nothing is supposed. It's repeated at each poll, until the watch is over and it has been due
+  for 20 s. If it never works, or a signal comes first, the report has the general warning. New minutes don't wait
+  for it. The end of a run does, and then waits for the removals.
+- Confidential minutes that a follow-up finds are replaced even after the watch, unless the run is superseded, or
+  is by then only waiting for removals.
 
 ### Whose minutes are served
-- A run's minutes have been out once they've passed a link check. A page counts as its own from the
-  start of its first attempt to send it, so two runs with the same page don't supersede each other.
-- Besides each poll, a run checks whose minutes are served before it sends new ones, and before it removes
-  its own. A removal waits at most 1 s for that, and skips it once a busy host has refused it twice in a
-  row. A reply whose ETag isn't a SHA-256 is a failed check.
+- A page counts as a run's own from the start of its first attempt to send it, so two runs with the same page
+  don't supersede each other. Its minutes have been out once they've passed a link check.
+- Once they have, the run checks whose minutes are served at each poll, before it sends new ones, and before it
+  removes its own. A removal waits at most 1 s for that, and skips it once a busy host has refused it twice in a
+  row. A check that fails or finds no minutes supersedes nothing, and a reply whose ETag isn't a SHA-256 is a
+  failed check.
+- Minutes are missing if the last check found none. The run goes on watching, and doesn't resend them for this
+  alone, since someone may have removed them on purpose.
 - The last check of the minutes is the one that began last, of those that worked. A link check that passes
   counts as one, and so does the check of their removal. A listing doesn't.
+- After a reclassification, a superseded run withdraws the other minutes if the new listing shows them with a
+  confidential item, or as soon as that listing fails. Its report then says that the latest packet may need
+  publishing again. Otherwise it leaves them alone, since the other run may already have replaced them.
 - If an item is already confidential when a run is superseded, the host is listed again.
 - While an unanswered upload of its own minutes could still land, a superseded run withdraws the minutes for
   their items without waiting for a listing, since that upload may be what's served.
 - Once a superseded run has begun to withdraw the other minutes, it goes on until they're confirmed gone.
-- If a superseded run's upload or removal of the minutes could have acted after it last saw the other
-  minutes, its report says that the latest packet may need publishing again.
+- The report also says to publish again if the run's own upload or removal of the minutes could have acted after it
+  last saw the other minutes.
 - When a superseded run reports what isn't confirmed to be public, it supposes that the other minutes show
   its own packet's items, as well as any that a listing gave.
 
 ### Amending
-- With `--amend`, the uploads wait for the first listing to work or fail. An attachment gets one check, and
-  is sent if it changes while it's being compared. It counts as `Sent` only if the host said that it was stored.
+- With `--amend`, the uploads wait for the first listing to work or fail. An attachment isn't sent if the host lists
+  it with just its own item, and one check of its link shows the same bytes. It's sent if that listing or check
+  fails, or it changes while it's being compared. It counts as `Sent` only if the host said that it was stored.
 - An attachment that's listed with another item is sent only after the settling time, and after any
   withdrawal of it. Until its link has served the new upload, it counts as that item's file too.
 - Without `--amend`, such an attachment is withdrawn if the other item is confidential, even after its upload.
   That holds the minutes back, and the next run publishes it.
-- A leftover remains until this run confirms that it's gone. If it's uploaded again after that, it stays. One
-  that was removed while public keeps its `Removed` line, even if its item becomes confidential later.
+- A leftover is a file that's listed with at least one item before the run's first minutes are out, and is neither
+  the minutes nor an attachment. It remains until this run confirms that it's gone. If it's uploaded again after
+  that, it stays.
+- Any run withdraws a leftover that has a confidential item, and that one gets no `Removed` line. A file that's
+  withdrawn later in the run still counts as removed, sent or unchanged.
+- Public leftovers are removed, confirmed and waited for as withdrawals are, but a signal ends that. A superseded
+  run removes no more of them, and reports none as remaining.
+- The report lists each leftover that remains, unless another of its lists names it. That makes the exit code 1
+  only with `--amend`.
 - Before it removes a leftover, the run checks whose minutes are served, and removals that begin together
   share one check. A check that fails doesn't hold the removal back.
-- A preview has no list of files that aren't confirmed to be public.
+- A preview doesn't settle or watch, and has no list of files that aren't confirmed to be public. After its count, it
+  gives each `Not on the agenda: item ID` and each `Can't read: PATH`, whose files are left out of the plan. It has
+  no plan if the agenda or the listing couldn't be had, or a signal came.

@@ -1,152 +1,138 @@
 # Meeting Packet Publisher
-This command uploads a meeting's attachments to a public document host, several at a time, checks
-their links, and publishes the minutes there. All the while it watches the agenda service. When an
-item becomes confidential, it cancels that item's uploads, removes its files, and replaces any minutes
-that show it. If it can't confirm a removal, it says which files may still be exposed. An item that's made
-public again stays withheld, and all of that happens afresh if it becomes confidential once more.
+This command lets a town clerk publish a meeting's minutes and attachments without leaving anything
+confidential on the web. It works with two services. The *host* is the public site that serves the files.
+The *agenda* says whether each of the meeting's items is public or confidential, and that can change at any
+moment.
 
-## Try it
-`stet build` writes tmp/main. This runs it on example/, against stand-ins for both services, and
-reclassifies item 2 after the minutes are out:
+The command uploads the attachments, checks that their links work, and then publishes the minutes. If an item
+becomes confidential, it takes that item's files off the host and replaces the minutes. If it can't be sure
+that a file is gone, it gives you the file's link.
 
+## Write a packet
+A *packet* is a folder that holds the attachments and a file named packet.json. This one is in example/:
+
+    {
+      "meeting": "council-2027-01-05",
+      "title": "Town Council, 5 January 2027",
+      "opening": "Present: Mayor Okafor, and Councillors Lindqvist and Patel.\nThe meeting opened at 7 p.m.",
+      "items": [
+        {
+          "id": "1",
+          "title": "Resurfacing Mill Lane",
+          "minutes": "The engineer presented two quotes.\nThe lower one was accepted, 3 to 0.",
+          "attachments": ["roads/quotes.txt"]
+        },
+        {
+          "id": "2",
+          "title": "Boundary dispute at the quarry",
+          "minutes": "The council agreed to offer a settlement.",
+          "attachments": ["legal/advice.txt"]
+        }
+      ]
+    }
+
+| Field | What it holds |
+|-|-|
+| `meeting` | The meeting's id, as the agenda has it |
+| `title` | The heading of the minutes |
+| `opening` | Optional text that comes before the items |
+| `items` | The items, in the order that the minutes show them |
+| An item's `id` | Its id on the agenda, which no other item in the packet has |
+| An item's `title` and `minutes` | Its heading, and the record of it |
+| An item's `attachments` | An optional list of paths inside the folder. A file can be attached only once |
+| An item's `see_also` | An optional list of other items' attachments, with each path written just as it is there |
+
+An id has letters, digits, dots and hyphens, and begins with a letter or a digit. Text is plain, and each line
+becomes a paragraph. Each path in `see_also` becomes a link such as "See also: quotes.txt (item 1)", which is
+left out if item 1 is confidential. The command refuses a packet that has a missing or unknown field or a
+wrong `see_also`, and says what's wrong.
+
+## Publish it
+Four settings give the services' addresses and tokens. Run this from the project's folder to publish the
+example to stand-ins for both. It makes item 2 confidential once the minutes are out.
+
+    stet build
     python3 test/services.py 8700 &
+    stand_ins=$!
     sleep 1
     export AGENDA_URL=http://127.0.0.1:8700/agenda AGENDA_TOKEN=demo
     export DOCUMENTS_URL=http://127.0.0.1:8700/documents DOCUMENTS_TOKEN=demo
-    (sleep 6; curl -X POST $AGENDA_URL/reclassify/2) &
+    (sleep 6; curl -s -X POST $AGENDA_URL/reclassify/2) &
     tmp/main example --settle 2s --watch 10s
+    kill $stand_ins
 
-A packet is a folder with a packet.json, like [the example's](example/packet.json), and the files that
-it names. Progress goes to standard error, and the report to standard output.
+Progress messages go to standard error. At the end, the *report* goes to standard output:
+
+    The minutes are published at http://127.0.0.1:8700/documents/meetings/council-2027-01-05/minutes.html
+    Withheld as confidential: item 2
+
+A run goes through these steps:
+1. It uploads the attachments of the public items.
+2. It waits out the *settling time*, which is how long the host may take to act on a call that it didn't
+   answer. An earlier run may have been killed with such calls on their way.
+3. It checks every link, asks the agenda again, and publishes the minutes. A confidential item is *withheld*,
+   so the minutes give only its number. If these first minutes can't go out, the run ends.
+4. It goes on watching the agenda for a while, which is called the *watch*.
+
+Throughout, it looks at the agenda at regular intervals, called *polls*. An item's change from public to
+confidential is a *reclassification*. The run then cancels the item's uploads and *withdraws* its files, which
+means that it deletes them and checks that they're gone. It replaces any minutes that show the item. The item
+stays withheld for the rest of the run, even if it's made public again.
+
+A run also asks the host for a *listing* of the meeting's files, so that it can withdraw what other runs have
+put there. It does that at the start and after each reclassification. It asks again a settling time after the
+reclassification, in case an upload landed late, and that listing is the *follow-up*.
 
 | Option | Default | Meaning |
 |-|-|-|
+| `--watch TIME` | 1m | How long the watch lasts |
+| `--poll TIME` | 2s | The time between polls, and between attempts at a removal |
+| `--settle TIME` | 30s | The settling time |
+| `--uploads N` | 4 | How many files to upload at once |
 | `--amend` | | Send only what has changed, and remove what the packet no longer has |
 | `--preview` | | With `--amend`, say what it would do, and change nothing |
-| `--uploads N` | 4 | How many files to upload at once |
-| `--watch TIME` | 1m | How long to go on watching the agenda once the minutes are out |
-| `--poll TIME` | 2s | How often to look at the agenda, and to repeat unconfirmed removals |
-| `--settle TIME` | 30s | How long the host may take to act on a call that it didn't answer |
 
-A canceled upload may still land, so its file is removed at every poll until the settling time has
-passed, and only then counts as gone. The minutes also wait that long from the start of a run, in case
-an earlier run was killed with calls on their way.
+Ctrl-C, SIGTERM or SIGHUP stops the publishing, and lets the withdrawals finish. A second Ctrl-C gives the
+report at once.
 
-If the host limits its rate, removals go at the pace that it allows, and make way for the minutes. Each file
-takes two calls, so 30 files take about 15 s at five calls a second.
+## Read the report
+The report and the exit code say how things stand at the end. A confidential file that may still be on the host
+is *exposed*, and the report lists its link under "These confidential files MAY STILL BE EXPOSED". Run the command
+again, or remove those files by hand.
 
-Another run's upload may land late too. So once the settling time has passed since an item was seen to go
-from public to confidential, the host is listed once more. That's the reclassification's *follow-up*.
-- Confidential files that it shows are withdrawn. Minutes among them are replaced, unless the run is superseded.
-- The end of the run waits for it, and new minutes don't.
-- If it fails, nothing is supposed. It's repeated at each poll, until the watch is over and it has been tried
-  for 20 s. If it never works, or a signal comes first, the report has the general warning, and the exit
-  code is 4 or 3.
+If the run lacks a listing that it needed, there may be files that it can't name. The report then has this line,
+which is called the *general warning*:
 
-A run whose first minutes can't be published ends without watching. Once it has said that they're
-published, only a signal cuts the watch short. If new minutes can't go out, it says why at once, names
-any files that may still be exposed, and goes on withdrawing. The next reclassification tries the minutes
-afresh, as does a follow-up that finds confidential ones. The report and the exit code go by how things
-stand at the end.
+    An earlier run may have left confidential minutes or files on the host: REASON
 
-Ctrl-C, SIGTERM and SIGHUP stop the publishing, and let the withdrawals finish. A second Ctrl-C reports
-at once. Running the command again also withdraws what earlier runs left.
+If a run finds that another run's minutes have replaced its own, it's *superseded*. It says so and sends no more
+minutes, but it still withdraws whatever becomes confidential, including the other run's minutes. If someone has
+taken the minutes down, the report says "The minutes are no longer at LINK".
 
 | Exit code | Meaning |
 |-|-|
 | 0 | The minutes are published, and nothing confidential is known to be left on the host |
-| 1 | Publishing didn't finish, the minutes have gone missing, the run was superseded or `--amend` left a leftover, and nothing known to be confidential is left |
+| 1 | Publishing or amending didn't finish, the minutes are missing, or the run was superseded |
 | 2 | The packet, an option or a setting is wrong, and nothing was sent |
 | 3 | **The confidential files in the report may still be exposed** |
 | 4 | The agenda or the host couldn't be checked, and the report says what's in doubt |
 
 Where several apply, 3 comes first, and then 4.
 
-## Pointing to another item's attachment
-A file can't be attached twice, but an item's `see_also` can list the attachments of earlier or later items.
-Each path is written exactly as it is in that item's `attachments`.
-
-    {"id": "3", "title": "Budget", "minutes": "Adopted.", "see_also": ["roads/quotes.txt"]}
-
-In the minutes, each is a paragraph after the item's own text and attachments, in the order given:
-
-    See also: quotes.txt (item 1)
-
-- The file's name links to the same address as under its own item. Nothing more is uploaded, and the report
-  and a preview count the file once. Several items may point to it.
-- The file belongs to its own item alone. **If that item is withheld, the paragraph is left out.** If only
-  the item that points to it is withheld, the file stays public.
-- The packet is refused, with exit code 2, if a path isn't an attachment in the packet, is the item's own,
-  or is in the list twice.
-
-## Amending a packet that's already out
-`--amend` makes the host match the packet. An attachment isn't sent if the host lists it with just its own
-item, and its link serves the same bytes. If that listing or check fails, it's sent. Either way, its link
-is checked before the minutes go out, and it's withdrawn with its item. The minutes are always sent.
-
-A *leftover* is a file that's listed, with at least one item, before the run's first minutes go out, and is
-neither the minutes nor one of the packet's attachments. Any run withdraws one that has a confidential item.
-`--amend` removes the others, even if the agenda doesn't list their items.
-- It begins once the run's own minutes have passed their link check, so the old minutes' links never break.
-- These removals are confirmed, repeated and waited for as withdrawals are, but a signal ends them.
-  Withdrawals and new minutes never wait behind them.
-- A superseded run removes no more leftovers, and reports none as remaining.
-
-The report has these lines before any warnings. `Removed` leaves out the leftovers that were withdrawn as
-confidential, and a file that's withdrawn later still counts as sent or unchanged.
+## Correct a packet that's already out
+Edit the packet, and run the command with `--amend`. It sends the attachments that have changed, and then the
+minutes. Once those are out, it removes the *leftovers*, which are files that an earlier run sent and the packet
+no longer has. The report gains lines like these:
 
     Sent: 1_map.txt
     Removed: 2_advice.txt
     Unchanged attachments: 4
 
-With or without `--amend`, the report lists each leftover that remains, unless another of its lists names it.
-That changes the exit code only with `--amend`.
+Without `--amend`, a run sends everything, and only lists the public leftovers.
 
-`--amend --preview` checks the agenda, the host and the packet's files, and ends without settling or watching.
-Its report has `Would send:` and `Would remove:` lines. After the count, it gives each `Not on the agenda: item
-ID` and each `Can't read: PATH`, whose files are left out of the plan. **It doesn't even withdraw.**
-
-| A preview's exit code | Meaning |
-|-|-|
-| 0 | The plan is complete |
-| 1 | An item isn't on the agenda, or a file can't be read |
-| 2 | As above, or `--amend` wasn't given |
-| 3 | **The confidential files in the report may be exposed.** This comes first |
-| 4 | There's no plan, since the agenda or the listing couldn't be had, or a signal came |
-
-## When another run publishes
-Once its minutes have been out, a run checks at each poll whose minutes the host serves. If they're minutes
-that it never sent, it has been *superseded*. A check that fails, or finds no minutes, doesn't count for that.
-- It says so once on standard error, and never sends minutes again.
-- It goes on watching until its time is up, and withdraws attachments as before.
-- After a reclassification it withdraws the other run's minutes if the new listing shows them with a
-  confidential item, or as soon as that listing fails. Otherwise it leaves them alone, since the other run
-  may already have replaced them. While that listing is awaited, a signal or the end of the run names the
-  minutes as perhaps exposed.
-- Its report says that other minutes replaced its own. If it withdrew those, it says that too, and that
-  the latest packet may need publishing again. Its exit code is 1, unless 3 or 4 applies.
-
-## When the minutes go missing
-If the last check of its minutes that worked found none, a run doesn't report them as published. It says this
-instead, and exits with 1, unless 3 or 4 applies:
-
-    The minutes are no longer at LINK
-    The latest packet may need publishing again.
-
-It goes on watching. It doesn't resend them for this alone, since someone may have removed them on purpose.
-
-## When the host can't be listed
-Until a run has had a listing, it supposes that the host holds minutes that show every item known to be
-confidential, even one that the packet no longer has, and all of the packet's attachments for those items.
-- Once a listing has failed, those files are withdrawn like any others. That can take down minutes that
-  already withheld the item, and new minutes still wait for a listing.
-- While the first listing is only awaited, nothing is removed on a guess. But a signal, or the end of the
-  run, names those files as perhaps exposed.
-- Any whose removal isn't confirmed is in the report's list, and the exit code is 3.
-
-So without a listing, the report may name files that were never there, and can't name files that the
-packet doesn't. It has a general warning for those, and the exit code is 4 if no file is listed. That
-warning is also all there is for another run's upload that only a listing that failed could have shown.
+Add `--preview` to see the plan first, as "Would send" and "Would remove" lines. **A preview changes nothing, so
+it doesn't even withdraw.** It exits with 0 if the plan is complete, 1 if an item isn't on the agenda or a file
+can't be read, 3 if confidential files may be exposed, and 4 if it couldn't make a plan.
 
 ## Limits that could hurt you
 **Stop an old run before you start another.**
@@ -180,8 +166,59 @@ warning is also all there is for another run's upload that only a listing that f
 **The host is taken on trust.** It has to act on each call within the settling time, and keep no copies of
 what it removes.
 
-## The services
-Each call has its service's bearer token, except a HEAD, which follows a link as the public would.
+## What's proved and what's only tested
+The proofs are about the command's own steps, and about its *ledger*, which is its record of the confidential
+items and of the files that may be on the host. Only tests compare the ledger with a host. So it isn't proved that,
+after exit code 0, the minutes are there and nothing confidential is. Except in a preview, it's also only tested
+that the host is sent no requests but the ones that the proved steps make.
+
+**These rules are proved:**
+- A packet is accepted only if no two attachments share a path or a name on the host, and each path in a
+  `see_also` is another item's attachment.
+- Every item that a readable answer from the agenda lists as anything but public becomes confidential in the
+  ledger, and stays so.
+- Each version of the minutes withholds exactly the items that the ledger had as confidential when it was made.
+  Nothing of a withheld item but its id affects it, and no "See also" in it leads to such an item's file.
+- Before each attempt to upload an attachment, a new answer from the agenda has listed its item as public. A file
+  is uploaded only under its own item, so `see_also` makes no second copy.
+- Before each attempt to send the minutes, every attachment in them has passed a link check, and the agenda has
+  then listed every item in them as public. They're never sent once the ledger has the run as superseded.
+- An upload is skipped as unchanged only if its link has just served the hash that was made of the file.
+- Each upload is recorded in the ledger, even one whose reply was lost, unless it certainly had no effect. So is
+  every file in a listing.
+- A file is removed only if the ledger has it as exposed, or as a leftover that may be removed. A leftover is never
+  the minutes or an attachment in the packet, and may be removed only once the ledger has the run's minutes as out.
+- A file stays exposed until it has been deleted after its last recorded upload could land, and its link has then
+  been found gone. The exception is minutes that another run's have replaced, where a new listing decides.
+- If an item becomes confidential before there's a listing, or for a second time, the ledger then counts the minutes
+  and the item's attachments as exposed for the report. That they stay so for long enough is partly only tested.
+- The report lists every file that's exposed at the end, and no other as exposed. It's written to standard output,
+  or else to standard error, and the exit code is 3 exactly when it has such a file.
+- The exit code is never 0 if the run was superseded, the ledger has a follow-up as owed, or an amending run's ledger
+  has a leftover. The minutes aren't reported as published while they're recorded as missing.
+- Apart from asking the agenda, a preview makes only GET and HEAD calls.
+
+The proofs suppose that a link can be made for each file's name, and the command panics if one can't. Names are
+checked as a packet or a listing is read, which is only tested.
+
+**The rest is only tested,** including:
+- That anything happens at all, and how soon. That covers accepting a good packet, publishing, watching, canceling,
+  removing, listing, noticing other minutes or missing ones, and shutting down.
+- The HTML and its links, the files' names and hashes, the tokens, and the reading of JSON.
+- The rest of the report, such as its wording, its other lists, a preview's plan and the progress messages.
+
+Most tests run the whole command against fake services, with lost replies, late writes, outages, rate limits,
+signals and kills, and compare its report with what's left on the host. Some generate packets of up to four items,
+and the faults that they meet. The scripts in test/ run the built command over real sockets, with up to 2,000 files
+and one of 500 MB.
+
+## For programmers
+NOTES.md has the finer rules. To check a change, run `stet prove --thorough` and `stet test --thorough --scripts`.
+Start reading at src/worker.stet, which is one run, and src/ledger.stet. The tests of the whole command are in
+src/scenes/, by subject.
+
+These are the calls that the services have to answer. Each has its service's bearer token, except a HEAD, which
+follows a link as the public would. The minutes are named minutes.html, and an attachment `ITEM_FILENAME`.
 
 | Service | Call | Reply |
 |-|-|-|
@@ -190,124 +227,3 @@ Each call has its service's bearer token, except a HEAD, which follows a link as
 | Host | `PUT /meetings/M/NAME`, with the items that it discloses as `X-Items: 1,2` | 200, 201 or 204 once it's stored. An incomplete body is dropped |
 | Host | `HEAD /meetings/M/NAME` | 200, with the file's SHA-256 in hex as its quoted `ETag`, or else 404 or 410 |
 | Host | `DELETE /meetings/M/NAME` | 200, 204 or 404 |
-
-The minutes are named minutes.html, and an attachment `ITEM_FILENAME`. A listed file with the name of one of the
-packet's attachments belongs to that attachment's item, as well as to any that it's listed with. Any other file
-with no items is left alone.
-
-## How sure it is
-The proofs are about the command's own steps, and about its *ledger*, which is its record of the confidential
-items and of the files that may be on the host. A file in the ledger that has a confidential item is *exposed*.
-Two gaps apply throughout:
-- **Only tests compare the ledger with a host.** It can miss what another run uploads or removes. So it isn't
-  proved that, after exit code 0, the minutes are there and nothing confidential is. An upload that lands
-  after the follow-up is missed, and so are minutes that are taken down after the last check.
-- The rules for uploading and removing are proved of the steps that do those jobs. Except in a preview, it's
-  only tested that the host is sent no other request.
-
-**Proved, of the packet and the minutes:**
-- A packet is accepted only if no two attachments share a path or a name on the host, and each path in a
-  `see_also` is another item's attachment, and is in that list once. That a good packet is accepted is only
-  tested.
-- Each version of the minutes withholds exactly the items that the ledger had as confidential when it was
-  made. It's the same whatever a withheld item's title, minutes, attachments and `see_also` are.
-- An item in the minutes points to just the files in its `see_also`, in the clerk's order, leaving out those of
-  withheld items. Each is the very file that the other item attaches. Writing the "See also" paragraph, with
-  the right address in its link, is only tested.
-
-**Proved, of what's sent:**
-- Before each attempt to send the minutes, every attachment in them has passed a link check, and the agenda has
-  then listed every item that they show as public. A link passes only on a 200 whose ETag is the hash that was
-  kept for that file.
-- The page that's sent is made from the version that was checked, and its `X-Items` are exactly the items that
-  this version shows.
-- The minutes are sent only if the ledger says, after that answer from the agenda, that the run isn't
-  superseded. Their hash is first noted as the run's own.
-- A file is uploaded only under the name and the item of an attachment in the packet, so a pointer makes no
-  second copy.
-- Before each attempt to upload an attachment, a new answer from the agenda has listed its item as public, and
-  the ledger has said that the item isn't confidential.
-- An upload is skipped as unchanged only if the file's record has just its own item and isn't marked as
-  mislabeled, and its link has passed a check against the hash that was just made of the file. Finding that
-  record is only tested.
-- Before each attempt to remove a file, the ledger has said that it's exposed, or is a leftover that may be
-  removed.
-- With `--preview`, only the preview runs. Apart from asking the agenda, its only calls are GETs and HEADs.
-
-**Proved, of the ledger:**
-- Every item that an answer from the agenda lists as anything but public becomes confidential, and stays so.
-- If a later call's answer lists it as public, and one after that as confidential, that's a reclassification
-  again. At that point the report counts the minutes and all of the item's attachments as exposed. That this
-  lasts until a listing or their removal is only tested.
-- An item that has been seen as public is owed a follow-up when it becomes confidential. A listing is noted as
-  that follow-up only if it was asked for a whole settling time later. That nothing else clears what's owed is only
-  tested.
-- A listed file is recorded with the items that it's listed with, and with the item of the attachment that has its
-  name.
-- Each of the run's uploads is recorded with its items, unless the HTTP client shows that it wasn't carried
-  out. One that failed counts as able to land for the settling time.
-- A file stays exposed until a DELETE has succeeded, and a later HEAD has got 404 or 410. That DELETE has to
-  begin after the file's last recorded upload could land. The one exception is for minutes that another run's
-  are seen to have replaced for good, since a new listing then decides.
-- A file that's overwritten keeps its recorded items until the new one has passed a link check. Even then it
-  keeps the confidential ones. The minutes also keep the packet's items, and an attachment its own.
-- A run is superseded, for good, when a check of the minutes finds a hash that isn't among its own. That takes
-  a 200 with that hash as its ETag, after the ledger has the run's minutes as out. That a check does find the
-  hash in such a reply is only tested.
-- If an item becomes confidential in a superseded run, the report counts the minutes as exposed while a listing
-  is awaited. If that listing is noted as failed, they're recorded as showing the item. When the waiting ends is
-  only tested.
-- Neither the minutes nor one of the packet's attachments is ever a leftover. Any other file with an item is
-  one if it's listed before the ledger has the run's minutes as out. It stays one until it's confirmed gone, or
-  the run is superseded.
-- A leftover may be removed only while the ledger has the run as amending, not superseded, and with its
-  minutes out. That those follow `--amend`, signals and the minutes' link check is only tested.
-- A listing counts only once it has succeeded and all of its files are recorded. The search for earlier runs'
-  files is complete only with a listing that was asked for after the first settling time.
-- If an item in the packet becomes confidential before there's a listing, the report counts the minutes and all
-  of that item's attachments as exposed, until they're removed or the first listing succeeds.
-
-**Proved, of the report:**
-- Its list of exposed files has the link of every file that's exposed once all work has ended, and no other.
-  That list is written to standard output, or else to standard error. The items that are printed beside each
-  link are only tested.
-- A run that gets a signal also names the exposed files in its progress, unless it's a preview. That it does so
-  at the first signal, and that those messages get written, are only tested.
-- The exit code is 3 exactly when the report has an exposed file. It's never 0 if the run was superseded, or if
-  the ledger ends with a follow-up owed.
-- The minutes aren't reported as published if the ledger has them as missing. A poll's check that gets 404 or
-  410 is noted as that, and counts unless one that began no earlier has found minutes. That nothing else undoes
-  it is only tested.
-- An amending run that isn't a preview exits with 0 only if the ledger ends with no leftover.
-
-It's also proved that once the minutes have been published, a failed replacement can't end the watch with an
-error. That the watch then lasts the whole time is only tested.
-
-The proofs suppose that a link can be made for each file's name, and the command panics if one can't.
-Names are checked as a packet or a listing is read, which is only tested.
-
-**Only tested:**
-- That anything happens, and how soon: publishing, watching the agenda, canceling uploads, starting and
-  repeating removals, pacing them on a busy host, listing the host again after a reclassification and
-  for its follow-up, replacing minutes, checking whose are served, shutting down, writing the progress, and
-  naming files straight after a signal or a failed replacement.
-- That a superseded run leaves the other minutes alone when nothing calls for their removal.
-- The HTML and the links in it, the files' names, addresses and hashes, an attachment's bytes, the
-  tokens and cache headers, and the rest of the reading of the packet and of the services' JSON.
-- That an unchanged attachment is skipped, that a leftover is removed, and that a later run's file isn't
-  taken for one once the minutes are out.
-- That the minutes wait for earlier calls to settle, and that no more files are supposed than the rule says.
-- The rest of the report: the state of the minutes, the files that aren't confirmed to be public, the
-  general warning, the list of leftovers, what was sent and removed, a preview's plan, and the wording.
-
-The tests run the whole command against fake services, with lost replies, late writes, outages, signals
-and kills, and compare its report with what's left on the host. Drawn runs have up to four items with up
-to three attachments and three pointers each, and some follow a killed run while the host is still unwell.
-Those accept the general warning alone only in the two cases under "When the host can't be listed". Others
-put a later run's minutes on the host during a long watch, or amend one drawn packet into another. More
-reclassify items again and again, land another run's upload late, mislabel files, take the minutes down, or
-limit the host to between 1 and 20 calls a second.
-
-The scripts in test/ run the built command over real sockets, with 2,000 files, one of 500 MB, one that changes
-as it's sent, 39,800 pointers, 2,000 leftovers, a host that limits its rate, and a standard error that nobody
-reads.
